@@ -1,0 +1,37 @@
+// These tests break each rule on purpose. The mutations never do, so nothing else would notice if
+// one were weakened.
+import server/saved_state
+import ./roles { Role }
+import ./state { Class }
+
+// Tess teaches biology.
+fn school() -> State {
+  var db = State {}
+  db.classes.insert("bio", class_of("tess"))
+  db
+}
+
+fn class_of(teacher_id: Str) -> Class { Class { name: "Biology", teacher_id } }
+
+// Returns the name of the rule that this change breaks, if there is one.
+fn broken_by(before: State, user_id: Str, role: Role = :student, change: fn(edit State)) -> Text? {
+  var after = copy before, tx = saved_state.fake_tx(user_id, Moment.epoch(), role.rank())
+  change(edit after)
+  saved_state.run_rules(before, after, edit tx)
+  tx.broken_rule.map(rule => "{rule.text()}")
+}
+
+test "only an admin can set someone else's name" {
+  expect broken_by(school(), "ann", db => db.names.put("ann", "Ann")) is none
+  expect broken_by(school(), "bo", :admin, db => db.names.put("ann", "Ann")) is none
+  expect broken_by(school(), "tess", :teacher, db => db.names.put("ann", "Ann"))
+    == "only an admin can set someone else's name"
+}
+
+test "only its own teacher changes a class" {
+  rule = "only its own teacher changes a class"
+  expect broken_by(school(), "tess", db => db.classes.remove("bio")) is none
+  expect broken_by(school(), "mal", db => db.classes.remove("bio")) == rule
+  expect broken_by(school(), each("mal", "tess"), db => db.classes.put("bio", class_of("mal")))
+    == rule
+}
