@@ -42,3 +42,6 @@ h1, h2, h3 { overflow-wrap: anywhere }
 .sign-in-again::backdrop { background: var(--background) }
 fieldset[name=code] { display: contents }
 .short-form { max-width: 30rem }
+
+.back { display: inline-flex; align-items: center; gap: 0.35rem; width: fit-content; margin-bottom: -1rem; color: var(--muted-foreground); text-decoration: none }
+.back:hover { color: var(--primary-text) }

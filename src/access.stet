@@ -18,3 +18,30 @@ pub fn taught_classes(db: State, user: User) -> Map<Text, Class> {
   if not roles.may_teach(user.role) { return Map() }
   db.classes.all_with_key(it => it.teacher, user.id).to_map()
 }
+
+// Anyone else is told that there's no such class, so that they can't tell which ones exist.
+pub fn taught_class(db: State, user: User, id: Str) -> Class {
+  if db.classes.get(id) is some(class) and teaches(user, class) { return class }
+  fail calls.not_found("That class has been deleted, or it isn't one of yours.")
+}
+
+fn teaches(user: User, class: Class) -> Bool {
+  class.teacher_id == user.id and roles.may_teach(user.role)
+}
+
+// The classes that the user is a student in, by id.
+pub fn joined_classes(db: State, user: User) -> Map<Text, Class> {
+  ids = db.students.all_with_key(it => it.user, user.id).keys().map(key => key.0)
+  Map.of(db.classes.get_all(ids), entry => entry)
+}
+
+// Returns the id of the class that has this code.
+pub fn class_to_join(db: State, user: User, code: Str) -> Text {
+  (id, class) = db.classes.find(it => it.code, code)
+    else fail calls.invalid("No class has that code. Check it with your teacher.", field: "code")
+  if class.teacher_id == user.id {
+    fail calls.invalid("That's the code of your own class.", field: "code")
+  }
+
+  id
+}

@@ -7,11 +7,13 @@ import ./classes
 import ./people
 import ./reset
 import ./state { database }
+import ./studying
 
 // To keep one user from filling the server, add `calls_per_tenant` (`stet doc OVERLOAD`).
 pub fn config() -> http.Config {
   http.Config {
-    logged_params: ["id"],  // The log shows each mutation's id, so it mustn't be a secret.
+    // The log shows each mutation's id, so it mustn't be a secret.
+    logged_params: ["id", "class_id"],
   }
 }
 
@@ -21,6 +23,7 @@ pub fn add(edit router: backend.Router) {
   classes.add_routes(edit router)
   people.add_routes(edit router)
   reset.add_routes(edit router)
+  studying.add_routes(edit router)
   backend.add_sign_out(edit router, database)
   router.background(() => account_mail.send_codes(database))
   router.background(() => account_mail.send_links(database))

@@ -2,16 +2,17 @@
 // one were weakened.
 import server/saved_state
 import ./roles { Role }
-import ./state { Class }
+import ./state { Class, Student }
 
-// Tess teaches biology.
+// Tess teaches biology to Ann.
 fn school() -> State {
   var db = State {}
   db.classes.insert("bio", class_of("tess"))
+  db.students.insert(("bio", "ann"), Student {})
   db
 }
 
-fn class_of(teacher_id: Str) -> Class { Class { name: "Biology", teacher_id } }
+fn class_of(teacher_id: Str) -> Class { Class { name: "Biology", teacher_id, code: "CODE" } }
 
 // Returns the name of the rule that this change breaks, if there is one.
 fn broken_by(before: State, user_id: Str, role: Role = :student, change: fn(edit State)) -> Text? {
@@ -34,4 +35,15 @@ test "only its own teacher changes a class" {
   expect broken_by(school(), "mal", db => db.classes.remove("bio")) == rule
   expect broken_by(school(), each("mal", "tess"), db => db.classes.put("bio", class_of("mal")))
     == rule
+}
+
+test "students join by themselves, and only their teacher places or removes them" {
+  rule = "students join by themselves, and only their teacher places or removes them"
+  placed = Student { team_id: "owls" }
+  expect broken_by(school(), "bo", db => db.students.put(("bio", "bo"), Student {})) is none
+  expect broken_by(school(), "tess", db => db.students.put(("bio", "ann"), placed)) is none
+  expect broken_by(school(), "tess", db => db.students.put(("bio", "bo"), Student {})) == rule
+  expect broken_by(school(), "bo", db => db.students.put(("bio", "bo"), placed)) == rule
+  expect broken_by(school(), "ann", db => db.students.put(("bio", "ann"), placed)) == rule
+  expect broken_by(school(), "bo", db => db.students.remove(("bio", "ann"))) == rule
 }

@@ -13,18 +13,33 @@ pub type UserName = Text
 pub type Title = Text
   where not it.is_blank() and it.char_count() <= 80, "Enter a name of up to 80 characters."
 
-pub data Class { name: Title, teacher_id: Text }
+pub data Class { name: Title, teacher_id: Text, code: Text }
 
-pub data ClassIndexes { teacher: store.Index<Text> }
+pub data ClassIndexes { teacher: store.Index<Text>, code: store.Index<Text> }
 
 pub ClassIndexes is store.Indexes<Text, Class> {
-  fn add_keys(edit self, _id: Text, class: Class) { @teacher.add(class.teacher_id) }
+  fn add_keys(edit self, _id: Text, class: Class) {
+    @teacher.add(class.teacher_id)
+    @code.add_unique(class.code)
+  }
+}
+
+// Someone who has joined a class.
+pub data Student { team_id: Text? = none }
+
+pub data StudentIndexes { user: store.Index<Text> }
+
+pub StudentIndexes is store.Indexes<(Text, Text), Student> {
+  fn add_keys(edit self, key: (Text, Text), _student: Student) { @user.add(key.1) }
 }
 
 pub type State {
   // By user id. Others are shown these, and not email addresses.
   pub names: store.Table<Text, UserName> = store.Table(),
   pub classes: store.Table<Text, Class, store.InMemory, ClassIndexes> = store.Table(),
+
+  // By class and user.
+  pub students: store.Table<(Text, Text), Student, store.InMemory, StudentIndexes> = store.Table(),
 }
 
 pub State is store.Tables
@@ -49,7 +64,7 @@ pub State is saved_state.Stored {
   // This runs after every change, and nothing is saved if a rule is broken.
   fn rules(before: State, after: State, edit tx: saved_state.Tx) {
     // A new table won't compile until it's listed here, as a reminder to give it rules.
-    State { names: _, classes: _ } = after
+    State { names: _, classes: _, students: _ } = after
 
     names_by_owner = rules.only_own_name(before, after, tx.user_id) or tx.role >= Role.admin.rank()
     tx.guard_rule("only an admin can set someone else's name", names_by_owner)
@@ -59,5 +74,11 @@ pub State is saved_state.Stored {
       rules.classes_by_teacher(before, after, tx.user_id),
     )
     proved require kept_classes
+
+    kept_students = tx.keeps_rule(
+      "students join by themselves, and only their teacher places or removes them",
+      rules.students_by_teacher(before, after, tx.user_id),
+    )
+    proved require kept_students
   }
 }

@@ -1,38 +1,72 @@
-// The first screen has the classes that someone teaches.
+// The first screen has the classes that someone teaches, and those that they've joined.
+import router
 import ../../src/account
 import ../../src/classes { TaughtClass }
-import ./layout { Shell }
+import ../../src/studying { JoinedClass }
+import ./layout { Field, Shell }
 
 view Home() at "/" in Shell {
   live me = await Server.account.me()
   live taught = await Server.classes.taught()
+  live joined = await Server.studying.joined()
 
   <title>"Your classes"</title>
   <header>
     <h1>"Your classes"</h1>
     if @me.is_admin { <a class="button" href="/people">"Add teachers"</a> }
   </header>
-  if @me.may_teach {
-    <ul class="tiles">
-      for taught_class in @taught { <TaughtCard taught={taught_class}/> }
-      <li><NewClassForm/></li>
-    </ul>
-  }
+  for joined_class in @joined { <JoinedCard joined={joined_class}/> }
+  <ul class="tiles">
+    for taught_class in @taught { <li><TaughtCard taught={taught_class}/></li> }
+    if @me.may_teach { <li><NewClassForm/></li> }
+    <li><JoinForm is_main={not @me.may_teach and @joined.is_empty()}/></li>
+  </ul>
 }
 
 view TaughtCard(taught: TaughtClass) {
-  <li class="card class-card"><h2>{taught.name}</h2></li>
+  <a class="card class-card" href="/classes/{taught.id}" aria-label={taught.name}>
+    <h2>{taught.name}</h2>
+    <p class="muted">{taught.student_count.with_noun("student", "students")}</p>
+  </a>
+}
+
+view JoinedCard(joined: JoinedClass) {
+  <article class="card stack joined">
+    <hgroup>
+      <h2>{joined.name}</h2>
+      <p>"with {joined.teacher}"</p>
+    </hgroup>
+  </article>
 }
 
 view NewClassForm() {
   <form
     class="card new-tile"
     on.submit={
-      _ = await Server.classes.create(form)
+      id = await Server.classes.create(form)
+      router.push("/classes/{id}")
+    }
+  >
+    <Field label="Name of a new class" name="name" placeholder="Biology 101" required/>
+    <button class="primary">"Create class"</button>
+  </form>
+}
+
+view JoinForm(is_main: Bool) {
+  <form
+    class="card new-tile"
+    on.submit={
+      await Server.studying.join(form)
       form.reset()
     }
   >
-    <layout.Field label="Name of a new class" name="name" placeholder="Biology 101" required/>
-    <button class="primary">"Create class"</button>
+    <Field
+      label="Code from your teacher"
+      name="code"
+      placeholder="ABCD-2345"
+      autocomplete="off"
+      required
+    />
+    <button class.primary={is_main}>"Join class"</button>
   </form>
 }

@@ -1,0 +1,30 @@
+// Small views that several screens use.
+import calls { Edit }
+import editing { Draft }
+import icons { Icon }
+import widgets/dialog
+import ../../src/classes { Title }
+
+pub view BackLink(label: Str, ...a) {<a class="back" ...><Icon name={icons.arrow_left}/>{label}</a>}
+
+pub view RenameDialog(heading: Str, name: Title, on.save: Edit<Title>, on.close) {
+  var draft = Draft.of(name)
+
+  <dialog.Dialog aria-label={heading} on.close={on.close()}>
+    <form
+      edits={edit @draft}
+      key={heading}
+      on.submit={
+        await on.save(form)
+        await on.close()
+      }
+    >
+      <h2>{heading}</h2>
+      <div><label>"Name" <input value={edit @draft} required autofocus/></label></div>
+      <footer>
+        <button class="primary">"Save"</button>
+        <button type="button" on.click={on.close()}>"Cancel"</button>
+      </footer>
+    </form>
+  </dialog.Dialog>
+}
