@@ -3,7 +3,7 @@
 import calls
 import server/backend { User }
 import ./roles
-import ./state { Class, State }
+import ./state { Class, State, Student, Team }
 
 // ## Classes
 
@@ -27,6 +27,17 @@ pub fn taught_class(db: State, user: User, id: Str) -> Class {
 
 fn teaches(user: User, class: Class) -> Bool {
   class.teacher_id == user.id and roles.may_teach(user.role)
+}
+
+pub fn taught_team(db: State, user: User, class_id: Str, team_id: Str) -> Team {
+  _ = taught_class(db, user, class_id)
+  db.teams.get((class_id, team_id)) else fail calls.not_found("That team has been deleted.")
+}
+
+pub fn taught_student(db: State, user: User, class_id: Str, student_id: Str) -> Student {
+  _ = taught_class(db, user, class_id)
+  db.students.get((class_id, student_id))
+    else fail calls.not_found("That student is no longer in this class.")
 }
 
 // The classes that the user is a student in, by id.

@@ -61,5 +61,6 @@ export mutation rename(user: User, edit db: State, class_id: Text, change: Edit<
 export mutation delete(user: User, edit db: State, class_id: Text) {
   _ = access.taught_class(db, user, class_id)
   for key in db.students.all().under(class_id).keys() { db.students.remove(key) }
+  for key in db.teams.all().under(class_id).keys() { db.teams.remove(key) }
   db.classes.remove(class_id)
 }

@@ -1,27 +1,13 @@
-// The rules that every change to the saved data has to follow, whichever mutation makes it.
-// `State.rules` names each one. A mutation still checks first, so that it can say why not.
-import ./state { State }
+// How each kind of row may change. `State.rules` asks these about every row that a change touches,
+// whichever mutation made it. `was` is none for a new row, and `now` for one that's removed.
+import ../share/limits { max_team_size }
+import ./state { State, Student }
 
-pub fn only_own_name(before: State, after: State, user_id: Str) -> Bool {
-  after.names.all_changes(before.names, (id, _, _) => id == user_id)
-}
-
-pub fn classes_by_teacher(before: State, after: State, user_id: Str) -> Bool {
-  after.classes.all_old_rows(before.classes, class => class.teacher_id == user_id)
-    and after.classes.all_new_values(before.classes, class => class.teacher_id, id => id == user_id)
-}
-
-pub fn students_by_teacher(before: State, after: State, user_id: Str) -> Bool {
-  after.students.all_changes(before.students, (key, was, now) => {
-    (class_id, student_id) = key
-    if was is none {
-      student_id == user_id and now?.team_id is none
-    } else {
-      teaches(before, user_id, class_id)
-    }
-  })
-}
-
-fn teaches(db: State, user_id: Str, class_id: Str) -> Bool {
+pub fn teaches(db: State, user_id: Str, class_id: Str) -> Bool {
   db.classes.get(class_id) is some(class) and class.teacher_id == user_id
+}
+
+pub fn is_small(db: State, team_id: Text?) -> Bool {
+  id = team_id else return true
+  db.students.count_by(it => it.team, id) <= max_team_size
 }

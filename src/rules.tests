@@ -2,7 +2,7 @@
 // one were weakened.
 import server/saved_state
 import ./roles { Role }
-import ./state { Class, Student }
+import ./state { Class, Student, Team }
 
 // Tess teaches biology to Ann.
 fn school() -> State {
@@ -33,12 +33,14 @@ test "only its own teacher changes a class" {
   rule = "only its own teacher changes a class"
   expect broken_by(school(), "tess", db => db.classes.remove("bio")) is none
   expect broken_by(school(), "mal", db => db.classes.remove("bio")) == rule
+  expect broken_by(school(), "ann", db => db.teams.put(("bio", "owls"), Team { name: "Owls" }))
+    == rule
   expect broken_by(school(), each("mal", "tess"), db => db.classes.put("bio", class_of("mal")))
     == rule
 }
 
-test "students join by themselves, and only their teacher places or removes them" {
-  rule = "students join by themselves, and only their teacher places or removes them"
+test "students join, and only their teacher places them" {
+  rule = "students join, and only their teacher places them"
   placed = Student { team_id: "owls" }
   expect broken_by(school(), "bo", db => db.students.put(("bio", "bo"), Student {})) is none
   expect broken_by(school(), "tess", db => db.students.put(("bio", "ann"), placed)) is none
@@ -46,4 +48,14 @@ test "students join by themselves, and only their teacher places or removes them
   expect broken_by(school(), "bo", db => db.students.put(("bio", "bo"), placed)) == rule
   expect broken_by(school(), "ann", db => db.students.put(("bio", "ann"), placed)) == rule
   expect broken_by(school(), "bo", db => db.students.remove(("bio", "ann"))) == rule
+}
+
+test "teams are small" {
+  placed = Student { team_id: "owls" }
+  var crowded = school()
+  for number in 1..=7 { crowded.students.insert(("bio", "{number}"), placed) }
+  expect broken_by(crowded, "tess", db => db.students.put(("bio", "ann"), placed)) is none
+  crowded.students.insert(("bio", "8"), placed)
+  expect broken_by(crowded, "tess", db => db.students.put(("bio", "ann"), placed))
+    == "teams are small"
 }

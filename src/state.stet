@@ -1,5 +1,5 @@
-// What the server saves. rules.stet has the rules that every change has to follow, and access.stet
-// says who may see and do what.
+// What the server saves, and the rules that every change has to follow. access.stet says who may
+// see and do what.
 import server/members
 import server/saved_state
 import server/store
@@ -24,19 +24,27 @@ pub ClassIndexes is store.Indexes<Text, Class> {
   }
 }
 
+pub data Team { name: Title }
+
 // Someone who has joined a class.
 pub data Student { team_id: Text? = none }
 
-pub data StudentIndexes { user: store.Index<Text> }
+pub data StudentIndexes { user: store.Index<Text>, team: store.Index<Text> }
 
 pub StudentIndexes is store.Indexes<(Text, Text), Student> {
-  fn add_keys(edit self, key: (Text, Text), _student: Student) { @user.add(key.1) }
+  fn add_keys(edit self, key: (Text, Text), student: Student) {
+    @user.add(key.1)
+    if student.team_id is some(id) { @team.add(id) }
+  }
 }
 
 pub type State {
   // By user id. Others are shown these, and not email addresses.
   pub names: store.Table<Text, UserName> = store.Table(),
   pub classes: store.Table<Text, Class, store.InMemory, ClassIndexes> = store.Table(),
+
+  // By class and team.
+  pub teams: store.Table<(Text, Text), Team> = store.Table(),
 
   // By class and user.
   pub students: store.Table<(Text, Text), Student, store.InMemory, StudentIndexes> = store.Table(),
@@ -61,24 +69,37 @@ pub State is saved_state.Stored {
   keeps_jobs = true
   staff_role = Role.admin.rank()  // The lowest rank for an export that takes `Staff`.
 
-  // This runs after every change, and nothing is saved if a rule is broken.
+  // This runs after every change, and nothing is saved if a rule is broken. A mutation still checks
+  // first, so that it can say why not. `proved require` shows that no mutation leaves that out.
   fn rules(before: State, after: State, edit tx: saved_state.Tx) {
-    // A new table won't compile until it's listed here, as a reminder to give it rules.
-    State { names: _, classes: _, students: _ } = after
+    State { names, classes, teams, students } = after
+    user_id = tx.user_id
 
-    names_by_owner = rules.only_own_name(before, after, tx.user_id) or tx.role >= Role.admin.rank()
-    tx.guard_rule("only an admin can set someone else's name", names_by_owner)
-
-    kept_classes = tx.keeps_rule(
-      "only its own teacher changes a class",
-      rules.classes_by_teacher(before, after, tx.user_id),
+    own_name = names.all_changes(before.names, (id, _, _) => id == user_id)
+    tx.guard_rule(
+      "only an admin can set someone else's name",
+      own_name or tx.role >= Role.admin.rank(),
     )
-    proved require kept_classes
 
-    kept_students = tx.keeps_rule(
-      "students join by themselves, and only their teacher places or removes them",
-      rules.students_by_teacher(before, after, tx.user_id),
-    )
-    proved require kept_students
+    own_class = classes.all_old_rows(before.classes, class => class.teacher_id == user_id)
+      and classes.all_new_values(before.classes, class => class.teacher_id, id => id == user_id)
+      and teams.all_changes(before.teams, (key, _, _) => rules.teaches(before, user_id, key.0))
+    kept_own_class = tx.keeps_rule("only its own teacher changes a class", own_class)
+    proved require kept_own_class
+
+    placed = students.all_changes(before.students, (key, was, now) => {
+      if was is none {
+        key.1 == user_id and now?.team_id is none
+      } else {
+        rules.teaches(before, user_id, key.0)
+      }
+    })
+
+    kept_placed = tx.keeps_rule("students join, and only their teacher places them", placed)
+    proved require kept_placed
+
+    small =
+      students.all_new_values(before.students, it => it.team_id, id => rules.is_small(after, id))
+    tx.guard_rule("teams are small", small)
   }
 }

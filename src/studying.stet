@@ -1,21 +1,33 @@
 // The classes that a student is in.
+import extra/text_order
 import server/backend { User }
 import ./access
 import ./account
 import ./join_code
 import ./state { State, Student }
 
-pub data JoinedClass { key id: Text, name: Text, teacher: Text }
+pub data OwnTeam { name: Text, members: List<Text> }
+pub data JoinedClass { key id: Text, name: Text, teacher: Text, team: OwnTeam? }
 
 export query joined(user: User, db: State) -> List<JoinedClass> {
   access.joined_classes(db, user).map((id, class) => JoinedClass {
     id,
     name: class.name,
     teacher: account.name_of(db, class.teacher_id),
+    team: own_team(db, id, user.id),
   })
 }
 
-// Joining again changes nothing, so a student who opens the link twice keeps their team.
+fn own_team(db: State, class_id: Str, student_id: Str) -> OwnTeam? {
+  team_id = try db.students.get((class_id, student_id))?.team_id
+  team = try db.teams.get((class_id, team_id))
+  var members =
+    db.students.all_with_key(it => it.team, team_id).map(row => account.name_of(db, row.key().1))
+  text_order.sort_by(edit members, name => name)
+  OwnTeam { name: team.name, members }
+}
+
+// Joining again changes nothing, so a student who enters the code twice keeps their team.
 export mutation join(user: User, edit db: State, code: Text) {
   key = (access.class_to_join(db, user, join_code.read(code)), user.id)
   if not db.students.has(key) { db.students.insert(key, Student {}) }

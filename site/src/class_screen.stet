@@ -5,11 +5,14 @@ import widgets/dialog
 import widgets/menus
 import widgets/toasts
 import ../../src/classes { TaughtClass }
+import ../../src/teams
 import ./layout { Shell }
 import ./parts { BackLink, RenameDialog }
+import ./team_board { TeamBoard }
 
 view ClassScreen(class_id: Text) at "/classes/{class_id}" in Shell {
   live taught = await Server.classes.one(class_id)
+  live roster = await Server.teams.roster(class_id)
 
   <title>{@taught.name}</title>
   <BackLink href="/" label="Your classes"/>
@@ -21,6 +24,7 @@ view ClassScreen(class_id: Text) at "/classes/{class_id}" in Shell {
     <JoinCode code={@taught.code}/>
     <ClassMenu taught={@taught}/>
   </header>
+  <TeamBoard class_id={class_id} roster={@roster}/>
 }
 
 view JoinCode(code: Str) {

@@ -36,6 +36,11 @@ view JoinedCard(joined: JoinedClass) {
       <h2>{joined.name}</h2>
       <p>"with {joined.teacher}"</p>
     </hgroup>
+    if joined.team is some(team) {
+      <p>"Your team is " <strong>{team.name}</strong> ": {team.members.join(", ")}"</p>
+    } else {
+      <p class="muted">"Your teacher hasn't placed you on a team yet."</p>
+    }
   </article>
 }
 

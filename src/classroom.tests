@@ -1,0 +1,58 @@
+// The class that most scenes start from. Tess teaches it, Ann and Bo are the Otters, and Cy and Di
+// are the Herons.
+import server/scenarios { TestClient }
+import ./account { joined }
+import ./classes
+import ./people { invited }
+import ./studying
+import ./teams
+
+pub data Classroom {
+  id: Text,
+  tess: TestClient,
+  ann: TestClient,
+  bo: TestClient,
+  cy: TestClient,
+  di: TestClient,
+}
+
+pub fn classroom() -> Classroom {
+  (tess, _) = invited("tess", :teacher)
+  id = tess.send(Server.classes.create("Biology"))
+  code = tess.send(Server.classes.one(id)).code
+  room = Classroom {
+    id,
+    tess,
+    ann: student("ann", code),
+    bo: student("bo", code),
+    cy: student("cy", code),
+    di: student("di", code),
+  }
+
+  for _ in 0..2 { _ = tess.send(Server.teams.add(id)) }
+  for name in ["ann", "bo"] { room.place(name, "Otters") }
+  for name in ["cy", "di"] { room.place(name, "Herons") }
+  room
+}
+
+pub fn student(name: Str, code: Str) -> TestClient {
+  client = joined(name)
+  client.send(Server.studying.join(code))
+  client
+}
+
+pub fn Classroom.code(self) -> Text { @tess.send(Server.classes.one(@id)).code }
+
+pub fn Classroom.roster(self) -> teams.Roster { @tess.send(Server.teams.roster(@id)) }
+
+pub fn Classroom.student_id(self, name: Str) -> Text {
+  @roster().students.first_where(it => it.name == name)?.id else panic("no such student")
+}
+
+pub fn Classroom.team_id(self, name: Str) -> Text {
+  @roster().teams.first_where(it => it.name == name)?.id else panic("no such team")
+}
+
+pub fn Classroom.place(self, name: Str, team: Str) {
+  @tess.send(Server.teams.place(@id, @student_id(name), @team_id(team)))
+}

@@ -1,0 +1,148 @@
+// A teacher places a class's students in teams.
+import calls { Edit }
+import random
+import unicode
+import extra/text_order
+import server/backend { After, Tx, User }
+import ../share/limits { max_team_size }
+import ./access
+import ./account
+import ./classes { Title }
+import ./state { State, Student, Team }
+
+pub type TeamSize = Int where 2 <= it <= max_team_size, "Choose a size from 2 to 8."
+
+pub data ListedTeam { key id: Text, name: Title }
+pub data ListedStudent { key id: Text, name: Text, team_id: Text? }
+pub data Roster { teams: List<ListedTeam>, students: List<ListedStudent> }
+
+export query roster(user: User, db: State, class_id: Text) -> Roster {
+  _ = access.taught_class(db, user, class_id)
+  Roster { teams: teams_of(db, class_id), students: students_of(db, class_id) }
+}
+
+pub fn teams_of(db: State, class_id: Str) -> List<ListedTeam> {
+  db.teams.all().under(class_id).map(row => ListedTeam { id: row.key().1, name: row.value().name })
+}
+
+pub fn students_of(db: State, class_id: Str) -> List<ListedStudent> {
+  var students = db.students.all().under(class_id).map(row => {
+    (_, id) = row.key()
+    ListedStudent { id, name: account.name_of(db, id), team_id: row.value().team_id }
+  })
+
+  text_order.sort_by(edit students, student => student.name)
+  students
+}
+
+export mutation add(user: User, edit db: State, edit tx: Tx, class_id: Text) -> Text {
+  _ = access.taught_class(db, user, class_id)
+  add_team(edit db, edit tx, class_id)
+}
+
+export mutation rename(
+  user: User,
+  edit db: State,
+  class_id: Text,
+  team_id: Text,
+  change: Edit<Title>,
+) -> Title {
+  name = change.over(access.taught_team(db, user, class_id, team_id).name)
+  if teams_of(db, class_id).any(other => other.id != team_id and has_name(other, name)) {
+    fail calls.invalid("Another team already has that name.")
+  }
+
+  db.teams.put((class_id, team_id), Team { name })
+  name
+}
+
+// Its members stay in the class, with no team.
+export mutation delete(user: User, edit db: State, class_id: Text, team_id: Text) {
+  _ = access.taught_team(db, user, class_id, team_id)
+  for key in db.students.all().under(class_id).keys() {
+    if db.students.get(key)?.team_id == team_id { db.students.put(key, Student {}) }
+  }
+
+  db.teams.remove((class_id, team_id))
+}
+
+export mutation place(
+  user: User,
+  edit db: State,
+  class_id: Text,
+  student_id: Text,
+  team_id: Text?,
+) {
+  student = access.taught_student(db, user, class_id, student_id)
+  if team_id is some(id) and student.team_id != id {
+    team = access.taught_team(db, user, class_id, id)
+    if size_of(db, id) >= max_team_size {
+      fail calls.invalid("{team.name} is full. A team has at most {max_team_size} students.")
+    }
+  }
+
+  db.students.put((class_id, student_id), Student { team_id })
+}
+
+export mutation remove_student(user: User, edit db: State, class_id: Text, student_id: Text) {
+  _ = access.taught_student(db, user, class_id, student_id)
+  db.students.remove((class_id, student_id))
+}
+
+// Deals out everyone who has no team, at random, and adds teams so that none has to grow past
+// `size`. Nobody who already has a team is moved.
+export mutation deal(_user: User, class_id: Text, size: TeamSize) -> After<Deal, ()> {
+  After(Deal { class_id, size, seed: Random.below(1 << 50) })
+}
+
+data Deal { class_id: Text, size: TeamSize, seed: Int }
+
+Deal is backend.Change {
+  fn save(self, user: User, edit db: State, edit tx: Tx) {
+    _ = access.taught_class(db, user, @class_id)
+    needed = db.students.count_under(@class_id).ceil_div(@size)
+    for _ in db.teams.count_under(@class_id)..needed { _ = add_team(edit db, edit tx, @class_id) }
+
+    var students = students_of(db, @class_id), rng = random.new(@seed)
+    rng.shuffle(edit students)
+    teams = teams_of(db, @class_id)
+    for student in students {
+      place_in_smallest(edit db, (@class_id, student.id), teams, @size)
+    }
+  }
+}
+
+fn place_in_smallest(edit db: State, key: (Text, Text), teams: [ListedTeam], size: TeamSize) {
+  student = db.students.get(key) else return
+  smallest = teams.min_by(team => size_of(db, team.id)) else return
+  if student.team_id is none and size_of(db, smallest.id) < size {
+    db.students.put(key, Student { team_id: smallest.id })
+  }
+}
+
+fn size_of(db: State, team_id: Str) -> Int { db.students.count_by(it => it.team, team_id) }
+
+const animals: [Title] = [
+  "Otters", "Herons", "Foxes", "Badgers", "Lynxes", "Ravens", "Dolphins", "Wolves",
+  "Puffins", "Geckos", "Bison", "Kestrels", "Meerkats", "Narwhals", "Ibexes", "Tapirs",
+]
+
+fn add_team(edit db: State, edit tx: Tx, class_id: Str) -> Text {
+  id = tx.new_id()
+  db.teams.insert((class_id, id), Team { name: unused_name(teams_of(db, class_id)) })
+  id
+}
+
+fn unused_name(teams: [ListedTeam]) -> Title {
+  for animal in animals {
+    if not teams.any(team => has_name(team, animal)) { return animal }
+  }
+
+  var number = teams.size + 1
+  while teams.any(team => has_name(team, "Team {number}")) { number += 1 }
+  Title.of("Team {number}") else panic("a number is short enough")
+}
+
+fn has_name(team: ListedTeam, name: Str) -> Bool {
+  unicode.name_key(team.name) == unicode.name_key(name)
+}

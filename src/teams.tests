@@ -1,0 +1,89 @@
+import test_tabs { BrowserTab, css }
+import server/scenarios
+import ./classroom { classroom, student }
+import ./main { play }
+import ./studying
+
+with scenarios
+
+fn members(tab: BrowserTab, team: Str) -> List<Text> {
+  tab.texts(css("ul[aria-label='{team}'] .name"))
+}
+
+test "a teacher moves students, and renames and deletes a team" with test_tabs {
+  play(() => {
+    room = classroom()
+    desk = room.tess.open_tab("/classes/{room.id}?tab=teams")
+    desk.click("More for bo")
+    desk.click("Move to Herons")
+    expect members(desk, "Otters") == ["ann"] and members(desk, "Herons") == ["bo", "cy", "di"]
+    expect desk.texts(css(".team .badge")) == ["1", "3"]
+
+    desk.click("More for Herons")
+    desk.click("Rename")
+    desk.type("Name", "OTTERS")
+    desk.click("Save")
+    expect desk.is_visible("Another team already has that name.")
+    desk.type("Name", "Owls")
+    desk.click("Save")
+    expect room.bo.open_tab("/").is_visible("Your team is Owls: bo, cy, di")
+
+    desk.click("More for Owls")
+    desk.click("Delete team")
+    desk.click("Delete")
+    expect members(desk, "No team yet") == ["bo", "cy", "di"]
+
+    desk.click("More for cy")
+    desk.click("Remove from class")
+    desk.click("Remove")
+    expect members(desk, "No team yet") == ["bo", "di"]
+    expect room.cy.send(Server.studying.joined()).is_empty()
+  })
+}
+
+test "dealing evens out the teams, and moves nobody who has one" with test_tabs {
+  play(() => {
+    room = classroom()
+    for number in 1..=5 { _ = student("new{number}", room.code()) }
+    desk = room.tess.open_tab("/classes/{room.id}?tab=teams")
+    desk.type("Team size", "in teams of up to 4")
+    desk.click("Place 5 at random")
+    expect desk.texts(css(".team .badge")) == ["3", "3", "3"]
+    expect members(desk, "Otters")[..2] == ["ann", "bo"]
+      and members(desk, "Herons")[..2] == ["cy", "di"]
+  })
+}
+
+test "a ninth student is refused a place on a team" {
+  play(() => {
+    room = classroom()
+    for number in 3..=8 {
+      _ = student("otter{number}", room.code())
+      room.place("otter{number}", "Otters")
+    }
+
+    room.place("ann", "Otters")
+    expect room.place("cy", "Otters") fails e and e.message.starts_with("Otters is full.")
+  })
+}
+
+test "a student can't choose a team, or lose theirs by joining again" {
+  play(() => {
+    room = classroom()
+    moving = Server.teams.place(room.id, room.student_id("ann"), room.team_id("Herons"))
+    expect room.ann.send(moving) fails e and e.kind is :not_found
+    room.ann.send(Server.studying.join(room.code()))
+    expect room.roster().students[0].team_id == room.team_id("Otters")
+  })
+}
+
+test "new teams get different names, even after the animals run out" {
+  var teams = List<ListedTeam>()
+  for number in 1..=20 {
+    teams.push(ListedTeam { id: "{number}", name: unused_name(teams) })
+  }
+
+  expect Set.of(teams.map(team => team.name)).size == 20
+  _ = teams.remove(17)
+  expect unused_name(teams) == "Team 21"
+}
