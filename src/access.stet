@@ -2,8 +2,10 @@
 // test the user themselves.
 import calls
 import server/backend { User }
+import server/private_rows
+import ./question { Question }
 import ./roles
-import ./state { Class, State, Student, Team }
+import ./state { Class, Quiz, State, Student, Team }
 
 // ## Classes
 
@@ -55,4 +57,39 @@ pub fn class_to_join(db: State, user: User, code: Str) -> Text {
   }
 
   id
+}
+
+// ## A quiz, for its teacher
+
+// Shows that the user teaches this quiz's class. Only this module can make one.
+pub check Teaching { pub readonly quiz_id: Text, pub readonly quiz: Quiz }
+
+pub fn teaching(db: State, user: User, quiz_id: Str) -> Teaching {
+  claim if succeeds {
+    result.quiz_id == quiz_id
+      and db.quizzes.get(quiz_id) is some(saved)
+      and db.classes.get(saved.class_id)?.teacher_id == user.id
+  }
+
+  if db.quizzes.get(quiz_id) is some(quiz)
+      and db.classes.get(quiz.class_id) is some(class)
+      and teaches(user, class) {
+    return Teaching { quiz_id, quiz }
+  }
+
+  fail no_such_quiz()
+}
+
+fn no_such_quiz() -> calls.CallError {
+  calls.not_found("That quiz has been deleted, or it isn't one of yours.")
+}
+
+pub fn Teaching.questions(self, db: State) -> List<Question> { read_questions(db, @quiz_id) }
+
+// ## Private rows
+// main.stet claims that nothing else looks inside them.
+
+fn read_questions(db: State, quiz_id: Str) -> List<Question> {
+  stored = db.questions.get(quiz_id) else return []
+  stored.read(private_rows.read_as(quiz_id)) else panic("a quiz owns its questions")
 }

@@ -60,6 +60,10 @@ export mutation rename(user: User, edit db: State, class_id: Text, change: Edit<
 
 export mutation delete(user: User, edit db: State, class_id: Text) {
   _ = access.taught_class(db, user, class_id)
+  if db.quizzes.count_by(it => it.class, class_id) > 0 {
+    fail calls.invalid("This class still has quizzes. Delete those first.")
+  }
+
   for key in db.students.all().under(class_id).keys() { db.students.remove(key) }
   for key in db.teams.all().under(class_id).keys() { db.teams.remove(key) }
   db.classes.remove(class_id)

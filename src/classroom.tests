@@ -4,8 +4,11 @@ import server/scenarios { TestClient }
 import ./account { joined }
 import ./classes
 import ./people { invited }
+import ./question { QuestionForm }
+import ./quizzes
 import ./studying
 import ./teams
+import ./writing
 
 pub data Classroom {
   id: Text,
@@ -55,4 +58,23 @@ pub fn Classroom.team_id(self, name: Str) -> Text {
 
 pub fn Classroom.place(self, name: Str, team: Str) {
   @tess.send(Server.teams.place(@id, @student_id(name), @team_id(team)))
+}
+
+// The right answers are B, C and A.
+pub const three_questions: List<QuestionForm> = [
+  QuestionForm {
+    prompt: "Which is a mammal?",
+    choices: ["Shark", "Whale", "Trout", "Squid"],
+    right: 1,
+    explanation: "Whales nurse their young.",
+  },
+  QuestionForm { prompt: "Which is an insect?", choices: ["Spider", "Tick", "Ant"], right: 2 },
+  QuestionForm { prompt: "Is a bat blind?", choices: ["No", "Yes"], right: 0 },
+]
+
+// Writes a quiz that has those questions, and returns its id.
+pub fn Classroom.draft(self) -> Text {
+  quiz = @tess.send(Server.quizzes.create(@id, "Animals"))
+  for typed in three_questions { @tess.send(Server.writing.add(quiz, typed)) }
+  quiz
 }

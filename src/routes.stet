@@ -5,16 +5,18 @@ import ./account
 import ./account_mail
 import ./classes
 import ./people
+import ./quizzes
 import ./reset
 import ./state { database }
 import ./studying
 import ./teams
+import ./writing
 
 // To keep one user from filling the server, add `calls_per_tenant` (`stet doc OVERLOAD`).
 pub fn config() -> http.Config {
   http.Config {
     // The log shows each mutation's id, so it mustn't be a secret.
-    logged_params: ["id", "class_id"],
+    logged_params: ["id", "class_id", "quiz_id"],
   }
 }
 
@@ -23,9 +25,11 @@ pub fn add(edit router: backend.Router) {
   account.add_routes(edit router)
   classes.add_routes(edit router)
   people.add_routes(edit router)
+  quizzes.add_routes(edit router)
   reset.add_routes(edit router)
   studying.add_routes(edit router)
   teams.add_routes(edit router)
+  writing.add_routes(edit router)
   backend.add_sign_out(edit router, database)
   router.background(() => account_mail.send_codes(database))
   router.background(() => account_mail.send_links(database))

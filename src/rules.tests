@@ -2,15 +2,18 @@
 // one were weakened.
 import server/saved_state
 import ./roles { Role }
-import ./state { Class, Student, Team }
+import ./state { Class, Stage, Student, Team }
 
-// Tess teaches biology to Ann.
-fn school() -> State {
+// Tess teaches biology to Ann, and has a quiz at this stage.
+fn school(stage: Stage = :draft) -> State {
   var db = State {}
   db.classes.insert("bio", class_of("tess"))
   db.students.insert(("bio", "ann"), Student {})
+  db.quizzes.insert("quiz", quiz_at(stage))
   db
 }
+
+fn quiz_at(stage: Stage) -> Quiz { Quiz { class_id: "bio", title: "Cells", stage } }
 
 fn class_of(teacher_id: Str) -> Class { Class { name: "Biology", teacher_id, code: "CODE" } }
 
@@ -58,4 +61,21 @@ test "teams are small" {
   crowded.students.insert(("bio", "8"), placed)
   expect broken_by(crowded, "tess", db => db.students.put(("bio", "ann"), placed))
     == "teams are small"
+}
+
+test "only its teacher moves a quiz on, and never back" {
+  rule = "only its teacher moves a quiz on, and never back"
+  expect broken_by(school(), "tess", db => db.quizzes.put("quiz", quiz_at(:open))) is none
+  expect broken_by(school(), "ann", db => db.quizzes.put("quiz", quiz_at(:open))) == rule
+  expect broken_by(school(), "ann", db => db.quizzes.put("new", quiz_at(:draft))) == rule
+  expect broken_by(school(), "ann", db => db.quizzes.remove("quiz")) == rule
+  expect broken_by(school(:open), "tess", db => db.quizzes.put("quiz", quiz_at(:draft))) == rule
+  expect broken_by(school(:closed), "tess", db => db.quizzes.put("quiz", quiz_at(:open))) == rule
+}
+
+test "questions only change in their teacher's draft" {
+  rule = "questions only change in their teacher's draft"
+  expect broken_by(school(), "tess", db => db.set_questions("quiz", [])) is none
+  expect broken_by(school(), "ann", db => db.set_questions("quiz", [])) == rule
+  expect broken_by(school(each(:open, :closed)), "tess", db => db.set_questions("quiz", [])) == rule
 }

@@ -1,8 +1,10 @@
 // What the server saves, and the rules that every change has to follow. access.stet says who may
 // see and do what.
 import server/members
+import server/private_rows { Private }
 import server/saved_state
 import server/store
+import ./question { Question }
 import ./roles { Role }
 import ./rules
 
@@ -38,6 +40,16 @@ pub StudentIndexes is store.Indexes<(Text, Text), Student> {
   }
 }
 
+pub type Stage = draft | open | closed
+
+pub data Quiz { class_id: Text, title: Title, stage: Stage = :draft }
+
+pub data QuizIndexes { class: store.Index<Text> }
+
+pub QuizIndexes is store.Indexes<Text, Quiz> {
+  fn add_keys(edit self, _id: Text, quiz: Quiz) { @class.add(quiz.class_id) }
+}
+
 pub type State {
   // By user id. Others are shown these, and not email addresses.
   pub names: store.Table<Text, UserName> = store.Table(),
@@ -48,9 +60,18 @@ pub type State {
 
   // By class and user.
   pub students: store.Table<(Text, Text), Student, store.InMemory, StudentIndexes> = store.Table(),
+
+  pub quizzes: store.Table<Text, Quiz, store.InMemory, QuizIndexes> = store.Table(),
+
+  // By quiz, which is also the row's owner.
+  pub questions: store.Table<Text, Private<List<Question>>> = store.Table(),
 }
 
 pub State is store.Tables
+
+pub fn State.set_questions(edit self, quiz_id: Str, take questions: List<Question>) {
+  @questions.put(quiz_id, Private(quiz_id, questions))
+}
 
 pub const database = saved_state.Database<State>.new()
 
@@ -72,7 +93,7 @@ pub State is saved_state.Stored {
   // This runs after every change, and nothing is saved if a rule is broken. A mutation still checks
   // first, so that it can say why not. `proved require` shows that no mutation leaves that out.
   fn rules(before: State, after: State, edit tx: saved_state.Tx) {
-    State { names, classes, teams, students } = after
+    State { names, classes, teams, students, quizzes, questions } = after
     user_id = tx.user_id
 
     own_name = names.all_changes(before.names, (id, _, _) => id == user_id)
@@ -101,5 +122,19 @@ pub State is saved_state.Stored {
     small =
       students.all_new_values(before.students, it => it.team_id, id => rules.is_small(after, id))
     tx.guard_rule("teams are small", small)
+
+    in_order = quizzes.all_changes(
+      before.quizzes,
+      (_, was, now) => rules.may_change_quiz(before, user_id, was, now),
+    )
+    kept_in_order = tx.keeps_rule("only its teacher moves a quiz on, and never back", in_order)
+    proved require kept_in_order
+
+    fixed = questions.all_changes(before.questions, (quiz_id, _, _) => {
+      rules.is_own_draft(after, user_id, quiz_id) or not quizzes.has(quiz_id)
+    })
+
+    kept_fixed = tx.keeps_rule("questions only change in their teacher's draft", fixed)
+    proved require kept_fixed
   }
 }

@@ -1,0 +1,58 @@
+// A question as it's saved, and as a teacher types it.
+import calls
+import unicode
+import ../share/limits { max_choices }
+
+// `right` is the position of the right choice.
+pub data Question {
+  key id: Text,
+  prompt: Prompt,
+  choices: List<ChoiceText>,
+  right: Size,
+  explanation: Explanation = "",
+} where 2 <= choices.size <= max_choices and right < choices.size
+
+pub type Prompt = Text
+  where not it.is_blank() and it.char_count() <= 1_000,
+    "Enter a question of up to 1,000 characters."
+
+pub type ChoiceText = Text where it.char_count() <= 300, "Keep each choice to 300 characters."
+
+pub type Explanation = Text
+  where it.char_count() <= 1_000, "Keep the explanation to 1,000 characters."
+
+// The form has a field for every possible choice, and any of them may be left blank.
+pub data QuestionForm {
+  prompt: Prompt,
+  choices: List<ChoiceText>,
+  right: Int?,
+  explanation: Explanation = "",
+}
+
+pub fn Question.to_form(self) -> QuestionForm {
+  var choices = copy @choices
+  choices.grow_by(max_choices - choices.size, "")
+  QuestionForm { prompt: @prompt, choices, right: @right, explanation: @explanation }
+}
+
+// Drops the blank choices, or fails with a message for the teacher.
+pub fn QuestionForm.to_question(self, id: Str) -> Question {
+  // The choice that was marked is still the right one when the blanks have gone.
+  claim if succeeds {
+    @right is some(at) and @choices.get(at) == result.choices[result.right]
+  }
+
+  choices = @choices.filter(choice => not choice.is_blank())
+  if not (2 <= choices.size <= max_choices) {
+    fail calls.invalid("Give from 2 to {max_choices} choices.")
+  }
+
+  if Set.of(choices.map(choice => Text(unicode.trim(choice)))).size < choices.size {
+    fail calls.invalid("Two of the choices are the same.")
+  }
+
+  unmarked = calls.invalid("Mark one of the choices as right.")
+  marked = @choices.get(@right else fail unmarked) else fail unmarked
+  right = choices.find(marked) else fail unmarked
+  Question { id, prompt: @prompt, choices, right, explanation: @explanation }
+}

@@ -1,0 +1,60 @@
+import server/scenarios
+import ./classes
+import ./classroom { classroom, three_questions }
+import ./main { play }
+import ./people { invited }
+import ./quizzes
+
+with scenarios
+
+test "questions can be moved, but not removed from a screen that's behind" {
+  play(() => {
+    room = classroom()
+    quiz = room.draft()
+    seen = room.tess.send(Server.writing.questions(quiz))
+    room.tess.send(Server.writing.move(quiz, seen[2].id, seen[1].id))
+    room.tess.send(Server.writing.move(quiz, seen[0].id, none))
+    expect room.tess.send(Server.writing.questions(quiz)) == seen.reversed()
+
+    change = Edit.of(seen[0].typed, seen[1].typed)
+    _ = room.tess.send(Server.writing.update(quiz, seen[0].id, change))
+    expect room.tess.send(Server.writing.remove(quiz, Seen.of(seen[0]))) fails e
+      and e.code == "changed_elsewhere"
+  })
+}
+
+test "a quiz takes 50 questions and no more" {
+  play(() => {
+    room = classroom()
+    adding = Server.writing.add(room.draft(), three_questions[0])
+    for _ in 4..=50 { room.tess.send(adding) }
+    expect room.tess.send(adding) fails e and e.message == "A quiz can have at most 50 questions."
+  })
+}
+
+test "neither a student nor another teacher can read, change or copy a draft" {
+  play(() => {
+    (room, (tom, _)) = (classroom(), invited("tom", :teacher))
+    (quiz, toms_class) = (room.draft(), tom.send(Server.classes.create("Physics")))
+    for outsider in [copy room.ann, tom] {
+      expect outsider.send(Server.writing.questions(quiz)) fails e and e.kind is :not_found
+      expect outsider.send(Server.writing.add(quiz, three_questions[0])) fails e
+        and e.kind is :not_found
+      expect outsider.send(Server.quizzes.copy_to(quiz, toms_class)) fails e
+        and e.kind is :not_found
+    }
+
+    expect room.tess.send(Server.quizzes.copy_to(quiz, toms_class)) fails e and e.kind is :not_found
+  })
+}
+
+test "a class isn't deleted while it has a quiz" {
+  play(() => {
+    room = classroom()
+    quiz = room.draft()
+    expect room.tess.send(Server.classes.delete(room.id)) fails e
+      and e.message.contains("Delete those first")
+    room.tess.send(Server.quizzes.delete(quiz, Seen.of(:draft)))
+    room.tess.send(Server.classes.delete(room.id))
+  })
+}
