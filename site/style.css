@@ -45,3 +45,14 @@ fieldset[name=code] { display: contents }
 
 .back { display: inline-flex; align-items: center; gap: 0.35rem; width: fit-content; margin-bottom: -1rem; color: var(--muted-foreground); text-decoration: none }
 .back:hover { color: var(--primary-text) }
+
+.prompt { white-space: pre-line }
+
+/* The link in each row covers all of it. */
+.quiz-rows { display: grid; gap: 0.5rem; padding: 0 }
+.quiz-rows > li { position: relative; display: flex; align-items: center; gap: 0.75rem; margin: 0; padding: 0.85rem 1.1rem; border: 1px solid var(--border); border-radius: var(--radius); background: var(--card) }
+.quiz-rows > li:has(a):hover { background: var(--together-wash) }
+.quiz-rows > li > div { flex: 1 }
+.quiz-rows small { color: var(--muted-foreground) }
+.quiz-rows a { color: inherit; text-decoration: none }
+.quiz-rows a::after { content: ""; position: absolute; inset: 0 }

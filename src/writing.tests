@@ -1,3 +1,4 @@
+import test_tabs { css }
 import server/scenarios
 import ./classes
 import ./classroom { classroom, three_questions }
@@ -56,5 +57,57 @@ test "a class isn't deleted while it has a quiz" {
       and e.message.contains("Delete those first")
     room.tess.send(Server.quizzes.delete(quiz, Seen.of(:draft)))
     room.tess.send(Server.classes.delete(room.id))
+  })
+}
+
+// ## Through the page
+
+test "a teacher writes a question, corrects it and removes it" with test_tabs {
+  play(() => {
+    room = classroom()
+    desk = room.tess.open_tab("/classes/{room.id}")
+    desk.type("Title of a new quiz", "Trees")
+    desk.click("Write a quiz")
+    desk.type("Question", "Which has acorns?")
+    desk.type("Choice A", "Ash")
+    desk.type("Choice C", "Oak")
+    desk.click("Add question")
+    expect desk.is_visible("Mark one of the choices as right.") and desk.value("Choice C") == "Oak"
+
+    desk.click("A is right")
+    desk.click("Add question")
+    expect desk.texts(css(".summary li span")) == ["Ash", "Oak"]
+    expect desk.is_visible("1 question")
+      and desk.value("Question") == ""
+      and not desk.is_checked("A is right")
+
+    desk.click("Edit Which has acorns?")
+    desk.click(css("dialog [aria-label='B is right']"))
+    desk.click("Save")
+    expect desk.texts(css(".summary .right span")) == ["Oak"]
+
+    desk.click("Remove Which has acorns?")
+    desk.click("Remove")
+    expect desk.is_visible("0 questions")
+  })
+}
+
+test "a teacher copies a quiz, renames the copy and deletes the original" with test_tabs {
+  play(() => {
+    room = classroom()
+    original = "/quizzes/{room.draft()}/questions"
+    desk = room.tess.open_tab(original)
+    desk.click("More for this quiz")
+    desk.click("Copy to Biology")
+    desk.click("More for this quiz")
+    desk.click("Rename")
+    desk.type("Name", "Animals again")
+    desk.click("Save")
+
+    desk.visit(original)
+    desk.click("More for this quiz")
+    desk.click("Delete quiz")
+    desk.click("Delete")
+    expect desk.texts(css(".quiz-rows a")) == ["Animals again"] and desk.is_visible("3 questions")
   })
 }

@@ -3,15 +3,24 @@ import icons { Icon }
 import router
 import widgets/dialog
 import widgets/menus
+import widgets/tabs
 import widgets/toasts
 import ../../src/classes { TaughtClass }
+import ../../src/quizzes
 import ../../src/teams
 import ./layout { Shell }
 import ./parts { BackLink, RenameDialog }
+import ./quiz_list { QuizList }
 import ./team_board { TeamBoard }
 
-view ClassScreen(class_id: Text) at "/classes/{class_id}" in Shell {
+table Tab | label: Str {
+  quizzes | "Quizzes"
+  teams   | "Teams"
+}
+
+view ClassScreen(class_id: Text, edit tab: Tab = :quizzes) at "/classes/{class_id}" in Shell {
   live taught = await Server.classes.one(class_id)
+  live listed = await Server.quizzes.list(class_id)
   live roster = await Server.teams.roster(class_id)
 
   <title>{@taught.name}</title>
@@ -24,7 +33,21 @@ view ClassScreen(class_id: Text) at "/classes/{class_id}" in Shell {
     <JoinCode code={@taught.code}/>
     <ClassMenu taught={@taught}/>
   </header>
-  <TeamBoard class_id={class_id} roster={@roster}/>
+  <tabs.Tabs
+    id="class"
+    aria-label="This class"
+    items={Tab.all}
+    selected={@tab}
+    on.select={@tab = value}
+  >
+    view label(item) { {item.label} }
+  </tabs.Tabs>
+  <tabs.Panel id="class" class="stack">
+    match @tab {
+      :quizzes => <QuizList class_id={class_id} listed={@listed}/>
+      :teams => <TeamBoard class_id={class_id} roster={@roster}/>
+    }
+  </tabs.Panel>
 }
 
 view JoinCode(code: Str) {

@@ -4,8 +4,17 @@ import editing { Draft }
 import icons { Icon }
 import widgets/dialog
 import ../../src/classes { Title }
+import ../../src/quizzes { Stage }
 
 pub view BackLink(label: Str, ...a) {<a class="back" ...><Icon name={icons.arrow_left}/>{label}</a>}
+
+pub view StageBadge(stage: Stage) {
+  match stage {
+    :draft => <span class="badge">"Draft"</span>
+    :open => <span class="badge success">"Open"</span>
+    :closed => <span class="badge primary">"Closed"</span>
+  }
+}
 
 pub view RenameDialog(heading: Str, name: Title, on.save: Edit<Title>, on.close) {
   var draft = Draft.of(name)

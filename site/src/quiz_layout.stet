@@ -1,0 +1,78 @@
+// What a teacher's screens for one quiz share.
+import calls
+import icons { Icon }
+import router
+import widgets/dialog
+import widgets/menus
+import widgets/toasts
+import ../../src/classes
+import ../../src/quizzes { TaughtQuiz }
+import ./layout { Shell }
+import ./parts { BackLink, RenameDialog, StageBadge }
+
+pub view QuizLayout(quiz_id: Text, children: view()) at "/quizzes/{quiz_id}" in Shell {
+  live quiz = await Server.quizzes.one(quiz_id)
+
+  <title>{@quiz.title}</title>
+  <BackLink href="/classes/{@quiz.class_id}" label={@quiz.class_name}/>
+  <header>
+    <hgroup>
+      <h1>{@quiz.title}</h1>
+      <p class="row">
+        <StageBadge stage={@quiz.stage}/> <span>
+          {@quiz.question_count.with_noun("question", "questions")}
+        </span>
+      </p>
+    </hgroup>
+    <QuizMenu quiz={@quiz}/>
+  </header>
+  children()
+}
+
+view QuizMenu(quiz: TaughtQuiz) {
+  live taught = Server.classes.taught()
+  live decision = calls.deciding_on(quiz.stage)
+  var is_renaming = false
+
+  action copy_to(class_id: Text) {
+    skip if running
+
+    id = await Server.quizzes.copy_to(quiz.id, class_id)
+    toasts.show("This is the copy.")
+    router.push("/quizzes/{id}/questions")
+  }
+
+  action delete() {
+    skip if running
+
+    detail = "Its questions, and any answers and scores, will be gone for good."
+    if await dialog.confirm(
+      "Delete {quiz.title}?",
+      detail,
+      accept: "Delete",
+      is_destructive: true,
+    ) {
+      await Server.quizzes.delete(quiz.id, @decision.seen)
+      router.replace("/classes/{quiz.class_id}")
+    }
+  }
+
+  <menus.Menu aria-label="More for this quiz" class="icon">
+    view label() { <Icon name={icons.ellipsis}/> }
+    <menus.MenuItem on.click={@is_renaming = true}>"Rename"</menus.MenuItem>
+    for target in @taught else [] {
+      <menus.MenuItem on.click={copy_to(target.id)}>"Copy to {target.name}"</menus.MenuItem>
+    }
+    if quiz.stage != :open {
+      <menus.MenuItem on.click={delete()}>"Delete quiz"</menus.MenuItem>
+    }
+  </menus.Menu>
+  if @is_renaming {
+    <RenameDialog
+      heading="Rename this quiz"
+      name={quiz.title}
+      on.save={await Server.quizzes.rename(quiz.id, value)}
+      on.close={@is_renaming = false}
+    />
+  }
+}
