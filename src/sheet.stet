@@ -1,0 +1,65 @@
+// One team's shared sheet for one quiz: who is on the team, and what they've tried together.
+import ../share/points { points_after }
+
+// How far a member has got by themselves.
+pub type Standing = answering | finished | excused
+
+// A question and a choice are known by their positions, which can't change once a quiz is open.
+pub data Try { question: Size, choice: Size, is_right: Bool, student_id: Text }
+
+// `members` is by user id, and `tries` is in the order that they were made.
+pub data Sheet { team_name: Text, members: Map<Text, Standing>, tries: List<Try> = [] }
+  where tries.is_empty() or members.all((_, standing) => standing != :answering)
+
+pub type Refusal = not_open | overtaken | already_solved | already_tried
+
+pub fn Sheet.is_open(self) -> Bool {
+  claim result == every _, standing in @members { standing is :finished | :excused }
+
+  @members.all((_, standing) => standing != :answering)
+}
+
+pub fn Sheet.is_solved(self, question: Int) -> Bool {
+  @tries.any(it => it.question == question and it.is_right)
+}
+
+pub fn Sheet.solved_count(self) -> Int { @tries.count(it => it.is_right) }
+
+pub fn Sheet.first_try(self, question: Int) -> Try? {
+  @tries.first_where(it => it.question == question)
+}
+
+pub fn Sheet.points(self, question: Int, choice_count: Size) -> Int {
+  if not @is_solved(question) { return 0 }
+  points_after(@tries.count(it => it.question == question and not it.is_right), choice_count)
+}
+
+// `tries_seen` is how many tries the sheet showed when the student chose. If there are more by now,
+// a teammate has pressed meanwhile, and this press is refused.
+pub fn Sheet.spend(edit self, attempt: Try, tries_seen: Int) {
+  spec is_wasted = any earlier in old @tries {
+    earlier.question == attempt.question and (earlier.is_right or earlier.choice == attempt.choice)
+  }
+
+  claim succeeds == (old @is_open() and tries_seen == old @tries.size and not is_wasted)
+  claim if fails { identical(self, old self) } else { @tries == old @tries + [attempt] }
+  claim identical(@members, old @members) and @team_name == old @team_name
+
+  if not @is_open() { fail Refusal.not_open }
+  if tries_seen != @tries.size { fail Refusal.overtaken }
+  if @is_solved(attempt.question) { fail Refusal.already_solved }
+  if @tries.any(it => it.question == attempt.question and it.choice == attempt.choice) {
+    fail Refusal.already_tried
+  }
+
+  @tries.push(attempt)
+}
+
+// Of two teammates who press while looking at the same sheet, at most one spends a try, whatever
+// they choose. Nothing calls this, since it's only here to be proved.
+pub fn press_at_once(edit sheet: Sheet, first: Try, second: Try, tries_seen: Int) {
+  claim sheet.tries.size <= old sheet.tries.size + 1
+
+  sheet.spend(first, tries_seen) catch _ {}
+  sheet.spend(second, tries_seen) catch _ {}
+}
