@@ -5,6 +5,7 @@ import server/backend { User }
 import server/private_rows
 import ./question { Question }
 import ./roles
+import ./sheet { Sheet }
 import ./state { Class, Quiz, State, Student, Team }
 
 // ## Classes
@@ -85,6 +86,11 @@ fn no_such_quiz() -> calls.CallError {
 }
 
 pub fn Teaching.questions(self, db: State) -> List<Question> { read_questions(db, @quiz_id) }
+
+// Every team's sheet, by the team's id.
+pub fn Teaching.sheets(self, db: State) -> Map<Text, Sheet> {
+  Map.of(db.sheets.all().under(@quiz_id).to_list(), ((key, sheet)) => (key.1, sheet))
+}
 
 // ## Private rows
 // main.stet claims that nothing else looks inside them.

@@ -6,6 +6,7 @@ import ./classes
 import ./people { invited }
 import ./question { QuestionForm }
 import ./quizzes
+import ./running
 import ./studying
 import ./teams
 import ./writing
@@ -77,4 +78,21 @@ pub fn Classroom.draft(self) -> Text {
   quiz = @tess.send(Server.quizzes.create(@id, "Animals"))
   for typed in three_questions { @tess.send(Server.writing.add(quiz, typed)) }
   quiz
+}
+
+pub fn Classroom.open_quiz(self) -> Text {
+  quiz = @draft()
+  @tess.send(Server.running.open(quiz))
+  quiz
+}
+
+pub fn Classroom.set_excused(self, quiz: Str, name: Str, is_excused: Bool) {
+  for team in @tess.send(Server.running.progress(quiz)).teams {
+    member = team.members.first_where(it => it.name == name) else continue
+    @tess.send(Server.running.set_excused(quiz, team.id, member.id, is_excused))
+  }
+}
+
+pub fn Classroom.add_latecomer(self, quiz: Str, name: Str, team: Str) {
+  @tess.send(Server.running.add_latecomer(quiz, @team_id(team), @student_id(name)))
 }

@@ -80,7 +80,11 @@ export mutation rename(user: User, edit db: State, quiz_id: Text, change: Edit<T
 
 // `seen_stage` keeps someone who means to delete a draft from deleting a class's scores.
 export mutation delete(user: User, edit db: State, quiz_id: Text, seen_stage: calls.Seen<Stage>) {
-  seen_stage.check_unchanged(access.teaching(db, user, quiz_id).quiz.stage)
+  stage = access.teaching(db, user, quiz_id).quiz.stage
+  if stage == :open { fail calls.invalid("Close this quiz before you delete it.") }
+  seen_stage.check_unchanged(stage)
+
+  _ = db.sheets.remove_range(:under(quiz_id))
   db.questions.remove(quiz_id)
   db.quizzes.remove(quiz_id)
 }

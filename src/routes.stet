@@ -7,6 +7,7 @@ import ./classes
 import ./people
 import ./quizzes
 import ./reset
+import ./running
 import ./state { database }
 import ./studying
 import ./teams
@@ -27,6 +28,7 @@ pub fn add(edit router: backend.Router) {
   people.add_routes(edit router)
   quizzes.add_routes(edit router)
   reset.add_routes(edit router)
+  running.add_routes(edit router)
   studying.add_routes(edit router)
   teams.add_routes(edit router)
   writing.add_routes(edit router)

@@ -1,6 +1,7 @@
 // How each kind of row may change. `State.rules` asks these about every row that a change touches,
 // whichever mutation made it. `was` is none for a new row, and `now` for one that's removed.
 import ../share/limits { max_team_size }
+import ./sheet { Sheet, Standing }
 import ./state { Quiz, State }
 
 pub fn teaches(db: State, user_id: Str, class_id: Str) -> Bool {
@@ -23,8 +24,43 @@ pub fn may_change_quiz(db: State, user_id: Str, was: Quiz?, now: Quiz?) -> Bool 
   }
 }
 
+fn teaches_quiz(db: State, user_id: Str, quiz_id: Str) -> Bool {
+  db.quizzes.get(quiz_id) is some(quiz) and teaches(db, user_id, quiz.class_id)
+}
+
 pub fn is_own_draft(db: State, user_id: Str, quiz_id: Str) -> Bool {
-  db.quizzes.get(quiz_id) is some(quiz)
-    and quiz.stage == :draft
-    and teaches(db, user_id, quiz.class_id)
+  teaches_quiz(db, user_id, quiz_id) and db.quizzes.get(quiz_id)?.stage == :draft
+}
+
+// What students have done is only removed along with its whole quiz.
+pub fn is_running_or_gone(db: State, quiz_id: Str, is_removed: Bool) -> Bool {
+  if is_removed { not db.quizzes.has(quiz_id) } else { db.quizzes.get(quiz_id)?.stage == :open }
+}
+
+pub fn may_change_members(db: State, user_id: Str, quiz_id: Str, was: Sheet?, now: Sheet?) -> Bool {
+  later = now else return true
+  is_teacher = teaches_quiz(db, user_id, quiz_id)
+  earlier =
+    was else return is_teacher and later.members.all((_, standing) => standing == :answering)
+  earlier.members.all((id, _) => later.members.has(id)) and later.members.all((id, standing) => {
+    earlier.members.get(id) == standing
+      or may_move(earlier.members.get(id), standing, id == user_id, is_teacher)
+  })
+}
+
+fn may_move(from: Standing?, to: Standing, is_self: Bool, is_teacher: Bool) -> Bool {
+  if to == :finished { is_self and from == :answering } else { is_teacher and from != :finished }
+}
+
+pub fn may_change_tries(user_id: Str, was: Sheet?, now: Sheet?) -> Bool {
+  later = now else return true
+  earlier = was else return later.tries.is_empty()
+  if later.tries == earlier.tries { return true }
+
+  count = earlier.tries.size
+  earlier.is_open()
+    and earlier.members.has(user_id)
+    and later.tries.size == count + 1
+    and later.tries[..count] == earlier.tries
+    and later.tries[count].student_id == user_id
 }

@@ -2,6 +2,7 @@
 // one were weakened.
 import server/saved_state
 import ./roles { Role }
+import ./sheet { Try }
 import ./state { Class, Stage, Student, Team }
 
 // Tess teaches biology to Ann, and has a quiz at this stage.
@@ -78,4 +79,61 @@ test "questions only change in their teacher's draft" {
   expect broken_by(school(), "tess", db => db.set_questions("quiz", [])) is none
   expect broken_by(school(), "ann", db => db.set_questions("quiz", [])) == rule
   expect broken_by(school(each(:open, :closed)), "tess", db => db.set_questions("quiz", [])) == rule
+}
+
+// ## Sheets
+
+const owls: (Text, Text) = ("quiz", "owls")
+
+// Ann's team of one, on whose sheet each of `tried_by` has made a try.
+fn sheet_with(ann: Standing, tried_by: [Str] = []) -> Sheet {
+  var members = Map<Text, Standing>()
+  members["ann"] = ann
+  tries = tried_by.map(student_id => Try { question: 0, choice: 0, is_right: false, student_id })
+  Sheet { team_name: "Owls", members, tries }
+}
+
+fn taking(sheet: Sheet, stage: Stage = :open) -> State {
+  var db = school(stage)
+  db.sheets.insert(owls, sheet)
+  db
+}
+
+fn replacing(was: Sheet, user_id: Str, now: Sheet) -> Text? {
+  broken_by(taking(was), user_id, db => db.sheets.put(owls, now))
+}
+
+test "a sheet only changes while its quiz is open" {
+  rule = "a sheet only changes while its quiz is open"
+  closed = taking(sheet_with(:finished), :closed)
+  expect broken_by(closed, "ann", db => db.sheets.put(owls, sheet_with(:finished, ["ann"]))) == rule
+  expect broken_by(taking(sheet_with(:finished)), "tess", db => db.sheets.remove(owls)) == rule
+}
+
+test "students hand in for good, and only teachers excuse" {
+  rule = "students hand in for good, and only teachers excuse"
+  expect replacing(sheet_with(:answering), "ann", sheet_with(:finished)) is none
+  expect replacing(sheet_with(:answering), "tess", sheet_with(:excused)) is none
+  expect replacing(sheet_with(:answering), "tess", sheet_with(:finished)) == rule
+  expect replacing(sheet_with(:answering), "ann", sheet_with(:excused)) == rule
+  expect replacing(sheet_with(:excused), "ann", sheet_with(:finished)) == rule
+  expect replacing(sheet_with(:answering), "tess", Sheet("Owls", [])) == rule
+  expect replacing(
+    sheet_with(:finished),
+    each("ann", "tess"),
+    sheet_with(each(:answering, :excused)),
+  ) == rule
+}
+
+test "a member adds one try at a time to an open sheet" {
+  rule = "a member adds one try at a time to an open sheet"
+  (ready, tried) = (sheet_with(:finished), sheet_with(:finished, ["ann"]))
+  expect replacing(ready, "ann", tried) is none
+  expect replacing(sheet_with(:answering), "ann", tried) == rule
+  expect replacing(ready, "tess", sheet_with(:finished, ["tess"])) == rule
+  expect replacing(ready, "ann", sheet_with(:finished, ["bo"])) == rule
+  expect replacing(ready, "ann", sheet_with(:finished, ["ann", "ann"])) == rule
+  expect replacing(sheet_with(:finished, ["bo"]), "ann", sheet_with(:finished, ["ann", "ann"]))
+    == rule
+  expect replacing(tried, each("ann", "tess"), ready) == rule
 }

@@ -13,6 +13,10 @@ pub data Sheet { team_name: Text, members: Map<Text, Standing>, tries: List<Try>
 
 pub type Refusal = not_open | overtaken | already_solved | already_tried
 
+pub fn Sheet.new(team_name: Str, student_ids: [Text]) -> Sheet {
+  Sheet { team_name, members: Map.of(student_ids, id => (id, Standing.answering)) }
+}
+
 pub fn Sheet.is_open(self) -> Bool {
   claim result == every _, standing in @members { standing is :finished | :excused }
 

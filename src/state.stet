@@ -1,5 +1,6 @@
 // What the server saves, and the rules that every change has to follow. access.stet says who may
 // see and do what.
+import calls
 import server/members
 import server/private_rows { Private }
 import server/saved_state
@@ -7,6 +8,7 @@ import server/store
 import ./question { Question }
 import ./roles { Role }
 import ./rules
+import ./sheet { Sheet }
 
 // A form shows the message that follows each `where`.
 pub type UserName = Text
@@ -44,10 +46,27 @@ pub type Stage = draft | open | closed
 
 pub data Quiz { class_id: Text, title: Title, stage: Stage = :draft }
 
+pub fn Quiz.check_is_open(self) {
+  match @stage {
+    :draft => fail calls.invalid("This quiz hasn't been opened yet.")
+    :open => {}
+    :closed => fail calls.invalid("This quiz has been closed.")
+  }
+}
+
 pub data QuizIndexes { class: store.Index<Text> }
 
 pub QuizIndexes is store.Indexes<Text, Quiz> {
   fn add_keys(edit self, _id: Text, quiz: Quiz) { @class.add(quiz.class_id) }
+}
+
+pub data SheetIndexes { member: store.Index<(Text, Text)> }
+
+pub SheetIndexes is store.Indexes<(Text, Text), Sheet> {
+  // The keys are unique, so no student is on two teams in one quiz.
+  fn add_keys(edit self, key: (Text, Text), sheet: Sheet) {
+    for student_id, _ in sheet.members { @member.add_unique((key.0, student_id)) }
+  }
 }
 
 pub type State {
@@ -65,12 +84,20 @@ pub type State {
 
   // By quiz, which is also the row's owner.
   pub questions: store.Table<Text, Private<List<Question>>> = store.Table(),
+
+  // By quiz and team.
+  pub sheets: store.Table<(Text, Text), Sheet, store.InMemory, SheetIndexes> = store.Table(),
 }
 
 pub State is store.Tables
 
 pub fn State.set_questions(edit self, quiz_id: Str, take questions: List<Question>) {
   @questions.put(quiz_id, Private(quiz_id, questions))
+}
+
+// Finds the sheet that a student is on in a quiz, with its key.
+pub fn State.sheet_of(self, quiz_id: Str, student_id: Str) -> ((Text, Text), Sheet)? {
+  @sheets.find(it => it.member, (quiz_id, student_id))
 }
 
 pub const database = saved_state.Database<State>.new()
@@ -93,7 +120,7 @@ pub State is saved_state.Stored {
   // This runs after every change, and nothing is saved if a rule is broken. A mutation still checks
   // first, so that it can say why not. `proved require` shows that no mutation leaves that out.
   fn rules(before: State, after: State, edit tx: saved_state.Tx) {
-    State { names, classes, teams, students, quizzes, questions } = after
+    State { names, classes, teams, students, quizzes, questions, sheets } = after
     user_id = tx.user_id
 
     own_name = names.all_changes(before.names, (id, _, _) => id == user_id)
@@ -136,5 +163,24 @@ pub State is saved_state.Stored {
 
     kept_fixed = tx.keeps_rule("questions only change in their teacher's draft", fixed)
     proved require kept_fixed
+
+    while_open = sheets.all_changes(
+      before.sheets,
+      (key, _, now) => rules.is_running_or_gone(after, key.0, now is none),
+    )
+    kept_while_open = tx.keeps_rule("a sheet only changes while its quiz is open", while_open)
+    proved require kept_while_open
+
+    standings = sheets.all_changes(
+      before.sheets,
+      (key, was, now) => rules.may_change_members(before, user_id, key.0, was, now),
+    )
+    kept_standings = tx.keeps_rule("students hand in for good, and only teachers excuse", standings)
+    proved require kept_standings
+
+    tries =
+      sheets.all_changes(before.sheets, (_, was, now) => rules.may_change_tries(user_id, was, now))
+    kept_tries = tx.keeps_rule("a member adds one try at a time to an open sheet", tries)
+    proved require kept_tries
   }
 }

@@ -76,16 +76,25 @@ export mutation place(
   student = access.taught_student(db, user, class_id, student_id)
   if team_id is some(id) and student.team_id != id {
     team = access.taught_team(db, user, class_id, id)
-    if size_of(db, id) >= max_team_size {
-      fail calls.invalid("{team.name} is full. A team has at most {max_team_size} students.")
-    }
+    if size_of(db, id) >= max_team_size { fail full_team(team.name) }
   }
 
   db.students.put((class_id, student_id), Student { team_id })
 }
 
+pub fn full_team(name: Str) -> calls.CallError {
+  calls.invalid("{name} is full. A team has at most {max_team_size} students.")
+}
+
 export mutation remove_student(user: User, edit db: State, class_id: Text, student_id: Text) {
   _ = access.taught_student(db, user, class_id, student_id)
+  for (quiz_id, quiz) in db.quizzes.all_with_key(it => it.class, class_id).to_list() {
+    (_, sheet) = db.sheet_of(quiz_id, student_id) else continue
+    if quiz.stage == :open and sheet.members.get(student_id) == :answering {
+      fail calls.invalid("Their team is waiting for them in {quiz.title}. Excuse them there first.")
+    }
+  }
+
   db.students.remove((class_id, student_id))
 }
 

@@ -1,0 +1,121 @@
+// A teacher opens a quiz, follows the teams as they take it, and closes it.
+import calls
+import server/backend { User }
+import ../share/limits { max_team_size }
+import ./access
+import ./account
+import ./sheet { Sheet }
+import ./state { Quiz, State }
+import ./teams { ListedStudent }
+
+pub type Standing = sheet.Standing
+
+pub data MemberProgress { key id: Text, name: Text, standing: Standing }
+
+pub data TeamProgress {
+  key id: Text,
+  name: Text,
+  members: List<MemberProgress>,
+  has_tried: Bool,
+  solved: Int,
+}
+
+// This has no answers or scores, so that it can be shown to the room. `left_out` are the students
+// who are on none of the quiz's teams.
+pub data Progress { teams: List<TeamProgress>, left_out: List<ListedStudent> }
+
+export query progress(user: User, db: State, quiz_id: Text) -> Progress {
+  teaching = access.teaching(db, user, quiz_id)
+  students = teams.students_of(db, teaching.quiz.class_id)
+  Progress {
+    teams: teaching.sheets(db).map((id, team) => TeamProgress {
+      id,
+      name: team.team_name,
+      members: team.members.map((student_id, standing) => MemberProgress {
+        id: student_id,
+        name: account.name_of(db, student_id),
+        standing,
+      }),
+      has_tried: not team.tries.is_empty(),
+      solved: team.solved_count(),
+    }),
+    left_out: students.filter(student => db.sheet_of(quiz_id, student.id) is none),
+  }
+}
+
+// Each team that has members gets a sheet, which keeps those members whatever happens to the class.
+export mutation open(user: User, edit db: State, quiz_id: Text) {
+  teaching = access.teaching(db, user, quiz_id)
+  quiz = teaching.quiz
+  if quiz.stage != :draft { fail calls.invalid("This quiz has already been opened.") }
+  if teaching.questions(db).is_empty() {
+    fail calls.invalid("Add a question before you open the quiz.")
+  }
+
+  students = teams.students_of(db, quiz.class_id)
+  if students.all(student => student.team_id is none) {
+    fail calls.invalid("Place your students in teams before you open the quiz.")
+  }
+
+  db.quizzes.put(quiz_id, Quiz { ..quiz, stage: :open })
+  for team in teams.teams_of(db, quiz.class_id) {
+    ids = students.filter(student => student.team_id == team.id).map(student => student.id)
+    if not ids.is_empty() { db.sheets.insert((quiz_id, team.id), Sheet(team.name, ids)) }
+  }
+}
+
+export mutation close(user: User, edit db: State, quiz_id: Text) {
+  quiz = access.teaching(db, user, quiz_id).quiz
+  quiz.check_is_open()
+  db.quizzes.put(quiz_id, Quiz { ..quiz, stage: :closed })
+}
+
+// An excused student's team doesn't wait for them.
+export mutation set_excused(
+  user: User,
+  edit db: State,
+  quiz_id: Text,
+  team_id: Text,
+  student_id: Text,
+  is_excused: Bool,
+) {
+  var team = running_sheet(db, user, quiz_id, team_id)
+  standing =
+    team.members.get(student_id) else fail calls.not_found("That student isn't on this team.")
+  if standing == :finished {
+    fail calls.invalid("They've already handed in their answers.")
+  }
+
+  if not is_excused and not team.tries.is_empty() {
+    fail calls.invalid("The team has started its sheet, so it's too late to answer alone.")
+  }
+
+  team.members[student_id] = if is_excused { :excused } else { :answering }
+  db.sheets.put((quiz_id, team_id), team)
+}
+
+// Adds a student who had no team when the quiz was opened.
+export mutation add_latecomer(
+  user: User,
+  edit db: State,
+  quiz_id: Text,
+  team_id: Text,
+  student_id: Text,
+) {
+  var team = running_sheet(db, user, quiz_id, team_id)
+  _ = access.taught_student(db, user, access.teaching(db, user, quiz_id).quiz.class_id, student_id)
+  if team.members.has(student_id) or db.sheet_of(quiz_id, student_id) is not none {
+    fail calls.invalid("That student already has a team in this quiz.")
+  }
+
+  if team.members.size >= max_team_size { fail teams.full_team(team.team_name) }
+
+  // Once a team has made a try, its sheet gives answers away, so nobody on it can answer alone.
+  team.members[student_id] = if team.tries.is_empty() { :answering } else { :excused }
+  db.sheets.put((quiz_id, team_id), team)
+}
+
+fn running_sheet(db: State, user: User, quiz_id: Str, team_id: Str) -> Sheet {
+  access.teaching(db, user, quiz_id).quiz.check_is_open()
+  db.sheets.get((quiz_id, team_id)) else fail calls.not_found("That team isn't in this quiz.")
+}

@@ -1,0 +1,92 @@
+import calls { Seen }
+import server/scenarios
+import ./classes
+import ./classroom { classroom, student, three_questions }
+import ./main { play }
+import ./quizzes
+import ./writing
+
+with scenarios
+
+test "a quiz needs questions and teams, and is opened and closed once" {
+  play(() => {
+    room = classroom()
+    tess = copy room.tess
+    quiz = tess.send(Server.quizzes.create(tess.send(Server.classes.create("Empty")), "Quiz"))
+    expect tess.send(Server.running.open(quiz)) fails e and e.message.starts_with("Add a question")
+    tess.send(Server.writing.add(quiz, three_questions[0]))
+    expect tess.send(Server.running.open(quiz)) fails e
+      and e.message.starts_with("Place your students")
+    expect tess.send(Server.running.close(quiz)) fails e
+      and e.message == "This quiz hasn't been opened yet."
+
+    opened = room.open_quiz()
+    tess.send(Server.running.close(opened))
+    expect tess.send(Server.running.open(opened)) fails e
+      and e.message.contains("already been opened")
+    expect room.set_excused(opened, "ann", true) fails e
+      and e.message == "This quiz has been closed."
+  })
+}
+
+test "an open quiz can't be edited or deleted, and keeps its teams" {
+  play(() => {
+    room = classroom()
+    _ = room.tess.send(Server.teams.add(room.id))
+    quiz = room.open_quiz()
+    expect room.tess.send(Server.writing.add(quiz, three_questions[0])) fails e
+      and e.message.contains("can't change")
+    expect room.tess.send(Server.quizzes.delete(quiz, Seen.of(:open))) fails e
+      and e.message.starts_with("Close this quiz")
+
+    room.place("ann", "Herons")
+    room.tess.send(Server.teams.delete(room.id, room.team_id("Otters")))
+    listed = room.tess.send(Server.running.progress(quiz)).teams
+    expect listed.map(team => "{team.name}: {team.members.map(it => it.name).join(" ")}")
+      == ["Otters: ann bo", "Herons: cy di"]
+
+    room.tess.send(Server.running.close(quiz))
+    expect room.tess.send(Server.quizzes.delete(quiz, Seen.of(:draft))) fails e
+      and e.code == "changed_elsewhere"
+    room.tess.send(Server.quizzes.delete(quiz, Seen.of(:closed)))
+  })
+}
+
+test "a latecomer gets one team, which mustn't be full" {
+  play(() => {
+    room = classroom()
+    quiz = room.open_quiz()
+    expect room.add_latecomer(quiz, "cy", "Otters") fails e
+      and e.message.contains("already has a team")
+    for number in 3..=9 { _ = student("late{number}", room.code()) }
+    for number in 3..=8 { room.add_latecomer(quiz, "late{number}", "Otters") }
+    expect room.add_latecomer(quiz, "late9", "Otters") fails e
+      and e.message.starts_with("Otters is full.")
+    expect room.tess.send(Server.running.progress(quiz)).left_out.map(it => it.name) == ["late9"]
+  })
+}
+
+test "a student isn't removed from the class while their team waits for them" {
+  play(() => {
+    room = classroom()
+    (quiz, removing) =
+      (room.open_quiz(), Server.teams.remove_student(room.id, room.student_id("bo")))
+    expect room.tess.send(removing) fails e
+      and e.message == "Their team is waiting for them in Animals. Excuse them there first."
+    room.set_excused(quiz, "bo", true)
+    room.tess.send(removing)
+  })
+}
+
+test "a student can't open or close a quiz, follow it, or excuse a teammate" {
+  play(() => {
+    room = classroom()
+    quiz = room.open_quiz()
+    excusing = Server.running.set_excused(quiz, room.team_id("Otters"), room.student_id("bo"), true)
+    for call in [Server.running.open(room.draft()), Server.running.close(quiz), excusing] {
+      expect room.ann.send(call) fails e and e.kind is :not_found
+    }
+
+    expect room.ann.send(Server.running.progress(quiz)) fails e and e.kind is :not_found
+  })
+}
