@@ -16,15 +16,13 @@
   --right-wash: color-mix(in srgb, var(--right) 11%, var(--card));
   --wrong: light-dark(#b5372f, #ff948b);
   --wrong-wash: color-mix(in srgb, var(--wrong) 8%, var(--card));
-  --paper: light-dark(#faf8f4, var(--background));
 }
 
-body, .shell, .shell > main { background: var(--paper) }
 .shell > main.flow { max-width: 70rem }
 h1 { font-size: 2.1rem }
 h2 { font-size: 1.4rem }
 h3 { font-size: 1.2rem }
-h1, h2, h3 { overflow-wrap: anywhere }
+h1, h2, h3 { font-family: var(--font-heading); overflow-wrap: anywhere }
 
 .brand { display: flex; align-items: center; gap: 0.4rem; color: inherit; font: 700 1.2rem var(--font-heading); text-decoration: none }
 .brand svg { width: 2.6rem; height: 1.4rem; padding: 0; border-radius: 0; background: none }
@@ -46,7 +44,8 @@ fieldset[name=code] { display: contents }
 .back { display: inline-flex; align-items: center; gap: 0.35rem; width: fit-content; margin-bottom: -1rem; color: var(--muted-foreground); text-decoration: none }
 .back:hover { color: var(--primary-text) }
 
-.prompt { white-space: pre-line }
+.stack.roomy { gap: 1.75rem }
+.prompt { font-family: var(--font-sans); font-weight: 600; line-height: 1.35; white-space: pre-line; text-wrap: wrap }
 
 /* The link in each row covers all of it. */
 .quiz-rows { display: grid; gap: 0.5rem; padding: 0 }

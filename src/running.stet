@@ -21,7 +21,7 @@ pub data TeamProgress {
 }
 
 // This has no answers or scores, so that it can be shown to the room. `left_out` are the students
-// who are on none of the quiz's teams.
+// who are on none of the quiz's teams, or for a draft, those who would be if it were opened now.
 pub data Progress { teams: List<TeamProgress>, left_out: List<ListedStudent> }
 
 export query progress(user: User, db: State, quiz_id: Text) -> Progress {
@@ -39,7 +39,11 @@ export query progress(user: User, db: State, quiz_id: Text) -> Progress {
       has_tried: not team.tries.is_empty(),
       solved: team.solved_count(),
     }),
-    left_out: students.filter(student => db.sheet_of(quiz_id, student.id) is none),
+    left_out: students.filter(student => if teaching.quiz.stage == :draft {
+      student.team_id is none
+    } else {
+      db.sheet_of(quiz_id, student.id) is none
+    }),
   }
 }
 

@@ -1,4 +1,5 @@
 import calls { Seen }
+import test_tabs { css }
 import server/scenarios
 import ./classes
 import ./classroom { classroom, student, three_questions }
@@ -88,5 +89,32 @@ test "a student can't open or close a quiz, follow it, or excuse a teammate" {
     }
 
     expect room.ann.send(Server.running.progress(quiz)) fails e and e.kind is :not_found
+  })
+}
+
+// ## Through the page
+
+test "a teacher opens a quiz, adds a latecomer, excuses a team and closes it" with test_tabs {
+  play(() => {
+    room = classroom()
+    _ = student("ed", room.code())
+    desk = room.tess.open_tab("/quizzes/{room.draft()}/questions")
+    desk.click("Open to students")
+    expect desk.has_text(css("dialog"), "1 student has no team")
+    desk.click("Open it")
+    expect desk.texts(css(".stats dd")) == ["0 of 4", "0 of 2", "0 of 2"]
+
+    desk.click("Add ed")
+    desk.click("Add to Otters")
+    for name in ["ann", "cy", "di"] { desk.click("Excuse {name}") }
+    desk.click("Wait for ann")
+    expect desk.texts(css(".team .badge")) == ["Waiting for 3", "Working together"]
+    expect desk.texts(css(".stats dd")) == ["0 of 3", "1 of 2", "0 of 2"]
+
+    desk.click("Close quiz")
+    expect desk.has_text(css("dialog"), "2 teams haven't finished.")
+    desk.click("Close it")
+    desk.click("Progress")
+    expect desk.is_visible("Closed") and not desk.is_visible("Excuse ann")
   })
 }

@@ -7,6 +7,7 @@ import ./account_screen
 import ./class_screen
 import ./home_screen
 import ./people_screen
+import ./progress_screen
 import ./questions_screen
 import ./reset_screens
 import ./welcome { Welcome }

@@ -4,14 +4,30 @@ import icons { Icon }
 import router
 import widgets/dialog
 import widgets/menus
+import widgets/tabs
 import widgets/toasts
 import ../../src/classes
-import ../../src/quizzes { TaughtQuiz }
+import ../../src/quizzes { Stage, TaughtQuiz }
+import ../../src/running
 import ./layout { Shell }
 import ./parts { BackLink, RenameDialog, StageBadge }
+import ./stage_button { StageButton }
+
+// Each tab is a screen, whose address ends in the tab's name.
+pub table QuizTab | label: Str {
+  progress        | "Progress"
+  questions       | "Questions"
+}
+
+pub table first_tab(stage: Stage) -> QuizTab {
+  :draft           => :questions
+  :open or :closed => :progress
+}
 
 pub view QuizLayout(quiz_id: Text, children: view()) at "/quizzes/{quiz_id}" in Shell {
   live quiz = await Server.quizzes.one(quiz_id)
+  live progress = await Server.running.progress(quiz_id)
+  live tab = QuizTab.from_name(router.segments().last() else "") else :progress
 
   <title>{@quiz.title}</title>
   <BackLink href="/classes/{@quiz.class_id}" label={@quiz.class_name}/>
@@ -24,9 +40,23 @@ pub view QuizLayout(quiz_id: Text, children: view()) at "/quizzes/{quiz_id}" in 
         </span>
       </p>
     </hgroup>
+    <StageButton quiz={@quiz} progress={@progress}/>
     <QuizMenu quiz={@quiz}/>
   </header>
-  children()
+  if @quiz.stage == :draft {
+    children()
+  } else {
+    <tabs.Tabs
+      id="quiz"
+      aria-label="This quiz"
+      items={QuizTab.all}
+      selected={@tab}
+      on.select={router.push("/quizzes/{quiz_id}/{value.name}")}
+    >
+      view label(item) { {item.label} }
+    </tabs.Tabs>
+    <tabs.Panel id="quiz" class="stack roomy">children()</tabs.Panel>
+  }
 }
 
 view QuizMenu(quiz: TaughtQuiz) {

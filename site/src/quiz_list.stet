@@ -3,6 +3,7 @@ import icons { Icon }
 import router
 import ../../src/quizzes { TaughtQuiz }
 import ./parts { StageBadge }
+import ./quiz_layout { first_tab }
 
 pub view QuizList(class_id: Text, listed: List<TaughtQuiz>) {
   <form
@@ -31,7 +32,7 @@ pub view QuizList(class_id: Text, listed: List<TaughtQuiz>) {
     for quiz in listed {
       <li>
         <div>
-          <h3><a href="/quizzes/{quiz.id}/questions">{quiz.title}</a></h3>
+          <h3><a href="/quizzes/{quiz.id}/{first_tab(quiz.stage).name}">{quiz.title}</a></h3>
           <small>{quiz.question_count.with_noun("question", "questions")}</small>
         </div>
         <StageBadge stage={quiz.stage}/>

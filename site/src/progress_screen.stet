@@ -1,0 +1,111 @@
+// How far each student and team has got. It has no answers or scores, so it can be projected.
+import avatar { Avatar }
+import icons { Icon }
+import widgets/menus
+import ../../src/quizzes { TaughtQuiz }
+import ../../src/running { MemberProgress, Progress, TeamProgress }
+import ./quiz_layout { QuizLayout }
+
+view ProgressScreen(quiz_id: Text) at "/quizzes/{quiz_id}/progress" in QuizLayout {
+  live quiz = await Server.quizzes.one(quiz_id)
+  live progress = await Server.running.progress(quiz_id)
+
+  <Totals teams={@progress.teams} question_count={@quiz.question_count}/>
+  if @quiz.stage == :open and not @progress.left_out.is_empty() {
+    <Latecomers quiz_id={quiz_id} progress={@progress}/>
+  }
+  <ul class="tiles teams">
+    for team in @progress.teams { <TeamCard quiz={@quiz} team={team}/> }
+  </ul>
+}
+
+view Totals(teams: List<TeamProgress>, question_count: Int) {
+  live expected = teams.flat_map(team => team.members).filter(member => member.standing != :excused)
+
+  <dl class="stats">
+    <div>
+      <dt>"Students handed in"</dt>
+      <dd>"{@expected.count(member => member.standing == :finished)} of {@expected.size}"</dd>
+    </div>
+    <div>
+      <dt>"Team sheets opened"</dt>
+      <dd>"{teams.count(team => waiting_count(team) == 0)} of {teams.size}"</dd>
+    </div>
+    <div>
+      <dt>"Teams finished"</dt>
+      <dd>"{teams.count(team => team.solved == question_count)} of {teams.size}"</dd>
+    </div>
+  </dl>
+}
+
+fn waiting_count(team: TeamProgress) -> Int { team.members.count(it => it.standing == :answering) }
+
+view Latecomers(quiz_id: Text, progress: Progress) {
+  <div class="alert warning row latecomers">
+    <span>"Not on a team in this quiz:"</span>
+    for student in progress.left_out {
+      <menus.Menu aria-label="Add {student.name}" class="small">
+        view label() { <Icon name={icons.user_plus}/> {student.name} }
+        for team in progress.teams {
+          <menus.MenuItem on.click={Server.running.add_latecomer(quiz_id, team.id, student.id)}>
+            if team.has_tried { "Add to {team.name}, as excused" } else { "Add to {team.name}" }
+          </menus.MenuItem>
+        }
+      </menus.Menu>
+    }
+  </div>
+}
+
+view TeamCard(quiz: TaughtQuiz, team: TeamProgress) {
+  <li class="card team" aria-label={team.name}>
+    <header>
+      <h2>{team.name}</h2>
+      if team.solved == quiz.question_count {
+        <span class="badge success">"Finished"</span>
+      } else if quiz.stage == :closed {
+        <span class="badge">"Didn't finish"</span>
+      } else if waiting_count(team) > 0 {
+        <span class="badge warning">"Waiting for {waiting_count(team)}"</span>
+      } else {
+        <span class="badge primary">"Working together"</span>
+      }
+    </header>
+    <ul>
+      for member in team.members { <MemberRow quiz={quiz} team={team} member={member}/> }
+    </ul>
+    <footer>
+      <progress
+        value={team.solved}
+        max={quiz.question_count}
+        aria-label="Solved by {team.name}"
+      ></progress>
+      <small>"{team.solved} of {quiz.question_count} solved"</small>
+    </footer>
+  </li>
+}
+
+view MemberRow(quiz: TaughtQuiz, team: TeamProgress, member: MemberProgress) {
+  live is_excused = member.standing == :excused
+  live verb = if @is_excused { "Wait for" } else { "Excuse" }
+
+  <li class="member">
+    <Avatar name={member.name}/>
+    <div>
+      {member.name}
+      match member.standing {
+        :answering => <small class="answering">"Answering alone"</small>
+        :finished => <small class="finished">"Handed in"</small>
+        :excused => <small>"Excused"</small>
+      }
+    </div>
+    if quiz.stage == :open and member.standing != :finished and not team.has_tried {
+      <button
+        class="small"
+        aria-label="{@verb} {member.name}"
+        on.click={await Server.running.set_excused(quiz.id, team.id, member.id, not @is_excused)}
+      >
+        if @is_excused { "Wait for them" } else { "Excuse" }
+      </button>
+    }
+  </li>
+}
