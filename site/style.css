@@ -55,3 +55,23 @@ fieldset[name=code] { display: contents }
 .quiz-rows small { color: var(--muted-foreground) }
 .quiz-rows a { color: inherit; text-decoration: none }
 .quiz-rows a::after { content: ""; position: absolute; inset: 0 }
+
+/* A question looks the same alone and together, apart from its color. */
+.question, .dock { --tone: var(--together); --wash: var(--together-wash) }
+.question.alone, .dock.alone { --tone: var(--alone-text); --wash: var(--alone-wash) }
+.question { display: grid; gap: 0.5rem; scroll-margin-block: 5rem }
+.question > * { margin: 0 }
+.question small { color: var(--muted-foreground) }
+.question .prompt { margin-bottom: 0.5rem; font-size: 1.2rem }
+
+.choice { position: relative; display: flex; align-items: center; gap: 0.75rem; width: 100%; min-height: 3.1rem; padding: 0.5rem 0.75rem; border: 1.5px solid var(--border); border-radius: var(--radius); font-weight: 400; overflow-wrap: anywhere }
+.choice > span:not(.badge) { flex: 1 }
+.choice > input { position: absolute; inset: 0; width: 100%; height: 100%; margin: 0; opacity: 0; cursor: pointer }
+label.choice:hover { border-color: var(--tone) }
+.choice:has(:checked) { border-color: var(--tone); background: var(--wash) }
+.choice:has(:focus-visible) { outline: 2px solid var(--ring); outline-offset: 2px }
+.letter { display: grid; flex: none; place-items: center; width: 1.9rem; height: 1.9rem; border-radius: 50%; background: var(--muted); font-size: 0.9rem }
+.choice:has(:checked) .letter { background: var(--tone); color: var(--card) }
+
+.dock { position: sticky; bottom: 0.75rem; z-index: 1; display: flex; align-items: center; gap: 1rem; min-height: 3.4rem; padding: 0.6rem 1rem; border: 1px solid var(--border); border-radius: var(--radius); background: var(--card); box-shadow: 0 6px 24px rgb(0 0 0 / 0.16); white-space: nowrap }
+.dock progress { flex: 1; min-width: 0 }

@@ -3,10 +3,10 @@
 import calls
 import server/backend { User }
 import server/private_rows
-import ./question { Question }
+import ./question { Asked, Question }
 import ./roles
-import ./sheet { Sheet }
-import ./state { Class, Quiz, State, Student, Team }
+import ./sheet { Sheet, Standing }
+import ./state { Answers, Class, Quiz, State, Student, Team }
 
 // ## Classes
 
@@ -92,10 +92,61 @@ pub fn Teaching.sheets(self, db: State) -> Map<Text, Sheet> {
   Map.of(db.sheets.all().under(@quiz_id).to_list(), ((key, sheet)) => (key.1, sheet))
 }
 
+pub fn Teaching.answers(self, db: State, team_id: Str, student_id: Str) -> Answers {
+  read_answers(db, @quiz_id, team_id, student_id)
+}
+
+// ## A quiz, for a student
+
+// The user's place on a team in a quiz that has been opened. Only this module can make one.
+pub check Seat {
+  pub readonly quiz_id: Text,
+  pub readonly quiz: Quiz,
+  pub readonly team_id: Text,
+  pub readonly sheet: Sheet,
+  pub readonly student_id: Text,
+  pub readonly standing: Standing,
+}
+
+pub fn seat(db: State, user: User, quiz_id: Str) -> Seat {
+  find_seat(db, user, quiz_id) else fail no_such_quiz()
+}
+
+pub fn find_seat(db: State, user: User, quiz_id: Str) -> Seat? {
+  claim if result is some(found) {
+    found.student_id == user.id and found.sheet.members.has(user.id)
+  }
+
+  quiz = try db.quizzes.get(quiz_id)
+  if not db.students.has((quiz.class_id, user.id)) { return none }
+  ((_, team_id), _) = try db.sheet_of(quiz_id, user.id)
+  sheet = try db.sheets.get((quiz_id, team_id))
+  standing = try sheet.members.get(user.id)
+  Seat { quiz_id, quiz, team_id, sheet, student_id: user.id, standing }
+}
+
+pub fn Seat.own_answers(self, db: State) -> Answers {
+  read_answers(db, @quiz_id, @team_id, @student_id)
+}
+
+pub fn Seat.questions(self, db: State) -> List<Asked> {
+  read_questions(db, @quiz_id).map(question => question.asked())
+}
+
+pub fn Seat.check_has_choice(self, db: State, question: Size, choice: Size) {
+  if @questions(db).get(question) is some(asked) and choice < asked.choices.size { return }
+  fail calls.invalid("That isn't one of the choices.")
+}
+
 // ## Private rows
 // main.stet claims that nothing else looks inside them.
 
 fn read_questions(db: State, quiz_id: Str) -> List<Question> {
   stored = db.questions.get(quiz_id) else return []
   stored.read(private_rows.read_as(quiz_id)) else panic("a quiz owns its questions")
+}
+
+fn read_answers(db: State, quiz_id: Str, team_id: Str, student_id: Str) -> Answers {
+  stored = db.answers.get((quiz_id, team_id, student_id)) else return Map()
+  stored.read(private_rows.read_as(student_id)) else panic("a student owns their answers")
 }

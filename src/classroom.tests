@@ -1,7 +1,9 @@
 // The class that most scenes start from. Tess teaches it, Ann and Bo are the Otters, and Cy and Di
 // are the Herons.
+import calls { Seen }
 import server/scenarios { TestClient }
 import ./account { joined }
+import ./alone
 import ./classes
 import ./people { invited }
 import ./question { QuestionForm }
@@ -95,4 +97,14 @@ pub fn Classroom.set_excused(self, quiz: Str, name: Str, is_excused: Bool) {
 
 pub fn Classroom.add_latecomer(self, quiz: Str, name: Str, team: Str) {
   @tess.send(Server.running.add_latecomer(quiz, @team_id(team), @student_id(name)))
+}
+
+// `letters` has an answer for each question, or a hyphen to leave it blank.
+pub fn hand_in_with(client: TestClient, quiz: Str, letters: Str) {
+  answers = letters.bytes.map(letter => "ABCDE".bytes.find(letter).map(at => Size(at)))
+  for position, answer in answers {
+    if answer is some(choice) { client.send(Server.alone.answer(quiz, position, choice)) }
+  }
+
+  client.send(Server.alone.hand_in(quiz, Seen.of(answers)))
 }

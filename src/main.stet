@@ -17,8 +17,14 @@ import ./people
 import ./routes
 import ./state { database }
 
-// Only these functions can look at a quiz's questions.
-claim never uses private_rows.read_as except [access.Teaching.questions]
+// Only these functions can look at a quiz's questions, or at what a student answered alone. Each
+// takes a value that shows who is asking.
+claim never uses private_rows.read_as except [
+  access.Teaching.questions,
+  access.Teaching.answers,
+  access.Seat.questions,
+  access.Seat.own_answers,
+]
 
 fn main() {
   system.private_file_modes()  // so that this machine's other users can't read what it saves

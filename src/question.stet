@@ -1,4 +1,4 @@
-// A question as it's saved, and as a teacher types it.
+// A question as it's saved, as a student is asked it, and as a teacher types it.
 import calls
 import unicode
 import ../share/limits { max_choices }
@@ -20,6 +20,12 @@ pub type ChoiceText = Text where it.char_count() <= 300, "Keep each choice to 30
 
 pub type Explanation = Text
   where it.char_count() <= 1_000, "Keep the explanation to 1,000 characters."
+
+pub data Asked { prompt: Text, choices: List<Text> }
+
+pub fn Question.asked(self) -> Asked {
+  Asked { prompt: @prompt, choices: @choices.map(choice => Text(choice)) }
+}
 
 // The form has a field for every possible choice, and any of them may be left blank.
 pub data QuestionForm {

@@ -3,6 +3,7 @@ import server/backend
 import server/http
 import ./account
 import ./account_mail
+import ./alone
 import ./classes
 import ./people
 import ./quizzes
@@ -10,6 +11,7 @@ import ./reset
 import ./running
 import ./state { database }
 import ./studying
+import ./taking
 import ./teams
 import ./writing
 
@@ -24,12 +26,14 @@ pub fn config() -> http.Config {
 // A file's add_routes serves its queries and mutations.
 pub fn add(edit router: backend.Router) {
   account.add_routes(edit router)
+  alone.add_routes(edit router)
   classes.add_routes(edit router)
   people.add_routes(edit router)
   quizzes.add_routes(edit router)
   reset.add_routes(edit router)
   running.add_routes(edit router)
   studying.add_routes(edit router)
+  taking.add_routes(edit router)
   teams.add_routes(edit router)
   writing.add_routes(edit router)
   backend.add_sign_out(edit router, database)

@@ -64,3 +64,8 @@ pub fn may_change_tries(user_id: Str, was: Sheet?, now: Sheet?) -> Bool {
     and later.tries[..count] == earlier.tries
     and later.tries[count].student_id == user_id
 }
+
+pub fn is_answering(db: State, key: (Text, Text, Text)) -> Bool {
+  (quiz_id, team_id, student_id) = key
+  db.sheets.get((quiz_id, team_id)) is some(sheet) and sheet.members.get(student_id) == :answering
+}

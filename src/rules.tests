@@ -1,5 +1,6 @@
 // These tests break each rule on purpose. The mutations never do, so nothing else would notice if
 // one were weakened.
+import server/private_rows { Private }
 import server/saved_state
 import ./roles { Role }
 import ./sheet { Try }
@@ -136,4 +137,16 @@ test "a member adds one try at a time to an open sheet" {
   expect replacing(sheet_with(:finished, ["bo"]), "ann", sheet_with(:finished, ["ann", "ann"]))
     == rule
   expect replacing(tried, each("ann", "tess"), ready) == rule
+}
+
+test "answers are a student's own, until they hand in" {
+  rule = "answers are a student's own, until they hand in"
+  expect answering(taking(sheet_with(:answering)), "ann") is none
+  expect answering(taking(sheet_with(:answering), :closed), "ann") == rule
+  expect answering(taking(sheet_with(:answering)), each("bo", "tess")) == rule
+  expect answering(taking(sheet_with(each(:finished, :excused))), "ann") == rule
+}
+
+fn answering(before: State, user_id: Str) -> Text? {
+  broken_by(before, user_id, db => db.answers.put(("quiz", "owls", "ann"), Private("ann", Map())))
 }

@@ -10,7 +10,7 @@ import ./teams { ListedStudent }
 
 pub type Standing = sheet.Standing
 
-pub data MemberProgress { key id: Text, name: Text, standing: Standing }
+pub data MemberProgress { key id: Text, name: Text, standing: Standing, answered: Int }
 
 pub data TeamProgress {
   key id: Text,
@@ -35,6 +35,7 @@ export query progress(user: User, db: State, quiz_id: Text) -> Progress {
         id: student_id,
         name: account.name_of(db, student_id),
         standing,
+        answered: teaching.answers(db, id, student_id).size,
       }),
       has_tried: not team.tries.is_empty(),
       solved: team.solved_count(),

@@ -69,6 +69,9 @@ pub SheetIndexes is store.Indexes<(Text, Text), Sheet> {
   }
 }
 
+// What a student has chosen alone: a choice's position for each question's.
+pub type Answers = Map<Size, Size>
+
 pub type State {
   // By user id. Others are shown these, and not email addresses.
   pub names: store.Table<Text, UserName> = store.Table(),
@@ -87,6 +90,9 @@ pub type State {
 
   // By quiz and team.
   pub sheets: store.Table<(Text, Text), Sheet, store.InMemory, SheetIndexes> = store.Table(),
+
+  // By quiz, team and student, who is the row's owner.
+  pub answers: store.Table<(Text, Text, Text), Private<Answers>> = store.Table(),
 }
 
 pub State is store.Tables
@@ -120,7 +126,7 @@ pub State is saved_state.Stored {
   // This runs after every change, and nothing is saved if a rule is broken. A mutation still checks
   // first, so that it can say why not. `proved require` shows that no mutation leaves that out.
   fn rules(before: State, after: State, edit tx: saved_state.Tx) {
-    State { names, classes, teams, students, quizzes, questions, sheets } = after
+    State { names, classes, teams, students, quizzes, questions, sheets, answers } = after
     user_id = tx.user_id
 
     own_name = names.all_changes(before.names, (id, _, _) => id == user_id)
@@ -182,5 +188,13 @@ pub State is saved_state.Stored {
       sheets.all_changes(before.sheets, (_, was, now) => rules.may_change_tries(user_id, was, now))
     kept_tries = tx.keeps_rule("a member adds one try at a time to an open sheet", tries)
     proved require kept_tries
+
+    own_answers = answers.all_changes(before.answers, (key, _, now) => {
+      rules.is_running_or_gone(after, key.0, now is none)
+        and (now is none or (key.2 == user_id and rules.is_answering(before, key)))
+    })
+
+    kept_own_answers = tx.keeps_rule("answers are a student's own, until they hand in", own_answers)
+    proved require kept_own_answers
   }
 }

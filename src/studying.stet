@@ -5,9 +5,18 @@ import ./access
 import ./account
 import ./join_code
 import ./state { State, Student }
+import ./taking { Phase }
 
 pub data OwnTeam { name: Text, members: List<Text> }
-pub data JoinedClass { key id: Text, name: Text, teacher: Text, team: OwnTeam? }
+pub data OwnQuiz { key id: Text, title: Text, phase: Phase }
+
+pub data JoinedClass {
+  key id: Text,
+  name: Text,
+  teacher: Text,
+  team: OwnTeam?,
+  quizzes: List<OwnQuiz>,
+}
 
 export query joined(user: User, db: State) -> List<JoinedClass> {
   access.joined_classes(db, user).map((id, class) => JoinedClass {
@@ -15,6 +24,16 @@ export query joined(user: User, db: State) -> List<JoinedClass> {
     name: class.name,
     teacher: account.name_of(db, class.teacher_id),
     team: own_team(db, id, user.id),
+    quizzes: own_quizzes(db, user, id),
+  })
+}
+
+// The newest comes first.
+fn own_quizzes(db: State, user: User, class_id: Str) -> List<OwnQuiz> {
+  ids = db.quizzes.all_with_key(it => it.class, class_id).reversed().keys()
+  ids.filter_map(id => {
+    seat = try access.find_seat(db, user, id)
+    some(OwnQuiz { id, title: seat.quiz.title, phase: taking.phase_of(db, seat) })
   })
 }
 

@@ -1,8 +1,9 @@
 // The first screen has the classes that someone teaches, and those that they've joined.
+import icons { Icon }
 import router
 import ../../src/account
 import ../../src/classes { TaughtClass }
-import ../../src/studying { JoinedClass }
+import ../../src/studying { JoinedClass, OwnQuiz }
 import ./layout { Field, Shell }
 
 view Home() at "/" in Shell {
@@ -41,7 +42,27 @@ view JoinedCard(joined: JoinedClass) {
     } else {
       <p class="muted">"Your teacher hasn't placed you on a team yet."</p>
     }
+    if joined.quizzes.is_empty() {
+      <p class="empty">"A quiz will appear here as soon as your teacher opens it."</p>
+    } else {
+      <ul class="quiz-rows">
+        for quiz in joined.quizzes { <OwnQuizRow quiz={quiz}/> }
+      </ul>
+    }
   </article>
+}
+
+view OwnQuizRow(quiz: OwnQuiz) {
+  <li>
+    <div><h3><a href="/take/{quiz.id}">{quiz.title}</a></h3></div>
+    match quiz.phase {
+      :alone => <span class="badge warning">"Answer alone"</span>
+      :waiting => <span class="badge">"Waiting for your team"</span>
+      :together => <span class="badge primary">"Team sheet open"</span>
+      :over => <span class="badge success">"See results"</span>
+    }
+    <Icon name={icons.chevron_right}/>
+  </li>
 }
 
 view NewClassForm() {

@@ -93,7 +93,9 @@ view MemberRow(quiz: TaughtQuiz, team: TeamProgress, member: MemberProgress) {
     <div>
       {member.name}
       match member.standing {
-        :answering => <small class="answering">"Answering alone"</small>
+        :answering => <small class="answering">
+          "{member.answered} of {quiz.question_count} answered"
+        </small>
         :finished => <small class="finished">"Handed in"</small>
         :excused => <small>"Excused"</small>
       }

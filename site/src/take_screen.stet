@@ -1,0 +1,72 @@
+// A student's screen for a quiz, which moves on by itself as they and their team do.
+import avatar { Avatar }
+import icons { Icon }
+import ../../src/taking { Phase, ShownQuiz }
+import ./alone_paper { AlonePaper }
+import ./layout { Shell }
+import ./parts { BackLink }
+
+view TakeScreen(quiz_id: Text) at "/take/{quiz_id}" in Shell {
+  live quiz = await Server.taking.quiz(quiz_id)
+  live phase = @quiz.phase
+
+  // Each phase is read from its top, wherever the last one was left.
+  task show_top {
+    restart on @phase
+
+    Window.focus("quiz-title")
+  }
+
+  <title>{@quiz.title}</title>
+  <div class="stack roomy taking">
+    <BackLink href="/" label="Your classes"/>
+    <h1 id="quiz-title" tabindex="-1">{@quiz.title}</h1>
+    <Steps phase={@phase}/>
+    match @phase {
+      :alone => <AlonePaper quiz={@quiz}/>
+      else => <WaitingRoom quiz={@quiz}/>
+    }
+  </div>
+}
+
+view Steps(phase: Phase) {
+  <ol class="steps">
+    <li class="alone" aria-current={if phase is :alone | :waiting { "step" }}>
+      <Icon name={icons.user}/>"Alone"
+    </li>
+    <li class="together" aria-current={if phase is :together { "step" }}>
+      <Icon name={icons.users}/>"Together"
+    </li>
+    <li aria-current={if phase is :over { "step" }}>
+      <Icon name={icons.flag}/>"Results"
+    </li>
+  </ol>
+}
+
+view WaitingRoom(quiz: ShownQuiz) {
+  <div class="card stack waiting">
+    <h2>
+      if quiz.standing == :excused {
+        "You're excused from answering alone"
+      } else {
+        "Your answers are in"
+      }
+    </h2>
+    <p class="muted">
+      "The sheet for {quiz.team_name} will open here when everyone has finished or been excused. Don't discuss the questions yet."
+    </p>
+    <ul>
+      for member in quiz.team {
+        <li>
+          <Avatar name={member.name}/>
+          <span class="name">{member.name}</span>
+          match member.standing {
+            :answering => <span class="badge warning">"Still answering"</span>
+            :finished => <span class="badge success">"Ready"</span>
+            :excused => <span class="badge">"Excused"</span>
+          }
+        </li>
+      }
+    </ul>
+  </div>
+}
