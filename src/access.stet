@@ -5,7 +5,7 @@ import server/backend { User }
 import server/private_rows
 import ./question { Asked, Question }
 import ./roles
-import ./sheet { Sheet, Standing }
+import ./sheet { Sheet, Standing, Try }
 import ./state { Answers, Class, Quiz, State, Student, Team }
 
 // ## Classes
@@ -130,7 +130,23 @@ pub fn Seat.own_answers(self, db: State) -> Answers {
 }
 
 pub fn Seat.questions(self, db: State) -> List<Asked> {
-  read_questions(db, @quiz_id).map(question => question.asked())
+  // A student is given a solution just when their team has found it, or the quiz is closed.
+  claim every at, asked in result {
+    (asked.solution is not none)
+      == (@quiz.stage == :closed
+        or any made in @sheet.tries { made.question == at and made.is_right })
+  }
+
+  saved = read_questions(db, @quiz_id)
+  List.filled_by(saved.size, at => saved[at].asked(@quiz.stage == :closed or @sheet.is_solved(at)))
+}
+
+// The only way for a student to learn whether a choice is right is to spend a try on it.
+pub fn Seat.spend_try(self, edit db: State, question: Size, choice: Size, tries_seen: Size) {
+  is_right = read_questions(db, @quiz_id).get(question)?.right == choice
+  var sheet = copy @sheet
+  sheet.spend(Try { question, choice, is_right, student_id: @student_id }, tries_seen)
+  db.sheets.put((@quiz_id, @team_id), sheet)
 }
 
 pub fn Seat.check_has_choice(self, db: State, question: Size, choice: Size) {

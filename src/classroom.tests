@@ -10,7 +10,9 @@ import ./question { QuestionForm }
 import ./quizzes
 import ./running
 import ./studying
+import ./taking
 import ./teams
+import ./together
 import ./writing
 
 pub data Classroom {
@@ -107,4 +109,15 @@ pub fn hand_in_with(client: TestClient, quiz: Str, letters: Str) {
   }
 
   client.send(Server.alone.hand_in(quiz, Seen.of(answers)))
+}
+
+// `words` has a word for each question, whose letters are tried in turn. A hyphen skips one.
+pub fn try_choices(client: TestClient, quiz: Str, words: Str) {
+  for position, word in words.split(' ').list() {
+    for letter in word.bytes {
+      choice = "ABCDE".bytes.find(letter) else continue
+      seen = client.send(Server.taking.quiz(quiz)).try_count
+      client.send(Server.together.try_choice(quiz, position, choice, seen))
+    }
+  }
 }

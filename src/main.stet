@@ -24,6 +24,7 @@ claim never uses private_rows.read_as except [
   access.Teaching.answers,
   access.Seat.questions,
   access.Seat.own_answers,
+  access.Seat.spend_try,
 ]
 
 fn main() {

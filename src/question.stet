@@ -21,10 +21,19 @@ pub type ChoiceText = Text where it.char_count() <= 300, "Keep each choice to 30
 pub type Explanation = Text
   where it.char_count() <= 1_000, "Keep the explanation to 1,000 characters."
 
-pub data Asked { prompt: Text, choices: List<Text> }
+pub data Solution { right: Size, explanation: Text }
+pub data Asked { prompt: Text, choices: List<Text>, solution: Solution? }
 
-pub fn Question.asked(self) -> Asked {
-  Asked { prompt: @prompt, choices: @choices.map(choice => Text(choice)) }
+pub fn Question.asked(self, shows_solution: Bool) -> Asked {
+  Asked {
+    prompt: @prompt,
+    choices: @choices.map(choice => Text(choice)),
+    solution: if shows_solution {
+      Solution { right: @right, explanation: @explanation }
+    } else {
+      none
+    },
+  }
 }
 
 // The form has a field for every possible choice, and any of them may be left blank.

@@ -13,6 +13,7 @@ import ./state { database }
 import ./studying
 import ./taking
 import ./teams
+import ./together
 import ./writing
 
 // To keep one user from filling the server, add `calls_per_tenant` (`stet doc OVERLOAD`).
@@ -35,6 +36,7 @@ pub fn add(edit router: backend.Router) {
   studying.add_routes(edit router)
   taking.add_routes(edit router)
   teams.add_routes(edit router)
+  together.add_routes(edit router)
   writing.add_routes(edit router)
   backend.add_sign_out(edit router, database)
   router.background(() => account_mail.send_codes(database))

@@ -33,8 +33,9 @@ pub fn Sheet.first_try(self, question: Int) -> Try? {
   @tries.first_where(it => it.question == question)
 }
 
-pub fn Sheet.points(self, question: Int, choice_count: Size) -> Int {
-  if not @is_solved(question) { return 0 }
+// Returns none until the question is solved.
+pub fn Sheet.points(self, question: Int, choice_count: Size) -> Int? {
+  if not @is_solved(question) { return none }
   points_after(@tries.count(it => it.question == question and not it.is_right), choice_count)
 }
 

@@ -34,6 +34,6 @@ test "a question's points go by its own tries, and only come when it's solved" {
     sheet.spend(attempt, seen)
   }
 
-  expect [0, 1, 2].map(question => sheet.points(question, 4)) == [2, 5, 0]
+  expect [0, 1, 2].map(question => sheet.points(question, 4)) == [2, 5, none]
   expect sheet.first_try(0)?.choice == 1 and sheet.solved_count() == 2
 }

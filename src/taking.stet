@@ -2,6 +2,7 @@
 import server/backend { User }
 import ./access { Seat }
 import ./account
+import ./question { Solution }
 import ./running { Standing }
 import ./state { State }
 
@@ -9,8 +10,17 @@ pub type Phase = alone | waiting | together | over
 
 pub data Teammate { key id: Text, name: Text, standing: Standing }
 
-// `own_answer` is what the student chose alone.
-pub data ShownQuestion { key position: Size, prompt: Text, choices: List<Text>, own_answer: Size? }
+pub data ShownTry { choice: Size, by: Text }
+
+pub data ShownQuestion {
+  key position: Size,
+  prompt: Text,
+  choices: List<Text>,
+  own_answer: Size?,
+  tries: List<ShownTry>,
+  points: Int?,  // None until the team has solved it.
+  solution: Solution?,
+}
 
 pub data ShownQuiz {
   key id: Text,
@@ -20,6 +30,7 @@ pub data ShownQuiz {
   team_name: Text,
   team: List<Teammate>,
   questions: List<ShownQuestion>,
+  try_count: Size,
 }
 
 export query quiz(user: User, db: State, quiz_id: Text) -> ShownQuiz {
@@ -36,6 +47,7 @@ export query quiz(user: User, db: State, quiz_id: Text) -> ShownQuiz {
       standing,
     }),
     questions: shown_questions(db, seat),
+    try_count: seat.sheet.tries.size,
   }
 }
 
@@ -50,11 +62,18 @@ fn shown_questions(db: State, seat: Seat) -> List<ShownQuestion> {
   answers = seat.own_answers(db)
   var shown = List<ShownQuestion>()
   for position, asked in seat.questions(db) {
+    tries = seat.sheet.tries.filter(it => it.question == position)
     shown.push(ShownQuestion {
       position,
       prompt: asked.prompt,
       choices: asked.choices,
       own_answer: answers.get(position),
+      tries: tries.map(it => ShownTry {
+        choice: it.choice,
+        by: account.name_of(db, it.student_id),
+      }),
+      points: seat.sheet.points(position, asked.choices.size),
+      solution: asked.solution,
     })
   }
 

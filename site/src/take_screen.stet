@@ -5,6 +5,7 @@ import ../../src/taking { Phase, ShownQuiz }
 import ./alone_paper { AlonePaper }
 import ./layout { Shell }
 import ./parts { BackLink }
+import ./team_sheet { TeamSheet }
 
 view TakeScreen(quiz_id: Text) at "/take/{quiz_id}" in Shell {
   live quiz = await Server.taking.quiz(quiz_id)
@@ -24,7 +25,8 @@ view TakeScreen(quiz_id: Text) at "/take/{quiz_id}" in Shell {
     <Steps phase={@phase}/>
     match @phase {
       :alone => <AlonePaper quiz={@quiz}/>
-      else => <WaitingRoom quiz={@quiz}/>
+      :waiting => <WaitingRoom quiz={@quiz}/>
+      :together | :over => <TeamSheet quiz={@quiz}/>
     }
   </div>
 }
