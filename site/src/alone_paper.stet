@@ -20,6 +20,7 @@ pub view AlonePaper(quiz: ShownQuiz) {
   action hand_in() {
     skip if running
 
+    // allow(unchecked-edit): These are the student's own, and include any that are still being saved.
     seen = Seen.of(@answers)
     var detail = "You can't change them afterward."
     if @blanks > 0 {
