@@ -75,3 +75,6 @@ label.choice:hover { border-color: var(--tone) }
 
 .dock { position: sticky; bottom: 0.75rem; z-index: 1; display: flex; align-items: center; gap: 1rem; min-height: 3.4rem; padding: 0.6rem 1rem; border: 1px solid var(--border); border-radius: var(--radius); background: var(--card); box-shadow: 0 6px 24px rgb(0 0 0 / 0.16); white-space: nowrap }
 .dock progress { flex: 1; min-width: 0 }
+
+.stats .alone dd:first-of-type { color: var(--alone-text) }
+.stats .together dd:first-of-type { color: var(--together) }

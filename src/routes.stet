@@ -8,6 +8,7 @@ import ./classes
 import ./people
 import ./quizzes
 import ./reset
+import ./results
 import ./running
 import ./state { database }
 import ./studying
@@ -32,6 +33,7 @@ pub fn add(edit router: backend.Router) {
   people.add_routes(edit router)
   quizzes.add_routes(edit router)
   reset.add_routes(edit router)
+  results.add_routes(edit router)
   running.add_routes(edit router)
   studying.add_routes(edit router)
   taking.add_routes(edit router)

@@ -10,6 +10,7 @@ import ./people_screen
 import ./progress_screen
 import ./questions_screen
 import ./reset_screens
+import ./results_screen
 import ./take_screen
 import ./welcome { Welcome }
 

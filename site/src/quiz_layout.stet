@@ -16,12 +16,14 @@ import ./stage_button { StageButton }
 // Each tab is a screen, whose address ends in the tab's name.
 pub table QuizTab | label: Str {
   progress        | "Progress"
+  results         | "Results"
   questions       | "Questions"
 }
 
 pub table first_tab(stage: Stage) -> QuizTab {
-  :draft           => :questions
-  :open or :closed => :progress
+  :draft  => :questions
+  :open   => :progress
+  :closed => :results
 }
 
 pub view QuizLayout(quiz_id: Text, children: view()) at "/quizzes/{quiz_id}" in Shell {

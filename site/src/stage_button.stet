@@ -37,6 +37,7 @@ pub view StageButton(quiz: TaughtQuiz, progress: Progress) {
       is_destructive: unfinished > 0,
     ) {
       await Server.running.close(quiz.id)
+      router.push("/quizzes/{quiz.id}/results")
     }
   }
 

@@ -1,0 +1,126 @@
+// A quiz's results, which only its teacher sees. scoring.stet has the rules behind them.
+import server/backend { User }
+import ./access { Teaching }
+import ./account
+import ./question { Question }
+import ./running { Standing }
+import ./scoring { Paper }
+import ./sheet { Sheet }
+import ./state { State }
+
+pub type Verdict = scoring.Verdict
+
+// `right` is none for a student who was excused.
+pub data MemberResult { key id: Text, name: Text, standing: Standing, right: Int? }
+
+pub data TeamResult {
+  key id: Text,
+  name: Text,
+  members: List<MemberResult>,
+  best_alone: Int?,
+  right_first_time: Int,
+  verdict: Verdict?,
+  points: Int,
+}
+
+// How many students handed a choice in, and how many teams tried it first.
+pub data ChoiceResult { text: Text, students: Int, teams: Int }
+
+// A team that first chose something else, though the members in `names` had the right answer.
+pub data Overruling { key team_id: Text, team: Text, first_choice: Size, names: List<Text> }
+
+pub data QuestionResult {
+  key position: Size,
+  prompt: Text,
+  choices: List<ChoiceResult>,
+  right: Size,
+  overrulings: List<Overruling>,
+  worked_out_by: List<Text>,
+}
+
+pub data Results { teams: List<TeamResult>, questions: List<QuestionResult> }
+
+export query of_quiz(user: User, db: State, quiz_id: Text) -> Results {
+  teaching = access.teaching(db, user, quiz_id)
+  (questions, teams) = (teaching.questions(db), team_work(db, teaching))
+  Results {
+    teams: teams.map(team => team_result(db, team, questions)),
+    questions: List.filled_by(questions.size, at => question_result(db, teams, at, questions[at])),
+  }
+}
+
+// All that one team did, alone and together.
+data TeamWork { id: Text, sheet: Sheet, papers: List<Paper> }
+
+fn team_work(db: State, teaching: Teaching) -> List<TeamWork> {
+  teaching.sheets(db).map((id, sheet) => TeamWork {
+    id,
+    sheet,
+    papers: sheet.members.map((student_id, standing) => Paper {
+      student_id,
+      standing,
+      answers: teaching.answers(db, id, student_id),
+    }),
+  })
+}
+
+fn team_result(db: State, team: TeamWork, questions: [Question]) -> TeamResult {
+  key = questions.map(question => question.right)
+  var points = 0
+  for at, question in questions {
+    points += team.sheet.points(at, question.choices.size) else 0
+  }
+
+  TeamResult {
+    id: team.id,
+    name: team.sheet.team_name,
+    members: team.papers.map(paper => MemberResult {
+      id: paper.student_id,
+      name: account.name_of(db, paper.student_id),
+      standing: paper.standing,
+      right: if paper.standing == :excused {
+        none
+      } else {
+        scoring.right_alone(key, paper.answers)
+      },
+    }),
+    best_alone: scoring.best_alone(key, team.papers),
+    right_first_time: scoring.right_first_time(key, team.sheet),
+    verdict: scoring.verdict(key, team.sheet, team.papers),
+    points,
+  }
+}
+
+fn question_result(
+  db: State,
+  teams: [TeamWork],
+  position: Size,
+  question: Question,
+) -> QuestionResult {
+  right = question.right
+  QuestionResult {
+    position,
+    prompt: question.prompt,
+    choices: List.filled_by(question.choices.size, choice => ChoiceResult {
+      text: question.choices[choice],
+      students: teams.sum(team => scoring.who_had(team.papers, position, choice).size),
+      teams: teams.count(team => team.sheet.first_try(position)?.choice == choice),
+    }),
+    right,
+    overrulings: teams.filter_map(team => overruling(db, team, position, right)),
+    worked_out_by: teams
+      .filter(team => scoring.worked_out(team.sheet, team.papers, position, right))
+      .map(team => team.sheet.team_name),
+  }
+}
+
+fn overruling(db: State, team: TeamWork, question: Size, right: Size) -> Overruling? {
+  papers = scoring.overruled(team.sheet, team.papers, question, right)
+  if papers.is_empty() { return none }
+  Overruling {
+    team_id: team.id,
+    team: team.sheet.team_name,
+    first_choice: (try team.sheet.first_try(question)).choice,
+    names: papers.map(paper => account.name_of(db, paper.student_id)),
+  }
+}

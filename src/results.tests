@@ -1,0 +1,97 @@
+import test_tabs { css }
+import server/scenarios { kill, start }
+import ./account { signed_in }
+import ./alone
+import ./classroom { Classroom, classroom, hand_in_with, student, try_choices }
+import ./main { play }
+import ./people { invited }
+import ./teams
+
+with scenarios
+
+// The right answers are B, C and A.
+// - The Otters get 2 on first tries, where Ann had 1 and Bo none.
+// - The Herons get 1, where Cy had 3 and Di 1.
+// - Ed, who is an Otter too, had all three right but was excused.
+// - Flo is the only Fox. She has one right, and hasn't handed in.
+fn played_quiz(room: Classroom) -> Text {
+  (ed, flo) = (student("ed", room.code()), student("flo", room.code()))
+  _ = room.tess.send(Server.teams.add(room.id))
+  room.place("ed", "Otters")
+  room.place("flo", "Foxes")
+  quiz = room.open_quiz()
+  for position, choice in [1, 2, 0] { ed.send(Server.alone.answer(quiz, position, choice)) }
+  flo.send(Server.alone.answer(quiz, 0, 1))
+  room.set_excused(quiz, "ed", true)
+  hand_in_with(room.ann, quiz, "BAB")
+  hand_in_with(room.bo, quiz, "A-B")
+  hand_in_with(room.cy, quiz, "BCA")
+  hand_in_with(room.di, quiz, "BAB")
+  try_choices(room.ann, quiz, "B C BA")
+  try_choices(room.di, quiz, "CAB ABC A")
+  quiz
+}
+
+test "the teacher sees how each team compares, and who was overruled, after a restart too"
+    with test_tabs {
+  play(() => {
+    room = classroom()
+    quiz = played_quiz(room)
+    kill()
+    start([])
+    desk = room.tess.open_tab("/quizzes/{quiz}/results")
+    expect desk.is_visible("1 of 2 teams beat their best member")
+    expect desk.texts(css(".stats dd")) == ["42%", "67%", "50%"]
+    expect desk.texts(css(".team-line h3")) == ["Otters", "Herons", "Foxes"]
+    expect desk.texts(css(".points")) == ["10 of 15 points", "7 of 15 points", "0 of 15 points"]
+    expect desk.texts(css(".verdict .badge"))
+      == ["Beat its best member", "Trailed its best member", "Not compared"]
+    expect desk.texts(css(".verdict small"))
+      == ["Team 2, best member 1", "Team 1, best member 3", "Nobody has handed in"]
+
+    expect desk.texts(css(".overruled :is(h3, p)")) == [
+      "1. Which is a mammal?", "B. Whale", "Herons first chose C. Trout", "cy, di had it right",
+      "2. Which is an insect?", "C. Ant", "Herons first chose A. Spider", "cy had it right",
+    ]
+  })
+}
+
+test "the chart has each member and team at their score" with test_tabs {
+  play(() => {
+    room = classroom()
+    desk = room.tess.open_tab("/quizzes/{played_quiz(room)}/results")
+    track = desk.bounding_boxes(css(".track"))[0]
+    for (mark, scores) in [(".dot", "0 1 1 3"), (".diamond", "2 1"), ("small", "0 1 2 3")] {
+      middles = desk.bounding_boxes(css(".track {mark}")).map(box => box.x + box.width / 2.0)
+      expect middles.map(x => (3.0 * (x - track.x) / track.width).abs().to_fixed(0)).join(" ")
+        == scores
+    }
+  })
+}
+
+test "a team that's level with its best member hasn't beaten them" with test_tabs {
+  play(() => {
+    room = classroom()
+    quiz = room.open_quiz()
+    for client in [room.ann, room.bo, room.cy, room.di] { hand_in_with(client, quiz, "BCB") }
+    try_choices(room.ann, quiz, "B C B")
+    try_choices(room.cy, quiz, "B C")
+    desk = room.tess.open_tab("/quizzes/{quiz}/results")
+    expect desk.is_visible("0 of 1 team beat their best member")
+    expect desk.texts(css(".verdict .badge")) == ["Matched its best member", "Not compared"]
+    expect desk.texts(css(".track .dot")) == ["×2", "×2"]
+      and desk.is_visible("Some questions are untried")
+    expect desk.is_visible("No team has passed over a member's right answer.")
+  })
+}
+
+test "nobody but the class's teacher gets the results" {
+  play(() => {
+    room = classroom()
+    quiz = played_quiz(room)
+    room.tess.send(Server.running.close(quiz))
+    for outsider in [room.ann, invited("tom", :teacher).0, signed_in("admin")] {
+      expect outsider.send(Server.results.of_quiz(quiz)) fails e and e.kind is :not_found
+    }
+  })
+}
