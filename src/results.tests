@@ -95,3 +95,41 @@ test "nobody but the class's teacher gets the results" {
     }
   })
 }
+
+test "the scores have a row for each student, and so does their download" with test_tabs {
+  play(() => {
+    room = classroom()
+    desk = room.tess.open_tab("/quizzes/{played_quiz(room)}/results")
+    desk.click("Scores")
+    rows: List<Text> = [
+      "ann,Otters,Handed in,1,2,10",
+      "bo,Otters,Handed in,0,2,10",
+      "cy,Herons,Handed in,3,1,7",
+      "di,Herons,Handed in,1,1,7",
+      "ed,Otters,Excused,,2,10",
+      "flo,Foxes,Not handed in,1,0,0",
+    ]
+    expect desk.texts(css("tbody :is(th, td)")).chunks(6).map(cells => cells.join(",")) == rows
+
+    desk.click("Download CSV")
+    file = desk.downloads()[0].text().replace("\"", "")
+    expect file.lines()[1..].map(line => Text(line)).sorted() == rows
+  })
+}
+
+test "each choice shows how many students handed it in, and how many teams tried it first"
+    with test_tabs {
+  play(() => {
+    room = classroom()
+    desk = room.tess.open_tab("/quizzes/{played_quiz(room)}/questions")
+    expect desk.texts(css(".right p")) == ["B. Whale", "C. Ant", "A. No"]
+    expect desk.texts(css(".alone .count")).join("") == "1300" + "201" + "13"
+    expect desk.texts(css(".together .count")).join("") == "0110" + "101" + "11"
+    expect desk.texts(css(".worked-out"))
+      == ["Otters got it first time, though no member had it alone."]
+    for (bar, width) in [(".alone", "75%"), (".together", "50%")] {
+      style = desk.attribute(css(".breakdown:first-child .right {bar} .trough span"), "style")
+      expect style is some(text) and text.contains(width)
+    }
+  })
+}

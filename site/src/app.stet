@@ -11,6 +11,7 @@ import ./progress_screen
 import ./questions_screen
 import ./reset_screens
 import ./results_screen
+import ./scores_screen
 import ./take_screen
 import ./welcome { Welcome }
 

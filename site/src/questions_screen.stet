@@ -5,13 +5,16 @@ import extra/sortable { Sortable }
 import widgets/dialog
 import ../../share/letters { letter }
 import ../../src/quizzes
+import ../../src/results
 import ../../src/writing { Written }
+import ./question_breakdown { QuestionBreakdown }
 import ./question_forms { NewQuestionForm, QuestionEditor }
 import ./quiz_layout { QuizLayout }
 
 view QuestionsScreen(quiz_id: Text) at "/quizzes/{quiz_id}/questions" in QuizLayout {
   live quiz = await Server.quizzes.one(quiz_id)
   live questions = await Server.writing.questions(quiz_id)
+  live outcome = await Server.results.of_quiz(quiz_id)
 
   if @quiz.stage == :draft {
     <div class="workbench">
@@ -19,14 +22,7 @@ view QuestionsScreen(quiz_id: Text) at "/quizzes/{quiz_id}/questions" in QuizLay
       <aside class="stack"><NewQuestionForm quiz_id={quiz_id}/></aside>
     </div>
   } else {
-    <p class="muted">
-      "These can't change now that the quiz has been opened. To use them again, copy the quiz."
-    </p>
-    <ul class="tiles">
-      for i, written in @questions {
-        <li class="card"><QuestionSummary number={i + 1} written={written}/></li>
-      }
-    </ul>
+    <QuestionBreakdown outcome={@outcome}/>
   }
 }
 

@@ -17,6 +17,7 @@ import ./stage_button { StageButton }
 pub table QuizTab | label: Str {
   progress        | "Progress"
   results         | "Results"
+  scores          | "Scores"
   questions       | "Questions"
 }
 

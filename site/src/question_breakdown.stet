@@ -1,0 +1,50 @@
+// For each question of a quiz that has been opened, what students chose alone and teams chose
+// first.
+import icons { Icon }
+import ../../share/letters { letter }
+import ../../src/results { QuestionResult, Results }
+
+pub view QuestionBreakdown(outcome: Results) {
+  live students = outcome.teams.sum(team => team.members.count(it => it.standing == :finished))
+
+  <div class="stack">
+    for question in outcome.questions {
+      <QuestionCard question={question} students={@students}/>
+    }
+  </div>
+}
+
+view QuestionCard(question: QuestionResult, students: Int) {
+  live teams = question.choices.sum(choice => choice.teams)
+
+  <article class="card breakdown">
+    <div class="line">
+      <h3 class="prompt">"{question.position + 1}. {question.prompt}"</h3>
+      <small>"Students, alone"</small>
+      <small>"Teams, first try"</small>
+    </div>
+    for i, choice in question.choices key i {
+      <div class="line" class.right={i == question.right}>
+        <p>
+          "{letter(i)}. {choice.text} "
+          if i == question.right { <Icon name={icons.check} aria-label="Right"/> }
+        </p>
+        <Bar class="bar alone" count={choice.students} out_of={students}/>
+        <Bar class="bar together" count={choice.teams} out_of={@teams}/>
+      </div>
+    }
+    if not question.worked_out_by.is_empty() {
+      <p class="worked-out">
+        <Icon name={icons.sparkles}/>
+        " {question.worked_out_by.join(", ")} got it first time, though no member had it alone."
+      </p>
+    }
+  </article>
+}
+
+view Bar(count: Int, out_of: Int, ...div) {
+  <div ...>
+    <span class="count">"{count}"</span>
+    <span class="trough"><span style.width="{100 * count / max(out_of, 1)}%"></span></span>
+  </div>
+}
