@@ -4,6 +4,7 @@ import ./access { Seat }
 import ./account
 import ./question { Solution }
 import ./running { Standing }
+import ./scoring
 import ./state { State }
 
 pub type Phase = alone | waiting | together | over
@@ -22,6 +23,9 @@ pub data ShownQuestion {
   solution: Solution?,
 }
 
+// `alone` is none for a student who was excused.
+pub data OwnScore { alone: Int?, first_tries: Int }
+
 pub data ShownQuiz {
   key id: Text,
   title: Text,
@@ -31,6 +35,7 @@ pub data ShownQuiz {
   team: List<Teammate>,
   questions: List<ShownQuestion>,
   try_count: Size,
+  score: OwnScore?,
 }
 
 export query quiz(user: User, db: State, quiz_id: Text) -> ShownQuiz {
@@ -48,6 +53,23 @@ export query quiz(user: User, db: State, quiz_id: Text) -> ShownQuiz {
     }),
     questions: shown_questions(db, seat),
     try_count: seat.sheet.tries.size,
+    score: own_score(db, seat),
+  }
+}
+
+// This goes by the solutions that the student may see, so there's no score until that's all of
+// them.
+fn own_score(db: State, seat: Seat) -> OwnScore? {
+  var key = List<Size>()
+  for asked in seat.questions(db) { key.push((try asked.solution).right) }
+
+  OwnScore {
+    alone: if seat.standing == :excused {
+      none
+    } else {
+      scoring.right_alone(key, seat.own_answers(db))
+    },
+    first_tries: scoring.right_first_time(key, seat.sheet),
   }
 }
 

@@ -5,6 +5,7 @@ import ../../src/taking { Phase, ShownQuiz }
 import ./alone_paper { AlonePaper }
 import ./layout { Shell }
 import ./parts { BackLink }
+import ./review { Review }
 import ./team_sheet { TeamSheet }
 
 view TakeScreen(quiz_id: Text) at "/take/{quiz_id}" in Shell {
@@ -26,7 +27,8 @@ view TakeScreen(quiz_id: Text) at "/take/{quiz_id}" in Shell {
     match @phase {
       :alone => <AlonePaper quiz={@quiz}/>
       :waiting => <WaitingRoom quiz={@quiz}/>
-      :together | :over => <TeamSheet quiz={@quiz}/>
+      :together => <TeamSheet quiz={@quiz}/>
+      :over => if @quiz.score is some(score) { <Review quiz={@quiz} score={score}/> }
     }
   </div>
 }
