@@ -69,3 +69,9 @@ pub fn is_answering(db: State, key: (Text, Text, Text)) -> Bool {
   (quiz_id, team_id, student_id) = key
   db.sheets.get((quiz_id, team_id)) is some(sheet) and sheet.members.get(student_id) == :answering
 }
+
+pub fn has_no_rows(db: State, quiz_id: Str) -> Bool {
+  not db.questions.has(quiz_id)
+    and db.sheets.count_under(quiz_id) == 0
+    and db.answers.count_under(quiz_id) == 0
+}

@@ -150,3 +150,10 @@ test "answers are a student's own, until they hand in" {
 fn answering(before: State, user_id: Str) -> Text? {
   broken_by(before, user_id, db => db.answers.put(("quiz", "owls", "ann"), Private("ann", Map())))
 }
+
+test "a deleted quiz leaves nothing behind" {
+  var answered = school(:closed)
+  answered.answers.put(("quiz", "owls", "ann"), Private("ann", Map()))
+  expect broken_by(answered, "tess", db => db.quizzes.remove("quiz"))
+    == "a deleted quiz leaves nothing behind"
+}

@@ -2,7 +2,7 @@ import calls { Seen }
 import test_tabs { css }
 import server/scenarios
 import ./classes
-import ./classroom { classroom, student, three_questions }
+import ./classroom { classroom, hand_in_with, student, three_questions }
 import ./main { play }
 import ./quizzes
 import ./writing
@@ -40,6 +40,7 @@ test "an open quiz can't be edited or deleted, and keeps its teams" {
     expect room.tess.send(Server.quizzes.delete(quiz, Seen.of(:open))) fails e
       and e.message.starts_with("Close this quiz")
 
+    hand_in_with(room.ann, quiz, "BCA")
     room.place("ann", "Herons")
     room.tess.send(Server.teams.delete(room.id, room.team_id("Otters")))
     listed = room.tess.send(Server.running.progress(quiz)).teams

@@ -196,5 +196,11 @@ pub State is saved_state.Stored {
 
     kept_own_answers = tx.keeps_rule("answers are a student's own, until they hand in", own_answers)
     proved require kept_own_answers
+
+    nothing_left = quizzes.all_changes(
+      before.quizzes,
+      (id, _, now) => now is not none or rules.has_no_rows(after, id),
+    )
+    tx.guard_rule("a deleted quiz leaves nothing behind", nothing_left)
   }
 }
