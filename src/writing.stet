@@ -3,6 +3,7 @@ import calls { Edit, Seen }
 import server/backend { Tx, User }
 import ../share/limits { max_questions }
 import ./access
+import ./pasted
 import ./question { Question }
 import ./state { State }
 
@@ -19,6 +20,13 @@ export query questions(user: User, db: State, quiz_id: Text) -> List<Written> {
 export mutation add(user: User, edit db: State, edit tx: Tx, quiz_id: Text, typed: QuestionForm) {
   var all = draft_questions(db, user, quiz_id)
   all.push(typed.to_question(tx.new_id()))
+  check_count(all)
+  db.set_questions(quiz_id, all)
+}
+
+export mutation paste(user: User, edit db: State, edit tx: Tx, quiz_id: Text, text: Text) {
+  var all = draft_questions(db, user, quiz_id)
+  for typed in pasted.read_questions(text) { all.push(typed.to_question(tx.new_id())) }
   check_count(all)
   db.set_questions(quiz_id, all)
 }

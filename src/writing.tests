@@ -111,3 +111,19 @@ test "a teacher copies a quiz, renames the copy and deletes the original" with t
     expect desk.texts(css(".quiz-rows a")) == ["Animals again"] and desk.is_visible("3 questions")
   })
 }
+
+test "pasted questions are added all together, or not at all" with test_tabs {
+  play(() => {
+    room = classroom()
+    desk = room.tess.open_tab("/quizzes/{room.draft()}/questions")
+    desk.click("Paste from a document")
+    text = "Which?\n*A. This\nB. That\n\nWho?\nA. Me\nB. You"
+    desk.type("Your questions", text)
+    desk.click("Add them")
+    expect desk.is_visible("Question 2: Mark one of the choices as right.")
+
+    desk.type("Your questions", "{text}\nAnswer: B")
+    desk.click("Add them")
+    expect desk.texts(css(".summary .right span")) == ["Whale", "Ant", "No", "This", "You"]
+  })
+}

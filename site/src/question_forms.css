@@ -3,3 +3,4 @@ textarea { min-height: 3.6rem }
 .choice-field { display: grid; grid-template-columns: 2.8rem 1fr; align-items: center }
 .choice-field > div > input { width: 100% }
 .choice-field:has(:checked) > div > input { border-color: var(--right); background: var(--right-wash) }
+textarea.pasted { min-height: 9rem; max-height: 40vh }

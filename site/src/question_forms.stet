@@ -1,5 +1,6 @@
-// The forms that add a question and edit one.
+// The forms that add a question, edit one and paste several.
 import editing { Draft }
+import icons { Icon }
 import widgets/dialog
 import ../../share/letters { letter }
 import ../../share/limits { max_choices }
@@ -86,4 +87,45 @@ view QuestionFields(edit typed: Draft<QuestionForm>, prompt_id: HtmlName) {
       ></textarea>
     </label>
   </div>
+}
+
+const paste_example = """
+  Which of these is a mammal?
+  A. Shark
+  *B. Whale
+  C. Trout
+  Explanation: Whales nurse their young.
+  """
+
+pub view PasteButton(quiz_id: Text) {
+  var is_open = false
+
+  <button on.click={@is_open = true}>
+    <Icon name={icons.clipboard_paste}/>"Paste from a document"
+  </button>
+  if @is_open {
+    <dialog.AlertDialog aria-label="Paste questions" on.close={@is_open = false}>
+      <form
+        on.submit={
+          await Server.writing.paste(quiz_id, form)
+          @is_open = false
+        }
+      >
+        <h2>"Paste questions"</h2>
+        <p class="muted">
+          "Star each right choice, or add a line such as “Answer: B”. Leave a blank line between questions."
+        </p>
+        <pre>{paste_example}</pre>
+        <div>
+          <label>
+            "Your questions" <textarea class="pasted" name="text" required autofocus></textarea>
+          </label>
+        </div>
+        <footer>
+          <button class="primary">"Add them"</button>
+          <button type="button" on.click={@is_open = false}>"Cancel"</button>
+        </footer>
+      </form>
+    </dialog.AlertDialog>
+  }
 }

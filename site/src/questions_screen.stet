@@ -8,7 +8,7 @@ import ../../src/quizzes
 import ../../src/results
 import ../../src/writing { Written }
 import ./question_breakdown { QuestionBreakdown }
-import ./question_forms { NewQuestionForm, QuestionEditor }
+import ./question_forms { NewQuestionForm, PasteButton, QuestionEditor }
 import ./quiz_layout { QuizLayout }
 
 view QuestionsScreen(quiz_id: Text) at "/quizzes/{quiz_id}/questions" in QuizLayout {
@@ -19,7 +19,9 @@ view QuestionsScreen(quiz_id: Text) at "/quizzes/{quiz_id}/questions" in QuizLay
   if @quiz.stage == :draft {
     <div class="workbench">
       <DraftQuestions quiz_id={quiz_id} saved={@questions}/>
-      <aside class="stack"><NewQuestionForm quiz_id={quiz_id}/></aside>
+      <aside class="stack">
+        <NewQuestionForm quiz_id={quiz_id}/> <PasteButton quiz_id={quiz_id}/>
+      </aside>
     </div>
   } else {
     <QuestionBreakdown outcome={@outcome}/>

@@ -1,0 +1,43 @@
+test "questions may be numbered or not, and marked by a star or a line" {
+  text = "1. Which is a mammal?\r\n\r\na)\tShark\r\n*b) Whale\r\nExplanation: It nurses.\r\n2) Is a bat blind?\nA. No\nB. Yes\nANSWER: A\n\nWhich?\nA. This\n*B. That"
+  expect read_questions(text) == [
+    QuestionForm {
+      prompt: "Which is a mammal?",
+      choices: ["Shark", "Whale"],
+      right: 1,
+      explanation: "It nurses.",
+    },
+    QuestionForm { prompt: "Is a bat blind?", choices: ["No", "Yes"], right: 0 },
+    QuestionForm { prompt: "Which?", choices: ["This", "That"], right: 1 },
+  ]
+}
+
+test "a question's own lines may look like choices or numbers" {
+  prompt = "E. coli has which of these?\n1. A nucleus\n2. Ribosomes"
+  expect read_questions("{prompt}\nA. 1\n*B. 2")[0].prompt == prompt
+}
+
+test "a mistake says where it is" {
+  good = "Which?\n*A. This\nB. That\n\n"
+  expect read_questions(" \n") fails e and e.message == "Paste at least one question."
+  expect read_questions("{good}Who?\nA. Me\nB. You") fails e
+    and e.message == "Question 2: Mark one of the choices as right."
+  expect read_questions("{good}Answer: B") fails e
+    and e.message == "Question 1: Only one choice can be right."
+  expect read_questions("{good}Who?\n*A. Me\n{each("C. You", "and you")}") fails e
+    and e.message.starts_with("Line 7 doesn't fit.")
+}
+
+test "an answer that comes too early isn't shown to students as part of the question" {
+  early = each("Answer: A", "Explanation: It's this.")
+  expect read_questions("Which?\n{early}\n*A. This\nB. That")[0].prompt == "Which?"
+}
+
+test "any mix of lines is either refused or gives whole questions" (picks: List<u8>, noise: Text) {
+  lines: List<Text> = ["", "Why?", "1. Why?", "A. x", "*A. y", "B. z", "*B. w", "Answer: B", noise]
+  forms = read_questions(picks.map(pick => lines[Int(pick) % lines.size]).join("\n")) catch _ {
+    return
+  }
+
+  for form in forms { _ = form.to_question("id") }
+}
