@@ -45,7 +45,7 @@ Results:
 - A student may hand in with blanks, which count as wrong.
 - A student who hadn't handed in when the quiz closed is scored on what they had answered, and is left out of the class's figures.
 - The best member is the one with the most right answers. Level with them is a match, and not a win.
-- A student can't be removed from a class while a team is waiting for them. Once removed they see nothing of it, but their scores stay.
+- A student can't be removed from a class while a team is waiting for them. Once removed they see nothing of it, but their scores stay. They can only join again with a new code.
 - An open quiz can't be deleted, and nor can a class that has quizzes.
 - A quiz has at most 50 questions, and no two choices of a question may read the same.
 - A teacher who is made a student loses their classes until they're a teacher again.

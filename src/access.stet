@@ -57,6 +57,13 @@ pub fn class_to_join(db: State, user: User, code: Str) -> Text {
     fail calls.invalid("That's the code of your own class.", field: "code")
   }
 
+  if class.barred.has(user.id) {
+    fail calls.invalid(
+      "You were removed from that class. To come back, ask your teacher for a new code.",
+      field: "code",
+    )
+  }
+
   id
 }
 

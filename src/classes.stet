@@ -47,7 +47,7 @@ data NewCode { class_id: Text, code: Text }
 NewCode is backend.Change {
   fn save(self, user: User, edit db: State, edit _tx: Tx) {
     class = access.taught_class(db, user, @class_id)
-    db.classes.put(@class_id, Class { ..class, code: @code })
+    db.classes.put(@class_id, Class { ..class, code: @code, barred: [] })
   }
 }
 

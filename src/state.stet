@@ -17,7 +17,8 @@ pub type UserName = Text
 pub type Title = Text
   where not it.is_blank() and it.char_count() <= 80, "Enter a name of up to 80 characters."
 
-pub data Class { name: Title, teacher_id: Text, code: Text }
+// `barred` has the students who have been removed since the code was last changed.
+pub data Class { name: Title, teacher_id: Text, code: Text, barred: List<Text> = [] }
 
 pub data ClassIndexes { teacher: store.Index<Text>, code: store.Index<Text> }
 

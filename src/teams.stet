@@ -87,6 +87,7 @@ pub fn full_team(name: Str) -> calls.CallError {
 }
 
 export mutation remove_student(user: User, edit db: State, class_id: Text, student_id: Text) {
+  var class = access.taught_class(db, user, class_id)
   _ = access.taught_student(db, user, class_id, student_id)
   for (quiz_id, quiz) in db.quizzes.all_with_key(it => it.class, class_id).to_list() {
     (_, sheet) = db.sheet_of(quiz_id, student_id) else continue
@@ -96,6 +97,8 @@ export mutation remove_student(user: User, edit db: State, class_id: Text, stude
   }
 
   db.students.remove((class_id, student_id))
+  class.barred.push(student_id)
+  db.classes.put(class_id, class)
 }
 
 // Deals out everyone who has no team, at random, and adds teams so that none has to grow past

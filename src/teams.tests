@@ -77,6 +77,17 @@ test "a student can't choose a team, or lose theirs by joining again" {
   })
 }
 
+test "a student who was removed needs a new code to come back" {
+  play(() => {
+    room = classroom()
+    room.tess.send(Server.teams.remove_student(room.id, room.student_id("ann")))
+    expect room.ann.send(Server.studying.join(room.code())) fails e
+      and e.message.starts_with("You were removed")
+    room.tess.send(Server.classes.change_code(room.id))
+    room.ann.send(Server.studying.join(room.code()))
+  })
+}
+
 test "new teams get different names, even after the animals run out" {
   var teams = List<ListedTeam>()
   for number in 1..=20 {

@@ -107,7 +107,8 @@ view StudentRow(class_id: Text, student: ListedStudent, teams: List<ListedTeam>)
   action remove() {
     skip if running
 
-    detail = "Their past scores are kept. To stop them joining again, change the class code too."
+    detail =
+      "Their past scores are kept. They can't join again unless you give them a new class code."
     if await dialog.confirm(
       "Remove {student.name}?",
       detail,
