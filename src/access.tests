@@ -1,23 +1,166 @@
+import calls { Edit }
 import server/access_test { Customer }
-import server/scenarios { anonymous }
+import server/scenarios { TestClient, anonymous }
 import server/two_worlds
 import ./account { joined, signed_in }
+import ./classroom { classroom, hand_in_with, three_questions, try_choices }
 import ./main { play }
 import ./people { invited }
+import ./question { QuestionForm }
+import ./classes
+import ./teams
+import ./studying
+import ./running
+import ./alone
+import ./quizzes
+import ./writing
+import ./together
+import ./taking
 
-// This fails if a user can see or change what belongs to another class, or use what's only for
-// admins. It finds each export by itself.
-test "each route keeps users apart" with scenarios {
-  set_time_limit(5m)
-  access_test.run(play, set_up_users, [
+with scenarios
+
+// This fails if a user can see or change what belongs to another class, if a student can use what's
+// for teachers, or if either can use what's for admins. It finds each export by itself.
+test "each route keeps classes and roles apart" {
+  set_time_limit(10m)
+  access_test.run(play, set_up_class, [
     :shared("/_calls/account/join"),
     :shared("/_calls/reset/*"),
+    :shared_input("/_calls/studying/join", "code"),  // A class's code works for whoever has it.
+    // The test has its leaver join a second class, which they rightly keep. teams.tests checks that
+    // they lose the one that they're removed from.
+    :outlives_removal("/_calls/studying/*"),
   ])
 }
 
-// This plays a scene twice, changing only a secret, and fails if any route then sends an outsider
-// something different.
-test "only an admin can tell what someone's email address is" with scenarios {
+const not_for_students = """
+  /_calls/classes/* /_calls/teams/* /_calls/quizzes/* /_calls/writing/* /_calls/running/*
+  /_calls/results/* except /_calls/classes/taught
+  """
+
+// This is called for each of two teachers, on one server.
+fn set_up_class(name: Str) -> Customer {
+  ((teacher, _), signed_out) = (invited(name, :teacher), joined("old-{name}"))
+  expect signed_out.post("/_calls/sign_out", "").status() == 204
+
+  class_id = teacher.send(Server.classes.create("{name}'s class"))
+  team_id = teacher.send(Server.teams.add(class_id))
+  code = teacher.send(Server.classes.one(class_id)).code
+  ((student, student_id), (leaver, leaver_id)) = (invited("student-{name}"), invited("left-{name}"))
+  student.send(Server.studying.join(code))
+  teacher.send(Server.teams.deal(class_id, 4))
+  leaver.send(Server.studying.join(code))
+
+  // The first quiz stays a draft. The student is answering the second, and has begun the third's
+  // sheet.
+  quizzes = List.filled_by(3, _ => write_quiz(teacher, class_id, name))
+  edit_draft(teacher, quizzes[0])
+  for quiz in quizzes[1..] { teacher.send(Server.running.open(quiz)) }
+  student.send(Server.alone.answer(quizzes[1], 0, 1))
+  hand_in_with(student, quizzes[2], "A")
+  try_choices(student, quizzes[2], "A")
+  teacher.send(Server.running.add_latecomer(quizzes[2], team_id, leaver_id))
+  teacher.send(Server.running.set_excused(quizzes[1], team_id, student_id, false))
+  _ = student.send(Server.studying.joined())
+
+  Customer {
+    people: [copy teacher, copy student],
+    staff: [signed_in("admin")],
+    staff_only: ["/_calls/people/*"],
+    refused: [(signed_out, "/_calls/account/me"), (student, not_for_students)],
+    leavers: [(leaver, teacher.new_call(Server.teams.remove_student(class_id, leaver_id)))],
+  }
+}
+
+fn write_quiz(teacher: TestClient, class_id: Str, name: Str) -> Text {
+  quiz = teacher.send(Server.quizzes.create(class_id, "{name}'s quiz"))
+  teacher.send(Server.writing.paste(quiz, "Who is {name}?\nA. A fish\n*B. A bird\nC. A tree"))
+  quiz
+}
+
+fn edit_draft(teacher: TestClient, quiz: Str) {
+  teacher.send(Server.writing.add(quiz, three_questions[0]))
+  [first, second] = teacher.send(Server.writing.questions(quiz)) else panic("it has two questions")
+  teacher.send(Server.writing.move(quiz, second.id, first.id))
+  _ = teacher.send(Server.writing.update(quiz, first.id, Edit.of(first.typed, first.typed)))
+}
+
+// ## Secrets
+// Each of these plays a scene twice, changing only a secret, and fails if any route then sends an
+// outsider something different.
+
+test "a student can't tell which choice is right, except by spending a try on it" {
+  set_time_limit(10m)
+  two_worlds.run(
+    play,
+    worlds => {
+      room = classroom()
+      quiz = room.tess.send(Server.quizzes.create(room.id, "Animals"))
+      _ = worlds.secretly_either(
+        owner: room.tess,
+        outsiders: [room.ann, room.cy, room.di],
+        () => room.tess.post_call(Server.writing.add(quiz, three_questions[0])),
+        () => room.tess.post_call(Server.writing.add(quiz, QuestionForm {
+          ..three_questions[0],
+          right: 2,
+          explanation: "",
+        })),
+      )
+
+      // Ann's team has missed once, Cy has handed in, and Di is still answering.
+      room.tess.send(Server.running.open(quiz))
+      for client in [room.ann, room.bo, room.cy] { hand_in_with(client, quiz, "B") }
+      room.di.send(Server.alone.answer(quiz, 0, 1))
+      try_choices(room.ann, quiz, "A")
+
+      // Nor does a try that's refused tell them anything.
+      for client in [room.ann, room.cy, room.di] {
+        expect client.send(Server.together.try_choice(quiz, 0, 1, 0)) fails e and e.kind is :invalid
+      }
+    },
+    except: ["POST /_calls/together/try_choice"],
+  )
+}
+
+test "a student can't tell what a teammate answered alone, even once the quiz is closed" {
+  set_time_limit(10m)
+  two_worlds.run(play, worlds => {
+    room = classroom()
+    quiz = room.open_quiz()
+    _ = worlds.secretly_either(
+      owner: room.tess,
+      outsiders: [room.ann],
+      () => answering_all(room.bo, quiz, "BCA"),
+      () => answering_all(room.bo, quiz, "AAB"),
+    )
+
+    hand_in_with(room.ann, quiz, "BAB")
+    try_choices(room.ann, quiz, "AB C A")
+    room.tess.send(Server.running.close(quiz))
+  })
+}
+
+fn answering_all(student: TestClient, quiz: Str, letters: Str) -> scenarios.Reply {
+  hand_in_with(student, quiz, letters)
+  student.post_call(Server.taking.quiz(quiz))
+}
+
+test "a student can't tell what another team has tried" {
+  set_time_limit(10m)
+  two_worlds.run(play, worlds => {
+    room = classroom()
+    quiz = room.open_quiz()
+    for client in [room.ann, room.bo] { hand_in_with(client, quiz, "---") }
+    _ = worlds.secretly_either(
+      owner: room.ann,
+      outsiders: [room.cy],
+      () => room.ann.post_call(Server.together.try_choice(quiz, 0, 0, 0)),
+      () => room.ann.post_call(Server.together.try_choice(quiz, 0, 1, 0)),
+    )
+  })
+}
+
+test "only an admin can tell what someone's email address is" {
   set_time_limit(5m)
   two_worlds.run(play, worlds => {
     (admin, (bo, _)) = (signed_in("admin"), invited("bo", :teacher))
@@ -28,19 +171,4 @@ test "only an admin can tell what someone's email address is" with scenarios {
       () => admin.post_call(Server.people.invite("Ann", "amy@example.com", :student)),
     )
   })
-}
-
-// This is called for each of two teachers, on one server.
-fn set_up_users(name: Str) -> Customer {
-  ((teacher, _), signed_out, admin) =
-    (invited(name, :teacher), joined("old-{name}"), signed_in("admin"))
-  expect signed_out.post("/_calls/sign_out", "").status() == 204
-  (leaver, leaver_id) = invited("left-{name}", :admin)
-  Customer {
-    people: [teacher],
-    staff: [copy admin],
-    staff_only: ["/_calls/people/*"],
-    refused: [(signed_out, "/_calls/account/me")],
-    leavers: [(leaver, admin.new_call(Server.people.set_disabled(leaver_id, true)))],
-  }
 }
