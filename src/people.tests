@@ -31,9 +31,12 @@ test "an admin invites a teacher, demotes them, and disables them" with scenario
 
     ann = signed_in("ann")
     expect ann.send(Server.account.me()).may_teach
-    office.click("Make ann@example.com student")
+    office.click("Change ann@example.com")
+    office.click("Make student")
     expect not ann.send(Server.account.me()).may_teach
-    office.click("Disable ann@example.com")
+    office.click("Change ann@example.com")
+    office.click("Disable")
+    expect office.is_visible("Disabled")
     expect ann.send(Server.people.list()) fails e and e.kind is :signed_out
   })
 }
