@@ -1,6 +1,7 @@
 import calls { Seen }
 import test_tabs { css }
 import server/scenarios
+import ./alone
 import ./classes
 import ./classroom { classroom, hand_in_with, student, three_questions }
 import ./main { play }
@@ -117,5 +118,18 @@ test "a teacher opens a quiz, adds a latecomer, excuses a team and closes it" wi
     desk.click("Close it")
     desk.click("Progress")
     expect desk.is_visible("Closed") and not desk.is_visible("Excuse ann")
+  })
+}
+
+test "a teacher is warned before excusing someone who has begun" with test_tabs {
+  play(() => {
+    room = classroom()
+    quiz = room.open_quiz()
+    room.ann.send(Server.alone.answer(quiz, 0, 1))
+    desk = room.tess.open_tab("/quizzes/{quiz}/progress")
+    desk.click("Excuse ann")
+    expect desk.has_text(css("dialog"), "They've answered 1 question, which won't count.")
+    desk.click("Excuse them")
+    expect room.ann.open_tab("/take/{quiz}").is_visible("You're excused from answering alone")
   })
 }

@@ -1,6 +1,7 @@
 // How far each student and team has got. It has no answers or scores, so it can be projected.
 import avatar { Avatar }
 import icons { Icon }
+import widgets/dialog
 import widgets/menus
 import ../../src/quizzes { TaughtQuiz }
 import ../../src/running { MemberProgress, Progress, TeamProgress }
@@ -88,6 +89,17 @@ view MemberRow(quiz: TaughtQuiz, team: TeamProgress, member: MemberProgress) {
   live is_excused = member.standing == :excused
   live verb = if @is_excused { "Wait for" } else { "Excuse" }
 
+  action set_excused(to: Bool) {
+    skip if running
+
+    if to and member.answered > 0 {
+      detail = "They've answered {member.answered.with_noun("question")}, which won't count. For a score of their own, they have to hand in."
+      if not await dialog.confirm("Excuse {member.name}?", detail, accept: "Excuse them") { return }
+    }
+
+    await Server.running.set_excused(quiz.id, team.id, member.id, to)
+  }
+
   <li class="member">
     <Avatar name={member.name}/>
     <div>
@@ -104,7 +116,7 @@ view MemberRow(quiz: TaughtQuiz, team: TeamProgress, member: MemberProgress) {
       <button
         class="small"
         aria-label="{@verb} {member.name}"
-        on.click={await Server.running.set_excused(quiz.id, team.id, member.id, not @is_excused)}
+        on.click={set_excused(not @is_excused)}
       >
         if @is_excused { "Wait for them" } else { "Excuse" }
       </button>

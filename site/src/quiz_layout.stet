@@ -58,7 +58,12 @@ pub view QuizLayout(quiz_id: Text, children: view()) at "/quizzes/{quiz_id}" in 
     >
       view label(item) { {item.label} }
     </tabs.Tabs>
-    <tabs.Panel id="quiz" class="stack roomy">children()</tabs.Panel>
+    <tabs.Panel id="quiz" class="stack roomy">
+      if @quiz.stage == :open and @tab is :results | :questions {
+        <div class="alert warning">"The quiz is still open, and this tab gives answers away. Progress is the one to show the room."</div>
+      }
+      children()
+    </tabs.Panel>
   }
 }
 
