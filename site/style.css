@@ -44,6 +44,7 @@ fieldset[name=code] { display: contents }
 .back { display: inline-flex; align-items: center; gap: 0.35rem; width: fit-content; margin-bottom: -1rem; color: var(--muted-foreground); text-decoration: none }
 .back:hover { color: var(--primary-text) }
 
+.stack > *, .quiz-rows h3 { margin-block: 0 }
 .stack.roomy { gap: 1.75rem }
 .prompt { font-family: var(--font-sans); font-weight: 600; line-height: 1.35; white-space: pre-line; text-wrap: wrap }
 
@@ -65,7 +66,7 @@ fieldset[name=code] { display: contents }
 .question .prompt { margin-bottom: 0.5rem; font-size: 1.2rem }
 
 .choice { position: relative; display: flex; align-items: center; gap: 0.75rem; width: 100%; min-height: 3.1rem; padding: 0.5rem 0.75rem; border: 1.5px solid var(--border); border-radius: var(--radius); font-weight: 400; overflow-wrap: anywhere }
-.choice > span:not(.badge) { flex: 1 }
+.choice > span { flex: 1 }
 .choice > input { position: absolute; inset: 0; width: 100%; height: 100%; margin: 0; opacity: 0; cursor: pointer }
 label.choice:hover { border-color: var(--tone) }
 .choice:has(:checked) { border-color: var(--tone); background: var(--wash) }
@@ -76,5 +77,6 @@ label.choice:hover { border-color: var(--tone) }
 .dock { position: sticky; bottom: 0.75rem; z-index: 1; display: flex; align-items: center; gap: 1rem; min-height: 3.4rem; padding: 0.6rem 1rem; border: 1px solid var(--border); border-radius: var(--radius); background: var(--card); box-shadow: 0 6px 24px rgb(0 0 0 / 0.16); white-space: nowrap }
 .dock progress { flex: 1; min-width: 0 }
 
+.stats > div { padding: 0.9rem 1.1rem; border: 1px solid var(--border); border-radius: var(--radius); background: var(--card) }
 .stats .alone dd:first-of-type { color: var(--alone-text) }
 .stats .together dd:first-of-type { color: var(--together) }

@@ -1,5 +1,5 @@
 .chart * { margin: 0 }
-.legend { display: flex; flex-wrap: wrap; gap: 0.3rem 1.5rem; padding-bottom: 0.9rem }
+.legend { max-width: none; display: flex; flex-wrap: wrap; gap: 0.3rem 1.5rem; padding-bottom: 0.9rem }
 .legend strong { margin-inline-end: auto }
 .legend span { display: flex; align-items: center; gap: 0.5rem; color: var(--muted-foreground) }
 .legend i { width: 0.8rem; height: 0.8rem }

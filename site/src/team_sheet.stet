@@ -79,8 +79,7 @@ pub view SheetQuestion(
             on.change={on.pick(i)}
           />
           <b class="letter">{letter(i)}</b>
-          <span>{text}</span>
-          if question.own_answer == i { <OwnAnswerBadge/> }
+          <span><ChoiceText question={question} choice={i}/></span>
         </label>
       } else {
         <SettledChoice question={question} choice={i}/>
@@ -115,7 +114,7 @@ view SettledChoice(question: ShownQuestion, choice: Int) {
   <div class="choice settled" class.right={@is_right} class.wrong={@is_wrong}>
     <b class="letter">{letter(choice)}</b>
     <span>
-      <span class="text">{question.choices[choice]}</span>
+      <ChoiceText question={question} choice={choice}/>
       if @tried_at is some(at) {
         <small>
           "{if @is_right { "Right" } else { "Wrong" }} on try {at + 1}, by {question.tries[at].by}"
@@ -124,9 +123,13 @@ view SettledChoice(question: ShownQuestion, choice: Int) {
         <small>"The right answer"</small>
       }
     </span>
-    if question.own_answer == choice { <OwnAnswerBadge/> }
     if @is_right { <Icon name={icons.star}/> } else if @is_wrong { <Icon name={icons.x}/> }
   </div>
 }
 
-view OwnAnswerBadge() { <span class="badge own">"You, alone"</span> }
+view ChoiceText(question: ShownQuestion, choice: Int) {
+  <span class="words">
+    <span class="text">{question.choices[choice]}</span>
+    if question.own_answer == choice { <span class="badge own">"You, alone"</span> }
+  </span>
+}
