@@ -1,0 +1,147 @@
+#!/usr/bin/env python3
+"""Has a lecture hall take the largest allowed quiz on the built server, all at the same time."""
+import http.client
+import json
+import os
+import re
+import subprocess
+import time
+import uuid
+from concurrent.futures import ThreadPoolExecutor
+
+TEAMS, TEAM_SIZE, QUESTIONS = 12, 8, 50
+PASSWORD = "a-long-password"
+PORT = int(os.environ["PORT"])
+
+
+class Refused(Exception):
+    pass
+
+
+class Person:
+    def __init__(self):
+        self.connection = http.client.HTTPConnection("127.0.0.1", PORT, timeout=60)
+        self.cookie = {}
+
+    def call(self, export, **arguments):
+        headers = {
+            "content-type": "application/json",
+            "origin": f"http://127.0.0.1:{PORT}",
+            "idempotency-key": str(uuid.uuid4()),
+            **self.cookie,
+        }
+        self.connection.request("POST", f"/_calls/{export}", json.dumps(arguments), headers)
+        reply = self.connection.getresponse()
+        body = json.loads(reply.read())
+        if reply.status != 200:
+            raise Refused(body["message"])
+        if reply.getheader("set-cookie"):
+            self.cookie = {"cookie": reply.getheader("set-cookie").split(";")[0]}
+        return body
+
+
+def wait_for(find):
+    for _ in range(600):
+        if found := find():
+            return found
+        time.sleep(0.1)
+    raise TimeoutError()
+
+
+def is_serving():
+    try:
+        Person().connection.connect()
+        return True
+    except ConnectionRefusedError:
+        return False
+
+
+def mailed_code(email):
+    with open("server.log") as log:
+        found = re.search(re.escape(email) + r".*?(\w{4}-\w{4}-\w{4})", log.read(), re.DOTALL)
+    return found and found[1]
+
+
+def at_once(work, items):
+    with ThreadPoolExecutor(len(items)) as pool:
+        return list(pool.map(work, items))
+
+
+def enroll(number, class_code):
+    student = Person()
+    details = {"name": f"Student {number}", "email": f"s{number}@example.com", "password": PASSWORD}
+    student.call("account/join", **details)
+    student.call("account/join", **details, code=wait_for(lambda: mailed_code(details["email"])))
+    student.call("studying/join", code=class_code)
+    return student
+
+
+def write_quiz(teacher, class_id):
+    quiz = teacher.call("quizzes/create", class_id=class_id, title="The largest quiz")
+    choices = [letter * 300 for letter in "abcde"]
+    typed = {"prompt": "é" * 1000, "choices": choices, "right": 1, "explanation": "é" * 1000}
+    for _ in range(QUESTIONS):
+        teacher.call("writing/add", quiz_id=quiz, typed=typed)
+    return quiz
+
+
+def answer_alone(student, quiz):
+    """Gets every second question right."""
+    answers = [question % 2 for question in range(QUESTIONS)]
+    for question, choice in enumerate(answers):
+        student.call("alone/answer", quiz_id=quiz, question=question, choice=choice)
+    student.call("alone/hand_in", quiz_id=quiz, seen=answers)
+
+
+def press(student, **attempt):
+    try:
+        student.call("together/try_choice", **attempt)
+        return True
+    except Refused as refusal:
+        assert "pressed first" in str(refusal), refusal
+        return False
+
+
+def work_together(team, quiz):
+    """Misses the first ten questions once. The whole team presses for every try."""
+    tries = [(question, 0) for question in range(10)] + [(question, 1) for question in range(QUESTIONS)]
+    for seen, (question, choice) in enumerate(tries):
+        attempt = {"quiz_id": quiz, "question": question, "choice": choice, "tries_seen": seen}
+        assert sum(at_once(lambda student: press(student, **attempt), team)) == 1
+
+
+def hold_lecture():
+    teacher = Person()
+    teacher.call("account/sign_in", email="admin@example.com", password=PASSWORD)
+    class_id = teacher.call("classes/create", name="Lecture hall")
+    code = teacher.call("classes/one", class_id=class_id)["code"]
+    students = at_once(lambda number: enroll(number, code), range(TEAMS * TEAM_SIZE))
+    teacher.call("teams/deal", class_id=class_id, size=TEAM_SIZE)
+    quiz = write_quiz(teacher, class_id)
+    teacher.call("running/open", quiz_id=quiz)
+
+    at_once(lambda student: answer_alone(student, quiz), students)
+    teams = {}
+    for student in students:
+        teams.setdefault(student.call("taking/quiz", quiz_id=quiz)["team_name"], []).append(student)
+    at_once(lambda team: work_together(team, quiz), teams.values())
+
+    results = teacher.call("results/of_quiz", quiz_id=quiz)
+    scores = [(t["best_alone"], t["right_first_time"], t["points"], t["verdict"]) for t in results["teams"]]
+    assert scores == [(25, 40, 230, "beat")] * TEAMS, scores
+    assert sum(len(question["overrulings"]) for question in results["questions"]) == 5 * TEAMS
+
+
+def main():
+    settings = {"ADMIN_EMAIL": "admin@example.com", "ADMIN_PASSWORD": PASSWORD, "SMTP": "log"}
+    with open("server.log", "w") as log:
+        server = subprocess.Popen([os.environ["PROGRAM"]], env=os.environ | settings, stdout=log, stderr=log)
+    try:
+        wait_for(is_serving)
+        hold_lecture()
+    finally:
+        server.kill()
+        server.wait()
+
+
+main()
