@@ -1,5 +1,5 @@
 import test_tabs { BrowserTab, css }
-import server/scenarios
+import server/scenarios { wait }
 import ./classroom { classroom, student }
 import ./main { play }
 import ./studying
@@ -97,4 +97,17 @@ test "new teams get different names, even after the animals run out" {
   expect Set.of(teams.map(team => team.name)).size == 20
   _ = teams.remove(17)
   expect unused_name(teams) == "Team 21"
+}
+
+test "a student is dragged onto another team, and off it" with test_tabs {
+  play(() => {
+    room = classroom()
+    desk = room.tess.open_tab("/classes/{room.id}?tab=teams")
+    desk.drag("Move bo", css("ul[aria-label='Herons']"))
+    wait(1s)
+    expect room.roster().students[1].team_id == room.team_id("Herons")
+    desk.drag("Move bo", css("ul[aria-label='No team yet']"))
+    wait(1s)
+    expect room.roster().students[1].team_id is none
+  })
 }

@@ -127,3 +127,15 @@ test "pasted questions are added all together, or not at all" with test_tabs {
     expect desk.texts(css(".summary .right span")) == ["Whale", "Ant", "No", "This", "You"]
   })
 }
+
+test "a question is moved with the keys, and the numbers follow" with test_tabs {
+  play(() => {
+    room = classroom()
+    desk = room.tess.open_tab("/quizzes/{room.draft()}/questions")
+    desk.focus("Move Is a bat blind?")
+    for key in ["enter", "up", "enter"] { desk.press(key) }
+    desk.reload()
+    expect desk.texts(css(".summary h3"))
+      == ["1. Which is a mammal?", "2. Is a bat blind?", "3. Which is an insect?"]
+  })
+}
