@@ -101,8 +101,8 @@ export mutation remove_student(user: User, edit db: State, class_id: Text, stude
   db.classes.put(class_id, class)
 }
 
-// Deals out everyone who has no team, at random, and adds teams so that none has to grow past
-// `size`. Nobody who already has a team is moved.
+// Deals out everyone who has no team, at random, and adds teams to keep them at about `size`.
+// Nobody who already has a team is moved.
 export mutation deal(_user: User, class_id: Text, size: TeamSize) -> After<Deal, ()> {
   After(Deal { class_id, size, seed: Random.below(1 << 50) })
 }
@@ -112,24 +112,25 @@ data Deal { class_id: Text, size: TeamSize, seed: Int }
 Deal is backend.Change {
   fn save(self, user: User, edit db: State, edit tx: Tx) {
     _ = access.taught_class(db, user, @class_id)
-    needed = db.students.count_under(@class_id).ceil_div(@size)
-    for _ in db.teams.count_under(@class_id)..needed { _ = add_team(edit db, edit tx, @class_id) }
+    var unplaced = students_of(db, @class_id).filter(student => student.team_id is none)
+    existing = db.teams.count_under(@class_id)
+    needed = teams_needed(db.students.count_under(@class_id), unplaced.size, existing, @size)
+    for _ in existing..needed { _ = add_team(edit db, edit tx, @class_id) }
 
-    var students = students_of(db, @class_id), rng = random.new(@seed)
-    rng.shuffle(edit students)
+    var rng = random.new(@seed)
+    rng.shuffle(edit unplaced)
     teams = teams_of(db, @class_id)
-    for student in students {
-      place_in_smallest(edit db, (@class_id, student.id), teams, @size)
+    for student in unplaced {
+      smallest = teams.min_by(team => size_of(db, team.id)) else panic("a team was added for them")
+      _ = db.students.update((@class_id, student.id), saved => { saved.team_id = smallest.id })
     }
   }
 }
 
-fn place_in_smallest(edit db: State, key: (Text, Text), teams: [ListedTeam], size: TeamSize) {
-  student = db.students.get(key) else return
-  smallest = teams.min_by(team => size_of(db, team.id)) else return
-  if student.team_id is none and size_of(db, smallest.id) < size {
-    db.students.put(key, Student { team_id: smallest.id })
-  }
+// A team isn't added for just one student, unless there's no room for them elsewhere.
+fn teams_needed(students: Int, unplaced: Int, existing: Int, size: TeamSize) -> Int {
+  wanted = min(students.ceil_div(size), existing + unplaced / 2)
+  max(wanted, students.ceil_div(max_team_size))
 }
 
 fn size_of(db: State, team_id: Str) -> Int { db.students.count_by(it => it.team, team_id) }

@@ -46,11 +46,22 @@ test "dealing evens out the teams, and moves nobody who has one" with test_tabs 
     room = classroom()
     for number in 1..=5 { _ = student("new{number}", room.code()) }
     desk = room.tess.open_tab("/classes/{room.id}?tab=teams")
-    desk.type("Team size", "in teams of up to 4")
+    desk.type("Team size", "in teams of about 4")
     desk.click("Place 5 at random")
     expect desk.texts(css(".team .badge")) == ["3", "3", "3"]
     expect members(desk, "Otters")[..2] == ["ann", "bo"]
       and members(desk, "Herons")[..2] == ["cy", "di"]
+  })
+}
+
+test "dealing doesn't leave a newcomer on a team of one, unless the others are full" {
+  expect teams_needed(9, 1, 1, 8) == 2
+  play(() => {
+    room = classroom()
+    _ = student("ed", room.code())
+    room.tess.send(Server.teams.deal(room.id, 2))
+    expect room.roster().teams.size == 2
+      and room.roster().students.all(it => it.team_id is not none)
   })
 }
 

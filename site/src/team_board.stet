@@ -67,7 +67,7 @@ view DealForm(class_id: Text, count: Int) {
   <form class="row deal" on.submit={await Server.teams.deal(class_id, form)}>
     <button class="primary"><Icon name={icons.shuffle}/>"Place {count} at random"</button>
     <select name="size" value="4" aria-label="Team size">
-      for size in 2..=max_team_size { <option value="{size}">"in teams of up to {size}"</option> }
+      for size in 2..=max_team_size { <option value="{size}">"in teams of about {size}"</option> }
     </select>
   </form>
 }
