@@ -39,20 +39,19 @@ h1, h2, h3 { font-family: var(--font-heading); overflow-wrap: anywhere }
 .sign-in-again > .row { order: -1 }
 .sign-in-again::backdrop { background: var(--background) }
 fieldset[name=code] { display: contents }
-.short-form { max-width: 30rem }
 
 .back { display: inline-flex; align-items: center; gap: 0.35rem; width: fit-content; margin-bottom: -1rem; color: var(--muted-foreground); text-decoration: none }
 .back:hover { color: var(--primary-text) }
 
-.stack > *, .quiz-rows h3 { margin-block: 0 }
+.stack > :not(dialog), .quiz-rows h3 { margin-block: 0 }
 .stack.roomy { gap: 1.75rem }
 .prompt { font-family: var(--font-sans); font-weight: 600; line-height: 1.35; white-space: pre-line; text-wrap: wrap }
 
 /* The link in each row covers all of it. */
 .quiz-rows { display: grid; gap: 0.5rem; padding: 0 }
-.quiz-rows > li { position: relative; display: flex; align-items: center; gap: 0.75rem; margin: 0; padding: 0.85rem 1.1rem; border: 1px solid var(--border); border-radius: var(--radius); background: var(--card) }
+.quiz-rows > li { position: relative; display: flex; flex-wrap: wrap; align-items: center; gap: 0.4rem 0.75rem; margin: 0; padding: 0.85rem 1.1rem; border: 1px solid var(--border); border-radius: var(--radius); background: var(--card) }
 .quiz-rows > li:has(a):hover { background: var(--together-wash) }
-.quiz-rows > li > div { flex: 1 }
+.quiz-rows > li > div { flex: 1 1 11rem }
 .quiz-rows small { color: var(--muted-foreground) }
 .quiz-rows a { color: inherit; text-decoration: none }
 .quiz-rows a::after { content: ""; position: absolute; inset: 0 }
@@ -77,6 +76,8 @@ label.choice:hover { border-color: var(--tone) }
 .dock { position: sticky; bottom: 0.75rem; z-index: 1; display: flex; align-items: center; gap: 1rem; min-height: 3.4rem; padding: 0.6rem 1rem; border: 1px solid var(--border); border-radius: var(--radius); background: var(--card); box-shadow: 0 6px 24px rgb(0 0 0 / 0.16); white-space: nowrap }
 .dock progress { flex: 1; min-width: 0 }
 
-.stats > div { padding: 0.9rem 1.1rem; border: 1px solid var(--border); border-radius: var(--radius); background: var(--card) }
+.stats { grid-template-columns: repeat(3, minmax(0, 1fr)); gap: min(1rem, 2vw) }
+.stats dd { font-size: clamp(1.3rem, 5vw, 2.1rem) }
+.stats > div { display: flex; flex-direction: column; justify-content: space-between; padding: min(1rem, 2.5vw); overflow-wrap: anywhere; border: 1px solid var(--border); border-radius: var(--radius); background: var(--card) }
 .stats .alone dd:first-of-type { color: var(--alone-text) }
 .stats .together dd:first-of-type { color: var(--together) }

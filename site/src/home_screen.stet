@@ -16,6 +16,11 @@ view Home() at "/" in Shell {
     <h1>"Your classes"</h1>
     if @me.is_admin { <a class="button" href="/people">"Add teachers"</a> }
   </header>
+  if not @me.may_teach and @joined.is_empty() {
+    <p class="muted">
+      "To join a class, enter the code that your teacher gave you. If you're a teacher, ask this site's admin to make you one."
+    </p>
+  }
   for joined_class in @joined { <JoinedCard joined={joined_class}/> }
   <ul class="tiles">
     for taught_class in @taught { <li><TaughtCard taught={taught_class}/></li> }

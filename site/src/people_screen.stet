@@ -1,7 +1,7 @@
 // The admins' list of accounts. For anyone else the query is refused, and they get the error page.
-import extra/data_table { DataTable }
 import fields
 import icons { Icon }
+import extra/data_table { DataTable }
 import widgets/menus
 import ../../src/people { Person }
 import ../../src/roles { Role }
@@ -13,8 +13,21 @@ pub data PersonRow { id: Text, name: Text, email: Text, role: Text, status: Text
 pub PersonRow is fields.Fields
 
 fn PersonRow.new(person: Person) -> PersonRow {
-  status = if person.is_disabled { "Disabled" } else if person.is_invited { "Invited" } else { "Active" }
-  PersonRow { id: person.id, name: person.name, email: person.email, role: person.role.name, status }
+  status = if person.is_disabled {
+    "Disabled"
+  } else if person.is_invited {
+    "Invited"
+  } else {
+    "Active"
+  }
+
+  PersonRow {
+    id: person.id,
+    name: person.name,
+    email: person.email,
+    role: person.role.name,
+    status,
+  }
 }
 
 view PeopleScreen() at "/people" in Shell {
@@ -26,13 +39,20 @@ view PeopleScreen() at "/people" in Shell {
     data_table.column("status", "Status"),
     data_table.actions_column("Change"),
   ]
-  live table = data_table.table(@everyone.map(person => PersonRow(person)), row => row.id, @columns, default_sort: "name")
+  live table = data_table.table(
+    @everyone.map(person => PersonRow(person)),
+    row => row.id,
+    @columns,
+    default_sort: "name",
+  )
 
   <title>"People"</title>
   <BackLink href="/" label="Your classes"/>
   <hgroup>
     <h1>"People"</h1>
-    <p>"Anyone who creates an account is a student. An admin can demote or disable any other admin, including you."</p>
+    <p>
+      "Anyone who creates an account is a student. An admin can demote or disable any other admin, including you."
+    </p>
   </hgroup>
   <InviteForm/>
   <DataTable table={@table} label="People">
@@ -72,13 +92,17 @@ view PersonMenu(person: Person) {
   <menus.Menu aria-label="Change {person.email}" class="icon ghost small">
     view label() { <Icon name={icons.ellipsis}/> }
     for role in Role.all if role != person.role key role {
-      <menus.MenuItem on.click={Server.people.set_role(person.id, role)}>"Make {role.name}"</menus.MenuItem>
+      <menus.MenuItem on.click={Server.people.set_role(person.id, role)}>
+        "Make {role.name}"
+      </menus.MenuItem>
     }
     <menus.MenuItem on.click={Server.people.set_disabled(person.id, not person.is_disabled)}>
       if person.is_disabled { "Enable" } else { "Disable" }
     </menus.MenuItem>
     if person.is_invited {
-      <menus.MenuItem on.click={Server.people.withdraw(person.id)}>"Withdraw invitation"</menus.MenuItem>
+      <menus.MenuItem on.click={Server.people.withdraw(person.id)}>
+        "Withdraw invitation"
+      </menus.MenuItem>
     }
   </menus.Menu>
 }

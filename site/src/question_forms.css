@@ -4,3 +4,5 @@ textarea { min-height: 3.6rem }
 .choice-field > div > input { width: 100% }
 .choice-field:has(:checked) > div > input { border-color: var(--right); background: var(--right-wash) }
 textarea.pasted { min-height: 9rem; max-height: 40vh }
+.roomy-dialog { width: 40rem }
+p, pre { margin: 0 }

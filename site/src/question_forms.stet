@@ -29,7 +29,7 @@ pub view NewQuestionForm(quiz_id: Text) {
 pub view QuestionEditor(quiz_id: Text, written: Written, on.close) {
   var draft = Draft.of(written.typed)
 
-  <dialog.AlertDialog aria-label="Edit this question" on.close={on.close()}>
+  <dialog.AlertDialog class="roomy-dialog" aria-label="Edit this question" on.close={on.close()}>
     <form
       edits={edit @draft}
       key={written.id}
@@ -104,7 +104,11 @@ pub view PasteButton(quiz_id: Text) {
     <Icon name={icons.clipboard_paste}/>"Paste from a document"
   </button>
   if @is_open {
-    <dialog.AlertDialog aria-label="Paste questions" on.close={@is_open = false}>
+    <dialog.AlertDialog
+      class="roomy-dialog"
+      aria-label="Paste questions"
+      on.close={@is_open = false}
+    >
       <form
         on.submit={
           await Server.writing.paste(quiz_id, form)

@@ -20,7 +20,7 @@ view QuestionsScreen(quiz_id: Text) at "/quizzes/{quiz_id}/questions" in QuizLay
     <div class="workbench">
       <DraftQuestions quiz_id={quiz_id} saved={@questions}/>
       <aside class="stack">
-        <NewQuestionForm quiz_id={quiz_id}/> <PasteButton quiz_id={quiz_id}/>
+        <PasteButton quiz_id={quiz_id}/> <NewQuestionForm quiz_id={quiz_id}/>
       </aside>
     </div>
   } else {

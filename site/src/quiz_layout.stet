@@ -60,7 +60,9 @@ pub view QuizLayout(quiz_id: Text, children: view()) at "/quizzes/{quiz_id}" in 
     </tabs.Tabs>
     <tabs.Panel id="quiz" class="stack roomy">
       if @quiz.stage == :open and @tab is :results | :questions {
-        <div class="alert warning">"The quiz is still open, and this tab gives answers away. Progress is the one to show the room."</div>
+        <div class="alert warning">
+          "The quiz is still open, and this tab gives answers away. Progress is the one to show the room."
+        </div>
       }
       children()
     </tabs.Panel>

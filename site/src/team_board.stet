@@ -29,7 +29,7 @@ pub view TeamBoard(class_id: Text, roster: Roster) {
 
   <div class="row">
     if not @unplaced.is_empty() { <DealForm class_id={class_id} count={@unplaced.size}/> }
-    <button class="end" on.click={_ = await Server.teams.add(class_id)}>
+    <button on.click={_ = await Server.teams.add(class_id)}>
       <Icon name={icons.plus}/>"Add a team"
     </button>
   </div>
