@@ -121,7 +121,11 @@ pub fn seat(db: State, user: User, quiz_id: Str) -> Seat {
 
 pub fn find_seat(db: State, user: User, quiz_id: Str) -> Seat? {
   claim if result is some(found) {
-    found.student_id == user.id and found.sheet.members.has(user.id)
+    found.quiz_id == quiz_id
+      and found.student_id == user.id
+      and found.sheet.members.has(user.id)
+      and identical(db.quizzes.row(quiz_id), some(found.quiz))
+      and identical(db.sheets.row((quiz_id, found.team_id)), some(found.sheet))
   }
 
   quiz = try db.quizzes.get(quiz_id)

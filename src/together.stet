@@ -16,12 +16,23 @@ export mutation try_choice(
   choice: Size,
   tries_seen: Size,
 ) {
+  // No saved sheet changes unless it had just the tries that the student saw, and then it gains
+  // one. So of two presses that saw the same sheet, the second changes nothing.
+  claim every key: (Text, Text) {
+    identical(db.sheets.row(key), (old db).sheets.row(key))
+      or (has_tries(old db, key, tries_seen) and has_tries(db, key, tries_seen + 1))
+  }
+
   seat = access.seat(db, user, quiz_id)
   seat.quiz.check_is_open()
   seat.check_has_choice(db, question, choice)
   seat.spend_try(edit db, question, choice, tries_seen) catch refusal {
     fail calls.invalid(explain(db, seat.sheet, refusal))
   }
+}
+
+spec fn has_tries(db: State, key: (Text, Text), count: Int) -> Bool {
+  db.sheets.row(key) is some(saved) and saved.tries.size == count
 }
 
 fn explain(db: State, team: Sheet, refusal: Refusal) -> Text {
