@@ -1,6 +1,7 @@
 import test_tabs { css, open_tab }
 import server/scenarios { anonymous, becomes_true }
 import ./account { join_by_form, joined, signed_in }
+import ./classroom { classroom }
 import ./main { play }
 import ./people { invited }
 import ./studying
@@ -50,6 +51,14 @@ test "a teacher renames a class, changes its code and deletes it" with test_tabs
     desk.click("Delete")
     expect desk.address() == "/" and desk.count(css(".class-card")) == 0
     expect ann.send(Server.studying.joined()).is_empty()
+  })
+}
+
+test "each class counts only its own students" with test_tabs {
+  play(() => {
+    room = classroom()
+    _ = room.tess.send(Server.classes.create("Physics"))
+    expect room.tess.open_tab("/").texts(css(".class-card p")) == ["4 students", "0 students"]
   })
 }
 

@@ -3,7 +3,7 @@ import test_tabs { css }
 import server/scenarios
 import ./alone
 import ./classes
-import ./classroom { classroom, hand_in_with, student, three_questions }
+import ./classroom { classroom, hand_in_with, student, three_questions, try_choices }
 import ./main { play }
 import ./quizzes
 import ./writing
@@ -131,5 +131,20 @@ test "a teacher is warned before excusing someone who has begun" with test_tabs 
     expect desk.has_text(css("dialog"), "They've answered 1 question, which won't count.")
     desk.click("Excuse them")
     expect room.ann.open_tab("/take/{quiz}").is_visible("You're excused from answering alone")
+  })
+}
+
+test "a team is finished at its last answer, and can't be made to wait after its first try"
+    with test_tabs {
+  play(() => {
+    room = classroom()
+    quiz = room.open_quiz()
+    for client in [room.ann, room.bo, room.cy] { hand_in_with(client, quiz, "---") }
+    room.set_excused(quiz, "di", true)
+    try_choices(room.ann, quiz, "B C A")
+    try_choices(room.cy, quiz, "B C B")
+    desk = room.tess.open_tab("/quizzes/{quiz}/progress")
+    expect desk.texts(css(".team .badge")) == ["Finished", "Working together"]
+    expect desk.is_visible("Excused") and not desk.is_visible("Wait for di")
   })
 }
