@@ -5,6 +5,7 @@
 - **Does an excused student count as a member?** They may help on the sheet, but whatever they had answered is left out of every score and comparison.
 - **What if a team hasn't tried every question?** It gets no verdict, since it would be compared on fewer questions than its members. Nor does a team whose members were all excused.
 - **When does a student learn their own score?** Once their team has found every answer, or the quiz is closed. They never see the comparison with the best member, which would give away a teammate's score.
+- **What if the teacher marked the wrong choice as right?** It can't be corrected once the quiz is open, since teams have spent tries by it. They can copy the quiz and correct the copy.
 - **Is "at once" about one question, or the whole sheet?** The whole sheet. Two presses on different questions spend one try too.
 
 ## Rules that always hold
