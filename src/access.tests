@@ -82,7 +82,7 @@ fn edit_draft(teacher: TestClient, quiz: Str) {
   teacher.send(Server.writing.add(quiz, three_questions[0]))
   [first, second] = teacher.send(Server.writing.questions(quiz)) else panic("it has two questions")
   teacher.send(Server.writing.move(quiz, second.id, first.id))
-  _ = teacher.send(Server.writing.update(quiz, first.id, Edit.of(first.typed, first.typed)))
+  _ = teacher.send(Server.writing.update(quiz, second.id, Edit.of(second.typed, second.typed)))
 }
 
 // ## Secrets

@@ -81,12 +81,14 @@ test "a student isn't removed from the class while their team waits for them" {
   })
 }
 
-test "a student can't open or close a quiz, follow it, or excuse a teammate" {
+test "a student can't open or close a quiz, follow it, or excuse or add a teammate" {
   play(() => {
     room = classroom()
     quiz = room.open_quiz()
     excusing = Server.running.set_excused(quiz, room.team_id("Otters"), room.student_id("bo"), true)
-    for call in [Server.running.open(room.draft()), Server.running.close(quiz), excusing] {
+    _ = student("ed", room.code())
+    adding = Server.running.add_latecomer(quiz, room.team_id("Otters"), room.student_id("ed"))
+    for call in [Server.running.open(room.draft()), Server.running.close(quiz), excusing, adding] {
       expect room.ann.send(call) fails e and e.kind is :not_found
     }
 

@@ -37,7 +37,10 @@ test "neither a student nor another teacher can read, change or copy a draft" {
   play(() => {
     (room, (tom, _)) = (classroom(), invited("tom", :teacher))
     (quiz, toms_class) = (room.draft(), tom.send(Server.classes.create("Physics")))
+    first = copy room.tess.send(Server.writing.questions(quiz))[0]
+    editing = Server.writing.update(quiz, first.id, Edit.of(first.typed, three_questions[1]))
     for outsider in [copy room.ann, tom] {
+      expect outsider.send(editing) fails e and e.kind is :not_found
       expect outsider.send(Server.writing.questions(quiz)) fails e and e.kind is :not_found
       expect outsider.send(Server.writing.add(quiz, three_questions[0])) fails e
         and e.kind is :not_found
