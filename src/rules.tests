@@ -36,7 +36,11 @@ test "only an admin can set someone else's name" {
 
 test "only its own teacher changes a class" {
   rule = "only its own teacher changes a class"
-  expect broken_by(school(), "tess", db => db.classes.remove("bio")) is none
+  expect broken_by(school(), "tess", db => {
+    db.quizzes.remove("quiz")
+    db.classes.remove("bio")
+  }) is none
+
   expect broken_by(school(), "mal", db => db.classes.remove("bio")) == rule
   expect broken_by(school(), "ann", db => db.teams.put(("bio", "owls"), Team { name: "Owls" }))
     == rule
@@ -73,6 +77,17 @@ test "only its teacher moves a quiz on, and never back" {
   expect broken_by(school(), "ann", db => db.quizzes.remove("quiz")) == rule
   expect broken_by(school(:open), "tess", db => db.quizzes.put("quiz", quiz_at(:draft))) == rule
   expect broken_by(school(:closed), "tess", db => db.quizzes.put("quiz", quiz_at(:open))) == rule
+}
+
+test "an open quiz isn't deleted" {
+  expect broken_by(school(each(:draft, :closed)), "tess", db => db.quizzes.remove("quiz")) is none
+  expect broken_by(school(:open), "tess", db => db.quizzes.remove("quiz"))
+    == "an open quiz isn't deleted"
+}
+
+test "a class that has quizzes isn't deleted" {
+  expect broken_by(school(each(:draft, :open, :closed)), "tess", db => db.classes.remove("bio"))
+    == "a class that has quizzes isn't deleted"
 }
 
 test "questions only change in their teacher's draft" {
@@ -125,6 +140,16 @@ test "students hand in for good, and only teachers excuse" {
     sheet_with(each(:answering, :excused)),
   ) == rule
 }
+
+test "a quiz's teams are small" {
+  rule = "a quiz's teams are small"
+  expect replacing(team_of(7), "tess", team_of(8)) is none
+  expect replacing(team_of(8), "tess", team_of(9)) == rule
+  expect broken_by(school(:open), "tess", db => db.sheets.put(owls, team_of(8))) is none
+  expect broken_by(school(:open), "tess", db => db.sheets.put(owls, team_of(9))) == rule
+}
+
+fn team_of(size: Size) -> Sheet { Sheet("Owls", List.filled_by(size, number => "{number}")) }
 
 test "a member adds one try at a time to an open sheet" {
   rule = "a member adds one try at a time to an open sheet"

@@ -65,6 +65,7 @@ export mutation open(user: User, edit db: State, quiz_id: Text) {
   db.quizzes.put(quiz_id, Quiz { ..quiz, stage: :open })
   for team in teams.teams_of(db, quiz.class_id) {
     ids = students.filter(student => student.team_id == team.id).map(student => student.id)
+    if ids.size > max_team_size { fail teams.full_team(team.name) }
     if not ids.is_empty() { db.sheets.insert((quiz_id, team.id), Sheet(team.name, ids)) }
   }
 }

@@ -5,6 +5,7 @@ import server/members
 import server/private_rows { Private }
 import server/saved_state
 import server/store
+import ../share/limits { max_team_size }
 import ./question { Question }
 import ./roles { Role }
 import ./rules
@@ -164,6 +165,20 @@ pub State is saved_state.Stored {
     kept_in_order = tx.keeps_rule("only its teacher moves a quiz on, and never back", in_order)
     proved require kept_in_order
 
+    not_cut_short = quizzes.all_changes(
+      before.quizzes,
+      (_, was, now) => now is not none or was?.stage != :open,
+    )
+    kept_not_cut_short = tx.keeps_rule("an open quiz isn't deleted", not_cut_short)
+    proved require kept_not_cut_short
+
+    emptied = classes.all_changes(
+      before.classes,
+      (id, _, now) => now is not none or quizzes.count_by(it => it.class, id) == 0,
+    )
+    kept_emptied = tx.keeps_rule("a class that has quizzes isn't deleted", emptied)
+    proved require kept_emptied
+
     fixed = questions.all_changes(before.questions, (quiz_id, _, _) => {
       rules.is_own_draft(after, user_id, quiz_id) or not quizzes.has(quiz_id)
     })
@@ -185,6 +200,14 @@ pub State is saved_state.Stored {
     kept_standings = tx.keeps_rule("students hand in for good, and only teachers excuse", standings)
     proved require kept_standings
 
+    has_room = sheets.all_new_values(
+      before.sheets,
+      sheet => sheet.members.size,
+      size => size <= max_team_size,
+    )
+    kept_has_room = tx.keeps_rule("a quiz's teams are small", has_room)
+    proved require kept_has_room
+
     tries =
       sheets.all_changes(before.sheets, (_, was, now) => rules.may_change_tries(user_id, was, now))
     kept_tries = tx.keeps_rule("a member adds one try at a time to an open sheet", tries)
@@ -202,6 +225,7 @@ pub State is saved_state.Stored {
       before.quizzes,
       (id, _, now) => now is not none or rules.has_no_rows(after, id),
     )
-    tx.guard_rule("a deleted quiz leaves nothing behind", nothing_left)
+    kept_nothing_left = tx.keeps_rule("a deleted quiz leaves nothing behind", nothing_left)
+    proved require kept_nothing_left
   }
 }
