@@ -166,9 +166,9 @@ pub fn Seat.check_has_choice(self, db: State, question: Size, choice: Size) {
 }
 
 // ## Private rows
-// main.stet claims that nothing else looks inside them.
+// main.stet lists the only functions that may reach these.
 
-fn read_questions(db: State, quiz_id: Str) -> List<Question> {
+pub fn read_questions(db: State, quiz_id: Str) -> List<Question> {
   stored = db.questions.get(quiz_id) else return []
   stored.read(private_rows.read_as(quiz_id)) else panic("a quiz owns its questions")
 }

@@ -1,7 +1,8 @@
 // How each kind of row may change. `State.rules` asks these about every row that a change touches,
 // whichever mutation made it. `was` is none for a new row, and `now` for one that's removed.
 import ../share/limits { max_team_size }
-import ./sheet { Sheet, Standing }
+import ./access
+import ./sheet { Sheet, Standing, Try }
 import ./state { Quiz, State }
 
 pub fn teaches(db: State, user_id: Str, class_id: Str) -> Bool {
@@ -63,6 +64,28 @@ pub fn may_change_tries(user_id: Str, was: Sheet?, now: Sheet?) -> Bool {
     and later.tries.size == count + 1
     and later.tries[..count] == earlier.tries
     and later.tries[count].student_id == user_id
+}
+
+// The try that a change adds. `may_change_tries` allows at most one, at the end.
+fn added_try(was: Sheet?, now: Sheet?) -> Try? {
+  (earlier, later) = (try was, try now)
+  later.tries.get(earlier.tries.size)
+}
+
+pub fn wastes_no_try(was: Sheet?, now: Sheet?) -> Bool {
+  added = added_try(was, now) else return true
+  was is some(earlier)
+    and not earlier.tries.any(
+      it => it.question == added.question and (it.is_right or it.choice == added.choice)
+    )
+}
+
+// Points and solutions go by a try's own mark, and the comparison goes by the key.
+pub fn marks_by_key(db: State, quiz_id: Str, was: Sheet?, now: Sheet?) -> Bool {
+  added = added_try(was, now) else return true
+  access.read_questions(db, quiz_id).get(added.question) is some(question)
+    and added.choice < question.choices.size
+    and added.is_right == (added.choice == question.right)
 }
 
 pub fn is_answering(db: State, key: (Text, Text, Text)) -> Bool {

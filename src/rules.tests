@@ -2,6 +2,7 @@
 // one were weakened.
 import server/private_rows { Private }
 import server/saved_state
+import ./question { Question }
 import ./roles { Role }
 import ./sheet { Try }
 import ./state { Class, Stage, Student, Team }
@@ -101,16 +102,27 @@ test "questions only change in their teacher's draft" {
 
 const owls: (Text, Text) = ("quiz", "owls")
 
-// Ann's team of one, on whose sheet each of `tried_by` has made a try.
+// Ann's team of one, on whose sheet each of `tried_by` has tried another wrong choice.
 fn sheet_with(ann: Standing, tried_by: [Str] = []) -> Sheet {
   var members = Map<Text, Standing>()
   members["ann"] = ann
-  tries = tried_by.map(student_id => Try { question: 0, choice: 0, is_right: false, student_id })
+  tries = List.filled_by(tried_by.size, choice => Try {
+    question: 0,
+    choice,
+    is_right: false,
+    student_id: tried_by[choice],
+  })
+
   Sheet { team_name: "Owls", members, tries }
 }
 
+// The quiz has two questions of three choices, and its right answers are C and A.
 fn taking(sheet: Sheet, stage: Stage = :open) -> State {
   var db = school(stage)
+  db.set_questions("quiz", [
+    Question { id: "1", prompt: "Last?", choices: ["A", "B", "C"], right: 2 },
+    Question { id: "2", prompt: "First?", choices: ["A", "B", "C"], right: 0 },
+  ])
   db.sheets.insert(owls, sheet)
   db
 }
@@ -162,6 +174,32 @@ test "a member adds one try at a time to an open sheet" {
   expect replacing(sheet_with(:finished, ["bo"]), "ann", sheet_with(:finished, ["ann", "ann"]))
     == rule
   expect replacing(tried, each("ann", "tess"), ready) == rule
+}
+
+test "no try repeats a choice or follows a right one" {
+  rule = "no try repeats a choice or follows a right one"
+  expect adding(wrong(0, 1), after: [wrong(0, 0), wrong(1, 1), right(1, 0)]) is none
+  expect adding(wrong(0, 0), after: [wrong(0, 0), wrong(1, 1)]) == rule
+  expect adding(wrong(0, 0), after: [right(0, 2), wrong(1, 1)]) == rule
+}
+
+test "a try is a real choice, marked by the quiz's key" {
+  rule = "a try is a real choice, marked by the quiz's key"
+  expect adding(each(right(0, 2), right(1, 0), wrong(0, 0), wrong(1, 2))) is none
+  for added in [right(0, 0), wrong(0, 2), right(1, 2), wrong(0, 3), wrong(2, 0)] {
+    expect adding(added) == rule
+  }
+}
+
+fn right(question: Size, choice: Size) -> Try {
+  Try { question, choice, is_right: true, student_id: "ann" }
+}
+
+fn wrong(question: Size, choice: Size) -> Try { Try { ..right(question, choice), is_right: false } }
+
+fn adding(added: Try, after: [Try] = []) -> Text? {
+  was = Sheet { ..sheet_with(:finished), tries: after }
+  replacing(was, "ann", Sheet { ..was, tries: was.tries + [added] })
 }
 
 test "answers are a student's own, until they hand in" {

@@ -213,6 +213,17 @@ pub State is saved_state.Stored {
     kept_tries = tx.keeps_rule("a member adds one try at a time to an open sheet", tries)
     proved require kept_tries
 
+    not_wasted = sheets.all_changes(before.sheets, (_, was, now) => rules.wastes_no_try(was, now))
+    kept_not_wasted = tx.keeps_rule("no try repeats a choice or follows a right one", not_wasted)
+    proved require kept_not_wasted
+
+    marked = sheets.all_changes(
+      before.sheets,
+      (key, was, now) => rules.marks_by_key(after, key.0, was, now),
+    )
+    kept_marked = tx.keeps_rule("a try is a real choice, marked by the quiz's key", marked)
+    proved require kept_marked
+
     own_answers = answers.all_changes(before.answers, (key, _, now) => {
       rules.is_running_or_gone(after, key.0, now is none)
         and (now is none or (key.2 == user_id and rules.is_answering(before, key)))
