@@ -3,6 +3,7 @@
 import calls
 import server/backend { User }
 import server/private_rows
+import ./facts
 import ./question { Asked, Question }
 import ./roles
 import ./sheet { Sheet, Standing, Try }
@@ -126,6 +127,12 @@ pub fn find_seat(db: State, user: User, quiz_id: Str) -> Seat? {
       and found.sheet.members.has(user.id)
       and identical(db.quizzes.row(quiz_id), some(found.quiz))
       and identical(db.sheets.row((quiz_id, found.team_id)), some(found.sheet))
+  }
+
+  // Everyone who has a place gets it, and they have only the one.
+  claim every team_id: Text {
+    facts.standing_of(db, quiz_id, team_id, user.id)
+      == if result?.team_id == team_id { result?.standing } else { none }
   }
 
   quiz = try db.quizzes.get(quiz_id)

@@ -67,6 +67,11 @@ pub data SheetIndexes { member: store.Index<(Text, Text)> }
 pub SheetIndexes is store.Indexes<(Text, Text), Sheet> {
   // The keys are unique, so no student is on two teams in one quiz.
   fn add_keys(edit self, key: (Text, Text), sheet: Sheet) {
+    claim every place: (Text, Text) {
+      @member.has(place)
+        == (old @member.has(place) or (place.0 == key.0 and sheet.members.has(place.1)))
+    }
+
     for student_id, _ in sheet.members { @member.add_unique((key.0, student_id)) }
   }
 }
@@ -165,10 +170,8 @@ pub State is saved_state.Stored {
     kept_in_order = tx.keeps_rule("only its teacher moves a quiz on, and never back", in_order)
     proved require kept_in_order
 
-    not_cut_short = quizzes.all_changes(
-      before.quizzes,
-      (_, was, now) => now is not none or was?.stage != :open,
-    )
+    not_cut_short =
+      quizzes.all_changes(before.quizzes, (_, was, now) => now is not none or was?.stage != :open)
     kept_not_cut_short = tx.keeps_rule("an open quiz isn't deleted", not_cut_short)
     proved require kept_not_cut_short
 

@@ -4,7 +4,8 @@ import server/backend { User }
 import ../share/letters { letter }
 import ./access
 import ./account
-import ./sheet { Refusal, Sheet }
+import ./facts
+import ./sheet { Refusal, Sheet, Try }
 import ./state { State }
 
 // `tries_seen` is how many tries the whole sheet showed when the student picked this choice.
@@ -23,16 +24,31 @@ export mutation try_choice(
       or (has_tries(old db, key, tries_seen) and has_tries(db, key, tries_seen + 1))
   }
 
+  claim succeeds == any team_id: Text {
+    facts.standing_of(old db, quiz_id, team_id, user.id) is not none
+      and may_try(old db, quiz_id, team_id, question, choice, tries_seen)
+  }
+
+  // The try that's saved is the one that was pressed, on the student's own sheet.
+  claim every team_id: Text {
+    if succeeds and facts.standing_of(old db, quiz_id, team_id, user.id) is not none {
+      gains(old db, db, (quiz_id, team_id), Try {
+        question,
+        choice,
+        is_right: facts.questions_of(old db, quiz_id).get(question)?.right == choice,
+        student_id: user.id,
+      })
+    }
+  }
+
+  claim if fails { identical(db, old db) }
+
   seat = access.seat(db, user, quiz_id)
   seat.quiz.check_is_open()
   seat.check_has_choice(db, question, choice)
   seat.spend_try(edit db, question, choice, tries_seen) catch refusal {
     fail calls.invalid(explain(db, seat.sheet, refusal))
   }
-}
-
-spec fn has_tries(db: State, key: (Text, Text), count: Int) -> Bool {
-  db.sheets.row(key) is some(saved) and saved.tries.size == count
 }
 
 fn explain(db: State, team: Sheet, refusal: Refusal) -> Text {
@@ -46,4 +62,39 @@ fn explain(db: State, team: Sheet, refusal: Refusal) -> Text {
       "{name} pressed first, and tried {letter(last.choice)} on question {last.question + 1}. Your press didn't spend a try."
     }
   }
+}
+
+// ## For proofs
+
+spec fn has_tries(db: State, key: (Text, Text), count: Int) -> Bool {
+  db.sheets.row(key) is some(saved) and saved.tries.size == count
+}
+
+spec fn may_try(
+  db: State,
+  quiz_id: Str,
+  team_id: Str,
+  question: Size,
+  choice: Size,
+  tries_seen: Size,
+) -> Bool {
+  facts.is_running(db, quiz_id)
+    and facts.has_choice(db, quiz_id, question, choice)
+    and db.sheets.row((quiz_id, team_id)) is some(saved)
+    and saved.tries.size == tries_seen
+    and every _, standing in saved.members { standing is :finished | :excused }
+    and every made in saved.tries {
+      if made.question == question { made.choice != choice and not made.is_right }
+    }
+}
+
+// Whether all that changes is that this sheet gets this try.
+spec fn gains(before: State, after: State, key: (Text, Text), added: Try) -> Bool {
+  before.sheets.row(key) is some(was)
+    and after.sheets.row(key) is some(now)
+    and now.tries == was.tries + [added]
+    and identical(now.members, was.members)
+    and now.team_name == was.team_name
+    and after.sheets.differs_only_at(before.sheets, key)
+    and identical(after, State { ..before, sheets: after.sheets })
 }

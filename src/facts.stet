@@ -1,0 +1,30 @@
+// What the saved rows say, in the terms that claims use. None of this is built, and it calls none
+// of the code that it judges, so that one slip can't change both.
+import server/private_rows
+import ./question { Question }
+import ./sheet { Standing }
+import ./state { State }
+
+pub spec fn questions_of(db: State, quiz_id: Str) -> [Question] {
+  stored = db.questions.row(quiz_id) else return []
+  stored.read(private_rows.read_as(stored.owner)) else []
+}
+
+pub spec fn has_choice(db: State, quiz_id: Str, question: Size, choice: Size) -> Bool {
+  questions_of(db, quiz_id).get(question) is some(asked) and choice < asked.choices.size
+}
+
+pub spec fn is_running(db: State, quiz_id: Str) -> Bool { db.quizzes.row(quiz_id)?.stage == :open }
+
+// Returns none unless the student is on this team in the quiz, and is still in its class.
+pub spec fn standing_of(db: State, quiz_id: Str, team_id: Str, student_id: Str) -> Standing? {
+  quiz = try db.quizzes.row(quiz_id)
+  _ = try db.students.row((quiz.class_id, student_id))
+  (try db.sheets.row((quiz_id, team_id))).members.get(student_id)
+}
+
+// What a student chose alone, or none for a blank. `paper` is the quiz, the team and the student.
+pub spec fn answer_of(db: State, paper: (Text, Text, Text), question: Size) -> Size? {
+  stored = try db.answers.row(paper)
+  (try stored.read(private_rows.read_as(stored.owner))).get(question)
+}
