@@ -28,3 +28,26 @@ pub spec fn answer_of(db: State, paper: (Text, Text, Text), question: Size) -> S
   stored = try db.answers.row(paper)
   (try stored.read(private_rows.read_as(stored.owner))).get(question)
 }
+
+// Whether all that changes is this student's standing on this sheet.
+pub spec fn only_sets_standing(
+  before: State,
+  after: State,
+  key: (Text, Text),
+  student_id: Str,
+  standing: Standing,
+) -> Bool {
+  before.sheets.row(key) is some(was)
+    and after.sheets.row(key) is some(now)
+    and every id: Text {
+      now.members.get(id) == if id == student_id { some(standing) } else { was.members.get(id) }
+    }
+    and now.tries == was.tries
+    and now.team_name == was.team_name
+    and only_changes_sheet(before, after, key)
+}
+
+pub spec fn only_changes_sheet(before: State, after: State, key: (Text, Text)) -> Bool {
+  after.sheets.differs_only_at(before.sheets, key)
+    and identical(after, State { ..before, sheets: after.sheets })
+}

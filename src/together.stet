@@ -95,6 +95,5 @@ spec fn gains(before: State, after: State, key: (Text, Text), added: Try) -> Boo
     and now.tries == was.tries + [added]
     and identical(now.members, was.members)
     and now.team_name == was.team_name
-    and after.sheets.differs_only_at(before.sheets, key)
-    and identical(after, State { ..before, sheets: after.sheets })
+    and facts.only_changes_sheet(before, after, key)
 }
