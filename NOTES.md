@@ -43,7 +43,7 @@ Results:
 - Placing students at random moves nobody who has a team, and makes a team larger rather than add one for a single student.
 - A quiz keeps the teams that the class had when it was opened. Later moves only affect later quizzes.
 - A student who had no team then can be added to one. If that team has already made a try, they join it as excused.
-- An excuse can be taken back until the team's first try.
+- An excuse can be taken back until the team's first try, unless the student has been removed from the class.
 - A student may hand in with blanks, which count as wrong.
 - A student who hadn't handed in when the quiz closed is scored on what they had answered, and is left out of the class's figures.
 - The best member is the one with the most right answers. Level with them is a match, and not a win.

@@ -23,6 +23,15 @@ pub spec fn standing_of(db: State, quiz_id: Str, team_id: Str, student_id: Str) 
   (try db.sheets.row((quiz_id, team_id))).members.get(student_id)
 }
 
+// Whether this sheet, in one of the class's open quizzes, is waiting for the student.
+pub spec fn awaits(db: State, class_id: Str, key: (Text, Text), student_id: Str) -> Bool {
+  db.quizzes.row(key.0) is some(quiz)
+    and quiz.class_id == class_id
+    and quiz.stage == :open
+    and db.sheets.row(key) is some(saved)
+    and saved.members.get(student_id) == :answering
+}
+
 // What a student chose alone, or none for a blank. `paper` is the quiz, the team and the student.
 pub spec fn answer_of(db: State, paper: (Text, Text, Text), question: Size) -> Size? {
   stored = try db.answers.row(paper)

@@ -2,6 +2,7 @@
 // whichever mutation made it. `was` is none for a new row, and `now` for one that's removed.
 import ../share/limits { max_team_size }
 import ./access
+import ./facts
 import ./sheet { Sheet, Standing, Try }
 import ./state { Quiz, State }
 
@@ -51,6 +52,29 @@ pub fn may_change_members(db: State, user_id: Str, quiz_id: Str, was: Sheet?, no
 
 fn may_move(from: Standing?, to: Standing, is_self: Bool, is_teacher: Bool) -> Bool {
   if to == :finished { is_self and from == :answering } else { is_teacher and from != :finished }
+}
+
+// Whether everyone for whom the team begins to wait is in the quiz's class.
+pub fn only_awaits_students(db: State, quiz_id: Str, was: Sheet?, now: Sheet?) -> Bool {
+  later = now else return true
+  quiz = db.quizzes.get(quiz_id) else return false
+  later.members.all((id, standing) => {
+    standing != :answering
+      or (was is some(earlier) and earlier.members.get(id) == :answering)
+      or db.students.has((quiz.class_id, id))
+  })
+}
+
+pub fn is_awaited(db: State, class_id: Str, student_id: Str) -> Bool {
+  claim if result {
+    any key: (Text, Text) { facts.awaits(db, class_id, key, student_id) }
+  }
+
+  db.quizzes.all_with_key(it => it.class, class_id).to_list().any(((quiz_id, quiz)) => {
+    quiz.stage == :open
+      and db.sheet_of(quiz_id, student_id) is some((_, sheet))
+      and sheet.members.get(student_id) == :answering
+  })
 }
 
 pub fn may_change_tries(user_id: Str, was: Sheet?, now: Sheet?) -> Bool {

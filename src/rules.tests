@@ -153,12 +153,29 @@ test "students hand in for good, and only teachers excuse" {
   ) == rule
 }
 
+test "a team only waits for students of its class" {
+  rule = "a team only waits for students of its class"
+  expect removing_ann(taking(sheet_with(each(:finished, :excused)))) is none
+  expect removing_ann(taking(sheet_with(:answering), :closed)) is none
+  expect removing_ann(taking(sheet_with(:answering))) == rule
+  expect replacing(Sheet("Owls", ["ann"]), "tess", Sheet("Owls", ["ann", "mal"])) == rule
+
+  var without_ann = taking(sheet_with(:excused))
+  without_ann.students.remove(("bio", "ann"))
+  expect broken_by(without_ann, "tess", db => db.sheets.put(owls, sheet_with(:answering))) == rule
+  expect replacing(sheet_with(:excused), "tess", sheet_with(:answering)) is none
+}
+
+fn removing_ann(before: State) -> Text? {
+  broken_by(before, "tess", db => db.students.remove(("bio", "ann")))
+}
+
 test "a quiz's teams are small" {
   rule = "a quiz's teams are small"
-  expect replacing(team_of(7), "tess", team_of(8)) is none
-  expect replacing(team_of(8), "tess", team_of(9)) == rule
-  expect broken_by(school(:open), "tess", db => db.sheets.put(owls, team_of(8))) is none
-  expect broken_by(school(:open), "tess", db => db.sheets.put(owls, team_of(9))) == rule
+  var crowded = each(school(:open), taking(team_of(7)), taking(team_of(8)))
+  for id, _ in team_of(9).members { crowded.students.insert(("bio", id), Student {}) }
+  expect broken_by(crowded, "tess", db => db.sheets.put(owls, team_of(8))) is none
+  expect broken_by(crowded, "tess", db => db.sheets.put(owls, team_of(9))) == rule
 }
 
 fn team_of(size: Size) -> Sheet { Sheet("Owls", List.filled_by(size, number => "{number}")) }

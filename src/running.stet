@@ -96,6 +96,8 @@ export mutation set_excused(
     fail calls.invalid("The team has started its sheet, so it's too late to answer alone.")
   }
 
+  if not is_excused { check_in_class(db, user, quiz_id, student_id) }
+
   team.members[student_id] = if is_excused { :excused } else { :answering }
   db.sheets.put((quiz_id, team_id), team)
 }
@@ -109,7 +111,7 @@ export mutation add_latecomer(
   student_id: Text,
 ) {
   var team = running_sheet(db, user, quiz_id, team_id)
-  _ = access.taught_student(db, user, access.teaching(db, user, quiz_id).quiz.class_id, student_id)
+  check_in_class(db, user, quiz_id, student_id)
   if team.members.has(student_id) or db.sheet_of(quiz_id, student_id) is not none {
     fail calls.invalid("That student already has a team in this quiz.")
   }
@@ -124,4 +126,8 @@ export mutation add_latecomer(
 fn running_sheet(db: State, user: User, quiz_id: Str, team_id: Str) -> Sheet {
   access.teaching(db, user, quiz_id).quiz.check_is_open()
   db.sheets.get((quiz_id, team_id)) else fail calls.not_found("That team isn't in this quiz.")
+}
+
+fn check_in_class(db: State, user: User, quiz_id: Str, student_id: Str) {
+  _ = access.taught_student(db, user, access.teaching(db, user, quiz_id).quiz.class_id, student_id)
 }

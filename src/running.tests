@@ -81,6 +81,19 @@ test "a student isn't removed from the class while their team waits for them" {
   })
 }
 
+test "a team isn't made to wait for a student who has been removed from the class" {
+  play(() => {
+    room = classroom()
+    quiz = room.open_quiz()
+    room.set_excused(quiz, "bo", true)
+    room.tess.send(Server.teams.remove_student(room.id, room.student_id("bo")))
+    expect room.set_excused(quiz, "bo", false) fails e
+      and e.message == "That student is no longer in this class."
+    hand_in_with(room.ann, quiz, "BCA")
+    try_choices(room.ann, quiz, "B")
+  })
+}
+
 test "a student can't open or close a quiz, follow it, or excuse or add a teammate" {
   play(() => {
     room = classroom()

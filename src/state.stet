@@ -110,6 +110,12 @@ pub fn State.set_questions(edit self, quiz_id: Str, take questions: List<Questio
 
 // Finds the sheet that a student is on in a quiz, with its key.
 pub fn State.sheet_of(self, quiz_id: Str, student_id: Str) -> ((Text, Text), Sheet)? {
+  claim every team_id: Text {
+    if @sheets.row((quiz_id, team_id)) is some(saved) and saved.members.has(student_id) {
+      result is some((key, found)) and key.1 == team_id and identical(found, saved)
+    }
+  }
+
   @sheets.find(it => it.member, (quiz_id, student_id))
 }
 
@@ -202,6 +208,18 @@ pub State is saved_state.Stored {
     )
     kept_standings = tx.keeps_rule("students hand in for good, and only teachers excuse", standings)
     proved require kept_standings
+
+    reachable = sheets.all_changes(
+      before.sheets,
+      (key, was, now) => rules.only_awaits_students(after, key.0, was, now),
+    )
+      and students.all_changes(
+        before.students,
+        (key, _, now) => now is not none
+          or not (classes.has(key.0) and rules.is_awaited(after, key.0, key.1)),
+      )
+    kept_reachable = tx.keeps_rule("a team only waits for students of its class", reachable)
+    proved require kept_reachable
 
     has_room = sheets.all_new_values(
       before.sheets,

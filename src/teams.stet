@@ -8,6 +8,7 @@ import ../share/limits { max_team_size }
 import ./access
 import ./account
 import ./classes { Title }
+import ./facts
 import ./state { State, Student, Team }
 
 pub type TeamSize = Int where 2 <= it <= max_team_size, "Choose a size from 2 to 8."
@@ -26,9 +27,12 @@ pub fn teams_of(db: State, class_id: Str) -> List<ListedTeam> {
 }
 
 pub fn students_of(db: State, class_id: Str) -> List<ListedStudent> {
-  var students = db.students.all().under(class_id).map(row => {
-    (_, id) = row.key()
-    ListedStudent { id, name: account.name_of(db, id), team_id: row.value().team_id }
+  claim every listed in result {
+    db.students.row((class_id, listed.id)) is some(saved) and saved.team_id == listed.team_id
+  }
+
+  var students = db.students.all().under(class_id).to_list().map(((key, saved)) => {
+    ListedStudent { id: key.1, name: account.name_of(db, key.1), team_id: saved.team_id }
   })
 
   text_order.sort_by(edit students, student => student.name)
@@ -89,16 +93,34 @@ pub fn full_team(name: Str) -> calls.CallError {
 export mutation remove_student(user: User, edit db: State, class_id: Text, student_id: Text) {
   var class = access.taught_class(db, user, class_id)
   _ = access.taught_student(db, user, class_id, student_id)
-  for (quiz_id, quiz) in db.quizzes.all_with_key(it => it.class, class_id).to_list() {
+  check_not_awaited(db, class_id, student_id)
+  db.students.remove((class_id, student_id))
+  class.barred.push(student_id)
+  db.classes.put(class_id, class)
+}
+
+fn check_not_awaited(db: State, class_id: Str, student_id: Str) {
+  claim fails == any key: (Text, Text) { facts.awaits(db, class_id, key, student_id) }
+
+  quizzes = db.quizzes.all_with_key(it => it.class, class_id).to_list()
+  prove every id: Text {
+    if db.quizzes.row(id)?.class_id == class_id {
+      any listed in quizzes { listed.0 == id }
+    }
+  }
+
+  for done, (quiz_id, quiz) in quizzes {
+    invariant every key: (Text, Text) {
+      every at in 0..done {
+        key.0 != quizzes[at].0 or not facts.awaits(db, class_id, key, student_id)
+      }
+    }
+
     (_, sheet) = db.sheet_of(quiz_id, student_id) else continue
     if quiz.stage == :open and sheet.members.get(student_id) == :answering {
       fail calls.invalid("Their team is waiting for them in {quiz.title}. Excuse them there first.")
     }
   }
-
-  db.students.remove((class_id, student_id))
-  class.barred.push(student_id)
-  db.classes.put(class_id, class)
 }
 
 // Deals out everyone who has no team, at random, and adds teams to keep them at about `size`.
