@@ -25,6 +25,8 @@ pub fn taught_classes(db: State, user: User) -> Map<Text, Class> {
 
 // Anyone else is told that there's no such class, so that they can't tell which ones exist.
 pub fn taught_class(db: State, user: User, id: Str) -> Class {
+  claim succeeds == facts.teaches_class(db, user, id)
+
   if db.classes.get(id) is some(class) and teaches(user, class) { return class }
   fail calls.not_found("That class has been deleted, or it isn't one of yours.")
 }
@@ -74,6 +76,7 @@ pub fn class_to_join(db: State, user: User, code: Str) -> Text {
 pub check Teaching { pub readonly quiz_id: Text, pub readonly quiz: Quiz }
 
 pub fn teaching(db: State, user: User, quiz_id: Str) -> Teaching {
+  claim succeeds == facts.teaches_quiz(db, user, quiz_id)
   claim if succeeds {
     result.quiz_id == quiz_id
       and db.quizzes.get(quiz_id) is some(saved)

@@ -1,9 +1,19 @@
 // What the saved rows say, in the terms that claims use. None of this is built, and it calls none
 // of the code that it judges, so that one slip can't change both.
+import server/backend { User }
 import server/private_rows
 import ./question { Question }
+import ./roles { Role }
 import ./sheet { Standing }
 import ./state { State }
+
+pub spec fn teaches_class(db: State, user: User, class_id: Str) -> Bool {
+  user.role >= Role.teacher.rank() and db.classes.row(class_id)?.teacher_id == user.id
+}
+
+pub spec fn teaches_quiz(db: State, user: User, quiz_id: Str) -> Bool {
+  db.quizzes.row(quiz_id) is some(quiz) and teaches_class(db, user, quiz.class_id)
+}
 
 pub spec fn questions_of(db: State, quiz_id: Str) -> [Question] {
   stored = db.questions.row(quiz_id) else return []

@@ -4,6 +4,7 @@ import server/backend { User }
 import ../share/limits { max_team_size }
 import ./access
 import ./account
+import ./facts
 import ./sheet { Sheet }
 import ./state { Quiz, State }
 import ./teams { ListedStudent }
@@ -50,6 +51,20 @@ export query progress(user: User, db: State, quiz_id: Text) -> Progress {
 
 // Each team that has members gets a sheet, which keeps those members whatever happens to the class.
 export mutation open(user: User, edit db: State, quiz_id: Text) {
+  // A team starts by waiting for everyone who is on it in the class, and has nobody else.
+  claim if succeeds {
+    facts.is_running(db, quiz_id) and every team_id: Text {
+      every student_id: Text {
+        facts.standing_of(db, quiz_id, team_id, student_id)
+          == if is_placed(old db, quiz_id, team_id, student_id) {
+            some(Standing.answering)
+          } else {
+            facts.standing_of(old db, quiz_id, team_id, student_id)
+          }
+      }
+    }
+  }
+
   teaching = access.teaching(db, user, quiz_id)
   quiz = teaching.quiz
   if quiz.stage != :draft { fail calls.invalid("This quiz has already been opened.") }
@@ -63,14 +78,31 @@ export mutation open(user: User, edit db: State, quiz_id: Text) {
   }
 
   db.quizzes.put(quiz_id, Quiz { ..quiz, stage: :open })
-  for team in teams.teams_of(db, quiz.class_id) {
+  class_teams = teams.teams_of(db, quiz.class_id)
+  for done, team in class_teams {
+    invariant every team_id: Text {
+      every student_id: Text {
+        facts.standing_of(db, quiz_id, team_id, student_id)
+          == if is_placed(old db, quiz_id, team_id, student_id)
+              and any at in 0..done { class_teams[at].id == team_id } {
+                some(Standing.answering)
+              } else {
+                facts.standing_of(old db, quiz_id, team_id, student_id)
+              }
+      }
+    }
+
     ids = students.filter(student => student.team_id == team.id).map(student => student.id)
+    prove every id: Text { ids.has(id) == is_placed(old db, quiz_id, team.id, id) }
     if ids.size > max_team_size { fail teams.full_team(team.name) }
     if not ids.is_empty() { db.sheets.insert((quiz_id, team.id), Sheet(team.name, ids)) }
   }
 }
 
 export mutation close(user: User, edit db: State, quiz_id: Text) {
+  claim succeeds == is_in_charge(old db, user, quiz_id)
+  claim if succeeds { db.quizzes.row(quiz_id)?.stage == :closed }
+
   quiz = access.teaching(db, user, quiz_id).quiz
   quiz.check_is_open()
   db.quizzes.put(quiz_id, Quiz { ..quiz, stage: :closed })
@@ -85,6 +117,21 @@ export mutation set_excused(
   student_id: Text,
   is_excused: Bool,
 ) {
+  claim succeeds
+    == (is_in_charge(old db, user, quiz_id)
+      and (old db).sheets.row((quiz_id, team_id)) is some(saved)
+      and saved.members.get(student_id) is some(:answering | :excused)
+      and (is_excused or (saved.tries.is_empty() and is_in_class(old db, quiz_id, student_id))))
+  claim if succeeds {
+    facts.only_sets_standing(
+      old db,
+      db,
+      (quiz_id, team_id),
+      student_id,
+      if is_excused { :excused } else { :answering },
+    )
+  }
+
   var team = running_sheet(db, user, quiz_id, team_id)
   standing =
     team.members.get(student_id) else fail calls.not_found("That student isn't on this team.")
@@ -110,6 +157,25 @@ export mutation add_latecomer(
   team_id: Text,
   student_id: Text,
 ) {
+  claim succeeds
+    == (is_in_charge(old db, user, quiz_id)
+      and is_in_class(old db, quiz_id, student_id)
+      and every other: Text {
+        facts.standing_of(old db, quiz_id, other, student_id) is none
+      }
+      and (old db).sheets.row((quiz_id, team_id)) is some(saved)
+      and saved.members.size < max_team_size)
+  claim if succeeds {
+    db.sheets.row((quiz_id, team_id)) is some(saved)
+      and facts.only_sets_standing(
+        old db,
+        db,
+        (quiz_id, team_id),
+        student_id,
+        if saved.tries.is_empty() { :answering } else { :excused },
+      )
+  }
+
   var team = running_sheet(db, user, quiz_id, team_id)
   check_in_class(db, user, quiz_id, student_id)
   if team.members.has(student_id) or db.sheet_of(quiz_id, student_id) is not none {
@@ -130,4 +196,20 @@ fn running_sheet(db: State, user: User, quiz_id: Str, team_id: Str) -> Sheet {
 
 fn check_in_class(db: State, user: User, quiz_id: Str, student_id: Str) {
   _ = access.taught_student(db, user, access.teaching(db, user, quiz_id).quiz.class_id, student_id)
+}
+
+// ## For proofs
+
+spec fn is_in_charge(db: State, user: User, quiz_id: Str) -> Bool {
+  facts.teaches_quiz(db, user, quiz_id) and facts.is_running(db, quiz_id)
+}
+
+spec fn is_in_class(db: State, quiz_id: Str, student_id: Str) -> Bool {
+  db.quizzes.row(quiz_id) is some(quiz) and db.students.row((quiz.class_id, student_id)) is not none
+}
+
+spec fn is_placed(db: State, quiz_id: Str, team_id: Str, student_id: Str) -> Bool {
+  db.quizzes.row(quiz_id) is some(quiz)
+    and db.teams.row((quiz.class_id, team_id)) is not none
+    and db.students.row((quiz.class_id, student_id))?.team_id == team_id
 }

@@ -14,6 +14,10 @@ pub data Sheet { team_name: Text, members: Map<Text, Standing>, tries: List<Try>
 pub type Refusal = not_open | overtaken | already_solved | already_tried
 
 pub fn Sheet.new(team_name: Str, student_ids: [Text]) -> Sheet {
+  claim every id: Text {
+    result.members.get(id) == if student_ids.has(id) { some(Standing.answering) } else { none }
+  }
+
   Sheet { team_name, members: Map.of(student_ids, id => (id, Standing.answering)) }
 }
 

@@ -48,6 +48,14 @@ fn own_team(db: State, class_id: Str, student_id: Str) -> OwnTeam? {
 
 // Joining again changes nothing, so a student who enters the code twice keeps their team.
 export mutation join(user: User, edit db: State, code: Text) {
+  // It only lets them into the class that has this code, and not if they were removed from it.
+  claim every place: (Text, Text) {
+    identical(db.students.row(place), (old db).students.row(place))
+      or (db.classes.row(place.0) is some(class)
+        and class.code == join_code.read(code)
+        and not class.barred.has(place.1))
+  }
+
   key = (access.class_to_join(db, user, join_code.read(code)), user.id)
   if not db.students.has(key) { db.students.insert(key, Student {}) }
 }

@@ -23,12 +23,25 @@ export query roster(user: User, db: State, class_id: Text) -> Roster {
 }
 
 pub fn teams_of(db: State, class_id: Str) -> List<ListedTeam> {
-  db.teams.all().under(class_id).map(row => ListedTeam { id: row.key().1, name: row.value().name })
+  claim every id: Text {
+    (db.teams.row((class_id, id)) is not none) == any listed in result { listed.id == id }
+  }
+
+  db.teams.all()
+    .under(class_id)
+    .to_list()
+    .map(((key, saved)) => ListedTeam { id: key.1, name: saved.name })
 }
 
 pub fn students_of(db: State, class_id: Str) -> List<ListedStudent> {
   claim every listed in result {
     db.students.row((class_id, listed.id)) is some(saved) and saved.team_id == listed.team_id
+  }
+
+  claim every id: Text {
+    if db.students.row((class_id, id)) is not none {
+      any listed in result { listed.id == id }
+    }
   }
 
   var students = db.students.all().under(class_id).to_list().map(((key, saved)) => {
