@@ -7,6 +7,11 @@ pub const full_points = 5
 // since there's nothing left to decide.
 pub fn points_after(misses: Size, choice_count: Size) -> Int {
   claim 0 <= result <= full_points
+  claim if misses + 1 >= choice_count {
+    result == 0
+  } else if misses < 4 {
+    result == [5, 3, 2, 1][misses]
+  }
 
   if misses + 1 >= choice_count { return 0 }
   match misses {

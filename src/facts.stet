@@ -4,7 +4,7 @@ import server/backend { User }
 import server/private_rows
 import ./question { Question }
 import ./roles { Role }
-import ./sheet { Standing }
+import ./sheet { Sheet, Standing }
 import ./state { State }
 
 pub spec fn teaches_class(db: State, user: User, class_id: Str) -> Bool {
@@ -70,3 +70,25 @@ pub spec fn only_changes_sheet(before: State, after: State, key: (Text, Text)) -
   after.sheets.differs_only_at(before.sheets, key)
     and identical(after, State { ..before, sheets: after.sheets })
 }
+
+// Every sheet belongs to a quiz that has been opened. Each of its tries is one of a question's
+// choices, is marked as the key says, and wasn't wasted.
+pub spec fn has_sound_sheets(db: State) -> Bool {
+  every key: (Text, Text) {
+    if db.sheets.row(key) is some(saved) {
+      db.quizzes.row(key.0)?.stage is some(:open | :closed)
+        and saved.wastes_no_try()
+        and follows_key(saved, questions_of(db, key.0))
+    }
+  }
+}
+
+pub spec fn follows_key(saved: Sheet, questions: [Question]) -> Bool {
+  every made in saved.tries {
+    questions.get(made.question) is some(asked)
+      and made.choice < asked.choices.size
+      and made.is_right == (made.choice == asked.right)
+  }
+}
+
+pub proof fn new_server_has_sound_sheets() { claim has_sound_sheets(State {}) }

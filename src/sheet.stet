@@ -1,4 +1,5 @@
 // One team's shared sheet for one quiz: who is on the team, and what they've tried together.
+import ../share/limits { max_choices }
 import ../share/points { points_after }
 
 // How far a member has got by themselves.
@@ -39,6 +40,11 @@ pub fn Sheet.first_try(self, question: Int) -> Try? {
 
 // Returns none until the question is solved.
 pub fn Sheet.points(self, question: Int, choice_count: Size) -> Int? {
+  claim (result is not none) == any made in @tries { made.question == question and made.is_right }
+  claim if result is some(earned) and @wastes_no_try() {
+    earned == points_after(@tries_at(question) - 1, choice_count)
+  }
+
   if not @is_solved(question) { return none }
   points_after(@tries.count(it => it.question == question and not it.is_right), choice_count)
 }
@@ -62,6 +68,44 @@ pub fn Sheet.spend(edit self, attempt: Try, tries_seen: Int) {
   }
 
   @tries.push(attempt)
+}
+
+// ## For proofs
+
+pub spec fn Sheet.tries_at(self, question: Int) -> Int {
+  @tries.count(it => it.question == question)
+}
+
+// No try repeats a choice, or comes after the one that solved its question.
+pub spec fn Sheet.wastes_no_try(self) -> Bool {
+  every at, made in @tries {
+    every before in 0..at {
+      if @tries[before].question == made.question {
+        @tries[before].choice != made.choice and not @tries[before].is_right
+      }
+    }
+  }
+}
+
+// Of two teams that solved a question, the one that took more tries earns less.
+pub proof fn more_tries_earn_less(quick: Sheet, slow: Sheet, question: Size, choice_count: Size) {
+  require quick.wastes_no_try() and slow.wastes_no_try() and choice_count <= max_choices
+  require every made in slow.tries {
+    if made.question == question { made.choice < choice_count }
+  }
+
+  require quick.tries_at(question) < slow.tries_at(question)
+  claim if quick.points(question, choice_count) is some(more)
+      and slow.points(question, choice_count) is some(less) {
+    less < more
+  }
+
+  pigeonhole_in_range(
+    slow.tries.filter(it => it.question == question),
+    it => it.choice,
+    0,
+    choice_count,
+  )
 }
 
 // Of two teammates who press while looking at the same sheet, at most one spends a try, whatever

@@ -6,6 +6,7 @@ import server/private_rows { Private }
 import server/saved_state
 import server/store
 import ../share/limits { max_team_size }
+import ./facts
 import ./question { Question }
 import ./roles { Role }
 import ./rules
@@ -259,5 +260,10 @@ pub State is saved_state.Stored {
     )
     kept_nothing_left = tx.keeps_rule("a deleted quiz leaves nothing behind", nothing_left)
     proved require kept_nothing_left
+
+    // The rules above are about one change. This is what they add up to.
+    if not tx.skips_proof {
+      proved require if facts.has_sound_sheets(before) { facts.has_sound_sheets(after) }
+    }
   }
 }
