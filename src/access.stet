@@ -100,6 +100,8 @@ pub fn Teaching.questions(self, db: State) -> List<Question> { read_questions(db
 
 // Every team's sheet, by the team's id.
 pub fn Teaching.sheets(self, db: State) -> Map<Text, Sheet> {
+  claim every id: Text { identical(result.get(id), db.sheets.row((@quiz_id, id))) }
+
   Map.of(db.sheets.all().under(@quiz_id).to_list(), ((key, sheet)) => (key.1, sheet))
 }
 
@@ -184,6 +186,10 @@ pub fn read_questions(db: State, quiz_id: Str) -> List<Question> {
 }
 
 fn read_answers(db: State, quiz_id: Str, team_id: Str, student_id: Str) -> Answers {
+  claim every at: Size {
+    result.get(at) == facts.answer_of(db, (quiz_id, team_id, student_id), at)
+  }
+
   stored = db.answers.get((quiz_id, team_id, student_id)) else return Map()
   stored.read(private_rows.read_as(student_id)) else panic("a student owns their answers")
 }

@@ -2,7 +2,9 @@
 import server/backend { User }
 import ./access { Teaching }
 import ./account
+import ./facts
 import ./question { Question }
+import ./results_spec
 import ./running { Standing }
 import ./scoring { Paper }
 import ./sheet { Sheet }
@@ -41,6 +43,12 @@ pub data QuestionResult {
 pub data Results { teams: List<TeamResult>, questions: List<QuestionResult> }
 
 export query of_quiz(user: User, db: State, quiz_id: Text) -> Results {
+  claim succeeds == facts.teaches_quiz(db, user, quiz_id)
+  claim if succeeds { results_spec.lists_each_team(db, quiz_id, result.teams) }
+  claim if succeeds {
+    every team in result.teams { results_spec.is_true_of_team(db, quiz_id, team) }
+  }
+
   teaching = access.teaching(db, user, quiz_id)
   (questions, teams) = (teaching.questions(db), team_work(db, teaching))
   Results {
@@ -53,6 +61,14 @@ export query of_quiz(user: User, db: State, quiz_id: Text) -> Results {
 data TeamWork { id: Text, sheet: Sheet, papers: List<Paper> }
 
 fn team_work(db: State, teaching: Teaching) -> List<TeamWork> {
+  claim every team in result { is_saved_work(db, teaching.quiz_id, team) }
+  claim result.all_distinct(team => team.id)
+  claim every id: Text {
+    if db.sheets.row((teaching.quiz_id, id)) is not none {
+      any team in result { team.id == id }
+    }
+  }
+
   teaching.sheets(db).map((id, sheet) => TeamWork {
     id,
     sheet,
@@ -65,12 +81,14 @@ fn team_work(db: State, teaching: Teaching) -> List<TeamWork> {
 }
 
 fn team_result(db: State, team: TeamWork, questions: [Question]) -> TeamResult {
-  key = questions.map(question => question.right)
-  var points = 0
-  for at, question in questions {
-    points += team.sheet.points(at, question.choices.size) else 0
+  claim result.id == team.id
+  claim every quiz_id: Text {
+    if is_saved_work(db, quiz_id, team) and identical(questions, facts.questions_of(db, quiz_id)) {
+      results_spec.is_true_of_team(db, quiz_id, result)
+    }
   }
 
+  key = questions.map(question => question.right)
   TeamResult {
     id: team.id,
     name: team.sheet.team_name,
@@ -87,8 +105,23 @@ fn team_result(db: State, team: TeamWork, questions: [Question]) -> TeamResult {
     best_alone: scoring.best_alone(key, team.papers),
     right_first_time: scoring.right_first_time(key, team.sheet),
     verdict: scoring.verdict(key, team.sheet, team.papers),
-    points,
+    points: total_points(team.sheet, questions),
   }
+}
+
+fn total_points(saved: Sheet, questions: [Question]) -> Int {
+  claim if saved.wastes_no_try() { result == results_spec.total_earned(saved, questions) }
+
+  var points = 0
+  for at, question in questions {
+    invariant if saved.wastes_no_try() {
+      points == range_list(0, at).sum(done => results_spec.earned(saved, done, questions[done]))
+    }
+
+    points += saved.points(at, question.choices.size) else 0
+  }
+
+  points
 }
 
 fn question_result(
@@ -123,4 +156,16 @@ fn overruling(db: State, team: TeamWork, question: Size, right: Size) -> Overrul
     first_choice: (try team.sheet.first_try(question)).choice,
     names: papers.map(paper => account.name_of(db, paper.student_id)),
   }
+}
+
+// ## For proofs
+
+spec fn is_saved_work(db: State, quiz_id: Str, team: TeamWork) -> Bool {
+  identical(db.sheets.row((quiz_id, team.id)), some(team.sheet))
+    and team.papers.map(paper => paper.student_id) == team.sheet.members.keys()
+    and every paper in team.papers {
+      team.sheet.members.get(paper.student_id) == paper.standing and every at: Size {
+        paper.answers.get(at) == facts.answer_of(db, (quiz_id, team.id, paper.student_id), at)
+      }
+    }
 }

@@ -11,11 +11,14 @@ pub type Verdict = beat | matched | trailed
 fn positions(key: [Size]) -> List<Size> { List.filled_by(key.size, at => Size(at)) }
 
 pub fn right_alone(key: [Size], answers: Answers) -> Int {
+  claim result == range_list(0, key.size)
+    .count(at => answers.get(at) is some(choice) and key.get(at) == choice)
+
   positions(key).count(at => answers.get(at) == key[at])
 }
 
 pub fn right_first_time(key: [Size], sheet: Sheet) -> Int {
-  claim result == positions(key).count(at => first_chose(sheet, at, key[at]))
+  claim result == range_list(0, key.size).count(at => first_chose(sheet, at, key[at]))
 
   positions(key).count(at => sheet.first_try(at)?.choice == key[at])
 }
@@ -95,7 +98,7 @@ pub fn who_had(papers: [Paper], question: Size, choice: Size) -> List<Paper> {
 
 // ## For proofs
 
-spec fn first_chose(sheet: Sheet, question: Int, choice: Int) -> Bool {
+pub spec fn first_chose(sheet: Sheet, question: Int, choice: Int) -> Bool {
   any at in 0..sheet.tries.size {
     sheet.tries[at].question == question
       and sheet.tries[at].choice == choice
