@@ -49,6 +49,13 @@ export query of_quiz(user: User, db: State, quiz_id: Text) -> Results {
     every team in result.teams { results_spec.is_true_of_team(db, quiz_id, team) }
   }
 
+  claim if succeeds {
+    result.questions.size == facts.questions_of(db, quiz_id).size
+      and every at, listed in result.questions {
+        results_spec.is_true_of_question(db, quiz_id, at, listed)
+      }
+  }
+
   teaching = access.teaching(db, user, quiz_id)
   (questions, teams) = (teaching.questions(db), team_work(db, teaching))
   Results {
@@ -148,6 +155,16 @@ fn question_result(
 }
 
 fn overruling(db: State, team: TeamWork, question: Size, right: Size) -> Overruling? {
+  claim every quiz_id: Text {
+    if is_saved_work(db, quiz_id, team) {
+      if result is some(case) {
+        case.team_id == team.id and results_spec.is_overruling(db, quiz_id, question, right, case)
+      } else {
+        not results_spec.overruled_someone(db, (quiz_id, team.id), question, right)
+      }
+    }
+  }
+
   papers = scoring.overruled(team.sheet, team.papers, question, right)
   if papers.is_empty() { return none }
   Overruling {

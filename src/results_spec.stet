@@ -2,7 +2,7 @@
 import ../share/points { points_after }
 import ./facts
 import ./question { Question }
-import ./results { MemberResult, TeamResult, Verdict }
+import ./results { MemberResult, Overruling, QuestionResult, TeamResult, Verdict }
 import ./scoring { first_chose }
 import ./sheet { Sheet }
 import ./state { Answers, State }
@@ -23,7 +23,7 @@ pub spec fn is_true_of_team(db: State, quiz_id: Str, team: TeamResult) -> Bool {
   team.name == saved.team_name
     and team.members.map(member => member.id) == saved.members.keys()
     and every member in team.members {
-      member.name == (db.names.row(member.id) else "")
+      member.name == name_of(db, member.id)
         and saved.members.get(member.id) == member.standing
         and if member.standing == :excused {
           member.right is none
@@ -78,3 +78,56 @@ pub spec fn earned(saved: Sheet, at: Int, question: Question) -> Int {
     0
   }
 }
+
+// ## Questions
+
+pub spec fn is_true_of_question(db: State, quiz_id: Str, at: Size, listed: QuestionResult) -> Bool {
+  question = facts.questions_of(db, quiz_id).get(at) else return false
+  listed.position == at
+    and listed.prompt == question.prompt
+    and listed.right == question.right
+    and every case in listed.overrulings { is_overruling(db, quiz_id, at, question.right, case) }
+    and every id: Text {
+      if overruled_someone(db, (quiz_id, id), at, question.right) {
+        any case in listed.overrulings { case.team_id == id }
+      }
+    }
+}
+
+pub spec fn overruled_someone(db: State, key: (Text, Text), at: Size, right: Size) -> Bool {
+  db.sheets.row(key) is some(saved)
+    and any choice: Size { choice != right and first_chose(saved, at, choice) }
+    and any id, _ in saved.members { handed_in(db, key, id, at, right) }
+}
+
+// It has what the team first chose, and names just the members who had handed in the right answer.
+pub spec fn is_overruling(
+  db: State,
+  quiz_id: Str,
+  at: Size,
+  right: Size,
+  case: Overruling,
+) -> Bool {
+  key: (Text, Text) = (quiz_id, case.team_id)
+  saved = db.sheets.row(key) else return false
+  case.team == saved.team_name
+    and first_chose(saved, at, case.first_choice)
+    and case.first_choice != right
+    and not case.names.is_empty()
+    and every name in case.names {
+      any id, _ in saved.members {
+        handed_in(db, key, id, at, right) and name == name_of(db, id)
+      }
+    }
+    and every id, _ in saved.members {
+      if handed_in(db, key, id, at, right) { case.names.has(name_of(db, id)) }
+    }
+}
+
+spec fn handed_in(db: State, key: (Text, Text), student_id: Str, at: Size, choice: Size) -> Bool {
+  db.sheets.row(key) is some(saved)
+    and saved.members.get(student_id) == :finished
+    and facts.answer_of(db, (key.0, key.1, student_id), at) == choice
+}
+
+spec fn name_of(db: State, user_id: Str) -> Text { db.names.row(user_id) else "" }
