@@ -160,6 +160,15 @@ pub fn Seat.questions(self, db: State) -> List<Asked> {
         or any made in @sheet.tries { made.question == at and made.is_right })
   }
 
+  claim result.size == facts.questions_of(db, @quiz_id).size
+  claim every at, written in facts.questions_of(db, @quiz_id) {
+    result[at].prompt == written.prompt
+      and result[at].choices == written.choices
+      and if result[at].solution is some(given) {
+        given.right == written.right and given.explanation == written.explanation
+      }
+  }
+
   saved = read_questions(db, @quiz_id)
   List.filled_by(saved.size, at => saved[at].asked(@quiz.stage == :closed or @sheet.is_solved(at)))
 }

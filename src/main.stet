@@ -15,6 +15,7 @@ import server/saved_state
 import ./access
 import ./people
 import ./routes
+import ./secrets  // so that it's proved
 import ./state { database }
 
 // Only these functions can look at a quiz's questions, or at what a student answered alone. Each

@@ -2,10 +2,10 @@
 import server/backend { User }
 import ./access { Seat }
 import ./account
-import ./question { Solution }
+import ./question { Asked, Solution }
 import ./running { Standing }
 import ./scoring
-import ./state { State }
+import ./state { Answers, State }
 
 pub type Phase = alone | waiting | together | over
 
@@ -40,6 +40,7 @@ pub data ShownQuiz {
 
 export query quiz(user: User, db: State, quiz_id: Text) -> ShownQuiz {
   seat = access.seat(db, user, quiz_id)
+  (questions, answers) = (seat.questions(db), seat.own_answers(db))
   ShownQuiz {
     id: quiz_id,
     title: seat.quiz.title,
@@ -51,24 +52,23 @@ export query quiz(user: User, db: State, quiz_id: Text) -> ShownQuiz {
       name: account.name_of(db, id),
       standing,
     }),
-    questions: shown_questions(db, seat),
+    questions: List.filled_by(
+      questions.size,
+      at => shown_question(db, seat, at, questions[at], answers.get(at)),
+    ),
     try_count: seat.sheet.tries.size,
-    score: own_score(db, seat),
+    score: own_score(seat, questions, answers),
   }
 }
 
 // This goes by the solutions that the student may see, so there's no score until that's all of
 // them.
-fn own_score(db: State, seat: Seat) -> OwnScore? {
+fn own_score(seat: Seat, questions: [Asked], answers: Answers) -> OwnScore? {
   var key = List<Size>()
-  for asked in seat.questions(db) { key.push((try asked.solution).right) }
+  for asked in questions { key.push((try asked.solution).right) }
 
   OwnScore {
-    alone: if seat.standing == :excused {
-      none
-    } else {
-      scoring.right_alone(key, seat.own_answers(db))
-    },
+    alone: if seat.standing == :excused { none } else { scoring.right_alone(key, answers) },
     first_tries: scoring.right_first_time(key, seat.sheet),
   }
 }
@@ -80,24 +80,21 @@ pub fn phase_of(db: State, seat: Seat) -> Phase {
   if seat.sheet.solved_count() < seat.questions(db).size { :together } else { :over }
 }
 
-fn shown_questions(db: State, seat: Seat) -> List<ShownQuestion> {
-  answers = seat.own_answers(db)
-  var shown = List<ShownQuestion>()
-  for position, asked in seat.questions(db) {
-    tries = seat.sheet.tries.filter(it => it.question == position)
-    shown.push(ShownQuestion {
-      position,
-      prompt: asked.prompt,
-      choices: asked.choices,
-      own_answer: answers.get(position),
-      tries: tries.map(it => ShownTry {
-        choice: it.choice,
-        by: account.name_of(db, it.student_id),
-      }),
-      points: seat.sheet.points(position, asked.choices.size),
-      solution: asked.solution,
-    })
+fn shown_question(
+  db: State,
+  seat: Seat,
+  position: Size,
+  asked: Asked,
+  own_answer: Size?,
+) -> ShownQuestion {
+  tries = seat.sheet.tries.filter(it => it.question == position)
+  ShownQuestion {
+    position,
+    prompt: asked.prompt,
+    choices: asked.choices,
+    own_answer,
+    tries: tries.map(it => ShownTry { choice: it.choice, by: account.name_of(db, it.student_id) }),
+    points: seat.sheet.points(position, asked.choices.size),
+    solution: asked.solution,
   }
-
-  shown
 }
