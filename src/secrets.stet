@@ -1,13 +1,16 @@
 // Proves that a student's quiz doesn't depend on what's kept from them. Each function asks for it,
 // changes a secret, and asks again. Nothing calls them. access.tests tries the other routes.
+import calls { CallError, Seen }
 import server/backend { User }
 import server/private_rows { Private }
 import ./access
+import ./alone
 import ./facts
 import ./question { Question }
 import ./sheet { Sheet }
 import ./state { Answers, State }
 import ./taking
+import ./together
 
 // A refusal could give a secret away too.
 type Outcome<T, E> = replied(T) | refused(E)
@@ -45,6 +48,51 @@ pub fn hides_the_key(
   prove identical(asked_before, asked_after)
   after = outcome(() => taking.quiz(user, db, asked_id))
   proof_only(identical(before, after))
+}
+
+pub type Write =
+  | answer(question: Size, choice: Size)
+  | hand_in(Seen<List<Size?>>)
+  | try_choice(question: Size, choice: Size, tries_seen: Size)
+
+// Nor does the key decide whether a write is refused, or in what words. So a student can't test a
+// choice without spending a try on it.
+pub fn writes_hide_the_key(
+  edit db: State,
+  user: User,
+  asked_id: Str,
+  write: Write,
+  quiz_id: Str,
+  others: List<Question>,
+) -> ProofOnly<Bool> fails nothing {
+  proved require differs_in_secrets(db, user.id, quiz_id, others)
+  claim result
+
+  before = outcome(() => dry_run(copy db, user, asked_id, write))
+  db.set_questions(quiz_id, others)
+  after = outcome(() => dry_run(copy db, user, asked_id, write))
+  prove identical(facts.questions_of(db, quiz_id), others)
+  prove every question: Size {
+    every choice: Size {
+      facts.has_choice(db, asked_id, question, choice)
+        == facts.has_choice(old db, asked_id, question, choice)
+    }
+  }
+
+  prove identical(access.find_seat(db, user, asked_id), access.find_seat(old db, user, asked_id))
+  prove (before is :replied(_)) == (after is :replied(_))
+  prove identical(before, after) by { cases write }
+  proof_only(identical(before, after))
+}
+
+fn dry_run(take db: State, user: User, quiz_id: Str, write: Write) {
+  match write {
+    // allow(lost-edit): only the reply is compared
+    :answer(question, choice) => alone.answer(user, edit db, quiz_id, question, choice)
+    :hand_in(seen) => alone.hand_in(user, edit db, quiz_id, seen)
+    :try_choice(question, choice, tries_seen) =>
+      together.try_choice(user, edit db, quiz_id, question, choice, tries_seen)
+  }
 }
 
 spec fn differs_in_secrets(db: State, user_id: Str, quiz_id: Str, others: [Question]) -> Bool {

@@ -2,6 +2,7 @@
 import server/backend { User }
 import ./access { Seat }
 import ./account
+import ./facts
 import ./question { Asked, Solution }
 import ./running { Standing }
 import ./scoring
@@ -39,6 +40,26 @@ pub data ShownQuiz {
 }
 
 export query quiz(user: User, db: State, quiz_id: Text) -> ShownQuiz {
+  claim succeeds
+    == any team_id: Text { facts.standing_of(db, quiz_id, team_id, user.id) is not none }
+
+  // There are no results of any kind while the student or a teammate is still answering alone.
+  claim every team_id: Text {
+    if succeeds
+        and facts.is_running(db, quiz_id)
+        and db.sheets.row((quiz_id, team_id)) is some(saved)
+        and saved.members.has(user.id)
+        and any _, standing in saved.members { standing == :answering } {
+      result.phase is :alone | :waiting and every shown in result.questions {
+        shown.solution is none and shown.points is none and shown.tries.is_empty()
+      }
+    }
+  }
+
+  claim if succeeds {
+    (result.score is not none) == every shown in result.questions { shown.solution is not none }
+  }
+
   seat = access.seat(db, user, quiz_id)
   (questions, answers) = (seat.questions(db), seat.own_answers(db))
   ShownQuiz {
