@@ -3,7 +3,7 @@ import server/access_test { Customer }
 import server/scenarios { TestClient, anonymous }
 import server/two_worlds
 import ./account { joined, signed_in }
-import ./classroom { classroom, hand_in_with, three_questions, try_choices }
+import ./classroom { Classroom, classroom, hand_in_with, three_questions, try_choices }
 import ./main { play }
 import ./people { invited }
 import ./question { QuestionForm }
@@ -47,21 +47,29 @@ fn set_up_class(name: Str) -> Customer {
   team_id = teacher.send(Server.teams.add(class_id))
   code = teacher.send(Server.classes.one(class_id)).code
   ((student, student_id), (leaver, leaver_id)) = (invited("student-{name}"), invited("left-{name}"))
-  student.send(Server.studying.join(code))
+  (latecomer, latecomer_id) = invited("late-{name}")
+  for client in [student, leaver] { client.send(Server.studying.join(code)) }
   teacher.send(Server.teams.deal(class_id, 4))
-  leaver.send(Server.studying.join(code))
+  latecomer.send(Server.studying.join(code))
 
   // The first quiz stays a draft. The student is answering the second, and has begun the third's
-  // sheet.
-  quizzes = List.filled_by(3, _ => write_quiz(teacher, class_id, name))
+  // sheet. The fourth gets closed.
+  quizzes = List.filled_by(4, _ => write_quiz(teacher, class_id, name))
   edit_draft(teacher, quizzes[0])
-  for quiz in quizzes[1..] { teacher.send(Server.running.open(quiz)) }
+  for quiz in quizzes[1..] {
+    teacher.send(Server.running.open(quiz))
+    teacher.send(Server.running.set_excused(quiz, team_id, leaver_id, true))
+  }
+
   student.send(Server.alone.answer(quizzes[1], 0, 1))
   hand_in_with(student, quizzes[2], "A")
   try_choices(student, quizzes[2], "A")
-  teacher.send(Server.running.add_latecomer(quizzes[2], team_id, leaver_id))
   teacher.send(Server.running.set_excused(quizzes[1], team_id, student_id, false))
   _ = student.send(Server.studying.joined())
+
+  // These only work once, so they come last, when the others can try them first.
+  teacher.send(Server.running.add_latecomer(quizzes[2], team_id, latecomer_id))
+  teacher.send(Server.running.close(quizzes[3]))
 
   Customer {
     people: [copy teacher, copy student],
@@ -116,6 +124,7 @@ test "a student can't tell which choice is right, except by spending a try on it
       // Nor does a try that's refused tell them anything.
       for client in [room.ann, room.cy, room.di] {
         expect client.send(Server.together.try_choice(quiz, 0, 1, 0)) fails e and e.kind is :invalid
+        pose_as_teacher(room, client, quiz)
       }
     },
     except: ["POST /_calls/together/try_choice"],
@@ -136,6 +145,7 @@ test "a student can't tell what a teammate answered alone, even once the quiz is
 
     hand_in_with(room.ann, quiz, "BAB")
     try_choices(room.ann, quiz, "AB C A")
+    pose_as_teacher(room, room.ann, quiz)
     room.tess.send(Server.running.close(quiz))
   })
 }
@@ -157,6 +167,8 @@ test "a student can't tell what another team has tried" {
       () => room.ann.post_call(Server.together.try_choice(quiz, 0, 0, 0)),
       () => room.ann.post_call(Server.together.try_choice(quiz, 0, 1, 0)),
     )
+
+    pose_as_teacher(room, room.cy, quiz)
   })
 }
 
@@ -170,5 +182,28 @@ test "only an admin can tell what someone's email address is" {
       () => admin.post_call(Server.people.invite("Ann", "ann@example.com", :student)),
       () => admin.post_call(Server.people.invite("Ann", "amy@example.com", :student)),
     )
+
+    code = admin.send(Server.classes.one(admin.send(Server.classes.create("Staff")))).code
+    bo.send(Server.studying.join(code))
+    class_id = bo.send(Server.classes.create("Biology"))
+    bo.send(Server.teams.deal(class_id, 4))
+    for call in [Server.studying.join(code), Server.teams.deal(class_id, 4)] {
+      expect anonymous().post_call(call).status() == 401
+    }
   })
+}
+
+// Sends the writes for which `two_worlds` can't find arguments by itself.
+fn pose_as_teacher(room: Classroom, student: TestClient, quiz: Str) {
+  (otters, bo) = (room.team_id("Otters"), room.student_id("bo"))
+  expect student.send(Server.classes.rename(room.id, Edit.of("Biology", "Mine"))) fails e
+    and e.kind is :not_found
+  for call in [
+    Server.teams.deal(room.id, 2),
+    Server.writing.paste(quiz, "Which is a mammal?\nA. Shark\n*B. Whale"),
+    Server.running.set_excused(quiz, otters, bo, true),
+    Server.running.add_latecomer(quiz, otters, bo),
+  ] {
+    expect student.send(call) fails e and e.kind is :not_found
+  }
 }
