@@ -1,4 +1,4 @@
-import calls { Edit }
+import calls { Edit, Seen }
 import server/access_test { Customer }
 import server/scenarios { TestClient, anonymous }
 import server/two_worlds
@@ -131,6 +131,65 @@ test "a student can't tell which choice is right, except by spending a try on it
   )
 }
 
+test "a team that has finished gives nothing away to one that's still answering" {
+  set_time_limit(10m)
+  two_worlds.run(play, worlds => {
+    room = classroom()
+    (quiz, ed) = (room.draft(), room.newcomer("ed"))
+    _ = worlds.secretly_either(
+      owner: room.ann,
+      outsiders: [room.cy, ed],
+      () => played_by_otters(room, quiz, key: "BCA", tries: "B C A"),
+      () => played_by_otters(room, quiz, key: "DAB", tries: "ABD A AB"),
+    )
+
+    // Of the Herons, Cy has answered and been excused, Di has handed in, and Ed has come late.
+    room.add_latecomer(quiz, "ed", "Herons")
+    for client in [room.cy, ed] { client.send(Server.alone.answer(quiz, 0, 1)) }
+    room.set_excused(quiz, "cy", true)
+    hand_in_with(room.di, quiz, "BCA")
+    for client in [room.cy, ed] { pose_as_teacher(room, client, quiz) }
+  })
+}
+
+test "solving one question tells a team nothing about the others, until it spends a try" {
+  set_time_limit(10m)
+  two_worlds.run(
+    play,
+    worlds => {
+      room = classroom()
+      (quiz, ed) = (room.draft(), room.newcomer("ed"))
+      _ = worlds.secretly_either(
+        owner: room.tess,
+        outsiders: [room.cy, ed],
+        () => played_by_otters(room, quiz, key: "BCA", tries: "B C A"),
+        () => played_by_otters(room, quiz, key: "DCB", tries: "D C B"),
+      )
+
+      // The Herons miss the first question and solve the second, and then Ed joins them as excused.
+      for client in [room.cy, room.di] { hand_in_with(client, quiz, "BCA") }
+      try_choices(room.cy, quiz, "A BC")
+      room.add_latecomer(quiz, "ed", "Herons")
+      try_choices(ed, quiz, "C")
+      for client in [room.cy, ed] { pose_as_teacher(room, client, quiz) }
+    },
+    except: ["POST /_calls/together/try_choice"],
+  )
+}
+
+// Marks the draft's right answers as `key` says and opens it. The Otters hand in, and make `tries`.
+fn played_by_otters(room: Classroom, quiz: Str, key: Str, tries: Str) -> scenarios.Reply {
+  for at, written in room.tess.send(Server.writing.questions(quiz)) {
+    marked = QuestionForm { ..written.typed, right: Int(key[at] - 'A') }
+    _ = room.tess.send(Server.writing.update(quiz, written.id, Edit.of(written.typed, marked)))
+  }
+
+  room.tess.send(Server.running.open(quiz))
+  for client in [room.ann, room.bo] { hand_in_with(client, quiz, "---") }
+  try_choices(room.ann, quiz, tries)
+  room.ann.post_call(Server.taking.quiz(quiz))
+}
+
 test "a student can't tell what a teammate answered alone, even once the quiz is closed" {
   set_time_limit(10m)
   two_worlds.run(play, worlds => {
@@ -196,11 +255,14 @@ test "only an admin can tell what someone's email address is" {
 // Sends the writes for which `two_worlds` can't find arguments by itself.
 fn pose_as_teacher(room: Classroom, student: TestClient, quiz: Str) {
   (otters, bo) = (room.team_id("Otters"), room.student_id("bo"))
+  var guess = copy room.tess.send(Server.writing.questions(quiz))[0]
+  guess.typed.right = 1
   expect student.send(Server.classes.rename(room.id, Edit.of("Biology", "Mine"))) fails e
     and e.kind is :not_found
   for call in [
     Server.teams.deal(room.id, 2),
     Server.writing.paste(quiz, "Which is a mammal?\nA. Shark\n*B. Whale"),
+    Server.writing.remove(quiz, Seen.of(guess)),
     Server.running.set_excused(quiz, otters, bo, true),
     Server.running.add_latecomer(quiz, otters, bo),
   ] {

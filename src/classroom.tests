@@ -51,6 +51,9 @@ pub fn student(name: Str, code: Str) -> TestClient {
 
 pub fn Classroom.code(self) -> Text { @tess.send(Server.classes.one(@id)).code }
 
+// Someone who has joined the class, and has no team.
+pub fn Classroom.newcomer(self, name: Str) -> TestClient { student(name, @code()) }
+
 pub fn Classroom.roster(self) -> teams.Roster { @tess.send(Server.teams.roster(@id)) }
 
 pub fn Classroom.student_id(self, name: Str) -> Text {
