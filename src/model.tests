@@ -1,0 +1,247 @@
+// Plays generated lessons on the server and on a plain model of NOTES.md, and compares what
+// everyone is shown. That covers the figures that no claim does.
+import calls { Seen }
+import sim
+import server/scenarios { TestClient, kill, start }
+import ./alone
+import ./classroom { Classroom, classroom }
+import ./main { play }
+import ./results
+import ./running { Standing }
+import ./taking { Phase }
+import ./together
+
+with scenarios
+
+// Ed has no team when the quiz opens.
+type Who = ann | bo | cy | di | ed
+
+table Side | title: Str {
+  otters   | "Otters"
+  herons   | "Herons"
+}
+
+type Position = Int where 0 <= it < 3
+type Choice = Int where 0 <= it < 4
+
+// These describe classroom.three_questions.
+const key = [1, 2, 0]
+const choice_counts = [4, 3, 2]
+
+type Step =
+  | answer(Who, Position, Choice)
+  | hand_in(Who)
+  | set_excused(Who, Bool)
+  | add_ed(Side)
+  | press(Who, Position, Choice)
+  | close
+
+// ## The model
+
+data Member {
+  who: Who,
+  side: Side,
+  standing: Standing = :answering,
+  answers: List<Size?> = [none, none, none],
+}
+
+data Press { by: Who, side: Side, question: Int, choice: Int }
+data Model { members: List<Member>, presses: List<Press> = [], is_closed: Bool = false }
+
+fn Model.team(self, side: Side) -> List<Member> { @members.filter(it => it.side == side) }
+
+fn Model.tried(self, side: Side, question: Int) -> List<Press> {
+  @presses.filter(it => it.side == side and it.question == question)
+}
+
+fn Model.first_choice(self, side: Side, question: Int) -> Int? {
+  @tried(side, question).first()?.choice
+}
+
+fn Model.has_solved(self, side: Side, question: Int) -> Bool {
+  @tried(side, question).any(it => it.choice == key[question])
+}
+
+fn Model.has_begun(self, side: Side) -> Bool { @presses.any(it => it.side == side) }
+
+fn Model.points(self, side: Side, question: Int) -> Int? {
+  if not @has_solved(side, question) { return none }
+  count = @tried(side, question).size
+  if count == choice_counts[question] { 0 } else { [5, 3, 2, 1][count - 1] }
+}
+
+fn Model.phase(self, member: Member) -> Phase {
+  if @is_closed or [0, 1, 2].all(at => @has_solved(member.side, at)) { return :over }
+  if member.standing == :answering { return :alone }
+  if @team(member.side).any(it => it.standing == :answering) { :waiting } else { :together }
+}
+
+// Returns false if the step isn't allowed.
+fn Model.apply(edit self, step: Step) -> Bool {
+  if @is_closed { return false }
+  match step {
+    :answer(who, question, choice) => {
+      if @members.get(Int(who))?.standing != :answering { return false }
+      if choice >= choice_counts[question] { return false }
+      @members[Int(who)].answers[question] = choice
+    }
+    :hand_in(who) => {
+      if @members.get(Int(who))?.standing != :answering { return false }
+      @members[Int(who)].standing = :finished
+    }
+    :set_excused(who, is_excused) => {
+      member = @members.get(Int(who)) else return false
+      if member.standing == :finished or (not is_excused and @has_begun(member.side)) {
+        return false
+      }
+
+      @members[Int(who)].standing = if is_excused { :excused } else { :answering }
+    }
+    :add_ed(side) => {
+      if @members.any(it => it.who == :ed) { return false }
+      @members.push(Member {
+        who: :ed,
+        side,
+        standing: if @has_begun(side) { :excused } else { :answering },
+      })
+    }
+    :press(who, question, choice) => {
+      member = @members.get(Int(who)) else return false
+      if @phase(member) != :together or choice >= choice_counts[question] { return false }
+      if @has_solved(member.side, question) { return false }
+      if @tried(member.side, question).any(it => it.choice == choice) { return false }
+      @presses.push(Press { by: who, side: member.side, question, choice })
+    }
+    :close => @is_closed = true
+  }
+
+  true
+}
+
+// ## The server beside it
+
+// `clients` is in the order of `Who`.
+data Lesson { room: Classroom, quiz: Text, clients: List<TestClient>, model: Model }
+
+fn Lesson.new() -> Lesson {
+  room = classroom()
+  Lesson {
+    quiz: room.open_quiz(),
+    clients: [room.ann, room.bo, room.cy, room.di, room.newcomer("ed")],
+    room,
+    model: Model { members: Who.all[..4].map(who => Member { who, side: Side.all[Int(who) / 2] }) },
+  }
+}
+
+fn Lesson.run(edit self, step: Step) {
+  reply = @send(step)
+  if @model.apply(step) { expect reply.status() == 200 } else { expect 400 <= reply.status() < 500 }
+}
+
+fn Lesson.send(self, step: Step) -> scenarios.Reply {
+  match step {
+    :answer(who, question, choice) =>
+      @clients[Int(who)].post_call(Server.alone.answer(@quiz, question, choice))
+    :hand_in(who) => {
+      answers = @model.members.get(Int(who))?.answers else [none, none, none]
+      @clients[Int(who)].post_call(Server.alone.hand_in(@quiz, Seen.of(answers)))
+    }
+    :set_excused(who, is_excused) => {
+      team_id = @room.team_id((@model.members.get(Int(who))?.side else :otters).title)
+      @room.tess.post_call(
+        Server.running.set_excused(@quiz, team_id, @room.student_id(who.name), is_excused)
+      )
+    }
+    :add_ed(side) => @room.tess.post_call(
+      Server.running.add_latecomer(@quiz, @room.team_id(side.title), @room.student_id("ed"))
+    )
+    :press(who, question, choice) => {
+      seen = @model.presses.count(it => @model.members.get(Int(who))?.side == it.side)
+      @clients[Int(who)].post_call(Server.together.try_choice(@quiz, question, choice, seen))
+    }
+    :close => @room.tess.post_call(Server.running.close(@quiz))
+  }
+}
+
+fn Lesson.check_student(self, member: Member) {
+  (shown, side) = (@clients[Int(member.who)].send(Server.taking.quiz(@quiz)), member.side)
+  expect shown.phase == @model.phase(member) and shown.standing == member.standing
+  expect shown.team.map(it => (it.name, it.standing))
+    == @model.team(side).map(it => (Text(it.who.name), it.standing))
+  expect shown.questions.map(it => it.own_answer) == member.answers
+  for at, question in shown.questions {
+    expect question.tries.map(it => "{it.by} {it.choice}")
+      == @model.tried(side, at).map(it => "{it.by.name} {it.choice}")
+    expect question.points == @model.points(side, at)
+    expect (question.solution?.right == key[at])
+      == (@model.is_closed or @model.has_solved(side, at))
+  }
+
+  expect (shown.score is not none) == (shown.phase == :over)
+  score = shown.score else return
+  right = [0, 1, 2].count(at => member.answers[at] == key[at])
+  expect score.alone == if member.standing == :excused { none } else { some(Int(right)) }
+  expect score.first_tries == [0, 1, 2].count(at => @model.first_choice(side, at) == key[at])
+}
+
+fn Lesson.check_progress(self, side: Side) {
+  team = copy @room.tess.send(Server.running.progress(@quiz)).teams[Int(side)]
+  expect team.has_tried == @model.has_begun(side)
+  expect team.solved == [0, 1, 2].count(at => @model.has_solved(side, at))
+  expect team.members.map(it => (it.standing, it.answered)) == @model.team(side)
+    .map(it => (it.standing, Int(it.answers.count(answer => answer is not none))))
+}
+
+fn Lesson.check_breakdown(self) {
+  handed_in = @model.members.filter(it => it.standing == :finished)
+  for at, question in @room.tess.send(Server.results.of_quiz(@quiz)).questions {
+    for choice, counted in question.choices {
+      expect counted.students == handed_in.count(it => it.answers[at] == choice)
+      expect counted.teams == Side.all.count(side => @model.first_choice(side, at) == choice)
+    }
+
+    for side in Side.all {
+      papers = handed_in.filter(it => it.side == side)
+      were_all_wrong = not papers.is_empty() and papers.all(it => it.answers[at] != key[at])
+      expect question.worked_out_by.has(side.title)
+        == (were_all_wrong and @model.first_choice(side, at) == key[at])
+    }
+  }
+}
+
+fn Lesson.check_screens(self) {
+  for member in @model.members { @check_student(member) }
+  for side in Side.all { @check_progress(side) }
+  @check_breakdown()
+}
+
+// Steps that were all equally likely would seldom open a sheet, let alone finish it. So answers are
+// likelier early in the lesson, and presses later.
+fn any_step(minute: Int) -> Step {
+  who = sim.one_of(Who.all)
+  (question, choice) = (Position(Sim.below(3)), Choice(Sim.below(4)))
+  match Sim.below(10 + minute) {
+    0..=9 => :answer(who, question, choice)
+    10 => :add_ed(sim.one_of(Side.all))
+    11..=13 => :set_excused(who, Sim.below(3) > 0)
+    25..=36 => :hand_in(who)
+    else => :press(who, question, choice)
+  }
+}
+
+test "everyone is shown what a plain model of the lesson says" (_seed: sim.Seed) {
+  set_time_limit(5m)
+  play(() => {
+    var lesson = Lesson()
+    for minute in 0..20 + Sim.below(120) {
+      lesson.run(any_step(minute))
+      if minute % 10 == 0 { lesson.check_screens() }
+    }
+
+    lesson.run(:close)
+    kill()
+    start([])
+    for _ in 0..10 { lesson.run(any_step(40)) }
+    lesson.check_screens()
+  })
+}
