@@ -1,6 +1,7 @@
 // The class that most scenes start from. Tess teaches it, Ann and Bo are the Otters, and Cy and Di
 // are the Herons.
 import calls { Seen }
+import tasks
 import server/scenarios { TestClient }
 import ./account { joined }
 import ./alone
@@ -123,4 +124,11 @@ pub fn try_choices(client: TestClient, quiz: Str, words: Str) {
       client.send(Server.together.try_choice(quiz, position, choice, seen))
     }
   }
+}
+
+// Sends the calls all at the same time, and returns whether each was accepted.
+pub fn at_once(sent: [(TestClient, calls.ExportCall<()>)]) -> List<Bool> {
+  replies = simulate(only: [], () => tasks.map_index(sent.size, i => sent[i].0.post_call(sent[i].1)))
+  expect replies.all(reply => reply.status() is 200 | 400)
+  replies.map(reply => reply.status() == 200)
 }

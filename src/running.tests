@@ -3,10 +3,11 @@ import test_tabs { css }
 import server/scenarios
 import ./alone
 import ./classes
-import ./classroom { classroom, hand_in_with, student, three_questions, try_choices }
+import ./classroom { at_once, classroom, hand_in_with, student, three_questions, try_choices }
 import ./main { play }
 import ./quizzes
 import ./writing
+import ./taking
 
 with scenarios
 
@@ -66,6 +67,23 @@ test "a latecomer gets one team, which mustn't be full" {
     expect room.add_latecomer(quiz, "late9", "Otters") fails e
       and e.message.starts_with("Otters is full.")
     expect room.tess.send(Server.running.progress(quiz)).left_out.map(it => it.name) == ["late9"]
+  })
+}
+
+test "a latecomer who is added to two teams at once gets one" {
+  play(() => {
+    room = classroom()
+    (quiz, ed) = (room.open_quiz(), room.newcomer("ed"))
+    accepted = at_once(["Otters", "Herons"].map(team => {
+      (
+        copy room.tess,
+        Server.running.add_latecomer(quiz, room.team_id(team), room.student_id("ed")),
+      )
+    }))
+
+    expect accepted[0] != accepted[1]
+    expect ed.send(Server.taking.quiz(quiz)).team_name
+      == if accepted[0] { "Otters" } else { "Herons" }
   })
 }
 

@@ -1,7 +1,7 @@
 import tasks
 import test_tabs { BrowserTab, css }
 import server/scenarios { becomes_true, wait }
-import ./classroom { Classroom, classroom, hand_in_with, student, try_choices }
+import ./classroom { Classroom, at_once, classroom, hand_in_with, student, try_choices }
 import ./main { play }
 import ./running
 import ./taking
@@ -125,6 +125,29 @@ test "two presses at once spend one try, whatever they chose" {
     })
 
     expect otters_tries(room, quiz) == 1
+  })
+}
+
+test "if a try meets a change to the team, nobody answers alone beside a sheet that has begun" {
+  is_latecomer = each(true, false)
+  play(() => {
+    room = classroom()
+    (quiz, _, otters) = (room.open_quiz(), room.newcomer("ed"), room.team_id("Otters"))
+    hand_in_with(room.ann, quiz, "BAA")
+    room.set_excused(quiz, "bo", true)
+    change = if is_latecomer {
+      Server.running.add_latecomer(quiz, otters, room.student_id("ed"))
+    } else {
+      Server.running.set_excused(quiz, otters, room.student_id("bo"), false)
+    }
+
+    accepted = at_once([(room.ann, Server.together.try_choice(quiz, 0, 1, 0)), (room.tess, change)])
+    shown = room.ann.send(Server.taking.quiz(quiz))
+    if accepted[0] {
+      expect shown.phase == :together and shown.try_count == 1 and accepted[1] == is_latecomer
+    } else {
+      expect shown.phase == :waiting and shown.try_count == 0 and accepted[1]
+    }
   })
 }
 
