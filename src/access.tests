@@ -1,5 +1,6 @@
 import calls { Edit, Seen }
 import server/access_test { Customer }
+import server/request_search
 import server/scenarios { TestClient, anonymous }
 import server/two_worlds
 import ./account { joined, signed_in }
@@ -33,6 +34,19 @@ test "each route keeps classes and roles apart" {
   ])
 }
 
+// Some rules and guards are only checked as the server runs. This looks for a way to trip one.
+// All 128 seeds would add over ten minutes to the gate.
+test "no request breaks a rule, or panics" {
+  set_time_limit(10m)
+  request_search.run(play, each(0, 1, 2, 3), set_up_class, except: [
+    // These need a live invitation or link, and people.tests and reset.tests try them.
+    "POST /_calls/people/withdraw",
+    "POST /_calls/reset/set_password",
+    // The search can't get this one's three ids to agree. model.tests sends it at random.
+    "POST /_calls/running/add_latecomer",
+  ])
+}
+
 const not_for_students = """
   /_calls/classes/* /_calls/teams/* /_calls/quizzes/* /_calls/writing/* /_calls/running/*
   /_calls/results/* except /_calls/classes/taught
@@ -45,6 +59,8 @@ fn set_up_class(name: Str) -> Customer {
 
   class_id = teacher.send(Server.classes.create("{name}'s class"))
   team_id = teacher.send(Server.teams.add(class_id))
+  _ = teacher.send(Server.classes.rename(class_id, Edit.of("{name}'s class", "{name}'s course")))
+  _ = teacher.send(Server.teams.rename(class_id, team_id, Edit.of("Otters", "{name}'s team")))
   code = teacher.send(Server.classes.one(class_id)).code
   ((student, student_id), (leaver, leaver_id)) = (invited("student-{name}"), invited("left-{name}"))
   (latecomer, latecomer_id) = invited("late-{name}")
@@ -56,6 +72,7 @@ fn set_up_class(name: Str) -> Customer {
   // sheet. The fourth gets closed.
   quizzes = List.filled_by(4, _ => write_quiz(teacher, class_id, name))
   edit_draft(teacher, quizzes[0])
+  _ = teacher.send(Server.quizzes.rename(quizzes[0], Edit.of("{name}'s quiz", "{name}'s draft")))
   for quiz in quizzes[1..] {
     teacher.send(Server.running.open(quiz))
     teacher.send(Server.running.set_excused(quiz, team_id, leaver_id, true))
@@ -66,10 +83,13 @@ fn set_up_class(name: Str) -> Customer {
   try_choices(student, quizzes[2], "A")
   teacher.send(Server.running.set_excused(quizzes[1], team_id, student_id, false))
   _ = student.send(Server.studying.joined())
+  teacher.send(Server.writing.add(quizzes[0], three_questions[1]))
+  written = teacher.send(Server.writing.questions(quizzes[0]))
 
   // These only work once, so they come last, when the others can try them first.
   teacher.send(Server.running.add_latecomer(quizzes[2], team_id, latecomer_id))
   teacher.send(Server.running.close(quizzes[3]))
+  teacher.send(Server.writing.remove(quizzes[0], Seen.of(written[2])))
 
   Customer {
     people: [copy teacher, copy student],
@@ -259,9 +279,13 @@ fn pose_as_teacher(room: Classroom, student: TestClient, quiz: Str) {
   guess.typed.right = 1
   expect student.send(Server.classes.rename(room.id, Edit.of("Biology", "Mine"))) fails e
     and e.kind is :not_found
+  expect student.send(
+    Server.writing.update(quiz, guess.id, Edit.of(guess.typed, guess.typed))
+  ) fails e and e.kind is :not_found
   for call in [
     Server.teams.deal(room.id, 2),
     Server.writing.paste(quiz, "Which is a mammal?\nA. Shark\n*B. Whale"),
+    Server.writing.move(quiz, guess.id, none),
     Server.writing.remove(quiz, Seen.of(guess)),
     Server.running.set_excused(quiz, otters, bo, true),
     Server.running.add_latecomer(quiz, otters, bo),

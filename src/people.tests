@@ -61,3 +61,15 @@ test "an admin can disable another, even the first, but not themselves" with sce
     expect ann.send(Server.people.set_disabled(ann_id, true)) fails e and e.kind is :forbidden
   })
 }
+
+test "an invitation that's withdrawn can't be accepted" with scenarios {
+  play(() => {
+    (admin, since) = (signed_in("admin"), checkpoint())
+    admin.send(Server.people.invite("tom", "tom@example.com", :teacher))
+    code = mailed_code("tom", since)
+    admin.send(Server.people.withdraw(id_of(admin, "tom")))
+    expect admin.send(Server.people.list()).map(it => it.name) == ["Admin"]
+    expect anonymous().send(Server.reset.set_password(code, "a-password")) fails e
+      and e.kind is :invalid
+  })
+}
