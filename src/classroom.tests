@@ -128,7 +128,8 @@ pub fn try_choices(client: TestClient, quiz: Str, words: Str) {
 
 // Sends the calls all at the same time, and returns whether each was accepted.
 pub fn at_once(sent: [(TestClient, calls.ExportCall<()>)]) -> List<Bool> {
-  replies = simulate(only: [], () => tasks.map_index(sent.size, i => sent[i].0.post_call(sent[i].1)))
+  replies =
+    simulate(only: [], () => tasks.map_index(sent.size, i => sent[i].0.post_call(sent[i].1)))
   expect replies.all(reply => reply.status() is 200 | 400)
   replies.map(reply => reply.status() == 200)
 }

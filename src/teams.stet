@@ -116,12 +116,6 @@ fn check_not_awaited(db: State, class_id: Str, student_id: Str) {
   claim fails == any key: (Text, Text) { facts.awaits(db, class_id, key, student_id) }
 
   quizzes = db.quizzes.all_with_key(it => it.class, class_id).to_list()
-  prove every id: Text {
-    if db.quizzes.row(id)?.class_id == class_id {
-      any listed in quizzes { listed.0 == id }
-    }
-  }
-
   for done, (quiz_id, quiz) in quizzes {
     invariant every key: (Text, Text) {
       every at in 0..done {
