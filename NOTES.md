@@ -19,10 +19,12 @@ Who may see and do what:
 
 Teams and quizzes:
 - A team has at most 8 students, and a student is on only one team in a quiz.
+- A team only waits for students who are in the class.
 - A question has 2 to 5 choices, and exactly one is right.
 - A quiz goes from draft to open to closed, and never back.
 - Once a quiz is open, its questions don't change, so everyone gets the same ones, alone and together.
 - Once a quiz is closed, no answer or sheet changes, unless the whole quiz is deleted.
+- An open quiz can't be deleted, and nor can a class that has quizzes.
 
 Alone:
 - Only a student can change their own answers, and only until they hand in or are excused.
@@ -33,6 +35,7 @@ Together:
 - Only a team's members try choices on its sheet, and a try is never changed or taken back.
 - If two teammates press at once, only one try is spent.
 - No try is spent on a choice that the team has already tried, or on a question that it has solved.
+- A try counts as right just when it's the choice that the teacher marked.
 - Each try at a question is worth fewer points than the one before.
 
 Results:
@@ -48,6 +51,5 @@ Results:
 - A student who hadn't handed in when the quiz closed is scored on what they had answered, and is left out of the class's figures.
 - The best member is the one with the most right answers. Level with them is a match, and not a win.
 - A student can't be removed from a class while a team is waiting for them. Once removed they see nothing of it, but their scores stay. They can only join again with a new code.
-- An open quiz can't be deleted, and nor can a class that has quizzes.
 - A quiz has at most 50 questions, and no two choices of a question may read the same.
 - A teacher who is made a student loses their classes until they're a teacher again.

@@ -18,29 +18,55 @@ Open http://127.0.0.1:8080 and sign in. An admin can teach, and makes others tea
 
 ## What's proved
 
+The proofs are about the server, from an export's arguments to the saved rows and its result. They take Stet's store and sign-in on trust, and say nothing of a call that panics, which saves nothing.
+
 For every mutation, in `State.rules` (src/state.stet):
 - A try is only saved once every member of the team has finished or been excused. It's made by a member, while the quiz is open, and is never changed or taken back unless the quiz is deleted.
-- Only a student changes their own answers, and only until they hand in or are excused. Only they can hand in, which is final, and only their teacher can excuse them.
+- A try is one of its question's choices, and is marked right just when the quiz's key says so. It never repeats a choice or follows a right one. So that's true of every sheet on a server that started empty. Tries that another release saved aren't checked again.
+- Only a student changes their own answers, and only until they hand in or are excused, or the quiz closes. Only they can hand in, which is final, and only their teacher can excuse them.
+- A team in a quiz has at most 8 members, latecomers included. In an open quiz, it never waits for someone who isn't in the class.
 - Only a class's own teacher changes it, its teams and its quizzes. A quiz never goes back a stage, and its questions don't change once it's open.
+- An open quiz isn't deleted, nor is a class that has quizzes, and a deleted quiz leaves nothing behind.
 
-For the functions that decide:
-- A press spends a try only if the student had seen every try so far, so two presses at once spend at most one (src/together.stet). A sheet accepts just the presses that are up to date, on an open sheet, for an untried choice of an unsolved question (src/sheet.stet).
-- Each try is worth less than the one before (share/points.stet). Counting a team's misses and adding up its points are only tested.
-- A team beats its best member just when its first tries get more right than everyone who handed in, and no later try changes that. The members who are listed as overruled are just those who handed in the right answer when the team first chose another (src/scoring.stet). Counting one student's right answers, and gathering the teams' work for these functions, are only tested.
-- A student's questions come with a solution only once their team has a right try on it, or the quiz is closed (src/access.stet). That a try is marked right or wrong correctly is only tested. The compiler checks that no other file opens the saved questions or answers.
+For each step of a quiz:
+- An answer, a hand-in, a press, an excuse and a latecomer are each accepted just when NOTES.md allows. Each is saved as it was given, and changes nothing else (src/alone.stet, together.stet and running.stet).
+- A press spends a try only if the student had seen every try so far, so two presses at once spend at most one.
+- Opening a quiz has each team wait for just its own students, and its teacher can always close it. That a draft which is ready can be opened is only tested.
+- Joining only gets a student into the class that has their code, and not if they were removed since the code was made (src/studying.stet). Reading a typed code, and that the right one works, are only tested.
+
+For the scores:
+- A solved question earns 5, 3, 2 or 1 points by how many tries it took, or none if it took them all. Of two teams that solved it, the one that took more tries earns less (src/sheet.stet).
+- The results go to the class's teacher and nobody else. They list each team once, with its own members' scores, its best member among those who handed in, and its points added up. Its verdict compares that member with its first tries, and no later try changes it.
+- Each question lists just the teams that first chose something else when a member had handed in the right answer, and names those members. src/results_spec.stet says all this in terms of the saved rows.
+
+For what a student is shown of a quiz (src/taking.stet and secrets.stet):
+- While it's open and anyone on their team is still answering, they get no tries, points or solutions.
+- What they're sent doesn't depend on anyone else's answers, or on another team's sheet. Until the quiz is closed, nor does it depend on the right answer or the explanation of a question that their team hasn't solved.
+- Nor do those two decide whether an answer, a hand-in or a press is refused, or in what words.
+
+Those proofs cover no other route, and not how long a reply takes. The compiler checks that only the functions listed in src/main.stet open the saved questions or answers.
+
+## What's checked as it runs
+
+A change that breaks one of these saves nothing:
+- A team in a class has at most 8 students, and a student is on only one team in a quiz.
+- Nobody is answering alone on a sheet that has a try.
+- A question has 2 to 5 choices, and one is right.
+- Only an admin sets someone else's name.
 
 ## What's only tested
 
-- No reply gives a student the right answer early, a teammate's answers or another team's tries, and no class sees another's data (src/access.tests).
-- The limit on a team's size, one team for each student in a quiz, and that a deleted quiz leaves nothing behind. Apart from the size of a team that gains a latecomer, these are also checked at every change.
-- Everything on the page, including each score and the chart, and what happens with lost replies, old screens and crashes.
+- No other route gives a student those secrets, no class sees another's data, and only admins manage accounts (src/access.tests).
+- A student's own score, the progress screen, how many chose each choice, and which teams worked an answer out. src/model.tests compares those with a plain model, in generated lessons.
+- Writing and pasting questions, and dealing teams.
+- Everything on the page, including its totals, its averages, the chart and the CSV, and what happens with lost replies, old screens, races and crashes.
 - test/lecture_hall.py has 96 students take the largest quiz at once, on the built server. It calls the server directly, so it doesn't measure that many open pages.
 
 Nothing stops students from telling each other the answers, so it's meant for a room with a teacher in it.
 
 ## Finding your way
 
-The server is in src/. Start with state.stet for the data, access.stet for who may see it, and sheet.stet and scoring.stet for the quiz itself. The page is in site/src/, with a file for each screen.
+The server is in src/. Start with state.stet for the data, access.stet for who may see it, and sheet.stet and scoring.stet for the quiz itself. facts.stet has the terms that claims use. The page is in site/src/, with a file for each screen.
 
 The page uses Stet's look, data table, sortable lists, dialogs, menus, tabs, toasts and tooltips. It leaves out the combobox, since a board shows all the teams at once where a MultiSelect shows one, and shortcuts, since a stray key shouldn't spend a try. Stet has no part for charts, so those are drawn by hand.
 
