@@ -66,9 +66,7 @@ pub fn only_awaits_students(db: State, quiz_id: Str, was: Sheet?, now: Sheet?) -
 }
 
 pub fn is_awaited(db: State, class_id: Str, student_id: Str) -> Bool {
-  claim if result {
-    any key: (Text, Text) { facts.awaits(db, class_id, key, student_id) }
-  }
+  claim result == any key: (Text, Text) { facts.awaits(db, class_id, key, student_id) }
 
   db.quizzes.all_with_key(it => it.class, class_id).to_list().any(((quiz_id, quiz)) => {
     quiz.stage == :open

@@ -1,6 +1,6 @@
 // Proves that a student's quiz doesn't depend on what's kept from them. Each function asks for it,
 // changes a secret, and asks again. Nothing calls them. access.tests tries the other routes.
-import calls { CallError, Seen }
+import calls { Seen }
 import server/backend { User }
 import server/private_rows { Private }
 import ./access

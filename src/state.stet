@@ -210,6 +210,7 @@ pub State is saved_state.Stored {
     kept_standings = tx.keeps_rule("students hand in for good, and only teachers excuse", standings)
     proved require kept_standings
 
+    // A class that has been deleted has no quizzes, so none of its students is awaited.
     reachable = sheets.all_changes(
       before.sheets,
       (key, was, now) => rules.only_awaits_students(after, key.0, was, now),
