@@ -41,3 +41,13 @@ test "any mix of lines is either refused or gives whole questions" (picks: List<
 
   for form in forms { _ = form.to_question("id") }
 }
+
+test "a question's answer or explanation doesn't end up in the next one" {
+  (mammal, bat) = ("1. Which is a mammal?", "2. Is a bat blind?")
+  unread_choices = "{mammal}\n(a) Shark\n(b) Whale\nAnswer: B\n\n{bat}\nA. No\nB. Yes"
+  expect read_questions(unread_choices) fails e and e.message.starts_with("Line 6 doesn't fit.")
+
+  two_paragraphs = "Explanation: See the young.\n\nWhales nurse theirs."
+  text = "{mammal}\nA. Shark\n*B. Whale\n{two_paragraphs}\n\n{bat}\n*A. No\nB. Yes"
+  expect read_questions(text) fails e and e.message.starts_with("Line 8 doesn't fit.")
+}
