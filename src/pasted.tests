@@ -51,3 +51,49 @@ test "a question's answer or explanation doesn't end up in the next one" {
   text = "{mammal}\nA. Shark\n*B. Whale\n{two_paragraphs}\n\n{bat}\n*A. No\nB. Yes"
   expect read_questions(text) fails e and e.message.starts_with("Line 8 doesn't fit.")
 }
+
+// ## Whatever a document's layout
+// The first item of each list is one that the paste form describes.
+
+const choice_layouts: [Str] = [
+  "A. Shark\nB. Whale",
+  "A. Shark\n*B. Whale",
+  "(a) Shark\n(b) Whale",
+  "A.Shark\n*B. Whale",
+]
+
+const answer_layouts: [Str] = ["Answer: B", "", "Answer:B", "Answer: B. Whale", "Correct: B"]
+
+const explanation_layouts: [Str] = [
+  "Explanation: It nurses.",
+  "",
+  "Explanation:It nurses.",
+  "Explanation:\nIt nurses.",
+  "Explanation: It\n\nnurses.",
+]
+
+test "a paste gives each question just its own lines, or else is refused" {
+  (choices, answer, explanation) = (each(0..4), each(0..5), each(0..5))
+  (first, second): (Str, Str) = each(("", "\n\n"), ("1. ", "\n\n2. "), ("1. ", "\n2. "))
+  parts: List<Text> = [
+    "{first}Which is a mammal?",
+    choice_layouts[choices],
+    answer_layouts[answer],
+    explanation_layouts[explanation],
+  ]
+  mammal = parts.filter(part => not part.is_empty()).join(each("\n", "\n\n"))
+  forms = read_questions("{mammal}{second}Is a bat blind?\nA. Yes\n*B. No") catch _ {
+    expect choices > 0 or answer > 0 or explanation > 0
+    return
+  }
+
+  expect forms == [
+    QuestionForm {
+      prompt: "Which is a mammal?",
+      choices: ["Shark", "Whale"],
+      right: 1,
+      explanation: if explanation_layouts[explanation].is_empty() { "" } else { "It nurses." },
+    },
+    QuestionForm { prompt: "Is a bat blind?", choices: ["Yes", "No"], right: 1 },
+  ]
+}
