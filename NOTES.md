@@ -52,4 +52,5 @@ Results:
 - The best member is the one with the most right answers. Level with them is a match, and not a win.
 - A student can't be removed from a class while a team is waiting for them. Once removed they see nothing of it, but their scores stay. They can only join again with a new code.
 - A quiz has at most 50 questions, and no two choices of a question may read the same.
+- A paste is refused, with the line's number, if a question's text or its explanation has a blank line in it, or a list in its text isn't numbered from 1. Such a question can be typed.
 - A teacher who is made a student loses their classes until they're a teacher again.

@@ -10,15 +10,17 @@ import calls
 import unicode
 import ./question { ChoiceText, Explanation, Prompt, QuestionForm }
 
-// One question's lines. `marked` has each choice that was said to be right.
+// One question's lines. `item_count` is how long a numbered list in its prompt is, and `marked` has
+// each choice that was said to be right.
 data Block {
   prompt: List<Text> = [],
+  item_count: Int = 0,
   choices: List<Text> = [],
   marked: List<Int> = [],
   explanation: Text = "",
 }
 
-type Line = choice(Choice) | answer(Int) | explanation(Text) | numbered(Text) | plain(Text)
+type Line = choice(Choice) | answer(Int?) | explanation(Text) | numbered(Int, Text) | plain(Text)
 
 data Choice { position: Int, text: Text, is_starred: Bool }
 
@@ -38,11 +40,11 @@ fn read_blocks(text: Str) -> List<Block> {
     words = unicode.trim(raw)
     if not words.is_empty() {
       line = read_line(words)
-      may_begin = line is :numbered(_) or (line is :plain(_) and follows_gap)
+      may_begin = line is :numbered(_, _) or (line is :plain(_) and follows_gap)
       if may_begin and not block.choices.is_empty() { blocks.push(replace(edit block, Block {})) }
-      if not block.add(line, words) {
+      if not block.add(line, words, follows_gap) {
         fail calls.invalid(
-          "Line {at + 1} doesn't fit. Letter the choices in order from A, one to a line, and leave a blank line between questions."
+          "Line {at + 1} doesn't fit. Put each choice on a line that starts with A., B. and so on. Leave a blank line between questions, but none inside a question's text or its explanation."
         )
       }
     }
@@ -55,33 +57,44 @@ fn read_blocks(text: Str) -> List<Block> {
 }
 
 // Returns false if the line can't come next.
-fn Block.add(edit self, line: Line, whole: Str) -> Bool {
+fn Block.add(edit self, line: Line, whole: Str, follows_gap: Bool) -> Bool {
   match line {
     :choice(next) if next.position == @choices.size => {
       @choices.push(next.text)
       if next.is_starred { @marked.push(next.position) }
     }
-    :numbered(rest) if @prompt.is_empty() => @prompt.push(rest)
-    // Until choice A, a line such as "E. coli is…" or "2. It has fur." is part of the question.
-    :choice(_) | :numbered(_) | :plain(_) if @choices.is_empty() => @prompt.push(whole)
-    :answer(position) => @marked.push(position)
-    :explanation(words) if @explanation.is_empty() => @explanation = words
+    :numbered(_, rest) if @prompt.is_empty() => @prompt.push(rest)
+    // Until choice A, a line such as "E. coli is…" or "1. It has fur." is part of the question.
+    :choice(_) | :plain(_) if @may_extend_prompt(follows_gap) => @prompt.push(whole)
+    :numbered(number, _) if number == @item_count + 1 and @may_extend_prompt(follows_gap) => {
+      @prompt.push(whole)
+      @item_count = number
+    }
+    :answer(some(position)) => @marked.push(position)
+    :explanation(words) if @explanation.is_empty() and not words.is_empty() => @explanation = words
     else => return false
   }
 
   true
 }
 
+// A prompt is one unbroken run of lines. Otherwise, whatever wasn't understood in one question
+// would become the start of the next, where students would read it.
+fn Block.may_extend_prompt(self, follows_gap: Bool) -> Bool {
+  is_broken = follows_gap or not @marked.is_empty() or not @explanation.is_empty()
+  @choices.is_empty() and (@prompt.is_empty() or not is_broken)
+}
+
 fn read_line(line: Str) -> Line {
-  (label, some(after)) = line.replace("\t", " ").cut(' ') else return :plain(line)
-  rest = unicode.trim(after)
-  if label.equals_no_case_ascii("explanation:") { return :explanation(rest) }
-  if label.equals_no_case_ascii("answer:") and position_of(rest) is some(position) {
-    return :answer(position)
+  if line.cut(':') is (heading, some(words)) {
+    if heading.equals_no_case_ascii("explanation") { return :explanation(unicode.trim(words)) }
+    if heading.equals_no_case_ascii("answer") { return :answer(position_of(unicode.trim(words))) }
   }
 
+  (label, some(after)) = line.replace("\t", " ").cut(' ') else return :plain(line)
+  rest = unicode.trim(after)
   mark = label.strip_suffix(".") else label.strip_suffix(")") else return :plain(line)
-  if mark.parse_digits(10) is not none { return :numbered(rest) }
+  if mark.parse_digits(10) is some(number) { return :numbered(number, rest) }
   position = position_of(mark.strip_prefix("*") else mark) else return :plain(line)
   :choice(Choice { position, text: rest, is_starred: mark.starts_with("*") })
 }
