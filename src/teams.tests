@@ -65,6 +65,17 @@ test "dealing doesn't leave a newcomer on a team of one, unless the others are f
   })
 }
 
+test "dealing doesn't add a team for one student, when another team is short of members" {
+  play(() => {
+    room = classroom()
+    room.tess.send(Server.teams.place(room.id, room.student_id("di"), none))
+    _ = room.newcomer("ed")
+    room.tess.send(Server.teams.deal(room.id, 2))
+    roster = room.roster()
+    expect roster.teams.map(team => roster.students.count(it => it.team_id == team.id)) == [2, 3]
+  })
+}
+
 test "a ninth student is refused a place on a team" {
   play(() => {
     room = classroom()
