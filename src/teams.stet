@@ -141,18 +141,22 @@ data Deal { class_id: Text, size: TeamSize, seed: Int }
 Deal is backend.Change {
   fn save(self, user: User, edit db: State, edit tx: Tx) {
     _ = access.taught_class(db, user, @class_id)
-    var unplaced = students_of(db, @class_id).filter(student => student.team_id is none)
-    existing = db.teams.count_under(@class_id)
-    needed = teams_needed(db.students.count_under(@class_id), unplaced.size, existing, @size)
-    for _ in existing..needed { _ = add_team(edit db, edit tx, @class_id) }
+    @place_students(edit db, edit tx)
+  }
+}
 
-    var rng = random.new(@seed)
-    rng.shuffle(edit unplaced)
-    teams = teams_of(db, @class_id)
-    for student in unplaced {
-      smallest = teams.min_by(team => size_of(db, team.id)) else panic("a team was added for them")
-      _ = db.students.update((@class_id, student.id), saved => { saved.team_id = smallest.id })
-    }
+fn Deal.place_students(self, edit db: State, edit tx: Tx) {
+  var unplaced = students_of(db, @class_id).filter(student => student.team_id is none)
+  existing = db.teams.count_under(@class_id)
+  needed = teams_needed(db.students.count_under(@class_id), unplaced.size, existing, @size)
+  for _ in existing..needed { _ = add_team(edit db, edit tx, @class_id) }
+
+  var rng = random.new(@seed)
+  rng.shuffle(edit unplaced)
+  teams = teams_of(db, @class_id)
+  for student in unplaced {
+    smallest = teams.min_by(team => size_of(db, team.id)) else panic("a team was added for them")
+    _ = db.students.update((@class_id, student.id), saved => { saved.team_id = smallest.id })
   }
 }
 

@@ -1,4 +1,5 @@
 import test_tabs { BrowserTab, css }
+import server/saved_state
 import server/scenarios { wait }
 import ./classroom { classroom, student }
 import ./main { play }
@@ -74,6 +75,37 @@ test "dealing doesn't add a team for one student, when another team is short of 
     roster = room.roster()
     expect roster.teams.map(team => roster.students.count(it => it.team_id == team.id)) == [2, 3]
   })
+}
+
+type Headcount = Int where 0 <= it <= 8
+type Newcomers = Int where 0 <= it <= 30
+
+test "a deal places everyone, moves nobody, and neither overfills a team nor adds a lonely one" (
+  headcounts: List<Headcount>,
+  newcomers: Newcomers,
+  size: TeamSize,
+  seed: u8,
+) {
+  var db = State {}, tx = saved_state.fake_tx("tess", Moment.epoch())
+  for headcount in headcounts[..min(headcounts.size, each(1, 2, 10))] {
+    team_id = add_team(edit db, edit tx, "bio")
+    for seat in 0..headcount {
+      db.students.insert(("bio", "{team_id} {seat}"), Student { team_id })
+    }
+  }
+
+  (earlier, placed) = (teams_of(db, "bio"), students_of(db, "bio"))
+  for number in 0..newcomers { db.students.insert(("bio", "new {number}"), Student {}) }
+  Deal { class_id: "bio", size, seed }.place_students(edit db, edit tx)
+
+  (teams, students) = (teams_of(db, "bio"), students_of(db, "bio"))
+  expect placed.all(student => students.has(student))
+  expect students.all(student => teams.any(team => student.team_id == team.id))
+  has_no_partner = newcomers == 1 and placed.size == 8 * earlier.size
+  for team in teams {
+    count = students.count(student => student.team_id == team.id)
+    expect count <= 8 and (count >= 2 or earlier.has(team) or has_no_partner)
+  }
 }
 
 test "a ninth student is refused a place on a team" {
