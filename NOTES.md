@@ -43,7 +43,7 @@ Results:
 - The teacher sees every question where a member had the right answer but the team first chose another.
 
 ## Other rules that a user would notice
-- Placing students at random moves nobody who has a team, and makes a team larger rather than add one for a single student.
+- Placing students at random moves nobody who has a team, and makes a team larger rather than add one for a single student. It fills the smallest teams first, including any that the teacher has left empty.
 - A quiz keeps the teams that the class had when it was opened. Later moves only affect later quizzes.
 - A student who had no team then can be added to one. If that team has already made a try, they join it as excused.
 - An excuse can be taken back until the team's first try, unless the student has been removed from the class.

@@ -147,9 +147,11 @@ Deal is backend.Change {
 
 fn Deal.place_students(self, edit db: State, edit tx: Tx) {
   var unplaced = students_of(db, @class_id).filter(student => student.team_id is none)
-  existing = db.teams.count_under(@class_id)
-  needed = teams_needed(db.students.count_under(@class_id), unplaced.size, existing, @size)
-  for _ in existing..needed { _ = add_team(edit db, edit tx, @class_id) }
+  existing = teams_of(db, @class_id)
+  shortfall = existing.sum(team => max(2 - size_of(db, team.id), 0))
+  spare = max(unplaced.size - shortfall, 0)
+  needed = teams_needed(db.students.count_under(@class_id), spare, existing.size, @size)
+  for _ in existing.size..needed { _ = add_team(edit db, edit tx, @class_id) }
 
   var rng = random.new(@seed)
   rng.shuffle(edit unplaced)
@@ -160,9 +162,10 @@ fn Deal.place_students(self, edit db: State, edit tx: Tx) {
   }
 }
 
-// A team isn't added for just one student, unless there's no room for them elsewhere.
-fn teams_needed(students: Int, unplaced: Int, existing: Int, size: TeamSize) -> Int {
-  wanted = min(students.ceil_div(size), existing + unplaced / 2)
+// A team isn't added for just one student, unless there's no room for them elsewhere. `spare` is
+// how many are left to place once each existing team has two.
+fn teams_needed(students: Int, spare: Int, existing: Int, size: TeamSize) -> Int {
+  wanted = min(students.ceil_div(size), existing + spare / 2)
   max(wanted, students.ceil_div(max_team_size))
 }
 

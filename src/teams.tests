@@ -73,7 +73,8 @@ test "dealing doesn't add a team for one student, when another team is short of 
     _ = room.newcomer("ed")
     room.tess.send(Server.teams.deal(room.id, 2))
     roster = room.roster()
-    expect roster.teams.map(team => roster.students.count(it => it.team_id == team.id)) == [2, 3]
+    sizes = roster.teams.map(team => roster.students.count(it => it.team_id == team.id))
+    expect sizes.sorted() == [2, 3]
   })
 }
 
