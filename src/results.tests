@@ -133,3 +133,14 @@ test "each choice shows how many students handed it in, and how many teams tried
     }
   })
 }
+
+test "the teacher is warned not to show the scores while students are answering" with test_tabs {
+  play(() => {
+    room = classroom()
+    quiz = room.open_quiz()
+    room.ann.send(Server.alone.answer(quiz, 0, 1))
+    desk = room.tess.open_tab("/quizzes/{quiz}/scores")
+    expect desk.texts(css("tbody :is(th, td)"))[..4] == ["ann", "Otters", "Not handed in", "1"]
+    expect desk.has_text(css("main"), "this tab gives answers away")
+  })
+}
