@@ -144,3 +144,25 @@ test "the teacher is warned not to show the scores while students are answering"
     expect desk.has_text(css("main"), "this tab gives answers away")
   })
 }
+
+test "every tab of an open quiz either hides who is right, or warns that it doesn't"
+    with test_tabs {
+  play(() => {
+    room = classroom()
+    desks = [(1, "BCA", "A"), (0, "AAB", "C")].map(((choice, answers, tries)) => {
+      quiz = room.open_quiz()
+      room.cy.send(Server.alone.answer(quiz, 0, choice))
+      for client in [room.ann, room.bo] { hand_in_with(client, quiz, answers) }
+      try_choices(room.ann, quiz, tries)
+      room.tess.open_tab("/quizzes/{quiz}/progress")
+    })
+
+    labels = desks[0].texts(css("[role=tab]"))
+    expect labels.has("Progress")
+    for label in labels {
+      for desk in desks { desk.click(label) }
+      differs = desks[0].texts(css("main")) != desks[1].texts(css("main"))
+      expect desks[0].has_text(css("main"), "this tab gives answers away") == differs
+    }
+  })
+}
