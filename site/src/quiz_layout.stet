@@ -59,7 +59,7 @@ pub view QuizLayout(quiz_id: Text, children: view()) at "/quizzes/{quiz_id}" in 
       view label(item) { {item.label} }
     </tabs.Tabs>
     <tabs.Panel id="quiz" class="stack roomy">
-      if @quiz.stage == :open and @tab is :results | :questions {
+      if @quiz.stage == :open and @tab != :progress {
         <div class="alert warning">
           "The quiz is still open, and this tab gives answers away. Progress is the one to show the room."
         </div>
