@@ -181,3 +181,14 @@ test "a team is finished at its last answer, and can't be made to wait after its
     expect desk.is_visible("Excused") and not desk.is_visible("Wait for di")
   })
 }
+
+test "a teacher isn't offered to wait for a student who has been removed" with test_tabs {
+  play(() => {
+    room = classroom()
+    quiz = room.open_quiz()
+    for name in ["ann", "bo"] { room.set_excused(quiz, name, true) }
+    room.tess.send(Server.teams.remove_student(room.id, room.student_id("bo")))
+    desk = room.tess.open_tab("/quizzes/{quiz}/progress")
+    expect desk.is_visible("Wait for ann") and not desk.is_visible("Wait for bo")
+  })
+}
