@@ -192,3 +192,25 @@ test "a teacher isn't offered to wait for a student who has been removed" with t
     expect desk.is_visible("Wait for ann") and not desk.is_visible("Wait for bo")
   })
 }
+
+test "a member has a button just when the server would change their standing" with test_tabs {
+  standing: Standing = each(:answering, :finished, :excused)
+  play(() => {
+    room = classroom()
+    (quiz, otters, bo) = (room.open_quiz(), room.team_id("Otters"), room.student_id("bo"))
+    hand_in_with(room.ann, quiz, "---")
+    if standing == :finished { hand_in_with(room.bo, quiz, "---") }
+    if standing == :excused { room.set_excused(quiz, "bo", true) }
+    if standing != :answering {
+      if each(false, true) { try_choices(room.ann, quiz, "A") }
+      if each(false, true) { room.tess.send(Server.teams.remove_student(room.id, bo)) }
+    }
+
+    if each(false, true) { room.tess.send(Server.running.close(quiz)) }
+
+    desk = room.tess.open_tab("/quizzes/{quiz}/progress")
+    is_offered = desk.is_visible(if standing == :excused { "Wait for bo" } else { "Excuse bo" })
+    reply = room.tess.post_call(Server.running.set_excused(quiz, otters, bo, standing != :excused))
+    expect is_offered == (reply.status() == 200)
+  })
+}
