@@ -11,7 +11,13 @@ import ./teams { ListedStudent }
 
 pub type Standing = sheet.Standing
 
-pub data MemberProgress { key id: Text, name: Text, standing: Standing, answered: Int }
+pub data MemberProgress {
+  key id: Text,
+  name: Text,
+  standing: Standing,
+  answered: Int,
+  is_in_class: Bool,
+}
 
 pub data TeamProgress {
   key id: Text,
@@ -37,6 +43,7 @@ export query progress(user: User, db: State, quiz_id: Text) -> Progress {
         name: account.name_of(db, student_id),
         standing,
         answered: teaching.answers(db, id, student_id).size,
+        is_in_class: db.students.has((teaching.quiz.class_id, student_id)),
       }),
       has_tried: not team.tries.is_empty(),
       solved: team.solved_count(),

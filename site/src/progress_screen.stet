@@ -88,6 +88,8 @@ view TeamCard(quiz: TaughtQuiz, team: TeamProgress) {
 view MemberRow(quiz: TaughtQuiz, team: TeamProgress, member: MemberProgress) {
   live is_excused = member.standing == :excused
   live verb = if @is_excused { "Wait for" } else { "Excuse" }
+  live may_change =
+    quiz.stage == :open and member.is_in_class and member.standing != :finished and not team.has_tried
 
   action set_excused(to: Bool) {
     skip if running
@@ -112,7 +114,7 @@ view MemberRow(quiz: TaughtQuiz, team: TeamProgress, member: MemberProgress) {
         :excused => <small>"Excused"</small>
       }
     </div>
-    if quiz.stage == :open and member.standing != :finished and not team.has_tried {
+    if @may_change {
       <button
         class="small"
         aria-label="{@verb} {member.name}"
