@@ -20,3 +20,8 @@ test "a question needs two different choices, and a mark on one that isn't blank
 test "choices that differ only in case are different, as cobalt and carbon monoxide are" {
   expect typed(["Co", "CO"], 1).right == 1
 }
+
+test "two choices that differ only in a run of spaces read the same" {
+  expect typed(["red oak", "red  oak"], 1) fails e
+    and e.message == "Two of the choices are the same."
+}
