@@ -25,3 +25,18 @@ test "two choices that differ only in a run of spaces read the same" {
   expect typed(["red oak", "red  oak"], 1) fails e
     and e.message == "Two of the choices are the same."
 }
+
+// These are all drawn alike, and a pasted document may have any of them.
+fn any_spelling(first_word: Str) -> ChoiceText {
+  space: Str = each(" ", "  ", "\t", "\u{a0}")
+  accented: Str = each("\u{e9}", "e\u{301}")
+  unseen: Str = each("", "\u{ad}", "\u{200b}", "\u{2060}", "\u{feff}")
+  ChoiceText.of("{first_word}{space}caf{unseen}{accented}") else panic("it's short enough")
+}
+
+test "two choices are refused just when they read the same, however they were typed" {
+  spelled = any_spelling("un")
+  expect typed([spelled, any_spelling("un")], 0) fails e
+    and e.message == "Two of the choices are the same."
+  expect typed([spelled, "un cafe", "uncafé", "Un café"], 0).choices[0] == spelled
+}
