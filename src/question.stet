@@ -62,7 +62,7 @@ pub fn QuestionForm.to_question(self, id: Str) -> Question {
     fail calls.invalid("Give from 2 to {max_choices} choices.")
   }
 
-  if Set.of(choices.map(choice => Text(unicode.trim(choice)))).size < choices.size {
+  if Set.of(choices.map(choice => as_drawn(choice))).size < choices.size {
     fail calls.invalid("Two of the choices are the same.")
   }
 
@@ -70,4 +70,17 @@ pub fn QuestionForm.to_question(self, id: Str) -> Question {
   marked = @choices.get(@right else fail unmarked) else fail unmarked
   right = choices.find(marked) else fail unmarked
   Question { id, prompt: @prompt, choices, right, explanation: @explanation }
+}
+
+// Two texts that a page draws alike give the same result. Joiners and direction marks are kept,
+// since they can change how the letters beside them are drawn.
+fn as_drawn(text: Str) -> Text {
+  var visible = ""
+  for character in text.chars {
+    if character is not '\u{ad}' | '\u{200b}' | '\u{2060}' | '\u{feff}' {
+      visible.push_char(character)
+    }
+  }
+
+  unicode.nfc(unicode.words(visible).join(" "))
 }
