@@ -25,6 +25,7 @@ For every mutation, in `State.rules` (src/state.stet):
 - A try is one of its question's choices, and is marked right just when the quiz's key says so. It never repeats a choice or follows a right one. So that's true of every sheet on a server that started empty. Tries that another release saved aren't checked again.
 - Only a student changes their own answers, and only until they hand in or are excused, or the quiz closes. Only they can hand in, which is final, and only their teacher can excuse them.
 - A team in a quiz has at most 8 members, latecomers included. In an open quiz, it never waits for someone who isn't in the class.
+- A student who is removed from a class can't join it again until its code changes.
 - Only a class's own teacher changes it, its teams and its quizzes. A quiz never goes back a stage, and its questions don't change once it's open.
 - An open quiz isn't deleted, nor is a class that has quizzes, and a deleted quiz leaves nothing behind.
 
@@ -32,7 +33,7 @@ For each step of a quiz:
 - An answer, a hand-in, a press, an excuse and a latecomer are each accepted just when NOTES.md allows. Each is saved as it was given, and changes nothing else (src/alone.stet, together.stet and running.stet).
 - A press spends a try only if the student had seen every try so far, so two presses at once spend at most one.
 - Opening a quiz has each team wait for just its own students, and its teacher can always close it. That a draft which is ready can be opened is only tested.
-- Joining only gets a student into the class that has their code, and not if they were removed since the code was made (src/studying.stet). Reading a typed code, and that the right one works, are only tested.
+- Joining only gets a student into the class that has their code (src/studying.stet). Reading a typed code, and that the right one works, are only tested.
 
 For the scores:
 - A solved question earns 5, 3, 2 or 1 points by how many tries it took, or none if it took them all. Of two teams that solved it, the one that took more tries earns less (src/sheet.stet).

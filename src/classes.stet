@@ -47,6 +47,10 @@ data NewCode { class_id: Text, code: Text }
 NewCode is backend.Change {
   fn save(self, user: User, edit db: State, edit _tx: Tx) {
     class = access.taught_class(db, user, @class_id)
+    if @code == class.code {
+      fail calls.invalid("The same code came up again. Try once more.")
+    }
+
     db.classes.put(@class_id, Class { ..class, code: @code, barred: [] })
   }
 }

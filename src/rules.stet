@@ -4,7 +4,7 @@ import ../share/limits { max_team_size }
 import ./access
 import ./facts
 import ./sheet { Sheet, Standing, Try }
-import ./state { Quiz, State }
+import ./state { Class, Quiz, State, Student }
 
 pub fn teaches(db: State, user_id: Str, class_id: Str) -> Bool {
   db.classes.get(class_id) is some(class) and class.teacher_id == user_id
@@ -13,6 +13,17 @@ pub fn teaches(db: State, user_id: Str, class_id: Str) -> Bool {
 pub fn is_small(db: State, team_id: Text?) -> Bool {
   id = team_id else return true
   db.students.count_by(it => it.team, id) <= max_team_size
+}
+
+// Whoever is removed from a class is barred from it, and nobody who is barred joins it.
+pub fn respects_bar(db: State, key: (Text, Text), was: Student?, now: Student?) -> Bool {
+  class = db.classes.get(key.0) else return true
+  if now is none { class.barred.has(key.1) } else { was is not none or not class.barred.has(key.1) }
+}
+
+pub fn keeps_bars(was: Class?, now: Class?) -> Bool {
+  (some(earlier), some(later)) = (was, now) else return true
+  later.code != earlier.code or earlier.barred.all(id => later.barred.has(id))
 }
 
 pub fn may_change_quiz(db: State, user_id: Str, was: Quiz?, now: Quiz?) -> Bool {

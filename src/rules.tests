@@ -20,6 +20,8 @@ fn quiz_at(stage: Stage) -> Quiz { Quiz { class_id: "bio", title: "Cells", stage
 
 fn class_of(teacher_id: Str) -> Class { Class { name: "Biology", teacher_id, code: "CODE" } }
 
+fn class_barring(student_id: Str) -> Class { Class { ..class_of("tess"), barred: [student_id] } }
+
 // Returns the name of the rule that this change breaks, if there is one.
 fn broken_by(before: State, user_id: Str, role: Role = :student, change: fn(edit State)) -> Text? {
   var after = copy before, tx = saved_state.fake_tx(user_id, Moment.epoch(), role.rank())
@@ -58,6 +60,19 @@ test "students join, and only their teacher places them" {
   expect broken_by(school(), "bo", db => db.students.put(("bio", "bo"), placed)) == rule
   expect broken_by(school(), "ann", db => db.students.put(("bio", "ann"), placed)) == rule
   expect broken_by(school(), "bo", db => db.students.remove(("bio", "ann"))) == rule
+}
+
+test "a removed student stays out until the code changes" {
+  rule = "a removed student stays out until the code changes"
+  expect removing_ann(school()) is none
+  expect broken_by(school(), "tess", db => db.students.remove(("bio", "ann"))) == rule
+
+  var without_bo = school()
+  without_bo.classes.put("bio", class_barring("bo"))
+  expect broken_by(without_bo, "bo", db => db.students.put(("bio", "bo"), Student {})) == rule
+  expect broken_by(without_bo, "tess", db => db.classes.put("bio", class_of("tess"))) == rule
+  recoded = Class { ..class_of("tess"), code: "NEW" }
+  expect broken_by(without_bo, "tess", db => db.classes.put("bio", recoded)) is none
 }
 
 test "teams are small" {
@@ -167,7 +182,10 @@ test "a team only waits for students of its class" {
 }
 
 fn removing_ann(before: State) -> Text? {
-  broken_by(before, "tess", db => db.students.remove(("bio", "ann")))
+  broken_by(before, "tess", db => {
+    db.students.remove(("bio", "ann"))
+    db.classes.put("bio", class_barring("ann"))
+  })
 }
 
 test "a quiz's teams are small" {
