@@ -33,6 +33,7 @@ For each step of a quiz:
 - An answer, a hand-in, a press, an excuse and a latecomer are each accepted just when NOTES.md allows. Each is saved as it was given, and changes nothing else (src/alone.stet, together.stet and running.stet).
 - A press spends a try only if the student had seen every try so far, so two presses at once spend at most one.
 - Opening a quiz has each team wait for just its own students, and its teacher can always close it. That a draft which is ready can be opened is only tested.
+- A teacher can copy just their own quizzes, into just their own classes. The copy has the same questions, right answers and explanations (src/quizzes.stet).
 - Joining only gets a student into the class that has their code (src/studying.stet). Reading a typed code, and that the right one works, are only tested.
 
 For the scores:

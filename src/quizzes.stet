@@ -3,6 +3,7 @@ import calls { Edit }
 import server/backend { Tx, User }
 import ./access
 import ./classes { Title }
+import ./facts
 import ./state { Quiz, State }
 
 pub type Stage = state.Stage
@@ -62,6 +63,13 @@ export mutation copy_to(
   quiz_id: Text,
   class_id: Text,
 ) -> Text {
+  claim succeeds
+    == (facts.teaches_quiz(old db, user, quiz_id) and facts.teaches_class(old db, user, class_id))
+  claim if succeeds {
+    db.quizzes.row(result)?.class_id == class_id
+      and facts.questions_of(db, result) == facts.questions_of(old db, quiz_id)
+  }
+
   original = access.teaching(db, user, quiz_id)
   questions = original.questions(db)
   _ = access.taught_class(db, user, class_id)
