@@ -7,6 +7,12 @@
 - **When does a student learn their own score?** Once their team has found every answer, or the quiz is closed. They never see the comparison with the best member, which would give away a teammate's score.
 - **What if the teacher marked the wrong choice as right?** It can't be corrected once the quiz is open, since teams have spent tries by it. They can copy the quiz and correct the copy.
 - **Is "at once" about one question, or the whole sheet?** The whole sheet. Two presses on different questions spend one try too.
+- **May one team find the answers while other teams are still answering alone?** It may, so a student with a friend or a second account on a faster team can learn them before handing in. The alternative is to open no sheet until the whole class is ready.
+- **How does a teacher know who has joined?** Only by the names that students chose, which can repeat, so a second account is hard to spot. The alternative is to show the teacher their email addresses.
+- **What if no team can wait for a latecomer?** If every team has begun, they get no score of their own, and if every team is full, they can't take part. If a team makes its first try just as the teacher adds them, they're excused for good, with no warning. The alternatives are to let latecomers form a new team, and to refuse that late addition.
+- **Who closes a quiz whose teacher has been demoted or disabled?** Nobody can, or excuse anyone, until an admin restores them. The alternative is to let an admin hand the class to another teacher.
+- **How much may a teacher store?** There's no limit, so a teacher could fill the server's memory for everyone. A thousand copies of a long quiz take about 260 MB. The alternative is a quota of quizzes.
+- **Does a question need indentation, as a program would?** Students are shown its line breaks, but not the spaces that begin a line.
 
 ## Rules that always hold
 Who may see and do what:

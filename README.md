@@ -46,7 +46,7 @@ For what a student is shown of a quiz (src/taking.stet and secrets.stet):
 - What they're sent doesn't depend on anyone else's answers, or on another team's sheet. Until the quiz is closed, nor does it depend on the right answer or the explanation of a question that their team hasn't solved.
 - Nor do those two decide whether an answer, a hand-in or a press is refused, or in what words.
 
-Those proofs cover no other route, and not how long a reply takes. The compiler checks that only the functions listed in src/main.stet open the saved questions or answers.
+Those proofs cover no other route, and not how long a reply takes. The compiler checks that only the functions listed in src/main.stet open the saved questions or answers. That check doesn't cover the teams' sheets, whose tries also show which choices are right.
 
 ## What's checked as it runs
 
@@ -59,8 +59,8 @@ A change that breaks one of these saves nothing:
 ## What's only tested
 
 - No other route gives a student those secrets, no class sees another's data, and only admins manage accounts (src/access.tests).
-- A student's own score, the progress screen, how many chose each choice, and which teams worked an answer out. src/model.tests compares those with a plain model, in generated lessons.
-- Writing and pasting questions, and dealing teams.
+- A student's view of their own answers, their team's tries and their score, the progress screen, how many chose each choice, and which teams worked an answer out. src/model.tests compares those with a plain model, in generated lessons.
+- Writing and pasting questions, and dealing teams. A paste can't tell a stray line just above an unnumbered question from its text, so read a draft before you open it.
 - Everything on the page, including its totals, its averages, the chart and the CSV, and what happens with lost replies, old screens, races and crashes.
 - test/lecture_hall.py has 96 students take the largest quiz at once, on the built server. It calls the server directly, so it doesn't measure that many open pages.
 

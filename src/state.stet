@@ -226,8 +226,7 @@ pub State is saved_state.Stored {
     stays_out = students.all_changes(
       before.students,
       (key, was, now) => rules.respects_bar(after, key, was, now),
-    )
-      and classes.all_changes(before.classes, (_, was, now) => rules.keeps_bars(was, now))
+    ) and classes.all_changes(before.classes, (_, was, now) => rules.keeps_bars(was, now))
     kept_stays_out = tx.keeps_rule("a removed student stays out until the code changes", stays_out)
     proved require kept_stays_out
 

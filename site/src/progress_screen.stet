@@ -88,8 +88,10 @@ view TeamCard(quiz: TaughtQuiz, team: TeamProgress) {
 view MemberRow(quiz: TaughtQuiz, team: TeamProgress, member: MemberProgress) {
   live is_excused = member.standing == :excused
   live verb = if @is_excused { "Wait for" } else { "Excuse" }
-  live may_change =
-    quiz.stage == :open and member.is_in_class and member.standing != :finished and not team.has_tried
+  live may_change = quiz.stage == :open
+    and member.is_in_class
+    and member.standing != :finished
+    and not team.has_tried
 
   action set_excused(to: Bool) {
     skip if running
