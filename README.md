@@ -12,7 +12,7 @@ NOTES.md has the rules, and what was decided where SPEC.md is silent.
 
     ADMIN_EMAIL=you@example.com ADMIN_PASSWORD=a-long-password stet run
 
-Open http://127.0.0.1:8080 and sign in. An admin can teach, and makes others teachers under People. Admins can also demote or disable each other. Students create their own accounts, with a mailed code, which `stet run` prints instead. It needs Node 22.15 or later, and the tests also need Chromium and Python 3.
+Open http://127.0.0.1:8080 and sign in. An admin can teach, and makes others teachers under People. Teachers have no storage limit, so one could fill the server's memory for everyone: a thousand copies of a long quiz take about 260 MB. Admins can also demote or disable each other. Students create their own accounts, with a mailed code, which `stet run` prints instead. It needs Node 22.15 or later, and the tests also need Chromium and Python 3.
 
     stet prove --thorough && stet test --thorough --scripts
 
@@ -60,7 +60,7 @@ A change that breaks one of these saves nothing:
 
 - No other route gives a student those secrets, no class sees another's data, and only admins manage accounts (src/access.tests).
 - A student's view of their own answers, their team's tries and their score, the progress screen, how many chose each choice, and which teams worked an answer out. src/model.tests compares those with a plain model, in generated lessons.
-- Writing and pasting questions, and dealing teams. A paste can't tell a stray line just above an unnumbered question from its text, so read a draft before you open it.
+- Writing and pasting questions, and dealing teams. A paste can't tell a stray line just above an unnumbered question from its text, and takes a heading directly above a "1." as that question's text too. So read a draft before you open it.
 - Everything on the page, including its totals, its averages, the chart and the CSV, and what happens with lost replies, old screens, races and crashes.
 - test/lecture_hall.py has 96 students take the largest quiz at once, on the built server. It calls the server directly, so it doesn't measure that many open pages.
 
