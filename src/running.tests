@@ -1,11 +1,14 @@
 import calls { Seen }
-import test_tabs { css }
-import server/scenarios
+import test_tabs { BrowserTab, css, role }
+import server/scenarios { wait }
 import ./alone
 import ./classes
-import ./classroom { at_once, classroom, hand_in_with, student, three_questions, try_choices }
+import ./classroom {
+  Classroom, at_once, classroom, hand_in_with, student, three_questions, try_choices,
+}
 import ./main { play }
 import ./quizzes
+import ./results
 import ./writing
 import ./taking
 
@@ -212,5 +215,34 @@ test "a member has a button just when the server would change their standing" wi
     is_offered = desk.is_visible(if standing == :excused { "Wait for bo" } else { "Excuse bo" })
     reply = room.tess.post_call(Server.running.set_excused(quiz, otters, bo, standing != :excused))
     expect is_offered == (reply.status() == 200)
+  })
+}
+
+// Ann and Bo have handed in, and Ed has no team. Tess has opened the menu that adds him.
+fn about_to_add_ed(room: Classroom, quiz: Str) -> BrowserTab {
+  for client in [room.ann, room.bo] { hand_in_with(client, quiz, "BAA") }
+  desk = room.tess.open_tab("/quizzes/{quiz}/progress")
+  desk.click("Add ed")
+  desk
+}
+
+test "a latecomer isn't excused because the team starts as the teacher adds them" with test_tabs {
+  play(() => {
+    room = classroom()
+    (quiz, ed) = (room.open_quiz(), room.newcomer("ed"))
+    desk = about_to_add_ed(room, quiz)
+    desk.set_network(:late_request(2s))
+    desk.click("Add to Otters")
+    try_choices(room.ann, quiz, "A")
+    wait(5s)
+    expect room.tess.send(Server.running.progress(quiz)).left_out.map(it => it.name) == ["ed"]
+    expect desk.has_text(role(:alert), "Otters has just started its sheet")
+    expect room.ann.send(Server.taking.quiz(quiz)).try_count == 1
+
+    desk.click("Add ed")
+    desk.click("Add to Herons")
+    hand_in_with(ed, quiz, "BCB")
+    herons = copy room.tess.send(Server.results.of_quiz(quiz)).teams[1]
+    expect herons.members.any(it => it.name == "ed" and it.standing == :finished and it.right == 2)
   })
 }
