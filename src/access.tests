@@ -87,7 +87,7 @@ fn set_up_class(name: Str) -> Customer {
   written = teacher.send(Server.writing.questions(quizzes[0]))
 
   // These only work once, so they come last, when the others can try them first.
-  teacher.send(Server.running.add_latecomer(quizzes[2], team_id, latecomer_id))
+  teacher.send(Server.running.add_latecomer(quizzes[2], team_id, latecomer_id, true))
   teacher.send(Server.running.close(quizzes[3]))
   teacher.send(Server.writing.remove(quizzes[0], Seen.of(written[2])))
 
@@ -189,7 +189,7 @@ test "solving one question tells a team nothing about the others, until it spend
       // The Herons miss the first question and solve the second, and then Ed joins them as excused.
       for client in [room.cy, room.di] { hand_in_with(client, quiz, "BCA") }
       try_choices(room.cy, quiz, "A BC")
-      room.add_latecomer(quiz, "ed", "Herons")
+      room.add_latecomer(quiz, "ed", "Herons", is_excused: true)
       try_choices(ed, quiz, "C")
       for client in [room.cy, ed] { pose_as_teacher(room, client, quiz) }
     },
@@ -288,7 +288,7 @@ fn pose_as_teacher(room: Classroom, student: TestClient, quiz: Str) {
     Server.writing.move(quiz, guess.id, none),
     Server.writing.remove(quiz, Seen.of(guess)),
     Server.running.set_excused(quiz, otters, bo, true),
-    Server.running.add_latecomer(quiz, otters, bo),
+    Server.running.add_latecomer(quiz, otters, bo, true),
   ] {
     expect student.send(call) fails e and e.kind is :not_found
   }

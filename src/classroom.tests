@@ -101,8 +101,8 @@ pub fn Classroom.set_excused(self, quiz: Str, name: Str, is_excused: Bool) {
   }
 }
 
-pub fn Classroom.add_latecomer(self, quiz: Str, name: Str, team: Str) {
-  @tess.send(Server.running.add_latecomer(quiz, @team_id(team), @student_id(name)))
+pub fn Classroom.add_latecomer(self, quiz: Str, name: Str, team: Str, is_excused: Bool = false) {
+  @tess.send(Server.running.add_latecomer(quiz, @team_id(team), @student_id(name), is_excused))
 }
 
 // `letters` has an answer for each question, or a hyphen to leave it blank.

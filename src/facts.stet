@@ -66,6 +66,17 @@ pub spec fn only_sets_standing(
     and only_changes_sheet(before, after, key)
 }
 
+// Whether everyone who is excused afterward, in any quiz, already was.
+pub spec fn excuses_nobody(before: State, after: State) -> Bool {
+  every key: (Text, Text) {
+    every id: Text {
+      if after.sheets.row(key) is some(now) and now.members.get(id) == :excused {
+        before.sheets.row(key) is some(was) and was.members.get(id) == :excused
+      }
+    }
+  }
+}
+
 pub spec fn only_changes_sheet(before: State, after: State, key: (Text, Text)) -> Bool {
   after.sheets.differs_only_at(before.sheets, key)
     and identical(after, State { ..before, sheets: after.sheets })

@@ -32,7 +32,7 @@ type Step =
   | answer(Who, Position, Choice)
   | hand_in(Who)
   | set_excused(Who, Bool)
-  | add_ed(Side)
+  | add_ed(Side, Bool)
   | press(Who, Position, Choice)
   | close
 
@@ -97,12 +97,12 @@ fn Model.apply(edit self, step: Step) -> Bool {
 
       @members[Int(who)].standing = if is_excused { :excused } else { :answering }
     }
-    :add_ed(side) => {
-      if @members.any(it => it.who == :ed) { return false }
+    :add_ed(side, is_excused) => {
+      if @members.any(it => it.who == :ed) or (not is_excused and @has_begun(side)) { return false }
       @members.push(Member {
         who: :ed,
         side,
-        standing: if @has_begun(side) { :excused } else { :answering },
+        standing: if is_excused { :excused } else { :answering },
       })
     }
     :press(who, question, choice) => {
@@ -152,8 +152,13 @@ fn Lesson.send(self, step: Step) -> scenarios.Reply {
         Server.running.set_excused(@quiz, team_id, @room.student_id(who.name), is_excused)
       )
     }
-    :add_ed(side) => @room.tess.post_call(
-      Server.running.add_latecomer(@quiz, @room.team_id(side.title), @room.student_id("ed"))
+    :add_ed(side, is_excused) => @room.tess.post_call(
+      Server.running.add_latecomer(
+        @quiz,
+        @room.team_id(side.title),
+        @room.student_id("ed"),
+        is_excused,
+      )
     )
     :press(who, question, choice) => {
       seen = @model.presses.count(it => @model.members.get(Int(who))?.side == it.side)
@@ -222,7 +227,7 @@ fn any_step(minute: Int) -> Step {
   (question, choice) = (Position(Sim.below(3)), Choice(Sim.below(4)))
   match Sim.below(10 + minute) {
     0..=9 => :answer(who, question, choice)
-    10 => :add_ed(sim.one_of(Side.all))
+    10 => :add_ed(sim.one_of(Side.all), Sim.below(2) == 0)
     11..=13 => :set_excused(who, Sim.below(3) > 0)
     25..=36 => :hand_in(who)
     else => :press(who, question, choice)

@@ -139,6 +139,8 @@ export mutation set_excused(
     )
   }
 
+  claim if succeeds and not is_excused { facts.excuses_nobody(old db, db) }
+
   var team = running_sheet(db, user, quiz_id, team_id)
   standing =
     team.members.get(student_id) else fail calls.not_found("That student isn't on this team.")
@@ -156,13 +158,14 @@ export mutation set_excused(
   db.sheets.put((quiz_id, team_id), team)
 }
 
-// Adds a student who had no team when the quiz was opened.
+// Adds a student who had no team when the quiz was opened, to answer alone or else as excused.
 export mutation add_latecomer(
   user: User,
   edit db: State,
   quiz_id: Text,
   team_id: Text,
   student_id: Text,
+  is_excused: Bool,
 ) {
   claim succeeds
     == (is_in_charge(old db, user, quiz_id)
@@ -171,17 +174,19 @@ export mutation add_latecomer(
         facts.standing_of(old db, quiz_id, other, student_id) is none
       }
       and (old db).sheets.row((quiz_id, team_id)) is some(saved)
-      and saved.members.size < max_team_size)
+      and saved.members.size < max_team_size
+      and (is_excused or saved.tries.is_empty()))
   claim if succeeds {
-    db.sheets.row((quiz_id, team_id)) is some(saved)
-      and facts.only_sets_standing(
-        old db,
-        db,
-        (quiz_id, team_id),
-        student_id,
-        if saved.tries.is_empty() { :answering } else { :excused },
-      )
+    facts.only_sets_standing(
+      old db,
+      db,
+      (quiz_id, team_id),
+      student_id,
+      if is_excused { :excused } else { :answering },
+    )
   }
+
+  claim if succeeds and not is_excused { facts.excuses_nobody(old db, db) }
 
   var team = running_sheet(db, user, quiz_id, team_id)
   check_in_class(db, user, quiz_id, student_id)

@@ -80,7 +80,7 @@ test "a latecomer who is added to two teams at once gets one" {
     accepted = at_once(["Otters", "Herons"].map(team => {
       (
         copy room.tess,
-        Server.running.add_latecomer(quiz, room.team_id(team), room.student_id("ed")),
+        Server.running.add_latecomer(quiz, room.team_id(team), room.student_id("ed"), false),
       )
     }))
 
@@ -121,7 +121,8 @@ test "a student can't open or close a quiz, follow it, or excuse or add a teamma
     quiz = room.open_quiz()
     excusing = Server.running.set_excused(quiz, room.team_id("Otters"), room.student_id("bo"), true)
     _ = student("ed", room.code())
-    adding = Server.running.add_latecomer(quiz, room.team_id("Otters"), room.student_id("ed"))
+    adding =
+      Server.running.add_latecomer(quiz, room.team_id("Otters"), room.student_id("ed"), false)
     for call in [Server.running.open(room.draft()), Server.running.close(quiz), excusing, adding] {
       expect room.ann.send(call) fails e and e.kind is :not_found
     }
@@ -244,5 +245,32 @@ test "a latecomer isn't excused because the team starts as the teacher adds them
     hand_in_with(ed, quiz, "BCB")
     herons = copy room.tess.send(Server.results.of_quiz(quiz)).teams[1]
     expect herons.members.any(it => it.name == "ed" and it.standing == :finished and it.right == 2)
+  })
+}
+
+test "a latecomer is excused just if the menu said so when it opened, whenever the team starts"
+    with test_tabs {
+  reopens = each(false, true)
+  play(() => {
+    room = classroom()
+    (quiz, ed) = (room.open_quiz(), room.newcomer("ed"))
+    desk = about_to_add_ed(room, quiz)
+    try_choices(room.ann, quiz, "A")
+    wait(each(0s, 100ms, 5s))
+    if reopens {
+      desk.press("escape")
+      wait(1s)
+      desk.click("Add ed")
+      expect desk.is_visible("Add to Otters, as excused")
+    }
+
+    // Tess has already chosen, and doesn't read the item again.
+    desk.press_in(css("[role=menuitem]", showing: "Otters"), "enter")
+    wait(1s)
+    if reopens {
+      expect ed.send(Server.taking.quiz(quiz)).standing == :excused
+    } else {
+      expect ed.send(Server.taking.quiz(quiz)) fails e and e.kind is :not_found
+    }
   })
 }

@@ -62,7 +62,7 @@ test "a latecomer joins a team that has started as excused, and doesn't hold it 
     room = classroom()
     (quiz, ed) = (ready_quiz(room), student("ed", room.code()))
     try_choices(room.ann, quiz, "A")
-    room.add_latecomer(quiz, "ed", "Otters")
+    room.add_latecomer(quiz, "ed", "Otters", is_excused: true)
     expect ed.send(Server.taking.quiz(quiz)).standing == :excused
     try_choices(ed, quiz, "B")
   })
@@ -128,7 +128,7 @@ test "two presses at once spend one try, whatever they chose" {
   })
 }
 
-test "if a try meets a change to the team, nobody answers alone beside a sheet that has begun" {
+test "if a try meets another student for the team to wait for, just one of them is accepted" {
   is_latecomer = each(true, false)
   play(() => {
     room = classroom()
@@ -136,17 +136,20 @@ test "if a try meets a change to the team, nobody answers alone beside a sheet t
     hand_in_with(room.ann, quiz, "BAA")
     room.set_excused(quiz, "bo", true)
     change = if is_latecomer {
-      Server.running.add_latecomer(quiz, otters, room.student_id("ed"))
+      Server.running.add_latecomer(quiz, otters, room.student_id("ed"), false)
     } else {
       Server.running.set_excused(quiz, otters, room.student_id("bo"), false)
     }
 
     accepted = at_once([(room.ann, Server.together.try_choice(quiz, 0, 1, 0)), (room.tess, change)])
     shown = room.ann.send(Server.taking.quiz(quiz))
+    standings = shown.team.map(it => it.standing)
     if accepted[0] {
-      expect shown.phase == :together and shown.try_count == 1 and accepted[1] == is_latecomer
+      expect shown.phase == :together and shown.try_count == 1 and not accepted[1]
+      expect standings == [:finished, :excused]
     } else {
       expect shown.phase == :waiting and shown.try_count == 0 and accepted[1]
+      expect standings.last() == :answering and shown.team.size == if is_latecomer { 3 } else { 2 }
     }
   })
 }

@@ -48,7 +48,7 @@ view Latecomers(quiz_id: Text, progress: Progress) {
       <menus.Menu aria-label="Add {student.name}" class="small">
         view label() { <Icon name={icons.user_plus}/> {student.name} }
         for team in progress.teams {
-          <menus.MenuItem on.click={Server.running.add_latecomer(quiz_id, team.id, student.id)}>
+          <menus.MenuItem on.click={Server.running.add_latecomer(quiz_id, team.id, student.id, team.has_tried)}>
             if team.has_tried { "Add to {team.name}, as excused" } else { "Add to {team.name}" }
           </menus.MenuItem>
         }
