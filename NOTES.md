@@ -25,6 +25,7 @@ Teams and quizzes:
 Alone:
 - Only a student can change their own answers, and only until they hand in or are excused.
 - Only a student can hand in for themselves, and that's final. Only the teacher can excuse someone.
+- A student is only ever excused because their teacher chose to excuse them.
 
 Together:
 - A team's sheet opens only after every member has finished or been excused.
@@ -41,7 +42,7 @@ Results:
 ## Other rules that a user would notice
 - Placing students at random moves nobody who has a team, and makes a team larger rather than add one for a single student. It fills the smallest teams first, including any that the teacher has left empty.
 - A quiz keeps the teams that the class had when it was opened. Later moves only affect later quizzes.
-- A student who had no team then can be added to one. If that team has already made a try, they join it as excused.
+- A student who had no team then can be added to one. Once that team has made a try, they can only be added as excused. If the teacher chose to add them to answer alone, that's refused, and they still have no team.
 - Latecomers don't form a new team. So if every team has begun, they get no score of their own, and if every team is full, they can't take part.
 - An excused student may help on the sheet, but whatever they had answered is left out of every score and comparison.
 - An excuse can be taken back until the team's first try, unless the student has been removed from the class.

@@ -31,6 +31,7 @@ For every mutation, in `State.rules` (src/state.stet):
 
 For each step of a quiz:
 - An answer, a hand-in, a press, an excuse and a latecomer are each accepted just when NOTES.md allows. Each is saved as it was given, and changes nothing else (src/alone.stet, together.stet and running.stet).
+- A latecomer is excused just when the call asks for that, and otherwise answers alone or is refused. That the page asks for what the teacher pressed, and that no other step excuses anyone, are only tested.
 - A press spends a try only if the student had seen every try so far, so two presses at once spend at most one.
 - Opening a quiz has each team wait for just its own students, and its teacher can always close it. That a draft which is ready can be opened is only tested.
 - A teacher can copy just their own quizzes, into just their own classes. The copy has the same questions, right answers and explanations (src/quizzes.stet).

@@ -197,7 +197,13 @@ export mutation add_latecomer(
   if team.members.size >= max_team_size { fail teams.full_team(team.team_name) }
 
   // Once a team has made a try, its sheet gives answers away, so nobody on it can answer alone.
-  team.members[student_id] = if team.tries.is_empty() { :answering } else { :excused }
+  if not is_excused and not team.tries.is_empty() {
+    fail calls.invalid(
+      "{team.team_name} has just started its sheet, so it's too late to answer alone there. Choose another team, or add them as excused."
+    )
+  }
+
+  team.members[student_id] = if is_excused { :excused } else { :answering }
   db.sheets.put((quiz_id, team_id), team)
 }
 

@@ -48,13 +48,20 @@ view Latecomers(quiz_id: Text, progress: Progress) {
       <menus.Menu aria-label="Add {student.name}" class="small">
         view label() { <Icon name={icons.user_plus}/> {student.name} }
         for team in progress.teams {
-          <menus.MenuItem on.click={Server.running.add_latecomer(quiz_id, team.id, student.id, team.has_tried)}>
-            if team.has_tried { "Add to {team.name}, as excused" } else { "Add to {team.name}" }
-          </menus.MenuItem>
+          <AddToTeam quiz_id={quiz_id} team={team} student_id={student.id}/>
         }
       </menus.Menu>
     }
   </div>
+}
+
+view AddToTeam(quiz_id: Text, team: TeamProgress, student_id: Text) {
+  // The offer is fixed when its menu opens, so that it can't turn into an excuse under a finger.
+  var is_excused = team.has_tried
+
+  <menus.MenuItem on.click={Server.running.add_latecomer(quiz_id, team.id, student_id, @is_excused)}>
+    if @is_excused { "Add to {team.name}, as excused" } else { "Add to {team.name}" }
+  </menus.MenuItem>
 }
 
 view TeamCard(quiz: TaughtQuiz, team: TeamProgress) {
