@@ -52,6 +52,13 @@ test "a question's answer or explanation doesn't end up in the next one" {
   expect read_questions(text) fails e and e.message.starts_with("Line 8 doesn't fit.")
 }
 
+test "a pasted program keeps its indentation" {
+  indent: Str = each("    ", "\t")
+  prompt = "What does this print?\nn = 0\nfor i in range(3):\n{indent}n += 1\n{indent}print(n)"
+  [form] = read_questions("  1. {prompt}\n   A. 3\n   *B. 1 2 3") else panic("it's one question")
+  expect form.prompt == prompt and form.choices == ["3", "1 2 3"] and form.right == 1
+}
+
 // ## Whatever a document's layout
 // The first item of each list is one that the paste form describes.
 
