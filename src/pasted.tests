@@ -104,3 +104,40 @@ test "a paste gives each question just its own lines, or else is refused" {
     QuestionForm { prompt: "Is a bat blind?", choices: ["Yes", "No"], right: 1 },
   ]
 }
+
+// ## Whatever a question's spacing
+
+table Blank | text: Str {
+  space     | " "
+  tab       | "\t"
+  no_break  | "\u{a0}"
+}
+
+fn spacing(blanks: [Blank]) -> Text {
+  blanks[..min(blanks.size, 8)].map(blank => Text(blank.text)).join("")
+}
+
+test "a paste saves a question's text as it was written, less its number" (
+  indents: List<List<Blank>>,
+  outer: List<Blank>,
+  inner: List<Blank>,
+) {
+  (margin, gap) = (spacing(outer), spacing(inner))
+
+  // The later lines look like plain text, a numbered list and a choice.
+  var lines: List<Text> = ["Which{gap}of these?"]
+  for at, words in ["if{gap}x:", "1. one{gap}more", "E. coli{gap}too", "2) two"] {
+    lines.push("{spacing(indents.get(at) else break)}{words}")
+  }
+
+  (number, indent): (Text, Text) = each(("", margin), ("{margin}7. {gap}", ""), ("7)\t", ""))
+  prompt = "{indent}{lines.join("\n")}"
+  rest = ["A. This", "B. That", "Answer: B", "Explanation: Since."].map(line => "{margin}{line}")
+  text = "{number}{prompt}\n{rest.join("\n")}"
+  forms = read_questions("{text}\n\n{text}".replace("\n", each("\n", "\r\n")))
+  expect forms.size == 2
+  for form in forms {
+    expect form.prompt == prompt
+    expect form.choices == ["This", "That"] and form.right == 1 and form.explanation == "Since."
+  }
+}
