@@ -58,5 +58,6 @@ Results:
 - The form for joining a class says that its teacher will see the student's name and address.
 - A student can't be removed from a class while a team is waiting for them. Once removed they see nothing of it, but their scores stay. They can only join again with a new code.
 - A quiz has at most 50 questions, and no two choices of a question may read the same.
+- A paste keeps the spaces and tabs that begin each line of a question's text. It drops the question's number with the spaces around it, and any at the end of a line. An indented choice, "Answer:" or "Explanation:" line is still read as one.
 - A paste is refused, with the line's number, if a question's text or its explanation has a blank line in it, or a list in its text isn't numbered from 1. Such a question can be typed.
 - A teacher who is made a student, or disabled, loses their classes until an admin restores them. An open quiz of theirs waits, since nobody else can close it or excuse anyone.

@@ -42,7 +42,7 @@ fn read_blocks(text: Str) -> List<Block> {
       line = read_line(words)
       may_begin = line is :numbered(_, _) or (line is :plain(_) and follows_gap)
       if may_begin and not block.choices.is_empty() { blocks.push(replace(edit block, Block {})) }
-      if not block.add(line, words, follows_gap) {
+      if not block.add(line, "{indent_of(raw)}{words}", follows_gap) {
         fail calls.invalid(
           "Line {at + 1} doesn't fit. Put each choice on a line that starts with A., B. and so on. Leave a blank line between questions, but none inside a question's text or its explanation."
         )
@@ -56,7 +56,12 @@ fn read_blocks(text: Str) -> List<Block> {
   blocks
 }
 
-// Returns false if the line can't come next.
+// A document may indent with other kinds of space, such as a no-break one.
+fn indent_of(line: Str) -> Str {
+  unicode.split_prefix_where(line, it => it == '\t' or unicode.category(it) == :space_separator).0
+}
+
+// Returns false if the line can't come next. `whole` is the line with its indentation.
 fn Block.add(edit self, line: Line, whole: Str, follows_gap: Bool) -> Bool {
   match line {
     :choice(next) if next.position == @choices.size => {
@@ -85,18 +90,20 @@ fn Block.may_extend_prompt(self, follows_gap: Bool) -> Bool {
   @choices.is_empty() and (@prompt.is_empty() or not is_broken)
 }
 
+const space_or_tab = ascii_set(" \t")
+
 fn read_line(line: Str) -> Line {
   if line.cut(':') is (heading, some(words)) {
     if heading.equals_no_case_ascii("explanation") { return :explanation(unicode.trim(words)) }
     if heading.equals_no_case_ascii("answer") { return :answer(position_of(unicode.trim(words))) }
   }
 
-  (label, some(after)) = line.replace("\t", " ").cut(' ') else return :plain(line)
+  (label, some(after)) = line.cut_in(space_or_tab) else return :plain(line)
   rest = unicode.trim(after)
   mark = label.strip_suffix(".") else label.strip_suffix(")") else return :plain(line)
   if mark.parse_digits(10) is some(number) { return :numbered(number, rest) }
   position = position_of(mark.strip_prefix("*") else mark) else return :plain(line)
-  :choice(Choice { position, text: rest, is_starred: mark.starts_with("*") })
+  :choice(Choice { position, text: rest.replace("\t", " "), is_starred: mark.starts_with("*") })
 }
 
 fn position_of(letter: Str) -> Int? {
