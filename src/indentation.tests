@@ -2,10 +2,12 @@
 // phone is wide, which pushes its words down a row just if the indentation is drawn.
 import test_tabs { BrowserTab, css }
 import server/scenarios
-import ./classroom { classroom }
+import ./classroom { Classroom, classroom, hand_in_with, try_choices }
 import ./main { play }
+import ./question { Explanation, Prompt, QuestionForm }
 import ./quizzes
 import ./running
+import ./writing
 
 with scenarios, test_tabs
 
@@ -31,5 +33,97 @@ test "a question that's typed with indentation has it on a student's paper" {
     paper = room.ann.open_tab("/take/{quiz}")
     paper.resize(390, 800)
     expect height_of(paper, "if indented:") > height_of(paper, "if flat:")
+  })
+}
+
+// ## On every screen
+
+// Each layout is the text of one question, and of its explanation.
+table Layout | gap: Text {
+  one_line   | " "
+  two_lines  | "\n"
+  spaces     | "\n{" ".repeat(150)}"
+  tabs       | "\n{"\t".repeat(40)}"
+  inside     | " ".repeat(150)
+  long_word  | "\n{"w".repeat(200)}"
+  long_line  | "\n{"word ".repeat(40)}"
+}
+
+fn Layout.start(self, kind: Str) -> Text { "{kind} {@name}:" }
+fn Layout.written(self, kind: Str) -> Text { "{@start(kind)}{@gap}end" }
+
+fn quiz_of_layouts(room: Classroom) -> Text {
+  quiz = room.tess.send(Server.quizzes.create(room.id, "Layouts"))
+  for layout in Layout.all {
+    room.tess.send(Server.writing.add(quiz, QuestionForm {
+      prompt: Prompt.of(layout.written("Ask")) else panic("it's short enough"),
+      choices: ["This", "That"],
+      right: 1,
+      explanation: Explanation.of(layout.written("Why")) else panic("it's short enough"),
+    }))
+  }
+
+  quiz
+}
+
+fn check_heights(height: fn(Layout) -> F64) {
+  (one_line, two_lines) = (height(:one_line), height(:two_lines))
+  expect two_lines > one_line and height(:inside) > one_line
+  for layout in [Layout.spaces, :tabs, :long_word, :long_line] { expect height(layout) > two_lines }
+}
+
+// `kinds` says whether the screen has the questions, and their explanations.
+fn check_screen(tab: BrowserTab, kinds: [Str]) {
+  tab.resize(390, 800)
+  for kind in kinds {
+    check_heights(layout => height_of(tab, layout.start(kind)))
+
+    // A number that shared the first line would push it out of line with the rest.
+    expect tab.texts(holding("{kind} one_line:")) == [Layout.one_line.written(kind)]
+  }
+
+  expect not tab.overflows_horizontally(css("html"))
+}
+
+test "a draft shows its lines, spaces and tabs, and so does the question before removing one" {
+  play(() => {
+    room = classroom()
+    desk = room.tess.open_tab("/quizzes/{quiz_of_layouts(room)}/questions")
+    check_screen(desk, ["Ask", "Why"])
+    check_heights(layout => {
+      desk.click(css("[aria-label^='Remove {layout.start("Ask")}']"))
+      height = desk.bounding_box(css("dialog p")).height
+      expect not desk.overflows_horizontally(css("dialog"))
+      desk.click("Cancel")
+      height
+    })
+  })
+}
+
+test "each screen of a lesson shows a question's lines, spaces and tabs, and fits a phone" {
+  set_time_limit(2m)
+  play(() => {
+    room = classroom()
+    quiz = quiz_of_layouts(room)
+    room.tess.send(Server.running.open(quiz))
+    check_screen(room.ann.open_tab("/take/{quiz}"), ["Ask"])
+
+    // The Otters overrule Ann on every question, so that the results list them all.
+    for client in [room.ann, room.bo] { hand_in_with(client, quiz, "BBBBBBB") }
+    try_choices(room.ann, quiz, "A A A A A A A")
+    check_screen(room.ann.open_tab("/take/{quiz}"), ["Ask"])
+    try_choices(room.ann, quiz, "B B B B B B B")
+    check_screen(room.ann.open_tab("/take/{quiz}"), ["Ask", "Why"])
+
+    desk = room.tess.open_tab("/quizzes/{quiz}/progress")
+    var with_questions = List<Text>()
+    for label in desk.texts(css("[role=tab]")) {
+      desk.click(label)
+      kinds = ["Ask", "Why"].filter(kind => desk.has_text(css("main"), "{kind} one_line:"))
+      check_screen(desk, kinds)
+      if not kinds.is_empty() { with_questions.push(label) }
+    }
+
+    expect with_questions == ["Results", "Questions"]
   })
 }
