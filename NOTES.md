@@ -17,6 +17,7 @@ Teams and quizzes:
 - A team has at most 8 students, and a student is on only one team in a quiz.
 - A team only waits for students who are in the class.
 - A question has 2 to 5 choices, and exactly one is right.
+- Students see a question's text with the lines and indentation that its teacher wrote.
 - A quiz goes from draft to open to closed, and never back.
 - Once a quiz is open, its questions don't change, so everyone gets the same ones, alone and together. A wrong key can only be corrected in a copy.
 - Once a quiz is closed, no answer or sheet changes, unless the whole quiz is deleted.
@@ -58,6 +59,7 @@ Results:
 - The form for joining a class says that its teacher will see the student's name and address.
 - A student can't be removed from a class while a team is waiting for them. Once removed they see nothing of it, but their scores stay. They can only join again with a new code.
 - A quiz has at most 50 questions, and no two choices of a question may read the same.
+- Every screen shows a question's text and its explanation with their spaces and tabs, and wraps a long line. A choice's runs of spaces are shown, and compared, as one.
 - A paste keeps the spaces and tabs that begin each line of a question's text. It drops the question's number with the spaces around it, and any at the end of a line. An indented choice, "Answer:" or "Explanation:" line is still read as one.
 - A paste is refused, with the line's number, if a question's text or its explanation has a blank line in it, or a list in its text isn't numbered from 1. Such a question can be typed.
 - A teacher who is made a student, or disabled, loses their classes until an admin restores them. An open quiz of theirs waits, since nobody else can close it or excuse anyone.

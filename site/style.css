@@ -45,7 +45,12 @@ fieldset[name=code] { display: contents }
 
 .stack > :not(dialog), .quiz-rows h3 { margin-block: 0 }
 .stack.roomy { gap: 1.75rem }
-.prompt { font-family: var(--font-sans); font-weight: 600; line-height: 1.35; white-space: pre-line; text-wrap: wrap }
+.prompt { font-family: var(--font-sans); font-weight: 600; line-height: 1.35; text-wrap: wrap }
+.prompt.numbered { display: flex; gap: 0.3em }
+.prompt.numbered > :first-child { flex: none }
+
+/* A teacher's lines, spaces and tabs are drawn as written. A dialog may quote a question. */
+.prompt, .explanation, dialog.confirm p { white-space: pre-wrap; overflow-wrap: anywhere }
 
 /* The link in each row covers all of it. */
 .quiz-rows { display: grid; gap: 0.5rem; padding: 0 }

@@ -1,7 +1,8 @@
 // A test can measure an element, but not the lines inside it. So these indent a line by more than a
 // phone is wide, which pushes its words down a row just if the indentation is drawn.
+import calls { Edit }
 import test_tabs { BrowserTab, css }
-import server/scenarios
+import server/scenarios { wait }
 import ./classroom { Classroom, classroom, hand_in_with, try_choices }
 import ./main { play }
 import ./question { Explanation, Prompt, QuestionForm }
@@ -97,6 +98,27 @@ test "a draft shows its lines, spaces and tabs, and so does the question before 
       desk.click("Cancel")
       height
     })
+  })
+}
+
+test "the editor quotes another tab's version of a question with its lines, spaces and tabs" {
+  play(() => {
+    room = classroom()
+    quiz = room.draft()
+    desk = room.tess.open_tab("/quizzes/{quiz}/questions")
+    desk.resize(390, 800)
+    desk.click("Edit Is a bat blind?")
+    desk.type(css("dialog textarea[id]"), "Mine")
+    [flat, indented] = ["if x:\nprint(n)", "if x:\n{"\t".repeat(40)}print(n)"].map(text => {
+      saved = copy room.tess.send(Server.writing.questions(quiz))[2]
+      theirs = QuestionForm { ..saved.typed, prompt: Prompt.of(text) else panic("it's short") }
+      _ = room.tess.send(Server.writing.update(quiz, saved.id, Edit.of(saved.typed, theirs)))
+      wait(1s)
+      desk.click("Save")
+      desk.bounding_box(css("dialog form > div", showing: "print(n)")).height
+    }) else panic("there are two")
+
+    expect indented > flat
   })
 }
 

@@ -16,6 +16,11 @@ pub view StageBadge(stage: Stage) {
   }
 }
 
+// The number hangs beside the text, so that it doesn't indent the first line.
+pub view NumberedPrompt(number: Int, text: Str) {
+  <h3 class="prompt numbered"><span>"{number}."</span><span>{text}</span></h3>
+}
+
 pub view RenameDialog(heading: Str, name: Title, on.save: Edit<Title>, on.close) {
   var draft = Draft.of(name)
 

@@ -1,7 +1,7 @@
 .breakdown { display: grid; gap: 0.4rem; overflow-wrap: anywhere }
-.breakdown * { margin: 0 }
+.breakdown :global(*) { margin: 0 }
 .line { display: grid; grid-template-columns: 3fr 1fr 1fr; align-items: end; gap: 0.1rem 1.5rem }
-h3 { font-size: 1.05rem }
+.breakdown :global(h3) { font-size: 1.05rem }
 small { color: var(--muted-foreground) }
 .right { color: var(--right); font-weight: 600 }
 .worked-out { padding-top: 0.4rem; color: var(--together) }
@@ -15,5 +15,5 @@ small { color: var(--muted-foreground) }
 
 @media (max-width: 40rem) {
   .line { grid-template-columns: 1fr 1fr }
-  .line > :first-child { grid-column: span 2 }
+  .line > :global(:first-child) { grid-column: span 2 }
 }

@@ -3,6 +3,7 @@
 import icons { Icon }
 import ../../share/letters { letter }
 import ../../src/results { QuestionResult, Results }
+import ./parts { NumberedPrompt }
 
 pub view QuestionBreakdown(outcome: Results) {
   live students = outcome.teams.sum(team => team.members.count(it => it.standing == :finished))
@@ -19,7 +20,7 @@ view QuestionCard(question: QuestionResult, students: Int) {
 
   <article class="card breakdown">
     <div class="line">
-      <h3 class="prompt">"{question.position + 1}. {question.prompt}"</h3>
+      <NumberedPrompt number={question.position + 1} text={question.prompt}/>
       <small>"Students, alone"</small>
       <small>"Teams, first try"</small>
     </div>

@@ -7,6 +7,7 @@ import ../../share/letters { letter }
 import ../../src/quizzes
 import ../../src/results
 import ../../src/writing { Written }
+import ./parts { NumberedPrompt }
 import ./question_breakdown { QuestionBreakdown }
 import ./question_forms { NewQuestionForm, PasteButton, QuestionEditor }
 import ./quiz_layout { QuizLayout }
@@ -69,7 +70,7 @@ view QuestionSummary(number: Int, written: Written) {
   live typed = written.typed
 
   <div class="summary">
-    <h3 class="prompt">"{number}. {@typed.prompt}"</h3>
+    <NumberedPrompt number={number} text={@typed.prompt}/>
     <ul>
       for i, choice in @typed.choices if not choice.is_blank() key i {
         <li class.right={i == @typed.right}>
@@ -79,7 +80,7 @@ view QuestionSummary(number: Int, written: Written) {
         </li>
       }
     </ul>
-    if not @typed.explanation.is_blank() { <small class="muted">{@typed.explanation}</small> }
+    if not @typed.explanation.is_blank() { <small class="muted explanation">{@typed.explanation}</small> }
   </div>
 }
 

@@ -1,6 +1,7 @@
 // Whether the teams did better than their best members, and where they didn't listen.
 import ../../share/letters { letter }
 import ../../src/results { QuestionResult, TeamResult }
+import ./parts { NumberedPrompt }
 import ./quiz_layout { QuizLayout }
 import ./team_chart { TeamChart }
 
@@ -57,7 +58,7 @@ fn average(scores: [Int], out_of: Int) -> Text {
 view OverruledQuestion(question: QuestionResult) {
   <article class="card overruled">
     <div>
-      <h3 class="prompt">"{question.position + 1}. {question.prompt}"</h3>
+      <NumberedPrompt number={question.position + 1} text={question.prompt}/>
       <p class="right">"{letter(question.right)}. {question.choices[question.right].text}"</p>
     </div>
     <ul>

@@ -9,7 +9,7 @@
 
 .words { display: flex; flex-wrap: wrap; align-items: center; gap: 0.1rem 0.6rem }
 .own { background: var(--alone-wash); color: var(--alone-text) }
-.explanation { display: flex; gap: 0.6rem; padding: 0.5rem 0.9rem 0; white-space: pre-line; overflow-wrap: anywhere }
+.explanation { display: flex; gap: 0.6rem; padding: 0.5rem 0.9rem 0 }
 .explanation > :global(svg) { flex: none; margin-top: 0.2rem; color: var(--right) }
 button.try { justify-self: end; min-height: 2.6rem; margin-top: 0.4rem; padding-inline: 1.2rem }
 
