@@ -7,6 +7,8 @@ limits src/main.stet
   may read $BACKUP_SENT
   // `including` lets an operator link a subfolder to another disk, which they name in MORE_DATA.
   may edit ($DATA or data) including $MORE_DATA
+  // An account has its owner's email address. The other modules here are the ones for accounts.
+  only src/access, src/account, src/people, src/reset, src/routes may use members.Members.get, members.Members.list
   nobody may use saved_state.Tx.skip_proof  // so that no change is let off the rules' proofs
 
 // The sites that the page may load from or send to. It checks each address against this as it runs (stet doc NEEDS, Pages).

@@ -2,6 +2,7 @@
 // test the user themselves.
 import calls
 import server/backend { User }
+import server/members { Members }
 import server/private_rows
 import ./facts
 import ./question { Asked, Question }
@@ -184,6 +185,44 @@ pub fn Seat.spend_try(self, edit db: State, question: Size, choice: Size, tries_
 pub fn Seat.check_has_choice(self, db: State, question: Size, choice: Size) {
   if @questions(db).get(question) is some(asked) and choice < asked.choices.size { return }
   fail calls.invalid("That isn't one of the choices.")
+}
+
+// ## Email addresses
+
+// A student stays on a quiz's team after they're removed from its class, and so is still listed.
+pub fn quiz_emails(db: State, accounts: Members, user: User, quiz_id: Str) -> Map<Text, Text> {
+  claim succeeds == facts.teaches_quiz(db, user, quiz_id)
+  claim if succeeds {
+    every id: Text { result.has(id) == facts.is_on_a_team(db, quiz_id, id) }
+  }
+
+  claim if succeeds {
+    every id, email in result { accounts.get(id)?.name == email }
+  }
+
+  sheets = teaching(db, user, quiz_id).sheets(db)
+  var emails = Map<Text, Text>()
+  for _, sheet in sheets {
+    invariant every id: Text {
+      emails.has(id)
+        == any team_id, done in sheets { not _rest.has(team_id) and done.members.has(id) }
+    }
+
+    spec earlier = emails
+    for student_id, _ in sheet.members {
+      invariant every id: Text {
+        emails.has(id) == (earlier.has(id) or (sheet.members.has(id) and not _rest.has(id)))
+      }
+
+      emails[student_id] = email_of(accounts, student_id)
+    }
+  }
+
+  emails
+}
+
+fn email_of(accounts: Members, user_id: Str) -> Text {
+  accounts.get(user_id)?.name else panic("an account that has been used is never removed")
 }
 
 // ## Private rows

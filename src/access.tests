@@ -49,7 +49,7 @@ test "no request breaks a rule, or panics" {
 
 const not_for_students = """
   /_calls/classes/* /_calls/teams/* /_calls/quizzes/* /_calls/writing/* /_calls/running/*
-  /_calls/results/* except /_calls/classes/taught
+  /_calls/results/* /_calls/emails/* except /_calls/classes/taught
   """
 
 // This is called for each of two teachers, on one server.

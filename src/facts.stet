@@ -33,6 +33,12 @@ pub spec fn standing_of(db: State, quiz_id: Str, team_id: Str, student_id: Str) 
   (try db.sheets.row((quiz_id, team_id))).members.get(student_id)
 }
 
+pub spec fn is_on_a_team(db: State, quiz_id: Str, student_id: Str) -> Bool {
+  any team_id: Text {
+    db.sheets.row((quiz_id, team_id)) is some(saved) and saved.members.has(student_id)
+  }
+}
+
 // Whether this sheet, in one of the class's open quizzes, is waiting for the student.
 pub spec fn awaits(db: State, class_id: Str, key: (Text, Text), student_id: Str) -> Bool {
   db.quizzes.row(key.0) is some(quiz)

@@ -102,14 +102,14 @@ test "the scores have a row for each student, and so does their download" with t
     desk = room.tess.open_tab("/quizzes/{played_quiz(room)}/results")
     desk.click("Scores")
     rows: List<Text> = [
-      "ann,Otters,Handed in,1,2,10",
-      "bo,Otters,Handed in,0,2,10",
-      "cy,Herons,Handed in,3,1,7",
-      "di,Herons,Handed in,1,1,7",
-      "ed,Otters,Excused,,2,10",
-      "flo,Foxes,Not handed in,1,0,0",
+      "ann,ann@example.com,Otters,Handed in,1,2,10",
+      "bo,bo@example.com,Otters,Handed in,0,2,10",
+      "cy,cy@example.com,Herons,Handed in,3,1,7",
+      "di,di@example.com,Herons,Handed in,1,1,7",
+      "ed,ed@example.com,Otters,Excused,,2,10",
+      "flo,flo@example.com,Foxes,Not handed in,1,0,0",
     ]
-    expect desk.texts(css("tbody :is(th, td)")).chunks(6).map(cells => cells.join(",")) == rows
+    expect desk.texts(css("tbody :is(th, td)")).chunks(7).map(cells => cells.join(",")) == rows
 
     desk.click("Download CSV")
     file = desk.downloads()[0].text().replace("\"", "")
@@ -140,7 +140,8 @@ test "the teacher is warned not to show the scores while students are answering"
     quiz = room.open_quiz()
     room.ann.send(Server.alone.answer(quiz, 0, 1))
     desk = room.tess.open_tab("/quizzes/{quiz}/scores")
-    expect desk.texts(css("tbody :is(th, td)"))[..4] == ["ann", "Otters", "Not handed in", "1"]
+    expect desk.texts(css("tbody :is(th, td)"))[..5]
+      == ["ann", "ann@example.com", "Otters", "Not handed in", "1"]
     expect desk.has_text(css("main"), "this tab gives answers away")
   })
 }

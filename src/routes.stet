@@ -5,6 +5,7 @@ import ./account
 import ./account_mail
 import ./alone
 import ./classes
+import ./emails
 import ./people
 import ./quizzes
 import ./reset
@@ -30,6 +31,7 @@ pub fn add(edit router: backend.Router) {
   account.add_routes(edit router)
   alone.add_routes(edit router)
   classes.add_routes(edit router)
+  emails.add_routes(edit router)
   people.add_routes(edit router)
   quizzes.add_routes(edit router)
   reset.add_routes(edit router)

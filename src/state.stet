@@ -81,7 +81,7 @@ pub SheetIndexes is store.Indexes<(Text, Text), Sheet> {
 pub type Answers = Map<Size, Size>
 
 pub type State {
-  // By user id. Others are shown these, and not email addresses.
+  // By user id. These can repeat, so a student's teacher can also see their email address.
   pub names: store.Table<Text, UserName> = store.Table(),
   pub classes: store.Table<Text, Class, store.InMemory, ClassIndexes> = store.Table(),
 

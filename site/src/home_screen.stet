@@ -98,6 +98,7 @@ view JoinForm(is_main: Bool) {
       autocomplete="off"
       required
     />
+    <small class="muted">"The class's teacher will see your name and email address."</small>
     <button class.primary={is_main}>"Join class"</button>
   </form>
 }

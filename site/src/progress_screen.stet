@@ -59,7 +59,9 @@ view AddToTeam(quiz_id: Text, team: TeamProgress, student_id: Text) {
   // The offer is fixed when its menu opens, so that it can't turn into an excuse under a finger.
   var is_excused = team.has_tried
 
-  <menus.MenuItem on.click={Server.running.add_latecomer(quiz_id, team.id, student_id, @is_excused)}>
+  <menus.MenuItem
+    on.click={Server.running.add_latecomer(quiz_id, team.id, student_id, @is_excused)}
+  >
     if @is_excused { "Add to {team.name}, as excused" } else { "Add to {team.name}" }
   </menus.MenuItem>
 }

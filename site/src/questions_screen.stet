@@ -80,7 +80,9 @@ view QuestionSummary(number: Int, written: Written) {
         </li>
       }
     </ul>
-    if not @typed.explanation.is_blank() { <small class="muted explanation">{@typed.explanation}</small> }
+    if not @typed.explanation.is_blank() {
+      <small class="muted explanation">{@typed.explanation}</small>
+    }
   </div>
 }
 

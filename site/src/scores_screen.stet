@@ -5,6 +5,7 @@ import fields
 import icons { Icon }
 import extra/data_table { DataTable }
 import ../../share/points { full_points }
+import ../../src/emails
 import ../../src/quizzes
 import ../../src/results { TeamResult }
 import ../../src/running { Standing }
@@ -13,6 +14,7 @@ import ./quiz_layout { QuizLayout }
 pub data ScoreRow {
   id: Text,
   student: Text,
+  email: Text,
   team: Text,
   status: Text,
   alone: Int?,
@@ -25,7 +27,8 @@ pub ScoreRow is fields.Fields
 view ScoresScreen(quiz_id: Text) at "/quizzes/{quiz_id}/scores" in QuizLayout {
   live quiz = await Server.quizzes.one(quiz_id)
   live outcome = await Server.results.of_quiz(quiz_id)
-  live rows = @outcome.teams.flat_map(score_rows)
+  live addresses = await Server.emails.in_quiz(quiz_id)
+  live rows = @outcome.teams.flat_map(team => score_rows(team, @addresses))
   live columns = score_columns(@quiz.question_count)
   live table = data_table.table(@rows, row => row.id, @columns, default_sort: "student")
 
@@ -41,6 +44,7 @@ view ScoresScreen(quiz_id: Text) at "/quizzes/{quiz_id}/scores" in QuizLayout {
 fn score_columns(question_count: Int) -> List<data_table.Column> {
   [
     data_table.column("student", "Student"),
+    data_table.column("email", "Email"),
     data_table.column("team", "Team", filter: true),
     data_table.column("status", "Status"),
     data_table.column("alone", "Right alone (of {question_count})"),
@@ -49,10 +53,11 @@ fn score_columns(question_count: Int) -> List<data_table.Column> {
   ]
 }
 
-fn score_rows(team: TeamResult) -> List<ScoreRow> {
+fn score_rows(team: TeamResult, addresses: Map<Text, Text>) -> List<ScoreRow> {
   team.members.map(member => ScoreRow {
     id: member.id,
     student: member.name,
+    email: addresses.get(member.id) else "",  // A latecomer's can come a moment after their row.
     team: team.name,
     status: status_of(member.standing),
     alone: member.right,
@@ -67,14 +72,22 @@ table status_of(standing: Standing) -> Str {
   :excused   => "Excused"
 }
 
-// Students choose their own names, so this uses the writer that keeps one from running as a
-// formula.
+// Students choose their own names and addresses, so this uses the writer that keeps one from
+// running as a formula.
 fn as_csv(columns: [data_table.Column], rows: [ScoreRow]) -> Text {
-  var file = csv.Writer.for_people(',', [:words, :words])
+  var file = csv.Writer.for_people(',', [:words, :words, :words])
   file.write_row(columns.map(column => column.label))
   for row in rows {
     alone = row.alone.map(right => "{right}") else ""
-    file.write_row([row.student, row.team, row.status, alone, "{row.first_tries}", "{row.points}"])
+    file.write_row([
+      row.student,
+      row.email,
+      row.team,
+      row.status,
+      alone,
+      "{row.first_tries}",
+      "{row.points}",
+    ])
   }
 
   "\u{feff}{file.take_text()}"  // Excel needs this mark to read accents.

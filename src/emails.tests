@@ -1,0 +1,92 @@
+import test_tabs { BrowserTab, css, role }
+import server/scenarios { TestClient, anonymous, as_user, checkpoint, wait }
+import ./account { joined_as, signed_in }
+import ./classroom { Classroom, classroom, hand_in_with }
+import ./main { play }
+import ./running
+import ./studying
+import ./teams
+
+with scenarios, test_tabs
+
+// Someone joins with the address `mailbox`@example.com, and is placed with the Otters.
+fn new_otter(room: Classroom, mailbox: Str, name: Str) -> (TestClient, Text) {
+  client = joined_as(mailbox, name)
+  client.send(Server.studying.join(room.code()))
+  id = room.roster().students.first_where(it => it.team_id is none)?.id else panic("they joined")
+  room.tess.send(Server.teams.place(room.id, id, room.team_id("Otters")))
+  (client, id)
+}
+
+fn shown_rows(desk: BrowserTab) -> List<Text> {
+  desk.texts(css("tbody :is(th, td)")).chunks(7).map(cells => cells[..5].join(","))
+}
+
+fn downloaded_rows(desk: BrowserTab) -> List<Text> {
+  desk.click("Download CSV")
+  file = desk.downloads().last() else panic("it was downloaded")
+  file.text().replace("\"", "").lines().map(line => line.split(',').list()[..5].join(","))
+}
+
+test "Scores and the CSV tell namesakes apart, even once one has been removed" {
+  play(() => {
+    room = classroom()
+    (first, _) = new_otter(room, "sam1", "Sam Lee")
+    (second, second_id) = new_otter(room, "sam2", "Sam Lee")
+    quiz = room.open_quiz()
+    hand_in_with(first, quiz, "BCA")
+    hand_in_with(second, quiz, "BAB")
+    if each(false, true) {
+      room.tess.send(Server.running.close(quiz))
+      room.tess.send(Server.teams.remove_student(room.id, second_id))
+    }
+
+    desk = room.tess.open_tab("/quizzes/{quiz}/scores")
+    sams: List<Text> = [
+      "Sam Lee,sam1@example.com,Otters,Handed in,3",
+      "Sam Lee,sam2@example.com,Otters,Handed in,1",
+    ]
+    expect desk.texts(css("thead th"))[..3] == ["Student", "Email", "Team"]
+    expect shown_rows(desk).filter(row => row.starts_with("Sam")).sorted() == sams
+    file = downloaded_rows(desk)
+    expect file[0] == "Student,Email,Team,Status,Right alone (of 3)"
+    expect file.filter(row => row.starts_with("Sam")).sorted() == sams
+
+    for typed in ["sam2", "sam2@example.com"] {
+      desk.type(css("input[type=search]"), typed)
+      wait(1s)
+      expect shown_rows(desk) == sams[1..]
+    }
+  })
+}
+
+test "a latecomer's address comes to a Scores tab that's already open" {
+  play(() => {
+    room = classroom()
+    (quiz, _) = (room.open_quiz(), room.newcomer("ed"))
+    desk = room.tess.open_tab("/quizzes/{quiz}/scores")
+    room.add_latecomer(quiz, "ed", "Herons")
+    wait(3s)
+    expect shown_rows(desk).has("ed,ed@example.com,Herons,Not handed in,0")
+  })
+}
+
+test "an address can't run as a formula, any more than a name" {
+  formula: Str = each("=1+1", "+a1", "-a1")
+  play(() => {
+    room = classroom()
+    _ = new_otter(room, formula, formula)
+    rows = downloaded_rows(room.tess.open_tab("/quizzes/{room.open_quiz()}/scores"))
+    expect rows.has("'{formula},'{formula}@example.com,Otters,Not handed in,0")
+  })
+}
+
+test "the form for joining a class says what its teacher will see" {
+  play(() => {
+    home = joined_as("ann", "Ann").open_tab("/")
+    expect home.has_text(
+      css("form", showing: "Join class"),
+      "The class's teacher will see your name and email address.",
+    )
+  })
+}
