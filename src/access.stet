@@ -189,6 +189,22 @@ pub fn Seat.check_has_choice(self, db: State, question: Size, choice: Size) {
 
 // ## Email addresses
 
+pub fn student_email(
+  db: State,
+  accounts: Members,
+  user: User,
+  class_id: Str,
+  student_id: Str,
+) -> Text {
+  claim succeeds
+    == (facts.teaches_class(db, user, class_id)
+      and db.students.row((class_id, student_id)) is not none)
+  claim if succeeds { accounts.get(student_id)?.name == result }
+
+  _ = taught_student(db, user, class_id, student_id)
+  email_of(accounts, student_id)
+}
+
 // A student stays on a quiz's team after they're removed from its class, and so is still listed.
 pub fn quiz_emails(db: State, accounts: Members, user: User, quiz_id: Str) -> Map<Text, Text> {
   claim succeeds == facts.teaches_quiz(db, user, quiz_id)

@@ -3,12 +3,13 @@ import server/access_test { Customer }
 import server/request_search
 import server/scenarios { TestClient, anonymous }
 import server/two_worlds
-import ./account { joined, signed_in }
+import ./account { joined, joined_as, signed_in }
 import ./classroom { Classroom, classroom, hand_in_with, three_questions, try_choices }
 import ./main { play }
 import ./people { invited }
 import ./question { QuestionForm }
 import ./classes
+import ./emails
 import ./teams
 import ./studying
 import ./running
@@ -69,8 +70,9 @@ fn set_up_class(name: Str) -> Customer {
   latecomer.send(Server.studying.join(code))
 
   // The first quiz stays a draft. The student is answering the second, and has begun the third's
-  // sheet. The fourth gets closed.
-  quizzes = List.filled_by(4, _ => write_quiz(teacher, class_id, name))
+  // sheet. The fourth gets closed. The draft is written last, since the test reads the oldest quiz,
+  // and a draft has no addresses to show.
+  quizzes = List.filled_by(4, _ => write_quiz(teacher, class_id, name)).reversed()
   edit_draft(teacher, quizzes[0])
   _ = teacher.send(Server.quizzes.rename(quizzes[0], Edit.of("{name}'s quiz", "{name}'s draft")))
   for quiz in quizzes[1..] {
@@ -83,6 +85,7 @@ fn set_up_class(name: Str) -> Customer {
   try_choices(student, quizzes[2], "A")
   teacher.send(Server.running.set_excused(quizzes[1], team_id, student_id, false))
   _ = student.send(Server.studying.joined())
+  _ = teacher.send(Server.emails.of_student(class_id, student_id))
   teacher.send(Server.writing.add(quizzes[0], three_questions[1]))
   written = teacher.send(Server.writing.questions(quizzes[0]))
 
@@ -251,7 +254,7 @@ test "a student can't tell what another team has tried" {
   })
 }
 
-test "only an admin can tell what someone's email address is" {
+test "only an admin can tell the email address of someone who has joined no class" {
   set_time_limit(5m)
   two_worlds.run(play, worlds => {
     (admin, (bo, _)) = (signed_in("admin"), invited("bo", :teacher))
@@ -268,6 +271,37 @@ test "only an admin can tell what someone's email address is" {
     bo.send(Server.teams.deal(class_id, 4))
     for call in [Server.studying.join(code), Server.teams.deal(class_id, 4)] {
       expect anonymous().post_call(call).status() == 401
+    }
+  })
+}
+
+test "nobody in a class but its teacher can tell what a student's email address is" {
+  set_time_limit(10m)
+
+  // An outsider would be handed Sam's own mailed code and password to send to these.
+  // account.tests shows that they tell nothing to someone who has neither.
+  as_sam: [Str] = ["POST /_calls/account/join", "POST /_calls/account/sign_in"]
+  two_worlds.run(play, except: as_sam, worlds => {
+    (room, (tom, _)) = (classroom(), invited("tom", :teacher))
+    (code, quiz) = (room.code(), room.draft())
+    tom.send(Server.studying.join(code))
+    _ = tom.send(Server.classes.create("Physics"))
+    _ = worlds.secretly_either(
+      owner: room.tess,
+      outsiders: [room.bo, tom],
+      () => joined_as("sam1", "Sam").post_call(Server.studying.join(code)),
+      () => joined_as("sam2", "Sam").post_call(Server.studying.join(code)),
+    )
+
+    for name in ["tom", "Sam"] { room.place(name, "Otters") }
+    room.tess.send(Server.running.open(quiz))
+    for name in ["ann", "Sam"] { room.set_excused(quiz, name, true) }
+    for client in [room.bo, tom] { hand_in_with(client, quiz, "BCA") }
+    for (client, tries) in [(room.bo, "A"), (tom, "B")] {
+      try_choices(client, quiz, tries)
+      pose_as_teacher(room, client, quiz)
+      expect client.send(Server.teams.remove_student(room.id, room.student_id("Sam"))) fails e
+        and e.kind is :not_found
     }
   })
 }

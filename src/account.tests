@@ -84,3 +84,18 @@ test "nobody joins without the code that was mailed to their address" with scena
     expect anonymous().send(Server.account.sign_in("bo@example.com", "a-password")) fails _
   })
 }
+
+test "neither joining nor signing in tells a stranger whether an address is in use" with scenarios {
+  code: Text? = each(none, some("abcd-efgh-jkmn"))
+  play(() => {
+    _ = joined("ann")
+    answers = ["ann", "zed"].map(mailbox => {
+      signing_in = Server.account.sign_in("{mailbox}@example.com", "a-wrong-one")
+      [post_join(mailbox, "Bo", code), anonymous().post_call(signing_in)].map(
+        reply => "{reply.status()} {reply.body}"
+      )
+    })
+
+    expect answers[0] == answers[1]
+  })
+}

@@ -1,8 +1,10 @@
-import test_tabs { BrowserTab, css, role }
-import server/scenarios { TestClient, anonymous, as_user, checkpoint, wait }
-import ./account { joined_as, signed_in }
+import test_tabs { BrowserTab, css }
+import server/scenarios { TestClient, wait }
+import ./classes
+import ./account { joined_as }
 import ./classroom { Classroom, classroom, hand_in_with }
 import ./main { play }
+import ./people { invited }
 import ./running
 import ./studying
 import ./teams
@@ -88,5 +90,66 @@ test "the form for joining a class says what its teacher will see" {
       css("form", showing: "Join class"),
       "The class's teacher will see your name and email address.",
     )
+  })
+}
+
+test "the board shows an address only while the teacher asks for it, and Progress has none" {
+  play(() => {
+    room = classroom()
+    _ = room.newcomer("ed")
+    desk = room.tess.open_tab("/quizzes/{room.open_quiz()}/progress")
+    desk.visit("/classes/{room.id}?tab=teams")
+    expect not desk.received_text().contains("@example.com")
+
+    for name in ["ann", "ed"] {
+      desk.click("More for {name}")
+      desk.click("Show email address")
+      expect desk.texts(css(".email")) == ["{name}@example.com"]
+      desk.click("More for {name}")
+      desk.click("Hide email address")
+      expect not desk.screen().contains("@example.com")
+    }
+
+    expect desk.received_text().contains("ann@example.com")
+    expect not desk.received_text().contains("bo@example.com")
+  })
+}
+
+test "a student's address is refused to everyone but their own teacher" {
+  play(() => {
+    room = classroom()
+    (quiz, ann, (tom, _)) = (room.open_quiz(), room.student_id("ann"), invited("tom", :teacher))
+    tom.send(Server.studying.join(room.code()))
+    physics = tom.send(Server.classes.create("Physics"))
+    expect room.tess.send(Server.emails.of_student(room.id, ann)) == "ann@example.com"
+    for outsider in [room.bo, tom] {
+      expect outsider.send(Server.emails.in_quiz(quiz)) fails e and e.kind is :not_found
+      for class_id in [room.id, physics] {
+        expect outsider.send(Server.emails.of_student(class_id, ann)) fails e
+          and e.kind is :not_found
+      }
+    }
+  })
+}
+
+test "a teacher can't get the address of someone who never joined a class of theirs" {
+  play(() => {
+    room = classroom()
+    (quiz, (_, zed)) = (room.open_quiz(), invited("zed"))
+    expect room.tess.send(Server.emails.of_student(room.id, zed)) fails e and e.kind is :not_found
+
+    // Nor by putting them on a team.
+    otters = room.team_id("Otters")
+    for call in [
+      Server.teams.place(room.id, zed, otters),
+      Server.running.add_latecomer(quiz, otters, zed, false),
+      Server.running.add_latecomer(quiz, otters, zed, true),
+      Server.running.set_excused(quiz, otters, zed, true),
+    ] {
+      expect room.tess.send(call) fails e and e.kind is :not_found
+    }
+
+    expect room.tess.send(Server.emails.in_quiz(quiz)).values().sorted()
+      == ["ann@example.com", "bo@example.com", "cy@example.com", "di@example.com"]
   })
 }

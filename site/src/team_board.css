@@ -4,5 +4,5 @@
 header { display: flex; align-items: center; gap: 0.5rem; min-height: 2rem }
 .members { flex: 1; min-height: 3rem }
 .student { display: flex; flex: 1; align-items: center; gap: 0.5rem; min-width: 0 }
-.name { flex: 1; overflow-wrap: anywhere }
+.student > div { display: grid; flex: 1; overflow-wrap: anywhere }
 .deal select { flex: none; width: auto }

@@ -5,6 +5,7 @@ import extra/sortable
 import widgets/dialog
 import widgets/menus
 import ../../share/limits { max_team_size }
+import ../../src/emails
 import ../../src/teams { ListedStudent, ListedTeam, Roster }
 import ./parts { RenameDialog }
 
@@ -104,6 +105,9 @@ view TeamHeader(class_id: Text, team: ListedTeam, size: Int) {
 }
 
 view StudentRow(class_id: Text, student: ListedStudent, teams: List<ListedTeam>) {
+  // The board is projected, so an address is only fetched when the teacher asks for it.
+  var email: Text? = none
+
   action remove() {
     skip if running
 
@@ -121,13 +125,23 @@ view StudentRow(class_id: Text, student: ListedStudent, teams: List<ListedTeam>)
 
   <div class="student">
     <Avatar name={student.name}/>
-    <span class="name">{student.name}</span>
+    <div>
+      <span class="name">{student.name}</span>
+      if @email is some(address) { <small class="muted email">{address}</small> }
+    </div>
     <menus.Menu aria-label="More for {student.name}" class="icon ghost small">
       view label() { <Icon name={icons.chevron_down}/> }
       for team in teams if team.id != student.team_id {
         <menus.MenuItem on.click={Server.teams.place(class_id, student.id, team.id)}>
           "Move to {team.name}"
         </menus.MenuItem>
+      }
+      if @email is none {
+        <menus.MenuItem on.click={@email = await Server.emails.of_student(class_id, student.id)}>
+          "Show email address"
+        </menus.MenuItem>
+      } else {
+        <menus.MenuItem on.click={@email = none}>"Hide email address"</menus.MenuItem>
       }
       <menus.MenuItem on.click={remove()}>"Remove from class"</menus.MenuItem>
     </menus.Menu>
