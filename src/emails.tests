@@ -73,6 +73,18 @@ test "a latecomer's address comes to a Scores tab that's already open" {
   })
 }
 
+test "a long address doesn't push the scores out of sight" {
+  play(() => {
+    room = classroom()
+    _ = new_otter(room, "samuel.alexander.lee.the.second.2027.biology", "Samuel Alexander Lee")
+    desk = room.tess.open_tab("/quizzes/{room.open_quiz()}/scores")
+    (main, scores) = (desk.bounding_box(css("main")), desk.bounding_box(css("table")))
+    expect scores.width <= main.width
+    desk.resize(390, 800)
+    expect not desk.overflows_horizontally(css("html"))
+  })
+}
+
 test "an address can't run as a formula, any more than a name" {
   formula: Str = each("=1+1", "+a1", "-a1")
   play(() => {

@@ -32,7 +32,12 @@ view ScoresScreen(quiz_id: Text) at "/quizzes/{quiz_id}/scores" in QuizLayout {
   live columns = score_columns(@quiz.question_count)
   live table = data_table.table(@rows, row => row.id, @columns, default_sort: "student")
 
-  <DataTable table={@table} label="Scores" empty="Scores will appear once the quiz is open.">
+  <DataTable
+    table={@table}
+    class="scores"
+    label="Scores"
+    empty="Scores will appear once the quiz is open."
+  >
     view buttons() {
       <button on.click={Files.download(File([as_csv(@columns, @rows)], "{@quiz.title}.csv"))}>
         <Icon name={icons.download}/>"Download CSV"
@@ -44,7 +49,7 @@ view ScoresScreen(quiz_id: Text) at "/quizzes/{quiz_id}/scores" in QuizLayout {
 fn score_columns(question_count: Int) -> List<data_table.Column> {
   [
     data_table.column("student", "Student"),
-    data_table.column("email", "Email"),
+    data_table.column("email", "Email", cell_class: "email"),
     data_table.column("team", "Team", filter: true),
     data_table.column("status", "Status"),
     data_table.column("alone", "Right alone (of {question_count})"),
