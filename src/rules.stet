@@ -76,6 +76,14 @@ pub fn only_awaits_students(db: State, quiz_id: Str, was: Sheet?, now: Sheet?) -
   })
 }
 
+pub fn only_adds_students(db: State, quiz_id: Str, was: Sheet?, now: Sheet?) -> Bool {
+  later = now else return true
+  quiz = db.quizzes.get(quiz_id) else return false
+  later.members.all((id, _) => {
+    (was is some(earlier) and earlier.members.has(id)) or db.students.has((quiz.class_id, id))
+  })
+}
+
 pub fn is_awaited(db: State, class_id: Str, student_id: Str) -> Bool {
   claim result == any key: (Text, Text) { facts.awaits(db, class_id, key, student_id) }
 

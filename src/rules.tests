@@ -181,6 +181,14 @@ test "a team only waits for students of its class" {
   expect replacing(sheet_with(:excused), "tess", sheet_with(:answering)) is none
 }
 
+test "only a class's students are put on its quizzes' teams" {
+  rule = "only a class's students are put on its quizzes' teams"
+  var with_mal = sheet_with(:excused)
+  with_mal.members["mal"] = :excused
+  expect replacing(Sheet("Owls", []), "tess", sheet_with(:excused)) is none
+  expect replacing(sheet_with(:excused), "tess", with_mal) == rule
+}
+
 fn removing_ann(before: State) -> Text? {
   broken_by(before, "tess", db => {
     db.students.remove(("bio", "ann"))

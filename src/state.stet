@@ -223,6 +223,14 @@ pub State is saved_state.Stored {
     kept_reachable = tx.keeps_rule("a team only waits for students of its class", reachable)
     proved require kept_reachable
 
+    // A teacher is shown the address of everyone on a quiz's teams.
+    enrolled = sheets.all_changes(
+      before.sheets,
+      (key, was, now) => rules.only_adds_students(after, key.0, was, now),
+    )
+    kept_enrolled = tx.keeps_rule("only a class's students are put on its quizzes' teams", enrolled)
+    proved require kept_enrolled
+
     stays_out = students.all_changes(
       before.students,
       (key, was, now) => rules.respects_bar(after, key, was, now),
