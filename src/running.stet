@@ -199,7 +199,7 @@ export mutation add_latecomer(
   // Once a team has made a try, its sheet gives answers away, so nobody on it can answer alone.
   if not is_excused and not team.tries.is_empty() {
     fail calls.invalid(
-      "{team.team_name} has just started its sheet, so it's too late to answer alone there. Choose another team, or add them as excused."
+      "That team has just started its sheet, so it's too late to answer alone there. Choose another team, or add them as excused."
     )
   }
 

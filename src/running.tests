@@ -237,7 +237,7 @@ test "a latecomer isn't excused because the team starts as the teacher adds them
     try_choices(room.ann, quiz, "A")
     wait(5s)
     expect room.tess.send(Server.running.progress(quiz)).left_out.map(it => it.name) == ["ed"]
-    expect desk.has_text(role(:alert), "Otters has just started its sheet")
+    expect desk.has_text(role(:alert), "That team has just started its sheet")
     expect room.ann.send(Server.taking.quiz(quiz)).try_count == 1
 
     desk.click("Add ed")
