@@ -85,6 +85,16 @@ def write_quiz(teacher, class_id):
     return quiz
 
 
+def check_largest_paste(teacher, class_id):
+    quiz = teacher.call("quizzes/create", class_id=class_id, title="The largest paste")
+    prompt = "Which one?" + "\n\t    é = 1" * 90
+    choices = "".join(f"  {letter}. {letter * 300}\n" for letter in "ABCDE")
+    question = f"  1. {prompt}\n{choices}  Answer: B\n  Explanation: {'é' * 1000}\n\n"
+    teacher.call("writing/paste", quiz_id=quiz, text=question * QUESTIONS)
+    saved = teacher.call("writing/questions", quiz_id=quiz)
+    assert len(prompt) == 1000 and [it["typed"]["prompt"] for it in saved] == [prompt] * QUESTIONS
+
+
 def answer_alone(student, quiz):
     """Gets every second question right."""
     answers = [question % 2 for question in range(QUESTIONS)]
@@ -117,6 +127,7 @@ def hold_lecture():
     code = teacher.call("classes/one", class_id=class_id)["code"]
     students = at_once(lambda number: enroll(number, code), range(TEAMS * TEAM_SIZE))
     teacher.call("teams/deal", class_id=class_id, size=TEAM_SIZE)
+    check_largest_paste(teacher, class_id)
     quiz = write_quiz(teacher, class_id)
     teacher.call("running/open", quiz_id=quiz)
 
@@ -130,6 +141,12 @@ def hold_lecture():
     scores = [(t["best_alone"], t["right_first_time"], t["points"], t["verdict"]) for t in results["teams"]]
     assert scores == [(25, 40, 230, "beat")] * TEAMS, scores
     assert sum(len(question["overrulings"]) for question in results["questions"]) == 5 * TEAMS
+
+    emails = teacher.call("emails/in_quiz", quiz_id=quiz)
+    for member in (member for team in results["teams"] for member in team["members"]):
+        email = member["name"].replace("Student ", "s") + "@example.com"
+        assert emails[member["id"]] == email
+        assert teacher.call("emails/of_student", class_id=class_id, student_id=member["id"]) == email
 
 
 def main():
