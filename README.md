@@ -4,7 +4,7 @@ A quiz that each student takes alone, and then again with their team, to see whe
 
 - **A teacher** creates a class, gives out its code, and drags students into teams or deals them at random. They type or paste a quiz, open it, follow the room, and excuse anyone who's away.
 - **Students** answer alone, with no results. When the whole team is ready, one shared sheet opens on all their screens, and they try choices until they find each answer, for fewer points each time.
-- **The results** put each team's first tries beside its members' scores, and list the questions where a member was right but the team first chose another. The scores download as CSV.
+- **The results** put each team's first tries beside its members' scores, and list the questions where a member was right but the team first chose another. The scores have each student's email address, and download as CSV.
 
 NOTES.md has the rules, and what was decided where SPEC.md is silent.
 
@@ -25,13 +25,14 @@ For every mutation, in `State.rules` (src/state.stet):
 - A try is one of its question's choices, and is marked right just when the quiz's key says so. It never repeats a choice or follows a right one. So that's true of every sheet on a server that started empty. Tries that another release saved aren't checked again.
 - Only a student changes their own answers, and only until they hand in or are excused, or the quiz closes. Only they can hand in, which is final, and only their teacher can excuse them.
 - A team in a quiz has at most 8 members, latecomers included. In an open quiz, it never waits for someone who isn't in the class.
+- Only a student puts themselves in a class, and only a class's students are put on its quizzes' teams.
 - A student who is removed from a class can't join it again until its code changes.
 - Only a class's own teacher changes it, its teams and its quizzes. A quiz never goes back a stage, and its questions don't change once it's open.
 - An open quiz isn't deleted, nor is a class that has quizzes, and a deleted quiz leaves nothing behind.
 
 For each step of a quiz:
 - An answer, a hand-in, a press, an excuse and a latecomer are each accepted just when NOTES.md allows. Each is saved as it was given, and changes nothing else (src/alone.stet, together.stet and running.stet).
-- A latecomer is excused just when the call asks for that, and otherwise answers alone or is refused. That the page asks for what the teacher pressed, and that no other step excuses anyone, are only tested.
+- None of those steps excuses anyone unless the teacher's call asks for that. So a latecomer who is added to answer alone either does, or is refused. That the page asks for what the teacher pressed is only tested.
 - A press spends a try only if the student had seen every try so far, so two presses at once spend at most one.
 - Opening a quiz has each team wait for just its own students, and its teacher can always close it. That a draft which is ready can be opened is only tested.
 - A teacher can copy just their own quizzes, into just their own classes. The copy has the same questions, right answers and explanations (src/quizzes.stet).
@@ -49,6 +50,11 @@ For what a student is shown of a quiz (src/taking.stet and secrets.stet):
 
 Those proofs cover no other route, and not how long a reply takes. The compiler checks that only the functions listed in src/main.stet open the saved questions or answers. That check doesn't cover the teams' sheets, whose tries also show which choices are right.
 
+For email addresses (src/access.stet):
+- Looking up a student's address works just for their class's teacher, while they're in it. A quiz's addresses go just to its teacher, and are those of everyone on its teams and nobody else. Each is that student's own.
+
+That's proved of the two functions that src/emails.stet calls. That its queries pass on their answers, and that no other route gives an address away, are only tested. The compiler checks that only access.stet and the modules for accounts look an account up by its id, or list them.
+
 ## What's checked as it runs
 
 A change that breaks one of these saves nothing:
@@ -62,7 +68,7 @@ A change that breaks one of these saves nothing:
 - No other route gives a student those secrets, no class sees another's data, and only admins manage accounts (src/access.tests).
 - A student's view of their own answers, their team's tries and their score, the progress screen, how many chose each choice, and which teams worked an answer out. src/model.tests compares those with a plain model, in generated lessons.
 - Writing and pasting questions, and dealing teams. A paste can't tell a stray line just above an unnumbered question from its text, and takes a heading directly above a "1." as that question's text too. So read a draft before you open it.
-- Everything on the page, including its totals, its averages, the chart and the CSV, and what happens with lost replies, old screens, races and crashes.
+- Everything on the page, including its totals, its averages, the chart, the CSV, a question's indentation and where addresses show, and what happens with lost replies, old screens, races and crashes.
 - test/lecture_hall.py has 96 students take the largest quiz at once, on the built server. It calls the server directly, so it doesn't measure that many open pages.
 
 Nothing stops students from telling each other the answers, so it's meant for a room with a teacher in it.
@@ -71,7 +77,7 @@ Nothing stops students from telling each other the answers, so it's meant for a 
 
 The server is in src/. Start with state.stet for the data, access.stet for who may see it, and sheet.stet and scoring.stet for the quiz itself. facts.stet has the terms that claims use. The page is in site/src/, with a file for each screen.
 
-The page uses Stet's look, data table, sortable lists, dialogs, menus, tabs, toasts and tooltips. It leaves out the combobox, since a board shows all the teams at once where a MultiSelect shows one, and shortcuts, since a stray key shouldn't spend a try. Stet has no part for charts, so those are drawn by hand.
+The page uses Stet's look, data table, sortable lists, dialogs, menus, tabs, toasts and tooltips. It leaves out the combobox, since a board shows all the teams at once where a MultiSelect shows one, and shortcuts, since a stray key shouldn't spend a try. It leaves out the code view too, since a question mixes prose with code, and nothing marks which is which. Stet has no part for charts, so those are drawn by hand.
 
 ## Putting it online
 Stet's pages are experimental. After a change to the saved types, run `stet accept` and commit saved/.
