@@ -127,6 +127,19 @@ test "the board shows an address only while the teacher asks for it, and Progres
   })
 }
 
+test "an address on the board stays with its student when the rows move" {
+  play(() => {
+    room = classroom()
+    desk = room.tess.open_tab("/classes/{room.id}?tab=teams")
+    desk.click("More for cy")
+    desk.click("Show email address")
+    room.place("ann", "Herons")
+    wait(1s)
+    expect desk.texts(css("ul[aria-label='Herons'] :is(.name, .email)"))
+      == ["ann", "cy", "cy@example.com", "di"]
+  })
+}
+
 test "a student's address is refused to everyone but their own teacher" {
   play(() => {
     room = classroom()

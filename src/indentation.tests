@@ -101,6 +101,18 @@ test "a draft shows its lines, spaces and tabs, and so does the question before 
   })
 }
 
+test "a long line fits a phone while it's being typed or edited" {
+  play(() => {
+    room = classroom()
+    desk = room.tess.open_tab("/quizzes/{quiz_of_layouts(room)}/questions")
+    desk.resize(390, 800)
+    desk.paste("Question", Layout.long_word.written("Ask"))
+    expect not desk.overflows_horizontally(css("html"))
+    desk.click(css("[aria-label^='Edit {Layout.long_word.start("Ask")}']"))
+    expect not desk.overflows_horizontally(css("dialog"))
+  })
+}
+
 test "the editor quotes another tab's version of a question with its lines, spaces and tabs" {
   play(() => {
     room = classroom()
