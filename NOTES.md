@@ -6,20 +6,21 @@ None.
 ## Rules that always hold
 Who may see and do what:
 - Anyone can create an account, and is then a student. Only an admin makes someone a teacher, or sees the list of accounts.
-- Only a class's own teacher changes it, its teams and its quizzes, or sees its results. That leaves out other teachers and admins.
+- Only a class's own teacher changes it, its teams and its quizzes, or sees its results and its list of appeals. That leaves out other teachers and admins.
 - A student gets into a class only with its code, and doesn't choose their own team.
 - A student sees no question until the quiz is open and they have a place in it.
 - A student doesn't learn a question's right answer until their team has found it, or the quiz is closed.
 - No student sees what another answered alone, or another team's sheet.
+- No student sees another team's appeals or the teacher's replies to them, or learns a right answer early by trying to appeal.
 - Nobody learns another person's email address, except an admin, or the teacher of a class that the person joined.
 
 Teams and quizzes:
 - A team has at most 8 students, and a student is on only one team in a quiz.
 - A team only waits for students who are in the class.
-- A question has 2 to 5 choices, and exactly one is right.
+- A question has 2 to 5 choices, and exactly one is marked as right.
 - Students see a question's text with the lines and indentation that its teacher wrote.
 - A quiz goes from draft to open to closed, and never back.
-- Once a quiz is open, its questions don't change, so everyone gets the same ones, alone and together. A wrong key can only be corrected in a copy.
+- Once a quiz is open, its questions don't change, so everyone gets the same ones, alone and together. A different choice can only be marked in a copy.
 - Once a quiz is closed, no answer or sheet changes, unless the whole quiz is deleted.
 - An open quiz can't be deleted, and nor can a class that has quizzes.
 
@@ -33,12 +34,22 @@ Together:
 - Only a team's members try choices on its sheet, and a try is never changed or taken back.
 - If two teammates press at once, only one try is spent, even if they chose on different questions.
 - No try is spent on a choice that the team has already tried, or on a question that it has solved.
-- A try counts as right just when it's the choice that the teacher marked.
+- A try solves its question just when it's the choice that the teacher marked.
 - Each try at a question is worth fewer points than the one before.
 
+Appeals and rulings:
+- While a quiz is open, any member of a team that has solved a question may appeal one of its wrong tries there, even an excused member.
+- A team has one appeal for each question, which is never changed or withdrawn. If two teammates send at once, one stands.
+- Only the class's own teacher rules, and only once the quiz is closed. They can accept any choice but the marked one, appealed or not, and take it back. They can decline a waiting appeal.
+- An appeal is upheld just while its choice is accepted. Otherwise it's declined if the teacher declined it, or else waiting.
+- Accepting a choice never lowers a student's score or a team's points, and counts the same for everyone, whether or not they appealed.
+- No appeal or ruling changes an answer or a try, so taking back every accepted choice restores every result.
+
 Results:
+- An answer or a try counts as right just when its choice is marked or accepted. The marked choice always stays right.
+- A team earns the points of its earliest try that counts as right, even if it never found the marked choice.
 - The comparison with the best member counts only the team's first tries.
-- The teacher sees every question where a member had the right answer but the team first chose another.
+- The teacher sees every question where a member had a right answer but the team first chose a wrong one.
 
 ## Other rules that a user would notice
 - Placing students at random moves nobody who has a team, and makes a team larger rather than add one for a single student. It fills the smallest teams first, including any that the teacher has left empty.
@@ -54,6 +65,15 @@ Results:
 - The best member is the one with the most right answers. Level with them is a match, and not a win.
 - A team gets no verdict if it hasn't tried every question, or if its members were all excused.
 - A student learns their own score once their team has found every answer, or the quiz is closed. They never see the comparison with the best member.
+- An appeal needs a reason of up to 1,000 characters that isn't blank, and a reply is optional and as long. Both keep their lines.
+- The whole team sees its appeal, who sent it and how it stands. A reply only shows while the appeal is declined.
+- A student whose appeal is refused is told why, and still has what they typed.
+- Closing a quiz ends appeals, and its confirmation says so. Progress shows only how many have come in, and the list of quizzes how many are waiting, even while a quiz is open.
+- A decline and its reply can't be changed. The teacher can still accept the choice, and taking that back makes the appeal declined again.
+- Accepting a choice twice, or taking back one that isn't accepted, changes nothing. Either is refused for the marked choice.
+- Wherever a closed quiz shows a right answer, it shows the accepted choices too, labelled "Accepted". A review still lists every try.
+- Progress counts a question as solved only if the team found the marked choice, whatever is accepted later.
+- A removed student's appeal stays. A copy of a quiz has no appeals or rulings, and deleting a quiz deletes both.
 - Scores and the CSV have each student's email address, straight after their name, even once they've been removed from the class. Neither can run as a formula.
 - The board of teams shows a student's address only when the teacher asks for it, and Progress shows none, since both are projected.
 - The form for joining a class says that its teacher will see the student's name and address.
