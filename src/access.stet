@@ -4,6 +4,7 @@ import calls
 import server/backend { User }
 import server/members { Members }
 import server/private_rows
+import ./appeal { Appeal }
 import ./facts
 import ./question { Asked, Question }
 import ./roles
@@ -153,6 +154,10 @@ pub fn Seat.own_answers(self, db: State) -> Answers {
   read_answers(db, @quiz_id, @team_id, @student_id)
 }
 
+pub fn Seat.appeal(self, db: State, question: Size) -> Appeal? {
+  read_appeal(db, @quiz_id, @team_id, question)
+}
+
 pub fn Seat.questions(self, db: State) -> List<Asked> {
   // A student is given a solution just when their team has found it, or the quiz is closed.
   claim every at, asked in result {
@@ -256,4 +261,11 @@ fn read_answers(db: State, quiz_id: Str, team_id: Str, student_id: Str) -> Answe
 
   stored = db.answers.get((quiz_id, team_id, student_id)) else return Map()
   stored.read(private_rows.read_as(student_id)) else panic("a student owns their answers")
+}
+
+pub fn read_appeal(db: State, quiz_id: Str, team_id: Str, question: Size) -> Appeal? {
+  claim result == facts.appeal_of(db, (quiz_id, team_id, question))
+
+  stored = try db.appeals.get((quiz_id, team_id, question))
+  some(stored.read(private_rows.read_as(team_id)) else panic("a team owns its appeals"))
 }

@@ -4,7 +4,8 @@ import server/request_search
 import server/scenarios { TestClient, anonymous }
 import server/two_worlds
 import ./account { joined, joined_as, signed_in }
-import ./classroom { Classroom, classroom, hand_in_with, three_questions, try_choices }
+import ./appeal { Reason }
+import ./classroom { Classroom, appeal_for, classroom, hand_in_with, three_questions, try_choices }
 import ./main { play }
 import ./people { invited }
 import ./question { QuestionForm }
@@ -70,9 +71,9 @@ fn set_up_class(name: Str) -> Customer {
   latecomer.send(Server.studying.join(code))
 
   // The first quiz stays a draft. The student is answering the second, and has begun the third's
-  // sheet. The fourth gets closed. The draft is written last, since the test reads the oldest quiz,
-  // and a draft has no addresses to show.
-  quizzes = List.filled_by(4, _ => write_quiz(teacher, class_id, name)).reversed()
+  // sheet. They have a try to appeal in the fourth and the fifth, which gets closed. The draft is
+  // written last, since the test reads the oldest quiz, and a draft has no addresses to show.
+  quizzes = List.filled_by(5, _ => write_quiz(teacher, class_id, name)).reversed()
   edit_draft(teacher, quizzes[0])
   _ = teacher.send(Server.quizzes.rename(quizzes[0], Edit.of("{name}'s quiz", "{name}'s draft")))
   for quiz in quizzes[1..] {
@@ -83,6 +84,11 @@ fn set_up_class(name: Str) -> Customer {
   student.send(Server.alone.answer(quizzes[1], 0, 1))
   hand_in_with(student, quizzes[2], "A")
   try_choices(student, quizzes[2], "A")
+  for quiz in quizzes[3..] {
+    hand_in_with(student, quiz, "A")
+    try_choices(student, quiz, "AB")
+  }
+
   teacher.send(Server.running.set_excused(quizzes[1], team_id, student_id, false))
   _ = student.send(Server.studying.joined())
   _ = teacher.send(Server.emails.of_student(class_id, student_id))
@@ -90,8 +96,9 @@ fn set_up_class(name: Str) -> Customer {
   written = teacher.send(Server.writing.questions(quizzes[0]))
 
   // These only work once, so they come last, when the others can try them first.
+  student.send(appeal_for(quizzes[4], "1A", Reason.of("{name}'s reason") else panic("it's short")))
   teacher.send(Server.running.add_latecomer(quizzes[2], team_id, latecomer_id, true))
-  teacher.send(Server.running.close(quizzes[3]))
+  teacher.send(Server.running.close(quizzes[4]))
   teacher.send(Server.writing.remove(quizzes[0], Seen.of(written[2])))
 
   Customer {
@@ -138,15 +145,22 @@ test "a student can't tell which choice is right, except by spending a try on it
         })),
       )
 
-      // Ann's team has missed once, Cy has handed in, and Di is still answering.
+      // Ann's team has missed that question once, and has solved and appealed another. Cy has
+      // handed in, and Di is still answering.
+      room.tess.send(Server.writing.add(quiz, three_questions[2]))
       room.tess.send(Server.running.open(quiz))
-      for client in [room.ann, room.bo, room.cy] { hand_in_with(client, quiz, "B") }
+      for client in [room.ann, room.bo, room.cy] { hand_in_with(client, quiz, "B-") }
       room.di.send(Server.alone.answer(quiz, 0, 1))
-      try_choices(room.ann, quiz, "A")
+      try_choices(room.ann, quiz, "A BA")
+      room.ann.send(appeal_for(quiz, "2B"))
 
-      // Nor does a try that's refused tell them anything.
+      // Nor does a try or an appeal that's refused tell them anything.
       for client in [room.ann, room.cy, room.di] {
         expect client.send(Server.together.try_choice(quiz, 0, 1, 0)) fails e and e.kind is :invalid
+        for name in ["1A", "1B", "1C"] {
+          expect client.send(appeal_for(quiz, name)) fails e and e.kind is :invalid
+        }
+
         pose_as_teacher(room, client, quiz)
       }
     },
@@ -227,6 +241,7 @@ test "a student can't tell what a teammate answered alone, even once the quiz is
 
     hand_in_with(room.ann, quiz, "BAB")
     try_choices(room.ann, quiz, "AB C A")
+    room.ann.send(appeal_for(quiz, "1A"))
     pose_as_teacher(room, room.ann, quiz)
     room.tess.send(Server.running.close(quiz))
   })

@@ -5,6 +5,8 @@ import tasks
 import server/scenarios { TestClient }
 import ./account { joined }
 import ./alone
+import ./appeal { Reason }
+import ./appeals
 import ./classes
 import ./people { invited }
 import ./question { QuestionForm }
@@ -124,6 +126,37 @@ pub fn try_choices(client: TestClient, quiz: Str, words: Str) {
       client.send(Server.together.try_choice(quiz, position, choice, seen))
     }
   }
+}
+
+// Ed, who is excused, has joined the Otters, and Flo is the only Fox.
+pub data Played { room: Classroom, quiz: Text, ed: TestClient, flo: TestClient }
+
+// An open quiz in which each team has missed the first question, and the Herons the third too.
+pub fn played() -> Played {
+  room = classroom()
+  (ed, flo) = (room.newcomer("ed"), room.newcomer("flo"))
+  _ = room.tess.send(Server.teams.add(room.id))
+  room.place("ed", "Otters")
+  room.place("flo", "Foxes")
+  quiz = room.open_quiz()
+  room.set_excused(quiz, "ed", true)
+  hand_in_with(room.ann, quiz, "ACB")
+  hand_in_with(room.bo, quiz, "BAA")
+  hand_in_with(room.cy, quiz, "BCB")
+  hand_in_with(room.di, quiz, "AAA")
+  hand_in_with(flo, quiz, "A--")
+  try_choices(room.ann, quiz, "AB C A")
+  try_choices(room.cy, quiz, "CAB C BA")
+  try_choices(flo, quiz, "A")
+  Played { room, quiz, ed, flo }
+}
+
+// Reads a name such as "1A" as the positions of a question and one of its choices.
+pub fn choice_at(name: Str) -> (Size, Size) { (Size(name[0] - '1'), Size(name[1] - 'A')) }
+
+pub fn appeal_for(quiz: Str, name: Str, reason: Reason = "We disagree.") -> calls.ExportCall<()> {
+  (question, choice) = choice_at(name)
+  Server.appeals.send(quiz, question, choice, reason)
 }
 
 // Sends the calls all at the same time, and returns whether each was accepted.

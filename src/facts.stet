@@ -2,6 +2,7 @@
 // of the code that it judges, so that one slip can't change both.
 import server/backend { User }
 import server/private_rows
+import ./appeal { Appeal }
 import ./question { Question }
 import ./roles { Role }
 import ./sheet { Sheet, Standing }
@@ -52,6 +53,23 @@ pub spec fn awaits(db: State, class_id: Str, key: (Text, Text), student_id: Str)
 pub spec fn answer_of(db: State, paper: (Text, Text, Text), question: Size) -> Size? {
   stored = try db.answers.row(paper)
   (try stored.read(private_rows.read_as(stored.owner))).get(question)
+}
+
+// `key` is the quiz, the team and the question.
+pub spec fn appeal_of(db: State, key: (Text, Text, Size)) -> Appeal? {
+  stored = try db.appeals.row(key)
+  stored.read(private_rows.read_as(stored.owner))
+}
+
+pub spec fn only_sets_appeal(
+  before: State,
+  after: State,
+  key: (Text, Text, Size),
+  saved: Appeal,
+) -> Bool {
+  appeal_of(after, key) == saved
+    and after.appeals.differs_only_at(before.appeals, key)
+    and identical(after, State { ..before, appeals: after.appeals })
 }
 
 // Whether all that changes is this student's standing on this sheet.

@@ -18,13 +18,14 @@ import ./routes
 import ./secrets  // so that it's proved
 import ./state { database }
 
-// Only these functions can look at a quiz's questions, or at what a student answered alone. Each
-// takes a value that shows who is asking, apart from the rules, which reply to nobody.
+// Only these functions can look at a quiz's questions, what a student answered alone or a team's
+// appeals. Each takes a value that shows who is asking, apart from the rules, which reply to nobody.
 claim never uses private_rows.read_as except [
   access.Teaching.questions,
   access.Teaching.answers,
   access.Seat.questions,
   access.Seat.own_answers,
+  access.Seat.appeal,
   access.Seat.spend_try,
   state.State.rules,
 ]

@@ -92,6 +92,7 @@ export mutation delete(user: User, edit db: State, quiz_id: Text, seen_stage: ca
   if stage == :open { fail calls.invalid("Close this quiz before you delete it.") }
   seen_stage.check_unchanged(stage)
 
+  _ = db.appeals.remove_range(:under(quiz_id))
   _ = db.answers.remove_range(:under(quiz_id))
   _ = db.sheets.remove_range(:under(quiz_id))
   db.questions.remove(quiz_id)

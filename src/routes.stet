@@ -4,6 +4,7 @@ import server/http
 import ./account
 import ./account_mail
 import ./alone
+import ./appeals
 import ./classes
 import ./emails
 import ./people
@@ -30,6 +31,7 @@ pub fn config() -> http.Config {
 pub fn add(edit router: backend.Router) {
   account.add_routes(edit router)
   alone.add_routes(edit router)
+  appeals.add_routes(edit router)
   classes.add_routes(edit router)
   emails.add_routes(edit router)
   people.add_routes(edit router)

@@ -134,8 +134,23 @@ pub fn is_answering(db: State, key: (Text, Text, Text)) -> Bool {
   db.sheets.get((quiz_id, team_id)) is some(sheet) and sheet.members.get(student_id) == :answering
 }
 
+// Whether the saved appeal is in the user's name, and is for a wrong try at a question that their
+// team has solved.
+pub fn is_fair_appeal(db: State, user_id: Str, key: (Text, Text, Size)) -> Bool {
+  (quiz_id, team_id, question) = key
+  sent = access.read_appeal(db, quiz_id, team_id, question) else return false
+  sheet = db.sheets.get((quiz_id, team_id)) else return false
+  sent.student_id == user_id
+    and sheet.members.has(user_id)
+    and sheet.tries.any(it => it.question == question and it.is_right)
+    and sheet.tries.any(
+      it => it.question == question and it.choice == sent.choice and not it.is_right
+    )
+}
+
 pub fn has_no_rows(db: State, quiz_id: Str) -> Bool {
   not db.questions.has(quiz_id)
     and db.sheets.count_under(quiz_id) == 0
     and db.answers.count_under(quiz_id) == 0
+    and db.appeals.count_under(quiz_id) == 0
 }

@@ -2,6 +2,7 @@
 // one were weakened.
 import server/private_rows { Private }
 import server/saved_state
+import ./appeal { Appeal }
 import ./question { Question }
 import ./roles { Role }
 import ./sheet { Try }
@@ -257,9 +258,46 @@ fn answering(before: State, user_id: Str) -> Text? {
   broken_by(before, user_id, db => db.answers.put(("quiz", "owls", "ann"), Private("ann", Map())))
 }
 
+// ## Appeals and rulings
+
+// The Owls missed the first question with A and then solved it, and have only missed the second.
+fn argued(stage: Stage = :open) -> State {
+  taking(Sheet { ..sheet_with(:excused), tries: [wrong(0, 0), right(0, 2), wrong(1, 1)] }, stage)
+}
+
+const anns_appeal = Appeal { choice: 0, student_id: "ann", reason: "It's ambiguous." }
+
+fn put_appeal(edit db: State, sent: Appeal, question: Size = 0) {
+  db.appeals.put(("quiz", "owls", question), Private("owls", sent))
+}
+
+test "a member appeals a wrong try, once and for good" {
+  rule = "a member appeals a wrong try, once and for good"
+  expect broken_by(argued(), "ann", db => put_appeal(edit db, anns_appeal)) is none
+  expect broken_by(argued(:closed), "ann", db => put_appeal(edit db, anns_appeal)) == rule
+  for (user_id, question, sent) in [
+    ("ann", 0, Appeal { ..anns_appeal, choice: 1 }),
+    ("ann", 0, Appeal { ..anns_appeal, choice: 2 }),
+    ("ann", 1, Appeal { ..anns_appeal, choice: 1 }),
+    ("ann", 0, Appeal { ..anns_appeal, student_id: "bo" }),
+    ("bo", 0, Appeal { ..anns_appeal, student_id: "bo" }),
+  ] {
+    expect broken_by(argued(), user_id, db => put_appeal(edit db, sent, question)) == rule
+  }
+
+  var appealed = argued(each(:open, :closed))
+  put_appeal(edit appealed, anns_appeal)
+  for user_id in ["ann", "tess"] {
+    reworded = Appeal { ..anns_appeal, reason: "It's unfair." }
+    expect broken_by(appealed, user_id, db => put_appeal(edit db, reworded)) == rule
+    expect broken_by(appealed, user_id, db => db.appeals.remove(("quiz", "owls", 0))) == rule
+  }
+}
+
 test "a deleted quiz leaves nothing behind" {
-  var answered = school(:closed)
+  var answered = school(:closed), appealed = school(:closed)
   answered.answers.put(("quiz", "owls", "ann"), Private("ann", Map()))
-  expect broken_by(answered, "tess", db => db.quizzes.remove("quiz"))
+  put_appeal(edit appealed, anns_appeal)
+  expect broken_by(each(answered, appealed), "tess", db => db.quizzes.remove("quiz"))
     == "a deleted quiz leaves nothing behind"
 }

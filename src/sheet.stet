@@ -32,6 +32,10 @@ pub fn Sheet.is_solved(self, question: Int) -> Bool {
   @tries.any(it => it.question == question and it.is_right)
 }
 
+pub fn Sheet.has_missed(self, question: Int, choice: Int) -> Bool {
+  @tries.any(it => it.question == question and it.choice == choice and not it.is_right)
+}
+
 pub fn Sheet.solved_count(self) -> Int { @tries.count(it => it.is_right) }
 
 pub fn Sheet.first_try(self, question: Int) -> Try? {

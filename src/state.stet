@@ -6,6 +6,7 @@ import server/private_rows { Private }
 import server/saved_state
 import server/store
 import ../share/limits { max_team_size }
+import ./appeal { Appeal }
 import ./facts
 import ./question { Question }
 import ./roles { Role }
@@ -101,6 +102,9 @@ pub type State {
 
   // By quiz, team and student, who is the row's owner.
   pub answers: store.Table<(Text, Text, Text), Private<Answers>> = store.Table(),
+
+  // By quiz, team and question. The team is the row's owner.
+  pub appeals: store.Table<(Text, Text, Size), Private<Appeal>> = store.Table(),
 }
 
 pub State is store.Tables
@@ -140,7 +144,7 @@ pub State is saved_state.Stored {
   // This runs after every change, and nothing is saved if a rule is broken. A mutation still checks
   // first, so that it can say why not. `proved require` shows that no mutation leaves that out.
   fn rules(before: State, after: State, edit tx: saved_state.Tx) {
-    State { names, classes, teams, students, quizzes, questions, sheets, answers } = after
+    State { names, classes, teams, students, quizzes, questions, sheets, answers, appeals } = after
     user_id = tx.user_id
 
     own_name = names.all_changes(before.names, (id, _, _) => id == user_id)
@@ -269,6 +273,14 @@ pub State is saved_state.Stored {
 
     kept_own_answers = tx.keeps_rule("answers are a student's own, until they hand in", own_answers)
     proved require kept_own_answers
+
+    appealed = appeals.all_changes(before.appeals, (key, was, now) => {
+      rules.is_running_or_gone(after, key.0, now is none)
+        and (now is none or (was is none and rules.is_fair_appeal(after, user_id, key)))
+    })
+
+    kept_appealed = tx.keeps_rule("a member appeals a wrong try, once and for good", appealed)
+    proved require kept_appealed
 
     nothing_left = quizzes.all_changes(
       before.quizzes,

@@ -2,6 +2,7 @@
 import server/backend { User }
 import ./access { Seat }
 import ./account
+import ./appeal { ShownAppeal }
 import ./facts
 import ./question { Asked, Solution }
 import ./running { Standing }
@@ -22,6 +23,7 @@ pub data ShownQuestion {
   tries: List<ShownTry>,
   points: Int?,  // None until the team has solved it.
   solution: Solution?,
+  appeal: ShownAppeal?,
 }
 
 // `alone` is none for a student who was excused.
@@ -117,5 +119,6 @@ fn shown_question(
     tries: tries.map(it => ShownTry { choice: it.choice, by: account.name_of(db, it.student_id) }),
     points: seat.sheet.points(position, asked.choices.size),
     solution: asked.solution,
+    appeal: seat.appeal(db, position).map(sent => sent.shown(account.name_of(db, sent.student_id))),
   }
 }
