@@ -9,6 +9,7 @@ import ./facts
 import ./state { State }
 
 pub type Reason = appeal.Reason
+pub type ShownAppeal = appeal.ShownAppeal
 
 // This goes by the team's own sheet and never by the key, so a refusal gives no answer away.
 export mutation send(

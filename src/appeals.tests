@@ -1,7 +1,8 @@
 import json
-import server/scenarios { TestClient, kill, start }
+import test_tabs { BrowserTab, css }
+import server/scenarios { TestClient, becomes_true, kill, start, wait }
 import ../share/letters { letter }
-import ./classroom { Played, appeal_for, at_once, played }
+import ./classroom { Played, appeal_for, at_once, classroom, hand_in_with, played, try_choices }
 import ./main { play }
 import ./running
 import ./taking
@@ -107,5 +108,99 @@ test "closing the quiz ends appeals, and one that meets it is either saved or re
     expect room.cy.send(appeal_for(quiz, "1A")) fails e
       and e.message == "This quiz has been closed."
     expect done[1] and appeals_of(room.cy, quiz).size == if done[0] { 1 } else { 0 }
+  })
+}
+
+// ## On the page
+
+const asking_why = "Why should it count?"
+
+fn offers(tab: BrowserTab) -> List<Text> { tab.texts(css("button[aria-label^=Appeal]")) }
+
+test "a student appeals from the review, and their teammates see its lines" with test_tabs {
+  play(() => {
+    Played { room, quiz, ed, flo } = played()
+    (eds, bos, cys) = (
+      ed.open_tab("/take/{quiz}"),
+      room.bo.open_tab("/take/{quiz}"),
+      room.cy.open_tab("/take/{quiz}"),
+    )
+    expect offers(eds) == ["Appeal A"] and offers(cys) == ["Appeal C", "Appeal A", "Appeal B"]
+    expect offers(flo.open_tab("/take/{quiz}")).is_empty()
+
+    eds.click("Appeal A on question 1")
+    eds.paste(asking_why, "Some sharks\nbear live young.")
+    eds.click("Send appeal")
+    expect becomes_true(2s, () => bos.is_visible("Your team appealed A"))
+    expect bos.is_visible("Sent by ed") and offers(bos).is_empty() and eds.count(css("dialog")) == 0
+    expect appeals_of(room.bo, quiz) == ["1A ed: Some sharks\nbear live young."]
+    expect bos.bounding_box(css(".reason")).height
+      > 1.5 * bos.bounding_box(css(".appeal strong")).height
+
+    room.tess.send(Server.running.close(quiz))
+    expect becomes_true(2s, () => offers(cys).is_empty()) and cys.count(css(".appeal")) == 0
+  })
+}
+
+test "an appeal that's begun on the sheet outlasts it, and a bad reason can be mended"
+    with test_tabs {
+  play(() => {
+    room = classroom()
+    quiz = room.open_quiz()
+    for client in [room.ann, room.bo] { hand_in_with(client, quiz, "---") }
+    try_choices(room.ann, quiz, "AB A")
+    bo = room.bo.open_tab("/take/{quiz}")
+    expect offers(bo) == ["Appeal A"]
+    bo.click("Appeal A on question 1")
+    for reason in ["   ", "x".repeat(1_001)] {
+      bo.paste(asking_why, reason)
+      bo.click("Send appeal")
+      expect bo.is_visible("Give a reason of up to 1,000 characters.")
+    }
+
+    longest = "a line\n".repeat(142) + "a line"
+    bo.type(asking_why, "")
+    bo.paste(asking_why, longest)
+    try_choices(room.ann, quiz, "- C A")
+    expect becomes_true(2s, () => bo.has_text(css("main"), "Team points"))
+    bo.click("Send appeal")
+    expect appeals_of(room.ann, quiz) == ["1A bo: {longest}"]
+  })
+}
+
+test "whoever is too late with an appeal is told why, and still has their text" with test_tabs {
+  is_closing = each(false, true)
+  play(() => {
+    Played { room, quiz, .. } = played()
+    di = room.di.open_tab("/take/{quiz}")
+    di.click("Appeal B on question 3")
+    di.type(asking_why, "Some can't see.")
+    di.set_network(each(:ok, :late_request(2s)))
+    if is_closing {
+      room.tess.send(Server.running.close(quiz))
+    } else {
+      room.cy.send(appeal_for(quiz, "3B", "Cy's"))
+    }
+
+    di.click("Send appeal")
+    wait(10s)
+    told = if is_closing { "This quiz has been closed." } else { "cy has already appealed" }
+    expect di.has_text(css("dialog"), told) and di.value(asking_why) == "Some can't see."
+    expect not di.is_disabled(asking_why)
+    expect appeals_of(room.di, quiz).join("") == if is_closing { "" } else { "3B cy: Cy's" }
+  })
+}
+
+test "an appeal is sent once, whatever the network does" with test_tabs {
+  play(() => {
+    Played { room, quiz, .. } = played()
+    di = room.di.open_tab("/take/{quiz}")
+    di.click("Appeal B on question 3")
+    di.type(asking_why, "Some can't see.")
+    di.set_network(each(:lost_request(1), :lost_reply(1), :repeat(5s)))
+    di.click("Send appeal")
+    wait(45s)
+    expect appeals_of(room.cy, quiz) == ["3B di: Some can't see."] and di.count(css("dialog")) == 0
+    expect not di.has_text(css("body"), "already appealed")
   })
 }

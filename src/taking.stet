@@ -32,6 +32,7 @@ pub data OwnScore { alone: Int?, first_tries: Int }
 pub data ShownQuiz {
   key id: Text,
   title: Text,
+  is_open: Bool,
   phase: Phase,
   standing: Standing,
   team_name: Text,
@@ -67,6 +68,7 @@ export query quiz(user: User, db: State, quiz_id: Text) -> ShownQuiz {
   ShownQuiz {
     id: quiz_id,
     title: seat.quiz.title,
+    is_open: seat.quiz.stage == :open,
     phase: phase_of(db, seat),
     standing: seat.standing,
     team_name: seat.sheet.team_name,

@@ -1,9 +1,10 @@
 // What a student sees once their team has found every answer, or the quiz is closed.
 import ../../share/points { full_points }
 import ../../src/taking { OwnScore, ShownQuiz }
+import ./team_appeal { TeamAppeal, WrongTry }
 import ./team_sheet { SheetQuestion }
 
-pub view Review(quiz: ShownQuiz, score: OwnScore) {
+pub view Review(quiz: ShownQuiz, score: OwnScore, on.appeal: WrongTry) {
   live count = quiz.questions.size
 
   <dl class="stats">
@@ -21,5 +22,9 @@ pub view Review(quiz: ShownQuiz, score: OwnScore) {
       <dd>"{quiz.questions.sum(question => question.points else 0)} of {full_points * @count}"</dd>
     </div>
   </dl>
-  for question in quiz.questions { <SheetQuestion question={question}/> }
+  for question in quiz.questions {
+    <SheetQuestion question={question}>
+      <TeamAppeal question={question} is_quiz_open={quiz.is_open} on.appeal={on.appeal(value)}/>
+    </SheetQuestion>
+  }
 }

@@ -25,7 +25,7 @@ pub view StageButton(quiz: TaughtQuiz, progress: Progress) {
     skip if running
 
     unfinished = progress.teams.count(team => team.solved < quiz.question_count)
-    var detail = "Everyone will see the right answers, so it can't be opened again."
+    var detail = "Everyone will see the right answers, so it can't be opened again. Closing it also ends appeals."
     if unfinished > 0 {
       detail += " {unfinished.with_noun("team hasn't", "teams haven't")} finished."
     }

@@ -6,11 +6,16 @@ import ./alone_paper { AlonePaper }
 import ./layout { Shell }
 import ./parts { BackLink }
 import ./review { Review }
+import ./team_appeal { AppealDialog, WrongTry }
 import ./team_sheet { TeamSheet }
 
 view TakeScreen(quiz_id: Text) at "/take/{quiz_id}" in Shell {
   live quiz = await Server.taking.quiz(quiz_id)
   live phase = @quiz.phase
+
+  // The form is kept here, so that what's typed outlasts a teammate's appeal, the last question
+  // being solved, and the quiz being closed.
+  var appealing: WrongTry? = none
 
   // Each phase is read from its top, wherever the last one was left.
   task show_top {
@@ -27,10 +32,15 @@ view TakeScreen(quiz_id: Text) at "/take/{quiz_id}" in Shell {
     match @phase {
       :alone => <AlonePaper quiz={@quiz}/>
       :waiting => <WaitingRoom quiz={@quiz}/>
-      :together => <TeamSheet quiz={@quiz}/>
-      :over => if @quiz.score is some(score) { <Review quiz={@quiz} score={score}/> }
+      :together => <TeamSheet quiz={@quiz} on.appeal={@appealing = value}/>
+      :over => if @quiz.score is some(score) {
+        <Review quiz={@quiz} score={score} on.appeal={@appealing = value}/>
+      }
     }
   </div>
+  if @appealing is some(tried) {
+    <AppealDialog quiz={@quiz} tried={tried} on.close={@appealing = none}/>
+  }
 }
 
 view Steps(phase: Phase) {

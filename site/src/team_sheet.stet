@@ -4,11 +4,12 @@ import ../../share/letters { letter }
 import ../../share/points { points_after }
 import ../../src/taking { ShownQuestion, ShownQuiz }
 import ../../src/together
+import ./team_appeal { TeamAppeal, WrongTry }
 
 // A choice that this student has picked and not yet tried, and how many tries the sheet had then.
 data Pick { question: Size, choice: Size, tries_seen: Size }
 
-pub view TeamSheet(quiz: ShownQuiz) {
+pub view TeamSheet(quiz: ShownQuiz, on.appeal: WrongTry) {
   var last_pick: Pick? = none
 
   // A teammate's try drops the pick, so that someone whose finger is already on its way down
@@ -33,7 +34,9 @@ pub view TeamSheet(quiz: ShownQuiz) {
         chosen = @pick else return
         await Server.together.try_choice(quiz.id, chosen.question, chosen.choice, chosen.tries_seen)
       }
-    />
+    >
+      <TeamAppeal question={question} is_quiz_open={quiz.is_open} on.appeal={on.appeal(value)}/>
+    </SheetQuestion>
   }
   <div class="dock" role="status">
     <span>"{@solved} of {quiz.questions.size} solved"</span>
@@ -46,6 +49,7 @@ pub view SheetQuestion(
   question: ShownQuestion,
   is_active: Bool = false,
   picked: Size? = none,
+  children: view(),
   on.pick: Size,
   on.press,
 ) {
@@ -88,6 +92,7 @@ pub view SheetQuestion(
     if question.solution is some(solution) and not solution.explanation.is_blank() {
       <p class="explanation"><Icon name={icons.lightbulb}/><span>{solution.explanation}</span></p>
     }
+    children()
     if is_active {
       <button
         class="try"

@@ -1,0 +1,60 @@
+// A team's appeal on one question, and the form that sends it.
+import icons { Icon }
+import widgets/dialog
+import ../../share/letters { letter }
+import ../../src/appeals
+import ../../src/taking { ShownQuestion, ShownQuiz }
+import ./appeal_text { AppealText }
+
+pub data WrongTry { question: Size, choice: Size }
+
+pub view TeamAppeal(question: ShownQuestion, is_quiz_open: Bool, on.appeal: WrongTry) {
+  live misses = question.tries.filter(it => it.choice != question.solution?.right)
+
+  if question.appeal is some(sent) {
+    <AppealText heading="Your team appealed {letter(sent.choice)}" appeal={sent}/>
+  } else if is_quiz_open and question.solution is not none and not @misses.is_empty() {
+    <div class="row">
+      for miss in @misses key miss.choice {
+        <button
+          class="small"
+          aria-label="Appeal {letter(miss.choice)} on question {question.position + 1}"
+          on.click={on.appeal(WrongTry { question: question.position, choice: miss.choice })}
+        >
+          <Icon name={icons.scale}/>"Appeal {letter(miss.choice)}"
+        </button>
+      }
+    </div>
+  }
+}
+
+pub view AppealDialog(quiz: ShownQuiz, tried: WrongTry, on.close) {
+  live heading = "Appeal {letter(tried.choice)} on question {tried.question + 1}"
+
+  <dialog.AlertDialog aria-label={@heading} on.close={on.close()}>
+    <form
+      key={@heading}
+      on.submit={
+        await Server.appeals.send(quiz.id, tried.question, tried.choice, form)
+        await on.close()
+      }
+    >
+      <h2>{@heading}</h2>
+      <p class="appealed">
+        "{letter(tried.choice)}. {quiz.questions[tried.question].choices[tried.choice]}"
+      </p>
+      <div>
+        <label>
+          "Why should it count?" <textarea name="reason" required autofocus></textarea>
+        </label>
+      </div>
+      <p class="muted">
+        "Your team has one appeal for this question, and can't change or withdraw it. Your teacher rules once the quiz is closed."
+      </p>
+      <footer>
+        <button class="primary">"Send appeal"</button>
+        <button type="button" on.click={on.close()}>"Cancel"</button>
+      </footer>
+    </form>
+  </dialog.AlertDialog>
+}
