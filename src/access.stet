@@ -111,6 +111,10 @@ pub fn Teaching.answers(self, db: State, team_id: Str, student_id: Str) -> Answe
   read_answers(db, @quiz_id, team_id, student_id)
 }
 
+pub fn Teaching.appeal(self, db: State, team_id: Str, question: Size) -> Appeal? {
+  read_appeal(db, @quiz_id, team_id, question)
+}
+
 // ## A quiz, for a student
 
 // The user's place on a team in a quiz that has been opened. Only this module can make one.

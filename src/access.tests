@@ -5,7 +5,9 @@ import server/scenarios { TestClient, anonymous }
 import server/two_worlds
 import ./account { joined, joined_as, signed_in }
 import ./appeal { Reason }
-import ./classroom { Classroom, appeal_for, classroom, hand_in_with, three_questions, try_choices }
+import ./classroom {
+  Classroom, Played, appeal_for, classroom, hand_in_with, played, three_questions, try_choices,
+}
 import ./main { play }
 import ./people { invited }
 import ./question { QuestionForm }
@@ -51,7 +53,7 @@ test "no request breaks a rule, or panics" {
 
 const not_for_students = """
   /_calls/classes/* /_calls/teams/* /_calls/quizzes/* /_calls/writing/* /_calls/running/*
-  /_calls/results/* /_calls/emails/* except /_calls/classes/taught
+  /_calls/results/* /_calls/rulings/* /_calls/emails/* except /_calls/classes/taught
   """
 
 // This is called for each of two teachers, on one server.
@@ -266,6 +268,22 @@ test "a student can't tell what another team has tried" {
     )
 
     pose_as_teacher(room, room.cy, quiz)
+  })
+}
+
+test "a student can't tell whether another team has appealed" {
+  set_time_limit(10m)
+  two_worlds.run(play, worlds => {
+    Played { room, quiz, flo, .. } = played()
+    _ = worlds.secretly(
+      owner: room.tess,
+      outsiders: [room.ann, flo],
+      () => room.cy.post_call(appeal_for(quiz, "1A")),
+    )
+
+    room.ann.send(appeal_for(quiz, "1A"))
+    expect flo.send(appeal_for(quiz, "1A")) fails e and e.kind is :invalid
+    for client in [room.ann, flo] { pose_as_teacher(room, client, quiz) }
   })
 }
 

@@ -3,7 +3,7 @@
 import calls { Edit }
 import test_tabs { BrowserTab, css }
 import server/scenarios { wait }
-import ./classroom { Classroom, classroom, hand_in_with, try_choices }
+import ./classroom { Classroom, appeal_for, classroom, hand_in_with, try_choices }
 import ./main { play }
 import ./question { Explanation, Prompt, QuestionForm }
 import ./quizzes
@@ -147,6 +147,7 @@ test "each screen of a lesson shows a question's lines, spaces and tabs, and fit
     try_choices(room.ann, quiz, "A A A A A A A")
     check_screen(room.ann.open_tab("/take/{quiz}"), ["Ask"])
     try_choices(room.ann, quiz, "B B B B B B B")
+    for number in 1..=7 { room.ann.send(appeal_for(quiz, "{number}A")) }
     check_screen(room.ann.open_tab("/take/{quiz}"), ["Ask", "Why"])
 
     desk = room.tess.open_tab("/quizzes/{quiz}/progress")
@@ -158,6 +159,6 @@ test "each screen of a lesson shows a question's lines, spaces and tabs, and fit
       if not kinds.is_empty() { with_questions.push(label) }
     }
 
-    expect with_questions == ["Results", "Questions"]
+    expect with_questions == ["Results", "Questions", "Appeals"]
   })
 }

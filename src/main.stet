@@ -23,6 +23,7 @@ import ./state { database }
 claim never uses private_rows.read_as except [
   access.Teaching.questions,
   access.Teaching.answers,
+  access.Teaching.appeal,
   access.Seat.questions,
   access.Seat.own_answers,
   access.Seat.appeal,

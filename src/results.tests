@@ -2,7 +2,7 @@ import test_tabs { css }
 import server/scenarios { kill, start }
 import ./account { signed_in }
 import ./alone
-import ./classroom { Classroom, classroom, hand_in_with, student, try_choices }
+import ./classroom { Classroom, appeal_for, classroom, hand_in_with, student, try_choices }
 import ./main { play }
 import ./people { invited }
 import ./teams
@@ -154,7 +154,8 @@ test "every tab of an open quiz either hides who is right, or warns that it does
       quiz = room.open_quiz()
       room.cy.send(Server.alone.answer(quiz, 0, choice))
       for client in [room.ann, room.bo] { hand_in_with(client, quiz, answers) }
-      try_choices(room.ann, quiz, tries)
+      try_choices(room.ann, quiz, "{tries}B")
+      room.ann.send(appeal_for(quiz, "1{tries}"))
       room.tess.open_tab("/quizzes/{quiz}/progress")
     })
 

@@ -11,6 +11,7 @@ import ./people
 import ./quizzes
 import ./reset
 import ./results
+import ./rulings
 import ./running
 import ./state { database }
 import ./studying
@@ -38,6 +39,7 @@ pub fn add(edit router: backend.Router) {
   quizzes.add_routes(edit router)
   reset.add_routes(edit router)
   results.add_routes(edit router)
+  rulings.add_routes(edit router)
   running.add_routes(edit router)
   studying.add_routes(edit router)
   taking.add_routes(edit router)

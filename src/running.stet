@@ -29,7 +29,7 @@ pub data TeamProgress {
 
 // This has no answers or scores, so that it can be shown to the room. `left_out` are the students
 // who are on none of the quiz's teams, or for a draft, those who would be if it were opened now.
-pub data Progress { teams: List<TeamProgress>, left_out: List<ListedStudent> }
+pub data Progress { teams: List<TeamProgress>, left_out: List<ListedStudent>, appeal_count: Int }
 
 export query progress(user: User, db: State, quiz_id: Text) -> Progress {
   teaching = access.teaching(db, user, quiz_id)
@@ -53,6 +53,7 @@ export query progress(user: User, db: State, quiz_id: Text) -> Progress {
     } else {
       db.sheet_of(quiz_id, student.id) is none
     }),
+    appeal_count: db.appeals.count_under(quiz_id),
   }
 }
 

@@ -12,6 +12,7 @@ view ProgressScreen(quiz_id: Text) at "/quizzes/{quiz_id}/progress" in QuizLayou
   live progress = await Server.running.progress(quiz_id)
 
   <Totals teams={@progress.teams} question_count={@quiz.question_count}/>
+  <p class="muted">"{@progress.appeal_count.with_noun("appeal has", "appeals have")} come in."</p>
   if @quiz.stage == :open and not @progress.left_out.is_empty() {
     <Latecomers quiz_id={quiz_id} progress={@progress}/>
   }

@@ -19,6 +19,7 @@ pub table QuizTab | label: Str {
   results         | "Results"
   scores          | "Scores"
   questions       | "Questions"
+  appeals | "Appeals"
 }
 
 pub table first_tab(stage: Stage) -> QuizTab {
@@ -85,7 +86,7 @@ view QuizMenu(quiz: TaughtQuiz) {
   action delete() {
     skip if running
 
-    detail = "Its questions, and any answers and scores, will be gone for good."
+    detail = "Its questions, and any answers, scores and appeals, will be gone for good."
     if await dialog.confirm(
       "Delete {quiz.title}?",
       detail,
