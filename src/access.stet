@@ -175,12 +175,16 @@ pub fn Seat.questions(self, db: State) -> List<Asked> {
     result[at].prompt == written.prompt
       and result[at].choices == written.choices
       and if result[at].solution is some(given) {
-        given.right == written.right and given.explanation == written.explanation
+        given.right == written.right
+          and given.accepted == facts.accepted_of(db, @quiz_id, at)
+          and given.explanation == written.explanation
       }
   }
 
   saved = read_questions(db, @quiz_id)
-  List.filled_by(saved.size, at => saved[at].asked(@quiz.stage == :closed or @sheet.is_solved(at)))
+  List.filled_by(saved.size, at => {
+    saved[at].asked(@quiz.stage == :closed or @sheet.is_solved(at), db.accepted_at(@quiz_id, at))
+  })
 }
 
 // The only way for a student to learn whether a choice is right is to spend a try on it.

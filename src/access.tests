@@ -6,7 +6,7 @@ import server/two_worlds
 import ./account { joined, joined_as, signed_in }
 import ./appeal { Reason }
 import ./classroom {
-  Classroom, Played, appeal_for, classroom, hand_in_with, played, three_questions, try_choices,
+  Classroom, Played, accepting, appeal_for, classroom, hand_in_with, played, three_questions, try_choices,
 }
 import ./main { play }
 import ./people { invited }
@@ -101,6 +101,7 @@ fn set_up_class(name: Str) -> Customer {
   student.send(appeal_for(quizzes[4], "1A", Reason.of("{name}'s reason") else panic("it's short")))
   teacher.send(Server.running.add_latecomer(quizzes[2], team_id, latecomer_id, true))
   teacher.send(Server.running.close(quizzes[4]))
+  teacher.send(accepting(quizzes[4], "1C"))
   teacher.send(Server.writing.remove(quizzes[0], Seen.of(written[2])))
 
   Customer {
@@ -356,6 +357,7 @@ fn pose_as_teacher(room: Classroom, student: TestClient, quiz: Str) {
     Server.writing.remove(quiz, Seen.of(guess)),
     Server.running.set_excused(quiz, otters, bo, true),
     Server.running.add_latecomer(quiz, otters, bo, true),
+    accepting(quiz, "1A"),
   ] {
     expect student.send(call) fails e and e.kind is :not_found
   }

@@ -11,6 +11,7 @@ import ./classes
 import ./people { invited }
 import ./question { QuestionForm }
 import ./quizzes
+import ./rulings
 import ./running
 import ./studying
 import ./taking
@@ -157,6 +158,11 @@ pub fn choice_at(name: Str) -> (Size, Size) { (Size(name[0] - '1'), Size(name[1]
 pub fn appeal_for(quiz: Str, name: Str, reason: Reason = "We disagree.") -> calls.ExportCall<()> {
   (question, choice) = choice_at(name)
   Server.appeals.send(quiz, question, choice, reason)
+}
+
+pub fn accepting(quiz: Str, name: Str, is_accepted: Bool = true) -> calls.ExportCall<()> {
+  (question, choice) = choice_at(name)
+  Server.rulings.set_accepted(quiz, question, choice, is_accepted)
 }
 
 // Sends the calls all at the same time, and returns whether each was accepted.

@@ -25,6 +25,16 @@ pub spec fn has_choice(db: State, quiz_id: Str, question: Size, choice: Size) ->
   questions_of(db, quiz_id).get(question) is some(asked) and choice < asked.choices.size
 }
 
+pub spec fn accepted_of(db: State, quiz_id: Str, question: Size) -> [Size] {
+  db.accepted.row((quiz_id, question)) else []
+}
+
+// Whether the choice is marked or accepted.
+pub spec fn counts(db: State, quiz_id: Str, question: Size, choice: Size) -> Bool {
+  questions_of(db, quiz_id).get(question)?.right == choice
+    or accepted_of(db, quiz_id, question).has(choice)
+}
+
 pub spec fn is_running(db: State, quiz_id: Str) -> Bool { db.quizzes.row(quiz_id)?.stage == :open }
 
 // Returns none unless the student is on this team in the quiz, and is still in its class.

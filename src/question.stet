@@ -21,15 +21,15 @@ pub type ChoiceText = Text where it.char_count() <= 300, "Keep each choice to 30
 pub type Explanation = Text
   where it.char_count() <= 1_000, "Keep the explanation to 1,000 characters."
 
-pub data Solution { right: Size, explanation: Text }
+pub data Solution { right: Size, accepted: List<Size>, explanation: Text }
 pub data Asked { prompt: Text, choices: List<Text>, solution: Solution? }
 
-pub fn Question.asked(self, shows_solution: Bool) -> Asked {
+pub fn Question.asked(self, shows_solution: Bool, accepted: [Size]) -> Asked {
   Asked {
     prompt: @prompt,
     choices: @choices.map(choice => Text(choice)),
     solution: if shows_solution {
-      Solution { right: @right, explanation: @explanation }
+      Solution { right: @right, accepted, explanation: @explanation }
     } else {
       none
     },

@@ -70,6 +70,8 @@ export mutation copy_to(
       and facts.questions_of(db, result) == facts.questions_of(old db, quiz_id)
   }
 
+  claim identical(db.appeals, (old db).appeals) and identical(db.accepted, (old db).accepted)
+
   original = access.teaching(db, user, quiz_id)
   questions = original.questions(db)
   _ = access.taught_class(db, user, class_id)
@@ -92,6 +94,7 @@ export mutation delete(user: User, edit db: State, quiz_id: Text, seen_stage: ca
   if stage == :open { fail calls.invalid("Close this quiz before you delete it.") }
   seen_stage.check_unchanged(stage)
 
+  _ = db.accepted.remove_range(:under(quiz_id))
   _ = db.appeals.remove_range(:under(quiz_id))
   _ = db.answers.remove_range(:under(quiz_id))
   _ = db.sheets.remove_range(:under(quiz_id))

@@ -6,7 +6,7 @@ import ./facts
 import ./question { Question }
 import ./results_spec
 import ./running { Standing }
-import ./scoring { Paper }
+import ./scoring { Paper, RightChoices }
 import ./sheet { Sheet }
 import ./state { State }
 
@@ -28,7 +28,7 @@ pub data TeamResult {
 // How many students handed a choice in, and how many teams tried it first.
 pub data ChoiceResult { text: Text, students: Int, teams: Int }
 
-// A team that first chose something else, though the members in `names` had the right answer.
+// A team that first chose a wrong answer, though the members in `names` had a right one.
 pub data Overruling { key team_id: Text, team: Text, first_choice: Size, names: List<Text> }
 
 pub data QuestionResult {
@@ -36,6 +36,7 @@ pub data QuestionResult {
   prompt: Text,
   choices: List<ChoiceResult>,
   right: Size,
+  accepted: List<Size>,
   overrulings: List<Overruling>,
   worked_out_by: List<Text>,
 }
@@ -58,9 +59,17 @@ export query of_quiz(user: User, db: State, quiz_id: Text) -> Results {
 
   teaching = access.teaching(db, user, quiz_id)
   (questions, teams) = (teaching.questions(db), team_work(db, teaching))
+  key = List.filled_by(questions.size, at => RightChoices {
+    marked: questions[at].right,
+    accepted: db.accepted_at(quiz_id, at),
+  })
+
   Results {
-    teams: teams.map(team => team_result(db, team, questions)),
-    questions: List.filled_by(questions.size, at => question_result(db, teams, at, questions[at])),
+    teams: teams.map(team => team_result(db, team, questions, key)),
+    questions: List.filled_by(
+      questions.size,
+      at => question_result(db, teams, at, questions[at], key[at]),
+    ),
   }
 }
 
@@ -87,15 +96,22 @@ fn team_work(db: State, teaching: Teaching) -> List<TeamWork> {
   })
 }
 
-fn team_result(db: State, team: TeamWork, questions: [Question]) -> TeamResult {
+fn team_result(
+  db: State,
+  team: TeamWork,
+  questions: [Question],
+  key: [RightChoices],
+) -> TeamResult {
+  require key.size == questions.size
   claim result.id == team.id
   claim every quiz_id: Text {
-    if is_saved_work(db, quiz_id, team) and identical(questions, facts.questions_of(db, quiz_id)) {
+    if is_saved_work(db, quiz_id, team)
+        and identical(questions, facts.questions_of(db, quiz_id))
+        and every at, right in key { is_saved_key(db, quiz_id, at, right) } {
       results_spec.is_true_of_team(db, quiz_id, result)
     }
   }
 
-  key = questions.map(question => question.right)
   TeamResult {
     id: team.id,
     name: team.sheet.team_name,
@@ -112,20 +128,21 @@ fn team_result(db: State, team: TeamWork, questions: [Question]) -> TeamResult {
     best_alone: scoring.best_alone(key, team.papers),
     right_first_time: scoring.right_first_time(key, team.sheet),
     verdict: scoring.verdict(key, team.sheet, team.papers),
-    points: total_points(team.sheet, questions),
+    points: total_points(team.sheet, questions, key),
   }
 }
 
-fn total_points(saved: Sheet, questions: [Question]) -> Int {
-  claim if saved.wastes_no_try() { result == results_spec.total_earned(saved, questions) }
+fn total_points(saved: Sheet, questions: [Question], key: [RightChoices]) -> Int {
+  require key.size == questions.size
+  claim result == range_list(0, questions.size)
+    .sum(at => results_spec.earned(saved, at, questions[at], key[at].accepted))
 
   var points = 0
   for at, question in questions {
-    invariant if saved.wastes_no_try() {
-      points == range_list(0, at).sum(done => results_spec.earned(saved, done, questions[done]))
-    }
+    invariant points == range_list(0, at)
+      .sum(done => results_spec.earned(saved, done, questions[done], key[done].accepted))
 
-    points += saved.points(at, question.choices.size) else 0
+    points += saved.points(at, question.choices.size, key[at].accepted) else 0
   }
 
   points
@@ -136,8 +153,8 @@ fn question_result(
   teams: [TeamWork],
   position: Size,
   question: Question,
+  right: RightChoices,
 ) -> QuestionResult {
-  right = question.right
   QuestionResult {
     position,
     prompt: question.prompt,
@@ -146,7 +163,8 @@ fn question_result(
       students: teams.sum(team => scoring.who_had(team.papers, position, choice).size),
       teams: teams.count(team => team.sheet.first_try(position)?.choice == choice),
     }),
-    right,
+    right: right.marked,
+    accepted: right.accepted,
     overrulings: teams.filter_map(team => overruling(db, team, position, right)),
     worked_out_by: teams
       .filter(team => scoring.worked_out(team.sheet, team.papers, position, right))
@@ -154,13 +172,13 @@ fn question_result(
   }
 }
 
-fn overruling(db: State, team: TeamWork, question: Size, right: Size) -> Overruling? {
+fn overruling(db: State, team: TeamWork, question: Size, right: RightChoices) -> Overruling? {
   claim every quiz_id: Text {
-    if is_saved_work(db, quiz_id, team) {
+    if is_saved_work(db, quiz_id, team) and is_saved_key(db, quiz_id, question, right) {
       if result is some(case) {
-        case.team_id == team.id and results_spec.is_overruling(db, quiz_id, question, right, case)
+        case.team_id == team.id and results_spec.is_overruling(db, quiz_id, question, case)
       } else {
-        not results_spec.overruled_someone(db, (quiz_id, team.id), question, right)
+        not results_spec.overruled_someone(db, (quiz_id, team.id), question)
       }
     }
   }
@@ -176,6 +194,11 @@ fn overruling(db: State, team: TeamWork, question: Size, right: Size) -> Overrul
 }
 
 // ## For proofs
+
+spec fn is_saved_key(db: State, quiz_id: Str, at: Size, right: RightChoices) -> Bool {
+  facts.questions_of(db, quiz_id).get(at)?.right == right.marked
+    and right.accepted == facts.accepted_of(db, quiz_id, at)
+}
 
 spec fn is_saved_work(db: State, quiz_id: Str, team: TeamWork) -> Bool {
   identical(db.sheets.row((quiz_id, team.id)), some(team.sheet))

@@ -31,11 +31,10 @@ pub spec fn is_true_of_team(db: State, quiz_id: Str, team: TeamResult) -> Bool {
           member.right is some(score) and score == own_score(db, (quiz_id, team.id, member.id))
         }
     }
-    and team.right_first_time
-      == range_list(0, questions.size).count(at => first_chose(saved, at, questions[at].right))
+    and team.right_first_time == first_tries(db, quiz_id, saved)
     and is_best(team.best_alone, team.members)
     and team.verdict == verdict_on(team, saved, questions.size)
-    and if saved.wastes_no_try() { team.points == total_earned(saved, questions) }
+    and team.points == total_earned(db, quiz_id, saved)
 }
 
 spec fn own_score(db: State, paper: (Text, Text, Text)) -> Int {
@@ -43,8 +42,18 @@ spec fn own_score(db: State, paper: (Text, Text, Text)) -> Int {
 }
 
 spec fn is_right(db: State, paper: (Text, Text, Text), at: Int) -> Bool {
-  questions = facts.questions_of(db, paper.0)
-  0 <= at < questions.size and facts.answer_of(db, paper, at) == questions[at].right
+  0 <= at < facts.questions_of(db, paper.0).size
+    and facts.answer_of(db, paper, at) is some(choice)
+    and facts.counts(db, paper.0, at, choice)
+}
+
+spec fn first_tries(db: State, quiz_id: Str, saved: Sheet) -> Int {
+  range_list(0, facts.questions_of(db, quiz_id).size).count(at => began_right(db, quiz_id, saved, at))
+}
+
+spec fn began_right(db: State, quiz_id: Str, saved: Sheet, at: Int) -> Bool {
+  0 <= at < facts.questions_of(db, quiz_id).size
+    and any choice: Size { facts.counts(db, quiz_id, at, choice) and first_chose(saved, at, choice) }
 }
 
 spec fn is_best(best: Int?, members: [MemberResult]) -> Bool {
@@ -67,16 +76,16 @@ spec fn verdict_on(team: TeamResult, saved: Sheet, question_count: Int) -> Verdi
   if team.right_first_time > best { :beat } else { :trailed }
 }
 
-pub spec fn total_earned(saved: Sheet, questions: [Question]) -> Int {
-  range_list(0, questions.size).sum(at => earned(saved, at, questions[at]))
+spec fn total_earned(db: State, quiz_id: Str, saved: Sheet) -> Int {
+  questions = facts.questions_of(db, quiz_id)
+  range_list(0, questions.size)
+    .sum(at => earned(saved, at, questions[at], facts.accepted_of(db, quiz_id, at)))
 }
 
-pub spec fn earned(saved: Sheet, at: Int, question: Question) -> Int {
-  if any made in saved.tries { made.question == at and made.is_right } {
-    points_after(saved.tries_at(at) - 1, question.choices.size)
-  } else {
-    0
-  }
+pub spec fn earned(saved: Sheet, at: Int, question: Question, accepted: [Size]) -> Int {
+  tries = saved.tries.filter(made => made.question == at)
+  earliest = tries.find_where(made => made.is_right or accepted.has(made.choice)) else return 0
+  points_after(earliest, question.choices.size)
 }
 
 // ## Questions
@@ -86,48 +95,48 @@ pub spec fn is_true_of_question(db: State, quiz_id: Str, at: Size, listed: Quest
   listed.position == at
     and listed.prompt == question.prompt
     and listed.right == question.right
-    and every case in listed.overrulings { is_overruling(db, quiz_id, at, question.right, case) }
+    and listed.accepted == facts.accepted_of(db, quiz_id, at)
+    and every case in listed.overrulings { is_overruling(db, quiz_id, at, case) }
     and every id: Text {
-      if overruled_someone(db, (quiz_id, id), at, question.right) {
+      if overruled_someone(db, (quiz_id, id), at) {
         any case in listed.overrulings { case.team_id == id }
       }
     }
 }
 
-pub spec fn overruled_someone(db: State, key: (Text, Text), at: Size, right: Size) -> Bool {
+pub spec fn overruled_someone(db: State, key: (Text, Text), at: Size) -> Bool {
   db.sheets.row(key) is some(saved)
-    and any choice: Size { choice != right and first_chose(saved, at, choice) }
-    and any id, _ in saved.members { handed_in(db, key, id, at, right) }
+    and any choice: Size { not facts.counts(db, key.0, at, choice) and first_chose(saved, at, choice) }
+    and any id, _ in saved.members { handed_in_right(db, key, id, at) }
 }
 
-// It has what the team first chose, and names just the members who had handed in the right answer.
+// It has what the team first chose, and names just the members who had handed in a right answer.
 pub spec fn is_overruling(
   db: State,
   quiz_id: Str,
   at: Size,
-  right: Size,
   case: Overruling,
 ) -> Bool {
   key: (Text, Text) = (quiz_id, case.team_id)
   saved = db.sheets.row(key) else return false
   case.team == saved.team_name
     and first_chose(saved, at, case.first_choice)
-    and case.first_choice != right
+    and not facts.counts(db, quiz_id, at, case.first_choice)
     and not case.names.is_empty()
     and every name in case.names {
       any id, _ in saved.members {
-        handed_in(db, key, id, at, right) and name == name_of(db, id)
+        handed_in_right(db, key, id, at) and name == name_of(db, id)
       }
     }
     and every id, _ in saved.members {
-      if handed_in(db, key, id, at, right) { case.names.has(name_of(db, id)) }
+      if handed_in_right(db, key, id, at) { case.names.has(name_of(db, id)) }
     }
 }
 
-spec fn handed_in(db: State, key: (Text, Text), student_id: Str, at: Size, choice: Size) -> Bool {
+spec fn handed_in_right(db: State, key: (Text, Text), student_id: Str, at: Size) -> Bool {
   db.sheets.row(key) is some(saved)
     and saved.members.get(student_id) == :finished
-    and facts.answer_of(db, (key.0, key.1, student_id), at) == choice
+    and is_right(db, (key.0, key.1, student_id), at)
 }
 
 spec fn name_of(db: State, user_id: Str) -> Text { db.names.row(user_id) else "" }

@@ -45,6 +45,10 @@ pub fn is_own_draft(db: State, user_id: Str, quiz_id: Str) -> Bool {
   teaches_quiz(db, user_id, quiz_id) and db.quizzes.get(quiz_id)?.stage == :draft
 }
 
+pub fn may_rule(db: State, user_id: Str, quiz_id: Str) -> Bool {
+  teaches_quiz(db, user_id, quiz_id) and db.quizzes.get(quiz_id)?.stage == :closed
+}
+
 // What students have done is only removed along with its whole quiz.
 pub fn is_running_or_gone(db: State, quiz_id: Str, is_removed: Bool) -> Bool {
   if is_removed { not db.quizzes.has(quiz_id) } else { db.quizzes.get(quiz_id)?.stage == :open }
@@ -153,4 +157,5 @@ pub fn has_no_rows(db: State, quiz_id: Str) -> Bool {
     and db.sheets.count_under(quiz_id) == 0
     and db.answers.count_under(quiz_id) == 0
     and db.appeals.count_under(quiz_id) == 0
+    and db.accepted.count_under(quiz_id) == 0
 }

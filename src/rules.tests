@@ -294,10 +294,26 @@ test "a member appeals a wrong try, once and for good" {
   }
 }
 
+fn accepting(before: State, user_id: Str) -> Text? {
+  broken_by(before, user_id, db => db.accepted.put(("quiz", 0), [0]))
+}
+
+test "only its teacher accepts choices, once a quiz is closed" {
+  rule = "only its teacher accepts choices, once a quiz is closed"
+  expect accepting(argued(:closed), "tess") is none
+  expect accepting(argued(:closed), each("ann", "tom")) == rule
+  expect accepting(argued(each(:draft, :open)), "tess") == rule
+
+  var ruled = argued(:closed)
+  ruled.accepted.put(("quiz", 0), [0])
+  expect broken_by(ruled, "ann", db => db.accepted.remove(("quiz", 0))) == rule
+}
+
 test "a deleted quiz leaves nothing behind" {
-  var answered = school(:closed), appealed = school(:closed)
+  var answered = school(:closed), appealed = school(:closed), ruled = school(:closed)
+  ruled.accepted.put(("quiz", 0), [0])
   answered.answers.put(("quiz", "owls", "ann"), Private("ann", Map()))
   put_appeal(edit appealed, anns_appeal)
-  expect broken_by(each(answered, appealed), "tess", db => db.quizzes.remove("quiz"))
+  expect broken_by(each(answered, appealed, ruled), "tess", db => db.quizzes.remove("quiz"))
     == "a deleted quiz leaves nothing behind"
 }

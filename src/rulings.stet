@@ -1,6 +1,7 @@
-// A teacher reads a quiz's appeals.
+// A teacher reads a quiz's appeals, and rules on them once it's closed.
+import calls
 import server/backend { User }
-import ./access
+import ./access { Teaching }
 import ./account
 import ./appeal { ShownAppeal }
 import ./facts
@@ -42,4 +43,61 @@ export query appealed(user: User, db: State, quiz_id: Text) -> List<AppealedQues
   }
 
   listed
+}
+
+// Accepts a choice as right for the whole class, or takes that back. Scores aren't saved, so they
+// all follow from this.
+export mutation set_accepted(
+  user: User,
+  edit db: State,
+  quiz_id: Text,
+  question: Size,
+  choice: Size,
+  is_accepted: Bool,
+) {
+  claim succeeds
+    == (may_rule(old db, user, quiz_id)
+      and facts.has_choice(old db, quiz_id, question, choice)
+      and facts.questions_of(old db, quiz_id).get(question)?.right != choice)
+  claim if succeeds {
+    every other: Size {
+      facts.accepted_of(db, quiz_id, question).has(other)
+        == if other == choice {
+          is_accepted
+        } else {
+          facts.accepted_of(old db, quiz_id, question).has(other)
+        }
+    }
+  }
+
+  claim if succeeds {
+    db.accepted.differs_only_at((old db).accepted, (quiz_id, question))
+  }
+
+  claim identical(db, State { ..old db, accepted: db.accepted })
+
+  questions = closed_quiz(db, user, quiz_id).questions(db)
+  if question >= questions.size or choice >= questions[question].choices.size {
+    fail calls.invalid("That isn't one of the choices.")
+  }
+
+  if choice == questions[question].right {
+    fail calls.invalid("That's the choice that you marked, and it always stays right.")
+  }
+
+  var accepted = db.accepted_at(quiz_id, question).filter(other => other != choice)
+  if is_accepted { accepted.push(choice) }
+  db.accepted.put((quiz_id, question), accepted.sorted())
+}
+
+fn closed_quiz(db: State, user: User, quiz_id: Str) -> Teaching {
+  teaching = access.teaching(db, user, quiz_id)
+  if teaching.quiz.stage != :closed { fail calls.invalid("Close the quiz before you rule on it.") }
+  teaching
+}
+
+// ## For proofs
+
+spec fn may_rule(db: State, user: User, quiz_id: Str) -> Bool {
+  facts.teaches_quiz(db, user, quiz_id) and db.quizzes.row(quiz_id)?.stage == :closed
 }

@@ -1,9 +1,14 @@
+import calls { Seen }
 import test_tabs { BrowserTab, css }
-import server/scenarios { becomes_true }
+import server/scenarios { becomes_true, kill, start }
 import ./account { signed_in }
-import ./classroom { Played, appeal_for, played }
+import ./classroom { Played, accepting, appeal_for, at_once, played }
 import ./main { play }
 import ./people { invited }
+import ./quizzes
+import ./results
+import ./running
+import ./taking
 
 with scenarios
 
@@ -58,5 +63,144 @@ test "nobody but the class's teacher reads the appeals" {
     for outsider in [room.ann, invited("tom", :teacher).0, signed_in("admin")] {
       expect outsider.send(Server.rulings.appealed(quiz)) fails e and e.kind is :not_found
     }
+  })
+}
+
+// ## Accepting a choice
+
+fn closed() -> Played {
+  lesson = argued()
+  lesson.room.tess.send(Server.running.close(lesson.quiz))
+  lesson
+}
+
+fn Played.accept(self, name: Str) { @room.tess.send(accepting(@quiz, name)) }
+fn Played.take_back(self, name: Str) { @room.tess.send(accepting(@quiz, name, false)) }
+fn Played.results(self) -> results.Results { @room.tess.send(Server.results.of_quiz(@quiz)) }
+
+// A line for each team, and then one for each time that a team overruled someone.
+fn Played.figures(self) -> List<Text> {
+  outcome = @results()
+  outcome.teams.map(team => {
+    alone = team.members.map(it => "{it.name} {it.right.map(right => "{right}") else "-"}")
+    verdict = team.verdict.map(it => Text(it.name)) else "no verdict"
+    "{alone.join(" ")}: {team.points} points, {team.right_first_time} first, {verdict}"
+  })
+    + outcome.questions.flat_map(question => {
+      question.overrulings.map(
+        it => "{question.position + 1}: {it.team} overruled {it.names.join(" ")}"
+      )
+    })
+}
+
+const as_marked: List<Text> = [
+  "ann 1 bo 2 ed -: 13 points, 2 first, matched",
+  "cy 2 di 1: 7 points, 1 first, trailed",
+  "flo 0: 0 points, 0 first, no verdict",
+  "1: Otters overruled bo",
+  "1: Herons overruled cy",
+  "3: Herons overruled di",
+]
+
+test "an accepted choice counts for the whole class, until it's taken back" {
+  play(() => {
+    lesson = closed()
+    at_close = lesson.results()
+    expect lesson.figures() == as_marked
+
+    lesson.accept("1A")
+    expect lesson.figures() == [
+      "ann 2 bo 2 ed -: 15 points, 3 first, beat",
+      "cy 2 di 2: 8 points, 1 first, trailed",
+      "flo 1: 5 points, 1 first, no verdict",
+      "1: Herons overruled cy di",
+      "3: Herons overruled di",
+    ]
+
+    lesson.accept("3B")
+    expect lesson.figures() == [
+      "ann 3 bo 2 ed -: 15 points, 3 first, matched",
+      "cy 3 di 2: 13 points, 2 first, trailed",
+      "flo 1: 5 points, 1 first, no verdict",
+      "1: Herons overruled cy di",
+    ]
+
+    with_both = lesson.results()
+    lesson.accept("1A")
+    kill()
+    start([])
+    expect lesson.results() == with_both
+
+    for name in ["1A", "3B", "3B"] { lesson.take_back(name) }
+    expect lesson.results() == at_close
+  })
+}
+
+test "a choice that nobody appealed can be accepted, and can turn a verdict against a team" {
+  play(() => {
+    lesson = closed()
+    lesson.accept("2A")
+    expect lesson.figures()[..2]
+      == ["ann 1 bo 3 ed -: 13 points, 2 first, trailed", "cy 2 di 2: 7 points, 1 first, trailed"]
+    expect lesson.figures()[2..] == as_marked[2..]
+  })
+}
+
+test "a choice is only accepted by its teacher, once the quiz is closed, and isn't the marked one" {
+  play(() => {
+    lesson = argued()
+    Played { room, quiz, .. } = lesson
+    for early in [quiz, room.draft()] {
+      expect room.tess.send(accepting(early, "1A")) fails e
+        and e.message == "Close the quiz before you rule on it."
+    }
+
+    room.tess.send(Server.running.close(quiz))
+    outsiders = [room.ann, invited("tom", :teacher).0, signed_in("admin")]
+    for is_accepted in [true, false] {
+      expect room.tess.send(accepting(quiz, "1B", is_accepted)) fails e
+        and e.message.contains("always stays right")
+      for name in ["1E", "3C", "4A"] {
+        expect room.tess.send(accepting(quiz, name, is_accepted)) fails e
+          and e.message == "That isn't one of the choices."
+      }
+
+      for outsider in outsiders {
+        expect outsider.send(accepting(quiz, "1A", is_accepted)) fails e and e.kind is :not_found
+      }
+    }
+
+    expect lesson.figures() == as_marked
+  })
+}
+
+test "rulings on one question that are made at once all stand" {
+  play(() => {
+    lesson = closed()
+    lesson.accept("1A")
+    sent = [
+      accepting(lesson.quiz, "1D"),
+      accepting(lesson.quiz, "1A", false),
+      accepting(lesson.quiz, "1C"),
+    ]
+    expect at_once(sent.map(call => (copy lesson.room.tess, call))) == [true, true, true]
+    expect lesson.results().questions[0].accepted == [2, 3]
+  })
+}
+
+test "a copy has no appeals or rulings, and a quiz that has both can be deleted" {
+  play(() => {
+    lesson = closed()
+    Played { room, quiz, .. } = lesson
+    lesson.accept("1A")
+    again = room.tess.send(Server.quizzes.copy_to(quiz, room.id))
+    for step in [Server.running.open(again), Server.running.close(again)] { room.tess.send(step) }
+    questions = room.tess.send(Server.results.of_quiz(again)).questions
+    expect questions.map(it => it.right) == [1, 2, 0]
+      and questions.all(it => it.accepted.is_empty())
+    expect room.tess.send(Server.rulings.appealed(again)).is_empty()
+
+    room.tess.send(Server.quizzes.delete(quiz, Seen.of(:closed)))
+    expect room.tess.send(Server.rulings.appealed(quiz)) fails e and e.kind is :not_found
   })
 }

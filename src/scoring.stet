@@ -1,6 +1,16 @@
-// Compares a team with its members. `key` is always the right choice for each question, in order.
+// Compares a team with its members. `key` is always the right choices for each question, in order.
 import ./sheet { Sheet, Standing, Try }
 import ./state { Answers }
+
+// What counts as right on one question.
+pub data RightChoices { marked: Size, accepted: List<Size> = [] }
+
+// A blank is none, and is never right.
+pub fn RightChoices.has(self, choice: Size?) -> Bool {
+  claim result == (choice == @marked or any other in @accepted { choice == other })
+
+  choice is some(chosen) and (chosen == @marked or @accepted.has(chosen))
+}
 
 // What one member did alone. Only a paper that was handed in is compared with the team.
 pub data Paper { student_id: Text, standing: Standing, answers: Answers }
@@ -8,23 +18,23 @@ pub data Paper { student_id: Text, standing: Standing, answers: Answers }
 // How a team's first tries compare with its best member.
 pub type Verdict = beat | matched | trailed
 
-fn positions(key: [Size]) -> List<Size> { List.filled_by(key.size, at => Size(at)) }
+fn positions(key: [RightChoices]) -> List<Size> { List.filled_by(key.size, at => Size(at)) }
 
-pub fn right_alone(key: [Size], answers: Answers) -> Int {
+pub fn right_alone(key: [RightChoices], answers: Answers) -> Int {
   claim result == range_list(0, key.size)
-    .count(at => answers.get(at) is some(choice) and key.get(at) == choice)
+    .count(at => key.get(at) is some(right) and right.has(answers.get(at)))
 
-  positions(key).count(at => answers.get(at) == key[at])
+  positions(key).count(at => key[at].has(answers.get(at)))
 }
 
-pub fn right_first_time(key: [Size], sheet: Sheet) -> Int {
-  claim result == range_list(0, key.size).count(at => first_chose(sheet, at, key[at]))
+pub fn right_first_time(key: [RightChoices], sheet: Sheet) -> Int {
+  claim result == range_list(0, key.size).count(at => first_chose_one_of(sheet, at, key[at]))
 
-  positions(key).count(at => sheet.first_try(at)?.choice == key[at])
+  positions(key).count(at => key[at].has(sheet.first_try(at)?.choice))
 }
 
 // Returns none if nobody handed in.
-pub fn best_alone(key: [Size], papers: [Paper]) -> Int? {
+pub fn best_alone(key: [RightChoices], papers: [Paper]) -> Int? {
   claim every paper in papers {
     if paper.standing == :finished {
       result is some(best) and right_alone(key, paper.answers) <= best
@@ -44,7 +54,7 @@ pub fn best_alone(key: [Size], papers: [Paper]) -> Int? {
 }
 
 // There's no verdict until the team has tried every question, or if nobody handed in.
-pub fn verdict(key: [Size], sheet: Sheet, papers: [Paper]) -> Verdict? {
+pub fn verdict(key: [RightChoices], sheet: Sheet, papers: [Paper]) -> Verdict? {
   spec together = right_first_time(key, sheet)
   spec has_tried_all = every at in 0..key.size {
     any made in sheet.tries { made.question == at }
@@ -70,26 +80,38 @@ pub fn verdict(key: [Size], sheet: Sheet, papers: [Paper]) -> Verdict? {
   if team > best { :beat } else if team == best { :matched } else { :trailed }
 }
 
-// The members who had a question right, if their team first chose something else.
-pub fn overruled(sheet: Sheet, papers: [Paper], question: Size, right: Size) -> List<Paper> {
-  spec chose_another = any choice: Size { choice != right and first_chose(sheet, question, choice) }
+// The members who had a question right, if their team first chose a wrong answer.
+pub fn overruled(
+  sheet: Sheet,
+  papers: [Paper],
+  question: Size,
+  right: RightChoices,
+) -> List<Paper> {
+  spec chose_another = any choice: Size {
+    not right.has(choice) and first_chose(sheet, question, choice)
+  }
+
   claim if chose_another {
     result == papers.filter(
-      paper => paper.standing == :finished and paper.answers.get(question) == right
+      paper => paper.standing == :finished and right.has(paper.answers.get(question))
     )
   } else {
     result.is_empty()
   }
 
   first = sheet.first_try(question) else return []
-  if first.choice == right { [] } else { who_had(papers, question, right) }
+  if right.has(first.choice) { [] } else { who_was_right(papers, question, right) }
 }
 
 // Whether the team's first try was right though none of its members had been.
-pub fn worked_out(sheet: Sheet, papers: [Paper], question: Size, right: Size) -> Bool {
-  sheet.first_try(question)?.choice == right
+pub fn worked_out(sheet: Sheet, papers: [Paper], question: Size, right: RightChoices) -> Bool {
+  right.has(sheet.first_try(question)?.choice)
     and papers.any(paper => paper.standing == :finished)
-    and who_had(papers, question, right).is_empty()
+    and who_was_right(papers, question, right).is_empty()
+}
+
+fn who_was_right(papers: [Paper], question: Size, right: RightChoices) -> List<Paper> {
+  papers.filter(paper => paper.standing == :finished and right.has(paper.answers.get(question)))
 }
 
 pub fn who_had(papers: [Paper], question: Size, choice: Size) -> List<Paper> {
@@ -106,9 +128,13 @@ pub spec fn first_chose(sheet: Sheet, question: Int, choice: Int) -> Bool {
   }
 }
 
+pub spec fn first_chose_one_of(sheet: Sheet, question: Int, right: RightChoices) -> Bool {
+  any choice: Size { right.has(choice) and first_chose(sheet, question, choice) }
+}
+
 // A team can't improve on its best member by trying again, even if that finds the right answer.
 pub proof fn later_tries_never_count(
-  key: [Size],
+  key: [RightChoices],
   papers: [Paper],
   before: Sheet,
   after: Sheet,

@@ -1,5 +1,5 @@
 // The right answers are B, C and A.
-const key: [Size] = [1, 2, 0]
+const key: List<RightChoices> = [1, 2, 0].map(marked => RightChoices { marked: Size(marked) })
 
 fn paper(letters: Str, standing: Standing = :finished) -> Paper {
   var answers: Answers = Map()
@@ -16,7 +16,7 @@ fn tried(words: [Str]) -> Sheet {
   for question, word in words {
     for letter in word.bytes {
       choice = Size(letter - 'A')
-      tries.push(Try { question, choice, is_right: choice == key[question], student_id: "" })
+      tries.push(Try { question, choice, is_right: choice == key[question].marked, student_id: "" })
     }
   }
 
@@ -34,7 +34,7 @@ test "a team that finds every answer is still compared on its first tries" {
 test "an excused member is never the best, and is never overruled" {
   (sheet, papers) = (tried(["B", "AC", "A"]), [paper("BCA", :excused), paper("BAB")])
   expect best_alone(key, papers) == 1 and verdict(key, sheet, papers) == :beat
-  expect overruled(sheet, papers, 1, 2).is_empty()
+  expect overruled(sheet, papers, 1, key[1]).is_empty()
 }
 
 test "there's no verdict if a question wasn't tried, or nobody handed in" {
@@ -45,12 +45,24 @@ test "there's no verdict if a question wasn't tried, or nobody handed in" {
 
 test "a member is overruled only by a wrong first try" {
   (sheet, papers) = (tried(["B", "AC", ""]), [paper("BCA"), paper("BAA"), paper("ACB")])
-  expect overruled(sheet, papers, 0, 1).is_empty() and overruled(sheet, papers, 2, 0).is_empty()
-  expect overruled(sheet, papers, 1, 2).map(it => it.student_id) == ["BCA", "ACB"]
+  expect overruled(sheet, papers, 0, key[0]).is_empty()
+    and overruled(sheet, papers, 2, key[2]).is_empty()
+  expect overruled(sheet, papers, 1, key[1]).map(it => it.student_id) == ["BCA", "ACB"]
 }
 
 test "a team works an answer out when its first try is right and no member was" {
   (sheet, papers) = (tried(["B", "AC", "A"]), [paper("AAA")])
   expect positions(key).map(at => worked_out(sheet, papers, at, key[at])) == [true, false, false]
-  expect not worked_out(sheet, [paper("AAA", :excused)], 0, 1)
+  expect not worked_out(sheet, [paper("AAA", :excused)], 0, key[0])
+}
+
+test "an accepted choice is as right as the marked one, for the team and for its members" {
+  right = RightChoices { marked: 1, accepted: [0] }
+  papers = [paper("A"), paper("B"), paper("C"), paper("-")]
+  expect papers.map(it => right_alone([right], it.answers)) == [1, 1, 0, 0]
+  expect overruled(tried(["CB"]), papers, 0, right).map(it => it.student_id) == ["A", "B"]
+  for sheet in [tried(["A"]), tried(["B"])] {
+    expect right_first_time([right], sheet) == 1 and overruled(sheet, papers, 0, right).is_empty()
+    expect papers.map(it => worked_out(sheet, [it], 0, right)) == [false, false, true, true]
+  }
 }

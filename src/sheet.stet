@@ -6,6 +6,7 @@ import ../share/points { points_after }
 pub type Standing = answering | finished | excused
 
 // A question and a choice are known by their positions, which can't change once a quiz is open.
+// `is_right` is whether it's the marked choice, and stays as it is if another is accepted.
 pub data Try { question: Size, choice: Size, is_right: Bool, student_id: Text }
 
 // `members` is by user id, and `tries` is in the order that they were made.
@@ -42,15 +43,18 @@ pub fn Sheet.first_try(self, question: Int) -> Try? {
   @tries.first_where(it => it.question == question)
 }
 
-// Returns none until the question is solved.
-pub fn Sheet.points(self, question: Int, choice_count: Size) -> Int? {
-  claim (result is not none) == any made in @tries { made.question == question and made.is_right }
-  claim if result is some(earned) and @wastes_no_try() {
+// The points for the earliest try that's marked or accepted, or none if there isn't one.
+pub fn Sheet.points(self, question: Int, choice_count: Size, accepted: [Size] = []) -> Int? {
+  claim (result is not none) == any made in @tries {
+    made.question == question and (made.is_right or accepted.has(made.choice))
+  }
+
+  claim if result is some(earned) and accepted.is_empty() and @wastes_no_try() {
     earned == points_after(@tries_at(question) - 1, choice_count)
   }
 
-  if not @is_solved(question) { return none }
-  points_after(@tries.count(it => it.question == question and not it.is_right), choice_count)
+  tries = @tries.filter(it => it.question == question)
+  points_after(try tries.find_where(it => it.is_right or accepted.has(it.choice)), choice_count)
 }
 
 // `tries_seen` is how many tries the sheet showed when the student chose. If there are more by now,

@@ -37,3 +37,14 @@ test "a question's points go by its own tries, and only come when it's solved" {
   expect [0, 1, 2].map(question => sheet.points(question, 4)) == [2, 5, none]
   expect sheet.first_try(0)?.choice == 1 and sheet.solved_count() == 2
 }
+
+test "a team earns the points of its earliest try that's marked or accepted" {
+  var sheet = otters(:finished)
+  for seen, attempt in [choosing(0, 2), choosing(1, 0), choosing(0, 0), choosing(0, 3)] {
+    sheet.spend(attempt, seen)
+  }
+
+  expect sheet.points(0, 4, [1]) == 2 and sheet.points(0, 4, [0]) == 3
+  expect sheet.points(0, 4, [0, 2]) == 5
+  expect sheet.points(1, 4, [0]) == 5 and sheet.points(1, 4, [2]) is none
+}

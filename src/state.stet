@@ -105,12 +105,21 @@ pub type State {
 
   // By quiz, team and question. The team is the row's owner.
   pub appeals: store.Table<(Text, Text, Size), Private<Appeal>> = store.Table(),
+
+  // By quiz and question: the choices that count as right beside the marked one.
+  pub accepted: store.Table<(Text, Size), List<Size>> = store.Table(),
 }
 
 pub State is store.Tables
 
 pub fn State.set_questions(edit self, quiz_id: Str, take questions: List<Question>) {
   @questions.put(quiz_id, Private(quiz_id, questions))
+}
+
+pub fn State.accepted_at(self, quiz_id: Str, question: Size) -> List<Size> {
+  claim result == facts.accepted_of(self, quiz_id, question)
+
+  @accepted.get((quiz_id, question)) else []
 }
 
 // Finds the sheet that a student is on in a quiz, with its key.
@@ -144,7 +153,7 @@ pub State is saved_state.Stored {
   // This runs after every change, and nothing is saved if a rule is broken. A mutation still checks
   // first, so that it can say why not. `proved require` shows that no mutation leaves that out.
   fn rules(before: State, after: State, edit tx: saved_state.Tx) {
-    State { names, classes, teams, students, quizzes, questions, sheets, answers, appeals } = after
+    State { names, classes, teams, students, quizzes, questions, sheets, answers, appeals, accepted } = after
     user_id = tx.user_id
 
     own_name = names.all_changes(before.names, (id, _, _) => id == user_id)
@@ -281,6 +290,13 @@ pub State is saved_state.Stored {
 
     kept_appealed = tx.keeps_rule("a member appeals a wrong try, once and for good", appealed)
     proved require kept_appealed
+
+    ruled = accepted.all_changes(before.accepted, (key, _, now) => {
+      if now is none { not quizzes.has(key.0) } else { rules.may_rule(after, user_id, key.0) }
+    })
+
+    kept_ruled = tx.keeps_rule("only its teacher accepts choices, once a quiz is closed", ruled)
+    proved require kept_ruled
 
     nothing_left = quizzes.all_changes(
       before.quizzes,

@@ -6,7 +6,7 @@ import ./appeal { ShownAppeal }
 import ./facts
 import ./question { Asked, Solution }
 import ./running { Standing }
-import ./scoring
+import ./scoring { RightChoices }
 import ./state { Answers, State }
 
 pub type Phase = alone | waiting | together | over
@@ -21,7 +21,7 @@ pub data ShownQuestion {
   choices: List<Text>,
   own_answer: Size?,
   tries: List<ShownTry>,
-  points: Int?,  // None until the team has solved it.
+  points: Int?,  // None until one of the team's tries counts as right.
   solution: Solution?,
   appeal: ShownAppeal?,
 }
@@ -89,8 +89,11 @@ export query quiz(user: User, db: State, quiz_id: Text) -> ShownQuiz {
 // This goes by the solutions that the student may see, so there's no score until that's all of
 // them.
 fn own_score(seat: Seat, questions: [Asked], answers: Answers) -> OwnScore? {
-  var key = List<Size>()
-  for asked in questions { key.push((try asked.solution).right) }
+  var key = List<RightChoices>()
+  for asked in questions {
+    solution = try asked.solution
+    key.push(RightChoices { marked: solution.right, accepted: solution.accepted })
+  }
 
   OwnScore {
     alone: if seat.standing == :excused { none } else { scoring.right_alone(key, answers) },
@@ -119,7 +122,7 @@ fn shown_question(
     choices: asked.choices,
     own_answer,
     tries: tries.map(it => ShownTry { choice: it.choice, by: account.name_of(db, it.student_id) }),
-    points: seat.sheet.points(position, asked.choices.size),
+    points: seat.sheet.points(position, asked.choices.size, asked.solution?.accepted else []),
     solution: asked.solution,
     appeal: seat.appeal(db, position).map(sent => sent.shown(account.name_of(db, sent.student_id))),
   }
