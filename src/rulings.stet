@@ -14,6 +14,7 @@ pub data AppealedQuestion {
   prompt: Text,
   choices: List<Text>,
   right: Size,
+  accepted: List<Size>,
   appeals: List<ListedAppeal>,
 }
 
@@ -38,6 +39,7 @@ export query appealed(user: User, db: State, quiz_id: Text) -> List<AppealedQues
       prompt: question.prompt,
       choices: question.choices.map(choice => Text(choice)),
       right: question.right,
+      accepted: db.accepted_at(quiz_id, position),
       appeals,
     })
   }

@@ -1,6 +1,6 @@
 import calls { Seen }
 import test_tabs { BrowserTab, css }
-import server/scenarios { becomes_true, kill, start }
+import server/scenarios { becomes_true, kill, start, wait }
 import ./account { signed_in }
 import ./classroom { Played, accepting, appeal_for, at_once, played }
 import ./main { play }
@@ -202,5 +202,64 @@ test "a copy has no appeals or rulings, and a quiz that has both can be deleted"
 
     room.tess.send(Server.quizzes.delete(quiz, Seen.of(:closed)))
     expect room.tess.send(Server.rulings.appealed(quiz)) fails e and e.kind is :not_found
+  })
+}
+
+// ## On the page
+
+test "open screens follow a choice that's accepted, and taken back" with test_tabs {
+  play(() => {
+    lesson = closed()
+    (desk, outcome, scores) =
+      (lesson.desk("questions"), lesson.desk("results"), lesson.desk("scores"))
+    (ann, flo) =
+      (lesson.room.ann.open_tab("/take/{lesson.quiz}"), lesson.flo.open_tab("/take/{lesson.quiz}"))
+    tabs = [desk, outcome, scores, ann, flo]
+    at_close = tabs.map(tab => tab.texts(css("main")))
+    expect outcome.texts(css(".stats dd")) == ["50%", "67%", "50%"]
+    expect desk.texts(css(".option button")).join(", ")
+      == "Accept A, Accept C, Accept D, Accept A, Accept B, Accept B"
+
+    desk.click("Accept A on question 1")
+    wait(2s)
+    expect desk.texts(css(".right p")) == ["A. Shark Accepted", "B. Whale", "C. Ant", "A. No"]
+    expect outcome.is_visible("1 of 2 teams beat their best member")
+    expect outcome.texts(css(".stats dd")) == ["67%", "67%", "67%"]
+    expect outcome.texts(css(".points")) == ["15 of 15 points", "8 of 15 points", "5 of 15 points"]
+    expect outcome.texts(css(".track .dot")) == ["×2", "×2", ""]
+    expect outcome.texts(css(".overruled:first-child p"))
+      == ["B. Whale", "A. Shark Accepted", "Herons first chose C. Trout", "cy, di had it right"]
+
+    rows: List<Text> = [
+      "ann,ann@example.com,Otters,Handed in,2,3,15",
+      "bo,bo@example.com,Otters,Handed in,2,3,15",
+      "cy,cy@example.com,Herons,Handed in,2,1,8",
+      "di,di@example.com,Herons,Handed in,2,1,8",
+      "ed,ed@example.com,Otters,Excused,,3,15",
+      "flo,flo@example.com,Foxes,Handed in,1,1,5",
+    ]
+    expect scores.texts(css("tbody :is(th, td)")).chunks(7).map(cells => cells.join(",")) == rows
+    scores.click("Download CSV")
+    file = scores.downloads()[0].text().replace("\"", "")
+    expect file.lines()[1..].map(line => Text(line)).sorted() == rows
+
+    expect ann.texts(css(".stats dd")) == ["2 of 3", "3 of 3", "15 of 15"]
+    expect ann.texts(css(".choice:has(.accepted) :is(.text, .accepted)")) == ["Shark", "Accepted"]
+    expect ann.texts(css(".choice small"))[..2]
+      == ["Right on try 1, by ann", "Right on try 2, by ann"]
+    expect ann.count(css(".wrong")) == 0
+    expect flo.texts(css(".stats dd")) == ["1 of 3", "1 of 3", "5 of 15"]
+    expect flo.texts(css(".worth")) == ["Earned 5 points", "Not solved", "Not solved"]
+
+    desk.click("Take back A on question 1")
+    wait(2s)
+    expect tabs.map(tab => tab.texts(css("main"))) == at_close
+  })
+}
+
+test "an open quiz offers no ruling" with test_tabs {
+  play(() => {
+    desk = argued().desk(each("questions", "appeals"))
+    expect desk.count(css("article")) > 0 and desk.count(css("article button")) == 0
   })
 }

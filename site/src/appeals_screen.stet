@@ -1,6 +1,7 @@
 // The teams' appeals, by question.
 import ../../share/letters { letter }
 import ../../src/rulings { AppealedQuestion }
+import ./accepted { RightAnswers }
 import ./appeal_text { AppealText }
 import ./parts { NumberedPrompt }
 import ./quiz_layout { QuizLayout }
@@ -18,7 +19,7 @@ view QuestionCard(question: AppealedQuestion) {
   <article class="card appealed">
     <div>
       <NumberedPrompt number={question.position + 1} text={question.prompt}/>
-      <p class="right">"{letter(question.right)}. {question.choices[question.right]}"</p>
+      <RightAnswers choices={question.choices} marked={question.right} accepted={question.accepted}/>
     </div>
     <ul>
       for listed in question.appeals {

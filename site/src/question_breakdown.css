@@ -1,6 +1,7 @@
 .breakdown { display: grid; gap: 0.4rem; overflow-wrap: anywhere }
 .breakdown :global(*) { margin: 0 }
 .line { display: grid; grid-template-columns: 3fr 1fr 1fr; align-items: end; gap: 0.1rem 1.5rem }
+.option { display: flex; align-items: end; justify-content: space-between; gap: 0.75rem }
 .breakdown :global(h3) { font-size: 1.05rem }
 small { color: var(--muted-foreground) }
 .right { color: var(--right); font-weight: 600 }

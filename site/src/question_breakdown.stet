@@ -1,21 +1,26 @@
 // For each question of a quiz that has been opened, what students chose alone and teams chose
-// first.
+// first. Once it's closed, its teacher can accept other choices here.
 import icons { Icon }
 import ../../share/letters { letter }
+import ../../src/quizzes { TaughtQuiz }
 import ../../src/results { QuestionResult, Results }
+import ./accepted { AcceptButton, AcceptedBadge }
 import ./parts { NumberedPrompt }
 
-pub view QuestionBreakdown(outcome: Results) {
+pub view QuestionBreakdown(quiz: TaughtQuiz, outcome: Results) {
   live students = outcome.teams.sum(team => team.members.count(it => it.standing == :finished))
 
   <div class="stack">
+    if quiz.stage == :closed {
+      <p class="muted">"A choice that you accept counts as right for the whole class, until you take it back."</p>
+    }
     for question in outcome.questions {
-      <QuestionCard question={question} students={@students}/>
+      <QuestionCard quiz={quiz} question={question} students={@students}/>
     }
   </div>
 }
 
-view QuestionCard(question: QuestionResult, students: Int) {
+view QuestionCard(quiz: TaughtQuiz, question: QuestionResult, students: Int) {
   live teams = question.choices.sum(choice => choice.teams)
 
   <article class="card breakdown">
@@ -25,11 +30,18 @@ view QuestionCard(question: QuestionResult, students: Int) {
       <small>"Teams, first try"</small>
     </div>
     for i, choice in question.choices key i {
-      <div class="line" class.right={i == question.right}>
-        <p>
-          "{letter(i)}. {choice.text} "
-          if i == question.right { <Icon name={icons.check} aria-label="Right"/> }
-        </p>
+      is_accepted = question.accepted.has(i)
+      <div class="line" class.right={i == question.right or is_accepted}>
+        <div class="option">
+          <p>
+            "{letter(i)}. {choice.text} "
+            if i == question.right { <Icon name={icons.check} aria-label="Right"/> }
+            if is_accepted { <AcceptedBadge/> }
+          </p>
+          if quiz.stage == :closed and i != question.right {
+            <AcceptButton quiz_id={quiz.id} question={question.position} choice={i} is_accepted={is_accepted}/>
+          }
+        </div>
         <Bar class="bar alone" count={choice.students} out_of={students}/>
         <Bar class="bar together" count={choice.teams} out_of={@teams}/>
       </div>

@@ -25,7 +25,7 @@ view QuestionsScreen(quiz_id: Text) at "/quizzes/{quiz_id}/questions" in QuizLay
       </aside>
     </div>
   } else {
-    <QuestionBreakdown outcome={@outcome}/>
+    <QuestionBreakdown quiz={@quiz} outcome={@outcome}/>
   }
 }
 

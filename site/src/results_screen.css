@@ -7,5 +7,4 @@
 .overruled :global(h3) { margin: 0 0 0.3rem; font-size: 1.05rem }
 .overruled ul { display: grid; align-content: start; gap: 0.75rem; padding: 0; list-style: none }
 .overruled li { padding-inline-start: 0.8rem; border-inline-start: 3px solid var(--alone) }
-.right { color: var(--right); font-weight: 600 }
 .names { color: var(--alone-text) }

@@ -1,6 +1,7 @@
 // Whether the teams did better than their best members, and where they didn't listen.
 import ../../share/letters { letter }
 import ../../src/results { QuestionResult, TeamResult }
+import ./accepted { RightAnswers }
 import ./parts { NumberedPrompt }
 import ./quiz_layout { QuizLayout }
 import ./team_chart { TeamChart }
@@ -59,7 +60,7 @@ view OverruledQuestion(question: QuestionResult) {
   <article class="card overruled">
     <div>
       <NumberedPrompt number={question.position + 1} text={question.prompt}/>
-      <p class="right">"{letter(question.right)}. {question.choices[question.right].text}"</p>
+      <RightAnswers choices={question.choices.map(choice => choice.text)} marked={question.right} accepted={question.accepted}/>
     </div>
     <ul>
       for case in question.overrulings {

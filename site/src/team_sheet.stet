@@ -4,6 +4,7 @@ import ../../share/letters { letter }
 import ../../share/points { points_after }
 import ../../src/taking { ShownQuestion, ShownQuiz }
 import ../../src/together
+import ./accepted { AcceptedBadge }
 import ./team_appeal { TeamAppeal, WrongTry }
 
 // A choice that this student has picked and not yet tried, and how many tries the sheet had then.
@@ -113,7 +114,8 @@ pub view SheetQuestion(
 // A choice that can't be picked, since it has been tried or the question is over.
 view SettledChoice(question: ShownQuestion, choice: Int) {
   live tried_at = question.tries.find_where(it => it.choice == choice)
-  live is_right = question.solution?.right == choice
+  live is_marked = question.solution?.right == choice
+  live is_right = @is_marked or is_accepted(question, choice)
   live is_wrong = @tried_at is not none and not @is_right
 
   <div class="choice settled" class.right={@is_right} class.wrong={@is_wrong}>
@@ -124,7 +126,7 @@ view SettledChoice(question: ShownQuestion, choice: Int) {
         <small>
           "{if @is_right { "Right" } else { "Wrong" }} on try {at + 1}, by {question.tries[at].by}"
         </small>
-      } else if @is_right {
+      } else if @is_marked {
         <small>"The right answer"</small>
       }
     </span>
@@ -135,6 +137,11 @@ view SettledChoice(question: ShownQuestion, choice: Int) {
 view ChoiceText(question: ShownQuestion, choice: Int) {
   <span class="words">
     <span class="text">{question.choices[choice]}</span>
+    if is_accepted(question, choice) { <AcceptedBadge/> }
     if question.own_answer == choice { <span class="badge own">"You, alone"</span> }
   </span>
+}
+
+fn is_accepted(question: ShownQuestion, choice: Int) -> Bool {
+  question.solution is some(solution) and solution.accepted.any(it => it == choice)
 }
