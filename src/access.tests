@@ -4,9 +4,10 @@ import server/request_search
 import server/scenarios { TestClient, anonymous }
 import server/two_worlds
 import ./account { joined, joined_as, signed_in }
-import ./appeal { Reason }
+import ./appeal { Reason, Reply }
 import ./classroom {
-  Classroom, Played, accepting, appeal_for, classroom, hand_in_with, played, three_questions, try_choices,
+  Classroom, Played, accepting, appeal_for, classroom, hand_in_with, played, three_questions,
+  try_choices,
 }
 import ./main { play }
 import ./people { invited }
@@ -15,6 +16,7 @@ import ./classes
 import ./emails
 import ./teams
 import ./studying
+import ./rulings
 import ./running
 import ./alone
 import ./quizzes
@@ -102,6 +104,14 @@ fn set_up_class(name: Str) -> Customer {
   teacher.send(Server.running.add_latecomer(quizzes[2], team_id, latecomer_id, true))
   teacher.send(Server.running.close(quizzes[4]))
   teacher.send(accepting(quizzes[4], "1C"))
+  teacher.send(
+    Server.rulings.decline(
+      quizzes[4],
+      team_id,
+      0,
+      Reply.of("{name}'s reply") else panic("it's short"),
+    )
+  )
   teacher.send(Server.writing.remove(quizzes[0], Seen.of(written[2])))
 
   Customer {
@@ -288,6 +298,18 @@ test "a student can't tell whether another team has appealed" {
   })
 }
 
+test "a student can't tell whether another team's appeal was declined" {
+  set_time_limit(10m)
+  two_worlds.run(play, worlds => {
+    Played { room, quiz, .. } = played()
+    for client in [room.ann, room.cy] { client.send(appeal_for(quiz, "1A")) }
+    room.tess.send(Server.running.close(quiz))
+    declining = Server.rulings.decline(quiz, room.team_id("Herons"), 0, "See page 12")
+    _ = worlds.secretly(owner: room.cy, outsiders: [room.ann], () => room.tess.post_call(declining))
+    pose_as_teacher(room, room.ann, quiz)
+  })
+}
+
 test "only an admin can tell the email address of someone who has joined no class" {
   set_time_limit(5m)
   two_worlds.run(play, worlds => {
@@ -358,6 +380,7 @@ fn pose_as_teacher(room: Classroom, student: TestClient, quiz: Str) {
     Server.running.set_excused(quiz, otters, bo, true),
     Server.running.add_latecomer(quiz, otters, bo, true),
     accepting(quiz, "1A"),
+    Server.rulings.decline(quiz, otters, 0, ""),
   ] {
     expect student.send(call) fails e and e.kind is :not_found
   }

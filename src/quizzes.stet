@@ -4,6 +4,7 @@ import server/backend { Tx, User }
 import ./access
 import ./classes { Title }
 import ./facts
+import ./rulings
 import ./state { Quiz, State }
 
 pub type Stage = state.Stage
@@ -15,6 +16,7 @@ pub data TaughtQuiz {
   title: Title,
   stage: Stage,
   question_count: Int,
+  waiting_appeals: Int,
 }
 
 // The newest comes first.
@@ -39,6 +41,7 @@ fn describe(db: State, user: User, id: Str) -> TaughtQuiz {
     title,
     stage,
     question_count: teaching.questions(db).size,
+    waiting_appeals: rulings.waiting_count(db, teaching),
   }
 }
 

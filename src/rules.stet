@@ -2,6 +2,7 @@
 // whichever mutation made it. `was` is none for a new row, and `now` for one that's removed.
 import ../share/limits { max_team_size }
 import ./access
+import ./appeal { Appeal }
 import ./facts
 import ./sheet { Sheet, Standing, Try }
 import ./state { Class, Quiz, State, Student }
@@ -144,12 +145,21 @@ pub fn is_fair_appeal(db: State, user_id: Str, key: (Text, Text, Size)) -> Bool 
   (quiz_id, team_id, question) = key
   sent = access.read_appeal(db, quiz_id, team_id, question) else return false
   sheet = db.sheets.get((quiz_id, team_id)) else return false
-  sent.student_id == user_id
+  db.quizzes.get(quiz_id)?.stage == :open
+    and sent.declined_with is none
+    and sent.student_id == user_id
     and sheet.members.has(user_id)
     and sheet.tries.any(it => it.question == question and it.is_right)
     and sheet.tries.any(
       it => it.question == question and it.choice == sent.choice and not it.is_right
     )
+}
+
+pub fn only_declines(before: State, after: State, key: (Text, Text, Size)) -> Bool {
+  (quiz_id, team_id, question) = key
+  was = access.read_appeal(before, quiz_id, team_id, question) else return false
+  now = access.read_appeal(after, quiz_id, team_id, question) else return false
+  Appeal { ..now, declined_with: none } == was
 }
 
 pub fn has_no_rows(db: State, quiz_id: Str) -> Bool {

@@ -271,8 +271,8 @@ fn put_appeal(edit db: State, sent: Appeal, question: Size = 0) {
   db.appeals.put(("quiz", "owls", question), Private("owls", sent))
 }
 
-test "a member appeals a wrong try, once and for good" {
-  rule = "a member appeals a wrong try, once and for good"
+test "a member appeals a wrong try, while the quiz is open" {
+  rule = "a member appeals a wrong try, while the quiz is open"
   expect broken_by(argued(), "ann", db => put_appeal(edit db, anns_appeal)) is none
   expect broken_by(argued(:closed), "ann", db => put_appeal(edit db, anns_appeal)) == rule
   for (user_id, question, sent) in [
@@ -280,17 +280,36 @@ test "a member appeals a wrong try, once and for good" {
     ("ann", 0, Appeal { ..anns_appeal, choice: 2 }),
     ("ann", 1, Appeal { ..anns_appeal, choice: 1 }),
     ("ann", 0, Appeal { ..anns_appeal, student_id: "bo" }),
+    ("ann", 0, Appeal { ..anns_appeal, declined_with: "" }),
     ("bo", 0, Appeal { ..anns_appeal, student_id: "bo" }),
   ] {
     expect broken_by(argued(), user_id, db => put_appeal(edit db, sent, question)) == rule
   }
+}
 
-  var appealed = argued(each(:open, :closed))
-  put_appeal(edit appealed, anns_appeal)
-  for user_id in ["ann", "tess"] {
-    reworded = Appeal { ..anns_appeal, reason: "It's unfair." }
-    expect broken_by(appealed, user_id, db => put_appeal(edit db, reworded)) == rule
-    expect broken_by(appealed, user_id, db => db.appeals.remove(("quiz", "owls", 0))) == rule
+// `now` is none to remove it.
+fn changing_appeal(stage: Stage, user_id: Str, was: Appeal, now: Appeal?) -> Text? {
+  var before = argued(stage)
+  put_appeal(edit before, was)
+  broken_by(before, user_id, db => {
+    if now is some(changed) {
+      put_appeal(edit db, changed)
+    } else {
+      db.appeals.remove(("quiz", "owls", 0))
+    }
+  })
+}
+
+test "an appeal only changes when its teacher declines it" {
+  rule = "an appeal only changes when its teacher declines it"
+  declined = Appeal { ..anns_appeal, declined_with: "No." }
+  expect changing_appeal(:closed, "tess", anns_appeal, declined) is none
+  expect changing_appeal(:open, "tess", anns_appeal, declined) == rule
+  expect changing_appeal(:closed, "ann", anns_appeal, declined) == rule
+  expect changing_appeal(:closed, "tess", anns_appeal, Appeal { ..declined, choice: 1 }) == rule
+  expect changing_appeal(:closed, "tess", declined, anns_appeal) == rule
+  for now in [some(Appeal { ..anns_appeal, reason: "It's unfair." }), none] {
+    expect changing_appeal(each(:open, :closed), each("ann", "tess"), anns_appeal, now) == rule
   }
 }
 

@@ -1,11 +1,14 @@
 // A teacher reads a quiz's appeals, and rules on them once it's closed.
 import calls
 import server/backend { User }
+import server/private_rows { Private }
 import ./access { Teaching }
 import ./account
-import ./appeal { ShownAppeal }
+import ./appeal { Appeal, ShownAppeal }
 import ./facts
 import ./state { State }
+
+pub type Reply = appeal.Reply
 
 pub data ListedAppeal { key team_id: Text, team: Text, sent: ShownAppeal }
 
@@ -26,10 +29,11 @@ export query appealed(user: User, db: State, quiz_id: Text) -> List<AppealedQues
   (questions, sheets) = (teaching.questions(db), teaching.sheets(db))
   var listed = List<AppealedQuestion>()
   for position, question in questions {
+    accepted = db.accepted_at(quiz_id, position)
     var appeals = List<ListedAppeal>()
     for team_id, sheet in sheets {
       saved = teaching.appeal(db, team_id, position) else continue
-      sent = saved.shown(account.name_of(db, saved.student_id))
+      sent = saved.shown(account.name_of(db, saved.student_id), accepted)
       appeals.push(ListedAppeal { team_id, team: sheet.team_name, sent })
     }
 
@@ -39,12 +43,19 @@ export query appealed(user: User, db: State, quiz_id: Text) -> List<AppealedQues
       prompt: question.prompt,
       choices: question.choices.map(choice => Text(choice)),
       right: question.right,
-      accepted: db.accepted_at(quiz_id, position),
+      accepted,
       appeals,
     })
   }
 
   listed
+}
+
+pub fn waiting_count(db: State, teaching: Teaching) -> Int {
+  db.appeals.all().under(teaching.quiz_id).keys().count(((quiz_id, team_id, question)) => {
+    teaching.appeal(db, team_id, question) is some(saved)
+      and saved.status(db.accepted_at(quiz_id, question)) is :waiting
+  })
 }
 
 // Accepts a choice as right for the whole class, or takes that back. Scores aren't saved, so they
@@ -90,6 +101,39 @@ export mutation set_accepted(
   var accepted = db.accepted_at(quiz_id, question).filter(other => other != choice)
   if is_accepted { accepted.push(choice) }
   db.accepted.put((quiz_id, question), accepted.sorted())
+}
+
+export mutation decline(
+  user: User,
+  edit db: State,
+  quiz_id: Text,
+  team_id: Text,
+  question: Size,
+  reply: Reply,
+) {
+  claim succeeds
+    == (may_rule(old db, user, quiz_id)
+      and facts.appeal_of(old db, (quiz_id, team_id, question)) is some(sent)
+      and sent.declined_with is none
+      and not facts.accepted_of(old db, quiz_id, question).has(sent.choice))
+  claim if succeeds and facts.appeal_of(old db, (quiz_id, team_id, question)) is some(sent) {
+    facts.only_sets_appeal(old db, db, (quiz_id, team_id, question), Appeal {
+      ..sent,
+      declined_with: reply,
+    })
+  }
+
+  saved = closed_quiz(db, user, quiz_id).appeal(db, team_id, question)
+    else fail calls.not_found("That team hasn't appealed on that question.")
+  match saved.status(db.accepted_at(quiz_id, question)) {
+    :upheld =>
+      fail calls.invalid("That appeal is upheld. To decline it, take its choice back first.")
+    :declined(_) => fail calls.invalid("That appeal has already been declined.")
+    :waiting => db.appeals.put((quiz_id, team_id, question), Private(team_id, Appeal {
+      ..saved,
+      declined_with: reply,
+    }))
+  }
 }
 
 fn closed_quiz(db: State, user: User, quiz_id: Str) -> Teaching {

@@ -2,6 +2,7 @@ import calls { Seen }
 import test_tabs { BrowserTab, css }
 import server/scenarios { becomes_true, kill, start, wait }
 import ./account { signed_in }
+import ./appeal { Status }
 import ./classroom { Played, accepting, appeal_for, at_once, played }
 import ./main { play }
 import ./people { invited }
@@ -202,6 +203,69 @@ test "a copy has no appeals or rulings, and a quiz that has both can be deleted"
 
     room.tess.send(Server.quizzes.delete(quiz, Seen.of(:closed)))
     expect room.tess.send(Server.rulings.appealed(quiz)) fails e and e.kind is :not_found
+  })
+}
+
+// ## Declining an appeal
+
+// The team's appeal is on the question that `argued` has it on.
+fn Played.declining(self, team: Str, reply: Reply) -> calls.ExportCall<()> {
+  Server.rulings.decline(@quiz, @room.team_id(team), if team == "Otters" { 0 } else { 2 }, reply)
+}
+
+// How the Otters' and the Herons' appeals stand, on which the teams and their teacher have to
+// agree.
+fn Played.statuses(self) -> List<Status> {
+  shown = [@room.ann, @room.di].flat_map(student => {
+    student.send(Server.taking.quiz(@quiz)).questions.filter_map(it => it.appeal?.status)
+  })
+
+  listed = @room.tess.send(Server.rulings.appealed(@quiz)).flat_map(question => question.appeals)
+  expect listed.map(it => it.sent.status) == shown
+  expect @room.tess.send(Server.quizzes.list(@room.id))[0].waiting_appeals
+    == shown.count(status => status is :waiting)
+  shown
+}
+
+test "an appeal is upheld just while its choice is accepted, and otherwise declined or waiting" {
+  play(() => {
+    lesson = closed()
+    lesson.accept("1C")
+    expect lesson.statuses() == [:waiting, :waiting]
+    lesson.accept("1A")
+    figures = lesson.figures()
+    lesson.room.tess.send(lesson.declining("Herons", "See page 12"))
+    expect lesson.statuses() == [:upheld, :declined("See page 12")] and lesson.figures() == figures
+
+    lesson.accept("3B")
+    kill()
+    start([])
+    expect lesson.statuses() == [:upheld, :upheld]
+    for name in ["1A", "3B"] { lesson.take_back(name) }
+    expect lesson.statuses() == [:waiting, :declined("See page 12")]
+  })
+}
+
+test "only a waiting appeal is declined, by its teacher, once the quiz is closed" {
+  play(() => {
+    lesson = argued()
+    (tess, otters) = (lesson.room.tess, lesson.declining("Otters", ""))
+    expect tess.send(otters) fails e and e.message == "Close the quiz before you rule on it."
+    tess.send(Server.running.close(lesson.quiz))
+    for outsider in [lesson.room.ann, invited("tom", :teacher).0, signed_in("admin")] {
+      expect outsider.send(otters) fails e and e.kind is :not_found
+    }
+
+    expect tess.send(lesson.declining("Foxes", "")) fails e and e.kind is :not_found
+    lesson.accept("1A")
+    expect tess.send(otters) fails e and e.message.starts_with("That appeal is upheld.")
+    lesson.take_back("1A")
+    expect lesson.statuses() == [:waiting, :waiting]
+
+    replies: List<Reply> = ["One", "Two"]
+    done = at_once(replies.map(reply => (copy tess, lesson.declining("Otters", reply))))
+    expect done[0] != done[1]
+    expect lesson.statuses() == [:declined(if done[0] { "One" } else { "Two" }), :waiting]
   })
 }
 

@@ -283,13 +283,23 @@ pub State is saved_state.Stored {
     kept_own_answers = tx.keeps_rule("answers are a student's own, until they hand in", own_answers)
     proved require kept_own_answers
 
-    appealed = appeals.all_changes(before.appeals, (key, was, now) => {
-      rules.is_running_or_gone(after, key.0, now is none)
-        and (now is none or (was is none and rules.is_fair_appeal(after, user_id, key)))
+    appealed = appeals.all_changes(
+      before.appeals,
+      (key, was, _) => was is not none or rules.is_fair_appeal(after, user_id, key),
+    )
+    kept_appealed = tx.keeps_rule("a member appeals a wrong try, while the quiz is open", appealed)
+    proved require kept_appealed
+
+    declined = appeals.all_changes(before.appeals, (key, was, now) => {
+      if now is none {
+        not quizzes.has(key.0)
+      } else {
+        was is none or (rules.may_rule(after, user_id, key.0) and rules.only_declines(before, after, key))
+      }
     })
 
-    kept_appealed = tx.keeps_rule("a member appeals a wrong try, once and for good", appealed)
-    proved require kept_appealed
+    kept_declined = tx.keeps_rule("an appeal only changes when its teacher declines it", declined)
+    proved require kept_declined
 
     ruled = accepted.all_changes(before.accepted, (key, _, now) => {
       if now is none { not quizzes.has(key.0) } else { rules.may_rule(after, user_id, key.0) }

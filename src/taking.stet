@@ -116,14 +116,15 @@ fn shown_question(
   own_answer: Size?,
 ) -> ShownQuestion {
   tries = seat.sheet.tries.filter(it => it.question == position)
+  accepted = asked.solution?.accepted else []
   ShownQuestion {
     position,
     prompt: asked.prompt,
     choices: asked.choices,
     own_answer,
     tries: tries.map(it => ShownTry { choice: it.choice, by: account.name_of(db, it.student_id) }),
-    points: seat.sheet.points(position, asked.choices.size, asked.solution?.accepted else []),
+    points: seat.sheet.points(position, asked.choices.size, accepted),
     solution: asked.solution,
-    appeal: seat.appeal(db, position).map(sent => sent.shown(account.name_of(db, sent.student_id))),
+    appeal: seat.appeal(db, position).map(sent => sent.shown(account.name_of(db, sent.student_id), accepted)),
   }
 }
