@@ -125,14 +125,15 @@ test "a student appeals from the review, and their teammates see its lines" with
       room.bo.open_tab("/take/{quiz}"),
       room.cy.open_tab("/take/{quiz}"),
     )
-    expect offers(eds) == ["Appeal A"] and offers(cys) == ["Appeal C", "Appeal A", "Appeal B"]
+    expect offers(eds) == ["Appeal A"] and offers(cys) == ["Appeal A", "Appeal C", "Appeal B"]
     expect offers(flo.open_tab("/take/{quiz}")).is_empty()
 
     eds.click("Appeal A on question 1")
     eds.paste(asking_why, "Some sharks\nbear live young.")
     eds.click("Send appeal")
     expect becomes_true(2s, () => bos.is_visible("Your team appealed A"))
-    expect bos.is_visible("Sent by ed") and offers(bos).is_empty() and eds.count(css("dialog")) == 0
+    expect bos.is_visible("Sent by ed") and bos.is_visible("Waiting")
+    expect offers(bos).is_empty() and eds.count(css("dialog")) == 0
     expect appeals_of(room.bo, quiz) == ["1A ed: Some sharks\nbear live young."]
     expect bos.bounding_box(css(".reason")).height
       > 1.5 * bos.bounding_box(css(".appeal strong")).height

@@ -2,7 +2,7 @@ import calls { Seen }
 import test_tabs { BrowserTab, css }
 import server/scenarios { becomes_true, kill, start, wait }
 import ./account { signed_in }
-import ./appeal { Status }
+import ./appeal { Reason, Status }
 import ./classroom { Played, accepting, appeal_for, at_once, played }
 import ./main { play }
 import ./people { invited }
@@ -39,10 +39,10 @@ test "Progress counts the appeals, and Appeals lists them by question" with test
       2s,
       () => desk.texts(css(".appealed :is(h3, p, strong, small)")) == [
         "1. Which is a mammal?", "B. Whale",
-        "Otters appealed A. Shark", "Some sharks bear live young.", "Sent by ed",
-        "Herons appealed C. Trout", "It's a trap.", "Sent by di",
+        "Otters appealed A. Shark", "Sent by ed", "Some sharks bear live young.",
+        "Herons appealed C. Trout", "Sent by di", "It's a trap.",
         "3. Is a bat blind?", "A. No",
-        "Herons appealed B. Yes", "Some can't see.", "Sent by cy",
+        "Herons appealed B. Yes", "Sent by cy", "Some can't see.",
       ],
     )
   })
@@ -318,6 +318,68 @@ test "open screens follow a choice that's accepted, and taken back" with test_ta
     desk.click("Take back A on question 1")
     wait(2s)
     expect tabs.map(tab => tab.texts(css("main"))) == at_close
+  })
+}
+
+test "a teacher rules on the Appeals tab, and each team sees how its own appeal stands"
+    with test_tabs {
+  play(() => {
+    lesson = closed()
+    room = lesson.room
+    (desk, listed) = (lesson.desk("appeals"), room.tess.open_tab("/classes/{room.id}"))
+    (ann, di) = (room.ann.open_tab("/take/{lesson.quiz}"), room.di.open_tab("/take/{lesson.quiz}"))
+    stands = css(".appeal :is(.badge, .reply)")
+    expect listed.is_visible("2 appeals waiting") and desk.texts(stands) == ["Waiting", "Waiting"]
+
+    desk.click("Accept A on question 1")
+    wait(2s)
+    expect desk.texts(css(".right")) == ["B. Whale", "A. Shark Accepted", "A. No"]
+    expect listed.is_visible("1 appeal waiting")
+
+    desk.click("Decline the appeal from Herons on question 3")
+    desk.type("Reply", "x".repeat(1_001))
+    desk.click("Decline it")
+    expect desk.is_visible("Keep your reply to 1,000 characters.")
+    desk.type("Reply", "See page 12")
+    desk.click("Decline it")
+    wait(2s)
+    expect desk.texts(stands) == ["Upheld", "Declined", "See page 12"]
+    expect desk.texts(css("article button")) == ["Take back A", "Accept B"]
+    expect di.texts(stands) == ["Declined", "See page 12"] and ann.texts(stands) == ["Upheld"]
+    expect not ann.received_text().contains("See page")
+      and not listed.has_text(css("main"), "waiting")
+
+    desk.click("Accept B on question 3")
+    desk.click("Take back A on question 1")
+    wait(2s)
+    expect di.texts(stands) == ["Upheld"] and ann.texts(stands) == ["Waiting"]
+
+    desk.click("Decline the appeal from Otters on question 1")
+    desk.click("Decline it")
+    expect becomes_true(2s, () => ann.texts(stands) == ["Declined"])
+  })
+}
+
+test "the longest reasons and replies keep their lines, and fit a phone" with test_tabs {
+  play(() => {
+    lesson = played()
+    Played { room, quiz, .. } = lesson
+    (word, lines) = ("w".repeat(1_000), "w\n".repeat(499) + "ww")
+    room.ann.send(appeal_for(quiz, "1A", Reason.of(word) else panic("it fits")))
+    room.cy.send(appeal_for(quiz, "3B", Reason.of(lines) else panic("it fits")))
+    room.tess.send(Server.running.close(quiz))
+    room.tess.send(lesson.declining("Otters", Reply.of(lines) else panic("it fits")))
+    room.tess.send(lesson.declining("Herons", Reply.of(word) else panic("it fits")))
+    for tab in [
+      lesson.desk("appeals"),
+      room.ann.open_tab("/take/{quiz}"),
+      room.cy.open_tab("/take/{quiz}"),
+    ] {
+      tab.resize(390, 800)
+      expect not tab.overflows_horizontally(css("html"))
+      heights = tab.bounding_boxes(css(".reason, .reply")).map(box => box.height)
+      expect not heights.is_empty() and heights.count(it => it > 500.0 * 16.0) * 2 == heights.size
+    }
   })
 }
 

@@ -35,6 +35,9 @@ pub view QuizList(class_id: Text, listed: List<TaughtQuiz>) {
           <h3><a href="/quizzes/{quiz.id}/{first_tab(quiz.stage).name}">{quiz.title}</a></h3>
           <small>{quiz.question_count.with_noun("question", "questions")}</small>
         </div>
+        if quiz.waiting_appeals > 0 {
+          <span class="badge warning">"{quiz.waiting_appeals.with_noun("appeal")} waiting"</span>
+        }
         <StageBadge stage={quiz.stage}/>
         <Icon name={icons.chevron_right}/>
       </li>

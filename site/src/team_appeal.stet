@@ -9,19 +9,19 @@ import ./appeal_text { AppealText }
 pub data WrongTry { question: Size, choice: Size }
 
 pub view TeamAppeal(question: ShownQuestion, is_quiz_open: Bool, on.appeal: WrongTry) {
-  live misses = question.tries.filter(it => it.choice != question.solution?.right)
+  live misses = question.tries.map(it => it.choice).filter(it => it != question.solution?.right).sorted()
 
   if question.appeal is some(sent) {
     <AppealText heading="Your team appealed {letter(sent.choice)}" appeal={sent}/>
   } else if is_quiz_open and question.solution is not none and not @misses.is_empty() {
     <div class="row">
-      for miss in @misses key miss.choice {
+      for choice in @misses {
         <button
           class="small"
-          aria-label="Appeal {letter(miss.choice)} on question {question.position + 1}"
-          on.click={on.appeal(WrongTry { question: question.position, choice: miss.choice })}
+          aria-label="Appeal {letter(choice)} on question {question.position + 1}"
+          on.click={on.appeal(WrongTry { question: question.position, choice })}
         >
-          <Icon name={icons.scale}/>"Appeal {letter(miss.choice)}"
+          <Icon name={icons.scale}/>"Appeal {letter(choice)}"
         </button>
       }
     </div>

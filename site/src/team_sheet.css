@@ -11,6 +11,7 @@
 .own { background: var(--alone-wash); color: var(--alone-text) }
 .explanation { display: flex; gap: 0.6rem; padding: 0.5rem 0.9rem 0 }
 .explanation > :global(svg) { flex: none; margin-top: 0.2rem; color: var(--right) }
+.question > :global(.appeal) { margin-top: 0.5rem }
 button.try { justify-self: end; min-height: 2.6rem; margin-top: 0.4rem; padding-inline: 1.2rem }
 
 @media (prefers-reduced-motion: no-preference) {
