@@ -4,9 +4,13 @@ import calls { Seen }
 import sim
 import server/scenarios { TestClient, kill, start }
 import ./alone
+import ./appeal { Status }
+import ./appeals
 import ./classroom { Classroom, classroom }
 import ./main { play }
+import ./quizzes
 import ./results
+import ./rulings
 import ./running { Standing }
 import ./taking { Phase }
 import ./together
@@ -34,7 +38,10 @@ type Step =
   | set_excused(Who, Bool)
   | add_ed(Side, Bool)
   | press(Who, Position, Choice)
+  | appeal(Who, Position, Choice)
   | close
+  | set_accepted(Position, Choice, Bool)
+  | decline(Side, Position)
 
 // ## The model
 
@@ -46,7 +53,36 @@ data Member {
 }
 
 data Press { by: Who, side: Side, question: Int, choice: Int }
-data Model { members: List<Member>, presses: List<Press> = [], is_closed: Bool = false }
+data Plea { by: Who, side: Side, question: Int, choice: Int, is_declined: Bool = false }
+
+data Model {
+  members: List<Member>,
+  presses: List<Press> = [],
+  pleas: List<Plea> = [],
+  is_closed: Bool = false,
+  accepted: List<(Int, Int)> = [],
+}
+
+fn Model.counts(self, question: Int, choice: Int?) -> Bool {
+  choice is some(chosen) and (chosen == key[question] or @accepted.has((question, chosen)))
+}
+
+fn Model.was_right(self, member: Member, question: Int) -> Bool {
+  @counts(question, member.answers[question].map(choice => Int(choice)))
+}
+
+fn Model.began_right(self, side: Side, question: Int) -> Bool {
+  @counts(question, @first_choice(side, question))
+}
+
+fn Model.find_plea(self, side: Side, question: Int) -> Int? {
+  @pleas.find_where(it => it.side == side and it.question == question)
+}
+
+fn Model.status(self, plea: Plea) -> Status {
+  if @accepted.has((plea.question, plea.choice)) { return :upheld }
+  if plea.is_declined { :declined("No.") } else { :waiting }
+}
 
 fn Model.team(self, side: Side) -> List<Member> { @members.filter(it => it.side == side) }
 
@@ -65,8 +101,7 @@ fn Model.has_solved(self, side: Side, question: Int) -> Bool {
 fn Model.has_begun(self, side: Side) -> Bool { @presses.any(it => it.side == side) }
 
 fn Model.points(self, side: Side, question: Int) -> Int? {
-  if not @has_solved(side, question) { return none }
-  count = @tried(side, question).size
+  count = 1 + (try @tried(side, question).find_where(it => @counts(question, it.choice)))
   if count == choice_counts[question] { 0 } else { [5, 3, 2, 1][count - 1] }
 }
 
@@ -78,7 +113,7 @@ fn Model.phase(self, member: Member) -> Phase {
 
 // Returns false if the step isn't allowed.
 fn Model.apply(edit self, step: Step) -> Bool {
-  if @is_closed { return false }
+  if @is_closed != (step is :set_accepted(_, _, _) | :decline(_, _)) { return false }
   match step {
     :answer(who, question, choice) => {
       if @members.get(Int(who))?.standing != :answering { return false }
@@ -112,7 +147,26 @@ fn Model.apply(edit self, step: Step) -> Bool {
       if @tried(member.side, question).any(it => it.choice == choice) { return false }
       @presses.push(Press { by: who, side: member.side, question, choice })
     }
+    :appeal(who, question, choice) => {
+      side = @members.get(Int(who))?.side else return false
+      if not @has_solved(side, question) or @find_plea(side, question) is not none { return false }
+      if choice == key[question] or not @tried(side, question).any(it => it.choice == choice) {
+        return false
+      }
+
+      @pleas.push(Plea { by: who, side, question, choice })
+    }
     :close => @is_closed = true
+    :set_accepted(question, choice, is_accepted) => {
+      if choice == key[question] or choice >= choice_counts[question] { return false }
+      @accepted.retain(it => it.0 != question or it.1 != choice)
+      if is_accepted { @accepted.push((question, choice)) }
+    }
+    :decline(side, question) => {
+      at = @find_plea(side, question) else return false
+      if @status(@pleas[at]) != :waiting { return false }
+      @pleas[at].is_declined = true
+    }
   }
 
   true
@@ -164,7 +218,14 @@ fn Lesson.send(self, step: Step) -> scenarios.Reply {
       seen = @model.presses.count(it => @model.members.get(Int(who))?.side == it.side)
       @clients[Int(who)].post_call(Server.together.try_choice(@quiz, question, choice, seen))
     }
+    :appeal(who, question, choice) =>
+      @clients[Int(who)].post_call(Server.appeals.send(@quiz, question, choice, "Why not?"))
     :close => @room.tess.post_call(Server.running.close(@quiz))
+    :set_accepted(question, choice, is_accepted) =>
+      @room.tess.post_call(Server.rulings.set_accepted(@quiz, question, choice, is_accepted))
+    :decline(side, question) => @room.tess.post_call(
+      Server.rulings.decline(@quiz, @room.team_id(side.title), question, "No.")
+    )
   }
 }
 
@@ -180,13 +241,20 @@ fn Lesson.check_student(self, member: Member) {
     expect question.points == @model.points(side, at)
     expect (question.solution?.right == key[at])
       == (@model.is_closed or @model.has_solved(side, at))
+    expect (question.solution?.accepted else []).map(choice => Int(choice))
+      == @model.accepted.filter(it => it.0 == at).map(it => it.1).sorted()
+    expect question.appeal.map(it => (it.by, Int(it.choice), it.status))
+      == @model.find_plea(side, at).map(found => {
+        plea = @model.pleas[found]
+        (Text(plea.by.name), plea.choice, @model.status(plea))
+      })
   }
 
   expect (shown.score is not none) == (shown.phase == :over)
   score = shown.score else return
-  right = [0, 1, 2].count(at => member.answers[at] == key[at])
+  right = [0, 1, 2].count(at => @model.was_right(member, at))
   expect score.alone == if member.standing == :excused { none } else { some(Int(right)) }
-  expect score.first_tries == [0, 1, 2].count(at => @model.first_choice(side, at) == key[at])
+  expect score.first_tries == [0, 1, 2].count(at => @model.began_right(side, at))
 }
 
 fn Lesson.check_progress(self, side: Side) {
@@ -207,17 +275,33 @@ fn Lesson.check_breakdown(self) {
 
     for side in Side.all {
       papers = handed_in.filter(it => it.side == side)
-      were_all_wrong = not papers.is_empty() and papers.all(it => it.answers[at] != key[at])
+      were_all_wrong = not papers.is_empty() and not papers.any(it => @model.was_right(it, at))
       expect question.worked_out_by.has(side.title)
-        == (were_all_wrong and @model.first_choice(side, at) == key[at])
+        == (were_all_wrong and @model.began_right(side, at))
     }
   }
+}
+
+fn Lesson.check_appeals(self) {
+  listed = @room.tess.send(Server.rulings.appealed(@quiz)).flat_map(question => {
+    question.appeals.map(
+      it => (Int(question.position), it.team, it.sent.by, Int(it.sent.choice), it.sent.status)
+    )
+  })
+
+  expect listed == @model.pleas
+    .sorted_by(it => (it.question, Int(it.side)))
+    .map(it => (it.question, Text(it.side.title), Text(it.by.name), it.choice, @model.status(it)))
+  expect @room.tess.send(Server.running.progress(@quiz)).appeal_count == @model.pleas.size
+  expect @room.tess.send(Server.quizzes.list(@room.id))[0].waiting_appeals
+    == @model.pleas.count(it => @model.status(it) == :waiting)
 }
 
 fn Lesson.check_screens(self) {
   for member in @model.members { @check_student(member) }
   for side in Side.all { @check_progress(side) }
   @check_breakdown()
+  @check_appeals()
 }
 
 // Steps that were all equally likely would seldom open a sheet, let alone finish it. So answers are
@@ -234,16 +318,32 @@ fn any_step(minute: Int) -> Step {
   }
 }
 
+// An appeal or a ruling, whether or not the quiz is at the stage for it.
+fn any_argument() -> Step {
+  (question, choice) = (Position(Sim.below(3)), Choice(Sim.below(4)))
+  match Sim.below(6) {
+    0..=2 => :appeal(sim.one_of(Who.all), question, choice)
+    3..=4 => :set_accepted(question, choice, Sim.below(3) > 0)
+    else => :decline(sim.one_of(Side.all), question)
+  }
+}
+
 test "everyone is shown what a plain model of the lesson says" (_seed: sim.Seed) {
   set_time_limit(5m)
   play(() => {
     var lesson = Lesson()
     for minute in 0..20 + Sim.below(120) {
       lesson.run(any_step(minute))
+      if minute > 40 { lesson.run(any_argument()) }
       if minute % 10 == 0 { lesson.check_screens() }
     }
 
     lesson.run(:close)
+    for minute in 0..40 {
+      lesson.run(any_argument())
+      if minute % 10 == 0 { lesson.check_screens() }
+    }
+
     kill()
     start([])
     for _ in 0..10 { lesson.run(any_step(40)) }
