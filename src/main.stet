@@ -19,7 +19,8 @@ import ./secrets  // so that it's proved
 import ./state { database }
 
 // Only these functions can look at a quiz's questions, what a student answered alone or a team's
-// appeals. Each takes a value that shows who is asking, apart from the rules, which reply to nobody.
+// appeals. Each takes a value that shows who is asking, apart from the rules, which reply to
+// nobody.
 claim never uses private_rows.read_as except [
   access.Teaching.questions,
   access.Teaching.answers,

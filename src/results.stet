@@ -112,6 +112,20 @@ fn team_result(
     }
   }
 
+  prove every quiz_id: Text {
+    if is_saved_work(db, quiz_id, team)
+        and identical(questions, facts.questions_of(db, quiz_id))
+        and every at, right in key { is_saved_key(db, quiz_id, at, right) } {
+      scoring.right_first_time(key, team.sheet) == results_spec.first_tries(db, quiz_id, team.sheet)
+        and every paper in team.papers {
+          scoring.right_alone(key, paper.answers)
+            == results_spec.own_score(db, (quiz_id, team.id, paper.student_id))
+        }
+    }
+  } by {
+    counts_by_saved_key(db, quiz_id, team, key)
+  }
+
   TeamResult {
     id: team.id,
     name: team.sheet.team_name,
@@ -208,4 +222,31 @@ spec fn is_saved_work(db: State, quiz_id: Str, team: TeamWork) -> Bool {
         paper.answers.get(at) == facts.answer_of(db, (quiz_id, team.id, paper.student_id), at)
       }
     }
+}
+
+proof fn counts_by_saved_key(db: State, quiz_id: Str, team: TeamWork, key: [RightChoices]) {
+  require is_saved_work(db, quiz_id, team) and key.size == facts.questions_of(db, quiz_id).size
+  require every at, right in key { is_saved_key(db, quiz_id, at, right) }
+  claim scoring.right_first_time(key, team.sheet)
+    == results_spec.first_tries(db, quiz_id, team.sheet)
+  claim every paper in team.papers {
+    scoring.right_alone(key, paper.answers)
+      == results_spec.own_score(db, (quiz_id, team.id, paper.student_id))
+  }
+
+  prove every at, right in key {
+    every choice: Size { right.has(choice) == facts.counts(db, quiz_id, at, choice) }
+  }
+
+  prove every at in 0..key.size {
+    scoring.first_chose_one_of(team.sheet, at, key[at])
+      == results_spec.began_right(db, quiz_id, team.sheet, at)
+  }
+
+  prove every paper in team.papers {
+    every at in 0..key.size {
+      key[at].has(paper.answers.get(at))
+        == results_spec.is_right(db, (quiz_id, team.id, paper.student_id), at)
+    }
+  }
 }

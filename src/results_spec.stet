@@ -37,23 +37,25 @@ pub spec fn is_true_of_team(db: State, quiz_id: Str, team: TeamResult) -> Bool {
     and team.points == total_earned(db, quiz_id, saved)
 }
 
-spec fn own_score(db: State, paper: (Text, Text, Text)) -> Int {
+pub spec fn own_score(db: State, paper: (Text, Text, Text)) -> Int {
   range_list(0, facts.questions_of(db, paper.0).size).count(at => is_right(db, paper, at))
 }
 
-spec fn is_right(db: State, paper: (Text, Text, Text), at: Int) -> Bool {
+pub spec fn is_right(db: State, paper: (Text, Text, Text), at: Int) -> Bool {
   0 <= at < facts.questions_of(db, paper.0).size
     and facts.answer_of(db, paper, at) is some(choice)
     and facts.counts(db, paper.0, at, choice)
 }
 
-spec fn first_tries(db: State, quiz_id: Str, saved: Sheet) -> Int {
-  range_list(0, facts.questions_of(db, quiz_id).size).count(at => began_right(db, quiz_id, saved, at))
+pub spec fn first_tries(db: State, quiz_id: Str, saved: Sheet) -> Int {
+  range_list(0, facts.questions_of(db, quiz_id).size)
+    .count(at => began_right(db, quiz_id, saved, at))
 }
 
-spec fn began_right(db: State, quiz_id: Str, saved: Sheet, at: Int) -> Bool {
-  0 <= at < facts.questions_of(db, quiz_id).size
-    and any choice: Size { facts.counts(db, quiz_id, at, choice) and first_chose(saved, at, choice) }
+pub spec fn began_right(db: State, quiz_id: Str, saved: Sheet, at: Int) -> Bool {
+  0 <= at < facts.questions_of(db, quiz_id).size and any choice: Size {
+    facts.counts(db, quiz_id, at, choice) and first_chose(saved, at, choice)
+  }
 }
 
 spec fn is_best(best: Int?, members: [MemberResult]) -> Bool {
@@ -106,17 +108,14 @@ pub spec fn is_true_of_question(db: State, quiz_id: Str, at: Size, listed: Quest
 
 pub spec fn overruled_someone(db: State, key: (Text, Text), at: Size) -> Bool {
   db.sheets.row(key) is some(saved)
-    and any choice: Size { not facts.counts(db, key.0, at, choice) and first_chose(saved, at, choice) }
+    and any choice: Size {
+      not facts.counts(db, key.0, at, choice) and first_chose(saved, at, choice)
+    }
     and any id, _ in saved.members { handed_in_right(db, key, id, at) }
 }
 
 // It has what the team first chose, and names just the members who had handed in a right answer.
-pub spec fn is_overruling(
-  db: State,
-  quiz_id: Str,
-  at: Size,
-  case: Overruling,
-) -> Bool {
+pub spec fn is_overruling(db: State, quiz_id: Str, at: Size, case: Overruling) -> Bool {
   key: (Text, Text) = (quiz_id, case.team_id)
   saved = db.sheets.row(key) else return false
   case.team == saved.team_name
@@ -124,9 +123,7 @@ pub spec fn is_overruling(
     and not facts.counts(db, quiz_id, at, case.first_choice)
     and not case.names.is_empty()
     and every name in case.names {
-      any id, _ in saved.members {
-        handed_in_right(db, key, id, at) and name == name_of(db, id)
-      }
+      any id, _ in saved.members { handed_in_right(db, key, id, at) and name == name_of(db, id) }
     }
     and every id, _ in saved.members {
       if handed_in_right(db, key, id, at) { case.names.has(name_of(db, id)) }

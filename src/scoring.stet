@@ -30,6 +30,10 @@ pub fn right_alone(key: [RightChoices], answers: Answers) -> Int {
 pub fn right_first_time(key: [RightChoices], sheet: Sheet) -> Int {
   claim result == range_list(0, key.size).count(at => first_chose_one_of(sheet, at, key[at]))
 
+  prove every at in 0..key.size {
+    key[at].has(sheet.first_try(at)?.choice) == first_chose_one_of(sheet, at, key[at])
+  }
+
   positions(key).count(at => key[at].has(sheet.first_try(at)?.choice))
 }
 

@@ -153,7 +153,19 @@ pub State is saved_state.Stored {
   // This runs after every change, and nothing is saved if a rule is broken. A mutation still checks
   // first, so that it can say why not. `proved require` shows that no mutation leaves that out.
   fn rules(before: State, after: State, edit tx: saved_state.Tx) {
-    State { names, classes, teams, students, quizzes, questions, sheets, answers, appeals, accepted } = after
+    State {
+      names,
+      classes,
+      teams,
+      students,
+      quizzes,
+      questions,
+      sheets,
+      answers,
+      appeals,
+      accepted,
+    } = after
+
     user_id = tx.user_id
 
     own_name = names.all_changes(before.names, (id, _, _) => id == user_id)
@@ -294,7 +306,8 @@ pub State is saved_state.Stored {
       if now is none {
         not quizzes.has(key.0)
       } else {
-        was is none or (rules.may_rule(after, user_id, key.0) and rules.only_declines(before, after, key))
+        was is none
+          or (rules.may_rule(after, user_id, key.0) and rules.only_declines(before, after, key))
       }
     })
 

@@ -125,6 +125,7 @@ fn shown_question(
     tries: tries.map(it => ShownTry { choice: it.choice, by: account.name_of(db, it.student_id) }),
     points: seat.sheet.points(position, asked.choices.size, accepted),
     solution: asked.solution,
-    appeal: seat.appeal(db, position).map(sent => sent.shown(account.name_of(db, sent.student_id), accepted)),
+    appeal: seat.appeal(db, position)
+      .map(sent => sent.shown(account.name_of(db, sent.student_id), accepted)),
   }
 }

@@ -2,7 +2,7 @@
 import ../../share/letters { letter }
 import ../../src/rulings
 
-pub view AcceptedBadge() {<span class="badge success accepted">"Accepted"</span>}
+pub view AcceptedBadge() { <span class="badge success accepted">"Accepted"</span> }
 
 pub view RightAnswers(choices: List<Text>, marked: Size, accepted: List<Size>) {
   <p class="right">"{letter(marked)}. {choices[marked]}"</p>

@@ -31,10 +31,16 @@ view QuestionCard(quiz: TaughtQuiz, question: AppealedQuestion) {
   <article class="card appealed">
     <div>
       <NumberedPrompt number={question.position + 1} text={question.prompt}/>
-      <RightAnswers choices={question.choices} marked={question.right} accepted={question.accepted}/>
+      <RightAnswers
+        choices={question.choices}
+        marked={question.right}
+        accepted={question.accepted}
+      />
     </div>
     <ul>
-      for listed in question.appeals { <AppealRow quiz={quiz} question={question} listed={listed}/> }
+      for listed in question.appeals {
+        <AppealRow quiz={quiz} question={question} listed={listed}/>
+      }
     </ul>
   </article>
 }
@@ -58,7 +64,9 @@ view AppealRow(quiz: TaughtQuiz, question: AppealedQuestion, listed: ListedAppea
           is_accepted={listed.sent.status is :upheld}
         />
         if listed.sent.status is :waiting {
-          <button class="small" aria-label={@declining} on.click={@is_declining = true}>"Decline"</button>
+          <button class="small" aria-label={@declining} on.click={@is_declining = true}>
+            "Decline"
+          </button>
         }
       </div>
     }
@@ -87,7 +95,11 @@ view DeclineDialog(heading: Str, quiz_id: Text, team_id: Text, question: Size, o
       <div>
         <label>
           "Reply"
-          <textarea name="reply" placeholder="Optional. Only this team sees it." autofocus></textarea>
+          <textarea
+            name="reply"
+            placeholder="Optional. Only this team sees it."
+            autofocus
+          ></textarea>
         </label>
       </div>
       <p class="muted">"You can't change your reply, but you can still accept the choice."</p>

@@ -12,7 +12,9 @@ pub view QuestionBreakdown(quiz: TaughtQuiz, outcome: Results) {
 
   <div class="stack">
     if quiz.stage == :closed {
-      <p class="muted">"A choice that you accept counts as right for the whole class, until you take it back."</p>
+      <p class="muted">
+        "A choice that you accept counts as right for the whole class, until you take it back."
+      </p>
     }
     for question in outcome.questions {
       <QuestionCard quiz={quiz} question={question} students={@students}/>
@@ -30,7 +32,7 @@ view QuestionCard(quiz: TaughtQuiz, question: QuestionResult, students: Int) {
       <small>"Teams, first try"</small>
     </div>
     for i, choice in question.choices key i {
-      is_accepted = question.accepted.has(i)
+      is_accepted = question.accepted.any(it => it == i)
       <div class="line" class.right={i == question.right or is_accepted}>
         <div class="option">
           <p>
@@ -39,7 +41,12 @@ view QuestionCard(quiz: TaughtQuiz, question: QuestionResult, students: Int) {
             if is_accepted { <AcceptedBadge/> }
           </p>
           if quiz.stage == :closed and i != question.right {
-            <AcceptButton quiz_id={quiz.id} question={question.position} choice={i} is_accepted={is_accepted}/>
+            <AcceptButton
+              quiz_id={quiz.id}
+              question={question.position}
+              choice={i}
+              is_accepted={is_accepted}
+            />
           }
         </div>
         <Bar class="bar alone" count={choice.students} out_of={students}/>

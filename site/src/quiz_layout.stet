@@ -19,7 +19,7 @@ pub table QuizTab | label: Str {
   results         | "Results"
   scores          | "Scores"
   questions       | "Questions"
-  appeals | "Appeals"
+  appeals         | "Appeals"
 }
 
 pub table first_tab(stage: Stage) -> QuizTab {

@@ -60,7 +60,11 @@ view OverruledQuestion(question: QuestionResult) {
   <article class="card overruled">
     <div>
       <NumberedPrompt number={question.position + 1} text={question.prompt}/>
-      <RightAnswers choices={question.choices.map(choice => choice.text)} marked={question.right} accepted={question.accepted}/>
+      <RightAnswers
+        choices={question.choices.map(choice => choice.text)}
+        marked={question.right}
+        accepted={question.accepted}
+      />
     </div>
     <ul>
       for case in question.overrulings {

@@ -9,7 +9,8 @@ import ./appeal_text { AppealText }
 pub data WrongTry { question: Size, choice: Size }
 
 pub view TeamAppeal(question: ShownQuestion, is_quiz_open: Bool, on.appeal: WrongTry) {
-  live misses = question.tries.map(it => it.choice).filter(it => it != question.solution?.right).sorted()
+  live misses =
+    question.tries.map(it => it.choice).filter(it => it != question.solution?.right).sorted()
 
   if question.appeal is some(sent) {
     <AppealText heading="Your team appealed {letter(sent.choice)}" appeal={sent}/>
