@@ -78,7 +78,7 @@ spec fn verdict_on(team: TeamResult, saved: Sheet, question_count: Int) -> Verdi
   if team.right_first_time > best { :beat } else { :trailed }
 }
 
-spec fn total_earned(db: State, quiz_id: Str, saved: Sheet) -> Int {
+pub spec fn total_earned(db: State, quiz_id: Str, saved: Sheet) -> Int {
   questions = facts.questions_of(db, quiz_id)
   range_list(0, questions.size)
     .sum(at => earned(saved, at, questions[at], facts.accepted_of(db, quiz_id, at)))

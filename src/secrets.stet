@@ -5,6 +5,8 @@ import server/backend { User }
 import server/private_rows { Private }
 import ./access
 import ./alone
+import ./appeal { Appeal, Reason }
+import ./appeals
 import ./facts
 import ./question { Question }
 import ./sheet { Sheet }
@@ -54,6 +56,7 @@ pub type Write =
   | answer(question: Size, choice: Size)
   | hand_in(Seen<List<Size?>>)
   | try_choice(question: Size, choice: Size, tries_seen: Size)
+  | appeal(question: Size, choice: Size, reason: Reason)
 
 // Nor does the key decide whether a write is refused, or in what words. So a student can't test a
 // choice without spending a try on it.
@@ -92,6 +95,8 @@ fn dry_run(take db: State, user: User, quiz_id: Str, write: Write) {
     :hand_in(seen) => alone.hand_in(user, edit db, quiz_id, seen)
     :try_choice(question, choice, tries_seen) =>
       together.try_choice(user, edit db, quiz_id, question, choice, tries_seen)
+    :appeal(question, choice, reason) =>
+      appeals.send(user, edit db, quiz_id, question, choice, reason)
   }
 }
 
@@ -150,4 +155,31 @@ pub fn hides_others_sheets(
   db.sheets.put(key, other)
   after = outcome(() => taking.quiz(user, db, asked_id))
   proof_only(identical(before, after))
+}
+
+// A team that the user isn't on could have any appeal, with any reply. Nor does that decide whether
+// the user's own appeal is refused, or in what words.
+pub fn hides_others_appeals(
+  edit db: State,
+  user: User,
+  asked_id: Str,
+  write: Write,
+  key: (Text, Text, Size),
+  other: Appeal,
+) -> ProofOnly<Bool> fails nothing {
+  claim result
+
+  if db.sheets.get((key.0, key.1)) is some(saved) and saved.members.has(user.id) {
+    return proof_only(true)
+  }
+
+  before = outcome(() => taking.quiz(user, db, asked_id))
+  reply_before = outcome(() => dry_run(copy db, user, asked_id, write))
+  db.appeals.put(key, Private(key.1, other))
+  after = outcome(() => taking.quiz(user, db, asked_id))
+  reply_after = outcome(() => dry_run(copy db, user, asked_id, write))
+  prove identical(access.find_seat(db, user, asked_id), access.find_seat(old db, user, asked_id))
+  prove identical(before, after)
+  prove identical(reply_before, reply_after) by { cases write }
+  proof_only(identical(before, after) and identical(reply_before, reply_after))
 }
