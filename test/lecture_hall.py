@@ -11,6 +11,7 @@ from concurrent.futures import ThreadPoolExecutor
 
 TEAMS, TEAM_SIZE, QUESTIONS = 12, 8, 50
 PASSWORD = "a-long-password"
+LONGEST_TEXT = "🦈" * 998 + "\n🦈"
 PORT = int(os.environ["PORT"])
 
 
@@ -120,6 +121,59 @@ def work_together(team, quiz):
         assert sum(at_once(lambda student: press(student, **attempt), team)) == 1
 
 
+def appeal(student, **sent):
+    try:
+        student.call("appeals/send", **sent)
+        return True
+    except Refused as refusal:
+        assert "has already appealed" in str(refusal), refusal
+        return False
+
+
+def argue(team, quiz):
+    """Finds each answer last. The whole team then sends the longest appeal for its first try."""
+    for question in range(QUESTIONS):
+        for done, choice in enumerate([0, 2, 3, 4, 1]):
+            team[0].call("together/try_choice", quiz_id=quiz, question=question, choice=choice, tries_seen=5 * question + done)
+        sent = {"quiz_id": quiz, "question": question, "choice": 0, "reason": LONGEST_TEXT}
+        assert sum(at_once(lambda student: appeal(student, **sent), team)) == 1
+
+
+def scores_of(results):
+    return [(t["best_alone"], t["right_first_time"], t["points"], t["verdict"]) for t in results["teams"]]
+
+
+def check_most_appeals(teacher, class_id, students, teams):
+    quiz = write_quiz(teacher, class_id)
+    teacher.call("running/open", quiz_id=quiz)
+    at_once(lambda student: answer_alone(student, quiz), students)
+    at_once(lambda team: argue(team, quiz), teams)
+    teacher.call("running/close", quiz_id=quiz)
+    assert teacher.call("running/progress", quiz_id=quiz)["appeal_count"] == TEAMS * QUESTIONS
+    assert teacher.call("quizzes/list", class_id=class_id)[0]["waiting_appeals"] == TEAMS * QUESTIONS
+    at_close = teacher.call("results/of_quiz", quiz_id=quiz)
+    assert scores_of(at_close) == [(25, 0, 0, "trailed")] * TEAMS
+
+    for question in teacher.call("rulings/appealed", quiz_id=quiz):
+        for listed in question["appeals"]:
+            assert listed["sent"]["reason"] == LONGEST_TEXT
+            teacher.call("rulings/decline", quiz_id=quiz, team_id=listed["team_id"], question=question["position"], reply=LONGEST_TEXT)
+    assert teacher.call("quizzes/list", class_id=class_id)[0]["waiting_appeals"] == 0
+    assert sum(len(it["appeals"]) for it in teacher.call("rulings/appealed", quiz_id=quiz)) == TEAMS * QUESTIONS
+    for shown in at_once(lambda student: student.call("taking/quiz", quiz_id=quiz), students):
+        assert [it["appeal"]["reason"] for it in shown["questions"]] == [LONGEST_TEXT] * QUESTIONS
+
+    def set_all(is_accepted):
+        for question in range(QUESTIONS):
+            for choice in [0, 2, 3, 4]:
+                teacher.call("rulings/set_accepted", quiz_id=quiz, question=question, choice=choice, is_accepted=is_accepted)
+        return teacher.call("results/of_quiz", quiz_id=quiz)
+
+    assert scores_of(set_all(True)) == [(50, 50, 250, "matched")] * TEAMS
+    assert set_all(False) == at_close
+    teacher.call("quizzes/delete", quiz_id=quiz, seen_stage="closed")
+
+
 def hold_lecture():
     teacher = Person()
     teacher.call("account/sign_in", email="admin@example.com", password=PASSWORD)
@@ -138,8 +192,7 @@ def hold_lecture():
     at_once(lambda team: work_together(team, quiz), teams.values())
 
     results = teacher.call("results/of_quiz", quiz_id=quiz)
-    scores = [(t["best_alone"], t["right_first_time"], t["points"], t["verdict"]) for t in results["teams"]]
-    assert scores == [(25, 40, 230, "beat")] * TEAMS, scores
+    assert scores_of(results) == [(25, 40, 230, "beat")] * TEAMS, scores_of(results)
     assert sum(len(question["overrulings"]) for question in results["questions"]) == 5 * TEAMS
 
     emails = teacher.call("emails/in_quiz", quiz_id=quiz)
@@ -147,6 +200,8 @@ def hold_lecture():
         email = member["name"].replace("Student ", "s") + "@example.com"
         assert emails[member["id"]] == email
         assert teacher.call("emails/of_student", class_id=class_id, student_id=member["id"]) == email
+
+    check_most_appeals(teacher, class_id, students, teams.values())
 
 
 def main():
