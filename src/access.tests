@@ -294,7 +294,11 @@ test "a student can't tell whether another team has appealed" {
 
     room.ann.send(appeal_for(quiz, "1A"))
     expect flo.send(appeal_for(quiz, "1A")) fails e and e.kind is :invalid
-    for client in [room.ann, flo] { pose_as_teacher(room, client, quiz) }
+    for client in [room.ann, flo] {
+      pose_as_teacher(room, client, quiz)
+      expect client.send(Server.emails.of_student(room.id, room.student_id("cy"))) fails e
+        and e.kind is :not_found
+    }
   })
 }
 
