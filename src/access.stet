@@ -107,8 +107,8 @@ pub fn Teaching.sheets(self, db: State) -> Map<Text, Sheet> {
   Map.of(db.sheets.all().under(@quiz_id).to_list(), ((key, sheet)) => (key.1, sheet))
 }
 
-pub fn Teaching.answers(self, db: State, team_id: Str, student_id: Str) -> Answers {
-  read_answers(db, @quiz_id, team_id, student_id)
+pub fn Teaching.answers(self, db: State, student_id: Str) -> Answers {
+  read_answers(db, @quiz_id, student_id)
 }
 
 pub fn Teaching.appeal(self, db: State, team_id: Str, question: Size) -> Appeal? {
@@ -154,9 +154,7 @@ pub fn find_seat(db: State, user: User, quiz_id: Str) -> Seat? {
   Seat { quiz_id, quiz, team_id, sheet, student_id: user.id, standing }
 }
 
-pub fn Seat.own_answers(self, db: State) -> Answers {
-  read_answers(db, @quiz_id, @team_id, @student_id)
-}
+pub fn Seat.own_answers(self, db: State) -> Answers { read_answers(db, @quiz_id, @student_id) }
 
 pub fn Seat.appeal(self, db: State, question: Size) -> Appeal? {
   read_appeal(db, @quiz_id, @team_id, question)
@@ -262,12 +260,12 @@ pub fn read_questions(db: State, quiz_id: Str) -> List<Question> {
   stored.read(private_rows.read_as(quiz_id)) else panic("a quiz owns its questions")
 }
 
-fn read_answers(db: State, quiz_id: Str, team_id: Str, student_id: Str) -> Answers {
+fn read_answers(db: State, quiz_id: Str, student_id: Str) -> Answers {
   claim every at: Size {
-    result.get(at) == facts.answer_of(db, (quiz_id, team_id, student_id), at)
+    result.get(at) == facts.answer_of(db, (quiz_id, student_id), at)
   }
 
-  stored = db.answers.get((quiz_id, team_id, student_id)) else return Map()
+  stored = db.answers.get((quiz_id, student_id)) else return Map()
   stored.read(private_rows.read_as(student_id)) else panic("a student owns their answers")
 }
 

@@ -13,18 +13,14 @@ export mutation answer(user: User, edit db: State, quiz_id: Text, question: Size
   }
 
   // That answer is saved as it was given, and every other answer stays, whoever's it is.
-  claim every paper: (Text, Text, Text) {
+  claim every paper: (Text, Text) {
     every at: Size {
       facts.answer_of(db, paper, at)
-        == if succeeds
-            and at == question
-            and paper.0 == quiz_id
-            and paper.2 == user.id
-            and may_answer(old db, quiz_id, paper.1, user.id) {
-              some(choice)
-            } else {
-              facts.answer_of(old db, paper, at)
-            }
+        == if succeeds and at == question and paper.0 == quiz_id and paper.1 == user.id {
+          some(choice)
+        } else {
+          facts.answer_of(old db, paper, at)
+        }
     }
   }
 
@@ -34,7 +30,7 @@ export mutation answer(user: User, edit db: State, quiz_id: Text, question: Size
   seat.check_has_choice(db, question, choice)
   var answers = seat.own_answers(db)
   answers[question] = choice
-  db.answers.put((quiz_id, seat.team_id, user.id), Private(user.id, answers))
+  db.answers.put((quiz_id, user.id), Private(user.id, answers))
 }
 
 // `seen` has the answer that the screen showed for each question. They may have been changed on
@@ -42,7 +38,7 @@ export mutation answer(user: User, edit db: State, quiz_id: Text, question: Size
 export mutation hand_in(user: User, edit db: State, quiz_id: Text, seen: Seen<List<Size?>>) {
   claim succeeds == any team_id: Text {
     may_answer(old db, quiz_id, team_id, user.id)
-      and shows_paper(old db, (quiz_id, team_id, user.id), seen.value)
+      and shows_paper(old db, (quiz_id, user.id), seen.value)
   }
 
   claim every team_id: Text {
@@ -80,7 +76,7 @@ spec fn may_answer(db: State, quiz_id: Str, team_id: Str, student_id: Str) -> Bo
     and facts.standing_of(db, quiz_id, team_id, student_id) == :answering
 }
 
-spec fn shows_paper(db: State, paper: (Text, Text, Text), shown: [Size?]) -> Bool {
+spec fn shows_paper(db: State, paper: (Text, Text), shown: [Size?]) -> Bool {
   shown.size == facts.questions_of(db, paper.0).size
     and every at, choice in shown { choice == facts.answer_of(db, paper, at) }
 }

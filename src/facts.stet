@@ -59,8 +59,8 @@ pub spec fn awaits(db: State, class_id: Str, key: (Text, Text), student_id: Str)
     and saved.members.get(student_id) == :answering
 }
 
-// What a student chose alone, or none for a blank. `paper` is the quiz, the team and the student.
-pub spec fn answer_of(db: State, paper: (Text, Text, Text), question: Size) -> Size? {
+// What a student chose alone, or none for a blank. `paper` is the quiz and the student.
+pub spec fn answer_of(db: State, paper: (Text, Text), question: Size) -> Size? {
   stored = try db.answers.row(paper)
   (try stored.read(private_rows.read_as(stored.owner))).get(question)
 }

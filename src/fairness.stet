@@ -65,7 +65,7 @@ proof fn accepts_more(before: State, after: State, quiz_id: Str) {
     }
   }
 
-  claim every paper: (Text, Text, Text) {
+  claim every paper: (Text, Text) {
     if paper.0 == quiz_id {
       results_spec.own_score(before, paper) <= results_spec.own_score(after, paper)
     }

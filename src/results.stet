@@ -91,7 +91,7 @@ fn team_work(db: State, teaching: Teaching) -> List<TeamWork> {
     papers: sheet.members.map((student_id, standing) => Paper {
       student_id,
       standing,
-      answers: teaching.answers(db, id, student_id),
+      answers: teaching.answers(db, student_id),
     }),
   })
 }
@@ -119,7 +119,7 @@ fn team_result(
       scoring.right_first_time(key, team.sheet) == results_spec.first_tries(db, quiz_id, team.sheet)
         and every paper in team.papers {
           scoring.right_alone(key, paper.answers)
-            == results_spec.own_score(db, (quiz_id, team.id, paper.student_id))
+            == results_spec.own_score(db, (quiz_id, paper.student_id))
         }
     }
   } by {
@@ -219,7 +219,7 @@ spec fn is_saved_work(db: State, quiz_id: Str, team: TeamWork) -> Bool {
     and team.papers.map(paper => paper.student_id) == team.sheet.members.keys()
     and every paper in team.papers {
       team.sheet.members.get(paper.student_id) == paper.standing and every at: Size {
-        paper.answers.get(at) == facts.answer_of(db, (quiz_id, team.id, paper.student_id), at)
+        paper.answers.get(at) == facts.answer_of(db, (quiz_id, paper.student_id), at)
       }
     }
 }
@@ -231,7 +231,7 @@ proof fn counts_by_saved_key(db: State, quiz_id: Str, team: TeamWork, key: [Righ
     == results_spec.first_tries(db, quiz_id, team.sheet)
   claim every paper in team.papers {
     scoring.right_alone(key, paper.answers)
-      == results_spec.own_score(db, (quiz_id, team.id, paper.student_id))
+      == results_spec.own_score(db, (quiz_id, paper.student_id))
   }
 
   prove every at, right in key {
@@ -246,7 +246,7 @@ proof fn counts_by_saved_key(db: State, quiz_id: Str, team: TeamWork, key: [Righ
   prove every paper in team.papers {
     every at in 0..key.size {
       key[at].has(paper.answers.get(at))
-        == results_spec.is_right(db, (quiz_id, team.id, paper.student_id), at)
+        == results_spec.is_right(db, (quiz_id, paper.student_id), at)
     }
   }
 }

@@ -28,7 +28,7 @@ pub spec fn is_true_of_team(db: State, quiz_id: Str, team: TeamResult) -> Bool {
         and if member.standing == :excused {
           member.right is none
         } else {
-          member.right is some(score) and score == own_score(db, (quiz_id, team.id, member.id))
+          member.right is some(score) and score == own_score(db, (quiz_id, member.id))
         }
     }
     and team.right_first_time == first_tries(db, quiz_id, saved)
@@ -37,11 +37,11 @@ pub spec fn is_true_of_team(db: State, quiz_id: Str, team: TeamResult) -> Bool {
     and team.points == total_earned(db, quiz_id, saved)
 }
 
-pub spec fn own_score(db: State, paper: (Text, Text, Text)) -> Int {
+pub spec fn own_score(db: State, paper: (Text, Text)) -> Int {
   range_list(0, facts.questions_of(db, paper.0).size).count(at => is_right(db, paper, at))
 }
 
-pub spec fn is_right(db: State, paper: (Text, Text, Text), at: Int) -> Bool {
+pub spec fn is_right(db: State, paper: (Text, Text), at: Int) -> Bool {
   0 <= at < facts.questions_of(db, paper.0).size
     and facts.answer_of(db, paper, at) is some(choice)
     and facts.counts(db, paper.0, at, choice)
@@ -133,7 +133,7 @@ pub spec fn is_overruling(db: State, quiz_id: Str, at: Size, case: Overruling) -
 spec fn handed_in_right(db: State, key: (Text, Text), student_id: Str, at: Size) -> Bool {
   db.sheets.row(key) is some(saved)
     and saved.members.get(student_id) == :finished
-    and is_right(db, (key.0, key.1, student_id), at)
+    and is_right(db, (key.0, student_id), at)
 }
 
 spec fn name_of(db: State, user_id: Str) -> Text { db.names.row(user_id) else "" }

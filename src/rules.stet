@@ -134,11 +134,6 @@ pub fn marks_by_key(db: State, quiz_id: Str, was: Sheet?, now: Sheet?) -> Bool {
     and added.is_right == (added.choice == question.right)
 }
 
-pub fn is_answering(db: State, key: (Text, Text, Text)) -> Bool {
-  (quiz_id, team_id, student_id) = key
-  db.sheets.get((quiz_id, team_id)) is some(sheet) and sheet.members.get(student_id) == :answering
-}
-
 // Whether the saved appeal is in the user's name, and is for a wrong try at a question that their
 // team has solved.
 pub fn is_fair_appeal(db: State, user_id: Str, key: (Text, Text, Size)) -> Bool {

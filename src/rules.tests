@@ -255,7 +255,7 @@ test "answers are a student's own, until they hand in" {
 }
 
 fn answering(before: State, user_id: Str) -> Text? {
-  broken_by(before, user_id, db => db.answers.put(("quiz", "owls", "ann"), Private("ann", Map())))
+  broken_by(before, user_id, db => db.answers.put(("quiz", "ann"), Private("ann", Map())))
 }
 
 // ## Appeals and rulings
@@ -331,7 +331,7 @@ test "only its teacher accepts choices, once a quiz is closed" {
 test "a deleted quiz leaves nothing behind" {
   var answered = school(:closed), appealed = school(:closed), ruled = school(:closed)
   ruled.accepted.put(("quiz", 0), [0])
-  answered.answers.put(("quiz", "owls", "ann"), Private("ann", Map()))
+  answered.answers.put(("quiz", "ann"), Private("ann", Map()))
   put_appeal(edit appealed, anns_appeal)
   expect broken_by(each(answered, appealed, ruled), "tess", db => db.quizzes.remove("quiz"))
     == "a deleted quiz leaves nothing behind"

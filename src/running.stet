@@ -42,7 +42,7 @@ export query progress(user: User, db: State, quiz_id: Text) -> Progress {
         id: student_id,
         name: account.name_of(db, student_id),
         standing,
-        answered: teaching.answers(db, id, student_id).size,
+        answered: teaching.answers(db, student_id).size,
         is_in_class: db.students.has((teaching.quiz.class_id, student_id)),
       }),
       has_tried: not team.tries.is_empty(),

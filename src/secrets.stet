@@ -124,14 +124,14 @@ pub fn hides_others_answers(
   edit db: State,
   user: User,
   asked_id: Str,
-  paper: (Text, Text, Text),
+  paper: (Text, Text),
   others: Answers,
 ) -> ProofOnly<Bool> fails nothing {
   claim result
 
-  if paper.2 == user.id { return proof_only(true) }
+  if paper.1 == user.id { return proof_only(true) }
   before = outcome(() => taking.quiz(user, db, asked_id))
-  db.answers.put(paper, Private(paper.2, others))
+  db.answers.put(paper, Private(paper.1, others))
   after = outcome(() => taking.quiz(user, db, asked_id))
   proof_only(identical(before, after))
 }

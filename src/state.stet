@@ -11,7 +11,7 @@ import ./facts
 import ./question { Question }
 import ./roles { Role }
 import ./rules
-import ./sheet { Sheet }
+import ./sheet { Sheet, Standing }
 
 // A form shows the message that follows each `where`.
 pub type UserName = Text
@@ -100,8 +100,8 @@ pub type State {
   // By quiz and team.
   pub sheets: store.Table<(Text, Text), Sheet, store.InMemory, SheetIndexes> = store.Table(),
 
-  // By quiz, team and student, who is the row's owner.
-  pub answers: store.Table<(Text, Text, Text), Private<Answers>> = store.Table(),
+  // By quiz and student, who is the row's owner.
+  pub answers: store.Table<(Text, Text), Private<Answers>> = store.Table(),
 
   // By quiz, team and question. The team is the row's owner.
   pub appeals: store.Table<(Text, Text, Size), Private<Appeal>> = store.Table(),
@@ -110,7 +110,12 @@ pub type State {
   pub accepted: store.Table<(Text, Size), List<Size>> = store.Table(),
 }
 
-pub State is store.Tables
+pub State is store.Tables { answers as store.key_version(2, by: without_team) }
+
+// Answers used to be saved by quiz, team and student, when nobody could change teams.
+fn without_team(key: (Text, Text, Text)) -> (Text, Text)? { (key.0, key.2) }
+
+expect without_team(("quiz", "otters", "ann")) == some(("quiz", "ann"))
 
 pub fn State.set_questions(edit self, quiz_id: Str, take questions: List<Question>) {
   @questions.put(quiz_id, Private(quiz_id, questions))
@@ -131,6 +136,12 @@ pub fn State.sheet_of(self, quiz_id: Str, student_id: Str) -> ((Text, Text), She
   }
 
   @sheets.find(it => it.member, (quiz_id, student_id))
+}
+
+// Returns none if the student is on none of the quiz's teams.
+pub fn State.standing_of(self, quiz_id: Str, student_id: Str) -> Standing? {
+  (_, sheet) = try @sheet_of(quiz_id, student_id)
+  sheet.members.get(student_id)
 }
 
 pub const database = saved_state.Database<State>.new()
@@ -289,7 +300,7 @@ pub State is saved_state.Stored {
 
     own_answers = answers.all_changes(before.answers, (key, _, now) => {
       rules.is_running_or_gone(after, key.0, now is none)
-        and (now is none or (key.2 == user_id and rules.is_answering(before, key)))
+        and (now is none or (key.1 == user_id and before.standing_of(key.0, key.1) == :answering))
     })
 
     kept_own_answers = tx.keeps_rule("answers are a student's own, until they hand in", own_answers)
