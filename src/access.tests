@@ -383,6 +383,7 @@ fn pose_as_teacher(room: Classroom, student: TestClient, quiz: Str) {
     Server.writing.remove(quiz, Seen.of(guess)),
     Server.running.set_excused(quiz, otters, bo, true),
     Server.running.add_latecomer(quiz, otters, bo, true),
+    Server.running.move_student(quiz, otters, bo),
     accepting(quiz, "1A"),
     Server.rulings.decline(quiz, otters, 0, ""),
   ] {

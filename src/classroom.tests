@@ -108,6 +108,14 @@ pub fn Classroom.add_latecomer(self, quiz: Str, name: Str, team: Str, is_excused
   @tess.send(Server.running.add_latecomer(quiz, @team_id(team), @student_id(name), is_excused))
 }
 
+pub fn Classroom.moving(self, quiz: Str, name: Str, team: Str) -> calls.ExportCall<()> {
+  Server.running.move_student(quiz, @team_id(team), @student_id(name))
+}
+
+pub fn Classroom.move(self, quiz: Str, name: Str, team: Str) {
+  @tess.send(@moving(quiz, name, team))
+}
+
 // `letters` has an answer for each question, or a hyphen to leave it blank.
 pub fn hand_in_with(client: TestClient, quiz: Str, letters: Str) {
   answers = letters.bytes.map(letter => "ABCDE".bytes.find(letter).map(at => Size(at)))

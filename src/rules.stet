@@ -60,14 +60,30 @@ pub fn may_change_members(db: State, user_id: Str, quiz_id: Str, was: Sheet?, no
   is_teacher = teaches_quiz(db, user_id, quiz_id)
   earlier =
     was else return is_teacher and later.members.all((_, standing) => standing == :answering)
-  earlier.members.all((id, _) => later.members.has(id)) and later.members.all((id, standing) => {
+  later.members.all((id, standing) => {
     earlier.members.get(id) == standing
-      or may_move(earlier.members.get(id), standing, id == user_id, is_teacher)
+      or may_become(earlier.members.get(id), standing, id == user_id, is_teacher)
+      or (is_teacher and db.standing_of(quiz_id, id) == standing)  // They've been moved here.
   })
 }
 
-fn may_move(from: Standing?, to: Standing, is_self: Bool, is_teacher: Bool) -> Bool {
+fn may_become(from: Standing?, to: Standing, is_self: Bool, is_teacher: Bool) -> Bool {
   if to == :finished { is_self and from == :answering } else { is_teacher and from != :finished }
+}
+
+// Whether whoever leaves the team has been moved to another by their teacher, just as they were.
+pub fn only_loses_to_moves(
+  db: State,
+  user_id: Str,
+  quiz_id: Str,
+  was: Sheet?,
+  now: Sheet?,
+) -> Bool {
+  (some(earlier), some(later)) = (was, now) else return true
+  earlier.members.all((id, standing) => {
+    later.members.has(id)
+      or (teaches_quiz(db, user_id, quiz_id) and db.standing_of(quiz_id, id) == standing)
+  })
 }
 
 // Whether everyone for whom the team begins to wait is in the quiz's class.

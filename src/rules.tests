@@ -161,12 +161,54 @@ test "students hand in for good, and only teachers excuse" {
   expect replacing(sheet_with(:answering), "tess", sheet_with(:finished)) == rule
   expect replacing(sheet_with(:answering), "ann", sheet_with(:excused)) == rule
   expect replacing(sheet_with(:excused), "ann", sheet_with(:finished)) == rule
-  expect replacing(sheet_with(:answering), "tess", Sheet("Owls", [])) == rule
   expect replacing(
     sheet_with(:finished),
     each("ann", "tess"),
     sheet_with(each(:answering, :excused)),
   ) == rule
+}
+
+const larks: (Text, Text) = ("quiz", "larks")
+
+// Ann leaves Bo on the Owls, and joins Cy on the Larks as `now`, or no team if that's none.
+fn moving_ann(user_id: Str, was: Standing, now: Standing?) -> Text? {
+  var with_bo = sheet_with(was), with_cy = Sheet("Larks", ["cy"])
+  with_bo.members["bo"] = :finished
+  var before = taking(with_bo)
+  before.sheets.insert(larks, with_cy)
+  _ = with_bo.members.swap_remove("ann")
+  if now is some(standing) { with_cy.members["ann"] = standing }
+  broken_by(before, user_id, db => {
+    db.sheets.put(owls, with_bo)
+    db.sheets.put(larks, with_cy)
+  })
+}
+
+test "a student only leaves a team when their teacher moves them" {
+  rule = "a student only leaves a team when their teacher moves them"
+  was = each(Standing.all)
+  expect moving_ann("tess", was, was) is none
+  expect moving_ann(each("ann", "tess"), was, none) == rule
+  for now in [Standing.answering, :excused] {
+    if now != was { expect moving_ann("tess", was, now) == rule }
+  }
+
+  expect replacing(sheet_with(:answering), "tess", Sheet("Owls", [])) == rule
+}
+
+test "a move hands in for nobody, and no student makes one" {
+  rule = "students hand in for good, and only teachers excuse"
+  expect moving_ann("tess", each(:answering, :excused), :finished) == rule
+  for standing in Standing.all {
+    expect moving_ann(each("ann", "cy"), standing, standing) == rule
+  }
+}
+
+test "a quiz's team keeps a member" {
+  expect broken_by(taking(sheet_with(:answering)), "tess", db => {
+    db.sheets.put(owls, Sheet("Owls", []))
+    db.sheets.put(larks, Sheet("Larks", ["ann"]))
+  }) == "a quiz's team keeps a member"
 }
 
 test "a team only waits for students of its class" {

@@ -208,6 +208,39 @@ export mutation add_latecomer(
   db.sheets.put((quiz_id, team_id), team)
 }
 
+// Moves a student to another of this quiz's teams, or does nothing if they're already on it.
+export mutation move_student(
+  user: User,
+  edit db: State,
+  quiz_id: Text,
+  team_id: Text,
+  student_id: Text,
+) {
+  var team = running_sheet(db, user, quiz_id, team_id)
+  check_in_class(db, user, quiz_id, student_id)
+  if team.members.has(student_id) { return }
+
+  (former_key, saved) = db.sheet_of(quiz_id, student_id)
+    else fail calls.invalid("That student has no team in this quiz yet. Add them to one.")
+  var former = copy saved
+  standing = former.members.get(student_id) else panic("the sheet was found by its member")
+  if former.members.size == 1 {
+    fail calls.invalid("They're the last member of {former.team_name}, and a team keeps at least one.")
+  }
+
+  if team.members.size >= max_team_size { fail teams.full_team(team.team_name) }
+  if standing == :answering and not team.tries.is_empty() {
+    fail calls.invalid(
+      "That team has started its sheet, so it's too late to answer alone there. Move them once they've handed in or been excused."
+    )
+  }
+
+  team.members[student_id] = standing
+  former.members.retain((id, _) => id != student_id)
+  db.sheets.put(former_key, former)
+  db.sheets.put((quiz_id, team_id), team)
+}
+
 fn running_sheet(db: State, user: User, quiz_id: Str, team_id: Str) -> Sheet {
   access.teaching(db, user, quiz_id).quiz.check_is_open()
   db.sheets.get((quiz_id, team_id)) else fail calls.not_found("That team isn't in this quiz.")

@@ -246,6 +246,13 @@ pub State is saved_state.Stored {
     kept_standings = tx.keeps_rule("students hand in for good, and only teachers excuse", standings)
     proved require kept_standings
 
+    moved = sheets.all_changes(
+      before.sheets,
+      (key, was, now) => rules.only_loses_to_moves(after, user_id, key.0, was, now),
+    )
+    kept_moved = tx.keeps_rule("a student only leaves a team when their teacher moves them", moved)
+    proved require kept_moved
+
     // A class that has been deleted has no quizzes, so none of its students is awaited.
     reachable = sheets.all_changes(
       before.sheets,
@@ -281,6 +288,10 @@ pub State is saved_state.Stored {
     )
     kept_has_room = tx.keeps_rule("a quiz's teams are small", has_room)
     proved require kept_has_room
+
+    has_member = sheets.all_new_values(before.sheets, sheet => sheet.members.size, size => size > 0)
+    kept_has_member = tx.keeps_rule("a quiz's team keeps a member", has_member)
+    proved require kept_has_member
 
     tries =
       sheets.all_changes(before.sheets, (_, was, now) => rules.may_change_tries(user_id, was, now))
