@@ -59,6 +59,11 @@ pub spec fn awaits(db: State, class_id: Str, key: (Text, Text), student_id: Str)
     and saved.members.get(student_id) == :answering
 }
 
+// Whether the student is a member, and has been shown a try on this sheet or on an earlier one.
+pub spec fn knows_tries(saved: Sheet, student_id: Str) -> Bool {
+  saved.members.has(student_id) and (saved.tries.size > 0 or saved.saw_other_tries.has(student_id))
+}
+
 // What a student chose alone, or none for a blank. `paper` is the quiz and the student.
 pub spec fn answer_of(db: State, paper: (Text, Text), question: Size) -> Size? {
   stored = try db.answers.row(paper)
@@ -96,6 +101,7 @@ pub spec fn only_sets_standing(
       now.members.get(id) == if id == student_id { some(standing) } else { was.members.get(id) }
     }
     and now.tries == was.tries
+    and identical(now.saw_other_tries, was.saw_other_tries)
     and now.team_name == was.team_name
     and only_changes_sheet(before, after, key)
 }

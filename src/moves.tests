@@ -1,6 +1,7 @@
 // A teacher moves a student to another of an open quiz's teams.
 import calls { Seen }
-import server/scenarios { TestClient }
+import test_tabs
+import server/scenarios { TestClient, kill, start }
 import ./account { signed_in }
 import ./alone
 import ./classroom { Classroom, appeal_for, at_once, classroom, hand_in_with, try_choices }
@@ -162,6 +163,28 @@ test "a student's tries and appeals stay with the team that they leave" {
     expect room.bo.send(Server.taking.quiz(quiz)).questions
       == room.cy.send(Server.taking.quiz(quiz)).questions
     expect room.tess.send(Server.results.of_quiz(quiz)).teams.map(it => it.points) == [3, 0, 0]
+  })
+}
+
+test "an excuse can be taken back after a move, unless the student has seen a try" with test_tabs {
+  has_tried = each(false, true)
+  play(() => {
+    Lesson { room, quiz, flo, .. } = Lesson()
+    hand_in_with(flo, quiz, "AAA")
+    for name in ["gus", "di"] { room.set_excused(quiz, name, true) }
+    if has_tried { try_choices(flo, quiz, each("A", "B")) }
+    for team in ["Otters", "Herons"] { room.move(quiz, "gus", team) }
+    kill()
+    start([])
+
+    desk = room.tess.open_tab("/quizzes/{quiz}/progress")
+    expect desk.is_visible("Wait for di") and desk.is_visible("Wait for gus") != has_tried
+    if has_tried {
+      expect room.set_excused(quiz, "gus", false) fails e
+        and e.message == "They've seen another team's tries, so it's too late to answer alone."
+    } else {
+      room.set_excused(quiz, "gus", false)
+    }
   })
 }
 

@@ -262,6 +262,24 @@ test "a member adds one try at a time to an open sheet" {
   expect replacing(tried, each("ann", "tess"), ready) == rule
 }
 
+test "nobody who has seen a try answers alone" {
+  rule = "nobody who has seen a try answers alone"
+  var told = sheet_with(:excused)
+  told.saw_other_tries.add("ann")
+  expect replacing(told, "tess", sheet_with(each(:answering, :excused))) == rule
+
+  var tried = sheet_with(:excused, ["ann"])
+  tried.members["bo"] = :finished
+  var before = taking(tried)
+  before.sheets.insert(larks, Sheet("Larks", []))
+  _ = tried.members.swap_remove("ann")
+  is_remembered = each(false, true)
+  expect broken_by(before, "tess", db => {
+    db.sheets.put(owls, tried)
+    db.sheets.put(larks, if is_remembered { told } else { sheet_with(:excused) })
+  }) == if is_remembered { none } else { some(Text(rule)) }
+}
+
 test "no try repeats a choice or follows a right one" {
   rule = "no try repeats a choice or follows a right one"
   expect adding(wrong(0, 1), after: [wrong(0, 0), wrong(1, 1), right(1, 0)]) is none

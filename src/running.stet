@@ -17,6 +17,7 @@ pub data MemberProgress {
   standing: Standing,
   answered: Int,
   is_in_class: Bool,
+  has_seen_tries: Bool,
 }
 
 pub data TeamProgress {
@@ -44,6 +45,7 @@ export query progress(user: User, db: State, quiz_id: Text) -> Progress {
         standing,
         answered: teaching.answers(db, student_id).size,
         is_in_class: db.students.has((teaching.quiz.class_id, student_id)),
+        has_seen_tries: team.has_seen_tries(student_id),
       }),
       has_tried: not team.tries.is_empty(),
       solved: team.solved_count(),
@@ -129,7 +131,8 @@ export mutation set_excused(
     == (is_in_charge(old db, user, quiz_id)
       and (old db).sheets.row((quiz_id, team_id)) is some(saved)
       and saved.members.get(student_id) is some(:answering | :excused)
-      and (is_excused or (saved.tries.is_empty() and is_in_class(old db, quiz_id, student_id))))
+      and (is_excused
+        or (not facts.knows_tries(saved, student_id) and is_in_class(old db, quiz_id, student_id))))
   claim if succeeds {
     facts.only_sets_standing(
       old db,
@@ -151,6 +154,10 @@ export mutation set_excused(
 
   if not is_excused and not team.tries.is_empty() {
     fail calls.invalid("The team has started its sheet, so it's too late to answer alone.")
+  }
+
+  if not is_excused and team.saw_other_tries.has(student_id) {
+    fail calls.invalid("They've seen another team's tries, so it's too late to answer alone.")
   }
 
   if not is_excused { check_in_class(db, user, quiz_id, student_id) }
@@ -225,7 +232,9 @@ export mutation move_student(
   var former = copy saved
   standing = former.members.get(student_id) else panic("the sheet was found by its member")
   if former.members.size == 1 {
-    fail calls.invalid("They're the last member of {former.team_name}, and a team keeps at least one.")
+    fail calls.invalid(
+      "They're the last member of {former.team_name}, and a team keeps at least one."
+    )
   }
 
   if team.members.size >= max_team_size { fail teams.full_team(team.team_name) }
@@ -236,6 +245,7 @@ export mutation move_student(
   }
 
   team.members[student_id] = standing
+  if former.has_seen_tries(student_id) { team.saw_other_tries.add(student_id) }
   former.members.retain((id, _) => id != student_id)
   db.sheets.put(former_key, former)
   db.sheets.put((quiz_id, team_id), team)

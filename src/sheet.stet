@@ -10,8 +10,15 @@ pub type Standing = answering | finished | excused
 pub data Try { question: Size, choice: Size, is_right: Bool, student_id: Text }
 
 // `members` is by user id, and `tries` is in the order that they were made.
-pub data Sheet { team_name: Text, members: Map<Text, Standing>, tries: List<Try> = [] }
-  where tries.is_empty() or members.all((_, standing) => standing != :answering)
+// `saw_other_tries` has the students who were moved here after seeing another team's tries.
+pub data Sheet {
+  team_name: Text,
+  members: Map<Text, Standing>,
+  tries: List<Try> = [],
+  saw_other_tries: Set<Text> = Set(),
+}
+  where tries.is_empty() or members.all((_, standing) => standing != :answering),
+    members.all((id, standing) => standing != :answering or not saw_other_tries.has(id))
 
 pub type Refusal = not_open | overtaken | already_solved | already_tried
 
@@ -27,6 +34,11 @@ pub fn Sheet.is_open(self) -> Bool {
   claim result == every _, standing in @members { standing is :finished | :excused }
 
   @members.all((_, standing) => standing != :answering)
+}
+
+// Tries give answers away, so a member who has seen any, here or elsewhere, can't answer alone.
+pub fn Sheet.has_seen_tries(self, member_id: Str) -> Bool {
+  not @tries.is_empty() or @saw_other_tries.has(member_id)
 }
 
 pub fn Sheet.is_solved(self, question: Int) -> Bool {

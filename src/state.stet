@@ -298,6 +298,13 @@ pub State is saved_state.Stored {
     kept_tries = tx.keeps_rule("a member adds one try at a time to an open sheet", tries)
     proved require kept_tries
 
+    unaided = sheets.all_changes(
+      before.sheets,
+      (key, _, now) => rules.remembers_who_saw_tries(before, key.0, now),
+    )
+    kept_unaided = tx.keeps_rule("nobody who has seen a try answers alone", unaided)
+    proved require kept_unaided
+
     not_wasted = sheets.all_changes(before.sheets, (_, was, now) => rules.wastes_no_try(was, now))
     kept_not_wasted = tx.keeps_rule("no try repeats a choice or follows a right one", not_wasted)
     proved require kept_not_wasted

@@ -94,6 +94,7 @@ spec fn gains(before: State, after: State, key: (Text, Text), added: Try) -> Boo
     and after.sheets.row(key) is some(now)
     and now.tries == was.tries + [added]
     and identical(now.members, was.members)
+    and identical(now.saw_other_tries, was.saw_other_tries)
     and now.team_name == was.team_name
     and facts.only_changes_sheet(before, after, key)
 }

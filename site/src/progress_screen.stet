@@ -101,7 +101,7 @@ view MemberRow(quiz: TaughtQuiz, team: TeamProgress, member: MemberProgress) {
   live may_change = quiz.stage == :open
     and member.is_in_class
     and member.standing != :finished
-    and not team.has_tried
+    and not member.has_seen_tries
 
   action set_excused(to: Bool) {
     skip if running
