@@ -1,7 +1,7 @@
 // A teacher moves a student to another of an open quiz's teams.
 import calls { Seen }
-import test_tabs
-import server/scenarios { TestClient, kill, start }
+import test_tabs { BrowserTab, css, role }
+import server/scenarios { TestClient, becomes_true, kill, start, wait }
 import ./account { signed_in }
 import ./alone
 import ./classroom { Classroom, appeal_for, at_once, classroom, hand_in_with, try_choices }
@@ -237,4 +237,164 @@ test "if a first try meets a move of someone who is answering, just one of them 
     expect accepted[0] != accepted[1] and shown.phase == :alone and shown.try_count == 0
     expect shown.team_name == if accepted[0] { "Herons" } else { "Otters" }
   })
+}
+
+// ## Through the page
+
+fn Lesson.desk(self, screen: Str = "progress") -> BrowserTab {
+  @room.tess.open_tab("/quizzes/{@quiz}/{screen}")
+}
+
+fn move_on(desk: BrowserTab, name: Str, team: Str) {
+  desk.click("Move {name}")
+  desk.click("Move to {team}")
+  wait(2s)
+}
+
+// Each member's name, and then how far they've got.
+fn listed_under(desk: BrowserTab, team: Str) -> List<Text> {
+  desk.texts(css("[aria-label={team}] .member > div"))
+}
+
+test "a teacher moves a student from Progress, and everyone's page follows" with test_tabs {
+  play(() => {
+    lesson = Lesson()
+    Lesson { room, quiz, .. } = lesson
+    hand_in_with(room.ann, quiz, "ACB")
+    (ann, bo) = (room.ann.open_tab("/take/{quiz}"), room.bo.open_tab("/take/{quiz}"))
+    (desk, home) = (lesson.desk(), room.bo.open_tab("/"))
+    bo.click("Whale")
+    expect ann.is_visible("Your answers are in") and bo.is_visible("with Otters")
+    expect home.count(css(".quiz-rows small")) == 0
+
+    move_on(desk, "bo", "Herons")
+    expect ann.is_visible("0 of 3 solved") and ann.is_visible("with Otters")
+    expect bo.is_checked("Whale") and bo.is_visible("with Herons")
+    expect listed_under(desk, "Otters") == ["ann Handed in"]
+    expect listed_under(desk, "Herons")
+      == ["cy 0 of 3 answered", "di 0 of 3 answered", "bo 1 of 3 answered"]
+    expect desk.texts(css(".team .badge")) == ["Working together", "Waiting for 3", "Waiting for 2"]
+    expect desk.is_visible("bo is with Herons for this quiz.") and desk.is_focused("Move bo")
+    expect home.texts(css(".quiz-rows small")) == ["with Herons"]
+    expect home.is_visible("Your team is Otters: ann, bo")
+    expect room.roster().students[1].team_id == room.team_id("Otters")
+
+    bo.click("Spider")
+    expect becomes_true(2s, () => listed_under(desk, "Herons")[2] == "bo 2 of 3 answered")
+
+    move_on(desk, "ann", "Foxes")
+    expect desk.has_text(role(:alert), "They're the last member of Otters")
+    expect listed_under(desk, "Otters") == ["ann Handed in"]
+  })
+}
+
+test "a move that's made again from a window that's out of date changes nothing" with test_tabs {
+  play(() => {
+    lesson = Lesson()
+    Lesson { room, quiz, .. } = lesson
+    for question, choice in [1, 0] { room.bo.send(Server.alone.answer(quiz, question, choice)) }
+    room.move(quiz, "bo", "Foxes")
+    (desk, stale) = (lesson.desk(), lesson.desk())
+    stale.set_network(:late_request(10s))
+    move_on(stale, "bo", "Herons")
+    move_on(desk, "bo", "Herons")
+    wait(20s)
+    expect teams_in(room, quiz) == ["ann", "cy di bo", "flo gus"]
+    expect own_answers(room.bo, quiz) == [1, 0, none]
+    expect listed_under(stale, "Herons").size == 3 and stale.count(role(:alert)) == 0
+  })
+}
+
+test "a teacher is warned before moving someone who has seen a team's tries" with test_tabs {
+  agrees = each(false, true)
+  play(() => {
+    lesson = Lesson()
+    Lesson { room, quiz, .. } = lesson
+    for client in [room.ann, room.bo] { hand_in_with(client, quiz, "AAA") }
+    try_choices(room.ann, quiz, "B C A")
+    (desk, bo) = (lesson.desk(), room.bo.open_tab("/take/{quiz}"))
+    move_on(desk, "bo", "Herons")
+    expect desk.has_text(css("dialog"), "may know answers that Herons haven't found")
+    desk.click(if agrees { "Move them" } else { "Cancel" })
+    wait(2s)
+    expect bo.is_visible("Your answers are in") == agrees and bo.is_visible("15 of 15") != agrees
+  })
+}
+
+test "a move is only offered for a student of the class, while the quiz is open" with test_tabs {
+  play(() => {
+    lesson = Lesson()
+    Lesson { room, quiz, .. } = lesson
+    room.set_excused(quiz, "gus", true)
+    room.tess.send(Server.teams.remove_student(room.id, room.student_id("gus")))
+    desk = lesson.desk()
+    expect not desk.is_visible("Move gus")
+    desk.click("Move flo")
+    expect desk.texts(role(:menuitem)) == ["Move to Otters", "Move to Herons"]
+    room.tess.send(Server.running.close(quiz))
+    expect becomes_true(2s, () => desk.count(css(".member button")) == 0)
+  })
+}
+
+test "students count with their new team in every result, after a restart too" with test_tabs {
+  play(() => {
+    lesson = Lesson()
+    Lesson { room, quiz, flo, .. } = lesson
+    hand_in_with(room.ann, quiz, "ACB")
+    room.bo.send(Server.alone.answer(quiz, 0, 1))
+    for team in ["Herons", "Foxes", "Herons"] { room.move(quiz, "bo", team) }
+    room.set_excused(quiz, "gus", true)
+    for (client, letters) in [(room.bo, "BAA"), (room.cy, "BCB"), (room.di, "AAA"), (flo, "BCA")] {
+      hand_in_with(client, quiz, letters)
+    }
+
+    try_choices(room.cy, quiz, "CAB")
+    (desk, tab) = (lesson.desk(), flo.open_tab("/take/{quiz}"))
+    move_on(desk, "flo", "Herons")
+    expect listed_under(desk, "Herons").last() == "flo Handed in"
+    expect tab.texts(css(".settled small"))
+      == ["Wrong on try 2, by cy", "Right on try 3, by cy", "Wrong on try 1, by cy"]
+    tab.click("Ant")
+    tab.click("Try C for the team")
+    try_choices(room.bo, quiz, "- - A")
+    try_choices(room.ann, quiz, "B C A")
+
+    room.tess.send(Server.running.close(quiz))
+    lesson.check_results()
+    expect refusal_of(room, quiz, "gus", "Otters") == "This quiz has been closed."
+    kill()
+    start([])
+    lesson.check_results()
+    expect teams_in(room, room.open_quiz()) == ["ann bo", "cy di", "flo gus"]
+  })
+}
+
+fn Lesson.check_results(self) {
+  desk = @desk("results")
+  expect desk.texts(css(".points")) == ["15 of 15 points", "12 of 15 points", "0 of 15 points"]
+  expect desk.texts(css(".verdict .badge"))
+    == ["Beat its best member", "Trailed its best member", "Not compared"]
+  expect desk.texts(css(".verdict small"))
+    == ["Team 3, best member 1", "Team 2, best member 3", "Nobody has handed in"]
+  expect desk.texts(css(".overruled :is(h3, p)")) == [
+    "1. Which is a mammal?",
+    "B. Whale",
+    "Herons first chose C. Trout",
+    "cy, bo, flo had it right",
+  ]
+
+  desk.click("Scores")
+  rows: List<Text> = [
+    "ann,ann@example.com,Otters,Handed in,1,3,15",
+    "bo,bo@example.com,Herons,Handed in,2,2,12",
+    "cy,cy@example.com,Herons,Handed in,2,2,12",
+    "di,di@example.com,Herons,Handed in,1,2,12",
+    "flo,flo@example.com,Herons,Handed in,3,2,12",
+    "gus,gus@example.com,Foxes,Excused,,0,0",
+  ]
+  expect desk.texts(css("tbody :is(th, td)")).chunks(7).map(cells => cells.join(",")) == rows
+  desk.click("Download CSV")
+  file = desk.downloads().last()?.text() else panic("it was downloaded")
+  expect file.replace("\"", "").lines()[1..].map(line => Text(line)).sorted() == rows
+  desk.close()
 }

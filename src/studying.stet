@@ -8,7 +8,9 @@ import ./state { State, Student }
 import ./taking { Phase }
 
 pub data OwnTeam { name: Text, members: List<Text> }
-pub data OwnQuiz { key id: Text, title: Text, phase: Phase }
+
+// `other_team` names the student's team in this quiz, unless that's their team in the class.
+pub data OwnQuiz { key id: Text, title: Text, phase: Phase, other_team: Text? }
 
 pub data JoinedClass {
   key id: Text,
@@ -31,9 +33,15 @@ export query joined(user: User, db: State) -> List<JoinedClass> {
 // The newest comes first.
 fn own_quizzes(db: State, user: User, class_id: Str) -> List<OwnQuiz> {
   ids = db.quizzes.all_with_key(it => it.class, class_id).reversed().keys()
+  team_id = db.students.get((class_id, user.id))?.team_id
   ids.filter_map(id => {
     seat = try access.find_seat(db, user, id)
-    some(OwnQuiz { id, title: seat.quiz.title, phase: taking.phase_of(db, seat) })
+    some(OwnQuiz {
+      id,
+      title: seat.quiz.title,
+      phase: taking.phase_of(db, seat),
+      other_team: if seat.team_id == team_id { none } else { seat.sheet.team_name },
+    })
   })
 }
 

@@ -59,7 +59,10 @@ view JoinedCard(joined: JoinedClass) {
 
 view OwnQuizRow(quiz: OwnQuiz) {
   <li>
-    <div><h3><a href="/take/{quiz.id}">{quiz.title}</a></h3></div>
+    <div>
+      <h3><a href="/take/{quiz.id}">{quiz.title}</a></h3>
+      if quiz.other_team is some(name) { <small>"with {name}"</small> }
+    </div>
     match quiz.phase {
       :alone => <span class="badge warning">"Answer alone"</span>
       :waiting => <span class="badge">"Waiting for your team"</span>

@@ -3,13 +3,31 @@ import avatar { Avatar }
 import icons { Icon }
 import widgets/dialog
 import widgets/menus
+import widgets/toasts
 import ../../src/quizzes { TaughtQuiz }
 import ../../src/running { MemberProgress, Progress, TeamProgress }
 import ./quiz_layout { QuizLayout }
 
+data Move { member: MemberProgress, to: TeamProgress }
+
 view ProgressScreen(quiz_id: Text) at "/quizzes/{quiz_id}/progress" in QuizLayout {
   live quiz = await Server.quizzes.one(quiz_id)
   live progress = await Server.running.progress(quiz_id)
+
+  // This is here because a move takes the member's row away.
+  action move(chosen: Move) {
+    overlap if running
+
+    Move { member, to } = chosen
+    if member.has_seen_tries {
+      detail = "They've seen a team's tries, and may know answers that {to.name} haven't found."
+      if not await dialog.confirm("Move {member.name}?", detail, accept: "Move them") { return }
+    }
+
+    await Server.running.move_student(quiz_id, to.id, member.id)
+    toasts.show("{member.name} is with {to.name} for this quiz.")
+    Window.focus("move-{member.id}")
+  }
 
   <Totals teams={@progress.teams} question_count={@quiz.question_count}/>
   <p class="muted">"{@progress.appeal_count.with_noun("appeal has", "appeals have")} come in."</p>
@@ -17,7 +35,7 @@ view ProgressScreen(quiz_id: Text) at "/quizzes/{quiz_id}/progress" in QuizLayou
     <Latecomers quiz_id={quiz_id} progress={@progress}/>
   }
   <ul class="tiles teams">
-    for team in @progress.teams { <TeamCard quiz={@quiz} team={team}/> }
+    for team in @progress.teams { <TeamCard quiz={@quiz} team={team} teams={@progress.teams} on.move={move(value)}/> }
   </ul>
 }
 
@@ -67,7 +85,9 @@ view AddToTeam(quiz_id: Text, team: TeamProgress, student_id: Text) {
   </menus.MenuItem>
 }
 
-view TeamCard(quiz: TaughtQuiz, team: TeamProgress) {
+view TeamCard(quiz: TaughtQuiz, team: TeamProgress, teams: List<TeamProgress>, on.move: Move) {
+  live others = teams.filter(other => other.id != team.id)
+
   <li class="card team" aria-label={team.name}>
     <header>
       <h2>{team.name}</h2>
@@ -82,7 +102,13 @@ view TeamCard(quiz: TaughtQuiz, team: TeamProgress) {
       }
     </header>
     <ul>
-      for member in team.members { <MemberRow quiz={quiz} team={team} member={member}/> }
+      for member in team.members {
+        <MemberRow quiz={quiz} team={team} member={member}>
+          if quiz.stage == :open and member.is_in_class and not @others.is_empty() {
+            <MoveMenu member={member} others={@others} on.move={on.move(value)}/>
+          }
+        </MemberRow>
+      }
     </ul>
     <footer>
       <progress
@@ -95,7 +121,7 @@ view TeamCard(quiz: TaughtQuiz, team: TeamProgress) {
   </li>
 }
 
-view MemberRow(quiz: TaughtQuiz, team: TeamProgress, member: MemberProgress) {
+view MemberRow(quiz: TaughtQuiz, team: TeamProgress, member: MemberProgress, children: view()) {
   live is_excused = member.standing == :excused
   live verb = if @is_excused { "Wait for" } else { "Excuse" }
   live may_change = quiz.stage == :open
@@ -135,5 +161,16 @@ view MemberRow(quiz: TaughtQuiz, team: TeamProgress, member: MemberProgress) {
         if @is_excused { "Wait for them" } else { "Excuse" }
       </button>
     }
+    children()
   </li>
+}
+
+// Every other team is offered, and the server says why if the move can't be made.
+view MoveMenu(member: MemberProgress, others: List<TeamProgress>, on.move: Move) {
+  <menus.Menu id="move-{member.id}" aria-label="Move {member.name}" data-tip="Move to another team" class="icon small">
+    view label() { <Icon name={icons.arrow_right_left}/> }
+    for to in others {
+      <menus.MenuItem on.click={on.move(Move { member, to })}>"Move to {to.name}"</menus.MenuItem>
+    }
+  </menus.Menu>
 }

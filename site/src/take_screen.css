@@ -1,5 +1,6 @@
 .taking { width: 100%; max-width: 44rem; margin-inline: auto }
-h1 { margin-top: -1rem; outline: none; scroll-margin-top: 12rem }
+hgroup { margin-top: -1rem; overflow-wrap: anywhere }
+h1 { outline: none; scroll-margin-top: 12rem }
 
 .steps { display: grid; grid-template-columns: repeat(3, 1fr); gap: 0.4rem; margin-top: -0.5rem; padding: 0 }
 .steps li { --tone: var(--right); display: flex; align-items: center; gap: 0.4rem; margin: 0; padding-top: 0.5rem; border-top: 5px solid var(--border); color: var(--muted-foreground) }

@@ -27,7 +27,10 @@ view TakeScreen(quiz_id: Text) at "/take/{quiz_id}" in Shell {
   <title>{@quiz.title}</title>
   <div class="stack roomy taking">
     <BackLink href="/" label="Your classes"/>
-    <h1 id="quiz-title" tabindex="-1">{@quiz.title}</h1>
+    <hgroup>
+      <h1 id="quiz-title" tabindex="-1">{@quiz.title}</h1>
+      <p aria-live="polite">"with {@quiz.team_name}"</p>
+    </hgroup>
     <Steps phase={@phase}/>
     match @phase {
       :alone => <AlonePaper quiz={@quiz}/>

@@ -60,7 +60,7 @@ pub view TeamBoard(class_id: Text, roster: Roster) {
     }
   </div>
   <p class="muted">
-    "Drag a student to move them. A quiz that's already open keeps the teams that it began with."
+    "Drag a student to move them. To move them in a quiz that's already open, use its Progress tab."
   </p>
 }
 
