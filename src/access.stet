@@ -198,6 +198,13 @@ pub fn Seat.check_has_choice(self, db: State, question: Size, choice: Size) {
   fail calls.invalid("That isn't one of the choices.")
 }
 
+// A student may be moved while a try or an appeal is on its way, and it mustn't go to their new
+// team. A page that was loaded before there were moves doesn't say which team it showed.
+pub fn Seat.check_still_on(self, team_seen: Text?) {
+  if team_seen is none or team_seen == @team_id { return }
+  fail calls.invalid("You've been moved to {@sheet.team_name}. That was for your old team, so it wasn't saved.")
+}
+
 // ## Email addresses
 
 pub fn student_email(

@@ -19,9 +19,11 @@ export mutation send(
   question: Size,
   choice: Size,
   reason: Reason,
+  team_seen: Text? = none,
 ) {
   claim succeeds == any team_id: Text {
     facts.standing_of(old db, quiz_id, team_id, user.id) is not none
+      and facts.is_meant_for(team_seen, team_id)
       and may_appeal(old db, (quiz_id, team_id, question), choice)
   }
 
@@ -38,6 +40,7 @@ export mutation send(
 
   seat = access.seat(db, user, quiz_id)
   seat.quiz.check_is_open()
+  seat.check_still_on(team_seen)
   if not seat.sheet.is_solved(question) {
     fail calls.invalid("Your team can appeal once it has found the answer to that question.")
   }

@@ -44,6 +44,11 @@ pub spec fn standing_of(db: State, quiz_id: Str, team_id: Str, student_id: Str) 
   (try db.sheets.row((quiz_id, team_id))).members.get(student_id)
 }
 
+// Whether a call is meant for this team, given the one that it names, if any.
+pub spec fn is_meant_for(team_seen: Text?, team_id: Str) -> Bool {
+  if team_seen is some(named) { named == team_id } else { true }
+}
+
 pub spec fn is_on_a_team(db: State, quiz_id: Str, student_id: Str) -> Bool {
   any team_id: Text {
     db.sheets.row((quiz_id, team_id)) is some(saved) and saved.members.has(student_id)

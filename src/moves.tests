@@ -321,6 +321,59 @@ test "a teacher is warned before moving someone who has seen a team's tries" wit
   })
 }
 
+// The Otters and the Herons have each missed the first question with A, and then solved it.
+fn level_teams() -> Lesson {
+  lesson = Lesson()
+  Lesson { room, quiz, .. } = lesson
+  for client in [room.ann, room.bo, room.cy, room.di] { hand_in_with(client, quiz, "---") }
+  for client in [room.ann, room.cy] { try_choices(client, quiz, "AB") }
+  lesson
+}
+
+const moved_to_herons =
+  "You've been moved to Herons. That was for your old team, so it wasn't saved."
+
+test "a choice that was picked for the old team spends no try of the new one" with test_tabs {
+  has_pressed = each(false, true)
+  play(() => {
+    Lesson { room, quiz, .. } = level_teams()
+    bo = room.bo.open_tab("/take/{quiz}")
+    bo.click("Tick")
+    if has_pressed {
+      bo.set_network(:late_request(2s))
+      bo.click("Try B for the team")
+    }
+
+    room.move(quiz, "bo", "Herons")
+    wait(10s)
+    expect bo.is_visible("with Herons") and not bo.is_checked("Tick")
+    expect bo.has_text(css("body"), moved_to_herons) == has_pressed
+    for client in [room.ann, room.cy] {
+      expect client.send(Server.taking.quiz(quiz)).try_count == 2
+    }
+  })
+}
+
+test "an appeal that was begun for the old team isn't sent for the new one" with test_tabs {
+  play(() => {
+    Lesson { room, quiz, .. } = level_teams()
+    bo = room.bo.open_tab("/take/{quiz}")
+    bo.click("Appeal A on question 1")
+    bo.type("Why should it count?", "Some sharks bear live young.")
+    room.move(quiz, "bo", "Herons")
+    wait(2s)
+    bo.click("Send appeal")
+    expect bo.has_text(css("dialog"), moved_to_herons)
+    expect bo.value("Why should it count?") == "Some sharks bear live young."
+    expect room.tess.send(Server.running.progress(quiz)).appeal_count == 0
+
+    for target in ["Cancel", "Appeal A on question 1"] { bo.click(target) }
+    bo.type("Why should it count?", "We agree.")
+    bo.click("Send appeal")
+    expect room.cy.send(Server.taking.quiz(quiz)).questions[0].appeal?.by == "bo"
+  })
+}
+
 test "a move is only offered for a student of the class, while the quiz is open" with test_tabs {
   play(() => {
     lesson = Lesson()

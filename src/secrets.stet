@@ -55,8 +55,8 @@ pub fn hides_the_key(
 pub type Write =
   | answer(question: Size, choice: Size)
   | hand_in(Seen<List<Size?>>)
-  | try_choice(question: Size, choice: Size, tries_seen: Size)
-  | appeal(question: Size, choice: Size, reason: Reason)
+  | try_choice(question: Size, choice: Size, tries_seen: Size, team_seen: Text?)
+  | appeal(question: Size, choice: Size, reason: Reason, team_seen: Text?)
 
 // Nor does the key decide whether a write is refused, or in what words. So a student can't test a
 // choice without spending a try on it.
@@ -93,10 +93,10 @@ fn dry_run(take db: State, user: User, quiz_id: Str, write: Write) {
     // allow(lost-edit): only the reply is compared
     :answer(question, choice) => alone.answer(user, edit db, quiz_id, question, choice)
     :hand_in(seen) => alone.hand_in(user, edit db, quiz_id, seen)
-    :try_choice(question, choice, tries_seen) =>
-      together.try_choice(user, edit db, quiz_id, question, choice, tries_seen)
-    :appeal(question, choice, reason) =>
-      appeals.send(user, edit db, quiz_id, question, choice, reason)
+    :try_choice(question, choice, tries_seen, team_seen) =>
+      together.try_choice(user, edit db, quiz_id, question, choice, tries_seen, team_seen)
+    :appeal(question, choice, reason, team_seen) =>
+      appeals.send(user, edit db, quiz_id, question, choice, reason, team_seen)
   }
 }
 

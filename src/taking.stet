@@ -35,6 +35,7 @@ pub data ShownQuiz {
   is_open: Bool,
   phase: Phase,
   standing: Standing,
+  team_id: Text,
   team_name: Text,
   team: List<Teammate>,
   questions: List<ShownQuestion>,
@@ -71,6 +72,7 @@ export query quiz(user: User, db: State, quiz_id: Text) -> ShownQuiz {
     is_open: seat.quiz.stage == :open,
     phase: phase_of(db, seat),
     standing: seat.standing,
+    team_id: seat.team_id,
     team_name: seat.sheet.team_name,
     team: seat.sheet.members.map((id, standing) => Teammate {
       id,

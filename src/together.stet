@@ -8,7 +8,8 @@ import ./facts
 import ./sheet { Refusal, Sheet, Try }
 import ./state { State }
 
-// `tries_seen` is how many tries the whole sheet showed when the student picked this choice.
+// `tries_seen` is how many tries the whole sheet showed when the student picked this choice, and
+// `team_seen` is whose sheet that was.
 export mutation try_choice(
   user: User,
   edit db: State,
@@ -16,6 +17,7 @@ export mutation try_choice(
   question: Size,
   choice: Size,
   tries_seen: Size,
+  team_seen: Text? = none,
 ) {
   // No saved sheet changes unless it had just the tries that the student saw, and then it gains
   // one. So of two presses that saw the same sheet, the second changes nothing.
@@ -26,6 +28,7 @@ export mutation try_choice(
 
   claim succeeds == any team_id: Text {
     facts.standing_of(old db, quiz_id, team_id, user.id) is not none
+      and facts.is_meant_for(team_seen, team_id)
       and may_try(old db, quiz_id, team_id, question, choice, tries_seen)
   }
 
@@ -45,6 +48,7 @@ export mutation try_choice(
 
   seat = access.seat(db, user, quiz_id)
   seat.quiz.check_is_open()
+  seat.check_still_on(team_seen)
   seat.check_has_choice(db, question, choice)
   seat.spend_try(edit db, question, choice, tries_seen) catch refusal {
     fail calls.invalid(explain(db, seat.sheet, refusal))

@@ -24,7 +24,7 @@ pub view Review(quiz: ShownQuiz, score: OwnScore, on.appeal: WrongTry) {
   </dl>
   for question in quiz.questions {
     <SheetQuestion question={question}>
-      <TeamAppeal question={question} is_quiz_open={quiz.is_open} on.appeal={on.appeal(value)}/>
+      <TeamAppeal question={question} quiz={quiz} on.appeal={on.appeal(value)}/>
     </SheetQuestion>
   }
 }

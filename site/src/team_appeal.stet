@@ -6,21 +6,21 @@ import ../../src/appeals
 import ../../src/taking { ShownQuestion, ShownQuiz }
 import ./appeal_text { AppealText }
 
-pub data WrongTry { question: Size, choice: Size }
+pub data WrongTry { team_id: Text, question: Size, choice: Size }
 
-pub view TeamAppeal(question: ShownQuestion, is_quiz_open: Bool, on.appeal: WrongTry) {
+pub view TeamAppeal(question: ShownQuestion, quiz: ShownQuiz, on.appeal: WrongTry) {
   live misses =
     question.tries.map(it => it.choice).filter(it => it != question.solution?.right).sorted()
 
   if question.appeal is some(sent) {
     <AppealText heading="Your team appealed {letter(sent.choice)}" appeal={sent}/>
-  } else if is_quiz_open and question.solution is not none and not @misses.is_empty() {
+  } else if quiz.is_open and question.solution is not none and not @misses.is_empty() {
     <div class="row">
       for choice in @misses {
         <button
           class="small"
           aria-label="Appeal {letter(choice)} on question {question.position + 1}"
-          on.click={on.appeal(WrongTry { question: question.position, choice })}
+          on.click={on.appeal(WrongTry { team_id: quiz.team_id, question: question.position, choice })}
         >
           <Icon name={icons.scale}/>"Appeal {letter(choice)}"
         </button>
@@ -36,7 +36,7 @@ pub view AppealDialog(quiz: ShownQuiz, tried: WrongTry, on.close) {
     <form
       key={@heading}
       on.submit={
-        await Server.appeals.send(quiz.id, tried.question, tried.choice, form)
+        await Server.appeals.send(quiz.id, tried.question, tried.choice, form, team_seen: tried.team_id)
         await on.close()
       }
     >

@@ -7,15 +7,16 @@ import ../../src/together
 import ./accepted { AcceptedBadge }
 import ./team_appeal { TeamAppeal, WrongTry }
 
-// A choice that this student has picked and not yet tried, and how many tries the sheet had then.
-data Pick { question: Size, choice: Size, tries_seen: Size }
+// A choice that this student has picked and not yet tried, on which team's sheet, and how many
+// tries that had then.
+data Pick { question: Size, choice: Size, tries_seen: Size, team_id: Text }
 
 pub view TeamSheet(quiz: ShownQuiz, on.appeal: WrongTry) {
   var last_pick: Pick? = none
 
   // A teammate's try drops the pick, so that someone whose finger is already on its way down
-  // doesn't spend a second one.
-  live pick = if @last_pick?.tries_seen == quiz.try_count { @last_pick } else { none }
+  // doesn't spend a second one. So does a move to another team.
+  live pick = if @last_pick?.tries_seen == quiz.try_count and @last_pick?.team_id == quiz.team_id { @last_pick } else { none }
   live solved = quiz.questions.count(question => question.points is not none)
 
   <p class="muted">
@@ -30,13 +31,14 @@ pub view TeamSheet(quiz: ShownQuiz, on.appeal: WrongTry) {
         question: question.position,
         choice: value,
         tries_seen: quiz.try_count,
+        team_id: quiz.team_id,
       }}
       on.press={
         chosen = @pick else return
-        await Server.together.try_choice(quiz.id, chosen.question, chosen.choice, chosen.tries_seen)
+        await Server.together.try_choice(quiz.id, chosen.question, chosen.choice, chosen.tries_seen, chosen.team_id)
       }
     >
-      <TeamAppeal question={question} is_quiz_open={quiz.is_open} on.appeal={on.appeal(value)}/>
+      <TeamAppeal question={question} quiz={quiz} on.appeal={on.appeal(value)}/>
     </SheetQuestion>
   }
   <div class="dock" role="status">
