@@ -43,6 +43,11 @@ fieldset[name=code] { display: contents }
 .back { display: inline-flex; align-items: center; gap: 0.35rem; width: fit-content; margin-bottom: -1rem; color: var(--muted-foreground); text-decoration: none }
 .back:hover { color: var(--primary-text) }
 
+/* A quiz's five tabs fit a phone, and wrap if its text is enlarged. */
+@media (max-width: 26rem) {
+  .quiz-tabs { flex-wrap: wrap; justify-content: space-between; column-gap: 0.4rem }
+}
+
 .stack > :not(dialog), .quiz-rows h3 { margin-block: 0 }
 .stack.roomy { gap: 1.75rem }
 .prompt { font-family: var(--font-sans); font-weight: 600; line-height: 1.35; text-wrap: wrap }

@@ -451,3 +451,25 @@ fn Lesson.check_results(self) {
   expect file.replace("\"", "").lines()[1..].map(line => Text(line)).sorted() == rows
   desk.close()
 }
+
+test "on a phone, all five tabs show whole, and a student can be moved" with test_tabs {
+  play(() => {
+    lesson = Lesson()
+    lesson.room.set_excused(lesson.quiz, "gus", true)
+    desk = lesson.desk()
+    desk.resize(390, 800)
+    for label in ["Results", "Scores", "Questions", "Appeals", "Progress"] {
+      desk.click(role(:tab, label))
+      boxes = desk.bounding_boxes(role(:tab))
+      expect boxes.size == 5 and not desk.overflows_horizontally(css("[role=tablist]"))
+      expect boxes.all(box => box.x >= 0.0 and box.x + box.width <= 390.0 and box.y == boxes[0].y)
+      expect not desk.overflows_horizontally(role(:tab, label))
+    }
+
+    move_on(desk, "bo", "Herons")
+    expect teams_in(lesson.room, lesson.quiz) == ["ann", "cy di bo", "flo gus"]
+    for part in ["html", "[aria-label=Herons]", "[aria-label=Foxes]"] {
+      expect not desk.overflows_horizontally(css(part))
+    }
+  })
+}

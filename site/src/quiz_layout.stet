@@ -52,6 +52,7 @@ pub view QuizLayout(quiz_id: Text, children: view()) at "/quizzes/{quiz_id}" in 
   } else {
     <tabs.Tabs
       id="quiz"
+      class="quiz-tabs"
       aria-label="This quiz"
       items={QuizTab.all}
       selected={@tab}
