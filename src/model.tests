@@ -37,6 +37,7 @@ type Step =
   | hand_in(Who)
   | set_excused(Who, Bool)
   | add_ed(Side, Bool)
+  | move(Who, Side)
   | press(Who, Position, Choice)
   | appeal(Who, Position, Choice)
   | close
@@ -45,10 +46,13 @@ type Step =
 
 // ## The model
 
+// A team lists its members in the order of `arrival`.
 data Member {
   who: Who,
   side: Side,
+  arrival: Int,
   standing: Standing = :answering,
+  has_left_begun_team: Bool = false,
   answers: List<Size?> = [none, none, none],
 }
 
@@ -57,6 +61,7 @@ data Plea { by: Who, side: Side, question: Int, choice: Int, is_declined: Bool =
 
 data Model {
   members: List<Member>,
+  arrivals: Int = 4,
   presses: List<Press> = [],
   pleas: List<Plea> = [],
   is_closed: Bool = false,
@@ -84,7 +89,9 @@ fn Model.status(self, plea: Plea) -> Status {
   if plea.is_declined { :declined("No.") } else { :waiting }
 }
 
-fn Model.team(self, side: Side) -> List<Member> { @members.filter(it => it.side == side) }
+fn Model.team(self, side: Side) -> List<Member> {
+  @members.filter(it => it.side == side).sorted_by(it => it.arrival)
+}
 
 fn Model.tried(self, side: Side, question: Int) -> List<Press> {
   @presses.filter(it => it.side == side and it.question == question)
@@ -126,9 +133,8 @@ fn Model.apply(edit self, step: Step) -> Bool {
     }
     :set_excused(who, is_excused) => {
       member = @members.get(Int(who)) else return false
-      if member.standing == :finished or (not is_excused and @has_begun(member.side)) {
-        return false
-      }
+      has_seen_tries = @has_begun(member.side) or member.has_left_begun_team
+      if member.standing == :finished or (not is_excused and has_seen_tries) { return false }
 
       @members[Int(who)].standing = if is_excused { :excused } else { :answering }
     }
@@ -137,8 +143,25 @@ fn Model.apply(edit self, step: Step) -> Bool {
       @members.push(Member {
         who: :ed,
         side,
+        arrival: @arrivals,
         standing: if is_excused { :excused } else { :answering },
       })
+
+      @arrivals += 1
+    }
+    :move(who, side) => {
+      member = copy @members.get(Int(who)) else return false
+      if member.side == side { return true }
+      if @team(member.side).size == 1 { return false }
+      if member.standing == :answering and @has_begun(side) { return false }
+      @members[Int(who)] = Member {
+        ..member,
+        side,
+        arrival: @arrivals,
+        has_left_begun_team: member.has_left_begun_team or @has_begun(member.side),
+      }
+
+      @arrivals += 1
     }
     :press(who, question, choice) => {
       member = @members.get(Int(who)) else return false
@@ -183,7 +206,13 @@ fn Lesson.new() -> Lesson {
     quiz: room.open_quiz(),
     clients: [room.ann, room.bo, room.cy, room.di, room.newcomer("ed")],
     room,
-    model: Model { members: Who.all[..4].map(who => Member { who, side: Side.all[Int(who) / 2] }) },
+    model: Model {
+      members: Who.all[..4].map(who => Member {
+        who,
+        side: Side.all[Int(who) / 2],
+        arrival: Int(who),
+      }),
+    },
   }
 }
 
@@ -214,6 +243,7 @@ fn Lesson.send(self, step: Step) -> scenarios.Reply {
         is_excused,
       )
     )
+    :move(who, side) => @room.tess.post_call(@room.moving(@quiz, who.name, side.title))
     :press(who, question, choice) => {
       seen = @model.presses.count(it => @model.members.get(Int(who))?.side == it.side)
       @clients[Int(who)].post_call(Server.together.try_choice(@quiz, question, choice, seen))
@@ -231,6 +261,7 @@ fn Lesson.send(self, step: Step) -> scenarios.Reply {
 
 fn Lesson.check_student(self, member: Member) {
   (shown, side) = (@clients[Int(member.who)].send(Server.taking.quiz(@quiz)), member.side)
+  expect shown.team_name == side.title
   expect shown.phase == @model.phase(member) and shown.standing == member.standing
   expect shown.team.map(it => (it.name, it.standing))
     == @model.team(side).map(it => (Text(it.who.name), it.standing))
@@ -318,6 +349,8 @@ fn any_step(minute: Int) -> Step {
   }
 }
 
+fn any_move() -> Step { :move(sim.one_of(Who.all), sim.one_of(Side.all)) }
+
 // An appeal or a ruling, whether or not the quiz is at the stage for it.
 fn any_argument() -> Step {
   (question, choice) = (Position(Sim.below(3)), Choice(Sim.below(4)))
@@ -334,6 +367,7 @@ test "everyone is shown what a plain model of the lesson says" (_seed: sim.Seed)
     var lesson = Lesson()
     for minute in 0..20 + Sim.below(120) {
       lesson.run(any_step(minute))
+      if Sim.below(8) == 0 { lesson.run(any_move()) }
       if minute > 40 { lesson.run(any_argument()) }
       if minute % 10 == 0 { lesson.check_screens() }
     }
@@ -347,6 +381,7 @@ test "everyone is shown what a plain model of the lesson says" (_seed: sim.Seed)
     kill()
     start([])
     for _ in 0..10 { lesson.run(any_step(40)) }
+    lesson.run(any_move())
     lesson.check_screens()
   })
 }
