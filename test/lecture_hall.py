@@ -174,6 +174,40 @@ def check_most_appeals(teacher, class_id, students, teams):
     teacher.call("quizzes/delete", quiz_id=quiz, seen_stage="closed")
 
 
+def move(teacher, **sent):
+    try:
+        teacher.call("running/move_student", **sent)
+        return True
+    except Refused as refusal:
+        assert "is full" in str(refusal), refusal
+        return False
+
+
+def check_most_moves(teacher, class_id, students):
+    """Makes one free place, and uses it to move seven of each team to another while they all answer."""
+    spare = teacher.call("teams/add", class_id=class_id)
+    first = teacher.call("teams/roster", class_id=class_id)["students"][0]
+    teacher.call("teams/place", class_id=class_id, student_id=first["id"], team_id=spare)
+    quiz = write_quiz(teacher, class_id)
+    teacher.call("running/open", quiz_id=quiz)
+    teams = sorted(teacher.call("running/progress", quiz_id=quiz)["teams"], key=lambda team: len(team["members"]))[1:]
+    assert not move(teacher, quiz_id=quiz, team_id=teams[1]["id"], student_id=teams[2]["members"][0]["id"])
+
+    expected = {first["id"]: spare}
+    with ThreadPoolExecutor(1) as pool:
+        answering = pool.submit(at_once, lambda student: answer_alone(student, quiz), students)
+        for place in range(TEAM_SIZE - 1):
+            for to, team in zip(teams, teams[1:] + teams[:1]):
+                student_id = team["members"][place]["id"]
+                assert move(teacher, quiz_id=quiz, team_id=to["id"], student_id=student_id)
+                expected[student_id] = to["id"]
+        answering.result()
+
+    expected |= {team["members"][-1]["id"]: team["id"] for team in teams[1:]}
+    listed = [(it["id"], team["id"], it["right"]) for team in teacher.call("results/of_quiz", quiz_id=quiz)["teams"] for it in team["members"]]
+    assert sorted(listed) == sorted((student_id, team_id, 25) for student_id, team_id in expected.items())
+
+
 def hold_lecture():
     teacher = Person()
     teacher.call("account/sign_in", email="admin@example.com", password=PASSWORD)
@@ -202,6 +236,7 @@ def hold_lecture():
         assert teacher.call("emails/of_student", class_id=class_id, student_id=member["id"]) == email
 
     check_most_appeals(teacher, class_id, students, teams.values())
+    check_most_moves(teacher, class_id, students)
 
 
 def main():
