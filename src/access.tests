@@ -73,6 +73,10 @@ fn set_up_class(name: Str) -> Customer {
   for client in [student, leaver] { client.send(Server.studying.join(code)) }
   teacher.send(Server.teams.deal(class_id, 4))
   latecomer.send(Server.studying.join(code))
+  ((rival, rival_id), other_team) =
+    (invited("rival-{name}"), teacher.send(Server.teams.add(class_id)))
+  rival.send(Server.studying.join(code))
+  teacher.send(Server.teams.place(class_id, rival_id, other_team))
 
   // The first quiz stays a draft. The student is answering the second, and has begun the third's
   // sheet. They have a try to appeal in the fourth and the fifth, which gets closed. The draft is
@@ -94,6 +98,10 @@ fn set_up_class(name: Str) -> Customer {
   }
 
   teacher.send(Server.running.set_excused(quizzes[1], team_id, student_id, false))
+  for to in [other_team, team_id] {
+    teacher.send(Server.running.move_student(quizzes[1], to, student_id))
+  }
+
   _ = student.send(Server.studying.joined())
   _ = teacher.send(Server.emails.of_student(class_id, student_id))
   teacher.send(Server.writing.add(quizzes[0], three_questions[1]))
@@ -279,6 +287,27 @@ test "a student can't tell what another team has tried" {
     )
 
     pose_as_teacher(room, room.cy, quiz)
+  })
+}
+
+test "a student who has been moved can't tell what their old team tries next" {
+  set_time_limit(10m)
+  two_worlds.run(play, worlds => {
+    room = classroom()
+    quiz = room.open_quiz()
+    for client in [room.ann, room.bo] { hand_in_with(client, quiz, "---") }
+    try_choices(room.bo, quiz, "C")
+    room.move(quiz, "bo", "Herons")
+    _ = worlds.secretly_either(
+      owner: room.ann,
+      outsiders: [room.bo],
+      () => room.ann.post_call(Server.together.try_choice(quiz, 0, 0, 1)),
+      () => room.ann.post_call(Server.together.try_choice(quiz, 0, 1, 1)),
+    )
+
+    expect room.bo.send(Server.together.try_choice(quiz, 0, 1, 2, room.team_id("Otters"))) fails e
+      and e.message.starts_with("You've been moved")
+    pose_as_teacher(room, room.bo, quiz)
   })
 }
 
