@@ -202,7 +202,9 @@ pub fn Seat.check_has_choice(self, db: State, question: Size, choice: Size) {
 // team. A page that was loaded before there were moves doesn't say which team it showed.
 pub fn Seat.check_still_on(self, team_seen: Text?) {
   if team_seen is none or team_seen == @team_id { return }
-  fail calls.invalid("You've been moved to {@sheet.team_name}. That was for your old team, so it wasn't saved.")
+  fail calls.invalid(
+    "You've been moved to {@sheet.team_name}. That was for your old team, so it wasn't saved."
+  )
 }
 
 // ## Email addresses

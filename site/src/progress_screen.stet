@@ -35,7 +35,9 @@ view ProgressScreen(quiz_id: Text) at "/quizzes/{quiz_id}/progress" in QuizLayou
     <Latecomers quiz_id={quiz_id} progress={@progress}/>
   }
   <ul class="tiles teams">
-    for team in @progress.teams { <TeamCard quiz={@quiz} team={team} teams={@progress.teams} on.move={move(value)}/> }
+    for team in @progress.teams {
+      <TeamCard quiz={@quiz} team={team} teams={@progress.teams} on.move={move(value)}/>
+    }
   </ul>
 }
 
@@ -167,7 +169,12 @@ view MemberRow(quiz: TaughtQuiz, team: TeamProgress, member: MemberProgress, chi
 
 // Every other team is offered, and the server says why if the move can't be made.
 view MoveMenu(member: MemberProgress, others: List<TeamProgress>, on.move: Move) {
-  <menus.Menu id="move-{member.id}" aria-label="Move {member.name}" data-tip="Move to another team" class="icon small">
+  <menus.Menu
+    id="move-{member.id}"
+    aria-label="Move {member.name}"
+    data-tip="Move to another team"
+    class="icon small"
+  >
     view label() { <Icon name={icons.arrow_right_left}/> }
     for to in others {
       <menus.MenuItem on.click={on.move(Move { member, to })}>"Move to {to.name}"</menus.MenuItem>

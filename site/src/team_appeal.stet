@@ -20,7 +20,11 @@ pub view TeamAppeal(question: ShownQuestion, quiz: ShownQuiz, on.appeal: WrongTr
         <button
           class="small"
           aria-label="Appeal {letter(choice)} on question {question.position + 1}"
-          on.click={on.appeal(WrongTry { team_id: quiz.team_id, question: question.position, choice })}
+          on.click={on.appeal(WrongTry {
+            team_id: quiz.team_id,
+            question: question.position,
+            choice,
+          })}
         >
           <Icon name={icons.scale}/>"Appeal {letter(choice)}"
         </button>
@@ -36,7 +40,13 @@ pub view AppealDialog(quiz: ShownQuiz, tried: WrongTry, on.close) {
     <form
       key={@heading}
       on.submit={
-        await Server.appeals.send(quiz.id, tried.question, tried.choice, form, team_seen: tried.team_id)
+        await Server.appeals.send(
+          quiz.id,
+          tried.question,
+          tried.choice,
+          form,
+          team_seen: tried.team_id,
+        )
         await on.close()
       }
     >

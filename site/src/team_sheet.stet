@@ -16,7 +16,12 @@ pub view TeamSheet(quiz: ShownQuiz, on.appeal: WrongTry) {
 
   // A teammate's try drops the pick, so that someone whose finger is already on its way down
   // doesn't spend a second one. So does a move to another team.
-  live pick = if @last_pick?.tries_seen == quiz.try_count and @last_pick?.team_id == quiz.team_id { @last_pick } else { none }
+  live pick = if @last_pick?.tries_seen == quiz.try_count and @last_pick?.team_id == quiz.team_id {
+    @last_pick
+  } else {
+    none
+  }
+
   live solved = quiz.questions.count(question => question.points is not none)
 
   <p class="muted">
@@ -35,7 +40,9 @@ pub view TeamSheet(quiz: ShownQuiz, on.appeal: WrongTry) {
       }}
       on.press={
         chosen = @pick else return
-        await Server.together.try_choice(quiz.id, chosen.question, chosen.choice, chosen.tries_seen, chosen.team_id)
+        await Server.together.try_choice(
+          quiz.id, chosen.question, chosen.choice, chosen.tries_seen, chosen.team_id,
+        )
       }
     >
       <TeamAppeal question={question} quiz={quiz} on.appeal={on.appeal(value)}/>
