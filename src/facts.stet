@@ -44,6 +44,11 @@ pub spec fn standing_of(db: State, quiz_id: Str, team_id: Str, student_id: Str) 
   (try db.sheets.row((quiz_id, team_id))).members.get(student_id)
 }
 
+// Like `standing_of`, but a student keeps this once they're removed from the class.
+pub spec fn place_on(db: State, key: (Text, Text), student_id: Str) -> Standing? {
+  (try db.sheets.row(key)).members.get(student_id)
+}
+
 // Whether a call is meant for this team, given the one that it names, if any.
 pub spec fn is_meant_for(team_seen: Text?, team_id: Str) -> Bool {
   if team_seen is some(named) { named == team_id } else { true }
@@ -118,6 +123,19 @@ pub spec fn excuses_nobody(before: State, after: State) -> Bool {
       if after.sheets.row(key) is some(now) and now.members.get(id) == :excused {
         before.sheets.row(key) is some(was) and was.members.get(id) == :excused
       }
+    }
+  }
+}
+
+// Whether there are the same sheets, with the same names and tries, and no other table changes.
+pub spec fn only_changes_members(before: State, after: State) -> Bool {
+  identical(after, State { ..before, sheets: after.sheets }) and every key: (Text, Text) {
+    if before.sheets.row(key) is some(was) {
+      after.sheets.row(key) is some(now)
+        and now.tries == was.tries
+        and now.team_name == was.team_name
+    } else {
+      after.sheets.row(key) is none
     }
   }
 }

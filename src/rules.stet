@@ -87,9 +87,9 @@ pub fn only_loses_to_moves(
 }
 
 // Whether each member who had seen tries, on whichever sheet, is still known to have, and so isn't
-// answering alone.
-pub fn remembers_who_saw_tries(before: State, quiz_id: Str, now: Sheet?) -> Bool {
-  later = now else return true
+// answering alone. The other rules only let a new sheet have students who were already answering.
+pub fn remembers_who_saw_tries(before: State, quiz_id: Str, was: Sheet?, now: Sheet?) -> Bool {
+  (some(_), some(later)) = (was, now) else return true
   later.members.all((id, standing) => {
     (_, earlier) = before.sheet_of(quiz_id, id) else return true
     not earlier.has_seen_tries(id) or (later.has_seen_tries(id) and standing != :answering)

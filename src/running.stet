@@ -90,6 +90,10 @@ export mutation open(user: User, edit db: State, quiz_id: Text) {
   db.quizzes.put(quiz_id, Quiz { ..quiz, stage: :open })
   class_teams = teams.teams_of(db, quiz.class_id)
   for done, team in class_teams {
+    invariant every key: (Text, Text) {
+      if (old db).sheets.row(key) is some(saved) { identical(db.sheets.row(key), some(saved)) }
+    }
+
     invariant every team_id: Text {
       every student_id: Text {
         facts.standing_of(db, quiz_id, team_id, student_id)
@@ -223,14 +227,43 @@ export mutation move_student(
   team_id: Text,
   student_id: Text,
 ) {
+  claim succeeds
+    == (is_in_charge(old db, user, quiz_id)
+      and is_in_class(old db, quiz_id, student_id)
+      and any from_id: Text { may_move(old db, quiz_id, student_id, from_id, team_id) })
+
+  // They're on this team alone, just as they were, and nobody else's place changes in any quiz.
+  claim every from_id: Text {
+    if succeeds and facts.place_on(old db, (quiz_id, from_id), student_id) is some(was) {
+      every key: (Text, Text) {
+        every id: Text {
+          facts.place_on(db, key, id)
+            == if key.0 != quiz_id or id != student_id {
+              facts.place_on(old db, key, id)
+            } else if key.1 == team_id {
+              some(was)
+            } else {
+              none
+            }
+        }
+      }
+    }
+  }
+
+  claim facts.only_changes_members(old db, db)
+  claim if facts.place_on(old db, (quiz_id, team_id), student_id) is not none {
+    identical(db, old db)
+  }
+
   var team = running_sheet(db, user, quiz_id, team_id)
   check_in_class(db, user, quiz_id, student_id)
-  if team.members.has(student_id) { return }
-
   (former_key, saved) = db.sheet_of(quiz_id, student_id)
     else fail calls.invalid("That student has no team in this quiz yet. Add them to one.")
+  if former_key.1 == team_id { return }
+
   var former = copy saved
   standing = former.members.get(student_id) else panic("the sheet was found by its member")
+  if former.members.size > max_team_size { panic("a quiz's teams are small") }
   if former.members.size == 1 {
     fail calls.invalid(
       "They're the last member of {former.team_name}, and a team keeps at least one."
@@ -268,6 +301,16 @@ spec fn is_in_charge(db: State, user: User, quiz_id: Str) -> Bool {
 
 spec fn is_in_class(db: State, quiz_id: Str, student_id: Str) -> Bool {
   db.quizzes.row(quiz_id) is some(quiz) and db.students.row((quiz.class_id, student_id)) is not none
+}
+
+spec fn may_move(db: State, quiz_id: Str, student_id: Str, from_id: Str, to_id: Str) -> Bool {
+  db.sheets.row((quiz_id, from_id)) is some(former)
+    and former.members.get(student_id) is some(standing)
+    and db.sheets.row((quiz_id, to_id)) is some(joined)
+    and (from_id == to_id
+      or (former.members.size > 1
+        and joined.members.size < max_team_size
+        and (standing != :answering or joined.tries.is_empty())))
 }
 
 spec fn is_placed(db: State, quiz_id: Str, team_id: Str, student_id: Str) -> Bool {

@@ -135,6 +135,10 @@ pub fn State.sheet_of(self, quiz_id: Str, student_id: Str) -> ((Text, Text), She
     }
   }
 
+  claim if result is some((key, found)) {
+    key.0 == quiz_id and identical(@sheets.row(key), some(found)) and found.members.has(student_id)
+  }
+
   @sheets.find(it => it.member, (quiz_id, student_id))
 }
 
@@ -300,7 +304,7 @@ pub State is saved_state.Stored {
 
     unaided = sheets.all_changes(
       before.sheets,
-      (key, _, now) => rules.remembers_who_saw_tries(before, key.0, now),
+      (key, was, now) => rules.remembers_who_saw_tries(before, key.0, was, now),
     )
     kept_unaided = tx.keeps_rule("nobody who has seen a try answers alone", unaided)
     proved require kept_unaided
