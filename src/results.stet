@@ -234,6 +234,7 @@ proof fn counts_by_saved_key(db: State, quiz_id: Str, team: TeamWork, key: [Righ
       == results_spec.own_score(db, (quiz_id, paper.student_id))
   }
 
+  // The code's key agrees with the saved rows, and both counts follow from that.
   prove every at, right in key {
     every choice: Size { right.has(choice) == facts.counts(db, quiz_id, at, choice) }
   }
