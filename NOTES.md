@@ -63,6 +63,7 @@ Results:
 - Latecomers don't form a new team. So if every team has begun, they get no score of their own, and if every team is full, they can't take part.
 - A student who is moved counts with their new team on every screen and in every result, and is listed last there. The tries and appeals that they made stay with the old team, in their name.
 - Moving someone to the team that they're on changes nothing, even if it's full. Any other move that can't be made is refused with the reason.
+- The teacher is asked to confirm before moving a student who has seen a team's tries.
 - Moving a student who is still answering to a team whose sheet is open, but has no try, makes that team wait again.
 - A try or an appeal that a student began for their old team is refused, and isn't made for the new one.
 - A student's quiz names their team in it. So does their list of quizzes, where that isn't their team in the class.

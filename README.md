@@ -2,7 +2,7 @@
 
 A quiz that each student takes alone, and then again with their team, to see whether the team does better than its best member.
 
-- **A teacher** creates a class, gives out its code, and drags students into teams or deals them at random. They type or paste a quiz, open it, follow the room, and excuse anyone who's away.
+- **A teacher** creates a class, gives out its code, and drags students into teams or deals them at random. They type or paste a quiz, open it, follow the room, and excuse anyone who's away. From Progress they can move a student to another team, for that quiz alone.
 - **Students** answer alone, with no results. When the whole team is ready, one shared sheet opens on all their screens, and they try choices until they find each answer, for fewer points each time.
 - **The results** put each team's first tries beside its members' scores, and list the questions where a member was right but the team first chose another. The scores have each student's email address, and download as CSV.
 - **A team can appeal** a wrong try while the quiz is open. Once it's closed, the teacher accepts the choice or declines the appeal under Appeals, or accepts any other choice under Questions. An accepted choice counts as right for the whole class, until it's taken back.
@@ -27,7 +27,9 @@ For every mutation, in `State.rules` (src/state.stet):
 - Only a student changes their own answers, and only until they hand in or are excused, or the quiz closes. Only they can hand in, which is final, and only their teacher can excuse them.
 - An appeal is only saved while the quiz is open, in the name of the member who sent it, for one of their team's wrong tries at a question that it has solved. A team has one for each question. It's never withdrawn, and only changes when the teacher declines it, once.
 - Only a class's own teacher accepts a choice, takes one back or declines an appeal, and only once the quiz is closed.
-- A team in a quiz has at most 8 members, latecomers included. In an open quiz, it never waits for someone who isn't in the class.
+- A student only leaves a team in a quiz when their teacher moves them to another of its teams, still answering, handed in or excused as they were.
+- A student who has been on a team that had made a try never goes back to answering alone, wherever they're moved.
+- A team in a quiz has 1 to 8 members, latecomers and moved students included. In an open quiz, it never waits for someone who isn't in the class.
 - Only a student puts themselves in a class, and only a class's students are put on its quizzes' teams.
 - A student who is removed from a class can't join it again until its code changes.
 - Only a class's own teacher changes it, its teams and its quizzes. A quiz never goes back a stage, and its questions don't change once it's open.
@@ -36,8 +38,9 @@ For every mutation, in `State.rules` (src/state.stet):
 For each step of a quiz:
 - An answer, a hand-in, a press, an excuse and a latecomer are each accepted just when NOTES.md allows. Each is saved as it was given, and changes nothing else (src/alone.stet, together.stet and running.stet).
 - The same goes for sending an appeal, declining one, and accepting a choice or taking it back (src/appeals.stet and rulings.stet). So none of them changes an answer, a try or the marked choice.
+- A move is accepted just when NOTES.md allows. It leaves the student on that team and no other in the quiz, and changes nobody else's place, no answer, try or appeal, and nothing in the class or another quiz. A move to their own team changes nothing at all (src/running.stet).
 - None of those steps excuses anyone unless the teacher's call asks for that. So a latecomer who is added to answer alone either does, or is refused. That the page asks for what the teacher pressed is only tested.
-- A press spends a try only if the student had seen every try so far, so two presses at once spend at most one.
+- A press spends a try only if the student had seen every try so far, so two presses at once spend at most one. A press or an appeal that names a team is refused unless the student is still on it. That the page names the team that it showed is only tested, and a page that was loaded before there were moves names none.
 - Opening a quiz has each team wait for just its own students, and its teacher can always close it. That a draft which is ready can be opened is only tested.
 - A teacher can copy just their own quizzes, into just their own classes. The copy has the same questions, marked choices and explanations, and no appeal or ruling is copied (src/quizzes.stet).
 - Joining only gets a student into the class that has their code (src/studying.stet). Reading a typed code, and that the right one works, are only tested.
@@ -47,14 +50,14 @@ For the scores:
 - The results go to the class's teacher and nobody else. They list each team once, with its own members' scores, its best member among those who handed in, and its points added up. Its verdict compares that member with its first tries, and no later try changes it.
 - In those results, an answer or a first try is right just when it's marked or accepted, and a team earns the points of its earliest such try.
 - Each question lists just the teams that first chose a wrong answer when a member had handed in a right one, and names those members. src/results_spec.stet says all this in terms of the saved rows. So those figures go back to what they were when every accepted choice is taken back.
-- Accepting a choice lowers no student's score and no team's points there, and no appeal or reply changes any result (src/fairness.stet).
+- Accepting a choice lowers no student's score and no team's points there, and no appeal or reply changes any result. A move changes no student's score, and no team's points or first tries, given that nobody was on two teams (src/fairness.stet).
 
 For what a student is shown of a quiz (src/taking.stet and secrets.stet):
 - While it's open and anyone on their team is still answering, they get no tries, points or solutions.
 - What they're sent doesn't depend on anyone else's answers, or on another team's sheet, appeals or replies. Until the quiz is closed, nor does it depend on the right answer or the explanation of a question that their team hasn't solved.
 - Nor do those two decide whether an answer, a hand-in, a press or an appeal is refused, or in what words. Another team's appeals don't either.
 
-Those proofs cover no other route, and not how long a reply takes. The compiler checks that only the functions listed in src/main.stet open the saved questions, answers or appeals. That check doesn't cover the teams' sheets, whose tries also show which choices are right.
+Those proofs go by the team that a student is on now, so one who is moved may remember what their old team found. They cover no other route, and not how long a reply takes. The compiler checks that only the functions listed in src/main.stet open the saved questions, answers or appeals. That check doesn't cover the teams' sheets, whose tries also show which choices are right.
 
 For email addresses (src/access.stet):
 - Looking up a student's address works just for their class's teacher, while they're in it. A quiz's addresses go just to its teacher, and are those of everyone on its teams and nobody else. Each is that student's own.
@@ -65,7 +68,7 @@ That's proved of the two functions that src/emails.stet calls. That its queries 
 
 A change that breaks one of these saves nothing:
 - A team in a class has at most 8 students, and a student is on only one team in a quiz.
-- Nobody is answering alone on a sheet that has a try.
+- Nobody is answering alone on a sheet that has a try, or after being moved off one.
 - A question has 2 to 5 choices, and one is marked.
 - A reason isn't blank, and a reason or a reply has at most 1,000 characters.
 - Only an admin sets someone else's name.
@@ -76,7 +79,7 @@ A change that breaks one of these saves nothing:
 - A student's view of their own answers, their team's tries and appeals and their score, the progress screen, the teacher's list of appeals and how many are waiting, how many chose each choice, and which teams worked an answer out. src/model.tests compares those with a plain model, in generated lessons.
 - Writing and pasting questions, and dealing teams. A paste can't tell a stray line just above an unnumbered question from its text, and takes a heading directly above a "1." as that question's text too. So read a draft before you open it.
 - Everything on the page, including its totals, its averages, the chart, the CSV, a question's indentation and where addresses show, and what happens with lost replies, old screens, races and crashes.
-- test/lecture_hall.py has 96 students take the largest quiz at once, on the built server, and then again with 600 of the longest appeals and replies. It calls the server directly, so it doesn't measure that many open pages.
+- test/lecture_hall.py has 96 students take the largest quiz at once, on the built server, and then again with 600 of the longest appeals and replies, and once more while 84 of them are moved. It calls the server directly, so it doesn't measure that many open pages.
 
 Nothing stops students from telling each other the answers, so it's meant for a room with a teacher in it.
 
@@ -84,10 +87,10 @@ Nothing stops students from telling each other the answers, so it's meant for a 
 
 The server is in src/. Start with state.stet for the data, access.stet for who may see it, and sheet.stet and scoring.stet for the quiz itself. facts.stet has the terms that claims use. The page is in site/src/, with a file for each screen.
 
-The page uses Stet's look, data table, sortable lists, dialogs, menus, tabs, toasts and tooltips. It leaves out the combobox, since a board shows all the teams at once where a MultiSelect shows one, and shortcuts, since a stray key shouldn't spend a try. It leaves out the code view too, since a question mixes prose with code, and nothing marks which is which. Stet has no part for charts, so those are drawn by hand.
+The page uses Stet's look, data table, sortable lists, dialogs, menus, tabs, toasts and tooltips. It leaves out the combobox, since a board shows all the teams at once where a MultiSelect shows one, and shortcuts, since a stray key shouldn't spend a try. It leaves out the code view too, since a question mixes prose with code, and nothing marks which is which. Progress moves a student with a menu and not a sortable list, so that a slip of the finger can't show them another team's sheet. Stet has no part for charts, so those are drawn by hand.
 
 ## Putting it online
-Stet's pages are experimental. After a change to the saved types, run `stet accept` and commit saved/. A release from before appeals refuses data that this one has saved, so take a backup before you upgrade.
+Stet's pages are experimental. After a change to the saved types, run `stet accept` and commit saved/. This release upgrades older data as it starts, and a release from before moves then refuses it, so take a backup before you upgrade.
 
 For a hosting service, run `stet release --verify --target x86_64-linux-gnu` and then `stet deploy docker`, which adds a Dockerfile and out/backup. Ship everything in out/, and give it these settings. `stet doc DEPLOY BACKUPS` has the rest.
 - HOST=0.0.0.0 serves other machines, and PORT is 8080 by default. HOSTS lists the names that people call it by, separated by commas, such as notes.example.com or a router's nas.lan or nas.fritz.box. The server refuses any other, apart from an address or a local name such as localhost.
