@@ -19,16 +19,16 @@ Open http://127.0.0.1:8080 and sign in. An admin can teach, and makes others tea
 
 ## What's proved
 
-The proofs are about the server, from an export's arguments to the saved rows and its result. They take Stet's store and sign-in on trust, and say nothing of a call that panics, which saves nothing.
+The proofs are about the server, from an export's arguments to the saved rows and its result. They take Stet's store and sign-in on trust, and say nothing of a call that panics, which saves nothing. Nothing about the page is proved: not what it shows, what it sends for a press, or that it warns before a move or an excuse. A "student" below is an account, and one person can create several.
 
 For every mutation, in `State.rules` (src/state.stet):
 - A try is only saved once every member of the team has finished or been excused. It's made by a member, while the quiz is open, and is never changed or taken back unless the quiz is deleted.
-- A try is one of its question's choices, and is marked right just when the quiz's key says so. It never repeats a choice or follows a right one. So that's true of every sheet on a server that started empty. Tries that another release saved aren't checked again.
+- A try is one of its question's choices, and is marked right just when the quiz's key says so. It never repeats a choice or follows a right one. Tries that another release saved aren't checked again.
 - Only a student changes their own answers, and only until they hand in or are excused, or the quiz closes. Only they can hand in, which is final, and only their teacher can excuse them.
 - An appeal is only saved while the quiz is open, in the name of the member who sent it, for one of their team's wrong tries at a question that it has solved. A team has one for each question. It's never withdrawn, and only changes when the teacher declines it, once.
 - Only a class's own teacher accepts a choice, takes one back or declines an appeal, and only once the quiz is closed.
-- A student only leaves a team in a quiz when their teacher moves them to another of its teams, still answering, handed in or excused as they were.
-- A student who has been on a team that had made a try never goes back to answering alone, wherever they're moved.
+- A student only leaves a team in a quiz when their teacher moves them to another of its teams. They're still answering, handed in or excused, just as they were.
+- A student who has been on a team that had made a try never goes back to answering alone, wherever they're moved. For a moved student, this relies on `Sheet.has_seen_tries` to say who has seen a try, and that is only tested.
 - A team in a quiz has 1 to 8 members, latecomers and moved students included. In an open quiz, it never waits for someone who isn't in the class.
 - Only a student puts themselves in a class, and only a class's students are put on its quizzes' teams.
 - A student who is removed from a class can't join it again until its code changes.
@@ -36,33 +36,37 @@ For every mutation, in `State.rules` (src/state.stet):
 - An open quiz isn't deleted, nor is a class that has quizzes, and a deleted quiz leaves nothing behind.
 
 For each step of a quiz:
-- An answer, a hand-in, a press, an excuse and a latecomer are each accepted just when NOTES.md allows. Each is saved as it was given, and changes nothing else (src/alone.stet, together.stet and running.stet).
+- An answer, a hand-in, a press on the team's sheet, an excuse and adding a latecomer are each accepted just when NOTES.md allows. Each is saved as it was given, and changes nothing else (src/alone.stet, together.stet and running.stet).
 - The same goes for sending an appeal, declining one, and accepting a choice or taking it back (src/appeals.stet and rulings.stet). So none of them changes an answer, a try or the marked choice.
 - A move is accepted just when NOTES.md allows. It leaves the student on that team and no other in the quiz, and changes nobody else's place, no answer, try or appeal, and nothing in the class or another quiz. A move to their own team changes nothing at all (src/running.stet).
-- None of those steps excuses anyone unless the teacher's call asks for that. So a latecomer who is added to answer alone either does, or is refused. That the page asks for what the teacher pressed is only tested.
-- A press spends a try only if the student had seen every try so far, so two presses at once spend at most one. A press or an appeal that names a team is refused unless the student is still on it. That the page names the team that it showed is only tested, and a page that was loaded before there were moves names none.
-- Opening a quiz has each team wait for just its own students, and its teacher can always close it. That a draft which is ready can be opened is only tested.
+- None of those steps excuses anyone unless the teacher asks for that. If a latecomer is too late to answer alone, adding them to do so is refused.
+- A press says how many tries the student's page showed, and is refused if the sheet has more by then. So two presses at once spend at most one try.
+- A press or an appeal says which team it's for, and is refused if the student has since been moved off that team. A page from before the release that added moves doesn't say, so its press counts for the new team.
+- When a quiz opens, each team waits for just its own students. That a finished draft can be opened is only tested.
+- A quiz's teacher can close it at any time, unless they've been demoted or disabled. Nobody else can.
 - A teacher can copy just their own quizzes, into just their own classes. The copy has the same questions, marked choices and explanations, and no appeal or ruling is copied (src/quizzes.stet).
 - Joining only gets a student into the class that has their code (src/studying.stet). Reading a typed code, and that the right one works, are only tested.
 
 For the scores:
 - With no choice accepted, a solved question earns 5, 3, 2 or 1 points by how many tries it took, or none if it took them all. Of two teams that solved it, the one that took more tries earns less (src/sheet.stet).
-- The results go to the class's teacher and nobody else. They list each team once, with its own members' scores, its best member among those who handed in, and its points added up. Its verdict compares that member with its first tries, and no later try changes it.
-- In those results, an answer or a first try is right just when it's marked or accepted, and a team earns the points of its earliest such try.
-- Each question lists just the teams that first chose a wrong answer when a member had handed in a right one, and names those members. src/results_spec.stet says all this in terms of the saved rows. So those figures go back to what they were when every accepted choice is taken back.
-- Accepting a choice lowers no student's score and no team's points there, and no appeal or reply changes any result. A move changes no student's score, and no team's points or first tries, given that nobody was on two teams (src/fairness.stet).
+- The results go to the class's teacher and nobody else. They list each team once, with its current members' scores and its total points (src/results_spec.stet).
+- A team's verdict compares its first tries with its best member among those who handed in. Trying a question again never changes it.
+- In those results, an answer or a first try is right just when it's marked or accepted, and a team earns the points of its earliest such try. So taking back every accepted choice restores the scores and verdicts.
+- Each question lists just the teams that first chose a wrong answer when a member had handed in a right one, and names those members.
+- Accepting a choice lowers no student's score and no team's points, though it can turn a verdict against a team. No appeal or reply changes any result (src/fairness.stet).
+- A move changes no student's score, and no team's points or first tries. It can change both teams' best members and verdicts, and who is listed as overruled, even after they've finished. The proof assumes that nobody is on two teams, which is checked as the server runs.
 
 For what a student is shown of a quiz (src/taking.stet and secrets.stet):
 - While it's open and anyone on their team is still answering, they get no tries, points or solutions.
 - What they're sent doesn't depend on anyone else's answers, or on another team's sheet, appeals or replies. Until the quiz is closed, nor does it depend on the right answer or the explanation of a question that their team hasn't solved.
-- Nor do those two decide whether an answer, a hand-in, a press or an appeal is refused, or in what words. Another team's appeals don't either.
+- A refusal gives none of those right answers or explanations away, nor another team's appeals. That's proved for an answer, a hand-in, a press and an appeal.
 
-Those proofs go by the team that a student is on now, so one who is moved may remember what their old team found. They cover no other route, and not how long a reply takes. The compiler checks that only the functions listed in src/main.stet open the saved questions, answers or appeals. That check doesn't cover the teams' sheets, whose tries also show which choices are right.
+Those proofs go by the team that a student is on now, so one who is moved may remember what their old team found. They cover only the quiz's own screen and those four calls, and not how long a reply takes. The compiler checks that only the functions listed in src/main.stet open the saved questions, answers or appeals. That check doesn't cover the teams' sheets, whose tries also show which choices are right.
 
 For email addresses (src/access.stet):
 - Looking up a student's address works just for their class's teacher, while they're in it. A quiz's addresses go just to its teacher, and are those of everyone on its teams and nobody else. Each is that student's own.
 
-That's proved of the two functions that src/emails.stet calls. That its queries pass on their answers, and that no other route gives an address away, are only tested. The compiler checks that only access.stet and the modules for accounts look an account up by its id, or list them.
+That's proved of the two functions that look addresses up. It's only tested that src/emails.stet passes on what they return, and that no other route gives an address away. The compiler checks that only access.stet and the modules for accounts look an account up by its id, or list them.
 
 ## What's checked as it runs
 
