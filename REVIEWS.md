@@ -51,3 +51,58 @@ Each follows from the ticket, README.md or NOTES.md. Each was tried, and could h
 - **A removed student can rejoin at once with a new account** and the same code. They have no team until the teacher gives them one.
 - **A paste takes `answer: b` or `explanation: …` out of a question's code,** even when it's indented, as in a YAML sample. The lines vanish with no message, and the first marks B as right.
 - **One teacher can fill the server's memory.** A thousand copies of a long quiz took 6 seconds and about 310 MB.
+
+## 2027-01-08, at a7bd0f6
+
+This looked where the review above didn't. The code is the same, so that review's four bugs still stand.
+
+### What was tried
+All on the built server, by its calls and in Chromium. These found nothing:
+- Upgrading data from before moves (4f7a238) and from before appeals (4c7e6f8), in mid-quiz with old pages open, and with kills during the first start. Every answer, try, appeal and score was kept, and the old release then refused the data.
+- A second server on the same folder, and a journal that's cut short or missing. The server refused to start, and said why.
+- Invitations, resets, a changed password, two admins removing each other at once, a session that ends in mid-quiz, and Back after signing out.
+- 200 students joining from one address, through a mail relay that was slow and refused some addresses. All had their codes within 30 seconds. A code also outlasted a dead relay and a restart.
+- One question edited in two windows, Back under a confirmation, and dragging a student while the board changes.
+- One student on two devices, quick changes of mind on a slow connection, and answering by keyboard.
+- The teacher's screens with 280 students in 140 teams and 50 questions. Each loaded or answered within 2 seconds.
+
+Backups and `stet deploy docker` weren't tried, since this toolchain lacks the extra tools that they need.
+
+### Bugs, worst first
+
+**1. A paste doesn't take a soft line break as a new line, so an explanation can end up in a choice.** Some editors write Shift+Return as U+2028 or as a vertical tab. Paste this, with either one in place of `⏎`:
+
+    1. Which is a mammal?
+    A. Shark
+    *B. Whale
+    C. Trout⏎Explanation: Whales nurse their young.
+
+- Right: three choices and an explanation, or a refusal. NOTES.md says that a student doesn't learn the right answer until their team has found it.
+- Seen: it's saved with no message and no explanation. Students answering alone get the choice "Trout Explanation: Whales nurse their young."
+- A question's text `What prints?⏎x = 1⏎print(x)` is drawn for students on one line, though NOTES.md says that they see the lines that its teacher wrote.
+- The characters were put straight into the paste box, and not copied from such an editor. That box and the draft also show one line, so a careful teacher could notice.
+
+**2. Choices pasted in two columns become half as many.** Paste this, with a tab before "C." and before "D.":
+
+    1. Which is a mammal?
+    A. Shark	C. Trout
+    B. Whale	D. Squid
+    Answer: B
+
+- Right: four choices, or a refusal. It is refused if the columns read across, with A and B on the first line.
+- Seen: it's saved with no message. Students get two choices, "Shark C. Trout" and "Whale D. Squid", and the second is marked right.
+
+**3. One student's name can turn other students' names backwards in Results.** A student joins as "Bo" with U+202E, the right-to-left override, before it. He and his teammates have question 1 right, and their team first chooses another answer.
+- Right: the teacher can read who was overruled, as SPEC.md asks. A name shouldn't change the text around it.
+- Seen: everything after his name is drawn backwards, including his teammates' names, and the line reads "thgir ti dah". Nobody can change his name afterward.
+
+### For the owner to decide
+Each was tried, may be deliberate, and could hurt someone.
+- **Closing a quiz puts students' own results on the projector.** Progress is the tab to show the room, and "Close it" goes straight from there to Results, which says "Bo had it right" and plots each team's members' scores. The confirmation says only that everyone will see the right answers. Should it stay on Progress?
+- **"Average student" leaves out everyone whose team didn't try every question,** and neither the screen nor NOTES.md says so. Four students handed in 1, 2, 3 and 3 of 3, which is 75%. The last two ran out of time on their team's third question, and Results said 50%.
+- **A move onto a team that has tries isn't confirmed.** One wrong press in the menu showed a student all of a finished team's answers. An excused student who was moved there and back could no longer answer alone. Only the move back is confirmed.
+- **Nobody can correct a name,** not even an admin. An admin from ADMIN_EMAIL who teaches is always "with Admin" to students. Progress shows two latecomers called Sam Lee as two identical buttons.
+- **A paste refuses an explanation of two lines,** as in text that's wrapped by hand, though it has no blank line. The message tells the teacher to leave no blank line in it, and doesn't say that it has to be one line.
+- **A stray line can give one question's answer away in the next,** as README.md warns. "Feedback: Whales nurse their young.", just above an unnumbered question, became that question's first line.
+- **Renaming a team doesn't reach a quiz that's already open.** A student's class then says Zebras, while the quiz's results still say Otters.
+- **A page from before the release that added moves can spend the new team's try,** as README.md warns. Bo picked a choice for the Otters, was moved, and his press counted for the Herons. Upgrade between lessons.
