@@ -321,6 +321,99 @@ test "a teacher is warned before moving someone who has seen a team's tries" wit
   })
 }
 
+const has_seen_tries = "They've been on a team that has made a try, and would take its answers with them, so they can't be moved."
+
+// Ann has 1 right and Bo all 3, and the Otters' sheet is open.
+fn ready_otters() -> Lesson {
+  lesson = Lesson()
+  hand_in_with(lesson.room.ann, lesson.quiz, "ACB")
+  hand_in_with(lesson.room.bo, lesson.quiz, "BCA")
+  lesson
+}
+
+// Cy, Di and Flo have handed in too, and Gus is excused.
+fn ready_teams() -> Lesson {
+  lesson = ready_otters()
+  Lesson { room, quiz, flo, .. } = lesson
+  for (client, letters) in [(room.cy, "BAA"), (room.di, "BCA"), (flo, "BCB")] {
+    hand_in_with(client, quiz, letters)
+  }
+
+  room.set_excused(quiz, "gus", true)
+  lesson
+}
+
+// The student tries `letter` on the first question, and then Tess asks for a move. If `is_stale`,
+// her window hasn't shown that try yet.
+fn Lesson.move_after_try(
+  self,
+  student: TestClient,
+  letter: Str,
+  name: Str,
+  is_stale: Bool,
+) -> BrowserTab {
+  desk = @desk()
+  if is_stale { desk.set_network(:offline) }
+  try_choices(student, @quiz, letter)
+  wait(2s)
+  move_on(desk, name, "Herons")
+  desk.set_network(:ok)
+  wait(10s)
+  desk
+}
+
+test "nobody is moved off a team that has made a try, even from a window that's behind"
+    with test_tabs {
+  is_stale = each(false, true)
+  play(() => {
+    lesson = ready_otters()
+    Lesson { room, quiz, .. } = lesson
+    desk = lesson.move_after_try(room.ann, "A", "bo", is_stale)
+    expect teams_in(room, quiz) == ["ann bo", "cy di", "flo gus"]
+    expect desk.has_text(role(:alert), has_seen_tries) and desk.count(css("dialog")) == 0
+
+    room.move(quiz, "bo", "Otters")
+    expect teams_in(room, quiz) == ["ann bo", "cy di", "flo gus"]
+  })
+}
+
+test "a move onto a team that has made a try is asked about first, and is final" with test_tabs {
+  is_stale = each(false, true)
+  play(() => {
+    lesson = ready_teams()
+    Lesson { room, quiz, flo, .. } = lesson
+    desk = lesson.move_after_try(room.cy, "B", "flo", is_stale)
+    expect teams_in(room, quiz) == ["ann bo", "cy di", "flo gus"]
+    expect desk.has_text(
+      css("dialog"),
+      "They'll see its answers, may change its verdict, and can't be moved again.",
+    )
+
+    desk.click("Cancel")
+    wait(2s)
+    tab = flo.open_tab("/take/{quiz}")
+    expect tab.is_visible("with Foxes") and desk.count(role(:alert)) == 0
+
+    move_on(desk, "flo", "Herons")
+    desk.click("Move them")
+    wait(2s)
+    expect tab.is_visible("with Herons") and tab.is_visible("1 of 3 solved")
+    expect desk.is_visible("flo is with Herons for this quiz.") and desk.is_focused("Move flo")
+
+    move_on(desk, "flo", "Foxes")
+    expect desk.has_text(role(:alert), has_seen_tries)
+    expect teams_in(room, quiz) == ["ann bo", "cy di flo", "gus"]
+  })
+}
+
+test "a move onto an open sheet that has no try isn't asked about" with test_tabs {
+  play(() => {
+    lesson = ready_teams()
+    move_on(lesson.desk(), "flo", "Herons")
+    expect teams_in(lesson.room, lesson.quiz) == ["ann bo", "cy di flo", "gus"]
+  })
+}
+
 // The Otters and the Herons have each missed the first question with A, and then solved it.
 fn level_teams() -> Lesson {
   lesson = Lesson()
