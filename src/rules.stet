@@ -96,6 +96,14 @@ pub fn remembers_who_saw_tries(before: State, quiz_id: Str, was: Sheet?, now: Sh
   })
 }
 
+// Whether nobody leaves a team that has a try, and nobody leaves who has seen another team's.
+pub fn keeps_who_saw_tries(was: Sheet?, now: Sheet?) -> Bool {
+  (some(earlier), some(later)) = (was, now) else return true
+  earlier.members.all((id, _) => {
+    later.members.has(id) or (later.tries.is_empty() and not earlier.saw_other_tries.has(id))
+  })
+}
+
 // Whether everyone for whom the team begins to wait is in the quiz's class.
 pub fn only_awaits_students(db: State, quiz_id: Str, was: Sheet?, now: Sheet?) -> Bool {
   later = now else return true

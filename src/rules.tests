@@ -267,17 +267,29 @@ test "nobody who has seen a try answers alone" {
   var told = sheet_with(:excused)
   told.saw_other_tries.add("ann")
   expect replacing(told, "tess", sheet_with(each(:answering, :excused))) == rule
+  expect moving_off(sheet_with(:excused, ["ann"]), sheet_with(:excused)) == rule
+}
 
-  var tried = sheet_with(:excused, ["ann"])
-  tried.members["bo"] = :finished
-  var before = taking(tried)
+test "nobody who has seen a try leaves their team" {
+  var told = sheet_with(each(:finished, :excused))
+  untold = copy told
+  told.saw_other_tries.add("ann")
+  expect moving_off(untold, untold) is none
+  expect moving_off(each(told, Sheet { ..untold, tries: [wrong(0, 0)] }), told)
+    == "nobody who has seen a try leaves their team"
+}
+
+// Tess moves Ann off the sheet `from`, where Bo stays, and the Larks' sheet becomes `to`.
+fn moving_off(take from: Sheet, to: Sheet) -> Text? {
+  var owls_sheet = from
+  owls_sheet.members["bo"] = :finished
+  var before = taking(owls_sheet)
   before.sheets.insert(larks, Sheet("Larks", []))
-  _ = tried.members.swap_remove("ann")
-  is_remembered = each(false, true)
-  expect broken_by(before, "tess", db => {
-    db.sheets.put(owls, tried)
-    db.sheets.put(larks, if is_remembered { told } else { sheet_with(:excused) })
-  }) == if is_remembered { none } else { some(Text(rule)) }
+  _ = owls_sheet.members.swap_remove("ann")
+  broken_by(before, "tess", db => {
+    db.sheets.put(owls, owls_sheet)
+    db.sheets.put(larks, to)
+  })
 }
 
 test "no try repeats a choice or follows a right one" {

@@ -309,6 +309,11 @@ pub State is saved_state.Stored {
     kept_unaided = tx.keeps_rule("nobody who has seen a try answers alone", unaided)
     proved require kept_unaided
 
+    // A student is on only one team, so this also keeps them from seeing a second team's tries.
+    stays = sheets.all_changes(before.sheets, (_, was, now) => rules.keeps_who_saw_tries(was, now))
+    kept_stays = tx.keeps_rule("nobody who has seen a try leaves their team", stays)
+    proved require kept_stays
+
     not_wasted = sheets.all_changes(before.sheets, (_, was, now) => rules.wastes_no_try(was, now))
     kept_not_wasted = tx.keeps_rule("no try repeats a choice or follows a right one", not_wasted)
     proved require kept_not_wasted
