@@ -1,8 +1,7 @@
 # Notes
 
 ## Open questions about the spec
-- Should a student be moved off a team that has made a try? They take what its sheet showed them to a team that may not have found those answers, which can flatter its points and its verdict. The ticket doesn't rule it out, so for now Progress warns the teacher and then allows it.
-- The ticket lets any student be moved, but one who is still answering is refused a team that has made a try. Its sheet would be open before they had finished, and a move mustn't excuse them. They can be moved once they've handed in or been excused. Is that enough?
+None.
 
 ## Rules that always hold
 Who may see and do what:
@@ -21,6 +20,8 @@ Teams and quizzes:
 - Only the class's own teacher moves a student to another of a quiz's teams, only while it's open, and only a student who is still in the class.
 - Everyone who had a place in a quiz is still on exactly one of its teams, and each of its teams keeps at least one member, even if that's an excused one.
 - A move never changes a student's answers, their own score, or whether they're answering, handed in or excused. Nor does it change a team's tries, points or appeals, the class's teams or another quiz.
+- No student sees the tries of two teams in one quiz, and a team that has made a try never loses a member. So nobody is moved once they've been on such a team. A move that an earlier release allowed stands, and the student's tries and appeals stay with the old team, in their name.
+- Nobody is moved onto a team that has made a try unless the teacher has been asked and has agreed, however old their page is.
 - A question has 2 to 5 choices, and exactly one is marked as right.
 - Students see a question's text with the lines and indentation that its teacher wrote.
 - A quiz goes from draft to open to closed, and never back.
@@ -32,7 +33,7 @@ Alone:
 - Only a student can change their own answers, and only until they hand in or are excused.
 - Only a student can hand in for themselves, and that's final. Only the teacher can excuse someone.
 - A student is only ever excused because their teacher chose to excuse them.
-- Nobody answers alone once they've been on a team that had made a try, wherever they're moved.
+- Nobody answers alone once they've been on a team that had made a try.
 
 Together:
 - A team's sheet opens only after every member has finished or been excused.
@@ -59,16 +60,17 @@ Results:
 ## Other rules that a user would notice
 - Placing students at random moves nobody who has a team, and makes a team larger rather than add one for a single student. It fills the smallest teams first, including any that the teacher has left empty.
 - A quiz starts with the teams that the class had when it was opened. A move on the class's board only affects later quizzes, and a move on Progress only that quiz.
-- A student who had no team then can be added to one. Once that team has made a try, they can only be added as excused. If the teacher chose to add them to answer alone, that's refused, and they still have no team.
+- A student who had no team then can be added to one. Once that team has made a try, they can only be added as excused, and can't be moved afterward. If the teacher chose to add them to answer alone, that's refused, and they still have no team.
 - Latecomers don't form a new team. So if every team has begun, they get no score of their own, and if every team is full, they can't take part.
-- A student who is moved counts with their new team on every screen and in every result, and is listed last there. The tries and appeals that they made stay with the old team, in their name.
+- A student who is moved counts with their new team on every screen and in every result, and is listed last there.
 - Moving someone to the team that they're on changes nothing, even if it's full. Any other move that can't be made is refused with the reason.
-- The teacher is asked to confirm before moving a student who has seen a team's tries.
+- Before a move onto a team that has made a try, the teacher is told that the student will see its answers, may change its verdict, and can't be moved again. A move that would be refused anyway isn't asked about.
+- A student who is still answering is refused a team that has made a try, until they've handed in or been excused.
 - Moving a student who is still answering to a team whose sheet is open, but has no try, makes that team wait again.
 - A try or an appeal that a student began for their old team is refused, and isn't made for the new one.
 - A student's quiz names their team in it. So does their list of quizzes, where that isn't their team in the class.
 - An excused student may help on the sheet, but whatever they had answered is left out of every score and comparison.
-- An excuse can be taken back until the team's first try, unless the student has been removed from the class, or was moved off a team that had made a try.
+- An excuse can be taken back until the team's first try, unless the student has been removed from the class, or an earlier release moved them off a team that had made a try.
 - A student may hand in with blanks, which count as wrong.
 - A student who hadn't handed in when the quiz closed is scored on what they had answered, and is left out of the class's figures.
 - A team's sheet doesn't wait for other teams, so one team may find the answers while another is still answering alone.

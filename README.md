@@ -2,7 +2,7 @@
 
 A quiz that each student takes alone, and then again with their team, to see whether the team does better than its best member.
 
-- **A teacher** creates a class, gives out its code, and drags students into teams or deals them at random. They type or paste a quiz, open it, follow the room, and excuse anyone who's away. From Progress they can move a student to another team, for that quiz alone.
+- **A teacher** creates a class, gives out its code, and drags students into teams or deals them at random. They type or paste a quiz, open it, follow the room, and excuse anyone who's away. From Progress they can move a student to another team, for that quiz alone, until the student's own team has made a try.
 - **Students** answer alone, with no results. When the whole team is ready, one shared sheet opens on all their screens, and they try choices until they find each answer, for fewer points each time.
 - **The results** put each team's first tries beside its members' scores, and list the questions where a member was right but the team first chose another. The scores have each student's email address, and download as CSV.
 - **A team can appeal** a wrong try while the quiz is open. Once it's closed, the teacher accepts the choice or declines the appeal under Appeals, or accepts any other choice under Questions. An accepted choice counts as right for the whole class, until it's taken back.
@@ -19,7 +19,7 @@ Open http://127.0.0.1:8080 and sign in. An admin can teach, and makes others tea
 
 ## What's proved
 
-The proofs are about the server, from an export's arguments to the saved rows and its result. They take Stet's store and sign-in on trust, and say nothing of a call that panics, which saves nothing. Nothing about the page is proved: not what it shows, what it sends for a press, or that it warns before a move or an excuse. A "student" below is an account, and one person can create several.
+The proofs are about the server, from an export's arguments to the saved rows and its result. They take Stet's store and sign-in on trust, and say nothing of a call that panics, which saves nothing. Nothing about the page is proved: not what it shows, what it sends for a press, or that it asks before a final move or an excuse. A "student" below is an account, and one person can create several.
 
 For every mutation, in `State.rules` (src/state.stet):
 - A try is only saved once every member of the team has finished or been excused. It's made by a member, while the quiz is open, and is never changed or taken back unless the quiz is deleted.
@@ -28,7 +28,8 @@ For every mutation, in `State.rules` (src/state.stet):
 - An appeal is only saved while the quiz is open, in the name of the member who sent it, for one of their team's wrong tries at a question that it has solved. A team has one for each question. It's never withdrawn, and only changes when the teacher declines it, once.
 - Only a class's own teacher accepts a choice, takes one back or declines an appeal, and only once the quiz is closed.
 - A student only leaves a team in a quiz when their teacher moves them to another of its teams. They're still answering, handed in or excused, just as they were.
-- A student who has been on a team that had made a try never goes back to answering alone, wherever they're moved. For a moved student, this relies on `Sheet.has_seen_tries` to say who has seen a try, and that is only tested.
+- A team that has made a try never loses a member, so nobody who has seen its tries gets to another team's. Nor can a student be moved again if an earlier release moved them off such a team.
+- A student who has been on a team that had made a try never goes back to answering alone. For one whom an earlier release moved, this relies on `Sheet.has_seen_tries` to say who has seen a try, and that is only tested.
 - A team in a quiz has 1 to 8 members, latecomers and moved students included. In an open quiz, it never waits for someone who isn't in the class.
 - Only a student puts themselves in a class, and only a class's students are put on its quizzes' teams.
 - A student who is removed from a class can't join it again until its code changes.
@@ -38,7 +39,7 @@ For every mutation, in `State.rules` (src/state.stet):
 For each step of a quiz:
 - An answer, a hand-in, a press on the team's sheet, an excuse and adding a latecomer are each accepted just when NOTES.md allows. Each is saved as it was given, and changes nothing else (src/alone.stet, together.stet and running.stet).
 - The same goes for sending an appeal, declining one, and accepting a choice or taking it back (src/appeals.stet and rulings.stet). So none of them changes an answer, a try or the marked choice.
-- A move is accepted just when NOTES.md allows. It leaves the student on that team and no other in the quiz, and changes nobody else's place, no answer, try or appeal, and nothing in the class or another quiz. A move to their own team changes nothing at all (src/running.stet).
+- A move is accepted just when NOTES.md allows. It leaves the student on that team and no other in the quiz, and changes nobody else's place, no answer, try or appeal, and nothing in the class or another quiz. A move to their own team changes nothing at all, and one onto a team that has made a try is refused unless the call says that the teacher has agreed (src/running.stet).
 - None of those steps excuses anyone unless the teacher asks for that. If a latecomer is too late to answer alone, adding them to do so is refused.
 - A press says how many tries the student's page showed, and is refused if the sheet has more by then. So two presses at once spend at most one try.
 - A press or an appeal says which team it's for, and is refused if the student has since been moved off that team. A page from before the release that added moves doesn't say, so its press counts for the new team.
@@ -54,14 +55,14 @@ For the scores:
 - In those results, an answer or a first try is right just when it's marked or accepted, and a team earns the points of its earliest such try. So taking back every accepted choice restores the scores and verdicts.
 - Each question lists just the teams that first chose a wrong answer when a member had handed in a right one, and names those members.
 - Accepting a choice lowers no student's score and no team's points, though it can turn a verdict against a team. No appeal or reply changes any result (src/fairness.stet).
-- A move changes no student's score, and no team's points or first tries. It can change both teams' best members and verdicts, and who is listed as overruled, even after they've finished. The proof assumes that nobody is on two teams, which is checked as the server runs.
+- A move changes no student's score, and no team's points or first tries. It can change the new team's best member and verdict, and who is listed as overruled there, even after that team has finished. The proof assumes that nobody is on two teams, which is checked as the server runs.
 
 For what a student is shown of a quiz (src/taking.stet and secrets.stet):
 - While it's open and anyone on their team is still answering, they get no tries, points or solutions.
 - What they're sent doesn't depend on anyone else's answers, or on another team's sheet, appeals or replies. Until the quiz is closed, nor does it depend on the right answer or the explanation of a question that their team hasn't solved.
 - A refusal gives none of those right answers or explanations away, nor another team's appeals. That's proved for an answer, a hand-in, a press and an appeal.
 
-Those proofs go by the team that a student is on now, so one who is moved may remember what their old team found. They cover only the quiz's own screen and those four calls, and not how long a reply takes. The compiler checks that only the functions listed in src/main.stet open the saved questions, answers or appeals. That check doesn't cover the teams' sheets, whose tries also show which choices are right.
+Those proofs go by the team that a student is on now, so one whom an earlier release moved may remember what their old team found. They cover only the quiz's own screen and those four calls, and not how long a reply takes. The compiler checks that only the functions listed in src/main.stet open the saved questions, answers or appeals. That check doesn't cover the teams' sheets, whose tries also show which choices are right.
 
 For email addresses (src/access.stet):
 - Looking up a student's address works just for their class's teacher, while they're in it. A quiz's addresses go just to its teacher, and are those of everyone on its teams and nobody else. Each is that student's own.

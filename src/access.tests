@@ -296,16 +296,15 @@ test "a student who has been moved can't tell what their old team tries next" {
     room = classroom()
     quiz = room.open_quiz()
     for client in [room.ann, room.bo] { hand_in_with(client, quiz, "---") }
-    try_choices(room.bo, quiz, "C")
     room.move(quiz, "bo", "Herons")
     _ = worlds.secretly_either(
       owner: room.ann,
       outsiders: [room.bo],
-      () => room.ann.post_call(Server.together.try_choice(quiz, 0, 0, 1)),
-      () => room.ann.post_call(Server.together.try_choice(quiz, 0, 1, 1)),
+      () => room.ann.post_call(Server.together.try_choice(quiz, 0, 0, 0)),
+      () => room.ann.post_call(Server.together.try_choice(quiz, 0, 1, 0)),
     )
 
-    expect room.bo.send(Server.together.try_choice(quiz, 0, 1, 2, room.team_id("Otters"))) fails e
+    expect room.bo.send(Server.together.try_choice(quiz, 0, 1, 1, room.team_id("Otters"))) fails e
       and e.message.starts_with("You've been moved")
     pose_as_teacher(room, room.bo, quiz)
   })

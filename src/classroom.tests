@@ -108,12 +108,18 @@ pub fn Classroom.add_latecomer(self, quiz: Str, name: Str, team: Str, is_excused
   @tess.send(Server.running.add_latecomer(quiz, @team_id(team), @student_id(name), is_excused))
 }
 
-pub fn Classroom.moving(self, quiz: Str, name: Str, team: Str) -> calls.ExportCall<()> {
-  Server.running.move_student(quiz, @team_id(team), @student_id(name))
+pub fn Classroom.moving(
+  self,
+  quiz: Str,
+  name: Str,
+  team: Str,
+  may_be_final: Bool = false,
+) -> calls.ExportCall<()> {
+  Server.running.move_student(quiz, @team_id(team), @student_id(name), may_be_final)
 }
 
-pub fn Classroom.move(self, quiz: Str, name: Str, team: Str) {
-  @tess.send(@moving(quiz, name, team))
+pub fn Classroom.move(self, quiz: Str, name: Str, team: Str, may_be_final: Bool = false) {
+  @tess.send(@moving(quiz, name, team, may_be_final))
 }
 
 // `letters` has an answer for each question, or a hyphen to leave it blank.

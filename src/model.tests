@@ -37,7 +37,7 @@ type Step =
   | hand_in(Who)
   | set_excused(Who, Bool)
   | add_ed(Side, Bool)
-  | move(Who, Side)
+  | move(Who, Side, Bool)
   | press(Who, Position, Choice)
   | appeal(Who, Position, Choice)
   | close
@@ -52,7 +52,6 @@ data Member {
   side: Side,
   arrival: Int,
   standing: Standing = :answering,
-  has_left_begun_team: Bool = false,
   answers: List<Size?> = [none, none, none],
 }
 
@@ -133,8 +132,9 @@ fn Model.apply(edit self, step: Step) -> Bool {
     }
     :set_excused(who, is_excused) => {
       member = @members.get(Int(who)) else return false
-      has_seen_tries = @has_begun(member.side) or member.has_left_begun_team
-      if member.standing == :finished or (not is_excused and has_seen_tries) { return false }
+      if member.standing == :finished or (not is_excused and @has_begun(member.side)) {
+        return false
+      }
 
       @members[Int(who)].standing = if is_excused { :excused } else { :answering }
     }
@@ -149,18 +149,12 @@ fn Model.apply(edit self, step: Step) -> Bool {
 
       @arrivals += 1
     }
-    :move(who, side) => {
+    :move(who, side, has_agreed) => {
       member = copy @members.get(Int(who)) else return false
       if member.side == side { return true }
-      if @team(member.side).size == 1 { return false }
-      if member.standing == :answering and @has_begun(side) { return false }
-      @members[Int(who)] = Member {
-        ..member,
-        side,
-        arrival: @arrivals,
-        has_left_begun_team: member.has_left_begun_team or @has_begun(member.side),
-      }
-
+      if @has_begun(member.side) or @team(member.side).size == 1 { return false }
+      if @has_begun(side) and (member.standing == :answering or not has_agreed) { return false }
+      @members[Int(who)] = Member { ..member, side, arrival: @arrivals }
       @arrivals += 1
     }
     :press(who, question, choice) => {
@@ -243,7 +237,8 @@ fn Lesson.send(self, step: Step) -> scenarios.Reply {
         is_excused,
       )
     )
-    :move(who, side) => @room.tess.post_call(@room.moving(@quiz, who.name, side.title))
+    :move(who, side, has_agreed) =>
+      @room.tess.post_call(@room.moving(@quiz, who.name, side.title, has_agreed))
     :press(who, question, choice) => {
       seen = @model.presses.count(it => @model.members.get(Int(who))?.side == it.side)
       @clients[Int(who)].post_call(Server.together.try_choice(@quiz, question, choice, seen))
@@ -349,7 +344,9 @@ fn any_step(minute: Int) -> Step {
   }
 }
 
-fn any_move() -> Step { :move(sim.one_of(Who.all), sim.one_of(Side.all)) }
+fn any_move() -> Step {
+  :move(sim.one_of(Who.all), sim.one_of(Side.all), Sim.below(2) == 0)
+}
 
 // An appeal or a ruling, whether or not the quiz is at the stage for it.
 fn any_argument() -> Step {

@@ -1,17 +1,24 @@
 // A teacher moves a student to another of an open quiz's teams.
 import calls { Seen }
 import test_tabs { BrowserTab, css, role }
+import server/backend
+import server/http
+import server/saved_state
 import server/scenarios { TestClient, becomes_true, kill, start, wait }
+import server/verbs { Verbs }
 import ./account { signed_in }
 import ./alone
 import ./classroom { Classroom, appeal_for, at_once, classroom, hand_in_with, try_choices }
 import ./main { play }
 import ./people { invited }
 import ./results
+import ./routes
 import ./running
+import ./state { database }
 import ./taking
 import ./teams
 import ./together
+import ./appeals
 
 with scenarios
 
@@ -37,9 +44,9 @@ fn own_answers(student: TestClient, quiz: Str) -> List<Size?> {
 }
 
 // Checks that the move changes nothing, and returns what Tess is told.
-fn refusal_of(room: Classroom, quiz: Str, name: Str, team: Str) -> Text {
+fn refusal_of(room: Classroom, quiz: Str, name: Str, team: Str, may_be_final: Bool = true) -> Text {
   before = room.tess.send(Server.results.of_quiz(quiz))
-  room.move(quiz, name, team) catch refusal {
+  room.move(quiz, name, team, may_be_final) catch refusal {
     expect room.tess.send(Server.results.of_quiz(quiz)) == before
     return refusal.message
   }
@@ -146,42 +153,41 @@ test "a student who is still answering can join an open sheet until its first tr
       room.set_excused(quiz, "flo", true)
     }
 
-    room.move(quiz, "flo", "Herons")
+    expect refusal_of(room, quiz, "flo", "Herons", may_be_final: false).contains("would be final")
+    room.move(quiz, "flo", "Herons", may_be_final: true)
     expect flo.send(Server.taking.quiz(quiz)).try_count == 1
   })
 }
 
-test "a student's tries and appeals stay with the team that they leave" {
+test "a student stays with the team for which they've tried and appealed" {
   play(() => {
     Lesson { room, quiz, .. } = Lesson()
     for client in [room.ann, room.bo, room.cy, room.di] { hand_in_with(client, quiz, "BAA") }
     try_choices(room.bo, quiz, "AB")
     room.bo.send(appeal_for(quiz, "1A"))
-    before = room.ann.send(Server.taking.quiz(quiz)).questions
-    room.move(quiz, "bo", "Herons")
-    expect room.ann.send(Server.taking.quiz(quiz)).questions == before
-    expect room.bo.send(Server.taking.quiz(quiz)).questions
-      == room.cy.send(Server.taking.quiz(quiz)).questions
-    expect room.tess.send(Server.results.of_quiz(quiz)).teams.map(it => it.points) == [3, 0, 0]
+    if each(false, true) { try_choices(room.cy, quiz, "B") }
+    for may_be_final in [false, true] {
+      expect refusal_of(room, quiz, "bo", "Herons", may_be_final) == has_seen_tries
+    }
   })
 }
 
 test "an excuse can be taken back after a move, unless the student has seen a try" with test_tabs {
   has_tried = each(false, true)
   play(() => {
-    Lesson { room, quiz, flo, .. } = Lesson()
-    hand_in_with(flo, quiz, "AAA")
-    for name in ["gus", "di"] { room.set_excused(quiz, name, true) }
-    if has_tried { try_choices(flo, quiz, each("A", "B")) }
-    for team in ["Otters", "Herons"] { room.move(quiz, "gus", team) }
+    Lesson { room, quiz, .. } = Lesson()
+    hand_in_with(room.cy, quiz, "AAA")
+    for name in ["gus", "bo", "di"] { room.set_excused(quiz, name, true) }
+    if has_tried { try_choices(room.cy, quiz, each("A", "B")) }
+    for team in ["Otters", "Herons"] { room.move(quiz, "gus", team, may_be_final: true) }
     kill()
     start([])
 
     desk = room.tess.open_tab("/quizzes/{quiz}/progress")
-    expect desk.is_visible("Wait for di") and desk.is_visible("Wait for gus") != has_tried
+    expect desk.is_visible("Wait for bo") and desk.is_visible("Wait for gus") != has_tried
     if has_tried {
       expect room.set_excused(quiz, "gus", false) fails e
-        and e.message == "They've seen another team's tries, so it's too late to answer alone."
+        and e.message == "The team has started its sheet, so it's too late to answer alone."
     } else {
       room.set_excused(quiz, "gus", false)
     }
@@ -236,6 +242,25 @@ test "if a first try meets a move of someone who is answering, just one of them 
     shown = room.bo.send(Server.taking.quiz(quiz))
     expect accepted[0] != accepted[1] and shown.phase == :alone and shown.try_count == 0
     expect shown.team_name == if accepted[0] { "Herons" } else { "Otters" }
+  })
+}
+
+test "if a first try meets a move off that team, the student stays or never sees the try" {
+  is_move_first = each(false, true)
+  play(() => {
+    Lesson { room, quiz, .. } = ready_otters()
+    var sent = [
+      (room.tess, room.moving(quiz, "bo", "Herons")),
+      (room.ann, Server.together.try_choice(quiz, 0, 0, 0)),
+    ]
+    if not is_move_first { sent.reverse() }
+    accepted = at_once(sent)
+    is_moved = accepted[if is_move_first { 0 } else { 1 }]
+
+    shown = room.bo.send(Server.taking.quiz(quiz))
+    expect (shown.team_name, shown.try_count)
+      == if is_moved { ("Herons", 0) } else { ("Otters", 1) }
+    expect room.ann.send(Server.taking.quiz(quiz)).try_count == 1
   })
 }
 
@@ -302,22 +327,6 @@ test "a move that's made again from a window that's out of date changes nothing"
     expect teams_in(room, quiz) == ["ann", "cy di bo", "flo gus"]
     expect own_answers(room.bo, quiz) == [1, 0, none]
     expect listed_under(stale, "Herons").size == 3 and stale.count(role(:alert)) == 0
-  })
-}
-
-test "a teacher is warned before moving someone who has seen a team's tries" with test_tabs {
-  agrees = each(false, true)
-  play(() => {
-    lesson = Lesson()
-    Lesson { room, quiz, .. } = lesson
-    for client in [room.ann, room.bo] { hand_in_with(client, quiz, "AAA") }
-    try_choices(room.ann, quiz, "B C A")
-    (desk, bo) = (lesson.desk(), room.bo.open_tab("/take/{quiz}"))
-    move_on(desk, "bo", "Herons")
-    expect desk.has_text(css("dialog"), "may know answers that Herons haven't found")
-    desk.click(if agrees { "Move them" } else { "Cancel" })
-    wait(2s)
-    expect bo.is_visible("Your answers are in") == agrees and bo.is_visible("15 of 15") != agrees
   })
 }
 
@@ -414,22 +423,13 @@ test "a move onto an open sheet that has no try isn't asked about" with test_tab
   })
 }
 
-// The Otters and the Herons have each missed the first question with A, and then solved it.
-fn level_teams() -> Lesson {
-  lesson = Lesson()
-  Lesson { room, quiz, .. } = lesson
-  for client in [room.ann, room.bo, room.cy, room.di] { hand_in_with(client, quiz, "---") }
-  for client in [room.ann, room.cy] { try_choices(client, quiz, "AB") }
-  lesson
-}
-
 const moved_to_herons =
   "You've been moved to Herons. That was for your old team, so it wasn't saved."
 
 test "a choice that was picked for the old team spends no try of the new one" with test_tabs {
   has_pressed = each(false, true)
   play(() => {
-    Lesson { room, quiz, .. } = level_teams()
+    Lesson { room, quiz, .. } = ready_teams()
     bo = room.bo.open_tab("/take/{quiz}")
     bo.click("Tick")
     if has_pressed {
@@ -442,27 +442,21 @@ test "a choice that was picked for the old team spends no try of the new one" wi
     expect bo.is_visible("with Herons") and not bo.is_checked("Tick")
     expect bo.has_text(css("body"), moved_to_herons) == has_pressed
     for client in [room.ann, room.cy] {
-      expect client.send(Server.taking.quiz(quiz)).try_count == 2
+      expect client.send(Server.taking.quiz(quiz)).try_count == 0
     }
   })
 }
 
-test "an appeal that was begun for the old team isn't sent for the new one" with test_tabs {
+test "an appeal that names the old team isn't sent for the new one" {
   play(() => {
-    Lesson { room, quiz, .. } = level_teams()
-    bo = room.bo.open_tab("/take/{quiz}")
-    bo.click("Appeal A on question 1")
-    bo.type("Why should it count?", "Some sharks bear live young.")
-    room.move(quiz, "bo", "Herons")
-    wait(2s)
-    bo.click("Send appeal")
-    expect bo.has_text(css("dialog"), moved_to_herons)
-    expect bo.value("Why should it count?") == "Some sharks bear live young."
+    Lesson { room, quiz, .. } = ready_teams()
+    try_choices(room.cy, quiz, "AB")
+    room.move(quiz, "bo", "Herons", may_be_final: true)
+    expect room.bo.send(Server.appeals.send(quiz, 0, 0, "Why not?", room.team_id("Otters"))) fails e
+      and e.message == moved_to_herons
     expect room.tess.send(Server.running.progress(quiz)).appeal_count == 0
 
-    for target in ["Cancel", "Appeal A on question 1"] { bo.click(target) }
-    bo.type("Why should it count?", "We agree.")
-    bo.click("Send appeal")
+    room.bo.send(Server.appeals.send(quiz, 0, 0, "We agree.", room.team_id("Herons")))
     expect room.cy.send(Server.taking.quiz(quiz)).questions[0].appeal?.by == "bo"
   })
 }
@@ -497,6 +491,8 @@ test "students count with their new team in every result, after a restart too" w
     try_choices(room.cy, quiz, "CAB")
     (desk, tab) = (lesson.desk(), flo.open_tab("/take/{quiz}"))
     move_on(desk, "flo", "Herons")
+    desk.click("Move them")
+    wait(2s)
     expect listed_under(desk, "Herons").last() == "flo Handed in"
     expect tab.texts(css(".settled small"))
       == ["Wrong on try 2, by cy", "Right on try 3, by cy", "Wrong on try 1, by cy"]
@@ -564,5 +560,69 @@ test "on a phone, all five tabs show whole, and a student can be moved" with tes
     for part in ["html", "[aria-label=Herons]", "[aria-label=Foxes]"] {
       expect not desk.overflows_horizontally(css(part))
     }
+  })
+}
+
+// ## Moves that an earlier release made
+
+// Nothing marks a student as having seen another team's tries any more. This stands in for the
+// release that did, with one route that marks whoever is excused.
+fn earlier_release() {
+  with saved_state.Store = database.open(state.store_options) {
+    http.serve(
+      "127.0.0.1",
+      scenarios.port,
+      routes.config(),
+      routes.identify,
+      backend.error_response,
+      store: database.upkeep(),
+      router => router.write("POST /mark", mark_excused),
+    )
+  }
+}
+
+fn mark_excused(teacher: http.SignedIn<Text>) -> http.Response {
+  database.change(teacher, (db, _) => {
+    for key in db.sheets.all().keys() {
+      _ = db.sheets.update(key, saved => {
+        saved.saw_other_tries =
+          Set.of(saved.members.keys().filter(id => saved.members.get(id) == :excused))
+      })
+    }
+  })
+
+  http.empty(204)
+}
+
+fn either_release() -> u8 {
+  if Env.get("RELEASE") != "earlier" { return main.main() }
+  earlier_release() catch _ { return 1 }
+  0
+}
+
+test "a student who was moved off a team that had a try keeps their place, and their excuse"
+    with test_tabs {
+  scenarios.run(either_release, settings: main.test_settings(), () => {
+    lesson = Lesson()
+    Lesson { room, quiz, .. } = lesson
+    hand_in_with(room.ann, quiz, "ACB")
+    room.set_excused(quiz, "bo", true)
+    room.move(quiz, "bo", "Herons")
+    try_choices(room.ann, quiz, "B C A")
+    before = room.tess.send(Server.results.of_quiz(quiz))
+    kill()
+    start(["RELEASE=earlier"])
+    expect room.tess.post("/mark", "").status() == 204
+    kill()
+    start(["RELEASE=this"])
+
+    expect room.tess.send(Server.results.of_quiz(quiz)) == before
+    for team in ["Otters", "Foxes"] { expect refusal_of(room, quiz, "bo", team) == has_seen_tries }
+    expect room.set_excused(quiz, "bo", false) fails e
+      and e.message == "They've seen another team's tries, so it's too late to answer alone."
+    desk = lesson.desk()
+    expect not desk.is_visible("Wait for bo")
+    move_on(desk, "cy", "Foxes")
+    expect teams_in(room, quiz) == ["ann", "di bo", "flo gus cy"]
   })
 }

@@ -220,17 +220,31 @@ export mutation add_latecomer(
 }
 
 // Moves a student to another of this quiz's teams, or does nothing if they're already on it.
+// A move onto a team that has made a try is final, so it's refused unless `may_be_final` is set.
 export mutation move_student(
   user: User,
   edit db: State,
   quiz_id: Text,
   team_id: Text,
   student_id: Text,
+  may_be_final: Bool = false,
 ) {
   claim succeeds
     == (is_in_charge(old db, user, quiz_id)
       and is_in_class(old db, quiz_id, student_id)
-      and any from_id: Text { may_move(old db, quiz_id, student_id, from_id, team_id) })
+      and any from_id: Text {
+        may_move(old db, quiz_id, student_id, from_id, team_id, may_be_final)
+      })
+
+  // A team that has made a try loses nobody, and gains nobody unless the teacher has agreed.
+  claim every key: (Text, Text) {
+    if (old db).sheets.row(key) is some(was) and was.tries.size > 0 {
+      every id: Text {
+        facts.place_on(db, key, id) == was.members.get(id)
+          or (may_be_final and not was.members.has(id))
+      }
+    }
+  }
 
   // They're on this team alone, just as they were, and nobody else's place changes in any quiz.
   claim every from_id: Text {
@@ -264,6 +278,12 @@ export mutation move_student(
   var former = copy saved
   standing = former.members.get(student_id) else panic("the sheet was found by its member")
   if former.members.size > max_team_size { panic("a quiz's teams are small") }
+  if former.has_seen_tries(student_id) {
+    fail calls.invalid(
+      "They've been on a team that has made a try, and would take its answers with them, so they can't be moved."
+    )
+  }
+
   if former.members.size == 1 {
     fail calls.invalid(
       "They're the last member of {former.team_name}, and a team keeps at least one."
@@ -277,8 +297,12 @@ export mutation move_student(
     )
   }
 
+  if not may_be_final and not team.tries.is_empty() {
+    fail calls.invalid("That team has made a try, so the move would be final. It wasn't made.")
+      .with_code("final_move")
+  }
+
   team.members[student_id] = standing
-  if former.has_seen_tries(student_id) { team.saw_other_tries.add(student_id) }
   former.members.retain((id, _) => id != student_id)
   db.sheets.put(former_key, former)
   db.sheets.put((quiz_id, team_id), team)
@@ -303,14 +327,22 @@ spec fn is_in_class(db: State, quiz_id: Str, student_id: Str) -> Bool {
   db.quizzes.row(quiz_id) is some(quiz) and db.students.row((quiz.class_id, student_id)) is not none
 }
 
-spec fn may_move(db: State, quiz_id: Str, student_id: Str, from_id: Str, to_id: Str) -> Bool {
+spec fn may_move(
+  db: State,
+  quiz_id: Str,
+  student_id: Str,
+  from_id: Str,
+  to_id: Str,
+  may_be_final: Bool,
+) -> Bool {
   db.sheets.row((quiz_id, from_id)) is some(former)
     and former.members.get(student_id) is some(standing)
     and db.sheets.row((quiz_id, to_id)) is some(joined)
     and (from_id == to_id
-      or (former.members.size > 1
+      or (not facts.knows_tries(former, student_id)
+        and former.members.size > 1
         and joined.members.size < max_team_size
-        and (standing != :answering or joined.tries.is_empty())))
+        and (joined.tries.is_empty() or (may_be_final and standing != :answering))))
 }
 
 spec fn is_placed(db: State, quiz_id: Str, team_id: Str, student_id: Str) -> Bool {

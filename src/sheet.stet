@@ -10,7 +10,8 @@ pub type Standing = answering | finished | excused
 pub data Try { question: Size, choice: Size, is_right: Bool, student_id: Text }
 
 // `members` is by user id, and `tries` is in the order that they were made.
-// `saw_other_tries` has the students who were moved here after seeing another team's tries.
+// `saw_other_tries` has the students whom an earlier release moved here after they had seen another
+// team's tries. Nobody is added to it now.
 pub data Sheet {
   team_name: Text,
   members: Map<Text, Standing>,

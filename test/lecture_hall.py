@@ -174,12 +174,12 @@ def check_most_appeals(teacher, class_id, students, teams):
     teacher.call("quizzes/delete", quiz_id=quiz, seen_stage="closed")
 
 
-def move(teacher, **sent):
+def move(teacher, reason="is full", **sent):
     try:
         teacher.call("running/move_student", **sent)
         return True
     except Refused as refusal:
-        assert "is full" in str(refusal), refusal
+        assert reason in str(refusal), refusal
         return False
 
 
@@ -228,6 +228,10 @@ def hold_lecture():
     results = teacher.call("results/of_quiz", quiz_id=quiz)
     assert scores_of(results) == [(25, 40, 230, "beat")] * TEAMS, scores_of(results)
     assert sum(len(question["overrulings"]) for question in results["questions"]) == 5 * TEAMS
+
+    for team, to in zip(results["teams"], results["teams"][1:] + results["teams"][:1]):
+        for member in team["members"]:
+            assert not move(teacher, "has made a try", quiz_id=quiz, team_id=to["id"], student_id=member["id"], may_be_final=True)
 
     emails = teacher.call("emails/in_quiz", quiz_id=quiz)
     for member in (member for team in results["teams"] for member in team["members"]):

@@ -19,12 +19,18 @@ view ProgressScreen(quiz_id: Text) at "/quizzes/{quiz_id}/progress" in QuizLayou
     overlap if running
 
     Move { member, to } = chosen
-    if member.has_seen_tries {
-      detail = "They've seen a team's tries, and may know answers that {to.name} haven't found."
-      if not await dialog.confirm("Move {member.name}?", detail, accept: "Move them") { return }
+
+    // The server says when to ask, since this page may not have shown the team's first try yet.
+    await Server.running.move_student(quiz_id, to.id, member.id) catch refusal {
+      if refusal.code != "final_move" { fail refusal }
+      detail = "That team has made a try, so this is final. They'll see its answers, may change its verdict, and can't be moved again."
+      if not await dialog.confirm("Move {member.name} to {to.name}?", detail, accept: "Move them") {
+        return
+      }
+
+      await Server.running.move_student(quiz_id, to.id, member.id, may_be_final: true)
     }
 
-    await Server.running.move_student(quiz_id, to.id, member.id)
     toasts.show("{member.name} is with {to.name} for this quiz.")
     Window.focus("move-{member.id}")
   }
