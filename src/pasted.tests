@@ -59,6 +59,63 @@ test "a pasted program keeps its indentation" {
   expect form.prompt == prompt and form.choices == ["3", "1 2 3"] and form.right == 1
 }
 
+// ## Where a question's choices end
+
+const no_late_choice = "No choice comes after its question's “Answer:” or “Explanation:” line."
+const even_choices = "A question's choices have blank lines between them all, or between none."
+const one_line = "A pasted explanation is one line. A longer one can be typed."
+
+const nucleus = "1. Which has no nucleus?\nA. Yeast\n*B. E. coli\nC. Amoeba\nD. Moss"
+
+fn is_refused_at(text: Str, line_number: Int, rule: Str) -> Bool {
+  _ = read_questions(text) catch e {
+    return e.message.starts_with("Line {line_number} ") and e.message.contains(rule)
+  }
+
+  false
+}
+
+test "a line under a question isn't taken for one more choice" {
+  (explanation, stray) =
+    ("Explanation: Bacteria have no nucleus.", "E. coli is the only bacterium here.")
+  expect is_refused_at("{nucleus}\n{explanation}\n\n{stray}", 8, no_late_choice)
+  expect is_refused_at("{nucleus}\n{explanation}\n{stray}", 7, no_late_choice)
+  expect is_refused_at("{nucleus}\nAnswer: B\n{stray}", 7, no_late_choice)
+  expect is_refused_at("{nucleus}\n\n{stray}", 7, even_choices)
+}
+
+test "an explanation's second line is refused for being one" {
+  start = "1. Q?\nA. x\n*B. y\nExplanation: Both:"
+  more = each("    print(n)", "Explanation: And so on.", "1. This.")
+  expect is_refused_at("{start}\n{more}", 5, one_line)
+  expect is_refused_at("{start}\n\nAnd so on.", 6, one_line)
+}
+
+test "a fifth choice, spaced choices and a next question that begins like a choice are all read" {
+  expect read_questions("{nucleus}\nE. Fern").map(it => it.choices.size) == [5]
+  expect read_questions("{nucleus}\n".replace("\n", "\n\n")).map(it => it.choices.size) == [4]
+
+  prompt = "E. coli is grown on lactose alone.\nIs the lac operon on?"
+  forms = read_questions("{nucleus}\n\n2. {prompt}\n*A. Yes\nB. No")
+  expect forms.map(it => it.choices.size) == [4, 2] and forms[1].prompt == prompt
+}
+
+test "a soft line break is a new line" {
+  soft: Str = each("\u{2028}", "\u{b}")
+  mammal = "1. Which is a mammal?\nA. Shark\n*B. Whale\nC. Trout"
+  expect read_questions("{mammal}{soft}Explanation: Whales nurse their young.") == [
+    QuestionForm {
+      prompt: "Which is a mammal?",
+      choices: ["Shark", "Whale", "Trout"],
+      right: 1,
+      explanation: "Whales nurse their young.",
+    },
+  ]
+
+  expect read_questions("1. What prints?{soft}x = 1{soft}print(x)\n*A. 1\nB. x")[0].prompt
+    == "What prints?\nx = 1\nprint(x)"
+}
+
 // ## Whatever a document's layout
 // The first item of each list is one that the paste form describes.
 
