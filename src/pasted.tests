@@ -1,3 +1,5 @@
+import ../share/letters { letter }
+
 test "questions may be numbered or not, and marked by a star or a line" {
   text = "1. Which is a mammal?\r\n\r\na)\tShark\r\n*b) Whale\r\nExplanation: It nurses.\r\n2) Is a bat blind?\nA. No\nB. Yes\nANSWER: A\n\nWhich?\nA. This\n*B. That"
   expect read_questions(text) == [
@@ -114,6 +116,84 @@ test "a soft line break is a new line" {
 
   expect read_questions("1. What prints?{soft}x = 1{soft}print(x)\n*A. 1\nB. x")[0].prompt
     == "What prints?\nx = 1\nprint(x)"
+}
+
+// ## Whatever order its lines come in
+
+// A `lettered` line begins with the letter that the next choice would have.
+type Kind = blank | words | numbered | lettered | answer | explanation
+
+// Each line's words are its position, so a saved question shows which lines it was made from.
+fn document(kinds: [Kind]) -> List<Text> {
+  var lines = List<Text>(), choice_count = 0
+  for at, kind in kinds {
+    lines.push(match kind {
+      :blank => ""
+      :words => "{at}"
+      :numbered => "1. {at}"
+      :lettered => "{if choice_count == 0 { "*" } else { "" }}{letter(choice_count)}. {at}"
+      :answer => "Answer: A"
+      :explanation => "Explanation: {at}"
+    })
+
+    if kind == :lettered { choice_count += 1 }
+    if kind is :words | :numbered { choice_count = 0 }
+  }
+
+  lines
+}
+
+fn position_in(saved: Str) -> Int {
+  saved.lines()[0].to_int() else panic("{saved} isn't one line's words")
+}
+
+test "choices are evenly spaced, and none follows its question's answer or explanation" {
+  starts: List<List<Kind>> = [
+    [:numbered],
+    [:words, :lettered, :lettered],
+    [:numbered, :lettered, :blank, :lettered],
+    [:numbered, :lettered, :lettered, :explanation, :blank, :words],
+  ]
+  start = each(starts)
+  var accepted = 0
+
+  // This counts in base 6, through every way that five more lines could go.
+  for ending in 0..6.pow(5) {
+    kinds = start + List.filled_by(5, at => Kind.all[ending / 6.pow(at) % 6])
+    forms = read_questions(document(kinds).join("\n")) catch _ { continue }
+    accepted += 1
+    for form in forms {
+      (first, choices) = (position_in(form.prompt), form.choices.map(it => position_in(it)))
+      expect not kinds[first..choices[choices.size - 1]].any(it => it is :answer | :explanation)
+      gaps = List.filled_by(choices.size - 1, at => choices[at + 1] > choices[at] + 1)
+      expect Set.of(gaps).size == 1
+    }
+  }
+
+  expect accepted > 100
+}
+
+table LineEnd  | text: Str {
+  lf           | "\n"
+  cr_lf        | "\r\n"
+  separator    | "\u{2028}"
+  vertical_tab | "\u{b}"
+}
+
+// The questions, or else the message that the teacher is given.
+fn outcome_of(text: Str) -> (List<QuestionForm>, Text) {
+  (read_questions(text) catch e { return ([], e.message) }, "")
+}
+
+test "a paste is read the same, however each of its lines ends" (
+  more: List<Kind>,
+  ends: List<LineEnd>,
+) {
+  start: List<Kind> = [:numbered, :words, :lettered, :lettered]
+  lines = document(start + more)
+  var text = ""
+  for at, line in lines { text += "{line}{(ends.get(at) else :lf).text}" }
+  expect outcome_of(text) == outcome_of(lines.join("\n"))
 }
 
 // ## Whatever a document's layout
