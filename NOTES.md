@@ -24,6 +24,7 @@ Teams and quizzes:
 - Nobody is moved onto a team that has made a try unless the teacher has been asked and has agreed, however old their page is.
 - A question has 2 to 5 choices, and exactly one is marked as right.
 - Students see a question's text with the lines and indentation that its teacher wrote.
+- Nothing that follows a pasted question's "Answer:" or "Explanation:" ever becomes one of its choices. README.md has the rules for a paste.
 - A quiz goes from draft to open to closed, and never back.
 - Once a quiz is open, its questions don't change, so everyone gets the same ones, alone and together. A different choice can only be marked in a copy.
 - Once a quiz is closed, no answer or sheet changes, unless the whole quiz is deleted.
@@ -94,6 +95,7 @@ Results:
 - A quiz has at most 50 questions, and no two choices of a question may read the same.
 - Every screen shows a question's text and its explanation with their spaces and tabs, and wraps a long line. A choice's runs of spaces are shown, and compared, as one.
 - A paste keeps the spaces and tabs that begin each line of a question's text. It drops the question's number with the spaces around it, and any at the end of a line. An indented choice, "Answer:" or "Explanation:" line is still read as one.
-- A paste is refused, with the line's number, if a question's text or its explanation has a blank line in it, or a list in its text isn't numbered from 1. Such a question can be typed.
+- A paste is also refused, with the line's number, if a question's text has a blank line in it, or a list in its text isn't numbered from 1. Such a question can be typed.
+- The line numbers in a paste's refusals count blank lines and soft line breaks. If a line could be either more of an explanation or the start of a faulty question, the refusal says both.
 - A teacher who is made a student, or disabled, loses their classes until an admin restores them. An open quiz of theirs waits, since nobody else can close it or excuse anyone.
 - On a phone 390 pixels wide, all five of a quiz's tabs show whole.

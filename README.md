@@ -17,6 +17,26 @@ Open http://127.0.0.1:8080 and sign in. An admin can teach, and makes others tea
 
     stet prove --thorough && stet test --thorough --scripts
 
+## Pasting questions
+
+    1. Which is a mammal?
+    A. Shark
+    *B. Whale
+    Explanation: Whales nurse their young.
+
+A line such as "Answer: B" can take the star's place. A paste can't always tell what you meant, so it goes by these rules:
+- A soft line break, which is U+2028 or a vertical tab, is a new line.
+- No choice comes after its question's "Answer:" or "Explanation:" line.
+- A question's choices have blank lines between them all, or between none.
+- A pasted explanation is one line. A longer one can be typed.
+
+A paste that breaks one is refused with the line's number and the rule, and none of it is saved.
+
+**Their limit** is that a stray line which keeps to them is still misread, so read a draft before you open it:
+- "E. coli is the only bacterium here." becomes a fifth choice if it comes next after choice D, and is spaced like the other choices. If such a line begins the next question, give that question a number.
+- "Answer:" and "Explanation:" only count at the start of a line. Further along, they're part of that line's text, even in a choice.
+- A stray line just above an unnumbered question is taken as part of its text, and so is a heading directly above a "1.".
+
 ## What's proved
 
 The proofs are about the server, from an export's arguments to the saved rows and its result. They take Stet's store and sign-in on trust, and say nothing of a call that panics, which saves nothing. Nothing about the page is proved: not what it shows, what it sends for a press, or that it asks before a final move or an excuse. A "student" below is an account, and one person can create several.
@@ -47,6 +67,9 @@ For each step of a quiz:
 - A quiz's teacher can close it at any time, unless they've been demoted or disabled. Nobody else can.
 - A teacher can copy just their own quizzes, into just their own classes. The copy has the same questions, marked choices and explanations, and no appeal or ruling is copied (src/quizzes.stet).
 - Joining only gets a student into the class that has their code (src/studying.stet). Reading a typed code, and that the right one works, are only tested.
+
+For writing a quiz:
+- Once a paste has read a question's "Answer:" or "Explanation:" line, no later line is added to its choices (src/pasted.stet). Splitting the text into lines and questions, and telling which kind each line is, are only tested.
 
 For the scores:
 - With no choice accepted, a solved question earns 5, 3, 2 or 1 points by how many tries it took, or none if it took them all. Of two teams that solved it, the one that took more tries earns less (src/sheet.stet).
@@ -82,7 +105,7 @@ A change that breaks one of these saves nothing:
 
 - No other route gives a student those secrets, no class sees another's data, and only admins manage accounts (src/access.tests).
 - A student's view of their own answers, their team's tries and appeals and their score, the progress screen, the teacher's list of appeals and how many are waiting, how many chose each choice, and which teams worked an answer out. src/model.tests compares those with a plain model, in generated lessons.
-- Writing and pasting questions, and dealing teams. A paste can't tell a stray line just above an unnumbered question from its text, and takes a heading directly above a "1." as that question's text too. So read a draft before you open it.
+- Writing questions, the rest of pasting, and dealing teams.
 - Everything on the page, including its totals, its averages, the chart, the CSV, a question's indentation and where addresses show, and what happens with lost replies, old screens, races and crashes.
 - test/lecture_hall.py has 96 students take the largest quiz at once, on the built server, and then again with 600 of the longest appeals and replies, and once more while 84 of them are moved. It calls the server directly, so it doesn't measure that many open pages.
 

@@ -32,7 +32,7 @@ test "a mistake says where it is" {
 
 test "an answer that comes too early isn't shown to students as part of the question" {
   early = each("Answer: A", "Explanation: It's this.")
-  expect read_questions("Which?\n{early}\n*A. This\nB. That")[0].prompt == "Which?"
+  expect is_refused_at("Which?\n{early}\n*A. This\nB. That", 3, no_late_choice)
 }
 
 test "any mix of lines is either refused or gives whole questions" (picks: List<u8>, noise: Text) {
@@ -51,7 +51,7 @@ test "a question's answer or explanation doesn't end up in the next one" {
 
   two_paragraphs = "Explanation: See the young.\n\nWhales nurse theirs."
   text = "{mammal}\nA. Shark\n*B. Whale\n{two_paragraphs}\n\n{bat}\n*A. No\nB. Yes"
-  expect read_questions(text) fails e and e.message.starts_with("Line 8 doesn't fit.")
+  expect is_refused_at(text, 6, one_line) and is_refused_at(text, 6, "line 8 doesn't fit.")
 }
 
 test "a pasted program keeps its indentation" {

@@ -5,6 +5,8 @@ import ./classroom { classroom, three_questions }
 import ./main { play }
 import ./people { invited }
 import ./quizzes
+import ./running
+import ./taking
 
 with scenarios
 
@@ -128,6 +130,30 @@ test "pasted questions are added all together, or not at all" with test_tabs {
     desk.type("Your questions", "{text}\nAnswer: B")
     desk.click("Add them")
     expect desk.texts(css(".summary .right span")) == ["Whale", "Ant", "No", "This", "You"]
+  })
+}
+
+test "a paste that breaks a rule saves nothing, and a soft line break reaches students as a line"
+    with test_tabs {
+  soft: Str = each("\u{2028}", "\u{b}")
+  play(() => {
+    room = classroom()
+    quiz = room.tess.send(Server.quizzes.create(room.id, "Loops"))
+    desk = room.tess.open_tab("/quizzes/{quiz}/questions")
+    desk.click("Paste from a document")
+    text = "1. What prints?{soft}x = 1{soft}print(x)\n*A. 1\nB. x{soft}Explanation: It's a name."
+    desk.paste("Your questions", "{text}\n\n2. Which?\n*A. This\nB. That\n\nC. elegans shows it.")
+    desk.click("Add them")
+    expect desk.is_visible(
+      "Line 12 doesn't fit. A question's choices have blank lines between them all, or between none."
+    )
+    expect room.tess.send(Server.writing.questions(quiz)).is_empty()
+
+    desk.type("Your questions", text)
+    desk.click("Add them")
+    room.tess.send(Server.running.open(quiz))
+    expect room.ann.send(Server.taking.quiz(quiz)).questions.map(it => (it.prompt, it.choices))
+      == [("What prints?\nx = 1\nprint(x)", ["1", "x"])]
   })
 }
 
