@@ -154,7 +154,7 @@ test "a teacher opens a quiz, adds a latecomer, excuses a team and closes it" wi
     expect desk.has_text(css("dialog"), "2 teams haven't finished.")
     expect desk.has_text(css("dialog"), "Closing it also ends appeals.")
     desk.click("Close it")
-    desk.click("Progress")
+    expect desk.address().ends_with("/progress")
     expect desk.is_visible("Closed") and not desk.is_visible("Excuse ann")
   })
 }
