@@ -1,5 +1,5 @@
 import test_tabs { css }
-import server/scenarios { kill, start }
+import server/scenarios { kill, start, wait }
 import ./account { signed_in }
 import ./alone
 import ./classroom { Classroom, appeal_for, classroom, hand_in_with, student, try_choices }
@@ -166,5 +166,29 @@ test "every tab of an open quiz either hides who is right, or warns that it does
       differs = desks[0].texts(css("main")) != desks[1].texts(css("main"))
       expect desks[0].has_text(css("main"), "this tab gives answers away") == differs
     }
+  })
+}
+
+test "closing a quiz leaves each tab showing, and Progress still hides who was right"
+    with test_tabs {
+  label: Str = each("Progress", "Results", "Scores", "Questions", "Appeals")
+  play(() => {
+    room = classroom()
+    screens = [("BCA", "AAB", "AB"), ("AAB", "ACB", "CB")].map(((anns, bos, tries)) => {
+      quiz = room.open_quiz()
+      hand_in_with(room.ann, quiz, anns)
+      hand_in_with(room.bo, quiz, bos)
+      try_choices(room.ann, quiz, "{tries} C A")
+      desk = room.tess.open_tab("/quizzes/{quiz}/progress")
+      expect desk.count(css("[role=tab]")) == 5
+      desk.click(label)
+      address = desk.address()
+      for target in ["Close quiz", "Close it"] { desk.click(target) }
+      wait(2s)
+      expect desk.is_visible("Closed") and desk.address() == address
+      desk.screen()
+    })
+
+    if label == "Progress" { expect screens[0] == screens[1] }
   })
 }
