@@ -82,6 +82,7 @@ Results:
 - An appeal needs a reason of up to 1,000 characters that isn't blank, and a reply is optional and as long. Both keep their lines.
 - The whole team sees its appeal, who sent it and how it stands. A reply only shows while the appeal is declined.
 - A student whose appeal is refused is told why, and still has what they typed.
+- Closing a quiz leaves the teacher on the tab that they were on. Progress names nobody's answer or score, even then.
 - Closing a quiz ends appeals, and its confirmation says so. Progress shows only how many have come in, and the list of quizzes how many are waiting, even while a quiz is open.
 - A decline and its reply can't be changed. The teacher can still accept the choice, and taking that back makes the appeal declined again.
 - Accepting a choice twice, or taking back one that isn't accepted, changes nothing. Either is refused for the marked choice.

@@ -186,7 +186,7 @@ test "closing a quiz leaves each tab showing, and Progress still hides who was r
       for target in ["Close quiz", "Close it"] { desk.click(target) }
       wait(2s)
       expect desk.is_visible("Closed") and desk.address() == address
-      desk.screen()
+      desk.screen().replace(quiz, "")
     })
 
     if label == "Progress" { expect screens[0] == screens[1] }

@@ -36,8 +36,8 @@ pub view StageButton(quiz: TaughtQuiz, progress: Progress) {
       accept: "Close it",
       is_destructive: unfinished > 0,
     ) {
+      // The teacher stays on their tab, since it may be on the projector.
       await Server.running.close(quiz.id)
-      router.push("/quizzes/{quiz.id}/results")
     }
   }
 
