@@ -78,6 +78,36 @@ test "dealing doesn't add a team for one student, when another team is short of 
   })
 }
 
+// Bio has a team for each of `headcounts`, and `newcomers` who have none.
+fn class_with(headcounts: [Int], newcomers: Int, edit tx: Tx) -> State {
+  var db = State {}
+  for headcount in headcounts {
+    team_id = add_team(edit db, edit tx, "bio")
+    for seat in 0..headcount {
+      db.students.insert(("bio", "{team_id} {seat}"), Student { team_id })
+    }
+  }
+
+  for number in 0..newcomers { db.students.insert(("bio", "new {number}"), Student {}) }
+  db
+}
+
+// The teams' sizes after a deal, largest first.
+fn dealt(headcounts: [Int], newcomers: Int, size: TeamSize) -> List<Int> {
+  var tx = saved_state.fake_tx("tess", Moment.epoch())
+  var db = class_with(headcounts, newcomers, edit tx)
+  Deal { class_id: "bio", size, seed: 1 }.place_students(edit db, edit tx)
+  teams_of(db, "bio").map(team => size_of(db, team.id)).sorted().reversed()
+}
+
+test "teams that are larger than the chosen size don't make the new ones smaller" {
+  expect dealt([6, 6, 6, 6], 8, 4) == [6, 6, 6, 6, 4, 4]
+  expect dealt([5, 5, 5, 5, 5], 6, 4) == [5, 5, 5, 5, 5, 3, 3]
+  expect dealt([8, 8, 8], 4, 4) == [8, 8, 8, 4]
+  expect dealt([2, 2, 2, 2], 8, 4) == [4, 4, 4, 4]
+  expect dealt([4, 4, 4, 4], 1, 4) == [5, 4, 4, 4]
+}
+
 type Headcount = Int where 0 <= it <= 8
 type Newcomers = Int where 0 <= it <= 30
 
@@ -87,16 +117,14 @@ test "a deal places everyone, moves nobody, and neither overfills a team nor add
   size: TeamSize,
   seed: u8,
 ) {
-  var db = State {}, tx = saved_state.fake_tx("tess", Moment.epoch())
-  for headcount in headcounts[..min(headcounts.size, each(1, 2, 10))] {
-    team_id = add_team(edit db, edit tx, "bio")
-    for seat in 0..headcount {
-      db.students.insert(("bio", "{team_id} {seat}"), Student { team_id })
-    }
-  }
-
-  (earlier, placed) = (teams_of(db, "bio"), students_of(db, "bio"))
-  for number in 0..newcomers { db.students.insert(("bio", "new {number}"), Student {}) }
+  var tx = saved_state.fake_tx("tess", Moment.epoch())
+  var db = class_with(
+    headcounts[..min(headcounts.size, each(1, 2, 10))].map(it => Int(it)),
+    newcomers,
+    edit tx,
+  )
+  earlier = teams_of(db, "bio")
+  placed = students_of(db, "bio").filter(student => student.team_id is not none)
   Deal { class_id: "bio", size, seed }.place_students(edit db, edit tx)
 
   (teams, students) = (teams_of(db, "bio"), students_of(db, "bio"))
