@@ -137,6 +137,27 @@ test "a deal places everyone, moves nobody, and neither overfills a team nor add
   }
 }
 
+test "a deal adds the fewest teams that hold the newcomers, or fewer to leave nobody alone" (
+  drawn: List<Headcount>,
+  newcomers: Newcomers,
+  size: TeamSize,
+) {
+  headcounts = drawn[..min(drawn.size, each(1, 3, 10))].map(it => Int(it))
+  sizes = dealt(headcounts, newcomers, size)
+
+  // This seats them one at a time, and only adds a team when none is below the size.
+  var seated = copy headcounts
+  for _ in 0..newcomers {
+    if seated.find_where(it => it < size) is some(at) { seated[at] += 1 } else { seated.push(1) }
+  }
+
+  expect sizes.size <= seated.size
+  if sizes.size < seated.size {
+    to_pair_everyone = headcounts.sum(it => max(2 - it, 0)) + 2 * (seated.size - headcounts.size)
+    expect newcomers < to_pair_everyone
+  }
+}
+
 test "a ninth student is refused a place on a team" {
   play(() => {
     room = classroom()
