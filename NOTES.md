@@ -16,6 +16,7 @@ Who may see and do what:
 
 Teams and quizzes:
 - A team has at most 8 students, and a student is on only one team in a quiz.
+- Dealing never adds more teams than the students being placed need at the chosen size, once any smaller teams are filled to that size.
 - A team only waits for students who are in the class.
 - Only the class's own teacher moves a student to another of a quiz's teams, only while it's open, and only a student who is still in the class.
 - Everyone who had a place in a quiz is still on exactly one of its teams, and each of its teams keeps at least one member, even if that's an excused one.

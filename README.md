@@ -68,7 +68,8 @@ For each step of a quiz:
 - A teacher can copy just their own quizzes, into just their own classes. The copy has the same questions, marked choices and explanations, and no appeal or ruling is copied (src/quizzes.stet).
 - Joining only gets a student into the class that has their code (src/studying.stet). Reading a typed code, and that the right one works, are only tested.
 
-For writing a quiz:
+For setting up:
+- Dealing works out no more new teams than it takes to hold the students being placed at the chosen size, once smaller teams are filled to it (src/teams.stet). Counting those students and the teams' members, adding that many teams, and that it's enough, are only tested.
 - Once a paste has read a question's "Answer:" or "Explanation:" line, no later line is added to its choices (src/pasted.stet). Splitting the text into lines and questions, and telling which kind each line is, are only tested.
 
 For the scores:
@@ -105,7 +106,7 @@ A change that breaks one of these saves nothing:
 
 - No other route gives a student those secrets, no class sees another's data, and only admins manage accounts (src/access.tests).
 - A student's view of their own answers, their team's tries and appeals and their score, the progress screen, the teacher's list of appeals and how many are waiting, how many chose each choice, and which teams worked an answer out. src/model.tests compares those with a plain model, in generated lessons.
-- Writing questions, the rest of pasting, and dealing teams.
+- Writing questions, and the rest of pasting and of dealing teams.
 - Everything on the page, including its totals, its averages, the chart, the CSV, a question's indentation and where addresses show, and what happens with lost replies, old screens, races and crashes.
 - test/lecture_hall.py has 96 students take the largest quiz at once, on the built server, and then again with 600 of the longest appeals and replies, and once more while 84 of them are moved. It calls the server directly, so it doesn't measure that many open pages.
 

@@ -147,11 +147,10 @@ Deal is backend.Change {
 
 fn Deal.place_students(self, edit db: State, edit tx: Tx) {
   var unplaced = students_of(db, @class_id).filter(student => student.team_id is none)
-  existing = teams_of(db, @class_id)
-  shortfall = existing.sum(team => max(2 - size_of(db, team.id), 0))
-  spare = max(unplaced.size - shortfall, 0)
-  needed = teams_needed(db.students.count_under(@class_id), spare, existing.size, @size)
-  for _ in existing.size..needed { _ = add_team(edit db, edit tx, @class_id) }
+  headcounts = teams_of(db, @class_id).map(team => size_of(db, team.id))
+  for _ in 0..teams_to_add(headcounts, unplaced.size, @size) {
+    _ = add_team(edit db, edit tx, @class_id)
+  }
 
   var rng = random.new(@seed)
   rng.shuffle(edit unplaced)
@@ -162,11 +161,21 @@ fn Deal.place_students(self, edit db: State, edit tx: Tx) {
   }
 }
 
-// A team isn't added for just one student, unless there's no room for them elsewhere. `spare` is
-// how many are left to place once each existing team has two.
-fn teams_needed(students: Int, spare: Int, existing: Int, size: TeamSize) -> Int {
-  wanted = min(students.ceil_div(size), existing + spare / 2)
-  max(wanted, students.ceil_div(max_team_size))
+// A team isn't added for just one student, unless there's no room for them elsewhere.
+fn teams_to_add(headcounts: [Int], unplaced: Size, size: TeamSize) -> Int {
+  // With one team fewer, someone would be left over once every team had been filled to `size`.
+  claim result == 0
+    or (result - 1) * size + headcounts.sum(count => max(size - count, 0)) < unplaced
+
+  wanted = left_over(headcounts, unplaced, size).ceil_div(size)
+  pairs = left_over(headcounts, unplaced, 2) / 2
+  unavoidable = left_over(headcounts, unplaced, max_team_size).ceil_div(max_team_size)
+  max(min(wanted, pairs), unavoidable)
+}
+
+// How many still have no team, once each smaller team has been filled to `size`.
+fn left_over(headcounts: [Int], unplaced: Size, size: Int) -> Int {
+  max(unplaced - headcounts.sum(count => max(size - count, 0)), 0)
 }
 
 fn size_of(db: State, team_id: Str) -> Int { db.students.count_by(it => it.team, team_id) }

@@ -56,7 +56,7 @@ test "dealing evens out the teams, and moves nobody who has one" with test_tabs 
 }
 
 test "dealing doesn't leave a newcomer on a team of one, unless the others are full" {
-  expect teams_needed(9, 1, 1, 8) == 2
+  expect dealt([8], 1, 8) == [8, 1]
   play(() => {
     room = classroom()
     _ = student("ed", room.code())
