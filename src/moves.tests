@@ -415,6 +415,36 @@ test "a move onto a team that has made a try is asked about first, and is final"
   })
 }
 
+test "a refused move leaves a team's verdict alone, and a final one counts there" with test_tabs {
+  do_herons_finish = each(false, true)
+  play(() => {
+    lesson = ready_teams()
+    Lesson { room, quiz, .. } = lesson
+    try_choices(room.ann, quiz, "A")
+    expect refusal_of(room, quiz, "bo", "Herons") == has_seen_tries
+    try_choices(room.cy, quiz, "B")
+    room.move(quiz, "flo", "Herons", may_be_final: true)
+    try_choices(room.ann, quiz, "B C A")
+    try_choices(room.cy, quiz, if do_herons_finish { "- C A" } else { "- C" })
+
+    desk = lesson.desk()
+    for target in ["Close quiz", "Close it"] { desk.click(target) }
+    expect desk.address().ends_with("/progress")
+    desk.click("Results")
+    expect desk.texts(css(".points"))[0] == "13 of 15 points"
+    expect desk.texts(css(".verdict .badge"))[0] == "Trailed its best member"
+    expect desk.texts(css(".overruled p"))
+      == ["B. Whale", "Otters first chose A. Shark", "bo had it right"]
+    if do_herons_finish {
+      expect desk.texts(css(".stats dd")) == ["73%", "100%", "83%"]
+      expect desk.count(css(".headline p")) == 0
+    } else {
+      expect desk.texts(css(".stats dd")) == ["67%", "100%", "67%"]
+      expect desk.texts(css(".headline p")) == [results.covering(2, 5, 73)]
+    }
+  })
+}
+
 test "a move onto an open sheet that has no try isn't asked about" with test_tabs {
   play(() => {
     lesson = ready_teams()

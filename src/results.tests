@@ -85,6 +85,28 @@ test "a team that's level with its best member hasn't beaten them" with test_tab
   })
 }
 
+// ## Whom the averages cover
+
+test "the averages say whom they leave out, and give everyone's" with test_tabs {
+  play(() => {
+    room = classroom()
+    quiz = room.open_quiz()
+    hand_in_with(room.ann, quiz, "ACB")
+    for client in [room.bo, room.cy, room.di] { hand_in_with(client, quiz, "BCA") }
+    try_choices(room.ann, quiz, "B C A")
+    try_choices(room.cy, quiz, "B C")
+    desk = room.tess.open_tab("/quizzes/{quiz}/results")
+    expect desk.texts(css(".stats dd")) == ["67%", "100%", "100%"]
+    expect desk.texts(css(".headline p")) == [covering(2, 4, 83)]
+  })
+}
+
+pub fn covering(covered: Int, handed_in: Int, percent: Int) -> Text {
+  "These averages cover {covered} of the {handed_in} students who handed in. All {handed_in} averaged {percent}%."
+}
+
+// ## Who sees what
+
 test "nobody but the class's teacher gets the results" {
   play(() => {
     room = classroom()
