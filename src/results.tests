@@ -101,6 +101,52 @@ test "the averages say whom they leave out, and give everyone's" with test_tabs 
   })
 }
 
+// Ann, Bo, Cy and Di have 1, 0, 3 and 2 right. Bo and Di may not hand in.
+test "wherever a class has got to, the averages account for everyone who handed in" with test_tabs {
+  standings = [each(Standing.finished, :excused), each(Standing.all)]
+  tries = [each("B C A", "B C"), if standings[1] == :answering { "" } else { each("A A B", "A") }]
+  play(() => {
+    room = classroom()
+    quiz = room.open_quiz()
+    hand_in_with(room.ann, quiz, "BAB")
+    hand_in_with(room.cy, quiz, "BCA")
+    var scores: List<List<Int>> = [[1], [3]]
+    for team, (client, name, letters, right) in [
+      (room.bo, "bo", "AAB", 0),
+      (room.di, "di", "BCB", 2),
+    ] {
+      client.send(Server.alone.answer(quiz, 0, Size(letters[0] - 'A')))
+      if standings[team] == :excused { room.set_excused(quiz, name, true) }
+      if standings[team] == :finished {
+        hand_in_with(client, quiz, letters)
+        scores[team].push(right)
+      }
+    }
+
+    try_choices(room.ann, quiz, tries[0])
+    try_choices(room.cy, quiz, tries[1])
+    compared = [0, 1].filter(team => tries[team].words().list().size == 3)
+    (covered, everyone) = (compared.flat_map(team => scores[team]), scores[0] + scores[1])
+
+    desk = room.tess.open_tab("/quizzes/{quiz}/results")
+    if covered.is_empty() {
+      expect desk.count(css(".headline")) == 0
+      return
+    }
+
+    expect desk.texts(css(".stats dd"))[0] == "{percent_of(covered)}%"
+    expect desk.texts(css(".headline p"))
+      == if covered.size == everyone.size {
+        []
+      } else {
+        [covering(covered.size, everyone.size, percent_of(everyone))]
+      }
+  })
+}
+
+// The average of scores out of 3, to the nearest percent.
+fn percent_of(scores: [Int]) -> Int { (200 * scores.sum() + 3 * scores.size) / (6 * scores.size) }
+
 pub fn covering(covered: Int, handed_in: Int, percent: Int) -> Text {
   "These averages cover {covered} of the {handed_in} students who handed in. All {handed_in} averaged {percent}%."
 }
