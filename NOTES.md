@@ -79,6 +79,7 @@ Results:
 - The tries at a question are worth 5, 3, 2 and then 1 point, and the last choice left is worth nothing.
 - The best member is the one with the most right answers. Level with them is a match, and not a win.
 - A team gets no verdict if it hasn't tried every question, or if its members were all excused.
+- The three averages in Results are over the teams that have a verdict, and there are none until a team has one. If they leave out anyone who handed in, Results says how many of those students they cover, and gives the average of them all.
 - A student learns their own score once their team has found every answer, or the quiz is closed. They never see the comparison with the best member.
 - An appeal needs a reason of up to 1,000 characters that isn't blank, and a reply is optional and as long. Both keep their lines.
 - The whole team sees its appeal, who sent it and how it stands. A reply only shows while the appeal is declined.

@@ -14,7 +14,7 @@ view ResultsScreen(quiz_id: Text) at "/quizzes/{quiz_id}/results" in QuizLayout 
   if @compared.is_empty() {
     <p class="empty">"A team is compared with its best member once it has tried every question."</p>
   } else {
-    <Headline compared={@compared} question_count={@outcome.questions.size}/>
+    <Headline teams={@outcome.teams} compared={@compared} question_count={@outcome.questions.size}/>
   }
   if not @outcome.teams.is_empty() {
     <TeamChart teams={@outcome.teams} question_count={@outcome.questions.size}/>
@@ -31,10 +31,11 @@ view ResultsScreen(quiz_id: Text) at "/quizzes/{quiz_id}/results" in QuizLayout 
   </div>
 }
 
-// The averages are all over the same teams, so that they can be compared.
-view Headline(compared: List<TeamResult>, question_count: Int) {
+// The three averages are all over the same teams, so that they can be compared.
+view Headline(teams: List<TeamResult>, compared: List<TeamResult>, question_count: Int) {
   live winners = compared.count(team => team.verdict == :beat)
-  live alone = compared.flat_map(team => team.members.filter_map(member => member.right))
+  live alone = handed_in_scores(compared)
+  live everyone = handed_in_scores(teams)
 
   <div class="headline">
     <h2>"{@winners} of {compared.size.with_noun("team")} beat their best member"</h2>
@@ -49,7 +50,20 @@ view Headline(compared: List<TeamResult>, question_count: Int) {
         <dd>{average(compared.map(team => team.right_first_time), question_count)}</dd>
       </div>
     </dl>
+    if @alone.size < @everyone.size {
+      <p>
+        "These averages cover {@alone.size} of the {@everyone.size} students who handed in. "
+        "All {@everyone.size} averaged {average(@everyone, question_count)}."
+      </p>
+    }
   </div>
+}
+
+fn handed_in_scores(teams: [TeamResult]) -> List<Int> {
+  teams
+    .flat_map(team => team.members)
+    .filter(member => member.standing == :finished)
+    .filter_map(member => member.right)
 }
 
 fn average(scores: [Int], out_of: Int) -> Text {
