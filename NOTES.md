@@ -25,7 +25,7 @@ Teams and quizzes:
 - Nobody is moved onto a team that has made a try unless the teacher has been asked and has agreed, however old their page is.
 - A question has 2 to 5 choices, and exactly one is marked as right.
 - Students see a question's text with the lines and indentation that its teacher wrote.
-- Nothing that follows a pasted question's "Answer:" or "Explanation:" ever becomes one of its choices. README.md has the rules for a paste.
+- Nothing that follows a pasted question's "Answer:" or "Explanation:" line ever becomes one of its choices. README.md has the rules for a paste, and their limit.
 - A quiz goes from draft to open to closed, and never back.
 - Once a quiz is open, its questions don't change, so everyone gets the same ones, alone and together. A different choice can only be marked in a copy.
 - Once a quiz is closed, no answer or sheet changes, unless the whole quiz is deleted.
