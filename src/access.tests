@@ -6,7 +6,7 @@ import server/two_worlds
 import ./account { joined, joined_as, signed_in }
 import ./appeal { Reason, Reply }
 import ./classroom {
-  Classroom, Played, accepting, appeal_for, classroom, hand_in_with, played, three_questions,
+  Classroom, Lesson, accepting, appeal_for, classroom, hand_in_with, played, three_questions,
   try_choices,
 }
 import ./main { play }
@@ -313,7 +313,7 @@ test "a student who has been moved can't tell what their old team tries next" {
 test "a student can't tell whether another team has appealed" {
   set_time_limit(10m)
   two_worlds.run(play, worlds => {
-    Played { room, quiz, flo, .. } = played()
+    Lesson { room, quiz, flo, .. } = played()
     _ = worlds.secretly(
       owner: room.tess,
       outsiders: [room.ann, flo],
@@ -333,7 +333,7 @@ test "a student can't tell whether another team has appealed" {
 test "a student can't tell whether another team's appeal was declined" {
   set_time_limit(10m)
   two_worlds.run(play, worlds => {
-    Played { room, quiz, .. } = played()
+    Lesson { room, quiz, .. } = played()
     for client in [room.ann, room.cy] { client.send(appeal_for(quiz, "1A")) }
     room.tess.send(Server.running.close(quiz))
     declining = Server.rulings.decline(quiz, room.team_id("Herons"), 0, "See page 12")

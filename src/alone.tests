@@ -1,7 +1,7 @@
 import test_tabs { css }
 import server/scenarios { becomes_true, kill, start, wait }
 import ./account { joined }
-import ./classroom { classroom, hand_in_with, student }
+import ./classroom { classroom, hand_in_with }
 import ./main { play }
 import ./running
 import ./studying
@@ -104,7 +104,7 @@ test "only a student who has a place in an open quiz sees it" {
     quiz = room.open_quiz()
     hand_in_with(room.di, quiz, "AAA")
     room.tess.send(Server.teams.remove_student(room.id, room.student_id("di")))
-    for outsider in [joined("mal"), student("ed", room.code()), room.di] {
+    for outsider in [joined("mal"), room.newcomer("ed"), room.di] {
       expect outsider.send(Server.taking.quiz(quiz)) fails e and e.kind is :not_found
       expect outsider.send(Server.alone.answer(quiz, 0, 0)) fails e and e.kind is :not_found
     }

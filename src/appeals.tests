@@ -2,7 +2,7 @@ import json
 import test_tabs { BrowserTab, css }
 import server/scenarios { TestClient, becomes_true, kill, start, wait }
 import ../share/letters { letter }
-import ./classroom { Played, appeal_for, at_once, classroom, hand_in_with, played, try_choices }
+import ./classroom { Lesson, appeal_for, at_once, classroom, hand_in_with, played, try_choices }
 import ./main { play }
 import ./running
 import ./taking
@@ -19,7 +19,7 @@ fn appeals_of(student: TestClient, quiz: Str) -> List<Text> {
 
 test "an excused member appeals, and just their team sees it, after a restart too" {
   play(() => {
-    Played { room, quiz, ed, flo } = played()
+    Lesson { room, quiz, ed, flo, .. } = played()
     ed.send(appeal_for(quiz, "1A", "Some sharks\nbear live young."))
     kill()
     start([])
@@ -33,7 +33,7 @@ test "an excused member appeals, and just their team sees it, after a restart to
 
 test "a team has one appeal for each question, which is for one of its wrong tries" {
   play(() => {
-    Played { room, quiz, ed, .. } = played()
+    Lesson { room, quiz, ed, .. } = played()
     ed.send(appeal_for(quiz, "1A"))
     expect room.bo.send(appeal_for(quiz, "1A")) fails e
       and e.message.starts_with("ed has already appealed")
@@ -52,7 +52,7 @@ test "a team has one appeal for each question, which is for one of its wrong tri
 
 test "a reason has up to 1,000 characters, and isn't blank" {
   play(() => {
-    Played { room, quiz, .. } = played()
+    Lesson { room, quiz, .. } = played()
     longest = "é".repeat(1_000)
     for reason in ["", "   ", "\n\t\u{a0}", "{longest}x", longest] {
       body = "\{\"quiz_id\":\"{quiz}\",\"question\":0,\"choice\":0,\"reason\":{json.encode(Text(reason))}}"
@@ -66,7 +66,7 @@ test "a reason has up to 1,000 characters, and isn't blank" {
 
 test "a team that hasn't solved a question is refused in the same words, whatever it appeals" {
   play(() => {
-    Played { quiz, flo, .. } = played()
+    Lesson { quiz, flo, .. } = played()
     for name in ["1A", "1B", "1D", "1E", "2C", "9A"] {
       expect flo.send(appeal_for(quiz, name)) fails e
         and e.message == "Your team can appeal once it has found the answer to that question."
@@ -76,7 +76,7 @@ test "a team that hasn't solved a question is refused in the same words, whateve
 
 test "a removed student's appeal stays, and they can't send another" {
   play(() => {
-    Played { room, quiz, .. } = played()
+    Lesson { room, quiz, .. } = played()
     room.cy.send(appeal_for(quiz, "1A", "Mine"))
     room.tess.send(Server.teams.remove_student(room.id, room.student_id("cy")))
     expect room.cy.send(appeal_for(quiz, "3B")) fails e and e.kind is :not_found
@@ -89,7 +89,7 @@ test "a removed student's appeal stays, and they can't send another" {
 test "of two teammates' appeals at once, one stands" {
   dis_choice = each("1A", "1C")
   play(() => {
-    Played { room, quiz, .. } = played()
+    Lesson { room, quiz, .. } = played()
     sent = at_once([
       (room.cy, appeal_for(quiz, "1A", "Cy's")),
       (room.di, appeal_for(quiz, dis_choice, "Di's")),
@@ -103,7 +103,7 @@ test "of two teammates' appeals at once, one stands" {
 
 test "closing the quiz ends appeals, and one that meets it is either saved or refused" {
   play(() => {
-    Played { room, quiz, .. } = played()
+    Lesson { room, quiz, .. } = played()
     done = at_once([(room.di, appeal_for(quiz, "3B")), (room.tess, Server.running.close(quiz))])
     expect room.cy.send(appeal_for(quiz, "1A")) fails e
       and e.message == "This quiz has been closed."
@@ -119,7 +119,7 @@ fn offers(tab: BrowserTab) -> List<Text> { tab.texts(css("button[aria-label^=App
 
 test "a student appeals from the review, and their teammates see its lines" with test_tabs {
   play(() => {
-    Played { room, quiz, ed, flo } = played()
+    Lesson { room, quiz, ed, flo, .. } = played()
     (eds, bos, cys) = (
       ed.open_tab("/take/{quiz}"),
       room.bo.open_tab("/take/{quiz}"),
@@ -172,7 +172,7 @@ test "an appeal that's begun on the sheet outlasts it, and a bad reason can be m
 test "whoever is too late with an appeal is told why, and still has their text" with test_tabs {
   is_closing = each(false, true)
   play(() => {
-    Played { room, quiz, .. } = played()
+    Lesson { room, quiz, .. } = played()
     di = room.di.open_tab("/take/{quiz}")
     di.click("Appeal B on question 3")
     di.type(asking_why, "Some can't see.")
@@ -194,7 +194,7 @@ test "whoever is too late with an appeal is told why, and still has their text" 
 
 test "an appeal is sent once, whatever the network does" with test_tabs {
   play(() => {
-    Played { room, quiz, .. } = played()
+    Lesson { room, quiz, .. } = played()
     di = room.di.open_tab("/take/{quiz}")
     di.click("Appeal B on question 3")
     di.type(asking_why, "Some can't see.")

@@ -2,6 +2,7 @@
 // are the Herons.
 import calls { Seen }
 import tasks
+import test_tabs { BrowserTab }
 import server/scenarios { TestClient }
 import ./account { joined }
 import ./alone
@@ -47,7 +48,7 @@ pub fn classroom() -> Classroom {
   room
 }
 
-pub fn student(name: Str, code: Str) -> TestClient {
+fn student(name: Str, code: Str) -> TestClient {
   client = joined(name)
   client.send(Server.studying.join(code))
   client
@@ -143,29 +144,6 @@ pub fn try_choices(client: TestClient, quiz: Str, words: Str) {
   }
 }
 
-// Ed, who is excused, has joined the Otters, and Flo is the only Fox.
-pub data Played { room: Classroom, quiz: Text, ed: TestClient, flo: TestClient }
-
-// An open quiz in which each team has missed the first question, and the Herons the third too.
-pub fn played() -> Played {
-  room = classroom()
-  (ed, flo) = (room.newcomer("ed"), room.newcomer("flo"))
-  _ = room.tess.send(Server.teams.add(room.id))
-  room.place("ed", "Otters")
-  room.place("flo", "Foxes")
-  quiz = room.open_quiz()
-  room.set_excused(quiz, "ed", true)
-  hand_in_with(room.ann, quiz, "ACB")
-  hand_in_with(room.bo, quiz, "BAA")
-  hand_in_with(room.cy, quiz, "BCB")
-  hand_in_with(room.di, quiz, "AAA")
-  hand_in_with(flo, quiz, "A--")
-  try_choices(room.ann, quiz, "AB C A")
-  try_choices(room.cy, quiz, "CAB C BA")
-  try_choices(flo, quiz, "A")
-  Played { room, quiz, ed, flo }
-}
-
 // Reads a name such as "1A" as the positions of a question and one of its choices.
 pub fn choice_at(name: Str) -> (Size, Size) { (Size(name[0] - '1'), Size(name[1] - 'A')) }
 
@@ -185,4 +163,41 @@ pub fn at_once(sent: [(TestClient, calls.ExportCall<()>)]) -> List<Bool> {
     simulate(only: [], () => tasks.map_index(sent.size, i => sent[i].0.post_call(sent[i].1)))
   expect replies.all(reply => reply.status() is 200 | 400)
   replies.map(reply => reply.status() == 200)
+}
+
+// ## A quiz of three teams
+
+pub data Lesson { room: Classroom, quiz: Text, ed: TestClient, flo: TestClient, gus: TestClient }
+
+// Ed, Flo and Gus join the class, and then a quiz is opened. The two lists say which of them join
+// the Otters and which are the Foxes. Anyone else has no team.
+pub fn Lesson.new(more_otters: [Str] = [], foxes: [Str] = ["flo", "gus"]) -> Lesson {
+  room = classroom()
+  (ed, flo, gus) = (room.newcomer("ed"), room.newcomer("flo"), room.newcomer("gus"))
+  _ = room.tess.send(Server.teams.add(room.id))
+  for name in more_otters { room.place(name, "Otters") }
+  for name in foxes { room.place(name, "Foxes") }
+  Lesson { quiz: room.open_quiz(), room, ed, flo, gus }
+}
+
+// Opens one of the quiz's screens for Tess.
+pub fn Lesson.desk(self, screen: Str = "progress") -> BrowserTab {
+  @room.tess.open_tab("/quizzes/{@quiz}/{screen}")
+}
+
+// Each team has missed the first question, and the Herons the third too. Ed is an excused Otter,
+// and Flo is the only Fox.
+pub fn played() -> Lesson {
+  lesson = Lesson(more_otters: ["ed"], foxes: ["flo"])
+  Lesson { room, quiz, flo, .. } = lesson
+  room.set_excused(quiz, "ed", true)
+  hand_in_with(room.ann, quiz, "ACB")
+  hand_in_with(room.bo, quiz, "BAA")
+  hand_in_with(room.cy, quiz, "BCB")
+  hand_in_with(room.di, quiz, "AAA")
+  hand_in_with(flo, quiz, "A--")
+  try_choices(room.ann, quiz, "AB C A")
+  try_choices(room.cy, quiz, "CAB C BA")
+  try_choices(flo, quiz, "A")
+  lesson
 }

@@ -8,7 +8,7 @@ import server/scenarios { TestClient, becomes_true, kill, start, wait }
 import server/verbs { Verbs }
 import ./account { signed_in }
 import ./alone
-import ./classroom { Classroom, appeal_for, at_once, classroom, hand_in_with, try_choices }
+import ./classroom { Classroom, Lesson, appeal_for, at_once, hand_in_with, try_choices }
 import ./main { play }
 import ./people { invited }
 import ./results
@@ -21,17 +21,6 @@ import ./together
 import ./appeals
 
 with scenarios
-
-// Flo and Gus are the Foxes, and the quiz has just been opened.
-data Lesson { room: Classroom, quiz: Text, flo: TestClient, gus: TestClient }
-
-fn Lesson.new() -> Lesson {
-  room = classroom()
-  (flo, gus) = (room.newcomer("flo"), room.newcomer("gus"))
-  _ = room.tess.send(Server.teams.add(room.id))
-  for name in ["flo", "gus"] { room.place(name, "Foxes") }
-  Lesson { quiz: room.open_quiz(), room, flo, gus }
-}
 
 // The members of the Otters, the Herons and the Foxes.
 fn teams_in(room: Classroom, quiz: Str) -> List<Text> {
@@ -122,7 +111,7 @@ fn add_otters(room: Classroom, quiz: Str) {
 test "a move needs a team in the quiz, and a student with a place who is still in the class" {
   play(() => {
     Lesson { room, quiz, .. } = Lesson()
-    _ = (room.tess.send(Server.teams.add(room.id)), room.newcomer("ed"))
+    _ = room.tess.send(Server.teams.add(room.id))
     expect refusal_of(room, quiz, "bo", "Badgers") == "That team isn't in this quiz."
     expect refusal_of(room, quiz, "ed", "Otters").starts_with("That student has no team")
 
@@ -265,10 +254,6 @@ test "if a first try meets a move off that team, the student stays or never sees
 }
 
 // ## Through the page
-
-fn Lesson.desk(self, screen: Str = "progress") -> BrowserTab {
-  @room.tess.open_tab("/quizzes/{@quiz}/{screen}")
-}
 
 fn move_on(desk: BrowserTab, name: Str, team: Str) {
   desk.click("Move {name}")

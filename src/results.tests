@@ -2,10 +2,9 @@ import test_tabs { css }
 import server/scenarios { kill, start, wait }
 import ./account { signed_in }
 import ./alone
-import ./classroom { Classroom, appeal_for, classroom, hand_in_with, student, try_choices }
+import ./classroom { Lesson, appeal_for, classroom, hand_in_with, try_choices }
 import ./main { play }
 import ./people { invited }
-import ./teams
 
 with scenarios
 
@@ -14,12 +13,9 @@ with scenarios
 // - The Herons get 1, where Cy had 3 and Di 1.
 // - Ed, who is an Otter too, had all three right but was excused.
 // - Flo is the only Fox. She has one right, and hasn't handed in.
-fn played_quiz(room: Classroom) -> Text {
-  (ed, flo) = (student("ed", room.code()), student("flo", room.code()))
-  _ = room.tess.send(Server.teams.add(room.id))
-  room.place("ed", "Otters")
-  room.place("flo", "Foxes")
-  quiz = room.open_quiz()
+fn one_beat_one_trailed() -> Lesson {
+  lesson = Lesson(more_otters: ["ed"], foxes: ["flo"])
+  Lesson { room, quiz, ed, flo, .. } = lesson
   for position, choice in [1, 2, 0] { ed.send(Server.alone.answer(quiz, position, choice)) }
   flo.send(Server.alone.answer(quiz, 0, 1))
   room.set_excused(quiz, "ed", true)
@@ -29,17 +25,16 @@ fn played_quiz(room: Classroom) -> Text {
   hand_in_with(room.di, quiz, "BAB")
   try_choices(room.ann, quiz, "B C BA")
   try_choices(room.di, quiz, "CAB ABC A")
-  quiz
+  lesson
 }
 
 test "the teacher sees how each team compares, and who was overruled, after a restart too"
     with test_tabs {
   play(() => {
-    room = classroom()
-    quiz = played_quiz(room)
+    lesson = one_beat_one_trailed()
     kill()
     start([])
-    desk = room.tess.open_tab("/quizzes/{quiz}/results")
+    desk = lesson.desk("results")
     expect desk.is_visible("1 of 2 teams beat their best member")
     expect desk.texts(css(".stats dd")) == ["42%", "67%", "50%"]
     expect desk.texts(css(".team-line h3")) == ["Otters", "Herons", "Foxes"]
@@ -58,8 +53,7 @@ test "the teacher sees how each team compares, and who was overruled, after a re
 
 test "the chart has each member and team at their score" with test_tabs {
   play(() => {
-    room = classroom()
-    desk = room.tess.open_tab("/quizzes/{played_quiz(room)}/results")
+    desk = one_beat_one_trailed().desk("results")
     track = desk.bounding_boxes(css(".track"))[0]
     for (mark, scores) in [(".dot", "0 1 1 3"), (".diamond", "2 1"), ("small", "0 1 2 3")] {
       middles = desk.bounding_boxes(css(".track {mark}")).map(box => box.x + box.width / 2.0)
@@ -155,8 +149,7 @@ pub fn covering(covered: Int, handed_in: Int, percent: Int) -> Text {
 
 test "nobody but the class's teacher gets the results" {
   play(() => {
-    room = classroom()
-    quiz = played_quiz(room)
+    Lesson { room, quiz, .. } = one_beat_one_trailed()
     room.tess.send(Server.running.close(quiz))
     for outsider in [room.ann, invited("tom", :teacher).0, signed_in("admin")] {
       expect outsider.send(Server.results.of_quiz(quiz)) fails e and e.kind is :not_found
@@ -166,8 +159,7 @@ test "nobody but the class's teacher gets the results" {
 
 test "the scores have a row for each student, and so does their download" with test_tabs {
   play(() => {
-    room = classroom()
-    desk = room.tess.open_tab("/quizzes/{played_quiz(room)}/results")
+    desk = one_beat_one_trailed().desk("results")
     desk.click("Scores")
     rows: List<Text> = [
       "ann,ann@example.com,Otters,Handed in,1,2,10",
@@ -188,8 +180,7 @@ test "the scores have a row for each student, and so does their download" with t
 test "each choice shows how many students handed it in, and how many teams tried it first"
     with test_tabs {
   play(() => {
-    room = classroom()
-    desk = room.tess.open_tab("/quizzes/{played_quiz(room)}/questions")
+    desk = one_beat_one_trailed().desk("questions")
     expect desk.texts(css(".right p")) == ["B. Whale", "C. Ant", "A. No"]
     expect desk.texts(css(".alone .count")).join("") == "1300" + "201" + "13"
     expect desk.texts(css(".together .count")).join("") == "0110" + "101" + "11"

@@ -1,9 +1,9 @@
 import calls { Seen }
-import test_tabs { BrowserTab, css }
+import test_tabs { css }
 import server/scenarios { becomes_true, kill, start, wait }
 import ./account { signed_in }
 import ./appeal { Reason, Status }
-import ./classroom { Played, accepting, appeal_for, at_once, played }
+import ./classroom { Lesson, accepting, appeal_for, at_once, played }
 import ./main { play }
 import ./people { invited }
 import ./quizzes
@@ -14,14 +14,12 @@ import ./taking
 with scenarios
 
 // The Otters have appealed A on the first question, and the Herons B on the third.
-fn argued() -> Played {
+fn argued() -> Lesson {
   lesson = played()
   lesson.room.cy.send(appeal_for(lesson.quiz, "3B", "Some can't see."))
   lesson.ed.send(appeal_for(lesson.quiz, "1A", "Some sharks\nbear live young."))
   lesson
 }
-
-fn Played.desk(self, tab: Str) -> BrowserTab { @room.tess.open_tab("/quizzes/{@quiz}/{tab}") }
 
 test "Progress counts the appeals, and Appeals lists them by question" with test_tabs {
   play(() => {
@@ -60,7 +58,7 @@ test "a quiz with no appeals says so, whatever the class's other quizzes have" w
 
 test "nobody but the class's teacher reads the appeals" {
   play(() => {
-    Played { room, quiz, .. } = argued()
+    Lesson { room, quiz, .. } = argued()
     for outsider in [room.ann, invited("tom", :teacher).0, signed_in("admin")] {
       expect outsider.send(Server.rulings.appealed(quiz)) fails e and e.kind is :not_found
     }
@@ -69,18 +67,18 @@ test "nobody but the class's teacher reads the appeals" {
 
 // ## Accepting a choice
 
-fn closed() -> Played {
+fn closed() -> Lesson {
   lesson = argued()
   lesson.room.tess.send(Server.running.close(lesson.quiz))
   lesson
 }
 
-fn Played.accept(self, name: Str) { @room.tess.send(accepting(@quiz, name)) }
-fn Played.take_back(self, name: Str) { @room.tess.send(accepting(@quiz, name, false)) }
-fn Played.results(self) -> results.Results { @room.tess.send(Server.results.of_quiz(@quiz)) }
+fn Lesson.accept(self, name: Str) { @room.tess.send(accepting(@quiz, name)) }
+fn Lesson.take_back(self, name: Str) { @room.tess.send(accepting(@quiz, name, false)) }
+fn Lesson.results(self) -> results.Results { @room.tess.send(Server.results.of_quiz(@quiz)) }
 
 // A line for each team, and then one for each time that a team overruled someone.
-fn Played.figures(self) -> List<Text> {
+fn Lesson.figures(self) -> List<Text> {
   outcome = @results()
   outcome.teams.map(team => {
     alone = team.members.map(it => "{it.name} {it.right.map(right => "{right}") else "-"}")
@@ -150,7 +148,7 @@ test "a choice that nobody appealed can be accepted, and can turn a verdict agai
 test "a choice is only accepted by its teacher, once the quiz is closed, and isn't the marked one" {
   play(() => {
     lesson = argued()
-    Played { room, quiz, .. } = lesson
+    Lesson { room, quiz, .. } = lesson
     for early in [quiz, room.draft()] {
       expect room.tess.send(accepting(early, "1A")) fails e
         and e.message == "Close the quiz before you rule on it."
@@ -192,7 +190,7 @@ test "rulings on one question that are made at once all stand" {
 test "a copy has no appeals or rulings, and a quiz that has both can be deleted" {
   play(() => {
     lesson = closed()
-    Played { room, quiz, .. } = lesson
+    Lesson { room, quiz, .. } = lesson
     lesson.accept("1A")
     again = room.tess.send(Server.quizzes.copy_to(quiz, room.id))
     for step in [Server.running.open(again), Server.running.close(again)] { room.tess.send(step) }
@@ -209,13 +207,13 @@ test "a copy has no appeals or rulings, and a quiz that has both can be deleted"
 // ## Declining an appeal
 
 // The team's appeal is on the question that `argued` has it on.
-fn Played.declining(self, team: Str, reply: Reply) -> calls.ExportCall<()> {
+fn Lesson.declining(self, team: Str, reply: Reply) -> calls.ExportCall<()> {
   Server.rulings.decline(@quiz, @room.team_id(team), if team == "Otters" { 0 } else { 2 }, reply)
 }
 
 // How the Otters' and the Herons' appeals stand, on which the teams and their teacher have to
 // agree.
-fn Played.statuses(self) -> List<Status> {
+fn Lesson.statuses(self) -> List<Status> {
   shown = [@room.ann, @room.di].flat_map(student => {
     student.send(Server.taking.quiz(@quiz)).questions.filter_map(it => it.appeal?.status)
   })
@@ -363,7 +361,7 @@ test "a teacher rules on the Appeals tab, and each team sees how its own appeal 
 test "the longest reasons and replies keep their lines, and fit a phone" with test_tabs {
   play(() => {
     lesson = played()
-    Played { room, quiz, .. } = lesson
+    Lesson { room, quiz, .. } = lesson
     (word, lines) = ("w".repeat(1_000), "w\n".repeat(499) + "ww")
     room.ann.send(appeal_for(quiz, "1A", Reason.of(word) else panic("it fits")))
     room.cy.send(appeal_for(quiz, "3B", Reason.of(lines) else panic("it fits")))

@@ -3,9 +3,7 @@ import test_tabs { BrowserTab, css, role }
 import server/scenarios { wait }
 import ./alone
 import ./classes
-import ./classroom {
-  Classroom, at_once, classroom, hand_in_with, student, three_questions, try_choices,
-}
+import ./classroom { Classroom, at_once, classroom, hand_in_with, three_questions, try_choices }
 import ./main { play }
 import ./quizzes
 import ./results
@@ -65,7 +63,7 @@ test "a latecomer gets one team, which mustn't be full" {
     quiz = room.open_quiz()
     expect room.add_latecomer(quiz, "cy", "Otters") fails e
       and e.message.contains("already has a team")
-    for number in 3..=9 { _ = student("late{number}", room.code()) }
+    for number in 3..=9 { _ = room.newcomer("late{number}") }
     for number in 3..=8 { room.add_latecomer(quiz, "late{number}", "Otters") }
     expect room.add_latecomer(quiz, "late9", "Otters") fails e
       and e.message.starts_with("Otters is full.")
@@ -120,7 +118,7 @@ test "a student can't open or close a quiz, follow it, or excuse or add a teamma
     room = classroom()
     quiz = room.open_quiz()
     excusing = Server.running.set_excused(quiz, room.team_id("Otters"), room.student_id("bo"), true)
-    _ = student("ed", room.code())
+    _ = room.newcomer("ed")
     adding =
       Server.running.add_latecomer(quiz, room.team_id("Otters"), room.student_id("ed"), false)
     for call in [Server.running.open(room.draft()), Server.running.close(quiz), excusing, adding] {
@@ -136,7 +134,7 @@ test "a student can't open or close a quiz, follow it, or excuse or add a teamma
 test "a teacher opens a quiz, adds a latecomer, excuses a team and closes it" with test_tabs {
   play(() => {
     room = classroom()
-    _ = student("ed", room.code())
+    _ = room.newcomer("ed")
     desk = room.tess.open_tab("/quizzes/{room.draft()}/questions")
     desk.click("Open to students")
     expect desk.has_text(css("dialog"), "1 student has no team")

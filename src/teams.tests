@@ -1,7 +1,7 @@
 import test_tabs { BrowserTab, css }
 import server/saved_state
 import server/scenarios { wait }
-import ./classroom { classroom, student }
+import ./classroom { classroom }
 import ./main { play }
 import ./studying
 
@@ -45,7 +45,7 @@ test "a teacher moves students, and renames and deletes a team" with test_tabs {
 test "dealing evens out the teams, and moves nobody who has one" with test_tabs {
   play(() => {
     room = classroom()
-    for number in 1..=5 { _ = student("new{number}", room.code()) }
+    for number in 1..=5 { _ = room.newcomer("new{number}") }
     desk = room.tess.open_tab("/classes/{room.id}?tab=teams")
     desk.type("Team size", "in teams of about 4")
     desk.click("Place 5 at random")
@@ -59,7 +59,7 @@ test "dealing doesn't leave a newcomer on a team of one, unless the others are f
   expect dealt([8], 1, 8) == [8, 1]
   play(() => {
     room = classroom()
-    _ = student("ed", room.code())
+    _ = room.newcomer("ed")
     room.tess.send(Server.teams.deal(room.id, 2))
     expect room.roster().teams.size == 2
       and room.roster().students.all(it => it.team_id is not none)
@@ -162,7 +162,7 @@ test "a ninth student is refused a place on a team" {
   play(() => {
     room = classroom()
     for number in 3..=8 {
-      _ = student("otter{number}", room.code())
+      _ = room.newcomer("otter{number}")
       room.place("otter{number}", "Otters")
     }
 

@@ -1,7 +1,7 @@
 import tasks
 import test_tabs { BrowserTab, css }
 import server/scenarios { becomes_true, wait }
-import ./classroom { Classroom, at_once, classroom, hand_in_with, student, try_choices }
+import ./classroom { Classroom, at_once, classroom, hand_in_with, try_choices }
 import ./main { play }
 import ./running
 import ./taking
@@ -60,7 +60,7 @@ test "an excuse opens the sheet, and can be taken back until the first try" {
 test "a latecomer joins a team that has started as excused, and doesn't hold it up" {
   play(() => {
     room = classroom()
-    (quiz, ed) = (ready_quiz(room), student("ed", room.code()))
+    (quiz, ed) = (ready_quiz(room), room.newcomer("ed"))
     try_choices(room.ann, quiz, "A")
     room.add_latecomer(quiz, "ed", "Otters", is_excused: true)
     expect ed.send(Server.taking.quiz(quiz)).standing == :excused
