@@ -1,5 +1,5 @@
 // A teacher moves a student to another of an open quiz's teams.
-import calls { Seen }
+import calls { Edit, Seen }
 import test_tabs { BrowserTab, css, role }
 import server/backend
 import server/http
@@ -15,6 +15,7 @@ import ./results
 import ./routes
 import ./running
 import ./state { database }
+import ./studying
 import ./taking
 import ./teams
 import ./together
@@ -180,6 +181,35 @@ test "an excuse can be taken back after a move, unless the student has seen a tr
     } else {
       room.set_excused(quiz, "gus", false)
     }
+  })
+}
+
+test "a latecomer who is shown a team's try can't be moved, or answer alone" {
+  play(() => {
+    Lesson { room, quiz, ed, .. } = Lesson()
+    for client in [room.cy, room.di] { hand_in_with(client, quiz, "BCA") }
+    try_choices(room.cy, quiz, "B")
+    room.add_latecomer(quiz, "ed", "Herons", is_excused: true)
+    expect ed.send(Server.taking.quiz(quiz)).questions[0].tries.map(it => it.choice) == [1]
+    expect refusal_of(room, quiz, "ed", "Otters") == has_seen_tries
+    expect room.set_excused(quiz, "ed", false) fails e
+      and e.message == "The team has started its sheet, so it's too late to answer alone."
+  })
+}
+
+test "renaming or deleting a team on the class's board doesn't reach an open quiz" {
+  play(() => {
+    Lesson { room, quiz, .. } = Lesson()
+    (otters, moving_cy) = (room.team_id("Otters"), room.moving(quiz, "cy", "Foxes"))
+    _ = room.tess.send(Server.teams.rename(room.id, otters, Edit.of("Otters", "Zebras")))
+    room.tess.send(Server.teams.delete(room.id, room.team_id("Foxes")))
+    expect room.ann.send(Server.studying.joined())[0].team?.name == "Zebras"
+    expect room.ann.send(Server.taking.quiz(quiz)).team_name == "Otters"
+    expect room.tess.send(Server.results.of_quiz(quiz)).teams.map(it => it.name)
+      == ["Otters", "Herons", "Foxes"]
+
+    room.tess.send(moving_cy)
+    expect teams_in(room, quiz) == ["ann bo", "di", "flo gus cy"]
   })
 }
 
@@ -397,6 +427,24 @@ test "a move onto a team that has made a try is asked about first, and is final"
     move_on(desk, "flo", "Foxes")
     expect desk.has_text(role(:alert), has_seen_tries)
     expect teams_in(room, quiz) == ["ann bo", "cy di flo", "gus"]
+  })
+}
+
+test "a final move is refused if the student's own team makes a try while the teacher is asked"
+    with test_tabs {
+  play(() => {
+    lesson = Lesson()
+    Lesson { room, quiz, flo, gus, .. } = lesson
+    for client in [room.cy, room.di, flo] { hand_in_with(client, quiz, "BCA") }
+    room.set_excused(quiz, "gus", true)
+    desk = lesson.move_after_try(room.cy, "B", "flo", is_stale: false)
+    expect desk.has_text(css("dialog"), "Move flo to Herons?")
+
+    try_choices(gus, quiz, "A")
+    desk.click("Move them")
+    wait(2s)
+    expect desk.has_text(role(:alert), has_seen_tries)
+    expect teams_in(room, quiz) == ["ann bo", "cy di", "flo gus"]
   })
 }
 

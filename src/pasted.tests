@@ -61,6 +61,25 @@ test "a pasted program keeps its indentation" {
   expect form.prompt == prompt and form.choices == ["3", "1 2 3"] and form.right == 1
 }
 
+// ## The limits that README.md gives
+
+test "choices in two columns are read as half as many" {
+  expect read_questions("1. Q?\nA. Shark\tC. Trout\nB. Whale\tD. Squid\nAnswer: B")[0].choices
+    == ["Shark C. Trout", "Whale D. Squid"]
+}
+
+test "a question keeps a number that's alone on its line, or before a no-break space" {
+  prompt: Str = each("1.\nQ?", "1.\u{a0}Q?")
+  expect read_questions("{prompt}\nA. x\n*B. y")[0].prompt == prompt
+}
+
+test "a letter in brackets isn't a choice, and an answer's letter has no full stop" {
+  expect read_questions("1. Q?\n(a) x\n(b) y\nAnswer: B") fails e
+    and e.message == "Question 1: Give from 2 to 5 choices."
+  expect read_questions("1. Q?\nA. x\nB. y\nAnswer: B.") fails e
+    and e.message.starts_with("Line 4 doesn't fit.")
+}
+
 // ## Where a question's choices end
 
 const no_late_choice = "No choice comes after its question's “Answer:” or “Explanation:” line."
@@ -91,6 +110,17 @@ test "an explanation's second line is refused for being one" {
   more = each("    print(n)", "Explanation: And so on.", "1. This.")
   expect is_refused_at("{start}\n{more}", 5, one_line)
   expect is_refused_at("{start}\n\nAnd so on.", 6, one_line)
+}
+
+test "a line that could be more of an explanation, or a faulty question, is refused as both" {
+  start = "1. Q?\nA. x\n*B. y\nExplanation: So.\n\nWhy?"
+  expect read_questions(start) fails e
+    and e.message
+      == "Line 6 doesn't fit. {one_line} If that line begins a question, give it choices."
+  expect read_questions("{start}\n\nOr not?") fails e
+    and e.message.starts_with(
+      "Line 6 doesn't fit. {one_line} If that line begins a question, line 8 doesn't fit. Put each"
+    )
 }
 
 test "a fifth choice, spaced choices and a next question that begins like a choice are all read" {

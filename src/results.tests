@@ -5,6 +5,7 @@ import ./alone
 import ./classroom { Lesson, appeal_for, classroom, hand_in_with, try_choices }
 import ./main { play }
 import ./people { invited }
+import ./taking { OwnScore }
 
 with scenarios
 
@@ -76,6 +77,17 @@ test "a team that's level with its best member hasn't beaten them" with test_tab
     expect desk.texts(css(".track .dot")) == ["×2", "×2"]
       and desk.is_visible("Some questions are untried")
     expect desk.is_visible("No team has passed over a member's right answer.")
+  })
+}
+
+test "a team whose members are all excused earns points, but has no best member or verdict" {
+  play(() => {
+    Lesson { room, quiz, flo, gus, .. } = Lesson()
+    for name in ["flo", "gus"] { room.set_excused(quiz, name, true) }
+    try_choices(flo, quiz, "AB C A")
+    foxes = copy room.tess.send(Server.results.of_quiz(quiz)).teams[2]
+    expect foxes.points == 13 and foxes.best_alone is none and foxes.verdict is none
+    expect gus.send(Server.taking.quiz(quiz)).score == OwnScore { alone: none, first_tries: 2 }
   })
 }
 

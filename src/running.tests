@@ -1,12 +1,17 @@
 import calls { Seen }
 import test_tabs { BrowserTab, css, role }
 import server/scenarios { wait }
+import ./account { signed_in }
 import ./alone
 import ./classes
-import ./classroom { Classroom, at_once, classroom, hand_in_with, three_questions, try_choices }
+import ./classroom {
+  Classroom, Lesson, at_once, classroom, hand_in_with, three_questions, try_choices,
+}
 import ./main { play }
+import ./people { id_of }
 import ./quizzes
 import ./results
+import ./studying
 import ./writing
 import ./taking
 
@@ -110,6 +115,44 @@ test "a team isn't made to wait for a student who has been removed from the clas
       and e.message == "That student is no longer in this class."
     hand_in_with(room.ann, quiz, "BCA")
     try_choices(room.ann, quiz, "B")
+  })
+}
+
+test "a removed student who joins again has their place in the quiz, and their answers" {
+  play(() => {
+    Lesson { room, quiz, .. } = Lesson()
+    room.bo.send(Server.alone.answer(quiz, 0, 1))
+    room.set_excused(quiz, "bo", true)
+    room.tess.send(Server.teams.remove_student(room.id, room.student_id("bo")))
+    room.tess.send(Server.classes.change_code(room.id))
+    room.bo.send(Server.studying.join(room.code()))
+    expect room.bo.send(Server.studying.joined())[0].team is none
+    excused = room.bo.send(Server.taking.quiz(quiz))
+    expect excused.team_name == "Otters" and excused.standing == :excused
+
+    room.set_excused(quiz, "bo", false)
+    answering = room.bo.send(Server.taking.quiz(quiz))
+    expect answering.phase == :alone and answering.questions[0].own_answer == 1
+  })
+}
+
+test "a quiz goes on while its teacher is demoted, and only they close it, once restored" {
+  play(() => {
+    Lesson { room, quiz, .. } = Lesson()
+    admin = signed_in("admin")
+    tess_id = id_of(admin, "tess")
+    admin.send(Server.people.set_role(tess_id, :student))
+    hand_in_with(room.ann, quiz, "ACB")
+    hand_in_with(room.bo, quiz, "BCA")
+    try_choices(room.ann, quiz, "B C A")
+    for client in [room.tess, admin] {
+      expect client.send(Server.running.close(quiz)) fails e and e.kind is :not_found
+    }
+
+    admin.send(Server.people.set_role(tess_id, :teacher))
+    room.tess.send(Server.running.close(quiz))
+    otters = copy room.tess.send(Server.results.of_quiz(quiz)).teams[0]
+    expect otters.points == 15 and otters.verdict == :matched
   })
 }
 

@@ -35,6 +35,19 @@ test "a quiz takes 50 questions and no more" {
   })
 }
 
+test "a paste that would go past 50 questions saves none of them" {
+  play(() => {
+    room = classroom()
+    (quiz, question) = (room.draft(), "Which?\n*A. This\nB. That\n\n")
+    room.tess.send(Server.writing.paste(quiz, question.repeat(46)))
+    expect room.tess.send(Server.writing.paste(quiz, question.repeat(2))) fails e
+      and e.message == "A quiz can have at most 50 questions."
+    expect room.tess.send(Server.writing.questions(quiz)).size == 49
+    room.tess.send(Server.writing.paste(quiz, question))
+    expect room.tess.send(Server.writing.questions(quiz)).size == 50
+  })
+}
+
 test "neither a student nor another teacher can read, change or copy a draft" {
   play(() => {
     (room, (tom, _)) = (classroom(), invited("tom", :teacher))
