@@ -49,7 +49,7 @@ For every mutation, in `State.rules` (src/state.stet):
 - Only a class's own teacher accepts a choice, takes one back or declines an appeal, and only once the quiz is closed.
 - A student only leaves a team in a quiz when their teacher moves them to another of its teams. They're still answering, handed in or excused, just as they were.
 - A team that has made a try never loses a member. So nobody who has seen its tries gets to another team's, given that a student is on only one team, which is checked as the server runs.
-- A student who has been on a team that had made a try never goes back to answering alone. If an earlier release moved them off it, they can't be moved again either. For such a student, both rely on `Sheet.has_seen_tries` to say who has seen a try, and that is only tested.
+- A student who has been on a team that had made a try never goes back to answering alone. If an earlier release moved them off it, they can't be moved again either.
 - A team in a quiz has 1 to 8 members, latecomers and moved students included. In an open quiz, it never waits for someone who isn't in the class.
 - Only a student puts themselves in a class, and only a class's students are put on its quizzes' teams.
 - A student who is removed from a class can't join it again until its code changes.

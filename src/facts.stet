@@ -69,7 +69,8 @@ pub spec fn awaits(db: State, class_id: Str, key: (Text, Text), student_id: Str)
     and saved.members.get(student_id) == :answering
 }
 
-// Whether the student is a member, and has been shown a try on this sheet or on an earlier one.
+// Whether the student is a member who has seen a try: this team's, or in old data another's. It's
+// what claims say for `Sheet.has_seen_tries`.
 pub spec fn knows_tries(saved: Sheet, student_id: Str) -> Bool {
   saved.members.has(student_id) and (saved.tries.size > 0 or saved.saw_other_tries.has(student_id))
 }

@@ -86,22 +86,16 @@ pub fn only_loses_to_moves(
   })
 }
 
-// Whether each member who had seen tries, on whichever sheet, is still known to have, and so isn't
-// answering alone. The other rules only let a new sheet have students who were already answering.
-pub fn remembers_who_saw_tries(before: State, quiz_id: Str, was: Sheet?, now: Sheet?) -> Bool {
-  (some(_), some(later)) = (was, now) else return true
-  later.members.all((id, standing) => {
-    (_, earlier) = before.sheet_of(quiz_id, id) else return true
-    not earlier.has_seen_tries(id) or (later.has_seen_tries(id) and standing != :answering)
-  })
+// A try gives answers away, so its team's members mustn't take them to another team.
+pub fn keeps_members_after_a_try(was: Sheet?, now: Sheet?) -> Bool {
+  (some(earlier), some(later)) = (was, now) else return true
+  later.tries.is_empty() or earlier.members.all((id, _) => later.members.has(id))
 }
 
-// Whether nobody leaves a team that has a try, and nobody leaves who has seen another team's.
-pub fn keeps_who_saw_tries(was: Sheet?, now: Sheet?) -> Bool {
+// Nor may they use them on a paper of their own.
+pub fn awaits_nobody_after_a_try(was: Sheet?, now: Sheet?) -> Bool {
   (some(earlier), some(later)) = (was, now) else return true
-  earlier.members.all((id, _) => {
-    later.members.has(id) or (later.tries.is_empty() and not earlier.saw_other_tries.has(id))
-  })
+  earlier.tries.is_empty() or later.members.all((_, standing) => standing != :answering)
 }
 
 // Whether everyone for whom the team begins to wait is in the quiz's class.
@@ -197,4 +191,22 @@ pub fn has_no_rows(db: State, quiz_id: Str) -> Bool {
     and db.answers.count_under(quiz_id) == 0
     and db.appeals.count_under(quiz_id) == 0
     and db.accepted.count_under(quiz_id) == 0
+}
+
+// ## Only for old data
+// An earlier release could move a student off a team that had made a try, and listed them in
+// `Sheet.saw_other_tries`. These hold such a student to the two rules about seeing a try.
+
+pub fn keeps_members_from_old_moves(was: Sheet?, now: Sheet?) -> Bool {
+  (some(earlier), some(later)) = (was, now) else return true
+  earlier.members.all((id, _) => not earlier.saw_other_tries.has(id) or later.members.has(id))
+}
+
+// They also have to stay listed, or else a later change could set them answering.
+pub fn awaits_nobody_from_old_moves(was: Sheet?, now: Sheet?) -> Bool {
+  (some(earlier), some(later)) = (was, now) else return true
+  later.members.all((id, standing) => {
+    not (earlier.members.has(id) and earlier.saw_other_tries.has(id))
+      or (standing != :answering and (later.saw_other_tries.has(id) or not later.tries.is_empty()))
+  })
 }

@@ -170,9 +170,10 @@ test "students hand in for good, and only teachers excuse" {
 
 const larks: (Text, Text) = ("quiz", "larks")
 
-// Ann leaves Bo on the Owls, and joins Cy on the Larks as `now`, or no team if that's none.
-fn moving_ann(user_id: Str, was: Standing, now: Standing?) -> Text? {
-  var with_bo = sheet_with(was), with_cy = Sheet("Larks", ["cy"])
+// Ann leaves the Owls' sheet `from`, where Bo stays. She joins Cy on the Larks as `now`, or no team
+// if that's none.
+fn moving_ann(user_id: Str, from: Sheet, now: Standing?) -> Text? {
+  var with_bo = copy from, with_cy = Sheet("Larks", ["cy"])
   with_bo.members["bo"] = :finished
   var before = taking(with_bo)
   before.sheets.insert(larks, with_cy)
@@ -187,10 +188,10 @@ fn moving_ann(user_id: Str, was: Standing, now: Standing?) -> Text? {
 test "a student only leaves a team when their teacher moves them" {
   rule = "a student only leaves a team when their teacher moves them"
   was = each(Standing.all)
-  expect moving_ann("tess", was, was) is none
-  expect moving_ann(each("ann", "tess"), was, none) == rule
+  expect moving_ann("tess", sheet_with(was), was) is none
+  expect moving_ann(each("ann", "tess"), sheet_with(was), none) == rule
   for now in [Standing.answering, :excused] {
-    if now != was { expect moving_ann("tess", was, now) == rule }
+    if now != was { expect moving_ann("tess", sheet_with(was), now) == rule }
   }
 
   expect replacing(sheet_with(:answering), "tess", Sheet("Owls", [])) == rule
@@ -198,9 +199,9 @@ test "a student only leaves a team when their teacher moves them" {
 
 test "a move hands in for nobody, and no student makes one" {
   rule = "students hand in for good, and only teachers excuse"
-  expect moving_ann("tess", each(:answering, :excused), :finished) == rule
+  expect moving_ann("tess", sheet_with(each(:answering, :excused)), :finished) == rule
   for standing in Standing.all {
-    expect moving_ann(each("ann", "cy"), standing, standing) == rule
+    expect moving_ann(each("ann", "cy"), sheet_with(standing), standing) == rule
   }
 }
 
@@ -249,6 +250,25 @@ test "a quiz's teams are small" {
 
 fn team_of(size: Size) -> Sheet { Sheet("Owls", List.filled_by(size, number => "{number}")) }
 
+test "nobody who has seen a try leaves their team" {
+  standing = each(Standing.finished, :excused)
+  expect moving_ann("tess", sheet_with(standing), standing) is none
+  for seen in [sheet_with(standing, ["ann"]), from_old_move(standing)] {
+    expect moving_ann("tess", seen, standing) == "nobody who has seen a try leaves their team"
+  }
+}
+
+test "nobody who has seen a try answers alone" {
+  rule = "nobody who has seen a try answers alone"
+  expect replacing(sheet_with(:excused, ["ann"]), "tess", sheet_with(:answering)) == rule
+  expect replacing(from_old_move(:excused), "tess", sheet_with(each(:answering, :excused))) == rule
+}
+
+// Old data, in which Ann was moved to this sheet after she had seen another team's tries.
+fn from_old_move(ann: Standing) -> Sheet {
+  Sheet { ..sheet_with(ann), saw_other_tries: Set.of([Text("ann")]) }
+}
+
 test "a member adds one try at a time to an open sheet" {
   rule = "a member adds one try at a time to an open sheet"
   (ready, tried) = (sheet_with(:finished), sheet_with(:finished, ["ann"]))
@@ -260,36 +280,6 @@ test "a member adds one try at a time to an open sheet" {
   expect replacing(sheet_with(:finished, ["bo"]), "ann", sheet_with(:finished, ["ann", "ann"]))
     == rule
   expect replacing(tried, each("ann", "tess"), ready) == rule
-}
-
-test "nobody who has seen a try answers alone" {
-  rule = "nobody who has seen a try answers alone"
-  var told = sheet_with(:excused)
-  told.saw_other_tries.add("ann")
-  expect replacing(told, "tess", sheet_with(each(:answering, :excused))) == rule
-  expect moving_off(sheet_with(:excused, ["ann"]), sheet_with(:excused)) == rule
-}
-
-test "nobody who has seen a try leaves their team" {
-  var told = sheet_with(each(:finished, :excused))
-  untold = copy told
-  told.saw_other_tries.add("ann")
-  expect moving_off(untold, untold) is none
-  expect moving_off(each(told, Sheet { ..untold, tries: [wrong(0, 0)] }), told)
-    == "nobody who has seen a try leaves their team"
-}
-
-// Tess moves Ann off the sheet `from`, where Bo stays, and the Larks' sheet becomes `to`.
-fn moving_off(take from: Sheet, to: Sheet) -> Text? {
-  var owls_sheet = from
-  owls_sheet.members["bo"] = :finished
-  var before = taking(owls_sheet)
-  before.sheets.insert(larks, Sheet("Larks", []))
-  _ = owls_sheet.members.swap_remove("ann")
-  broken_by(before, "tess", db => {
-    db.sheets.put(owls, owls_sheet)
-    db.sheets.put(larks, to)
-  })
 }
 
 test "no try repeats a choice or follows a right one" {

@@ -47,7 +47,7 @@ export query progress(user: User, db: State, quiz_id: Text) -> Progress {
         is_in_class: db.students.has((teaching.quiz.class_id, student_id)),
         has_seen_tries: team.has_seen_tries(student_id),
       }),
-      has_tried: not team.tries.is_empty(),
+      has_tried: team.has_tried(),
       solved: team.solved_count(),
     }),
     left_out: students.filter(student => if teaching.quiz.stage == :draft {
@@ -156,18 +156,22 @@ export mutation set_excused(
     fail calls.invalid("They've already handed in their answers.")
   }
 
-  if not is_excused and not team.tries.is_empty() {
-    fail calls.invalid("The team has started its sheet, so it's too late to answer alone.")
+  if not is_excused {
+    if team.has_seen_tries(student_id) { fail too_late_to_answer(team) }
+    check_in_class(db, user, quiz_id, student_id)
   }
-
-  if not is_excused and team.saw_other_tries.has(student_id) {
-    fail calls.invalid("They've seen another team's tries, so it's too late to answer alone.")
-  }
-
-  if not is_excused { check_in_class(db, user, quiz_id, student_id) }
 
   team.members[student_id] = if is_excused { :excused } else { :answering }
   db.sheets.put((quiz_id, team_id), team)
+}
+
+// Only in old data can a member have seen a try though their own team hasn't made one.
+fn too_late_to_answer(team: Sheet) -> calls.CallError {
+  if team.has_tried() {
+    calls.invalid("The team has started its sheet, so it's too late to answer alone.")
+  } else {
+    calls.invalid("They've seen another team's tries, so it's too late to answer alone.")
+  }
 }
 
 // Adds a student who had no team when the quiz was opened, to answer alone or else as excused.
@@ -209,7 +213,7 @@ export mutation add_latecomer(
   if team.members.size >= max_team_size { fail teams.full_team(team.team_name) }
 
   // Once a team has made a try, its sheet gives answers away, so nobody on it can answer alone.
-  if not is_excused and not team.tries.is_empty() {
+  if not is_excused and team.has_tried() {
     fail calls.invalid(
       "That team has just started its sheet, so it's too late to answer alone there. Choose another team, or add them as excused."
     )
@@ -291,13 +295,13 @@ export mutation move_student(
   }
 
   if team.members.size >= max_team_size { fail teams.full_team(team.team_name) }
-  if standing == :answering and not team.tries.is_empty() {
+  if standing == :answering and team.has_tried() {
     fail calls.invalid(
       "That team has started its sheet, so it's too late to answer alone there. Move them once they've handed in or been excused."
     )
   }
 
-  if not may_be_final and not team.tries.is_empty() {
+  if not may_be_final and team.has_tried() {
     fail calls.invalid("That team has made a try, so the move would be final. It wasn't made.")
       .with_code("final_move")
   }

@@ -10,12 +10,13 @@ pub type Standing = answering | finished | excused
 pub data Try { question: Size, choice: Size, is_right: Bool, student_id: Text }
 
 // `members` is by user id, and `tries` is in the order that they were made.
-// `saw_other_tries` has the students whom an earlier release moved here after they had seen another
-// team's tries. Nobody is added to it now.
 pub data Sheet {
   team_name: Text,
   members: Map<Text, Standing>,
   tries: List<Try> = [],
+
+  // Only for old data, and empty on every new sheet. An earlier release could move a student off a
+  // team that had made a try, and listed them here, on the sheet that they joined.
   saw_other_tries: Set<Text> = Set(),
 }
   where tries.is_empty() or members.all((_, standing) => standing != :answering),
@@ -37,9 +38,12 @@ pub fn Sheet.is_open(self) -> Bool {
   @members.all((_, standing) => standing != :answering)
 }
 
-// Tries give answers away, so a member who has seen any, here or elsewhere, can't answer alone.
+pub fn Sheet.has_tried(self) -> Bool { not @tries.is_empty() }
+
+// A try gives answers away to the whole team. So a member who has seen one can't answer alone, or
+// be moved to another team.
 pub fn Sheet.has_seen_tries(self, member_id: Str) -> Bool {
-  not @tries.is_empty() or @saw_other_tries.has(member_id)
+  @has_tried() or @saw_other_tries.has(member_id)  // The second is only true of old data.
 }
 
 pub fn Sheet.is_solved(self, question: Int) -> Bool {

@@ -297,22 +297,26 @@ pub State is saved_state.Stored {
     kept_has_member = tx.keeps_rule("a quiz's team keeps a member", has_member)
     proved require kept_has_member
 
+    // A student is on only one team, so this also keeps them from seeing a second team's tries.
+    stays = sheets.all_changes(before.sheets, (_, was, now) => {
+      rules.keeps_members_after_a_try(was, now) and rules.keeps_members_from_old_moves(was, now)
+    })
+
+    kept_stays = tx.keeps_rule("nobody who has seen a try leaves their team", stays)
+    proved require kept_stays
+
+    // Because of that, it's enough to look at the sheet on which they saw it.
+    unaided = sheets.all_changes(before.sheets, (_, was, now) => {
+      rules.awaits_nobody_after_a_try(was, now) and rules.awaits_nobody_from_old_moves(was, now)
+    })
+
+    kept_unaided = tx.keeps_rule("nobody who has seen a try answers alone", unaided)
+    proved require kept_unaided
+
     tries =
       sheets.all_changes(before.sheets, (_, was, now) => rules.may_change_tries(user_id, was, now))
     kept_tries = tx.keeps_rule("a member adds one try at a time to an open sheet", tries)
     proved require kept_tries
-
-    unaided = sheets.all_changes(
-      before.sheets,
-      (key, was, now) => rules.remembers_who_saw_tries(before, key.0, was, now),
-    )
-    kept_unaided = tx.keeps_rule("nobody who has seen a try answers alone", unaided)
-    proved require kept_unaided
-
-    // A student is on only one team, so this also keeps them from seeing a second team's tries.
-    stays = sheets.all_changes(before.sheets, (_, was, now) => rules.keeps_who_saw_tries(was, now))
-    kept_stays = tx.keeps_rule("nobody who has seen a try leaves their team", stays)
-    proved require kept_stays
 
     not_wasted = sheets.all_changes(before.sheets, (_, was, now) => rules.wastes_no_try(was, now))
     kept_not_wasted = tx.keeps_rule("no try repeats a choice or follows a right one", not_wasted)
