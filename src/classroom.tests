@@ -2,7 +2,7 @@
 // are the Herons.
 import calls { Seen }
 import tasks
-import test_tabs { BrowserTab }
+import test_tabs { BrowserTab, css }
 import server/scenarios { TestClient }
 import ./account { joined }
 import ./alone
@@ -200,4 +200,24 @@ pub fn played() -> Lesson {
   try_choices(room.cy, quiz, "CAB C BA")
   try_choices(flo, quiz, "A")
   lesson
+}
+
+// ## Scores and the CSV
+// A row is its cells with commas between them, as in "ann,ann@example.com,Otters,Handed in,1,2,10".
+
+pub fn shown_scores(desk: BrowserTab) -> List<Text> {
+  desk.texts(css("tbody :is(th, td)")).chunks(7).map(cells => cells.join(","))
+}
+
+// The first row has the columns' titles.
+pub fn downloaded_scores(desk: BrowserTab) -> List<Text> {
+  desk.click("Download CSV")
+  file = desk.downloads().last() else panic("it was downloaded")
+  file.text().replace("\"", "").lines().map(line => Text(line))
+}
+
+// Checks that Scores shows just these rows, and that its download has them too.
+pub fn check_scores(desk: BrowserTab, rows: [Text]) {
+  expect shown_scores(desk) == rows
+  expect downloaded_scores(desk)[1..].sorted() == rows
 }

@@ -1,8 +1,8 @@
-import test_tabs { BrowserTab, css }
+import test_tabs { css }
 import server/scenarios { TestClient, wait }
 import ./classes
 import ./account { joined_as }
-import ./classroom { Classroom, classroom, hand_in_with }
+import ./classroom { Classroom, classroom, downloaded_scores, hand_in_with, shown_scores }
 import ./main { play }
 import ./people { invited }
 import ./running
@@ -20,16 +20,6 @@ fn new_otter(room: Classroom, mailbox: Str, name: Str) -> (TestClient, Text) {
   (client, id)
 }
 
-fn shown_rows(desk: BrowserTab) -> List<Text> {
-  desk.texts(css("tbody :is(th, td)")).chunks(7).map(cells => cells[..5].join(","))
-}
-
-fn downloaded_rows(desk: BrowserTab) -> List<Text> {
-  desk.click("Download CSV")
-  file = desk.downloads().last() else panic("it was downloaded")
-  file.text().replace("\"", "").lines().map(line => line.split(',').list()[..5].join(","))
-}
-
 test "Scores and the CSV tell namesakes apart, even once one has been removed" {
   play(() => {
     room = classroom()
@@ -45,19 +35,20 @@ test "Scores and the CSV tell namesakes apart, even once one has been removed" {
 
     desk = room.tess.open_tab("/quizzes/{quiz}/scores")
     sams: List<Text> = [
-      "Sam Lee,sam1@example.com,Otters,Handed in,3",
-      "Sam Lee,sam2@example.com,Otters,Handed in,1",
+      "Sam Lee,sam1@example.com,Otters,Handed in,3,0,0",
+      "Sam Lee,sam2@example.com,Otters,Handed in,1,0,0",
     ]
     expect desk.texts(css("thead th"))[..3] == ["Student", "Email", "Team"]
-    expect shown_rows(desk).filter(row => row.starts_with("Sam")).sorted() == sams
-    file = downloaded_rows(desk)
-    expect file[0] == "Student,Email,Team,Status,Right alone (of 3)"
+    expect shown_scores(desk).filter(row => row.starts_with("Sam")).sorted() == sams
+    file = downloaded_scores(desk)
+    expect file[0]
+      == "Student,Email,Team,Status,Right alone (of 3),Team's first tries (of 3),Team's points (of 15)"
     expect file.filter(row => row.starts_with("Sam")).sorted() == sams
 
     for typed in ["sam2", "sam2@example.com"] {
       desk.type(css("input[type=search]"), typed)
       wait(1s)
-      expect shown_rows(desk) == sams[1..]
+      expect shown_scores(desk) == sams[1..]
     }
   })
 }
@@ -69,7 +60,7 @@ test "a latecomer's address comes to a Scores tab that's already open" {
     desk = room.tess.open_tab("/quizzes/{quiz}/scores")
     room.add_latecomer(quiz, "ed", "Herons")
     wait(3s)
-    expect shown_rows(desk).has("ed,ed@example.com,Herons,Not handed in,0")
+    expect shown_scores(desk).has("ed,ed@example.com,Herons,Not handed in,0,0,0")
   })
 }
 
@@ -90,8 +81,8 @@ test "an address can't run as a formula, any more than a name" {
   play(() => {
     room = classroom()
     _ = new_otter(room, formula, formula)
-    rows = downloaded_rows(room.tess.open_tab("/quizzes/{room.open_quiz()}/scores"))
-    expect rows.has("'{formula},'{formula}@example.com,Otters,Not handed in,0")
+    rows = downloaded_scores(room.tess.open_tab("/quizzes/{room.open_quiz()}/scores"))
+    expect rows.has("'{formula},'{formula}@example.com,Otters,Not handed in,0,0,0")
   })
 }
 

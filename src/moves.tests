@@ -8,7 +8,9 @@ import server/scenarios { TestClient, becomes_true, kill, start, wait }
 import server/verbs { Verbs }
 import ./account { signed_in }
 import ./alone
-import ./classroom { Classroom, Lesson, appeal_for, at_once, hand_in_with, try_choices }
+import ./classroom {
+  Classroom, Lesson, appeal_for, at_once, check_scores, hand_in_with, try_choices,
+}
 import ./main { play }
 import ./people { invited }
 import ./results
@@ -589,18 +591,14 @@ fn Lesson.check_results(self) {
   ]
 
   desk.click("Scores")
-  rows: List<Text> = [
+  check_scores(desk, [
     "ann,ann@example.com,Otters,Handed in,1,3,15",
     "bo,bo@example.com,Herons,Handed in,2,2,12",
     "cy,cy@example.com,Herons,Handed in,2,2,12",
     "di,di@example.com,Herons,Handed in,1,2,12",
     "flo,flo@example.com,Herons,Handed in,3,2,12",
     "gus,gus@example.com,Foxes,Excused,,0,0",
-  ]
-  expect desk.texts(css("tbody :is(th, td)")).chunks(7).map(cells => cells.join(",")) == rows
-  desk.click("Download CSV")
-  file = desk.downloads().last()?.text() else panic("it was downloaded")
-  expect file.replace("\"", "").lines()[1..].map(line => Text(line)).sorted() == rows
+  ])
   desk.close()
 }
 

@@ -2,7 +2,9 @@ import test_tabs { css }
 import server/scenarios { kill, start, wait }
 import ./account { signed_in }
 import ./alone
-import ./classroom { Lesson, appeal_for, classroom, hand_in_with, try_choices }
+import ./classroom {
+  Lesson, appeal_for, check_scores, classroom, hand_in_with, shown_scores, try_choices,
+}
 import ./main { play }
 import ./people { invited }
 import ./taking { OwnScore }
@@ -157,35 +159,20 @@ pub fn covering(covered: Int, handed_in: Int, percent: Int) -> Text {
   "These averages cover {covered} of the {handed_in} students who handed in. All {handed_in} averaged {percent}%."
 }
 
-// ## Who sees what
-
-test "nobody but the class's teacher gets the results" {
-  play(() => {
-    Lesson { room, quiz, .. } = one_beat_one_trailed()
-    room.tess.send(Server.running.close(quiz))
-    for outsider in [room.ann, invited("tom", :teacher).0, signed_in("admin")] {
-      expect outsider.send(Server.results.of_quiz(quiz)) fails e and e.kind is :not_found
-    }
-  })
-}
+// ## Scores, and the breakdown by question
 
 test "the scores have a row for each student, and so does their download" with test_tabs {
   play(() => {
     desk = one_beat_one_trailed().desk("results")
     desk.click("Scores")
-    rows: List<Text> = [
+    check_scores(desk, [
       "ann,ann@example.com,Otters,Handed in,1,2,10",
       "bo,bo@example.com,Otters,Handed in,0,2,10",
       "cy,cy@example.com,Herons,Handed in,3,1,7",
       "di,di@example.com,Herons,Handed in,1,1,7",
       "ed,ed@example.com,Otters,Excused,,2,10",
       "flo,flo@example.com,Foxes,Not handed in,1,0,0",
-    ]
-    expect desk.texts(css("tbody :is(th, td)")).chunks(7).map(cells => cells.join(",")) == rows
-
-    desk.click("Download CSV")
-    file = desk.downloads()[0].text().replace("\"", "")
-    expect file.lines()[1..].map(line => Text(line)).sorted() == rows
+    ])
   })
 }
 
@@ -205,14 +192,25 @@ test "each choice shows how many students handed it in, and how many teams tried
   })
 }
 
+// ## Who sees what
+
+test "nobody but the class's teacher gets the results" {
+  play(() => {
+    Lesson { room, quiz, .. } = one_beat_one_trailed()
+    room.tess.send(Server.running.close(quiz))
+    for outsider in [room.ann, invited("tom", :teacher).0, signed_in("admin")] {
+      expect outsider.send(Server.results.of_quiz(quiz)) fails e and e.kind is :not_found
+    }
+  })
+}
+
 test "the teacher is warned not to show the scores while students are answering" with test_tabs {
   play(() => {
     room = classroom()
     quiz = room.open_quiz()
     room.ann.send(Server.alone.answer(quiz, 0, 1))
     desk = room.tess.open_tab("/quizzes/{quiz}/scores")
-    expect desk.texts(css("tbody :is(th, td)"))[..5]
-      == ["ann", "ann@example.com", "Otters", "Not handed in", "1"]
+    expect shown_scores(desk)[0] == "ann,ann@example.com,Otters,Not handed in,1,0,0"
     expect desk.has_text(css("main"), "this tab gives answers away")
   })
 }

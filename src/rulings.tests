@@ -3,7 +3,7 @@ import test_tabs { css }
 import server/scenarios { becomes_true, kill, start, wait }
 import ./account { signed_in }
 import ./appeal { Reason, Status }
-import ./classroom { Lesson, accepting, appeal_for, at_once, played }
+import ./classroom { Lesson, accepting, appeal_for, at_once, check_scores, played }
 import ./main { play }
 import ./people { invited }
 import ./quizzes
@@ -292,18 +292,14 @@ test "open screens follow a choice that's accepted, and taken back" with test_ta
     expect outcome.texts(css(".overruled:first-child p"))
       == ["B. Whale", "A. Shark Accepted", "Herons first chose C. Trout", "cy, di had it right"]
 
-    rows: List<Text> = [
+    check_scores(scores, [
       "ann,ann@example.com,Otters,Handed in,2,3,15",
       "bo,bo@example.com,Otters,Handed in,2,3,15",
       "cy,cy@example.com,Herons,Handed in,2,1,8",
       "di,di@example.com,Herons,Handed in,2,1,8",
       "ed,ed@example.com,Otters,Excused,,3,15",
       "flo,flo@example.com,Foxes,Handed in,1,1,5",
-    ]
-    expect scores.texts(css("tbody :is(th, td)")).chunks(7).map(cells => cells.join(",")) == rows
-    scores.click("Download CSV")
-    file = scores.downloads()[0].text().replace("\"", "")
-    expect file.lines()[1..].map(line => Text(line)).sorted() == rows
+    ])
 
     expect ann.texts(css(".stats dd")) == ["2 of 3", "3 of 3", "15 of 15"]
     expect ann.texts(css(".choice:has(.accepted) :is(.text, .accepted)")) == ["Shark", "Accepted"]

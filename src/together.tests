@@ -1,4 +1,3 @@
-import tasks
 import test_tabs { BrowserTab, css }
 import server/scenarios { becomes_true, wait }
 import ./classroom { Classroom, at_once, classroom, hand_in_with, try_choices }
@@ -114,16 +113,12 @@ test "two presses at once spend one try, whatever they chose" {
   play(() => {
     room = classroom()
     quiz = ready_quiz(room)
-    presses = [
+    accepted = at_once([
       (room.ann, Server.together.try_choice(quiz, 0, 0, 0)),
       (room.bo, Server.together.try_choice(quiz, question, choice, 0)),
-    ]
+    ])
 
-    simulate(only: [], () => {
-      replies = tasks.map_index(2, i => presses[i].0.post_call(presses[i].1))
-      expect replies.count(reply => reply.status() == 200) == 1
-    })
-
+    expect accepted[0] != accepted[1]
     expect otters_tries(room, quiz) == 1
   })
 }
