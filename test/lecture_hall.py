@@ -40,6 +40,15 @@ class Person:
             self.cookie = {"cookie": reply.getheader("set-cookie").split(";")[0]}
         return body
 
+    def attempt(self, export, refusal, **arguments):
+        """Returns whether the call was accepted. If it wasn't, the reason has to contain `refusal`."""
+        try:
+            self.call(export, **arguments)
+            return True
+        except Refused as reason:
+            assert refusal in str(reason), reason
+            return False
+
 
 def wait_for(find):
     for _ in range(600):
@@ -77,13 +86,21 @@ def enroll(number, class_code):
     return student
 
 
-def write_quiz(teacher, class_id):
+def open_largest_quiz(teacher, class_id):
     quiz = teacher.call("quizzes/create", class_id=class_id, title="The largest quiz")
     choices = [letter * 300 for letter in "abcde"]
     typed = {"prompt": "é" * 1000, "choices": choices, "right": 1, "explanation": "é" * 1000}
     for _ in range(QUESTIONS):
         teacher.call("writing/add", quiz_id=quiz, typed=typed)
+    teacher.call("running/open", quiz_id=quiz)
     return quiz
+
+
+def teams_in(quiz, students):
+    teams = {}
+    for student in students:
+        teams.setdefault(student.call("taking/quiz", quiz_id=quiz)["team_name"], []).append(student)
+    return list(teams.values())
 
 
 def check_largest_paste(teacher, class_id):
@@ -104,30 +121,41 @@ def answer_alone(student, quiz):
     student.call("alone/hand_in", quiz_id=quiz, seen=answers)
 
 
-def press(student, **attempt):
-    try:
-        student.call("together/try_choice", **attempt)
-        return True
-    except Refused as refusal:
-        assert "pressed first" in str(refusal), refusal
-        return False
-
-
 def work_together(team, quiz):
     """Misses the first ten questions once. The whole team presses for every try."""
     tries = [(question, 0) for question in range(10)] + [(question, 1) for question in range(QUESTIONS)]
     for seen, (question, choice) in enumerate(tries):
-        attempt = {"quiz_id": quiz, "question": question, "choice": choice, "tries_seen": seen}
-        assert sum(at_once(lambda student: press(student, **attempt), team)) == 1
+        press = {"quiz_id": quiz, "question": question, "choice": choice, "tries_seen": seen}
+        assert sum(at_once(lambda student: student.attempt("together/try_choice", "pressed first", **press), team)) == 1
 
 
-def appeal(student, **sent):
-    try:
-        student.call("appeals/send", **sent)
-        return True
-    except Refused as refusal:
-        assert "has already appealed" in str(refusal), refusal
-        return False
+def scores_of(results):
+    return [(t["best_alone"], t["right_first_time"], t["points"], t["verdict"]) for t in results["teams"]]
+
+
+def check_largest_quiz(teacher, quiz, students, teams):
+    at_once(lambda student: answer_alone(student, quiz), students)
+    at_once(lambda team: work_together(team, quiz), teams)
+    results = teacher.call("results/of_quiz", quiz_id=quiz)
+    assert scores_of(results) == [(25, 40, 230, "beat")] * TEAMS, scores_of(results)
+    assert sum(len(question["overrulings"]) for question in results["questions"]) == 5 * TEAMS
+
+
+def check_no_move_after_tries(teacher, quiz):
+    teams = teacher.call("results/of_quiz", quiz_id=quiz)["teams"]
+    for team, to in zip(teams, teams[1:] + teams[:1]):
+        for member in team["members"]:
+            move = {"quiz_id": quiz, "team_id": to["id"], "student_id": member["id"], "may_be_final": True}
+            assert not teacher.attempt("running/move_student", "has made a try", **move)
+
+
+def check_addresses(teacher, class_id, quiz):
+    emails = teacher.call("emails/in_quiz", quiz_id=quiz)
+    for team in teacher.call("results/of_quiz", quiz_id=quiz)["teams"]:
+        for member in team["members"]:
+            email = member["name"].replace("Student ", "s") + "@example.com"
+            assert emails[member["id"]] == email
+            assert teacher.call("emails/of_student", class_id=class_id, student_id=member["id"]) == email
 
 
 def argue(team, quiz):
@@ -136,16 +164,11 @@ def argue(team, quiz):
         for done, choice in enumerate([0, 2, 3, 4, 1]):
             team[0].call("together/try_choice", quiz_id=quiz, question=question, choice=choice, tries_seen=5 * question + done)
         sent = {"quiz_id": quiz, "question": question, "choice": 0, "reason": LONGEST_TEXT}
-        assert sum(at_once(lambda student: appeal(student, **sent), team)) == 1
-
-
-def scores_of(results):
-    return [(t["best_alone"], t["right_first_time"], t["points"], t["verdict"]) for t in results["teams"]]
+        assert sum(at_once(lambda student: student.attempt("appeals/send", "has already appealed", **sent), team)) == 1
 
 
 def check_most_appeals(teacher, class_id, students, teams):
-    quiz = write_quiz(teacher, class_id)
-    teacher.call("running/open", quiz_id=quiz)
+    quiz = open_largest_quiz(teacher, class_id)
     at_once(lambda student: answer_alone(student, quiz), students)
     at_once(lambda team: argue(team, quiz), teams)
     teacher.call("running/close", quiz_id=quiz)
@@ -174,24 +197,14 @@ def check_most_appeals(teacher, class_id, students, teams):
     teacher.call("quizzes/delete", quiz_id=quiz, seen_stage="closed")
 
 
-def move(teacher, reason="is full", **sent):
-    try:
-        teacher.call("running/move_student", **sent)
-        return True
-    except Refused as refusal:
-        assert reason in str(refusal), refusal
-        return False
-
-
 def check_most_moves(teacher, class_id, students):
     """Makes one free place, and uses it to move seven of each team to another while they all answer."""
     spare = teacher.call("teams/add", class_id=class_id)
     first = teacher.call("teams/roster", class_id=class_id)["students"][0]
     teacher.call("teams/place", class_id=class_id, student_id=first["id"], team_id=spare)
-    quiz = write_quiz(teacher, class_id)
-    teacher.call("running/open", quiz_id=quiz)
+    quiz = open_largest_quiz(teacher, class_id)
     teams = sorted(teacher.call("running/progress", quiz_id=quiz)["teams"], key=lambda team: len(team["members"]))[1:]
-    assert not move(teacher, quiz_id=quiz, team_id=teams[1]["id"], student_id=teams[2]["members"][0]["id"])
+    assert not teacher.attempt("running/move_student", "is full", quiz_id=quiz, team_id=teams[1]["id"], student_id=teams[2]["members"][0]["id"])
 
     expected = {first["id"]: spare}
     with ThreadPoolExecutor(1) as pool:
@@ -199,7 +212,7 @@ def check_most_moves(teacher, class_id, students):
         for place in range(TEAM_SIZE - 1):
             for to, team in zip(teams, teams[1:] + teams[:1]):
                 student_id = team["members"][place]["id"]
-                assert move(teacher, quiz_id=quiz, team_id=to["id"], student_id=student_id)
+                teacher.call("running/move_student", quiz_id=quiz, team_id=to["id"], student_id=student_id)
                 expected[student_id] = to["id"]
         answering.result()
 
@@ -216,30 +229,14 @@ def hold_lecture():
     students = at_once(lambda number: enroll(number, code), range(TEAMS * TEAM_SIZE))
     teacher.call("teams/deal", class_id=class_id, size=TEAM_SIZE)
     check_largest_paste(teacher, class_id)
-    quiz = write_quiz(teacher, class_id)
-    teacher.call("running/open", quiz_id=quiz)
 
-    at_once(lambda student: answer_alone(student, quiz), students)
-    teams = {}
-    for student in students:
-        teams.setdefault(student.call("taking/quiz", quiz_id=quiz)["team_name"], []).append(student)
-    at_once(lambda team: work_together(team, quiz), teams.values())
+    quiz = open_largest_quiz(teacher, class_id)
+    teams = teams_in(quiz, students)
+    check_largest_quiz(teacher, quiz, students, teams)
+    check_no_move_after_tries(teacher, quiz)
+    check_addresses(teacher, class_id, quiz)
 
-    results = teacher.call("results/of_quiz", quiz_id=quiz)
-    assert scores_of(results) == [(25, 40, 230, "beat")] * TEAMS, scores_of(results)
-    assert sum(len(question["overrulings"]) for question in results["questions"]) == 5 * TEAMS
-
-    for team, to in zip(results["teams"], results["teams"][1:] + results["teams"][:1]):
-        for member in team["members"]:
-            assert not move(teacher, "has made a try", quiz_id=quiz, team_id=to["id"], student_id=member["id"], may_be_final=True)
-
-    emails = teacher.call("emails/in_quiz", quiz_id=quiz)
-    for member in (member for team in results["teams"] for member in team["members"]):
-        email = member["name"].replace("Student ", "s") + "@example.com"
-        assert emails[member["id"]] == email
-        assert teacher.call("emails/of_student", class_id=class_id, student_id=member["id"]) == email
-
-    check_most_appeals(teacher, class_id, students, teams.values())
+    check_most_appeals(teacher, class_id, students, teams)
     check_most_moves(teacher, class_id, students)
 
 
