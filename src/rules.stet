@@ -1,5 +1,6 @@
 // How each kind of row may change. `State.rules` asks these about every row that a change touches,
 // whichever mutation made it. `was` is none for a new row, and `now` for one that's removed.
+// The headings and their order are those of `State.rules`.
 import ../share/limits { max_team_size }
 import ./access
 import ./appeal { Appeal }
@@ -7,11 +8,26 @@ import ./facts
 import ./sheet { Sheet, Standing, Try }
 import ./state { Class, Quiz, State, Student }
 
+// ## Names and classes
+
 pub fn teaches(db: State, user_id: Str, class_id: Str) -> Bool {
   db.classes.get(class_id) is some(class) and class.teacher_id == user_id
 }
 
-pub fn is_small(db: State, team_id: Text?) -> Bool {
+// ## A class's students
+
+// A student adds themselves, with no team. Any other change is their teacher's.
+pub fn may_change_student(
+  db: State,
+  user_id: Str,
+  key: (Text, Text),
+  was: Student?,
+  now: Student?,
+) -> Bool {
+  if was is none { key.1 == user_id and now?.team_id is none } else { teaches(db, user_id, key.0) }
+}
+
+pub fn is_small_team(db: State, team_id: Text?) -> Bool {
   id = team_id else return true
   db.students.count_by(it => it.team, id) <= max_team_size
 }
@@ -27,6 +43,8 @@ pub fn keeps_bars(was: Class?, now: Class?) -> Bool {
   later.code != earlier.code or earlier.barred.all(id => later.barred.has(id))
 }
 
+// ## Quizzes and their questions
+
 pub fn may_change_quiz(db: State, user_id: Str, was: Quiz?, now: Quiz?) -> Bool {
   match (was, now) {
     (some(earlier), some(later)) => teaches(db, user_id, earlier.class_id)
@@ -38,16 +56,20 @@ pub fn may_change_quiz(db: State, user_id: Str, was: Quiz?, now: Quiz?) -> Bool 
   }
 }
 
-fn teaches_quiz(db: State, user_id: Str, quiz_id: Str) -> Bool {
-  db.quizzes.get(quiz_id) is some(quiz) and teaches(db, user_id, quiz.class_id)
+pub fn has_no_rows(db: State, quiz_id: Str) -> Bool {
+  not db.questions.has(quiz_id)
+    and db.sheets.count_under(quiz_id) == 0
+    and db.answers.count_under(quiz_id) == 0
+    and db.appeals.count_under(quiz_id) == 0
+    and db.accepted.count_under(quiz_id) == 0
 }
 
 pub fn is_own_draft(db: State, user_id: Str, quiz_id: Str) -> Bool {
   teaches_quiz(db, user_id, quiz_id) and db.quizzes.get(quiz_id)?.stage == :draft
 }
 
-pub fn may_rule(db: State, user_id: Str, quiz_id: Str) -> Bool {
-  teaches_quiz(db, user_id, quiz_id) and db.quizzes.get(quiz_id)?.stage == :closed
+fn teaches_quiz(db: State, user_id: Str, quiz_id: Str) -> Bool {
+  db.quizzes.get(quiz_id) is some(quiz) and teaches(db, user_id, quiz.class_id)
 }
 
 // What students have done is only removed along with its whole quiz.
@@ -55,7 +77,15 @@ pub fn is_running_or_gone(db: State, quiz_id: Str, is_removed: Bool) -> Bool {
   if is_removed { not db.quizzes.has(quiz_id) } else { db.quizzes.get(quiz_id)?.stage == :open }
 }
 
-pub fn may_change_members(db: State, user_id: Str, quiz_id: Str, was: Sheet?, now: Sheet?) -> Bool {
+// ## Who is on a quiz's teams
+
+pub fn may_change_standings(
+  db: State,
+  user_id: Str,
+  quiz_id: Str,
+  was: Sheet?,
+  now: Sheet?,
+) -> Bool {
   later = now else return true
   is_teacher = teaches_quiz(db, user_id, quiz_id)
   earlier =
@@ -86,6 +116,37 @@ pub fn only_loses_to_moves(
   })
 }
 
+// Whether everyone for whom the team begins to wait is in the quiz's class.
+pub fn only_awaits_students(db: State, quiz_id: Str, was: Sheet?, now: Sheet?) -> Bool {
+  later = now else return true
+  quiz = db.quizzes.get(quiz_id) else return false
+  later.members.all((id, standing) => {
+    standing != :answering
+      or (was is some(earlier) and earlier.members.get(id) == :answering)
+      or db.students.has((quiz.class_id, id))
+  })
+}
+
+pub fn is_awaited(db: State, class_id: Str, student_id: Str) -> Bool {
+  claim result == any key: (Text, Text) { facts.awaits(db, class_id, key, student_id) }
+
+  db.quizzes.all_with_key(it => it.class, class_id).to_list().any(((quiz_id, quiz)) => {
+    quiz.stage == :open
+      and db.sheet_of(quiz_id, student_id) is some((_, sheet))
+      and sheet.members.get(student_id) == :answering
+  })
+}
+
+pub fn only_adds_students(db: State, quiz_id: Str, was: Sheet?, now: Sheet?) -> Bool {
+  later = now else return true
+  quiz = db.quizzes.get(quiz_id) else return false
+  later.members.all((id, _) => {
+    (was is some(earlier) and earlier.members.has(id)) or db.students.has((quiz.class_id, id))
+  })
+}
+
+// ## Who has seen a try
+
 // A try gives answers away, so its team's members mustn't take them to another team.
 pub fn keeps_members_after_a_try(was: Sheet?, now: Sheet?) -> Bool {
   (some(earlier), some(later)) = (was, now) else return true
@@ -98,33 +159,29 @@ pub fn awaits_nobody_after_a_try(was: Sheet?, now: Sheet?) -> Bool {
   earlier.tries.is_empty() or later.members.all((_, standing) => standing != :answering)
 }
 
-// Whether everyone for whom the team begins to wait is in the quiz's class.
-pub fn only_awaits_students(db: State, quiz_id: Str, was: Sheet?, now: Sheet?) -> Bool {
-  later = now else return true
-  quiz = db.quizzes.get(quiz_id) else return false
+// ## Who has seen a try, only for old data
+// An earlier release could move a student off a team that had made a try, and listed them in
+// `Sheet.saw_other_tries`. These hold such a student to the same two rules.
+
+pub fn keeps_members_from_old_moves(was: Sheet?, now: Sheet?) -> Bool {
+  (some(earlier), some(later)) = (was, now) else return true
+  earlier.members.all((id, _) => not earlier.saw_other_tries.has(id) or later.members.has(id))
+}
+
+// They also have to stay listed, or else a later change could set them answering.
+pub fn awaits_nobody_from_old_moves(was: Sheet?, now: Sheet?) -> Bool {
+  (some(earlier), some(later)) = (was, now) else return true
   later.members.all((id, standing) => {
-    standing != :answering
-      or (was is some(earlier) and earlier.members.get(id) == :answering)
-      or db.students.has((quiz.class_id, id))
+    not (earlier.members.has(id) and earlier.saw_other_tries.has(id))
+      or (standing != :answering and (later.saw_other_tries.has(id) or not later.tries.is_empty()))
   })
 }
 
-pub fn only_adds_students(db: State, quiz_id: Str, was: Sheet?, now: Sheet?) -> Bool {
-  later = now else return true
-  quiz = db.quizzes.get(quiz_id) else return false
-  later.members.all((id, _) => {
-    (was is some(earlier) and earlier.members.has(id)) or db.students.has((quiz.class_id, id))
-  })
-}
+// ## Answers and tries
 
-pub fn is_awaited(db: State, class_id: Str, student_id: Str) -> Bool {
-  claim result == any key: (Text, Text) { facts.awaits(db, class_id, key, student_id) }
-
-  db.quizzes.all_with_key(it => it.class, class_id).to_list().any(((quiz_id, quiz)) => {
-    quiz.stage == :open
-      and db.sheet_of(quiz_id, student_id) is some((_, sheet))
-      and sheet.members.get(student_id) == :answering
-  })
+// Whether these are the user's answers, and they're still answering. `key` is the quiz and student.
+pub fn is_own_paper(db: State, user_id: Str, key: (Text, Text)) -> Bool {
+  key.1 == user_id and db.standing_of(key.0, key.1) == :answering
 }
 
 pub fn may_change_tries(user_id: Str, was: Sheet?, now: Sheet?) -> Bool {
@@ -162,6 +219,8 @@ pub fn marks_by_key(db: State, quiz_id: Str, was: Sheet?, now: Sheet?) -> Bool {
     and added.is_right == (added.choice == question.right)
 }
 
+// ## Appeals and rulings
+
 // Whether the saved appeal is in the user's name, and is for a wrong try at a question that their
 // team has solved.
 pub fn is_fair_appeal(db: State, user_id: Str, key: (Text, Text, Size)) -> Bool {
@@ -178,35 +237,13 @@ pub fn is_fair_appeal(db: State, user_id: Str, key: (Text, Text, Size)) -> Bool 
     )
 }
 
+pub fn may_rule(db: State, user_id: Str, quiz_id: Str) -> Bool {
+  teaches_quiz(db, user_id, quiz_id) and db.quizzes.get(quiz_id)?.stage == :closed
+}
+
 pub fn only_declines(before: State, after: State, key: (Text, Text, Size)) -> Bool {
   (quiz_id, team_id, question) = key
   was = access.read_appeal(before, quiz_id, team_id, question) else return false
   now = access.read_appeal(after, quiz_id, team_id, question) else return false
   Appeal { ..now, declined_with: none } == was
-}
-
-pub fn has_no_rows(db: State, quiz_id: Str) -> Bool {
-  not db.questions.has(quiz_id)
-    and db.sheets.count_under(quiz_id) == 0
-    and db.answers.count_under(quiz_id) == 0
-    and db.appeals.count_under(quiz_id) == 0
-    and db.accepted.count_under(quiz_id) == 0
-}
-
-// ## Only for old data
-// An earlier release could move a student off a team that had made a try, and listed them in
-// `Sheet.saw_other_tries`. These hold such a student to the two rules about seeing a try.
-
-pub fn keeps_members_from_old_moves(was: Sheet?, now: Sheet?) -> Bool {
-  (some(earlier), some(later)) = (was, now) else return true
-  earlier.members.all((id, _) => not earlier.saw_other_tries.has(id) or later.members.has(id))
-}
-
-// They also have to stay listed, or else a later change could set them answering.
-pub fn awaits_nobody_from_old_moves(was: Sheet?, now: Sheet?) -> Bool {
-  (some(earlier), some(later)) = (was, now) else return true
-  later.members.all((id, standing) => {
-    not (earlier.members.has(id) and earlier.saw_other_tries.has(id))
-      or (standing != :answering and (later.saw_other_tries.has(id) or not later.tries.is_empty()))
-  })
 }

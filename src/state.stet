@@ -166,7 +166,12 @@ pub State is saved_state.Stored {
   staff_role = Role.admin.rank()  // The lowest rank for an export that takes `Staff`.
 
   // This runs after every change, and nothing is saved if a rule is broken. A mutation still checks
-  // first, so that it can say why not. `proved require` shows that no mutation leaves that out.
+  // first, so that it can say why not. `proved require` shows that no mutation leaves that out, and
+  // a `guard_rule` is only checked as the server runs.
+  //
+  // The rules follow a quiz's life, from its class to its rulings. rules.stet has their tests of
+  // one row, under the same headings. The `all_changes` calls have to stay here, or the prover
+  // can't follow a mutation's loops.
   fn rules(before: State, after: State, edit tx: saved_state.Tx) {
     State {
       names,
@@ -183,194 +188,229 @@ pub State is saved_state.Stored {
 
     user_id = tx.user_id
 
-    own_name = names.all_changes(before.names, (id, _, _) => id == user_id)
+    // ## Names and classes
+
     tx.guard_rule(
       "only an admin can set someone else's name",
-      own_name or tx.role >= Role.admin.rank(),
+      names.all_changes(before.names, (id, _, _) => id == user_id) or tx.role >= Role.admin.rank(),
     )
 
-    own_class = classes.all_old_rows(before.classes, class => class.teacher_id == user_id)
-      and classes.all_new_values(before.classes, class => class.teacher_id, id => id == user_id)
-      and teams.all_changes(before.teams, (key, _, _) => rules.teaches(before, user_id, key.0))
-    kept_own_class = tx.keeps_rule("only its own teacher changes a class", own_class)
-    proved require kept_own_class
-
-    placed = students.all_changes(before.students, (key, was, now) => {
-      if was is none {
-        key.1 == user_id and now?.team_id is none
-      } else {
-        rules.teaches(before, user_id, key.0)
-      }
-    })
-
-    kept_placed = tx.keeps_rule("students join, and only their teacher places them", placed)
-    proved require kept_placed
-
-    small =
-      students.all_new_values(before.students, it => it.team_id, id => rules.is_small(after, id))
-    tx.guard_rule("teams are small", small)
-
-    in_order = quizzes.all_changes(
-      before.quizzes,
-      (_, was, now) => rules.may_change_quiz(before, user_id, was, now),
+    only_teacher_changes_class = tx.keeps_rule(
+      "only its own teacher changes a class",
+      classes.all_old_rows(before.classes, class => class.teacher_id == user_id)
+        and classes.all_new_values(before.classes, class => class.teacher_id, id => id == user_id)
+        and teams.all_changes(before.teams, (key, _, _) => rules.teaches(before, user_id, key.0)),
     )
-    kept_in_order = tx.keeps_rule("only its teacher moves a quiz on, and never back", in_order)
-    proved require kept_in_order
+    proved require only_teacher_changes_class
 
-    not_cut_short =
-      quizzes.all_changes(before.quizzes, (_, was, now) => now is not none or was?.stage != :open)
-    kept_not_cut_short = tx.keeps_rule("an open quiz isn't deleted", not_cut_short)
-    proved require kept_not_cut_short
-
-    emptied = classes.all_changes(
-      before.classes,
-      (id, _, now) => now is not none or quizzes.count_by(it => it.class, id) == 0,
+    class_with_quizzes_is_kept = tx.keeps_rule(
+      "a class that has quizzes isn't deleted",
+      classes.all_changes(before.classes, (id, _, now) => {
+        now is not none or quizzes.count_by(it => it.class, id) == 0
+      }),
     )
-    kept_emptied = tx.keeps_rule("a class that has quizzes isn't deleted", emptied)
-    proved require kept_emptied
+    proved require class_with_quizzes_is_kept
 
-    fixed = questions.all_changes(before.questions, (quiz_id, _, _) => {
-      rules.is_own_draft(after, user_id, quiz_id) or not quizzes.has(quiz_id)
-    })
+    // ## A class's students
 
-    kept_fixed = tx.keeps_rule("questions only change in their teacher's draft", fixed)
-    proved require kept_fixed
-
-    while_open = sheets.all_changes(
-      before.sheets,
-      (key, _, now) => rules.is_running_or_gone(after, key.0, now is none),
+    only_teacher_places_students = tx.keeps_rule(
+      "students join, and only their teacher places them",
+      students.all_changes(before.students, (key, was, now) => {
+        rules.may_change_student(before, user_id, key, was, now)
+      }),
     )
-    kept_while_open = tx.keeps_rule("a sheet only changes while its quiz is open", while_open)
-    proved require kept_while_open
+    proved require only_teacher_places_students
 
-    standings = sheets.all_changes(
-      before.sheets,
-      (key, was, now) => rules.may_change_members(before, user_id, key.0, was, now),
+    tx.guard_rule(
+      "teams are small",
+      students.all_new_values(before.students, it => it.team_id, id => {
+        rules.is_small_team(after, id)
+      }),
     )
-    kept_standings = tx.keeps_rule("students hand in for good, and only teachers excuse", standings)
-    proved require kept_standings
 
-    moved = sheets.all_changes(
-      before.sheets,
-      (key, was, now) => rules.only_loses_to_moves(after, user_id, key.0, was, now),
+    removed_students_stay_out = tx.keeps_rule(
+      "a removed student stays out until the code changes",
+      students.all_changes(before.students, (key, was, now) => {
+        rules.respects_bar(after, key, was, now)
+      }) and classes.all_changes(before.classes, (_, was, now) => rules.keeps_bars(was, now)),
     )
-    kept_moved = tx.keeps_rule("a student only leaves a team when their teacher moves them", moved)
-    proved require kept_moved
+    proved require removed_students_stay_out
+
+    // ## Quizzes and their questions
+
+    quiz_only_goes_forward = tx.keeps_rule(
+      "only its teacher moves a quiz on, and never back",
+      quizzes.all_changes(before.quizzes, (_, was, now) => {
+        rules.may_change_quiz(before, user_id, was, now)
+      }),
+    )
+    proved require quiz_only_goes_forward
+
+    open_quiz_is_kept = tx.keeps_rule(
+      "an open quiz isn't deleted",
+      quizzes.all_changes(before.quizzes, (_, was, now) => now is not none or was?.stage != :open),
+    )
+    proved require open_quiz_is_kept
+
+    deleted_quiz_leaves_nothing = tx.keeps_rule(
+      "a deleted quiz leaves nothing behind",
+      quizzes.all_changes(before.quizzes, (id, _, now) => {
+        now is not none or rules.has_no_rows(after, id)
+      }),
+    )
+    proved require deleted_quiz_leaves_nothing
+
+    questions_change_in_draft = tx.keeps_rule(
+      "questions only change in their teacher's draft",
+      questions.all_changes(before.questions, (quiz_id, _, _) => {
+        rules.is_own_draft(after, user_id, quiz_id) or not quizzes.has(quiz_id)
+      }),
+    )
+    proved require questions_change_in_draft
+
+    sheets_change_while_open = tx.keeps_rule(
+      "a sheet only changes while its quiz is open",
+      sheets.all_changes(before.sheets, (key, _, now) => {
+        rules.is_running_or_gone(after, key.0, now is none)
+      }),
+    )
+    proved require sheets_change_while_open
+
+    // ## Who is on a quiz's teams
+
+    only_teacher_excuses = tx.keeps_rule(
+      "students hand in for good, and only teachers excuse",
+      sheets.all_changes(before.sheets, (key, was, now) => {
+        rules.may_change_standings(before, user_id, key.0, was, now)
+      }),
+    )
+    proved require only_teacher_excuses
+
+    members_only_leave_by_moves = tx.keeps_rule(
+      "a student only leaves a team when their teacher moves them",
+      sheets.all_changes(before.sheets, (key, was, now) => {
+        rules.only_loses_to_moves(after, user_id, key.0, was, now)
+      }),
+    )
+    proved require members_only_leave_by_moves
 
     // A class that has been deleted has no quizzes, so none of its students is awaited.
-    reachable = sheets.all_changes(
-      before.sheets,
-      (key, was, now) => rules.only_awaits_students(after, key.0, was, now),
+    teams_only_await_students = tx.keeps_rule(
+      "a team only waits for students of its class",
+      sheets.all_changes(before.sheets, (key, was, now) => {
+        rules.only_awaits_students(after, key.0, was, now)
+      }) and students.all_changes(before.students, (key, _, now) => {
+        now is not none or not (classes.has(key.0) and rules.is_awaited(after, key.0, key.1))
+      }),
     )
-      and students.all_changes(
-        before.students,
-        (key, _, now) => now is not none
-          or not (classes.has(key.0) and rules.is_awaited(after, key.0, key.1)),
-      )
-    kept_reachable = tx.keeps_rule("a team only waits for students of its class", reachable)
-    proved require kept_reachable
+    proved require teams_only_await_students
 
     // A teacher is shown the address of everyone on a quiz's teams.
-    enrolled = sheets.all_changes(
-      before.sheets,
-      (key, was, now) => rules.only_adds_students(after, key.0, was, now),
+    teams_only_add_students = tx.keeps_rule(
+      "only a class's students are put on its quizzes' teams",
+      sheets.all_changes(before.sheets, (key, was, now) => {
+        rules.only_adds_students(after, key.0, was, now)
+      }),
     )
-    kept_enrolled = tx.keeps_rule("only a class's students are put on its quizzes' teams", enrolled)
-    proved require kept_enrolled
+    proved require teams_only_add_students
 
-    stays_out = students.all_changes(
-      before.students,
-      (key, was, now) => rules.respects_bar(after, key, was, now),
-    ) and classes.all_changes(before.classes, (_, was, now) => rules.keeps_bars(was, now))
-    kept_stays_out = tx.keeps_rule("a removed student stays out until the code changes", stays_out)
-    proved require kept_stays_out
-
-    has_room = sheets.all_new_values(
-      before.sheets,
-      sheet => sheet.members.size,
-      size => size <= max_team_size,
+    quiz_teams_are_small = tx.keeps_rule(
+      "a quiz's teams are small",
+      sheets.all_new_values(before.sheets, it => it.members.size, size => size <= max_team_size),
     )
-    kept_has_room = tx.keeps_rule("a quiz's teams are small", has_room)
-    proved require kept_has_room
+    proved require quiz_teams_are_small
 
-    has_member = sheets.all_new_values(before.sheets, sheet => sheet.members.size, size => size > 0)
-    kept_has_member = tx.keeps_rule("a quiz's team keeps a member", has_member)
-    proved require kept_has_member
+    quiz_teams_keep_a_member = tx.keeps_rule(
+      "a quiz's team keeps a member",
+      sheets.all_new_values(before.sheets, it => it.members.size, size => size > 0),
+    )
+    proved require quiz_teams_keep_a_member
+
+    // ## Who has seen a try
 
     // A student is on only one team, so this also keeps them from seeing a second team's tries.
-    stays = sheets.all_changes(before.sheets, (_, was, now) => {
-      rules.keeps_members_after_a_try(was, now) and rules.keeps_members_from_old_moves(was, now)
-    })
-
-    kept_stays = tx.keeps_rule("nobody who has seen a try leaves their team", stays)
-    proved require kept_stays
-
-    // Because of that, it's enough to look at the sheet on which they saw it.
-    unaided = sheets.all_changes(before.sheets, (_, was, now) => {
-      rules.awaits_nobody_after_a_try(was, now) and rules.awaits_nobody_from_old_moves(was, now)
-    })
-
-    kept_unaided = tx.keeps_rule("nobody who has seen a try answers alone", unaided)
-    proved require kept_unaided
-
-    tries =
-      sheets.all_changes(before.sheets, (_, was, now) => rules.may_change_tries(user_id, was, now))
-    kept_tries = tx.keeps_rule("a member adds one try at a time to an open sheet", tries)
-    proved require kept_tries
-
-    not_wasted = sheets.all_changes(before.sheets, (_, was, now) => rules.wastes_no_try(was, now))
-    kept_not_wasted = tx.keeps_rule("no try repeats a choice or follows a right one", not_wasted)
-    proved require kept_not_wasted
-
-    marked = sheets.all_changes(
-      before.sheets,
-      (key, was, now) => rules.marks_by_key(after, key.0, was, now),
+    nobody_leaves_after_a_try = tx.keeps_rule(
+      "nobody who has seen a try leaves their team",
+      sheets.all_changes(before.sheets, (_, was, now) => {
+        rules.keeps_members_after_a_try(was, now) and rules.keeps_members_from_old_moves(was, now)
+      }),
     )
-    kept_marked = tx.keeps_rule("a try is a real choice, marked by the quiz's key", marked)
-    proved require kept_marked
+    proved require nobody_leaves_after_a_try
 
-    own_answers = answers.all_changes(before.answers, (key, _, now) => {
-      rules.is_running_or_gone(after, key.0, now is none)
-        and (now is none or (key.1 == user_id and before.standing_of(key.0, key.1) == :answering))
-    })
-
-    kept_own_answers = tx.keeps_rule("answers are a student's own, until they hand in", own_answers)
-    proved require kept_own_answers
-
-    appealed = appeals.all_changes(
-      before.appeals,
-      (key, was, _) => was is not none or rules.is_fair_appeal(after, user_id, key),
+    // They can't leave the sheet on which they saw it, so it's enough to look at that one.
+    nobody_answers_after_a_try = tx.keeps_rule(
+      "nobody who has seen a try answers alone",
+      sheets.all_changes(before.sheets, (_, was, now) => {
+        rules.awaits_nobody_after_a_try(was, now) and rules.awaits_nobody_from_old_moves(was, now)
+      }),
     )
-    kept_appealed = tx.keeps_rule("a member appeals a wrong try, while the quiz is open", appealed)
-    proved require kept_appealed
+    proved require nobody_answers_after_a_try
 
-    declined = appeals.all_changes(before.appeals, (key, was, now) => {
-      if now is none {
-        not quizzes.has(key.0)
-      } else {
-        was is none
-          or (rules.may_rule(after, user_id, key.0) and rules.only_declines(before, after, key))
-      }
-    })
+    // ## Answers and tries
 
-    kept_declined = tx.keeps_rule("an appeal only changes when its teacher declines it", declined)
-    proved require kept_declined
-
-    ruled = accepted.all_changes(before.accepted, (key, _, now) => {
-      if now is none { not quizzes.has(key.0) } else { rules.may_rule(after, user_id, key.0) }
-    })
-
-    kept_ruled = tx.keeps_rule("only its teacher accepts choices, once a quiz is closed", ruled)
-    proved require kept_ruled
-
-    nothing_left = quizzes.all_changes(
-      before.quizzes,
-      (id, _, now) => now is not none or rules.has_no_rows(after, id),
+    answers_are_their_own = tx.keeps_rule(
+      "answers are a student's own, until they hand in",
+      answers.all_changes(before.answers, (key, _, now) => {
+        rules.is_running_or_gone(after, key.0, now is none)
+          and (now is none or rules.is_own_paper(before, user_id, key))
+      }),
     )
-    kept_nothing_left = tx.keeps_rule("a deleted quiz leaves nothing behind", nothing_left)
-    proved require kept_nothing_left
+    proved require answers_are_their_own
 
-    // The rules above are about one change. This is what they add up to.
+    tries_come_one_at_a_time = tx.keeps_rule(
+      "a member adds one try at a time to an open sheet",
+      sheets.all_changes(before.sheets, (_, was, now) => rules.may_change_tries(user_id, was, now)),
+    )
+    proved require tries_come_one_at_a_time
+
+    no_try_is_wasted = tx.keeps_rule(
+      "no try repeats a choice or follows a right one",
+      sheets.all_changes(before.sheets, (_, was, now) => rules.wastes_no_try(was, now)),
+    )
+    proved require no_try_is_wasted
+
+    tries_follow_the_key = tx.keeps_rule(
+      "a try is a real choice, marked by the quiz's key",
+      sheets.all_changes(before.sheets, (key, was, now) => {
+        rules.marks_by_key(after, key.0, was, now)
+      }),
+    )
+    proved require tries_follow_the_key
+
+    // ## Appeals and rulings
+
+    appeals_are_for_wrong_tries = tx.keeps_rule(
+      "a member appeals a wrong try, while the quiz is open",
+      appeals.all_changes(before.appeals, (key, was, _) => {
+        was is not none or rules.is_fair_appeal(after, user_id, key)
+      }),
+    )
+    proved require appeals_are_for_wrong_tries
+
+    appeals_are_only_declined = tx.keeps_rule(
+      "an appeal only changes when its teacher declines it",
+      appeals.all_changes(before.appeals, (key, was, now) => {
+        if now is none {
+          not quizzes.has(key.0)
+        } else {
+          was is none
+            or (rules.may_rule(after, user_id, key.0) and rules.only_declines(before, after, key))
+        }
+      }),
+    )
+    proved require appeals_are_only_declined
+
+    only_teacher_accepts_choices = tx.keeps_rule(
+      "only its teacher accepts choices, once a quiz is closed",
+      accepted.all_changes(before.accepted, (key, _, now) => {
+        if now is none { not quizzes.has(key.0) } else { rules.may_rule(after, user_id, key.0) }
+      }),
+    )
+    proved require only_teacher_accepts_choices
+
+    // ## What they add up to
+
+    // The rules above are each about one change, and this is about all the saved sheets.
     if not tx.skips_proof {
       proved require if facts.has_sound_sheets(before) { facts.has_sound_sheets(after) }
     }
