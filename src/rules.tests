@@ -1,5 +1,5 @@
 // These tests break each rule on purpose. The mutations never do, so nothing else would notice if
-// one were weakened.
+// one were weakened. The headings and their order are those of `State.rules`.
 import server/private_rows { Private }
 import server/saved_state
 import ./appeal { Appeal }
@@ -31,92 +31,8 @@ fn broken_by(before: State, user_id: Str, role: Role = :student, change: fn(edit
   tx.broken_rule.map(rule => "{rule.text()}")
 }
 
-test "only an admin can set someone else's name" {
-  expect broken_by(school(), "ann", db => db.names.put("ann", "Ann")) is none
-  expect broken_by(school(), "bo", :admin, db => db.names.put("ann", "Ann")) is none
-  expect broken_by(school(), "tess", :teacher, db => db.names.put("ann", "Ann"))
-    == "only an admin can set someone else's name"
-}
-
-test "only its own teacher changes a class" {
-  rule = "only its own teacher changes a class"
-  expect broken_by(school(), "tess", db => {
-    db.quizzes.remove("quiz")
-    db.classes.remove("bio")
-  }) is none
-
-  expect broken_by(school(), "mal", db => db.classes.remove("bio")) == rule
-  expect broken_by(school(), "ann", db => db.teams.put(("bio", "owls"), Team { name: "Owls" }))
-    == rule
-  expect broken_by(school(), each("mal", "tess"), db => db.classes.put("bio", class_of("mal")))
-    == rule
-}
-
-test "students join, and only their teacher places them" {
-  rule = "students join, and only their teacher places them"
-  placed = Student { team_id: "owls" }
-  expect broken_by(school(), "bo", db => db.students.put(("bio", "bo"), Student {})) is none
-  expect broken_by(school(), "tess", db => db.students.put(("bio", "ann"), placed)) is none
-  expect broken_by(school(), "tess", db => db.students.put(("bio", "bo"), Student {})) == rule
-  expect broken_by(school(), "bo", db => db.students.put(("bio", "bo"), placed)) == rule
-  expect broken_by(school(), "ann", db => db.students.put(("bio", "ann"), placed)) == rule
-  expect broken_by(school(), "bo", db => db.students.remove(("bio", "ann"))) == rule
-}
-
-test "a removed student stays out until the code changes" {
-  rule = "a removed student stays out until the code changes"
-  expect removing_ann(school()) is none
-  expect broken_by(school(), "tess", db => db.students.remove(("bio", "ann"))) == rule
-
-  var without_bo = school()
-  without_bo.classes.put("bio", class_barring("bo"))
-  expect broken_by(without_bo, "bo", db => db.students.put(("bio", "bo"), Student {})) == rule
-  expect broken_by(without_bo, "tess", db => db.classes.put("bio", class_of("tess"))) == rule
-  recoded = Class { ..class_of("tess"), code: "NEW" }
-  expect broken_by(without_bo, "tess", db => db.classes.put("bio", recoded)) is none
-}
-
-test "teams are small" {
-  placed = Student { team_id: "owls" }
-  var crowded = school()
-  for number in 1..=7 { crowded.students.insert(("bio", "{number}"), placed) }
-  expect broken_by(crowded, "tess", db => db.students.put(("bio", "ann"), placed)) is none
-  crowded.students.insert(("bio", "8"), placed)
-  expect broken_by(crowded, "tess", db => db.students.put(("bio", "ann"), placed))
-    == "teams are small"
-}
-
-test "only its teacher moves a quiz on, and never back" {
-  rule = "only its teacher moves a quiz on, and never back"
-  expect broken_by(school(), "tess", db => db.quizzes.put("quiz", quiz_at(:open))) is none
-  expect broken_by(school(), "ann", db => db.quizzes.put("quiz", quiz_at(:open))) == rule
-  expect broken_by(school(), "ann", db => db.quizzes.put("new", quiz_at(:draft))) == rule
-  expect broken_by(school(), "ann", db => db.quizzes.remove("quiz")) == rule
-  expect broken_by(school(:open), "tess", db => db.quizzes.put("quiz", quiz_at(:draft))) == rule
-  expect broken_by(school(:closed), "tess", db => db.quizzes.put("quiz", quiz_at(:open))) == rule
-}
-
-test "an open quiz isn't deleted" {
-  expect broken_by(school(each(:draft, :closed)), "tess", db => db.quizzes.remove("quiz")) is none
-  expect broken_by(school(:open), "tess", db => db.quizzes.remove("quiz"))
-    == "an open quiz isn't deleted"
-}
-
-test "a class that has quizzes isn't deleted" {
-  expect broken_by(school(each(:draft, :open, :closed)), "tess", db => db.classes.remove("bio"))
-    == "a class that has quizzes isn't deleted"
-}
-
-test "questions only change in their teacher's draft" {
-  rule = "questions only change in their teacher's draft"
-  expect broken_by(school(), "tess", db => db.set_questions("quiz", [])) is none
-  expect broken_by(school(), "ann", db => db.set_questions("quiz", [])) == rule
-  expect broken_by(school(each(:open, :closed)), "tess", db => db.set_questions("quiz", [])) == rule
-}
-
-// ## Sheets
-
 const owls: (Text, Text) = ("quiz", "owls")
+const larks: (Text, Text) = ("quiz", "larks")
 
 // Ann's team of one, on whose sheet each of `tried_by` has tried another wrong choice.
 fn sheet_with(ann: Standing, tried_by: [Str] = []) -> Sheet {
@@ -147,12 +63,119 @@ fn replacing(was: Sheet, user_id: Str, now: Sheet) -> Text? {
   broken_by(taking(was), user_id, db => db.sheets.put(owls, now))
 }
 
+// ## Names and classes
+
+test "only an admin can set someone else's name" {
+  expect broken_by(school(), "ann", db => db.names.put("ann", "Ann")) is none
+  expect broken_by(school(), "bo", :admin, db => db.names.put("ann", "Ann")) is none
+  expect broken_by(school(), "tess", :teacher, db => db.names.put("ann", "Ann"))
+    == "only an admin can set someone else's name"
+}
+
+test "only its own teacher changes a class" {
+  rule = "only its own teacher changes a class"
+  expect broken_by(school(), "tess", db => {
+    db.quizzes.remove("quiz")
+    db.classes.remove("bio")
+  }) is none
+
+  expect broken_by(school(), "mal", db => db.classes.remove("bio")) == rule
+  expect broken_by(school(), "ann", db => db.teams.put(("bio", "owls"), Team { name: "Owls" }))
+    == rule
+  expect broken_by(school(), each("mal", "tess"), db => db.classes.put("bio", class_of("mal")))
+    == rule
+}
+
+test "a class that has quizzes isn't deleted" {
+  expect broken_by(school(each(:draft, :open, :closed)), "tess", db => db.classes.remove("bio"))
+    == "a class that has quizzes isn't deleted"
+}
+
+// ## A class's students
+
+test "students join, and only their teacher places them" {
+  rule = "students join, and only their teacher places them"
+  placed = Student { team_id: "owls" }
+  expect broken_by(school(), "bo", db => db.students.put(("bio", "bo"), Student {})) is none
+  expect broken_by(school(), "tess", db => db.students.put(("bio", "ann"), placed)) is none
+  expect broken_by(school(), "tess", db => db.students.put(("bio", "bo"), Student {})) == rule
+  expect broken_by(school(), "bo", db => db.students.put(("bio", "bo"), placed)) == rule
+  expect broken_by(school(), "ann", db => db.students.put(("bio", "ann"), placed)) == rule
+  expect broken_by(school(), "bo", db => db.students.remove(("bio", "ann"))) == rule
+}
+
+test "teams are small" {
+  placed = Student { team_id: "owls" }
+  var crowded = school()
+  for number in 1..=7 { crowded.students.insert(("bio", "{number}"), placed) }
+  expect broken_by(crowded, "tess", db => db.students.put(("bio", "ann"), placed)) is none
+  crowded.students.insert(("bio", "8"), placed)
+  expect broken_by(crowded, "tess", db => db.students.put(("bio", "ann"), placed))
+    == "teams are small"
+}
+
+test "a removed student stays out until the code changes" {
+  rule = "a removed student stays out until the code changes"
+  expect removing_ann(school()) is none
+  expect broken_by(school(), "tess", db => db.students.remove(("bio", "ann"))) == rule
+
+  var without_bo = school()
+  without_bo.classes.put("bio", class_barring("bo"))
+  expect broken_by(without_bo, "bo", db => db.students.put(("bio", "bo"), Student {})) == rule
+  expect broken_by(without_bo, "tess", db => db.classes.put("bio", class_of("tess"))) == rule
+  recoded = Class { ..class_of("tess"), code: "NEW" }
+  expect broken_by(without_bo, "tess", db => db.classes.put("bio", recoded)) is none
+}
+
+fn removing_ann(before: State) -> Text? {
+  broken_by(before, "tess", db => {
+    db.students.remove(("bio", "ann"))
+    db.classes.put("bio", class_barring("ann"))
+  })
+}
+
+// ## Quizzes and their questions
+
+test "only its teacher moves a quiz on, and never back" {
+  rule = "only its teacher moves a quiz on, and never back"
+  expect broken_by(school(), "tess", db => db.quizzes.put("quiz", quiz_at(:open))) is none
+  expect broken_by(school(), "ann", db => db.quizzes.put("quiz", quiz_at(:open))) == rule
+  expect broken_by(school(), "ann", db => db.quizzes.put("new", quiz_at(:draft))) == rule
+  expect broken_by(school(), "ann", db => db.quizzes.remove("quiz")) == rule
+  expect broken_by(school(:open), "tess", db => db.quizzes.put("quiz", quiz_at(:draft))) == rule
+  expect broken_by(school(:closed), "tess", db => db.quizzes.put("quiz", quiz_at(:open))) == rule
+}
+
+test "an open quiz isn't deleted" {
+  expect broken_by(school(each(:draft, :closed)), "tess", db => db.quizzes.remove("quiz")) is none
+  expect broken_by(school(:open), "tess", db => db.quizzes.remove("quiz"))
+    == "an open quiz isn't deleted"
+}
+
+test "a deleted quiz leaves nothing behind" {
+  var answered = school(:closed), appealed = school(:closed), ruled = school(:closed)
+  ruled.accepted.put(("quiz", 0), [0])
+  answered.answers.put(("quiz", "ann"), Private("ann", Map()))
+  put_appeal(edit appealed, anns_appeal)
+  expect broken_by(each(answered, appealed, ruled), "tess", db => db.quizzes.remove("quiz"))
+    == "a deleted quiz leaves nothing behind"
+}
+
+test "questions only change in their teacher's draft" {
+  rule = "questions only change in their teacher's draft"
+  expect broken_by(school(), "tess", db => db.set_questions("quiz", [])) is none
+  expect broken_by(school(), "ann", db => db.set_questions("quiz", [])) == rule
+  expect broken_by(school(each(:open, :closed)), "tess", db => db.set_questions("quiz", [])) == rule
+}
+
 test "a sheet only changes while its quiz is open" {
   rule = "a sheet only changes while its quiz is open"
   closed = taking(sheet_with(:finished), :closed)
   expect broken_by(closed, "ann", db => db.sheets.put(owls, sheet_with(:finished, ["ann"]))) == rule
   expect broken_by(taking(sheet_with(:finished)), "tess", db => db.sheets.remove(owls)) == rule
 }
+
+// ## Who is on a quiz's teams
 
 test "students hand in for good, and only teachers excuse" {
   rule = "students hand in for good, and only teachers excuse"
@@ -168,21 +191,28 @@ test "students hand in for good, and only teachers excuse" {
   ) == rule
 }
 
-const larks: (Text, Text) = ("quiz", "larks")
-
 // Ann leaves the Owls' sheet `from`, where Bo stays. She joins Cy on the Larks as `now`, or no team
-// if that's none.
-fn moving_ann(user_id: Str, from: Sheet, now: Standing?) -> Text? {
+// if that's none. If `is_listed`, the Larks' sheet says that she has seen tries, as old data may.
+fn moving_ann(user_id: Str, from: Sheet, now: Standing?, is_listed: Bool = false) -> Text? {
   var with_bo = copy from, with_cy = Sheet("Larks", ["cy"])
   with_bo.members["bo"] = :finished
   var before = taking(with_bo)
   before.sheets.insert(larks, with_cy)
   _ = with_bo.members.swap_remove("ann")
   if now is some(standing) { with_cy.members["ann"] = standing }
+  if is_listed { with_cy.saw_other_tries.add("ann") }
   broken_by(before, user_id, db => {
     db.sheets.put(owls, with_bo)
     db.sheets.put(larks, with_cy)
   })
+}
+
+test "a move hands in for nobody, and no student makes one" {
+  rule = "students hand in for good, and only teachers excuse"
+  expect moving_ann("tess", sheet_with(each(:answering, :excused)), :finished) == rule
+  for standing in Standing.all {
+    expect moving_ann(each("ann", "cy"), sheet_with(standing), standing) == rule
+  }
 }
 
 test "a student only leaves a team when their teacher moves them" {
@@ -195,21 +225,6 @@ test "a student only leaves a team when their teacher moves them" {
   }
 
   expect replacing(sheet_with(:answering), "tess", Sheet("Owls", [])) == rule
-}
-
-test "a move hands in for nobody, and no student makes one" {
-  rule = "students hand in for good, and only teachers excuse"
-  expect moving_ann("tess", sheet_with(each(:answering, :excused)), :finished) == rule
-  for standing in Standing.all {
-    expect moving_ann(each("ann", "cy"), sheet_with(standing), standing) == rule
-  }
-}
-
-test "a quiz's team keeps a member" {
-  expect broken_by(taking(sheet_with(:answering)), "tess", db => {
-    db.sheets.put(owls, Sheet("Owls", []))
-    db.sheets.put(larks, Sheet("Larks", ["ann"]))
-  }) == "a quiz's team keeps a member"
 }
 
 test "a team only waits for students of its class" {
@@ -233,13 +248,6 @@ test "only a class's students are put on its quizzes' teams" {
   expect replacing(sheet_with(:excused), "tess", with_mal) == rule
 }
 
-fn removing_ann(before: State) -> Text? {
-  broken_by(before, "tess", db => {
-    db.students.remove(("bio", "ann"))
-    db.classes.put("bio", class_barring("ann"))
-  })
-}
-
 test "a quiz's teams are small" {
   rule = "a quiz's teams are small"
   var crowded = each(school(:open), taking(team_of(7)), taking(team_of(8)))
@@ -250,11 +258,23 @@ test "a quiz's teams are small" {
 
 fn team_of(size: Size) -> Sheet { Sheet("Owls", List.filled_by(size, number => "{number}")) }
 
+test "a quiz's team keeps a member" {
+  expect broken_by(taking(sheet_with(:answering)), "tess", db => {
+    db.sheets.put(owls, Sheet("Owls", []))
+    db.sheets.put(larks, Sheet("Larks", ["ann"]))
+  }) == "a quiz's team keeps a member"
+}
+
+// ## Who has seen a try
+
 test "nobody who has seen a try leaves their team" {
   standing = each(Standing.finished, :excused)
   expect moving_ann("tess", sheet_with(standing), standing) is none
   for seen in [sheet_with(standing, ["ann"]), from_old_move(standing)] {
-    expect moving_ann("tess", seen, standing) == "nobody who has seen a try leaves their team"
+    for is_listed in [false, true] {
+      expect moving_ann("tess", seen, standing, is_listed)
+        == "nobody who has seen a try leaves their team"
+    }
   }
 }
 
@@ -267,6 +287,20 @@ test "nobody who has seen a try answers alone" {
 // Old data, in which Ann was moved to this sheet after she had seen another team's tries.
 fn from_old_move(ann: Standing) -> Sheet {
   Sheet { ..sheet_with(ann), saw_other_tries: Set.of([Text("ann")]) }
+}
+
+// ## Answers and tries
+
+test "answers are a student's own, until they hand in" {
+  rule = "answers are a student's own, until they hand in"
+  expect answering(taking(sheet_with(:answering)), "ann") is none
+  expect answering(taking(sheet_with(:answering), :closed), "ann") == rule
+  expect answering(taking(sheet_with(:answering)), each("bo", "tess")) == rule
+  expect answering(taking(sheet_with(each(:finished, :excused))), "ann") == rule
+}
+
+fn answering(before: State, user_id: Str) -> Text? {
+  broken_by(before, user_id, db => db.answers.put(("quiz", "ann"), Private("ann", Map())))
 }
 
 test "a member adds one try at a time to an open sheet" {
@@ -306,18 +340,6 @@ fn wrong(question: Size, choice: Size) -> Try { Try { ..right(question, choice),
 fn adding(added: Try, after: [Try] = []) -> Text? {
   was = Sheet { ..sheet_with(:finished), tries: after }
   replacing(was, "ann", Sheet { ..was, tries: was.tries + [added] })
-}
-
-test "answers are a student's own, until they hand in" {
-  rule = "answers are a student's own, until they hand in"
-  expect answering(taking(sheet_with(:answering)), "ann") is none
-  expect answering(taking(sheet_with(:answering), :closed), "ann") == rule
-  expect answering(taking(sheet_with(:answering)), each("bo", "tess")) == rule
-  expect answering(taking(sheet_with(each(:finished, :excused))), "ann") == rule
-}
-
-fn answering(before: State, user_id: Str) -> Text? {
-  broken_by(before, user_id, db => db.answers.put(("quiz", "ann"), Private("ann", Map())))
 }
 
 // ## Appeals and rulings
@@ -388,13 +410,4 @@ test "only its teacher accepts choices, once a quiz is closed" {
   var ruled = argued(:closed)
   ruled.accepted.put(("quiz", 0), [0])
   expect broken_by(ruled, "ann", db => db.accepted.remove(("quiz", 0))) == rule
-}
-
-test "a deleted quiz leaves nothing behind" {
-  var answered = school(:closed), appealed = school(:closed), ruled = school(:closed)
-  ruled.accepted.put(("quiz", 0), [0])
-  answered.answers.put(("quiz", "ann"), Private("ann", Map()))
-  put_appeal(edit appealed, anns_appeal)
-  expect broken_by(each(answered, appealed, ruled), "tess", db => db.quizzes.remove("quiz"))
-    == "a deleted quiz leaves nothing behind"
 }
