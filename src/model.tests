@@ -11,7 +11,8 @@ import ./main { play }
 import ./quizzes
 import ./results
 import ./rulings
-import ./running { Standing }
+import ./running
+import ./sheet { Standing }
 import ./taking { Phase }
 import ./together
 

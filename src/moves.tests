@@ -16,6 +16,7 @@ import ./people { invited }
 import ./results
 import ./routes
 import ./running
+import ./sheet { Standing }
 import ./state { database }
 import ./studying
 import ./taking
@@ -47,7 +48,7 @@ fn refusal_of(room: Classroom, quiz: Str, name: Str, team: Str, may_be_final: Bo
 }
 
 test "a move keeps a student's answers and standing, and is for that quiz alone" {
-  standing: running.Standing = each(:answering, :finished, :excused)
+  standing: Standing = each(:answering, :finished, :excused)
   play(() => {
     Lesson { room, quiz, .. } = Lesson()
     (other_quiz, board) = (room.open_quiz(), room.roster())

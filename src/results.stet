@@ -5,9 +5,8 @@ import ./account
 import ./facts
 import ./question { Question }
 import ./results_spec
-import ./running { Standing }
 import ./scoring { Paper, RightChoices }
-import ./sheet { Sheet }
+import ./sheet { Sheet, Standing }
 import ./state { State }
 
 pub type Verdict = scoring.Verdict

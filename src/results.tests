@@ -7,6 +7,7 @@ import ./classroom {
 }
 import ./main { play }
 import ./people { invited }
+import ./running
 import ./taking { OwnScore }
 
 with scenarios

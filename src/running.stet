@@ -3,60 +3,14 @@ import calls
 import server/backend { User }
 import ../share/limits { max_team_size }
 import ./access
-import ./account
 import ./facts
-import ./sheet { Sheet }
+import ./progress { Progress }
+import ./sheet { Sheet, Standing }
 import ./state { Quiz, State }
-import ./teams { ListedStudent }
-
-pub type Standing = sheet.Standing
-
-pub data MemberProgress {
-  key id: Text,
-  name: Text,
-  standing: Standing,
-  answered: Int,
-  is_in_class: Bool,
-  has_seen_tries: Bool,
-}
-
-pub data TeamProgress {
-  key id: Text,
-  name: Text,
-  members: List<MemberProgress>,
-  has_tried: Bool,
-  solved: Int,
-}
-
-// This has no answers or scores, so that it can be shown to the room. `left_out` are the students
-// who are on none of the quiz's teams, or for a draft, those who would be if it were opened now.
-pub data Progress { teams: List<TeamProgress>, left_out: List<ListedStudent>, appeal_count: Int }
+import ./teams
 
 export query progress(user: User, db: State, quiz_id: Text) -> Progress {
-  teaching = access.teaching(db, user, quiz_id)
-  students = teams.students_of(db, teaching.quiz.class_id)
-  Progress {
-    teams: teaching.sheets(db).map((id, team) => TeamProgress {
-      id,
-      name: team.team_name,
-      members: team.members.map((student_id, standing) => MemberProgress {
-        id: student_id,
-        name: account.name_of(db, student_id),
-        standing,
-        answered: teaching.answers(db, student_id).size,
-        is_in_class: db.students.has((teaching.quiz.class_id, student_id)),
-        has_seen_tries: team.has_seen_tries(student_id),
-      }),
-      has_tried: team.has_tried(),
-      solved: team.solved_count(),
-    }),
-    left_out: students.filter(student => if teaching.quiz.stage == :draft {
-      student.team_id is none
-    } else {
-      db.sheet_of(quiz_id, student.id) is none
-    }),
-    appeal_count: db.appeals.count_under(quiz_id),
-  }
+  Progress(db, access.teaching(db, user, quiz_id))
 }
 
 // Each team that has members gets a sheet, which keeps those members whatever happens to the class.

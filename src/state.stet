@@ -223,9 +223,11 @@ pub State is saved_state.Stored {
 
     tx.guard_rule(
       "teams are small",
-      students.all_new_values(before.students, it => it.team_id, id => {
-        rules.is_small_team(after, id)
-      }),
+      students.all_new_values(
+        before.students,
+        it => it.team_id,
+        id => { rules.is_small_team(after, id) },
+      ),
     )
 
     removed_students_stay_out = tx.keeps_rule(
@@ -299,9 +301,10 @@ pub State is saved_state.Stored {
       "a team only waits for students of its class",
       sheets.all_changes(before.sheets, (key, was, now) => {
         rules.only_awaits_students(after, key.0, was, now)
-      }) and students.all_changes(before.students, (key, _, now) => {
-        now is not none or not (classes.has(key.0) and rules.is_awaited(after, key.0, key.1))
-      }),
+      })
+        and students.all_changes(before.students, (key, _, now) => {
+          now is not none or not (classes.has(key.0) and rules.is_awaited(after, key.0, key.1))
+        }),
     )
     proved require teams_only_await_students
 

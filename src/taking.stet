@@ -5,8 +5,8 @@ import ./account
 import ./appeal { ShownAppeal }
 import ./facts
 import ./question { Asked, Solution }
-import ./running { Standing }
 import ./scoring { RightChoices }
+import ./sheet { Standing }
 import ./state { Answers, State }
 
 pub type Phase = alone | waiting | together | over

@@ -2,6 +2,7 @@ import test_tabs { css }
 import server/scenarios { becomes_true }
 import ./classroom { classroom, hand_in_with, try_choices }
 import ./main { play }
+import ./running
 
 with scenarios
 

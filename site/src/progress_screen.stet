@@ -4,8 +4,9 @@ import icons { Icon }
 import widgets/dialog
 import widgets/menus
 import widgets/toasts
+import ../../src/progress { MemberProgress, Progress, TeamProgress }
 import ../../src/quizzes { TaughtQuiz }
-import ../../src/running { MemberProgress, Progress, TeamProgress }
+import ../../src/running
 import ./quiz_layout { QuizLayout }
 
 data Move { member: MemberProgress, to: TeamProgress }

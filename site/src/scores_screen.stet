@@ -8,7 +8,7 @@ import ../../share/points { full_points }
 import ../../src/emails
 import ../../src/quizzes
 import ../../src/results { TeamResult }
-import ../../src/running { Standing }
+import ../../src/sheet { Standing }
 import ./quiz_layout { QuizLayout }
 
 pub data ScoreRow {

@@ -2,8 +2,9 @@
 import icons { Icon }
 import router
 import widgets/dialog
+import ../../src/progress { Progress }
 import ../../src/quizzes { TaughtQuiz }
-import ../../src/running { Progress }
+import ../../src/running
 
 pub view StageButton(quiz: TaughtQuiz, progress: Progress) {
   action open() {
