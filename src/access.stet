@@ -44,6 +44,10 @@ pub fn taught_team(db: State, user: User, class_id: Str, team_id: Str) -> Team {
 
 pub fn taught_student(db: State, user: User, class_id: Str, student_id: Str) -> Student {
   _ = taught_class(db, user, class_id)
+  student_in(db, class_id, student_id)
+}
+
+fn student_in(db: State, class_id: Str, student_id: Str) -> Student {
   db.students.get((class_id, student_id))
     else fail calls.not_found("That student is no longer in this class.")
 }
@@ -96,6 +100,10 @@ pub fn teaching(db: State, user: User, quiz_id: Str) -> Teaching {
 
 fn no_such_quiz() -> calls.CallError {
   calls.not_found("That quiz has been deleted, or it isn't one of yours.")
+}
+
+pub fn Teaching.check_in_class(self, db: State, student_id: Str) {
+  _ = student_in(db, @quiz.class_id, student_id)
 }
 
 pub fn Teaching.questions(self, db: State) -> List<Question> { read_questions(db, @quiz_id) }

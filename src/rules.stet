@@ -27,7 +27,7 @@ pub fn may_change_student(
   if was is none { key.1 == user_id and now?.team_id is none } else { teaches(db, user_id, key.0) }
 }
 
-pub fn is_small_team(db: State, team_id: Text?) -> Bool {
+pub fn is_small(db: State, team_id: Text?) -> Bool {
   id = team_id else return true
   db.students.count_by(it => it.team, id) <= max_team_size
 }

@@ -1,17 +1,24 @@
-// A teacher opens a quiz, follows the teams as they take it, and closes it.
+// The calls by which a teacher follows a quiz, opens and closes it, and changes who is on its
+// teams. A call is named after its file, so they're all here, with their claims. progress.stet
+// works out what Progress shows, and membership.stet makes the changes to teams.
 import calls
 import server/backend { User }
 import ../share/limits { max_team_size }
 import ./access
 import ./facts
+import ./membership
 import ./progress { Progress }
 import ./sheet { Sheet, Standing }
 import ./state { Quiz, State }
 import ./teams
 
+// ## Following it
+
 export query progress(user: User, db: State, quiz_id: Text) -> Progress {
   Progress(db, access.teaching(db, user, quiz_id))
 }
+
+// ## Opening and closing
 
 // Each team that has members gets a sheet, which keeps those members whatever happens to the class.
 export mutation open(user: User, edit db: State, quiz_id: Text) {
@@ -76,6 +83,8 @@ export mutation close(user: User, edit db: State, quiz_id: Text) {
   db.quizzes.put(quiz_id, Quiz { ..quiz, stage: :closed })
 }
 
+// ## Changing a team's members
+
 // An excused student's team doesn't wait for them.
 export mutation set_excused(
   user: User,
@@ -103,29 +112,8 @@ export mutation set_excused(
 
   claim if succeeds and not is_excused { facts.excuses_nobody(old db, db) }
 
-  var team = running_sheet(db, user, quiz_id, team_id)
-  standing =
-    team.members.get(student_id) else fail calls.not_found("That student isn't on this team.")
-  if standing == :finished {
-    fail calls.invalid("They've already handed in their answers.")
-  }
-
-  if not is_excused {
-    if team.has_seen_tries(student_id) { fail too_late_to_answer(team) }
-    check_in_class(db, user, quiz_id, student_id)
-  }
-
-  team.members[student_id] = if is_excused { :excused } else { :answering }
-  db.sheets.put((quiz_id, team_id), team)
-}
-
-// Only in old data can a member have seen a try though their own team hasn't made one.
-fn too_late_to_answer(team: Sheet) -> calls.CallError {
-  if team.has_tried() {
-    calls.invalid("The team has started its sheet, so it's too late to answer alone.")
-  } else {
-    calls.invalid("They've seen another team's tries, so it's too late to answer alone.")
-  }
+  teaching = access.teaching(db, user, quiz_id)
+  membership.set_excused(edit db, teaching, team_id, student_id, is_excused)
 }
 
 // Adds a student who had no team when the quiz was opened, to answer alone or else as excused.
@@ -158,23 +146,8 @@ export mutation add_latecomer(
 
   claim if succeeds and not is_excused { facts.excuses_nobody(old db, db) }
 
-  var team = running_sheet(db, user, quiz_id, team_id)
-  check_in_class(db, user, quiz_id, student_id)
-  if team.members.has(student_id) or db.sheet_of(quiz_id, student_id) is not none {
-    fail calls.invalid("That student already has a team in this quiz.")
-  }
-
-  if team.members.size >= max_team_size { fail teams.full_team(team.team_name) }
-
-  // Once a team has made a try, its sheet gives answers away, so nobody on it can answer alone.
-  if not is_excused and team.has_tried() {
-    fail calls.invalid(
-      "That team has just started its sheet, so it's too late to answer alone there. Choose another team, or add them as excused."
-    )
-  }
-
-  team.members[student_id] = if is_excused { :excused } else { :answering }
-  db.sheets.put((quiz_id, team_id), team)
+  teaching = access.teaching(db, user, quiz_id)
+  membership.add_latecomer(edit db, teaching, team_id, student_id, is_excused)
 }
 
 // Moves a student to another of this quiz's teams, or does nothing if they're already on it.
@@ -194,85 +167,15 @@ export mutation move_student(
         may_move(old db, quiz_id, student_id, from_id, team_id, may_be_final)
       })
 
-  // A team that has made a try loses nobody, and gains nobody unless the teacher has agreed.
-  claim every key: (Text, Text) {
-    if (old db).sheets.row(key) is some(was) and was.tries.size > 0 {
-      every id: Text {
-        facts.place_on(db, key, id) == was.members.get(id)
-          or (may_be_final and not was.members.has(id))
-      }
-    }
-  }
-
-  // They're on this team alone, just as they were, and nobody else's place changes in any quiz.
-  claim every from_id: Text {
-    if succeeds and facts.place_on(old db, (quiz_id, from_id), student_id) is some(was) {
-      every key: (Text, Text) {
-        every id: Text {
-          facts.place_on(db, key, id)
-            == if key.0 != quiz_id or id != student_id {
-              facts.place_on(old db, key, id)
-            } else if key.1 == team_id {
-              some(was)
-            } else {
-              none
-            }
-        }
-      }
-    }
-  }
-
+  claim keeps_teams_that_tried(old db, db, may_be_final)
+  claim if succeeds { moves_just_them(old db, db, quiz_id, student_id, team_id) }
   claim facts.only_changes_members(old db, db)
   claim if facts.place_on(old db, (quiz_id, team_id), student_id) is not none {
     identical(db, old db)
   }
 
-  var team = running_sheet(db, user, quiz_id, team_id)
-  check_in_class(db, user, quiz_id, student_id)
-  (former_key, saved) = db.sheet_of(quiz_id, student_id)
-    else fail calls.invalid("That student has no team in this quiz yet. Add them to one.")
-  if former_key.1 == team_id { return }
-
-  var former = copy saved
-  standing = former.members.get(student_id) else panic("the sheet was found by its member")
-  if former.members.size > max_team_size { panic("a quiz's teams are small") }
-  if former.has_seen_tries(student_id) {
-    fail calls.invalid(
-      "They've been on a team that has made a try, and would take its answers with them, so they can't be moved."
-    )
-  }
-
-  if former.members.size == 1 {
-    fail calls.invalid(
-      "They're the last member of {former.team_name}, and a team keeps at least one."
-    )
-  }
-
-  if team.members.size >= max_team_size { fail teams.full_team(team.team_name) }
-  if standing == :answering and team.has_tried() {
-    fail calls.invalid(
-      "That team has started its sheet, so it's too late to answer alone there. Move them once they've handed in or been excused."
-    )
-  }
-
-  if not may_be_final and team.has_tried() {
-    fail calls.invalid("That team has made a try, so the move would be final. It wasn't made.")
-      .with_code("final_move")
-  }
-
-  team.members[student_id] = standing
-  former.members.retain((id, _) => id != student_id)
-  db.sheets.put(former_key, former)
-  db.sheets.put((quiz_id, team_id), team)
-}
-
-fn running_sheet(db: State, user: User, quiz_id: Str, team_id: Str) -> Sheet {
-  access.teaching(db, user, quiz_id).quiz.check_is_open()
-  db.sheets.get((quiz_id, team_id)) else fail calls.not_found("That team isn't in this quiz.")
-}
-
-fn check_in_class(db: State, user: User, quiz_id: Str, student_id: Str) {
-  _ = access.taught_student(db, user, access.teaching(db, user, quiz_id).quiz.class_id, student_id)
+  teaching = access.teaching(db, user, quiz_id)
+  membership.move_student(edit db, teaching, team_id, student_id, may_be_final)
 }
 
 // ## For proofs
@@ -301,6 +204,45 @@ spec fn may_move(
         and former.members.size > 1
         and joined.members.size < max_team_size
         and (joined.tries.is_empty() or (may_be_final and standing != :answering))))
+}
+
+// A team that has made a try loses nobody, and gains nobody unless the teacher has agreed.
+spec fn keeps_teams_that_tried(before: State, after: State, has_agreed: Bool) -> Bool {
+  every key: (Text, Text) {
+    if before.sheets.row(key) is some(was) and was.tries.size > 0 {
+      every id: Text {
+        facts.place_on(after, key, id) == was.members.get(id)
+          or (has_agreed and not was.members.has(id))
+      }
+    }
+  }
+}
+
+// The student is on the team `to_id` alone, just as they were, and nobody else's place changes in
+// any quiz.
+spec fn moves_just_them(
+  before: State,
+  after: State,
+  quiz_id: Str,
+  student_id: Str,
+  to_id: Str,
+) -> Bool {
+  every from_id: Text {
+    if facts.place_on(before, (quiz_id, from_id), student_id) is some(was) {
+      every key: (Text, Text) {
+        every id: Text {
+          facts.place_on(after, key, id)
+            == if key.0 != quiz_id or id != student_id {
+              facts.place_on(before, key, id)
+            } else if key.1 == to_id {
+              some(was)
+            } else {
+              none
+            }
+        }
+      }
+    }
+  }
 }
 
 spec fn is_placed(db: State, quiz_id: Str, team_id: Str, student_id: Str) -> Bool {

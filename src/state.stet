@@ -223,11 +223,7 @@ pub State is saved_state.Stored {
 
     tx.guard_rule(
       "teams are small",
-      students.all_new_values(
-        before.students,
-        it => it.team_id,
-        id => { rules.is_small_team(after, id) },
-      ),
+      students.all_new_values(before.students, it => it.team_id, id => rules.is_small(after, id)),
     )
 
     removed_students_stay_out = tx.keeps_rule(
