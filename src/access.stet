@@ -193,11 +193,11 @@ pub fn Seat.questions(self, db: State) -> List<Asked> {
   })
 }
 
-// The only way for a student to learn whether a choice is right is to spend a try on it.
+// The only way for a student to learn whether a choice is the marked one is to spend a try on it.
 pub fn Seat.spend_try(self, edit db: State, question: Size, choice: Size, tries_seen: Size) {
-  is_right = read_questions(db, @quiz_id).get(question)?.right == choice
+  is_marked = read_questions(db, @quiz_id).get(question)?.right == choice
   var sheet = copy @sheet
-  sheet.spend(Try { question, choice, is_right, student_id: @student_id }, tries_seen)
+  sheet.spend(Try { question, choice, is_right: is_marked, student_id: @student_id }, tries_seen)
   db.sheets.put((@quiz_id, @team_id), sheet)
 }
 

@@ -279,8 +279,8 @@ fn Lesson.check_student(self, member: Member) {
 
   expect (shown.score is not none) == (shown.phase == :over)
   score = shown.score else return
-  right = [0, 1, 2].count(at => @model.was_right(member, at))
-  expect score.alone == if member.standing == :excused { none } else { some(Int(right)) }
+  own_score = [0, 1, 2].count(at => @model.was_right(member, at))
+  expect score.alone == if member.standing == :excused { none } else { some(Int(own_score)) }
   expect score.first_tries == [0, 1, 2].count(at => @model.began_right(side, at))
 }
 

@@ -3,7 +3,8 @@ import calls
 import unicode
 import ../share/limits { max_choices }
 
-// `right` is the position of the right choice.
+// `right` is the position of the marked choice. Any that the teacher accepts later are saved apart
+// from the question, in `State.accepted`.
 pub data Question {
   key id: Text,
   prompt: Prompt,
@@ -21,6 +22,7 @@ pub type ChoiceText = Text where it.char_count() <= 300, "Keep each choice to 30
 pub type Explanation = Text
   where it.char_count() <= 1_000, "Keep the explanation to 1,000 characters."
 
+// `right` is the marked choice, and those in `accepted` count as right too.
 pub data Solution { right: Size, accepted: List<Size>, explanation: Text }
 pub data Asked { prompt: Text, choices: List<Text>, solution: Solution? }
 
@@ -40,7 +42,7 @@ pub fn Question.asked(self, shows_solution: Bool, accepted: [Size]) -> Asked {
 pub data QuestionForm {
   prompt: Prompt,
   choices: List<ChoiceText>,
-  right: Int?,
+  right: Int?,  // The marked choice, or none until the teacher marks one.
   explanation: Explanation = "",
 }
 
@@ -52,7 +54,7 @@ pub fn Question.to_form(self) -> QuestionForm {
 
 // Drops the blank choices, or fails with a message for the teacher.
 pub fn QuestionForm.to_question(self, id: Str) -> Question {
-  // The choice that was marked is still the right one when the blanks have gone.
+  // The same choice is still marked when the blanks have gone.
   claim if succeeds {
     @right is some(at) and @choices.get(at) == result.choices[result.right]
   }
@@ -67,9 +69,9 @@ pub fn QuestionForm.to_question(self, id: Str) -> Question {
   }
 
   unmarked = calls.invalid("Mark one of the choices as right.")
-  marked = @choices.get(@right else fail unmarked) else fail unmarked
-  right = choices.find(marked) else fail unmarked
-  Question { id, prompt: @prompt, choices, right, explanation: @explanation }
+  marked_text = @choices.get(@right else fail unmarked) else fail unmarked
+  marked = choices.find(marked_text) else fail unmarked
+  Question { id, prompt: @prompt, choices, right: marked, explanation: @explanation }
 }
 
 // Two texts that a page draws alike give the same result. Joiners and direction marks are kept,

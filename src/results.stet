@@ -11,7 +11,8 @@ import ./state { State }
 
 pub type Verdict = scoring.Verdict
 
-// `right` is none for a student who was excused.
+// `right` is a score: how many of their answers are marked or accepted. It's none for a student who
+// was excused.
 pub data MemberResult { key id: Text, name: Text, standing: Standing, right: Int? }
 
 pub data TeamResult {
@@ -19,7 +20,7 @@ pub data TeamResult {
   name: Text,
   members: List<MemberResult>,
   best_alone: Int?,
-  right_first_time: Int,
+  right_first_time: Int,  // How many of its first tries are marked or accepted.
   verdict: Verdict?,
   points: Int,
 }
@@ -34,7 +35,7 @@ pub data QuestionResult {
   key position: Size,
   prompt: Text,
   choices: List<ChoiceResult>,
-  right: Size,
+  right: Size,  // The marked choice.
   accepted: List<Size>,
   overrulings: List<Overruling>,
   worked_out_by: List<Text>,
@@ -106,7 +107,7 @@ fn team_result(
   claim every quiz_id: Text {
     if is_saved_work(db, quiz_id, team)
         and identical(questions, facts.questions_of(db, quiz_id))
-        and every at, right in key { is_saved_key(db, quiz_id, at, right) } {
+        and every at, right_choices in key { is_saved_key(db, quiz_id, at, right_choices) } {
       results_spec.is_true_of_team(db, quiz_id, result)
     }
   }
@@ -114,7 +115,7 @@ fn team_result(
   prove every quiz_id: Text {
     if is_saved_work(db, quiz_id, team)
         and identical(questions, facts.questions_of(db, quiz_id))
-        and every at, right in key { is_saved_key(db, quiz_id, at, right) } {
+        and every at, right_choices in key { is_saved_key(db, quiz_id, at, right_choices) } {
       scoring.right_first_time(key, team.sheet) == results_spec.first_tries(db, quiz_id, team.sheet)
         and every paper in team.papers {
           scoring.right_alone(key, paper.answers)
@@ -155,7 +156,7 @@ fn total_points(saved: Sheet, questions: [Question], key: [RightChoices]) -> Int
     invariant points == range_list(0, at)
       .sum(done => results_spec.earned(saved, done, questions[done], key[done].accepted))
 
-    points += saved.points(at, question.choices.size, key[at].accepted) else 0
+    points += saved.points(at, question.choices.size, accepted: key[at].accepted) else 0
   }
 
   points
@@ -166,7 +167,7 @@ fn question_result(
   teams: [TeamWork],
   position: Size,
   question: Question,
-  right: RightChoices,
+  right_choices: RightChoices,
 ) -> QuestionResult {
   QuestionResult {
     position,
@@ -176,18 +177,23 @@ fn question_result(
       students: teams.sum(team => scoring.who_had(team.papers, position, choice).size),
       teams: teams.count(team => team.sheet.first_try(position)?.choice == choice),
     }),
-    right: right.marked,
-    accepted: right.accepted,
-    overrulings: teams.filter_map(team => overruling(db, team, position, right)),
+    right: right_choices.marked,
+    accepted: right_choices.accepted,
+    overrulings: teams.filter_map(team => overruling(db, team, position, right_choices)),
     worked_out_by: teams
-      .filter(team => scoring.worked_out(team.sheet, team.papers, position, right))
+      .filter(team => scoring.worked_out(team.sheet, team.papers, position, right_choices))
       .map(team => team.sheet.team_name),
   }
 }
 
-fn overruling(db: State, team: TeamWork, question: Size, right: RightChoices) -> Overruling? {
+fn overruling(
+  db: State,
+  team: TeamWork,
+  question: Size,
+  right_choices: RightChoices,
+) -> Overruling? {
   claim every quiz_id: Text {
-    if is_saved_work(db, quiz_id, team) and is_saved_key(db, quiz_id, question, right) {
+    if is_saved_work(db, quiz_id, team) and is_saved_key(db, quiz_id, question, right_choices) {
       if result is some(case) {
         case.team_id == team.id and results_spec.is_overruling(db, quiz_id, question, case)
       } else {
@@ -196,7 +202,7 @@ fn overruling(db: State, team: TeamWork, question: Size, right: RightChoices) ->
     }
   }
 
-  papers = scoring.overruled(team.sheet, team.papers, question, right)
+  papers = scoring.overruled(team.sheet, team.papers, question, right_choices)
   if papers.is_empty() { return none }
   Overruling {
     team_id: team.id,
@@ -208,9 +214,9 @@ fn overruling(db: State, team: TeamWork, question: Size, right: RightChoices) ->
 
 // ## For proofs
 
-spec fn is_saved_key(db: State, quiz_id: Str, at: Size, right: RightChoices) -> Bool {
-  facts.questions_of(db, quiz_id).get(at)?.right == right.marked
-    and right.accepted == facts.accepted_of(db, quiz_id, at)
+spec fn is_saved_key(db: State, quiz_id: Str, at: Size, right_choices: RightChoices) -> Bool {
+  facts.questions_of(db, quiz_id).get(at)?.right == right_choices.marked
+    and right_choices.accepted == facts.accepted_of(db, quiz_id, at)
 }
 
 spec fn is_saved_work(db: State, quiz_id: Str, team: TeamWork) -> Bool {
@@ -225,7 +231,7 @@ spec fn is_saved_work(db: State, quiz_id: Str, team: TeamWork) -> Bool {
 
 proof fn counts_by_saved_key(db: State, quiz_id: Str, team: TeamWork, key: [RightChoices]) {
   require is_saved_work(db, quiz_id, team) and key.size == facts.questions_of(db, quiz_id).size
-  require every at, right in key { is_saved_key(db, quiz_id, at, right) }
+  require every at, right_choices in key { is_saved_key(db, quiz_id, at, right_choices) }
   claim scoring.right_first_time(key, team.sheet)
     == results_spec.first_tries(db, quiz_id, team.sheet)
   claim every paper in team.papers {
@@ -234,8 +240,10 @@ proof fn counts_by_saved_key(db: State, quiz_id: Str, team: TeamWork, key: [Righ
   }
 
   // The code's key agrees with the saved rows, and both counts follow from that.
-  prove every at, right in key {
-    every choice: Size { right.has(choice) == facts.counts(db, quiz_id, at, choice) }
+  prove every at, right_choices in key {
+    every choice: Size {
+      right_choices.has(choice) == facts.counts(db, quiz_id, at, choice)
+    }
   }
 
   prove every at in 0..key.size {
@@ -246,7 +254,7 @@ proof fn counts_by_saved_key(db: State, quiz_id: Str, team: TeamWork, key: [Righ
   prove every paper in team.papers {
     every at in 0..key.size {
       key[at].has(paper.answers.get(at))
-        == results_spec.is_right(db, (quiz_id, paper.student_id), at)
+        == results_spec.answered_right(db, (quiz_id, paper.student_id), at)
     }
   }
 }

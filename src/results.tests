@@ -120,7 +120,7 @@ test "wherever a class has got to, the averages account for everyone who handed 
     hand_in_with(room.ann, quiz, "BAB")
     hand_in_with(room.cy, quiz, "BCA")
     var scores: List<List<Int>> = [[1], [3]]
-    for team, (client, name, letters, right) in [
+    for team, (client, name, letters, score) in [
       (room.bo, "bo", "AAB", 0),
       (room.di, "di", "BCB", 2),
     ] {
@@ -128,7 +128,7 @@ test "wherever a class has got to, the averages account for everyone who handed 
       if standings[team] == :excused { room.set_excused(quiz, name, true) }
       if standings[team] == :finished {
         hand_in_with(client, quiz, letters)
-        scores[team].push(right)
+        scores[team].push(score)
       }
     }
 

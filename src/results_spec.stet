@@ -38,10 +38,10 @@ pub spec fn is_true_of_team(db: State, quiz_id: Str, team: TeamResult) -> Bool {
 }
 
 pub spec fn own_score(db: State, paper: (Text, Text)) -> Int {
-  range_list(0, facts.questions_of(db, paper.0).size).count(at => is_right(db, paper, at))
+  range_list(0, facts.questions_of(db, paper.0).size).count(at => answered_right(db, paper, at))
 }
 
-pub spec fn is_right(db: State, paper: (Text, Text), at: Int) -> Bool {
+pub spec fn answered_right(db: State, paper: (Text, Text), at: Int) -> Bool {
   0 <= at < facts.questions_of(db, paper.0).size
     and facts.answer_of(db, paper, at) is some(choice)
     and facts.counts(db, paper.0, at, choice)
@@ -133,7 +133,7 @@ pub spec fn is_overruling(db: State, quiz_id: Str, at: Size, case: Overruling) -
 spec fn handed_in_right(db: State, key: (Text, Text), student_id: Str, at: Size) -> Bool {
   db.sheets.row(key) is some(saved)
     and saved.members.get(student_id) == :finished
-    and is_right(db, (key.0, student_id), at)
+    and answered_right(db, (key.0, student_id), at)
 }
 
 spec fn name_of(db: State, user_id: Str) -> Text { db.names.row(user_id) else "" }

@@ -48,7 +48,7 @@ fn sheet_with(ann: Standing, tried_by: [Str] = []) -> Sheet {
   Sheet { team_name: "Owls", members, tries }
 }
 
-// The quiz has two questions of three choices, and its right answers are C and A.
+// The quiz has two questions of three choices, and its marked choices are C and A.
 fn taking(sheet: Sheet, stage: Stage = :open) -> State {
   var db = school(stage)
   db.set_questions("quiz", [
@@ -318,24 +318,26 @@ test "a member adds one try at a time to an open sheet" {
 
 test "no try repeats a choice or follows a right one" {
   rule = "no try repeats a choice or follows a right one"
-  expect adding(wrong(0, 1), after: [wrong(0, 0), wrong(1, 1), right(1, 0)]) is none
+  expect adding(wrong(0, 1), after: [wrong(0, 0), wrong(1, 1), marked(1, 0)]) is none
   expect adding(wrong(0, 0), after: [wrong(0, 0), wrong(1, 1)]) == rule
-  expect adding(wrong(0, 0), after: [right(0, 2), wrong(1, 1)]) == rule
+  expect adding(wrong(0, 0), after: [marked(0, 2), wrong(1, 1)]) == rule
 }
 
 test "a try is a real choice, marked by the quiz's key" {
   rule = "a try is a real choice, marked by the quiz's key"
-  expect adding(each(right(0, 2), right(1, 0), wrong(0, 0), wrong(1, 2))) is none
-  for added in [right(0, 0), wrong(0, 2), right(1, 2), wrong(0, 3), wrong(2, 0)] {
+  expect adding(each(marked(0, 2), marked(1, 0), wrong(0, 0), wrong(1, 2))) is none
+  for added in [marked(0, 0), wrong(0, 2), marked(1, 2), wrong(0, 3), wrong(2, 0)] {
     expect adding(added) == rule
   }
 }
 
-fn right(question: Size, choice: Size) -> Try {
+fn marked(question: Size, choice: Size) -> Try {
   Try { question, choice, is_right: true, student_id: "ann" }
 }
 
-fn wrong(question: Size, choice: Size) -> Try { Try { ..right(question, choice), is_right: false } }
+fn wrong(question: Size, choice: Size) -> Try {
+  Try { ..marked(question, choice), is_right: false }
+}
 
 fn adding(added: Try, after: [Try] = []) -> Text? {
   was = Sheet { ..sheet_with(:finished), tries: after }
@@ -346,7 +348,7 @@ fn adding(added: Try, after: [Try] = []) -> Text? {
 
 // The Owls missed the first question with A and then solved it, and have only missed the second.
 fn argued(stage: Stage = :open) -> State {
-  taking(Sheet { ..sheet_with(:excused), tries: [wrong(0, 0), right(0, 2), wrong(1, 1)] }, stage)
+  taking(Sheet { ..sheet_with(:excused), tries: [wrong(0, 0), marked(0, 2), wrong(1, 1)] }, stage)
 }
 
 const anns_appeal = Appeal { choice: 0, student_id: "ann", reason: "It's ambiguous." }

@@ -16,7 +16,7 @@ pub data AppealedQuestion {
   key position: Size,
   prompt: Text,
   choices: List<Text>,
-  right: Size,
+  right: Size,  // The marked choice.
   accepted: List<Size>,
   appeals: List<ListedAppeal>,
 }

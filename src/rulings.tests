@@ -81,7 +81,7 @@ fn Lesson.results(self) -> results.Results { @room.tess.send(Server.results.of_q
 fn Lesson.figures(self) -> List<Text> {
   outcome = @results()
   outcome.teams.map(team => {
-    alone = team.members.map(it => "{it.name} {it.right.map(right => "{right}") else "-"}")
+    alone = team.members.map(it => "{it.name} {it.right.map(score => "{score}") else "-"}")
     verdict = team.verdict.map(it => Text(it.name)) else "no verdict"
     "{alone.join(" ")}: {team.points} points, {team.right_first_time} first, {verdict}"
   })

@@ -1,9 +1,13 @@
 // Compares a team with its members. `key` is always the right choices for each question, in order.
+//
+// A question has one marked choice, and its teacher may accept others. Here, a choice is right if
+// it's either. A saved or sent field that's just called `right` is older than that, so each says
+// whether it's the marked choice or a score.
 import ./sheet { Sheet, Standing, Try }
 import ./state { Answers }
 
 // What counts as right on one question.
-pub data RightChoices { marked: Size, accepted: List<Size> = [] }
+pub data RightChoices { marked: Size, accepted: List<Size> }
 
 // A blank is none, and is never right.
 pub fn RightChoices.has(self, choice: Size?) -> Bool {
@@ -22,7 +26,7 @@ fn positions(key: [RightChoices]) -> List<Size> { List.filled_by(key.size, at =>
 
 pub fn right_alone(key: [RightChoices], answers: Answers) -> Int {
   claim result == range_list(0, key.size)
-    .count(at => key.get(at) is some(right) and right.has(answers.get(at)))
+    .count(at => key.get(at) is some(right_choices) and right_choices.has(answers.get(at)))
 
   positions(key).count(at => key[at].has(answers.get(at)))
 }
@@ -89,33 +93,40 @@ pub fn overruled(
   sheet: Sheet,
   papers: [Paper],
   question: Size,
-  right: RightChoices,
+  right_choices: RightChoices,
 ) -> List<Paper> {
   spec chose_another = any choice: Size {
-    not right.has(choice) and first_chose(sheet, question, choice)
+    not right_choices.has(choice) and first_chose(sheet, question, choice)
   }
 
   claim if chose_another {
     result == papers.filter(
-      paper => paper.standing == :finished and right.has(paper.answers.get(question))
+      paper => paper.standing == :finished and right_choices.has(paper.answers.get(question))
     )
   } else {
     result.is_empty()
   }
 
   first = sheet.first_try(question) else return []
-  if right.has(first.choice) { [] } else { who_was_right(papers, question, right) }
+  if right_choices.has(first.choice) { [] } else { who_was_right(papers, question, right_choices) }
 }
 
 // Whether the team's first try was right though none of its members had been.
-pub fn worked_out(sheet: Sheet, papers: [Paper], question: Size, right: RightChoices) -> Bool {
-  right.has(sheet.first_try(question)?.choice)
+pub fn worked_out(
+  sheet: Sheet,
+  papers: [Paper],
+  question: Size,
+  right_choices: RightChoices,
+) -> Bool {
+  right_choices.has(sheet.first_try(question)?.choice)
     and papers.any(paper => paper.standing == :finished)
-    and who_was_right(papers, question, right).is_empty()
+    and who_was_right(papers, question, right_choices).is_empty()
 }
 
-fn who_was_right(papers: [Paper], question: Size, right: RightChoices) -> List<Paper> {
-  papers.filter(paper => paper.standing == :finished and right.has(paper.answers.get(question)))
+fn who_was_right(papers: [Paper], question: Size, right_choices: RightChoices) -> List<Paper> {
+  papers.filter(
+    paper => paper.standing == :finished and right_choices.has(paper.answers.get(question))
+  )
 }
 
 pub fn who_had(papers: [Paper], question: Size, choice: Size) -> List<Paper> {
@@ -132,8 +143,10 @@ pub spec fn first_chose(sheet: Sheet, question: Int, choice: Int) -> Bool {
   }
 }
 
-pub spec fn first_chose_one_of(sheet: Sheet, question: Int, right: RightChoices) -> Bool {
-  any choice: Size { right.has(choice) and first_chose(sheet, question, choice) }
+pub spec fn first_chose_one_of(sheet: Sheet, question: Int, right_choices: RightChoices) -> Bool {
+  any choice: Size {
+    right_choices.has(choice) and first_chose(sheet, question, choice)
+  }
 }
 
 // A team can't improve on its best member by trying again, even if that finds the right answer.

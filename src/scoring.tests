@@ -1,5 +1,6 @@
-// The right answers are B, C and A.
-const key: List<RightChoices> = [1, 2, 0].map(marked => RightChoices { marked: Size(marked) })
+// The marked choices are B, C and A.
+const key: List<RightChoices> =
+  [1, 2, 0].map(marked => RightChoices { marked: Size(marked), accepted: [] })
 
 fn paper(letters: Str, standing: Standing = :finished) -> Paper {
   var answers: Answers = Map()
@@ -57,12 +58,12 @@ test "a team works an answer out when its first try is right and no member was" 
 }
 
 test "an accepted choice is as right as the marked one, for the team and for its members" {
-  right = RightChoices { marked: 1, accepted: [0] }
+  a_or_b = RightChoices { marked: 1, accepted: [0] }
   papers = [paper("A"), paper("B"), paper("C"), paper("-")]
-  expect papers.map(it => right_alone([right], it.answers)) == [1, 1, 0, 0]
-  expect overruled(tried(["CB"]), papers, 0, right).map(it => it.student_id) == ["A", "B"]
+  expect papers.map(it => right_alone([a_or_b], it.answers)) == [1, 1, 0, 0]
+  expect overruled(tried(["CB"]), papers, 0, a_or_b).map(it => it.student_id) == ["A", "B"]
   for sheet in [tried(["A"]), tried(["B"])] {
-    expect right_first_time([right], sheet) == 1 and overruled(sheet, papers, 0, right).is_empty()
-    expect papers.map(it => worked_out(sheet, [it], 0, right)) == [false, false, true, true]
+    expect right_first_time([a_or_b], sheet) == 1 and overruled(sheet, papers, 0, a_or_b).is_empty()
+    expect papers.map(it => worked_out(sheet, [it], 0, a_or_b)) == [false, false, true, true]
   }
 }

@@ -6,8 +6,13 @@ import ../share/points { points_after }
 pub type Standing = answering | finished | excused
 
 // A question and a choice are known by their positions, which can't change once a quiz is open.
-// `is_right` is whether it's the marked choice, and stays as it is if another is accepted.
+// `is_right` was named before there were appeals, and only says that this is the marked choice.
 pub data Try { question: Size, choice: Size, is_right: Bool, student_id: Text }
+
+// Only the marked choice solves a question, whatever the teacher accepts later.
+fn Try.is_marked(self) -> Bool { @is_right }
+
+fn Try.counts_as_right(self, accepted: [Size]) -> Bool { @is_marked() or accepted.has(@choice) }
 
 // `members` is by user id, and `tries` is in the order that they were made.
 pub data Sheet {
@@ -47,21 +52,22 @@ pub fn Sheet.has_seen_tries(self, member_id: Str) -> Bool {
 }
 
 pub fn Sheet.is_solved(self, question: Int) -> Bool {
-  @tries.any(it => it.question == question and it.is_right)
+  @tries.any(it => it.question == question and it.is_marked())
 }
 
 pub fn Sheet.has_missed(self, question: Int, choice: Int) -> Bool {
-  @tries.any(it => it.question == question and it.choice == choice and not it.is_right)
+  @tries.any(it => it.question == question and it.choice == choice and not it.is_marked())
 }
 
-pub fn Sheet.solved_count(self) -> Int { @tries.count(it => it.is_right) }
+pub fn Sheet.solved_count(self) -> Int { @tries.count(it => it.is_marked()) }
 
 pub fn Sheet.first_try(self, question: Int) -> Try? {
   @tries.first_where(it => it.question == question)
 }
 
-// The points for the earliest try that's marked or accepted, or none if there isn't one.
-pub fn Sheet.points(self, question: Int, choice_count: Size, accepted: [Size] = []) -> Int? {
+// The points for the earliest try that's marked or accepted, or none if there isn't one. `accepted`
+// has the other choices that the teacher has accepted on this question.
+pub fn Sheet.points(self, question: Int, choice_count: Size, accepted: [Size]) -> Int? {
   claim (result is not none) == any made in @tries {
     made.question == question and (made.is_right or accepted.has(made.choice))
   }
@@ -71,7 +77,7 @@ pub fn Sheet.points(self, question: Int, choice_count: Size, accepted: [Size] = 
   }
 
   tries = @tries.filter(it => it.question == question)
-  points_after(try tries.find_where(it => it.is_right or accepted.has(it.choice)), choice_count)
+  points_after(try tries.find_where(it => it.counts_as_right(accepted)), choice_count)
 }
 
 // `tries_seen` is how many tries the sheet showed when the student chose. If there are more by now,
@@ -112,7 +118,8 @@ pub spec fn Sheet.wastes_no_try(self) -> Bool {
   }
 }
 
-// Of two teams that solved a question, the one that took more tries earns less.
+// With no choice accepted, of two teams that solved a question, the one that took more tries earns
+// less.
 pub proof fn more_tries_earn_less(quick: Sheet, slow: Sheet, question: Size, choice_count: Size) {
   require quick.wastes_no_try() and slow.wastes_no_try() and choice_count <= max_choices
   require every made in slow.tries {
@@ -120,8 +127,8 @@ pub proof fn more_tries_earn_less(quick: Sheet, slow: Sheet, question: Size, cho
   }
 
   require quick.tries_at(question) < slow.tries_at(question)
-  claim if quick.points(question, choice_count) is some(more)
-      and slow.points(question, choice_count) is some(less) {
+  claim if quick.points(question, choice_count, accepted: []) is some(more)
+      and slow.points(question, choice_count, accepted: []) is some(less) {
     less < more
   }
 

@@ -5,7 +5,7 @@ fn otters(bo: Standing) -> Sheet {
   Sheet { team_name: "Otters", members }
 }
 
-// The right choice is always the last of four.
+// The marked choice is always the last of four.
 fn choosing(question: Size, choice: Size) -> Try {
   Try { question, choice, is_right: choice == 3, student_id: "ann" }
 }
@@ -34,7 +34,7 @@ test "a question's points go by its own tries, and only come when it's solved" {
     sheet.spend(attempt, seen)
   }
 
-  expect [0, 1, 2].map(question => sheet.points(question, 4)) == [2, 5, none]
+  expect [0, 1, 2].map(question => sheet.points(question, 4, accepted: [])) == [2, 5, none]
   expect sheet.first_try(0)?.choice == 1 and sheet.solved_count() == 2
 }
 

@@ -32,15 +32,16 @@ view QuestionCard(quiz: TaughtQuiz, question: QuestionResult, students: Int) {
       <small>"Teams, first try"</small>
     </div>
     for i, choice in question.choices key i {
+      is_marked = i == question.right
       is_accepted = question.accepted.any(it => it == i)
-      <div class="line" class.right={i == question.right or is_accepted}>
+      <div class="line" class.right={is_marked or is_accepted}>
         <div class="option">
           <p>
             "{letter(i)}. {choice.text} "
-            if i == question.right { <Icon name={icons.check} aria-label="Right"/> }
+            if is_marked { <Icon name={icons.check} aria-label="Right"/> }
             if is_accepted { <AcceptedBadge/> }
           </p>
-          if quiz.stage == :closed and i != question.right {
+          if quiz.stage == :closed and not is_marked {
             <AcceptButton
               quiz_id={quiz.id}
               question={question.position}

@@ -11,7 +11,7 @@ pub view Review(quiz: ShownQuiz, score: OwnScore, on.appeal: WrongTry) {
     <div class="alone">
       <dt>"You, alone"</dt>
       <dd>
-        if score.alone is some(right) { "{right} of {@count}" } else { "Excused" }
+        if score.alone is some(alone) { "{alone} of {@count}" } else { "Excused" }
       </dd>
     </div>
     <div class="together">

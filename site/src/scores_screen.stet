@@ -83,7 +83,7 @@ fn as_csv(columns: [data_table.Column], rows: [ScoreRow]) -> Text {
   var file = csv.Writer.for_people(',', [:words, :words, :words])
   file.write_row(columns.map(column => column.label))
   for row in rows {
-    alone = row.alone.map(right => "{right}") else ""
+    alone = row.alone.map(score => "{score}") else ""
     file.write_row([
       row.student,
       row.email,

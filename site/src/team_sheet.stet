@@ -124,22 +124,22 @@ pub view SheetQuestion(
 view SettledChoice(question: ShownQuestion, choice: Int) {
   live tried_at = question.tries.find_where(it => it.choice == choice)
   live is_marked = question.solution?.right == choice
-  live is_right = @is_marked or is_accepted(question, choice)
-  live is_wrong = @tried_at is not none and not @is_right
+  live counts_as_right = @is_marked or is_accepted(question, choice)
+  live is_wrong = @tried_at is not none and not @counts_as_right
 
-  <div class="choice settled" class.right={@is_right} class.wrong={@is_wrong}>
+  <div class="choice settled" class.right={@counts_as_right} class.wrong={@is_wrong}>
     <b class="letter">{letter(choice)}</b>
     <span>
       <ChoiceText question={question} choice={choice}/>
       if @tried_at is some(at) {
         <small>
-          "{if @is_right { "Right" } else { "Wrong" }} on try {at + 1}, by {question.tries[at].by}"
+          "{if @counts_as_right { "Right" } else { "Wrong" }} on try {at + 1}, by {question.tries[at].by}"
         </small>
       } else if @is_marked {
         <small>"The right answer"</small>
       }
     </span>
-    if @is_right { <Icon name={icons.star}/> } else if @is_wrong { <Icon name={icons.x}/> }
+    if @counts_as_right { <Icon name={icons.star}/> } else if @is_wrong { <Icon name={icons.x}/> }
   </div>
 }
 
