@@ -62,7 +62,7 @@ Writing questions:
 - Beyond README.md's rules, a paste is refused if a question's text has a blank line in it, or a list in that text isn't numbered from 1. A refusal's line number counts blank lines and soft line breaks. If that line could be either more of an explanation or the start of a faulty question, the refusal says both.
 
 Who is on a quiz's teams:
-- A quiz starts with the teams that the class had when it was opened, and changes on the class's board only affect later quizzes. A student's quiz names their team in it, and so does their list of quizzes where that isn't their team in the class.
+- A quiz starts with the teams that the class had when it was opened, so moving a student or deleting a team on the class's board only affects later quizzes. A student's quiz names their team in it, and so does their list of quizzes where that isn't their team in the class.
 - A latecomer can be added to one of those teams, and doesn't form a new one. So if every team is full, they can't take part.
 - A team that has made a try takes a latecomer only as excused, and a moved student only once they've handed in or been excused. Anyone else is refused, and stays where they were. A team whose sheet is open but has no try takes them, and waits again.
 - A student who hasn't handed in can be excused. They may help on the sheet, but whatever they had answered is left out of every score and comparison. The excuse can be taken back until they've seen a try, while they're in the class.
@@ -79,7 +79,7 @@ Scores:
 - In Scores and the CSV, a student's email address comes straight after their name, even once they've been removed from the class. Neither can run as a formula.
 
 Appeals:
-- An appeal needs a reason of up to 1,000 characters that isn't blank, and a reply is optional and as long. Both keep their lines. A student whose appeal is refused is told why, and still has what they typed.
+- A reply is optional, and both it and an appeal's reason keep their lines. A student whose appeal is refused is told why, and still has what they typed.
 - The whole team sees its appeal, who sent it and how it stands. A reply only shows while the appeal is declined.
 - A decline and its reply can't be changed. The teacher can still accept the choice, and taking that back makes the appeal declined again.
 - Accepting a choice twice, or taking back one that isn't accepted, changes nothing. Either is refused for the marked choice.
